@@ -1,0 +1,44 @@
+// A street as the supervisor describes it: a row of manholes, with a pipe between each and the
+// next.
+
+// A camera's counter reads to a tenth of a meter. Decimals keep every sum exact.
+pub type Meters = Decimal(1)
+
+// A form shows the message that follows each `where`.
+pub type Length = Meters where 0 < it <= 1_000, "Enter a length from 0.1 to 1,000 m."
+
+pub type StreetName = Text
+  where not it.is_blank() and it.char_count() <= 60, "Enter a name of up to 60 characters."
+
+pub type Manhole = Text
+  where not it.is_blank() and it.char_count() <= 16, "Name the manhole in up to 16 characters."
+
+// A pipe, and the manhole that it leads down to. The id only tells the rows of a form apart.
+pub data Leg { key id: Int, length: Length, manhole: Manhole }
+
+pub type Legs = List<Leg> where 1 <= it.size <= 50, "A street has from 1 to 50 pipes."
+
+// Each manhole is named once, so neighboring pipes can't disagree about the one that they share.
+pub data Plan { name: StreetName, top_manhole: Manhole, legs: Legs }
+
+// Every drawing has the upper manhole on the left.
+pub data Pipe { upper: Manhole, lower: Manhole, length: Length }
+
+pub fn Pipe.name(self) -> Text { "{@upper} to {@lower}" }
+
+// From the top of the street down.
+pub fn Plan.pipes(self) -> List<Pipe> {
+  List.filled_by(@legs.size, position => Pipe {
+    upper: if position == 0 { @top_manhole } else { @legs[position - 1].manhole },
+    lower: @legs[position].manhole,
+    length: @legs[position].length,
+  })
+}
+
+pub fn Plan.manholes(self) -> List<Text> {
+  var names: List<Text> = [@top_manhole]
+  for leg in @legs { names.push(leg.manhole) }
+  names
+}
+
+pub fn meters(distance: Meters) -> Text { "{distance} m" }
