@@ -16,7 +16,12 @@ pub type Manhole = Text
 // A pipe, and the manhole that it leads down to. The id only tells the rows of a form apart.
 pub data Leg { key id: Int, length: Length, manhole: Manhole }
 
-pub type Legs = List<Leg> where 1 <= it.size <= 50, "A street has from 1 to 50 pipes."
+pub const max_pipes = 50
+
+pub type Legs = List<Leg>
+  where 1 <= it.size <= max_pipes and have_own_ids(it), "A street has from 1 to 50 different pipes."
+
+fn have_own_ids(legs: [Leg]) -> Bool { Set.of(legs.map(leg => leg.id)).size == legs.size }
 
 // Each manhole is named once, so neighboring pipes can't disagree about the one that they share.
 pub data Plan { name: StreetName, top_manhole: Manhole, legs: Legs }

@@ -4,7 +4,7 @@ import ../share/plan { mill_lane }
 
 fn sample_state() -> State {
   var sample = State {}
-  sample.streets.insert("mill", mill_lane())
+  sample.streets.insert("mill", Street { plan: mill_lane() })
   sample
 }
 
@@ -25,8 +25,15 @@ test "only a supervisor can set someone else's name" {
 
 test "only a supervisor can change the streets" {
   role: Role = each(:crew, :supervisor, :admin)
-  renamed = Plan { ..mill_lane(), name: "Mill Road" }
+  renamed = Street { plan: Plan { ..mill_lane(), name: "Mill Road" } }
   may = role != :crew
   expect is_allowed("bo", role, current => current.streets.put(each("mill", "new"), renamed)) == may
   expect is_allowed("bo", role, current => current.streets.remove("mill")) == may
+}
+
+test "no two manholes of a street share a name" {
+  looped = Plan { ..mill_lane(), top_manhole: each("B", "d") }
+  expect not is_allowed("bo", :admin, current => current.streets.put("mill", Street {
+    plan: looped,
+  }))
 }

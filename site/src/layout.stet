@@ -31,7 +31,10 @@ pub view Paper(children: view()) in Layout {
 
   <nav class="sections" aria-label="Sections">
     <NavLink href="/">"Front page"</NavLink>
-    if @is_supervisor { <NavLink href="/people">"People"</NavLink> }
+    if @is_supervisor {
+      <NavLink href="/new-street">"Add a street"</NavLink>
+      <NavLink href="/people">"People"</NavLink>
+    }
     <span class="whoami">
       <NavLink href="/account">{@name}</NavLink>
       <button class="link" on.click={Server.sign_out("/")}>"Sign out"</button>
