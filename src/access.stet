@@ -2,7 +2,7 @@
 // that change streets take `Staff`, which only supervisors and admins are.
 import calls
 import ../share/plan { Plan }
-import ./state { State }
+import ./state { Run, State }
 
 pub fn street(db: State, id: Str) -> Plan {
   db.streets.get(id)?.plan else fail calls.not_found("That street isn't in the log.")
@@ -10,3 +10,23 @@ pub fn street(db: State, id: Str) -> Plan {
 
 // The newest comes first.
 pub fn street_ids(db: State) -> List<Text> { db.streets.all().reversed().keys() }
+
+// A street's runs, each with its id. The oldest comes first.
+pub fn runs(db: State, street_id: Str) -> List<(Text, Run)> {
+  _ = street(db, street_id)
+  db.runs.all().under(street_id).map(row => (copy row.key().1, row.value()))
+}
+
+// The log asks this too, so the page offers only what the server would allow.
+pub fn may_withdraw(user_id: Str, saved: Run) -> Bool { saved.crew_id == user_id }
+
+pub fn run_to_withdraw(db: State, user_id: Str, street_id: Str, id: Str) -> Run {
+  claim succeeds == (db.runs.row((street_id, id))?.crew_id == user_id)
+
+  saved = db.runs.get((street_id, id)) else fail calls.not_found("That run isn't in the log.")
+  if not may_withdraw(user_id, saved) {
+    fail calls.forbidden("Only the crew that logged a run can withdraw it.")
+  }
+
+  saved
+}

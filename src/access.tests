@@ -1,36 +1,42 @@
 import server/access_test { Customer }
 import server/scenarios { anonymous }
 import server/two_worlds
+import ../share/run { report }
 import ./account { joined, signed_in }
 import ./main { play }
 import ./people { invited }
+import ./runs { logged }
+import ./streets { add_mill_lane }
 
 // This fails if a user can see or change what's another's, or use what's only for staff. It finds
-// each export by itself, so keep it when you replace the example. If the app is meant to share
-// something, list that here.
+// each export by itself. What the app is meant to share is listed here.
 test "each route keeps users apart" with scenarios {
   set_time_limit(5m)
   access_test.run(play, set_up_users, [
     :shared("/_calls/account/join"),
     :shared("/_calls/reset/*"),
+    :shared("/_calls/runs/list"),
+    :shared_input("POST /_calls/runs/log", "street_id"),  // Any crew may work in any street.
     :shared("/_calls/streets/list"),
     :shared("/_calls/streets/plan_of"),
   ])
 }
 
 // The test above lets a `:shared` route send anything. This one plays a scene twice, changing only
-// a secret, and fails if any route then sends an outsider something different. Copy it for each
-// thing that your app hides, such as a private title or a bid.
-test "only staff can tell what a member's email address is" with scenarios {
+// a secret, and fails if any route then sends an outsider something different.
+test "only a supervisor can tell what a crew's email address is" with scenarios {
   set_time_limit(5m)
   two_worlds.run(play, worlds => {
     (admin, (bo, _)) = (signed_in("admin"), invited("bo"))
+    street = add_mill_lane()
     _ = worlds.secretly_either(
       owner: admin,
       outsiders: [bo, anonymous()],
       () => admin.post_call(Server.people.invite("Ann", "ann@example.com", :crew)),
       () => admin.post_call(Server.people.invite("Ann", "amy@example.com", :crew)),
     )
+
+    bo.send(Server.runs.withdraw(street, logged(bo, street, report("A>B", 5))))
   })
 }
 
@@ -47,6 +53,10 @@ fn set_up_users(name: Str) -> Customer {
   expect signed_out.post("/_calls/sign_out", "").status() == 204
   ((clerk, _), (leaver, leaver_id)) =
     (invited("clerk-{name}", :supervisor), invited("left-{name}", :supervisor))
+  street = add_mill_lane("{name} lane")
+  _ = logged(leaver, street, report("A>B", 5))
+  user.send(Server.runs.withdraw(street, logged(user, street, report("A>B", 6))))
+  _ = logged(user, street, report("B>A", 7))
   Customer {
     people: [user],
     staff: [copy admin, copy clerk],  // They may see every user's data.

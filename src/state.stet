@@ -5,6 +5,7 @@ import server/members
 import server/saved_state
 import server/store
 import ../share/plan { Plan }
+import ../share/run { Report }
 import ./roles { Role }
 
 // A form shows the message that follows each `where`.
@@ -22,11 +23,19 @@ pub StreetIndexes is store.Indexes<Text, Street> {
   }
 }
 
+pub data Run { report: Report, crew_id: Text, logged_at: Moment, withdrawn_at: Moment? = none }
+
+// A withdrawn run stays in the log, so that people can see why a gap has come back.
+pub fn Run.counts(self) -> Bool { @withdrawn_at is none }
+
 // Everyone who is signed in may read all of these rows, so none of them is private.
 pub type State {
   // By user id. Show these to others, and not email addresses.
   pub names: store.Table<Text, UserName> = store.Table(),
   pub streets: store.Table<Text, Street, store.InMemory, StreetIndexes> = store.Table(),  // by id
+
+  // By the street's id and then the run's, so each street's runs are together, oldest first.
+  pub runs: store.Table<(Text, Text), Run> = store.Table(),
 }
 
 pub State is store.Tables
@@ -52,7 +61,7 @@ pub State is saved_state.Stored {
   // This runs after every change, whichever mutation, job or sign-up made it. If a rule is broken,
   // nothing is saved. Each `proved require` has the prover show that no mutation breaks its rule.
   fn rules(before: State, after: State, edit tx: saved_state.Tx) {
-    State { names, streets } = after
+    State { names, streets, runs } = after
     is_supervisor = tx.role >= Role.supervisor.rank()
 
     only_own_name = names.all_changes(before.names, (member_id, _, _) => member_id == tx.user_id)
@@ -61,17 +70,45 @@ pub State is saved_state.Stored {
     by_supervisor = streets.all_changes(before.streets, (_, _, _) => is_supervisor)
     kept_streets = tx.keeps_rule("only a supervisor can change the streets", by_supervisor)
     proved require kept_streets
+
+    in_own_name = runs.all_new_values(before.runs, it => it.crew_id, id => id == tx.user_id)
+    kept_own_name = tx.keeps_rule("nobody logs a run in another crew's name", in_own_name)
+    proved require kept_own_name
+
+    only_own_runs = runs.all_old_rows(before.runs, it => it.crew_id == tx.user_id)
+    kept_own_runs = tx.keeps_rule("nobody changes or removes another crew's run", only_own_runs)
+    proved require kept_own_runs
+
+    only_withdrawn = runs.all_changes(before.runs, ((street_id, _), old_run, new_run) => {
+      previous = old_run else return true
+      current = new_run else return not streets.has(street_id)
+      current == previous
+        or (previous.counts() and Run { ..current, withdrawn_at: none } == previous)
+    })
+
+    kept_history =
+      tx.keeps_rule("a run is only ever withdrawn, or goes with its street", only_withdrawn)
+    proved require kept_history
   }
 
   // These run after every change too, and on all the rows when a new release starts.
   fn invariants(before: State, after: State, edit checks: saved_state.Checks) {
-    State { streets, .. } = after
+    State { streets, runs, .. } = after
 
     are_distinct = streets.all_changes(before.streets, (_, _, street) => {
       repeated_manhole(street?.plan else return true) is none
     })
 
     checks.guard_rule("no two manholes of a street share a name", are_distinct)
+
+    new_runs_fit = runs.all_changes(before.runs, ((street_id, _), _, new_run) => {
+      saved = new_run else return true
+      not saved.counts()
+        or (streets.get(street_id) is some(street) and saved.report.fits_street(street.plan))
+    })
+
+    kept_new_runs = checks.keeps_rule("a run that counts fits a pipe of its street", new_runs_fit)
+    proved require kept_new_runs
   }
 }
 

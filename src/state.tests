@@ -1,10 +1,21 @@
 // These tests break each rule on purpose. The mutations never do, so nothing else would notice if
 // one were weakened or removed.
 import ../share/plan { mill_lane }
+import ../share/run { report }
 
+fn run_by(crew_id: Str) -> Run {
+  Run { report: report("A>B", 30), crew_id, logged_at: Moment.epoch() }
+}
+
+fn withdrawn(saved: Run) -> Run { Run { ..saved, withdrawn_at: Moment.epoch() + 1h } }
+
+// Ann has logged two runs in Mill Lane, and has withdrawn the second. Mill Road has none.
 fn sample_state() -> State {
   var sample = State {}
   sample.streets.insert("mill", Street { plan: mill_lane() })
+  sample.streets.insert("road", Street { plan: Plan { ..mill_lane(), name: "Mill Road" } })
+  sample.runs.insert(("mill", "1"), run_by("ann"))
+  sample.runs.insert(("mill", "2"), withdrawn(run_by("ann")))
   sample
 }
 
@@ -25,15 +36,46 @@ test "only a supervisor can set someone else's name" {
 
 test "only a supervisor can change the streets" {
   role: Role = each(:crew, :supervisor, :admin)
-  renamed = Street { plan: Plan { ..mill_lane(), name: "Mill Road" } }
+  renamed = Street { plan: Plan { ..mill_lane(), name: "Mill Way" } }
   may = role != :crew
   expect is_allowed("bo", role, current => current.streets.put(each("mill", "new"), renamed)) == may
-  expect is_allowed("bo", role, current => current.streets.remove("mill")) == may
+  expect is_allowed("bo", role, current => current.streets.remove("road")) == may
 }
 
 test "no two manholes of a street share a name" {
-  looped = Plan { ..mill_lane(), top_manhole: each("B", "d") }
-  expect not is_allowed("bo", :admin, current => current.streets.put("mill", Street {
+  looped = Plan { ..mill_lane(), name: "Loop", top_manhole: each("B", "d") }
+  expect not is_allowed("bo", :admin, current => current.streets.put("road", Street {
     plan: looped,
   }))
+}
+
+test "nobody logs a run in another crew's name" {
+  expect is_allowed("bo", :crew, current => current.runs.put(("mill", "3"), run_by("bo")))
+  expect not is_allowed("bo", :admin, current => current.runs.put(("mill", "3"), run_by("ann")))
+}
+
+test "nobody changes or removes another crew's run" {
+  taken_back = withdrawn(run_by("ann"))
+  expect is_allowed("ann", :crew, current => current.runs.put(("mill", "1"), taken_back))
+  expect not is_allowed("bo", :admin, current => current.runs.put(("mill", "1"), taken_back))
+  expect is_allowed("ann", :admin, remove_mill_lane)
+  expect not is_allowed("bo", :admin, remove_mill_lane)
+}
+
+fn remove_mill_lane(edit current: State) {
+  current.streets.remove("mill")
+  for id in ["1", "2"] { current.runs.remove(("mill", id)) }
+}
+
+test "a run is only ever withdrawn, or goes with its street" {
+  shortened = Run { ..run_by("ann"), report: report("A>B", 29) }
+  expect not is_allowed("ann", :crew, current => current.runs.put(("mill", "1"), shortened))
+  expect not is_allowed("ann", :crew, current => current.runs.put(("mill", "2"), run_by("ann")))
+  expect not is_allowed("ann", :crew, current => current.runs.remove(("mill", "1")))
+}
+
+test "a run that counts fits a pipe of its street" {
+  misfit = Run { ..run_by("bo"), report: each(report("B>A", 40.1), report("A>C", 1)) }
+  expect not is_allowed("bo", :crew, current => current.runs.put(("mill", "3"), misfit))
+  expect not is_allowed("bo", :crew, current => current.runs.put(("nowhere", "3"), run_by("bo")))
 }

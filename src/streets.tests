@@ -7,6 +7,11 @@ import ./people { invited }
 
 with scenarios
 
+// Has the admin add a street with Mill Lane's pipes, and returns its id.
+pub fn add_mill_lane(name: Str = "Mill Lane") -> Text {
+  signed_in("admin").send(Server.streets.add(Plan { ..mill_lane(), name }))
+}
+
 test "a new server has no streets, and a visitor can't ask" with test_tabs {
   play(() => {
     expect joined("ann").open_tab("/").is_visible("There are no streets yet.")

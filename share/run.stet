@@ -1,0 +1,37 @@
+// What a crew reports about one run of the camera.
+import ./plan { Manhole, Meters, Pipe, Plan }
+
+// A camera that's stopped at the mouth of the pipe has gone 0 m, and that's worth knowing too.
+pub type Distance = Meters where 0 <= it, "Enter a distance of 0 m or more."
+
+pub type Note = Text where it.char_count() <= 300, "Keep the note to 300 characters."
+
+pub table Stop | label: Str            | is_blockage: Bool {
+  roots        | "Roots"               | true
+  debris       | "Silt or debris"      | true
+  grease       | "Grease"              | true
+  collapse     | "Collapse"            | true
+  joint        | "Displaced joint"     | true
+  water        | "High water"          | true
+  equipment    | "Cable or camera"     | false
+  other        | "Something else"      | true
+  far_manhole  | "Reached far manhole" | false
+}
+
+// A report names its pipe by the two manholes, and not by its place in the street. So it means the
+// same thing after the street is corrected, or when it comes from a screen that's out of date.
+pub data Report { from: Manhole, toward: Manhole, distance: Distance, stop: Stop, note: Note = "" }
+
+pub fn Report.is_in(self, pipe: Pipe) -> Bool {
+  (@from == pipe.upper and @toward == pipe.lower) or (@from == pipe.lower and @toward == pipe.upper)
+}
+
+// A run can't be longer than its pipe, and one that reached the far manhole is exactly as long.
+pub fn Report.fits(self, pipe: Pipe) -> Bool {
+  claim if result { @distance <= pipe.length }
+
+  @is_in(pipe)
+    and if @stop is :far_manhole { @distance == pipe.length } else { @distance <= pipe.length }
+}
+
+pub fn Report.fits_street(self, street: Plan) -> Bool { street.pipes().any(pipe => @fits(pipe)) }

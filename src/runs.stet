@@ -1,0 +1,68 @@
+// The log of camera runs.
+import calls
+import unicode
+import server/backend { Tx, User }
+import ../share/plan { Plan, meters }
+import ../share/run { Report }
+import ./access
+import ./account
+import ./state { Run, State }
+
+pub data ListedRun {
+  key id: Text,
+  report: Report,
+  crew: Text,
+  logged_at: Moment,
+  withdrawn_at: Moment?,
+  may_withdraw: Bool,
+}
+
+// Every run in a street, with those that were withdrawn. The oldest comes first.
+export query list(user: User, db: State, street_id: Text) -> List<ListedRun> {
+  access.runs(db, street_id).map(((id, saved)) => ListedRun {
+    id,
+    report: saved.report,
+    crew: account.name_of(db, saved.crew_id),
+    logged_at: saved.logged_at,
+    withdrawn_at: saved.withdrawn_at,
+    may_withdraw: saved.counts() and access.may_withdraw(user.id, saved),
+  })
+}
+
+export mutation log(edit db: State, edit tx: Tx, street_id: Text, report: Report) {
+  check_fits(access.street(db, street_id), report)
+  note = unicode.trim(report.note)
+  if report.stop is :other and note.is_blank() {
+    fail calls.invalid("Say what stopped the camera.", field: "note")
+  }
+
+  saved = Run { report: Report { ..report, note }, crew_id: tx.user_id, logged_at: tx.now }
+  db.runs.insert((street_id, tx.new_id()), saved)
+}
+
+// A run is never rewritten, so its id is enough to say what the crew was looking at. Withdrawing it
+// a second time, as from another phone, changes nothing.
+export mutation withdraw(edit db: State, edit tx: Tx, street_id: Text, id: Text) {
+  saved = access.run_to_withdraw(db, tx.user_id, street_id, id)
+  if saved.counts() {
+    db.runs.put((street_id, id), Run { ..saved, withdrawn_at: tx.now })
+  }
+}
+
+fn check_fits(street: Plan, report: Report) {
+  // The rules would all hold if every run were refused, so this says exactly when one is accepted.
+  claim succeeds == report.fits_street(street)
+
+  if report.fits_street(street) { return }
+
+  pipes = street.pipes()
+  pipe = pipes.first_where(it => report.is_in(it))
+    else fail calls.invalid("{street.name} has no pipe from {report.from} to {report.toward}.")
+  message = if report.distance > pipe.length {
+    "That's longer than the pipe, which is {meters(pipe.length)}. Nothing was logged."
+  } else {
+    "{report.toward} is {meters(pipe.length)} away. Enter that, or choose what stopped the camera."
+  }
+
+  fail calls.invalid(message, field: "distance")
+}

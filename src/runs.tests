@@ -1,0 +1,104 @@
+// These call the server directly, as anyone could.
+import tasks
+import server/scenarios { TestClient, anonymous, kill, start }
+import ../share/run { report }
+import ./account { joined, signed_in }
+import ./main { play }
+import ./people { invited }
+import ./streets { add_mill_lane }
+
+with scenarios
+
+// Logs a run, and returns its id.
+pub fn logged(crew: TestClient, street_id: Str, reported: Report) -> Text {
+  crew.send(Server.runs.log(street_id, reported))
+  copy (crew.send(Server.runs.list(street_id)).last() else panic("it was just logged")).id
+}
+
+test "every crew reads every run of a street, and a visitor reads none" {
+  play(() => {
+    (street, ann, bo) = (add_mill_lane(), joined("ann"), joined("bo"))
+    _ = logged(ann, street, Report { ..report("A>B", 12.5), note: " Fine roots " })
+    _ = logged(bo, street, report("B>A", 40, :far_manhole))
+    _ = logged(bo, add_mill_lane("Mill Road"), report("A>B", 1))
+
+    listed = bo.send(Server.runs.list(street))
+    expect listed.map(it => "{it.crew} {it.report.distance} [{it.report.note}] {it.may_withdraw}")
+      == ["ann 12.5 [Fine roots] false", "bo 40.0 [] true"]
+    expect anonymous().send(Server.runs.list(street)) fails e and e.kind is :signed_out
+    expect anonymous().send(Server.runs.log(street, report("A>B", 1))) fails e
+      and e.kind is :signed_out
+  })
+}
+
+test "a run that can't be right is refused with the reason, and the log stays as it was" {
+  play(() => {
+    (street, ann) = (add_mill_lane(), joined("ann"))
+    _ = logged(ann, street, report("B>C", 10))
+    before = ann.send(Server.runs.list(street))
+    too_long = "That's longer than the pipe, which is 25.5 m. Nothing was logged."
+    refusals: List<(Report, Text)> = [
+      (report("B>C", 25.6), too_long),
+      (report("C>B", 25.6, :far_manhole), too_long),
+      (report("C>B", 900_000_000_000_000_000), too_long),
+      (
+        report("B>C", 25.4, :far_manhole),
+        "C is 25.5 m away. Enter that, or choose what stopped the camera.",
+      ),
+      (report("A>C", 1), "Mill Lane has no pipe from A to C."),
+      (report("A>B", 1, :other), "Say what stopped the camera."),
+    ]
+
+    for (reported, message) in refusals {
+      expect ann.send(Server.runs.log(street, reported)) fails e and e.message == message
+    }
+
+    expect ann.send(Server.runs.log("nowhere", report("A>B", 1))) fails e and e.kind is :not_found
+    expect ann.send(Server.runs.list(street)) == before
+  })
+}
+
+test "only the crew that logged a run can withdraw it, and a second time changes nothing" {
+  play(() => {
+    (street, ann) = (add_mill_lane(), joined("ann"))
+    withdrawal = Server.runs.withdraw(street, logged(ann, street, report("A>B", 5)))
+    for other in [joined("bo"), invited("sue", :supervisor).0, signed_in("admin")] {
+      expect other.send(withdrawal) fails e
+        and e.message == "Only the crew that logged a run can withdraw it."
+    }
+
+    expect ann.send(Server.runs.list(street))[0].withdrawn_at is none
+    ann.send(withdrawal)
+    after = ann.send(Server.runs.list(street))
+    expect after[0].withdrawn_at is not none and not after[0].may_withdraw
+    scenarios.wait(1h)
+    ann.send(withdrawal)
+    expect ann.send(Server.runs.list(street)) == after
+  })
+}
+
+test "crews that log at the same moment all get their runs into the log" {
+  play(() => {
+    simulate(only: [], () => {
+      street = add_mill_lane()
+      crews = ["ann", "bo", "cy", "di"].map(name => joined(name))
+      call = Server.runs.log(street, report("A>B", 7))
+      replies = tasks.map_index(crews.size, i => crews[i].post_call(call))
+      expect replies.all(reply => reply.status() == 200)
+      listed = crews[0].send(Server.runs.list(street))
+      expect listed.map(it => copy it.crew).sorted() == ["ann", "bo", "cy", "di"]
+    })
+  })
+}
+
+test "a run is logged once, even if the server crashes or its disk fails" {
+  play(() => {
+    (street, ann) = (add_mill_lane(), joined("ann"))
+    same_call = ann.with_header("idempotency-key", "first-run")
+    _ = simulate(() => same_call.post_call(Server.runs.log(street, report("A>B", 7))))
+    same_call.send(Server.runs.log(street, report("A>B", 7)))
+    kill()
+    start([])
+    expect ann.send(Server.runs.list(street)).map(it => copy it.report) == [report("A>B", 7)]
+  })
+}
