@@ -19,6 +19,7 @@ test "each route keeps users apart" with scenarios {
     :shared_input("POST /_calls/runs/log", "street_id"),  // Any crew may work in any street.
     :shared("/_calls/streets/list"),
     :shared("/_calls/streets/plan_of"),
+    :shared("/_calls/surveys/*"),
   ])
 }
 

@@ -14,7 +14,7 @@ pub fn add_mill_lane(name: Str = "Mill Lane") -> Text {
 
 test "a new server has no streets, and a visitor can't ask" with test_tabs {
   play(() => {
-    expect joined("ann").open_tab("/").is_visible("There are no streets yet.")
+    expect joined("ann").open_tab("/streets").is_visible("There are no streets yet.")
     expect anonymous().send(Server.streets.list()) fails e and e.kind is :signed_out
   })
 }

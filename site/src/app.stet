@@ -9,6 +9,7 @@ import ./reset_screens
 import ./sign_in { SignInForm }
 import ./street_form
 import ./streets_screen
+import ./summary_screen
 
 // The page's settings, which an ordinary app leaves as they are.
 const config = site.Config {}

@@ -31,6 +31,7 @@ pub view Paper(children: view()) in Layout {
 
   <nav class="sections" aria-label="Sections">
     <NavLink href="/">"Front page"</NavLink>
+    <NavLink href="/streets">"All streets"</NavLink>
     if @is_supervisor {
       <NavLink href="/new-street">"Add a street"</NavLink>
       <NavLink href="/people">"People"</NavLink>

@@ -23,9 +23,9 @@ view NewStreetScreen() at "/new-street" in Paper {
     edits={edit @draft}
     key={1}
     on.submit={
-      _ = await Server.streets.add(form)
+      id = await Server.streets.add(form)
       form.reset()
-      router.push("/")
+      router.push("/streets/{id}")
     }
   >
     <PlanFields draft={edit @draft}/>

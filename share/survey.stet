@@ -1,0 +1,71 @@
+// What the runs add up to over a whole street.
+import ./coverage { Coverage, Stretch, saw }
+import ./plan { Meters, Pipe, Plan }
+import ./run { Report }
+
+pub data PipeSurvey { coverage: Coverage, run_count: Int }
+
+pub data Survey { street: Text, pipes: List<PipeSurvey> }
+
+// `reports` are those of the runs that count, oldest first.
+pub fn Survey.of(street: Plan, reports: [Report]) -> Survey {
+  claim result.pipes.size == street.pipes().size
+  claim every position, pipe in street.pipes() {
+    result.pipes[position].coverage == Coverage.of(pipe, reports)
+  }
+
+  Survey { street: street.name, pipes: street.pipes().map(pipe => survey_pipe(pipe, reports)) }
+}
+
+fn survey_pipe(pipe: Pipe, reports: [Report]) -> PipeSurvey {
+  PipeSurvey {
+    coverage: Coverage.of(pipe, reports),
+    run_count: reports.count(report => report.is_in(pipe)),
+  }
+}
+
+pub fn Survey.length(self) -> Meters { @pipes.sum(it => it.coverage.pipe.length) }
+pub fn Survey.unseen(self) -> Meters { @pipes.sum(it => it.coverage.unseen()) }
+pub fn Survey.run_count(self) -> Int { @pipes.sum(it => it.run_count) }
+
+// The pipes that have a gap, from the longest gap to the shortest. Ties go from the top down.
+pub fn Survey.unfinished(self) -> List<Coverage> {
+  claim every surveyed in @pipes {
+    result.has(surveyed.coverage) == (surveyed.coverage.unseen() > 0)
+  }
+
+  claim every listed in result { @pipes.any(it => it.coverage == listed) }
+  claim every listed in result { listed.unseen() <= result[0].unseen() }
+
+  gapped = @pipes.map(it => copy it.coverage).filter(it => it.unseen() > 0)
+  gapped.sorted_by(it => -it.unseen().units)
+}
+
+// The pipe that the headline names.
+pub fn Survey.longest_gap(self) -> Coverage? {
+  claim (result is none) == @pipes.all(it => it.coverage.gap() is none)
+  claim if result is some(longest) {
+    @pipes.any(it => it.coverage == longest)
+      and @pipes.all(it => it.coverage.unseen() <= longest.unseen())
+  }
+
+  @unfinished().first()
+}
+
+// To the nearest whole percent, except that rounding never makes it 0 or 100.
+pub fn percent(part: Meters, whole: Meters) -> Int {
+  require 0 <= part <= whole and whole > 0
+  claim (result == 0) == (part == 0) and (result == 100) == (part == whole)
+  claim result * whole.units - whole.units < part.units * 100 < result * whole.units + whole.units
+
+  if part == 0 { return 0 }
+  if part == whole { return 100 }
+  ((part.units * 200 + whole.units) / (whole.units * 2)).clamp(1, 99)
+}
+
+// The harm to rule out is a supervisor signing off a street with pipe that no camera has been in.
+pub proof fn no_gap_goes_unreported(street: Plan, reports: [Report], position: Int, tenth: Int) {
+  require 0 <= position < street.pipes().size and 0 <= tenth < street.pipes()[position].length.units
+  require not reports.any(report => saw(report, street.pipes()[position], tenth))
+  claim Survey.of(street, reports).longest_gap() is not none
+}

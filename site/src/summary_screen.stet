@@ -1,0 +1,56 @@
+// A street's live summary, set as a newspaper's lead story. The front page has the newest street's.
+import ../../share/plan { meters }
+import ../../share/survey { Survey }
+import ../../src/account
+import ../../src/surveys
+import ./layout { Paper }
+import ./wording
+
+view FrontPage() at "/" in Paper {
+  live newest = await Server.surveys.newest()
+  live is_supervisor = await Server.account.is_supervisor()
+
+  if @newest is some(street) {
+    <Summary found={street.survey}/>
+  } else {
+    <h1>"There are no streets yet"</h1>
+    if @is_supervisor {
+      <p class="standfirst">
+        "Describe a street's manholes and pipes, and crews can start logging runs."
+      </p>
+      <div class="row"><a class="button primary" href="/new-street">"Add the first street"</a></div>
+    } else {
+      <p class="standfirst">
+        "A supervisor has to add one. It will appear here as soon as they do."
+      </p>
+    }
+  }
+}
+
+view SummaryScreen(id: Text) at "/streets/{id}" in Paper {
+  live found = await Server.surveys.of_street(id)
+
+  <title>{@found.street}</title>
+  <Summary found={@found}/>
+}
+
+view Summary(found: Survey) {
+  <div class="lead">
+    <hgroup class="stack" aria-live="polite">
+      <h1>{wording.headline(found)}</h1>
+      <p class="standfirst">{wording.standfirst(found)}</p>
+    </hgroup>
+    <Figures found={found}/>
+  </div>
+}
+
+view Figures(found: Survey) {
+  live finished = found.pipes.size - found.unfinished().size
+
+  <dl class="figures">
+    <div><dt>"Seen"</dt><dd>{meters(found.length() - found.unseen())}</dd></div>
+    <div><dt>"Unseen"</dt><dd>{meters(found.unseen())}</dd></div>
+    <div><dt>"Pipes seen in full"</dt><dd>"{@finished} of {found.pipes.size}"</dd></div>
+    <div><dt>"Runs that count"</dt><dd>{found.run_count()}</dd></div>
+  </dl>
+}

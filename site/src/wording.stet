@@ -1,0 +1,48 @@
+// The sentences that are written from the figures.
+import ../../share/coverage { Coverage }
+import ../../share/plan { meters }
+import ../../share/survey { Survey, percent }
+
+pub fn headline(found: Survey) -> Text {
+  longest =
+    found.longest_gap() else return "All {meters(found.length())} of {found.street} has been seen"
+  place = "between {longest.pipe.upper} and {longest.pipe.lower}"
+  unseen = "{meters(found.unseen())} of {found.street} remains unseen"
+  if found.unseen() == found.length() and found.pipes.size > 1 {
+    return "All {unseen}, with the longest gap {place}"
+  }
+
+  if found.unfinished().size == 1 {
+    "{unseen}, all of it {place}"
+  } else {
+    "{unseen}, with the longest gap {place}"
+  }
+}
+
+// The paragraph under the headline.
+pub fn standfirst(found: Survey) -> Text {
+  longest = found.longest_gap()
+    else return "Every pipe is inked from manhole to manhole, after {runs(found.run_count())}."
+  share =
+    "That is {percent(found.unseen(), found.length())}% of its {meters(found.length())} of pipe."
+  gap = "The gap is {meters(longest.unseen())} long, and {gap_place(longest)}."
+  ties = found.unfinished().count(it => it.unseen() == longest.unseen()) - 1
+  match ties {
+    0 => "{share} {gap}"
+    1 => "{share} {gap} One other is just as long."
+    else => "{share} {gap} {ties} others are just as long."
+  }
+}
+
+pub fn runs(count: Int) -> Text { count.with_noun("run", "runs") }
+
+// Ends a sentence about a pipe's gap.
+fn gap_place(covered: Coverage) -> Text {
+  (pipe, gap) = (covered.pipe, covered.gap() else panic("only a gap has a place"))
+  match (gap.start == 0, gap.end == pipe.length) {
+    (true, true) => "takes in the whole pipe"
+    (true, false) => "starts at {pipe.upper}"
+    (false, true) => "ends at {pipe.lower}"
+    (false, false) => "starts {meters(gap.start)} from {pipe.upper}"
+  }
+}

@@ -1,0 +1,36 @@
+import ../../share/run { Report, report }
+import ../../share/survey { surveyed }
+
+fn with_first_two_pipes_seen(more: [Report]) -> Survey {
+  surveyed([report("A>B", 40, :far_manhole), report("C>B", 25.5, :far_manhole)] + more)
+}
+
+test "the headline for a street that nobody has started" {
+  found = surveyed([])
+  expect headline(found)
+    == "All 125.5 m of Mill Lane remains unseen, with the longest gap between C and D"
+  expect standfirst(found)
+    == "That is 100% of its 125.5 m of pipe. The gap is 60.0 m long, and takes in the whole pipe."
+}
+
+test "the headline for several gaps, of which two tie" {
+  found = surveyed([report("A>B", 10), report("D>C", 30)])
+  expect headline(found)
+    == "85.5 m of Mill Lane remains unseen, with the longest gap between A and B"
+  expect standfirst(found)
+    == "That is 68% of its 125.5 m of pipe. The gap is 30.0 m long, and ends at B. One other is just as long."
+}
+
+test "the headline for one last gap, however small" {
+  found = with_first_two_pipes_seen([report("C>D", 20), report("D>C", 39.9)])
+  expect headline(found) == "0.1 m of Mill Lane remains unseen, all of it between C and D"
+  expect standfirst(found)
+    == "That is 1% of its 125.5 m of pipe. The gap is 0.1 m long, and starts 20.0 m from C."
+  expect standfirst(with_first_two_pipes_seen([report("D>C", 9)])).ends_with("starts at C.")
+}
+
+test "the headline for a finished street" {
+  found = with_first_two_pipes_seen([report("C>D", 20), report("D>C", 40)])
+  expect headline(found) == "All 125.5 m of Mill Lane has been seen"
+  expect standfirst(found) == "Every pipe is inked from manhole to manhole, after 4 runs."
+}
