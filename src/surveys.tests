@@ -1,5 +1,5 @@
 // These read the summary back from the page, and compare it with answers worked out by hand.
-import test_tabs { css }
+import test_tabs { BrowserTab, css, role }
 import server/scenarios { becomes_true }
 import ../share/run { report }
 import ./account { joined }
@@ -39,5 +39,43 @@ test "the front page leads with the newest street, and counts only that street's
     )
     tab.visit("/streets/nowhere")
     expect tab.is_visible("That street isn't in the log.")
+  })
+}
+
+// The style of the one element that matches, without its spaces.
+pub fn style_of(tab: BrowserTab, selector: Str) -> Text {
+  (tab.attribute(css(selector), "style") else "").replace(" ", "")
+}
+
+test "each pipe is inked where it was seen, and pale where it wasn't" {
+  play(() => {
+    (street, ann) = (add_mill_lane(), joined("ann"))
+    for reported in [report("A>B", 10), report("B>A", 4), report("C>D", 36), report("D>C", 30)] {
+      _ = logged(ann, street, reported)
+    }
+
+    tab = ann.open_tab("/")
+    expect tab.texts(css(".pipes h3")) == ["A to B 40.0 m", "B to C 25.5 m", "C to D 60.0 m"]
+    expect tab.texts(css(".verdict")) == [
+      "26.0 m unseen. The runs didn't meet.",
+      "25.5 m unseen. No camera has been in yet.",
+      "The runs met, and overlap by 6.0 m.",
+    ]
+
+    expect style_of(tab, ".pipes li:nth-child(1) .ink:nth-child(1)") == "left:0%;width:25%;"
+    expect style_of(tab, ".pipes li:nth-child(1) .gap") == "left:25%;width:65%;"
+    expect style_of(tab, ".pipes li:nth-child(1) .ink:nth-child(2)") == "left:90%;width:10%;"
+    expect style_of(tab, ".pipes li:nth-child(2) .gap") == "left:0%;width:100%;"
+    expect style_of(tab, ".pipes li:nth-child(3) .ink") == "left:0%;width:100%;"
+    expect style_of(tab, ".pipes li:nth-child(3) .twice") == "left:50%;width:10%;"
+    expect tab.count(css(".pipes .ink")) == 3
+      and tab.texts(css(".pipes .gap")) == ["26.0 m", "25.5 m"]
+    expect tab.texts(css(".pipes .manhole")) == ["A", "B", "B", "C", "C", "D"]
+    expect tab.is_visible(role(:img, "A to B has a gap of 26.0 m, which starts 10.0 m from A."))
+
+    // In the strip, the first pipe is 40 m of 125.5, and its gap has the bracket.
+    expect style_of(tab, ".section:nth-child(1)") == "width:31.87%;"
+    expect style_of(tab, ".section:nth-child(1) .bracket") == "left:25%;width:65%;"
+    expect tab.count(css(".bracket")) == 1
   })
 }

@@ -1,9 +1,12 @@
 // A street's live summary, set as a newspaper's lead story. The front page has the newest street's.
 import ../../share/plan { meters }
-import ../../share/survey { Survey }
+import ../../share/survey { PipeSurvey, Survey }
 import ../../src/account
 import ../../src/surveys
 import ./layout { Paper }
+import ./pipe_bar { Key }
+import ./pipe_figure { PipeFigure }
+import ./street_strip { StreetStrip }
 import ./wording
 
 view FrontPage() at "/" in Paper {
@@ -42,6 +45,29 @@ view Summary(found: Survey) {
     </hgroup>
     <Figures found={found}/>
   </div>
+  <StreetStrip found={found}/>
+  <header class="pipes-heading">
+    <h2>"Pipe by pipe"</h2>
+    <Key/>
+  </header>
+  <ol class="pipes">
+    for surveyed in found.pipes key surveyed.coverage.pipe.upper { <PipeRow surveyed={surveyed}/> }
+  </ol>
+  <p class="footnote">
+    "The sewer flows from left to right. Each pipe has its own scale, with a tick every 10 m. Source: the crews' log."
+  </p>
+}
+
+view PipeRow(surveyed: PipeSurvey) {
+  live covered = surveyed.coverage
+
+  <li class.has-gap={@covered.gap() is not none}>
+    <div class="caption">
+      <h3>{@covered.pipe.name()} <small>" {meters(@covered.pipe.length)}"</small></h3>
+      <p class="verdict">{wording.verdict(@covered)}</p>
+    </div>
+    <PipeFigure covered={@covered}/>
+  </li>
 }
 
 view Figures(found: Survey) {

@@ -34,6 +34,31 @@ pub fn standfirst(found: Survey) -> Text {
   }
 }
 
+// Whether a pipe's runs met, and if not, which end is still to be tried.
+pub fn verdict(covered: Coverage) -> Text {
+  pipe = covered.pipe
+  if covered.upper_reach == pipe.length { return "Seen right through from {pipe.upper}." }
+  if covered.lower_reach == pipe.length { return "Seen right through from {pipe.lower}." }
+
+  unseen = "{meters(covered.unseen())} unseen."
+  match (covered.upper_reach, covered.lower_reach) {
+    (none, none) => "{unseen} No camera has been in yet."
+    (none, some(_)) => "{unseen} Not yet tried from {pipe.upper}."
+    (some(_), none) => "{unseen} Not yet tried from {pipe.lower}."
+    (some(reach), some(_)) => match (covered.gap(), covered.overlap()) {
+      (some(_), _) => "{unseen} The runs didn't meet."
+      (none, some(twice)) => "The runs met, and overlap by {meters(twice.length())}."
+      (none, none) => "The runs met exactly, {meters(reach)} from {pipe.upper}."
+    }
+  }
+}
+
+// A pipe's drawing in words, for someone who can't see it.
+pub fn drawing(covered: Coverage) -> Text {
+  gap = covered.gap() else return "All of {covered.pipe.name()} has been seen."
+  "{covered.pipe.name()} has a gap of {meters(gap.length())}, which {gap_place(covered)}."
+}
+
 pub fn runs(count: Int) -> Text { count.with_noun("run", "runs") }
 
 // Ends a sentence about a pipe's gap.

@@ -34,3 +34,18 @@ test "the headline for a finished street" {
   expect headline(found) == "All 125.5 m of Mill Lane has been seen"
   expect standfirst(found) == "Every pipe is inked from manhole to manhole, after 4 runs."
 }
+
+fn verdict_on(reports: [Report]) -> Text { verdict(surveyed(reports).pipes[0].coverage) }
+
+test "a pipe's verdict says whether its runs met" {
+  expect verdict_on([]) == "40.0 m unseen. No camera has been in yet."
+  expect verdict_on([report("A>B", 15)]) == "25.0 m unseen. Not yet tried from B."
+  expect verdict_on([report("B>A", 0)]) == "40.0 m unseen. Not yet tried from A."
+  expect verdict_on([report("A>B", 15), report("B>A", 24.9)])
+    == "0.1 m unseen. The runs didn't meet."
+  expect verdict_on([report("A>B", 15), report("B>A", 25)])
+    == "The runs met exactly, 15.0 m from A."
+  expect verdict_on([report("A>B", 15), report("B>A", 27)]) == "The runs met, and overlap by 2.0 m."
+  expect verdict_on([report("A>B", 40, :far_manhole)]) == "Seen right through from A."
+  expect verdict_on([report("A>B", 15), report("B>A", 40)]) == "Seen right through from B."
+}

@@ -1,0 +1,42 @@
+// A pipe as a bar, inked where it has been seen. Every drawing places things with `share_of`.
+import ../../share/coverage { Coverage, Stretch }
+import ../../share/plan { Meters, meters }
+
+// How much of `whole` a distance is, as a percentage for a style.
+pub fn share_of(whole: Meters, distance: Meters) -> F64 {
+  (F64(distance.units) * 10_000.0 / F64(whole.units)).round() / 100.0
+}
+
+// `children` are drawn over the bar.
+pub view PipeBar(covered: Coverage, children: view()) {
+  live length = covered.pipe.length
+
+  <div class="bar">
+    for position, seen in covered.seen_stretches() key position {
+      <Band class="ink" stretch={seen} length={@length}/>
+    }
+    if covered.overlap() is some(twice) { <Band class="twice" stretch={twice} length={@length}/> }
+    if covered.gap() is some(gap) {
+      <Band class="gap" stretch={gap} length={@length}><span>{meters(gap.length())}</span></Band>
+    }
+    children()
+  </div>
+}
+
+pub view Band(stretch: Stretch, length: Meters, children: view(), ...div) {
+  <div
+    style.left="{share_of(length, stretch.start)}%"
+    style.width="{share_of(length, stretch.length())}%"
+    ...
+  >
+    children()
+  </div>
+}
+
+pub view Key() {
+  <ul class="key" aria-label="Key">
+    <li><span class="bar"><span class="ink"></span></span>"Seen"</li>
+    <li><span class="bar"><span class="twice"></span></span>"Seen from both ends"</li>
+    <li><span class="bar"><span class="gap"></span></span>"Unseen"</li>
+  </ul>
+}
