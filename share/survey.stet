@@ -1,9 +1,11 @@
 // What the runs add up to over a whole street.
 import ./coverage { Coverage, Stretch, saw }
+import ./marks
+import ./marks { Mark }
 import ./plan { Meters, Pipe, Plan }
 import ./run { Report }
 
-pub data PipeSurvey { coverage: Coverage, run_count: Int }
+pub data PipeSurvey { coverage: Coverage, marks: List<Mark>, run_count: Int }
 
 pub data Survey { street: Text, pipes: List<PipeSurvey> }
 
@@ -20,6 +22,7 @@ pub fn Survey.of(street: Plan, reports: [Report]) -> Survey {
 fn survey_pipe(pipe: Pipe, reports: [Report]) -> PipeSurvey {
   PipeSurvey {
     coverage: Coverage.of(pipe, reports),
+    marks: marks.of_pipe(pipe, reports),
     run_count: reports.count(report => report.is_in(pipe)),
   }
 }

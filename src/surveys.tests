@@ -1,7 +1,8 @@
 // These read the summary back from the page, and compare it with answers worked out by hand.
 import test_tabs { BrowserTab, css, role }
 import server/scenarios { becomes_true }
-import ../share/run { report }
+import ../share/plan { Meters }
+import ../share/run { Report, report }
 import ./account { joined }
 import ./main { play }
 import ./runs { logged }
@@ -77,5 +78,34 @@ test "each pipe is inked where it was seen, and pale where it wasn't" {
     expect style_of(tab, ".section:nth-child(1)") == "width:31.87%;"
     expect style_of(tab, ".section:nth-child(1) .bracket") == "left:25%;width:65%;"
     expect tab.count(css(".bracket")) == 1
+  })
+}
+
+test "a blockage is drawn in the same place, whichever end it was measured from" {
+  play(() => {
+    (street, ann) = (add_mill_lane(), joined("ann"))
+    (route, distance, words) = each(("A>B", 300, "30.0 m from A"), ("B>A", 100, "10.0 m from B"))
+    _ = logged(ann, street, report(route, Meters.units(distance)))
+
+    tab = ann.open_tab("/")
+    expect style_of(tab, ".pin") == "left:75%;" and style_of(tab, ".annotation") == "--at:75%;"
+    expect tab.texts(css(".below .annotation")) == ["Roots {words}"]
+  })
+}
+
+test "an annotation says what the crews found, and whether a later run got past" {
+  play(() => {
+    (street, ann) = (add_mill_lane(), joined("ann"))
+    _ = logged(ann, street, report("A>B", 4, :grease))
+    _ = logged(ann, street, Report { ..report("A>B", 12.5), note: "Tap root" })
+    _ = logged(ann, street, report("B>A", 27.5))
+
+    tab = ann.open_tab("/")
+    expect tab.texts(css(".above .annotation")) == [
+      "Grease 4.0 m from A, passed by a later run",
+      "Roots 12.5 m from A, 27.5 m from B Tap root",
+    ]
+
+    expect style_of(tab, ".pin.is-minor") == "left:10%;"
   })
 }

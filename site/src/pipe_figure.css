@@ -1,4 +1,4 @@
-.pipe-figure { display: grid; grid-template: "upper pipe lower" auto / 2.75rem minmax(0, 1fr) 2.75rem; align-items: start }
+.pipe-figure { display: grid; grid-template: ". above ." "upper pipe lower" ". below ." / 2.75rem minmax(0, 1fr) 2.75rem; align-items: start }
 .pipe { position: relative; grid-area: pipe }
 .ticks { position: absolute; inset: 100% 0 auto; height: 5px; background-image: linear-gradient(to right, var(--faded-ink) 1px, transparent 1px); print-color-adjust: exact }
 
@@ -6,3 +6,22 @@
 .manhole { display: grid; place-items: center; box-sizing: border-box; min-height: 2.75rem; margin: -0.625rem 0; padding: 0.1rem; border: 2px solid var(--ink); border-radius: 1.375rem; background: var(--newsprint); font-size: 0.75rem; font-weight: 700; line-height: 1.05; text-align: center; overflow-wrap: anywhere }
 .upper { grid-area: upper }
 .lower { grid-area: lower }
+
+.pin, .annotation { --mark: var(--spot) }
+.is-minor { --mark: var(--faded-ink) }
+.pin { position: absolute; z-index: 1; top: 50%; box-sizing: border-box; width: 0.875rem; height: 0.875rem; border: 2px solid var(--newsprint); background: var(--mark); transform: translate(-50%, -50%) rotate(45deg); print-color-adjust: exact }
+
+/* A leader runs from each annotation toward the pipe, and is cut off where it gets there. */
+.above, .below { display: grid; gap: 0.2rem; margin-inline: -1px; padding-inline: 1px; overflow: hidden }
+.above { grid-area: above }
+.below { grid-area: below }
+.above:has(p) { padding-bottom: 0.6rem }
+.below:has(p) { padding-top: 0.8rem }
+.annotation { position: relative; font-size: 0.8125rem; line-height: 1.25; overflow-wrap: anywhere }
+.annotation::before { content: ""; position: absolute; height: 500rem; border-left: 1px solid var(--mark) }
+.annotation b { color: var(--mark) }
+.annotation q { display: block; color: var(--faded-ink); font: italic 0.875rem / 1.2 var(--font-serif) }
+.above .annotation { margin-left: var(--at); padding-left: 0.45rem }
+.above .annotation::before { top: 0.15rem; left: -0.5px }
+.below .annotation { width: var(--at); padding-right: 0.45rem; text-align: right }
+.below .annotation::before { right: -0.5px; bottom: 0.15rem }

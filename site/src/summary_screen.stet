@@ -66,7 +66,7 @@ view PipeRow(surveyed: PipeSurvey) {
       <h3>{@covered.pipe.name()} <small>" {meters(@covered.pipe.length)}"</small></h3>
       <p class="verdict">{wording.verdict(@covered)}</p>
     </div>
-    <PipeFigure covered={@covered}/>
+    <PipeFigure covered={@covered} marked={surveyed.marks}/>
   </li>
 }
 

@@ -1,6 +1,7 @@
 // The sentences that are written from the figures.
 import ../../share/coverage { Coverage }
-import ../../share/plan { meters }
+import ../../share/marks { Mark }
+import ../../share/plan { Pipe, meters }
 import ../../share/survey { Survey, percent }
 
 pub fn headline(found: Survey) -> Text {
@@ -57,6 +58,18 @@ pub fn verdict(covered: Coverage) -> Text {
 pub fn drawing(covered: Coverage) -> Text {
   gap = covered.gap() else return "All of {covered.pipe.name()} has been seen."
   "{covered.pipe.name()} has a gap of {meters(gap.length())}, which {gap_place(covered)}."
+}
+
+// A mark is given as its crews measured it, so that they can find it again.
+pub fn mark_place(pipe: Pipe, mark: Mark) -> Text {
+  var places = List<Text>()
+  if mark.is_hit_from_upper { places.push("{meters(mark.at)} from {pipe.upper}") }
+  if mark.is_hit_from_lower {
+    places.push("{meters(pipe.length - mark.at)} from {pipe.lower}")
+  }
+
+  if mark.is_passed { places.push("passed by a later run") }
+  places.join(", ")
 }
 
 pub fn runs(count: Int) -> Text { count.with_noun("run", "runs") }
