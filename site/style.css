@@ -18,7 +18,8 @@
 
 body { background: var(--newsprint) }
 h1 { font-size: clamp(1.9rem, 4.6vw, 3.1rem); font-weight: 700; line-height: 1.06; letter-spacing: -0.015em; overflow-wrap: anywhere }
-h2 { font-size: 1.45rem; font-weight: 700 }
+h2, h3 { font-family: var(--font-serif); font-weight: 700 }
+h2 { font-size: 1.45rem }
 
 .sheet-of-paper { max-width: 72rem; margin-inline: auto; padding: 0 clamp(1rem, 4vw, 2.5rem) 4rem; background: none }
 .masthead { padding-block: 1.1rem 0.6rem; border-bottom: 4px double var(--ink); text-align: center }

@@ -30,6 +30,10 @@ export query list(user: User, db: State, street_id: Text) -> List<ListedRun> {
 }
 
 export mutation log(edit db: State, edit tx: Tx, street_id: Text, report: Report) {
+  add_to_log(edit db, edit tx, street_id, report)
+}
+
+pub fn add_to_log(edit db: State, edit tx: Tx, street_id: Str, report: Report) {
   check_fits(access.street(db, street_id), report)
   note = unicode.trim(report.note)
   if report.stop is :other and note.is_blank() {

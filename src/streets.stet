@@ -4,6 +4,8 @@ import unicode
 import server/backend { Staff, Tx, User }
 import ../share/plan { Leg, Plan }
 import ./access
+import ./runs
+import ./sample
 import ./state { State, Street }
 
 pub data ListedStreet { key id: Text, name: Text, pipe_count: Int }
@@ -19,6 +21,17 @@ export query plan_of(_user: User, db: State, id: Text) -> Plan { access.street(d
 
 // Returns the new street's id.
 export mutation add(_: Staff, edit db: State, edit tx: Tx, typed: Plan) -> Text {
+  add_street(edit db, edit tx, typed)
+}
+
+// The sample's runs are logged in the supervisor's own name, so that they can withdraw them.
+export mutation load_sample(_: Staff, edit db: State, edit tx: Tx) -> Text {
+  id = add_street(edit db, edit tx, sample.street())
+  for report in sample.reports() { runs.add_to_log(edit db, edit tx, id, report) }
+  id
+}
+
+fn add_street(edit db: State, edit tx: Tx, typed: Plan) -> Text {
   id = tx.new_id()
   db.streets.insert(id, Street { plan: checked(db, id, typed) })
   id

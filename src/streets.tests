@@ -65,3 +65,20 @@ test "a crew can't add a street, with the page or without it" with test_tabs {
     expect ann.send(Server.streets.add(mill_lane())) fails e and e.kind is :forbidden
   })
 }
+
+test "a supervisor loads the sample street, once, and a crew can't" with test_tabs {
+  play(() => {
+    (ann, admin) = (joined("ann"), signed_in("admin"))
+    expect not ann.open_tab("/").is_visible("Load the sample street")
+    expect ann.send(Server.streets.load_sample()) fails e and e.kind is :forbidden
+
+    tab = admin.open_tab("/")
+    tab.click("Load the sample street")
+    expect tab.is_visible(
+      "85.0 m of Tanners Row remains unseen, with the longest gap between MH3 and MH4"
+    )
+
+    expect admin.send(Server.streets.load_sample()) fails e
+      and e.message == "Tanners Row is already in the log."
+  })
+}

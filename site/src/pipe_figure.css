@@ -12,7 +12,7 @@
 .pin { position: absolute; z-index: 1; top: 50%; box-sizing: border-box; width: 0.875rem; height: 0.875rem; border: 2px solid var(--newsprint); background: var(--mark); transform: translate(-50%, -50%) rotate(45deg); print-color-adjust: exact }
 
 /* A leader runs from each annotation toward the pipe, and is cut off where it gets there. */
-.above, .below { display: grid; gap: 0.2rem; margin-inline: -1px; padding-inline: 1px; overflow: hidden }
+.above, .below { display: grid; gap: 0.2rem; min-height: 0.625rem; margin-inline: -1px; padding-inline: 1px; overflow: hidden }
 .above { grid-area: above }
 .below { grid-area: below }
 .above:has(p) { padding-bottom: 0.6rem }

@@ -7,9 +7,10 @@
 
 .pipes-heading { display: flex; flex-wrap: wrap; justify-content: space-between; align-items: baseline; gap: 0.25rem 2rem; padding-top: 0.5rem; border-top: 3px solid var(--ink) }
 .pipes { margin: 0; padding: 0; list-style: none }
-.pipes > li { display: grid; align-items: center; gap: 1rem 2rem; margin: 0; padding-block: 1rem 1.4rem; border-top: 1px solid var(--hairline); break-inside: avoid }
+.pipes > li { display: grid; align-items: center; gap: 0.6rem 2rem; margin: 0; padding-block: 0.9rem; border-top: 1px solid var(--hairline); break-inside: avoid }
 .caption { display: grid; gap: 0.2rem }
-.caption h3 { font-size: 1.2rem; font-weight: 700; overflow-wrap: anywhere }
+.caption > * { margin: 0 }
+.caption h3 { font-size: 1.25rem; overflow-wrap: anywhere }
 .caption small { margin-inline-start: 0.25rem; color: var(--faded-ink); font: 0.875rem var(--font-sans); white-space: nowrap }
 .verdict { color: var(--faded-ink); font: 1rem / 1.3 var(--font-serif) }
 .has-gap .verdict { color: var(--ink) }

@@ -2,6 +2,7 @@
 import ../../share/plan { meters }
 import ../../share/survey { PipeSurvey, Survey }
 import ../../src/account
+import ../../src/streets
 import ../../src/surveys
 import ./layout { Paper }
 import ./pipe_bar { Key }
@@ -21,7 +22,10 @@ view FrontPage() at "/" in Paper {
       <p class="standfirst">
         "Describe a street's manholes and pipes, and crews can start logging runs."
       </p>
-      <div class="row"><a class="button primary" href="/new-street">"Add the first street"</a></div>
+      <div class="row">
+        <a class="button primary" href="/new-street">"Add the first street"</a>
+        <button on.click={_ = await Server.streets.load_sample()}>"Load the sample street"</button>
+      </div>
     } else {
       <p class="standfirst">
         "A supervisor has to add one. It will appear here as soon as they do."
