@@ -31,6 +31,12 @@ pub data Pipe { upper: Manhole, lower: Manhole, length: Length }
 
 pub fn Pipe.name(self) -> Text { "{@upper} to {@lower}" }
 
+// The manhole at the other end, or none if `manhole` is at neither.
+pub fn Pipe.opposite(self, manhole: Str) -> Manhole? {
+  if manhole == @upper { return @lower }
+  if manhole == @lower { @upper } else { none }
+}
+
 // From the top of the street down.
 pub fn Plan.pipes(self) -> List<Pipe> {
   List.filled_by(@legs.size, position => Pipe {

@@ -1,11 +1,13 @@
-// These call the server directly, as anyone could.
+// The first of these call the server directly, as anyone could. The rest use the page.
 import tasks
+import test_tabs { BrowserTab, css }
 import server/scenarios { TestClient, anonymous, kill, start }
 import ../share/run { report }
 import ./account { joined, signed_in }
 import ./main { play }
 import ./people { invited }
 import ./streets { add_mill_lane }
+import ./surveys { style_of }
 
 with scenarios
 
@@ -100,5 +102,81 @@ test "a run is logged once, even if the server crashes or its disk fails" {
     kill()
     start([])
     expect ann.send(Server.runs.list(street)).map(it => copy it.report) == [report("A>B", 7)]
+  })
+}
+
+// ## Logging a run
+
+const distance_field = "Distance reached, in meters"
+
+fn fill_in(tab: BrowserTab, pipe: Str, start_at: Str, distance: Str, stop: Str) {
+  tab.type("Pipe", pipe)
+  tab.click(start_at)
+  tab.type(distance_field, distance)
+  tab.click(stop)
+}
+
+test "one crew is stopped by roots, and another finishes from the other end" with test_tabs {
+  play(() => {
+    street = add_mill_lane()
+    ann = joined("ann").open_tab("/")
+    ann.click("Log a run")
+    fill_in(ann, "A to B (40.0 m)", "A, going downstream", "12.5", "Roots")
+    expect ann.is_visible("This run adds 12.5 m that nobody has seen, and leaves 27.5 m.")
+    ann.click("Add to the log")
+    expect ann.address() == "/streets/{street}" and ann.is_visible("Your run is in the log.")
+
+    bo = joined("bo").open_tab("/")
+    bo.click("Log a run from B")
+    expect bo.is_checked("B, going upstream")
+    bo.type(distance_field, "30")
+    expect bo.is_visible("This run adds 27.5 m that nobody has seen, and finishes the pipe.")
+    expect style_of(bo, ".this-run") == "left:25%;width:75%;"
+    bo.click("Grease")
+    bo.click("Add to the log")
+    expect scenarios.becomes_true(2s, () => ann.is_visible("The runs met, and overlap by 2.5 m."))
+  })
+}
+
+test "the form explains a distance that can't be right, and keeps what was typed" with test_tabs {
+  play(() => {
+    (street, ann) = (add_mill_lane(), joined("ann"))
+    tab = ann.open_tab("/streets/{street}/new-run")
+    fill_in(tab, "B to C (25.5 m)", "C, going upstream", "25.6", "Roots")
+    expect tab.is_visible("25.6 m won't fit in a pipe of 25.5 m.")
+    tab.click("Add to the log")
+    expect tab.is_visible("That's longer than the pipe, which is 25.5 m. Nothing was logged.")
+    expect tab.value(distance_field) == "25.6" and tab.is_focused(distance_field)
+
+    tab.type(distance_field, "-1")
+    tab.click("Add to the log")
+    expect tab.is_visible("Enter a distance of 0 m or more.")
+    expect ann.send(Server.runs.list(street)).is_empty()
+  })
+}
+
+test "choosing another pipe asks for the starting manhole again" with test_tabs {
+  play(() => {
+    (street, ann) = (add_mill_lane(), joined("ann"))
+    tab = ann.open_tab("/streets/{street}/new-run")
+    fill_in(tab, "A to B (40.0 m)", "B, going upstream", "5", "Roots")
+    tab.type("Pipe", "B to C (25.5 m)")
+    tab.click("Add to the log")
+    expect not tab.is_checked("B, going downstream")
+    expect tab.texts(css(".field-error")) == ["Choose the manhole where the camera went in."]
+    expect ann.send(Server.runs.list(street)).is_empty()
+  })
+}
+
+test "a run that got right through is logged once, whatever the network does" with test_tabs {
+  play(() => {
+    (street, ann) = (add_mill_lane(), joined("ann"))
+    tab = ann.open_tab("/streets/{street}/new-run")
+    fill_in(tab, "C to D (60.0 m)", "D, going upstream", "", "Reached far manhole")
+    tab.set_network(each(:lost_request(1), :lost_reply(1), :repeat(5s)))
+    tab.click("Add to the log")
+    scenarios.wait(45s)
+    listed = ann.send(Server.runs.list(street))
+    expect listed.map(it => copy it.report) == [report("D>C", 60, :far_manhole)]
   })
 }

@@ -6,6 +6,7 @@ import ./layout { Entrance }
 import ./account_screen
 import ./people_screen
 import ./reset_screens
+import ./run_form
 import ./sign_in { SignInForm }
 import ./street_form
 import ./streets_screen

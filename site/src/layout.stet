@@ -1,5 +1,6 @@
 // What the screens share.
 import router
+import widgets/toasts
 import ../../src/account
 import ./sign_in { SignInAgain }
 
@@ -42,6 +43,7 @@ pub view Paper(children: view()) in Layout {
     </span>
   </nav>
   <main class="stack">children()</main>
+  <toasts.ToastList/>
 }
 
 pub view NavLink(href: Href, children: view()) {

@@ -12,6 +12,7 @@
 .caption > * { margin: 0 }
 .caption h3 { font-size: 1.25rem; overflow-wrap: anywhere }
 .caption small { margin-inline-start: 0.25rem; color: var(--faded-ink); font: 0.875rem var(--font-sans); white-space: nowrap }
+.caption a { justify-self: start; font-size: 0.8125rem }
 .verdict { color: var(--faded-ink); font: 1rem / 1.3 var(--font-serif) }
 .has-gap .verdict { color: var(--ink) }
 .footnote { padding-top: 0.5rem; border-top: 1px solid var(--ink); color: var(--faded-ink); font-size: 0.8125rem }
@@ -19,4 +20,8 @@
 @media (min-width: 56rem) {
   .lead { grid-template-columns: minmax(0, 1fr) 16rem }
   .pipes > li { grid-template-columns: 17rem minmax(0, 1fr) }
+}
+
+@media print {
+  .caption a { display: none }
 }

@@ -1,4 +1,5 @@
 // A street's live summary, set as a newspaper's lead story. The front page has the newest street's.
+import ../../share/coverage { Coverage }
 import ../../share/plan { meters }
 import ../../share/survey { PipeSurvey, Survey }
 import ../../src/account
@@ -7,6 +8,7 @@ import ../../src/surveys
 import ./layout { Paper }
 import ./pipe_bar { Key }
 import ./pipe_figure { PipeFigure }
+import ./street_bar { StreetBar }
 import ./street_strip { StreetStrip }
 import ./wording
 
@@ -15,7 +17,7 @@ view FrontPage() at "/" in Paper {
   live is_supervisor = await Server.account.is_supervisor()
 
   if @newest is some(street) {
-    <Summary found={street.survey}/>
+    <Summary id={street.id} found={street.survey}/>
   } else {
     <h1>"There are no streets yet"</h1>
     if @is_supervisor {
@@ -38,10 +40,11 @@ view SummaryScreen(id: Text) at "/streets/{id}" in Paper {
   live found = await Server.surveys.of_street(id)
 
   <title>{@found.street}</title>
-  <Summary found={@found}/>
+  <Summary id={id} found={@found}/>
 }
 
-view Summary(found: Survey) {
+view Summary(id: Str, found: Survey) {
+  <StreetBar id={id} name={found.street} current={:summary}/>
   <div class="lead">
     <hgroup class="stack" aria-live="polite">
       <h1>{wording.headline(found)}</h1>
@@ -55,23 +58,40 @@ view Summary(found: Survey) {
     <Key/>
   </header>
   <ol class="pipes">
-    for surveyed in found.pipes key surveyed.coverage.pipe.upper { <PipeRow surveyed={surveyed}/> }
+    for surveyed in found.pipes key surveyed.coverage.pipe.upper {
+      <PipeRow street_id={id} surveyed={surveyed}/>
+    }
   </ol>
   <p class="footnote">
     "The sewer flows from left to right. Each pipe has its own scale, with a tick every 10 m. Source: the crews' log."
   </p>
 }
 
-view PipeRow(surveyed: PipeSurvey) {
+view PipeRow(street_id: Str, surveyed: PipeSurvey) {
   live covered = surveyed.coverage
 
   <li class.has-gap={@covered.gap() is not none}>
     <div class="caption">
       <h3>{@covered.pipe.name()} <small>" {meters(@covered.pipe.length)}"</small></h3>
       <p class="verdict">{wording.verdict(@covered)}</p>
+      if @covered.gap() is not none { <NextRunLink street_id={street_id} covered={@covered}/> }
     </div>
     <PipeFigure covered={@covered} marked={surveyed.marks}/>
   </li>
+}
+
+// If just one end has been tried, the form opens at the other.
+view NextRunLink(street_id: Str, covered: Coverage) {
+  live pipe = covered.pipe
+  live untried = match (covered.upper_reach, covered.lower_reach) {
+    (none, some(_)) => copy @pipe.upper
+    (some(_), none) => copy @pipe.lower
+    else => ""
+  }
+
+  <a href="/streets/{street_id}/new-run?pipe={@pipe.upper}&from={@untried}">
+    if @untried.is_empty() { "Log a run in {@pipe.name()}" } else { "Log a run from {@untried}" }
+  </a>
 }
 
 view Figures(found: Survey) {

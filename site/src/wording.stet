@@ -2,6 +2,7 @@
 import ../../share/coverage { Coverage }
 import ../../share/marks { Mark }
 import ../../share/plan { Pipe, meters }
+import ../../share/run { Report }
 import ../../share/survey { Survey, percent }
 
 pub fn headline(found: Survey) -> Text {
@@ -52,6 +53,22 @@ pub fn verdict(covered: Coverage) -> Text {
       (none, none) => "The runs met exactly, {meters(reach)} from {pipe.upper}."
     }
   }
+}
+
+// What a run would do for its pipe, if it were logged.
+pub fn effect(covered: Coverage, report: Report) -> Text {
+  if not report.fits(covered.pipe) {
+    return "{meters(report.distance)} won't fit in a pipe of {meters(covered.pipe.length)}."
+  }
+
+  after = covered.including(report)
+  gain = covered.unseen() - after.unseen()
+  if gain == 0 {
+    return "This run adds nothing that hasn't been seen already."
+  }
+
+  rest = if after.unseen() == 0 { "finishes the pipe" } else { "leaves {meters(after.unseen())}" }
+  "This run adds {meters(gain)} that nobody has seen, and {rest}."
 }
 
 // A pipe's drawing in words, for someone who can't see it.

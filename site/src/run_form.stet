@@ -1,0 +1,143 @@
+// Where a crew logs a run. The drawing beside the form shows what the run would add.
+import calls
+import router
+import widgets/toasts
+import ../../share/coverage { Coverage }
+import ../../share/plan { Pipe, meters }
+import ../../share/run { Distance, Note, Report, Stop }
+import ../../share/survey { PipeSurvey }
+import ../../src/runs
+import ../../src/surveys
+import ./layout { Field, Paper }
+import ./pipe_bar { Band }
+import ./pipe_figure { PipeFigure }
+import ./street_bar { StreetBar }
+import ./wording
+
+// `pipe` is the chosen pipe's upper manhole. It's in the address with `from`, so that the summary
+// can link to the end that's still to be tried.
+view RunForm(
+  id: Text,
+  edit pipe: Text = "",
+  edit from: Text = "",
+) at "/streets/{id}/new-run" in Paper {
+  live found = await Server.surveys.of_street(id)
+  live chosen = @found.pipes.first_where(it => it.coverage.pipe.upper == @pipe)
+  var typed_distance: Distance? = none
+
+  // What stopped a run makes no difference to what it saw, so the drawing needn't wait for that.
+  live so_far = report_in(@chosen?.coverage.pipe, @from, @typed_distance)
+
+  action send(distance: Distance, stop: Stop, note: Note) {
+    skip if running
+
+    report = report_in(@chosen?.coverage.pipe, @from, distance)
+      else fail calls.invalid("Choose the manhole where the camera went in.", field: "from")
+    await Server.runs.log(id, Report { ..report, stop, note })
+    toasts.show("Your run is in the log.", kind: :success)
+    router.push("/streets/{id}")
+  }
+
+  // Someone who got right through needn't look up how far that is.
+  fn fill_in_distance(stop: Stop) {
+    if stop is :far_manhole and @typed_distance is none and @chosen is some(surveyed) {
+      @typed_distance = surveyed.coverage.pipe.length
+    }
+  }
+
+  <title>"Log a run in {@found.street}"</title>
+  <StreetBar id={id} name={@found.street} current={:form}/>
+  <h1>"Log a run"</h1>
+  <form key={id} on.submit={send(form)}>
+    <div>
+      <label>
+        "Pipe"
+        <select value={edit @pipe} on.change={@from = ""} required>
+          <option value="">"Choose a pipe"</option>
+          for listed in @found.pipes.map(it => copy it.coverage.pipe) key listed.upper {
+            <option value={listed.upper}>"{listed.name()} ({meters(listed.length)})"</option>
+          }
+        </select>
+      </label>
+    </div>
+    if @chosen is some(surveyed) {
+      <StartChoice pipe={surveyed.coverage.pipe} from={edit @from}/>
+    }
+    <Field
+      label="Distance reached, in meters"
+      name="distance"
+      value={edit @typed_distance}
+      inputmode="decimal"
+      autocomplete="off"
+      required
+    />
+    <Preview surveyed={@chosen} report={@so_far}/>
+    <StopChoice on.choose={fill_in_distance(value)}/>
+    <Field label="Note, if any" name="note" autocomplete="off"/>
+    <footer><button class="primary">"Add to the log"</button></footer>
+  </form>
+}
+
+fn report_in(pipe: Pipe?, from: Str, distance: Distance?) -> Report? {
+  toward = try (try pipe).opposite(from)
+  Report { from, toward, distance: try distance, stop: :other }
+}
+
+// Neither end is chosen to begin with, since a run from the wrong one would ink the wrong stretch.
+view StartChoice(pipe: Pipe, edit from: Text) {
+  <fieldset name="from" class="choices">
+    <legend>"Starting manhole"</legend>
+    for (manhole, heading) in [(copy pipe.upper, "downstream"), (copy pipe.lower, "upstream")]
+        key manhole {
+      <label>
+        <input
+          type="radio"
+          name="from"
+          value={manhole}
+          checked={@from == manhole}
+          on.change={@from = manhole}
+        />
+        "{manhole}, going {heading}"
+      </label>
+    }
+  </fieldset>
+}
+
+view StopChoice(on.choose: Stop) {
+  <fieldset name="stop" class="choices">
+    <legend>"What stopped the camera"</legend>
+    for choice in Stop.all {
+      <label>
+        <input type="radio" name="stop" value={choice} on.change={on.choose(choice)} required/>
+        {choice.label}
+      </label>
+    }
+  </fieldset>
+}
+
+view Preview(surveyed: PipeSurvey?, report: Report?) {
+  <aside class="preview" aria-label="The pipe so far">
+    if surveyed is some(PipeSurvey { coverage: covered, marks, .. }) {
+      <h2>{covered.pipe.name()}</h2>
+      <PipeFigure
+        covered={if report is some(typed) { covered.including(typed) } else { covered }}
+        marked={marks}
+      >
+        if report is some(typed) {
+          for seen in Coverage.of(covered.pipe, [typed]).seen_stretches() key seen.start.units {
+            <Band class="this-run" stretch={seen} length={covered.pipe.length}>"Your run"</Band>
+          }
+        }
+      </PipeFigure>
+      <p role="status">
+        if report is some(typed) {
+          {wording.effect(covered, typed)}
+        } else {
+          {wording.verdict(covered)}
+        }
+      </p>
+    } else {
+      <p class="muted">"Choose a pipe to see what's been seen of it so far."</p>
+    }
+  </aside>
+}

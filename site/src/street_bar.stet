@@ -1,0 +1,18 @@
+// The line above each of a street's screens, with its name and the way to the others.
+import icons { Icon }
+
+pub type Screen = summary | form
+
+pub view StreetBar(id: Str, name: Str, current: Screen) {
+  <nav class="street-bar" aria-label={name}>
+    <strong>{name}</strong>
+    <a href="/streets/{id}" aria-current={if current is :summary { "page" }}>
+      "Summary"
+    </a>
+    if current is not :form {
+      <a class="button primary" href="/streets/{id}/new-run">
+        <Icon name={icons.plus}/>"Log a run"
+      </a>
+    }
+  </nav>
+}
