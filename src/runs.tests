@@ -180,3 +180,54 @@ test "a run that got right through is logged once, whatever the network does" wi
     expect listed.map(it => copy it.report) == [report("D>C", 60, :far_manhole)]
   })
 }
+
+// ## Reading the log
+
+fn column(tab: BrowserTab, number: Int) -> List<Text> {
+  tab.texts(css("tbody tr > :nth-child({number})"))
+}
+
+test "the log lists every crew's runs, newest first, and a link narrows it to a pipe"
+    with test_tabs {
+  play(() => {
+    (street, ann, bo) = (add_mill_lane(), joined("ann"), joined("bo"))
+    tab = ann.open_tab("/streets/{street}/runs")
+    expect tab.is_visible("No crew has logged a run here yet.")
+    _ = logged(ann, street, Report { ..report("A>B", 12.5), note: "Tap root" })
+    _ = logged(bo, street, report("C>D", 60, :far_manhole))
+    _ = logged(bo, street, report("B>A", 10, :grease))
+    tab.reload()
+    expect column(tab, 1) == ["3", "2", "1"]
+    expect column(tab, 2) == ["A to B", "C to D", "A to B"]
+    expect column(tab, 3) == ["B", "C", "A"]
+    expect column(tab, 4) == ["10.0 m", "60.0 m", "12.5 m"]
+    expect column(tab, 5) == ["Grease", "Reached far manhole", "Roots Tap root"]
+    expect column(tab, 6) == ["bo", "bo", "ann"]
+    expect tab.count(css(`.stretch[style*="left: 75%"][style*="width: 25%"]`)) == 1
+
+    tab.click("Summary")
+    tab.click("2 runs in A to B")
+    expect column(tab, 1) == ["3", "1"]
+  })
+}
+
+test "a crew is offered only its own runs to withdraw, and is asked first" with test_tabs {
+  play(() => {
+    (street, ann) = (add_mill_lane(), joined("ann"))
+    _ = logged(ann, street, report("A>B", 12.5))
+    _ = logged(joined("bo"), street, report("A>B", 10))
+    tab = ann.open_tab("/streets/{street}/runs")
+    expect not tab.is_visible("Withdraw run 2")
+    tab.click("Withdraw run 1")
+    expect tab.is_visible("Withdraw your run of 12.5 m from A toward B?")
+    tab.click("Cancel")
+    expect ann.send(Server.runs.list(street))[0].withdrawn_at is none
+
+    tab.click("Withdraw run 1")
+    tab.click("Withdraw it")
+    expect column(tab, 8) == ["Counts", "Withdrawn"]
+    tab.click("Summary")
+    expect tab.is_visible("30.0 m unseen. Not yet tried from B.")
+    expect tab.texts(css(".annotation")) == ["Roots 10.0 m from A"]
+  })
+}

@@ -1,5 +1,6 @@
 // What the screens share.
 import router
+import widgets/dialog
 import widgets/toasts
 import ../../src/account
 import ./sign_in { SignInAgain }
@@ -43,6 +44,7 @@ pub view Paper(children: view()) in Layout {
     </span>
   </nav>
   <main class="stack">children()</main>
+  <dialog.ConfirmDialog/>
   <toasts.ToastList/>
 }
 

@@ -1,13 +1,16 @@
 // The line above each of a street's screens, with its name and the way to the others.
 import icons { Icon }
 
-pub type Screen = summary | form
+pub type Screen = summary | log | form
 
 pub view StreetBar(id: Str, name: Str, current: Screen) {
   <nav class="street-bar" aria-label={name}>
     <strong>{name}</strong>
     <a href="/streets/{id}" aria-current={if current is :summary { "page" }}>
       "Summary"
+    </a>
+    <a href="/streets/{id}/runs" aria-current={if current is :log { "page" }}>
+      "Run log"
     </a>
     if current is not :form {
       <a class="button primary" href="/streets/{id}/new-run">

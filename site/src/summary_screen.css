@@ -12,7 +12,8 @@
 .caption > * { margin: 0 }
 .caption h3 { font-size: 1.25rem; overflow-wrap: anywhere }
 .caption small { margin-inline-start: 0.25rem; color: var(--faded-ink); font: 0.875rem var(--font-sans); white-space: nowrap }
-.caption a { justify-self: start; font-size: 0.8125rem }
+.links { display: flex; flex-wrap: wrap; gap: 0 1rem; font-size: 0.8125rem }
+.links a { padding-block: 0.15rem; color: var(--ink) }
 .verdict { color: var(--faded-ink); font: 1rem / 1.3 var(--font-serif) }
 .has-gap .verdict { color: var(--ink) }
 .footnote { padding-top: 0.5rem; border-top: 1px solid var(--ink); color: var(--faded-ink); font-size: 0.8125rem }
@@ -23,5 +24,5 @@
 }
 
 @media print {
-  .caption a { display: none }
+  .links { display: none }
 }

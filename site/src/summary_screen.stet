@@ -6,6 +6,7 @@ import ../../src/account
 import ../../src/streets
 import ../../src/surveys
 import ./layout { Paper }
+import ./log_screen { pipe_filter }
 import ./pipe_bar { Key }
 import ./pipe_figure { PipeFigure }
 import ./street_bar { StreetBar }
@@ -74,7 +75,17 @@ view PipeRow(street_id: Str, surveyed: PipeSurvey) {
     <div class="caption">
       <h3>{@covered.pipe.name()} <small>" {meters(@covered.pipe.length)}"</small></h3>
       <p class="verdict">{wording.verdict(@covered)}</p>
-      if @covered.gap() is not none { <NextRunLink street_id={street_id} covered={@covered}/> }
+      <p class="links">
+        if surveyed.run_count > 0 {
+          <a
+            href="/streets/{street_id}/runs?filter={pipe_filter(@covered.pipe)}"
+            aria-label="{wording.runs(surveyed.run_count)} in {@covered.pipe.name()}"
+          >
+            {wording.runs(surveyed.run_count)}
+          </a>
+        }
+        if @covered.gap() is not none { <NextRunLink street_id={street_id} covered={@covered}/> }
+      </p>
     </div>
     <PipeFigure covered={@covered} marked={surveyed.marks}/>
   </li>

@@ -1,0 +1,157 @@
+// A street's log, where everyone reads every run and a crew withdraws its own.
+import fields
+import locale
+import extra/data_table { Query }
+import widgets/dialog
+import widgets/toasts
+import ../../share/coverage { Coverage }
+import ../../share/plan { Meters, Pipe, meters }
+import ../../src/runs { ListedRun }
+import ../../src/streets
+import ./layout { Paper }
+import ./pipe_bar { Band }
+import ./street_bar { StreetBar }
+
+// A run as the table sorts, searches and filters it.
+data Row {
+  id: Text,
+  number: Int,
+  pipe: Text,
+  from: Text,
+  distance: Meters,
+  stop: Text,
+  note: Text,
+  crew: Text,
+  logged_at: Moment,
+  status: Text,
+}
+
+Row is fields.Fields
+
+fn Row.new(listed: ListedRun, number: Int, pipes: [Pipe]) -> Row {
+  report = listed.report
+  Row {
+    id: listed.id,
+    number,
+    // A withdrawn run's pipe may have been taken out of the street since.
+    pipe: pipes.first_where(it => report.is_in(it))?.name() else "{report.from} to {report.toward}",
+    from: report.from,
+    distance: report.distance,
+    stop: report.stop.label,
+    note: report.note,
+    crew: listed.crew,
+    logged_at: listed.logged_at,
+    status: if listed.withdrawn_at is none { "Counts" } else { "Withdrawn" },
+  }
+}
+
+// The `filter` for a link to one pipe's runs.
+pub fn pipe_filter(pipe: Pipe) -> Text { Query {}.with_filter("pipe", pipe.name(), true).filter }
+
+view LogScreen(
+  id: Text,
+  edit search: Text = "",
+  edit filter: Text = "",
+  edit sort: Text = "",
+  edit page: Int = 1,
+  edit page_size: Int = 25,
+) at "/streets/{id}/runs" in Paper {
+  live street = await Server.streets.plan_of(id)
+  live listed = await Server.runs.list(id)
+  live pipes = @street.pipes()
+  live rows = List.filled_by(@listed.size, i => Row(@listed[i], i + 1, @pipes))
+  live columns = [
+    data_table.column("number", "Run", cell_class: "card-top"),
+    data_table.column("pipe", "Pipe", filter: true),
+    data_table.column("from", "From"),
+    data_table.column("distance", "Distance"),
+    data_table.column("stop", "Stopped by", filter: true, cell_class: "wrap", also_shows: ["note"]),
+    data_table.column("crew", "Crew", filter: true, cell_class: "wrap"),
+    data_table.column("logged_at", "Logged"),
+    data_table.column("status", "Status", filter: true),
+  ]
+  live query = Query {
+    search: @search,
+    filter: @filter,
+    sort: @sort,
+    page: @page,
+    page_size: @page_size,
+  }
+
+  live table = data_table.table(
+    @rows,
+    row => row.id,
+    @columns,
+    @query,
+    default_sort: "-number",
+    on.query: (@search, @filter, @sort, @page, @page_size) = value.parts(),
+  )
+
+  <title>"Runs in {@street.name}"</title>
+  <StreetBar id={id} name={@street.name} current={:log}/>
+  <h1>"Every run in {@street.name}"</h1>
+  <data_table.DataTable table={@table} label="Runs" empty="No crew has logged a run here yet.">
+    view cell(row, field) {
+      run = @listed.get(row.number - 1) else return
+      match field {
+        "pipe" => <PipeCell name={row.pipe} run={run} pipes={@pipes}/>
+        "distance" => <span class.withdrawn={run.withdrawn_at is not none}>
+          {meters(row.distance)}
+        </span>
+        "stop" => <span>
+          {row.stop} if not row.note.is_empty() { " " <q>{row.note}</q> }
+        </span>
+        "logged_at" => <time>{locale.date_time(row.logged_at)}</time>
+        "status" => <StatusCell street_id={id} run={run} number={row.number}/>
+        else => "{@table.cell_text(row, field)}"
+      }
+    }
+  </data_table.DataTable>
+}
+
+// The pipe's name, over a thumbnail of the stretch that this run saw.
+view PipeCell(name: Str, run: ListedRun, pipes: [Pipe]) {
+  <div class.withdrawn={run.withdrawn_at is not none}>
+    {name}
+    if pipes.first_where(it => run.report.fits(it)) is some(pipe) {
+      <div class="thumbnail">
+        for seen in Coverage.of(pipe, [run.report]).seen_stretches() key seen.start.units {
+          <Band class="stretch" stretch={seen} length={pipe.length}/>
+        }
+      </div>
+    }
+  </div>
+}
+
+view StatusCell(street_id: Str, run: ListedRun, number: Int) {
+  if run.withdrawn_at is some(moment) {
+    <span class="badge" title={locale.date_time(moment)}>"Withdrawn"</span>
+    return
+  }
+  <span class="counts">
+    "Counts"
+    if run.may_withdraw {
+      <button
+        class="small"
+        aria-label="Withdraw run {number}"
+        on.click={await withdraw(street_id, run)}
+      >
+        "Withdraw"
+      </button>
+    }
+  </span>
+}
+
+fn withdraw(street_id: Str, run: ListedRun) {
+  report = run.report
+  is_sure = await dialog.confirm(
+    "Withdraw your run of {meters(report.distance)} from {report.from} toward {report.toward}?",
+    detail: "It stays in the log, but no longer counts as pipe seen. This can't be undone.",
+    accept: "Withdraw it",
+    is_destructive: true,
+  )
+
+  if not is_sure { return }
+  await Server.runs.withdraw(street_id, run.id)
+  toasts.show("Your run has been withdrawn.")
+}
