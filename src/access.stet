@@ -30,3 +30,8 @@ pub fn run_to_withdraw(db: State, user_id: Str, street_id: Str, id: Str) -> Run 
 
   saved
 }
+
+// A street's runs go with it, and nobody may remove another crew's, even one that's withdrawn.
+pub fn may_delete_street(db: State, user_id: Str, street_id: Str) -> Bool {
+  db.runs.all().under(street_id).values().all(saved => saved.crew_id == user_id)
+}

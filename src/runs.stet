@@ -30,17 +30,7 @@ export query list(user: User, db: State, street_id: Text) -> List<ListedRun> {
 }
 
 export mutation log(edit db: State, edit tx: Tx, street_id: Text, report: Report) {
-  add_to_log(edit db, edit tx, street_id, report)
-}
-
-pub fn add_to_log(edit db: State, edit tx: Tx, street_id: Str, report: Report) {
-  check_fits(access.street(db, street_id), report)
-  note = unicode.trim(report.note)
-  if report.stop is :other and note.is_blank() {
-    fail calls.invalid("Say what stopped the camera.", field: "note")
-  }
-
-  saved = Run { report: Report { ..report, note }, crew_id: tx.user_id, logged_at: tx.now }
+  saved = checked(tx, access.street(db, street_id), report)
   db.runs.insert((street_id, tx.new_id()), saved)
 }
 
@@ -51,6 +41,18 @@ export mutation withdraw(edit db: State, edit tx: Tx, street_id: Text, id: Text)
   if saved.counts() {
     db.runs.put((street_id, id), Run { ..saved, withdrawn_at: tx.now })
   }
+}
+
+// Returns the caller's run as it should be saved, or says what's wrong with their report.
+pub fn checked(tx: Tx, street: Plan, report: Report) -> Run {
+  note = unicode.trim(report.note)
+  tidy = Report { ..report, note }
+  check_fits(street, tidy)
+  if report.stop is :other and note.is_blank() {
+    fail calls.invalid("Say what stopped the camera.", field: "note")
+  }
+
+  Run { report: tidy, crew_id: tx.user_id, logged_at: tx.now }
 }
 
 fn check_fits(street: Plan, report: Report) {

@@ -109,7 +109,20 @@ pub State is saved_state.Stored {
 
     kept_new_runs = checks.keeps_rule("a run that counts fits a pipe of its street", new_runs_fit)
     proved require kept_new_runs
+
+    old_runs_fit = streets.all_changes(before.streets, (street_id, _, new_street) => {
+      street = new_street else return runs.count_under(street_id) == 0
+      after.first_misfit(street_id, street.plan) is none
+    })
+
+    checks.guard_rule("no change to a street leaves a run without its pipe", old_runs_fit)
   }
+}
+
+// Returns a run that counts in this street, and wouldn't fit it if it had this plan.
+pub fn State.first_misfit(self, street_id: Str, proposed: Plan) -> Run? {
+  logged = @runs.all().under(street_id).values()
+  logged.first_where(saved => saved.counts() and not saved.report.fits_street(proposed))
 }
 
 // Returns the position of the first manhole that has the name of one above it.

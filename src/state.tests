@@ -1,6 +1,6 @@
 // These tests break each rule on purpose. The mutations never do, so nothing else would notice if
 // one were weakened or removed.
-import ../share/plan { mill_lane }
+import ../share/plan { Leg, Meters, mill_lane }
 import ../share/run { report }
 
 fn run_by(crew_id: Str) -> Run {
@@ -78,4 +78,17 @@ test "a run that counts fits a pipe of its street" {
   misfit = Run { ..run_by("bo"), report: each(report("B>A", 40.1), report("A>C", 1)) }
   expect not is_allowed("bo", :crew, current => current.runs.put(("mill", "3"), misfit))
   expect not is_allowed("bo", :crew, current => current.runs.put(("nowhere", "3"), run_by("bo")))
+}
+
+test "no change to a street leaves a run without its pipe" {
+  (tenths, top_manhole, is_fine) = each((300, "A", true), (299, "A", false), (400, "Z", false))
+  changed = Plan {
+    name: "Mill Lane",
+    top_manhole,
+    legs: [Leg { id: 1, length: Meters.units(tenths), manhole: "B" }],
+  }
+
+  expect is_allowed("bo", :admin, current => current.streets.put("mill", Street { plan: changed }))
+    == is_fine
+  expect not is_allowed("bo", :admin, current => current.streets.remove("mill"))
 }

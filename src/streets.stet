@@ -1,12 +1,13 @@
 // The streets that are being surveyed. Everyone reads them, and supervisors keep them.
-import calls
+import calls { Edit, Seen }
 import unicode
 import server/backend { Staff, Tx, User }
-import ../share/plan { Leg, Plan }
+import ../share/plan { Leg, Plan, meters }
 import ./access
+import ./account
 import ./runs
 import ./sample
-import ./state { State, Street }
+import ./state { Run, State, Street }
 
 pub data ListedStreet { key id: Text, name: Text, pipe_count: Int }
 
@@ -27,7 +28,12 @@ export mutation add(_: Staff, edit db: State, edit tx: Tx, typed: Plan) -> Text 
 // The sample's runs are logged in the supervisor's own name, so that they can withdraw them.
 export mutation load_sample(_: Staff, edit db: State, edit tx: Tx) -> Text {
   id = add_street(edit db, edit tx, sample.street())
-  for report in sample.reports() { runs.add_to_log(edit db, edit tx, id, report) }
+  street = access.street(db, id)
+  for report in sample.reports() {
+    saved = runs.checked(tx, street, report)
+    db.runs.insert((id, tx.new_id()), saved)
+  }
+
   id
 }
 
@@ -35,6 +41,30 @@ fn add_street(edit db: State, edit tx: Tx, typed: Plan) -> Text {
   id = tx.new_id()
   db.streets.insert(id, Street { plan: checked(db, id, typed) })
   id
+}
+
+export mutation correct(_: Staff, edit db: State, id: Text, change: Edit<Plan>) -> Plan {
+  corrected = checked(db, id, change.over(access.street(db, id)))
+  if db.first_misfit(id, corrected) is some(Run { report, crew_id, .. }) {
+    whose = "{account.name_of(db, crew_id)}'s run of {meters(report.distance)}"
+    fail calls.invalid(
+      "{whose} from {report.from} toward {report.toward} would no longer fit. Leave that pipe as it was, or have them withdraw the run first."
+    )
+  }
+
+  db.streets.put(id, Street { plan: corrected })
+  corrected
+}
+
+export mutation delete(_: Staff, edit db: State, edit tx: Tx, id: Text, seen: Seen<Plan>) {
+  street = access.street(db, id)
+  seen.check_unchanged(street)
+  if not access.may_delete_street(db, tx.user_id, id) {
+    fail calls.forbidden("Another crew has logged a run in {street.name}, so it has to stay.")
+  }
+
+  for key in db.runs.keys_in(:under(id)) { db.runs.remove(key) }
+  db.streets.remove(id)
 }
 
 // Returns the plan as it should be saved under `id`, or says at which field it's wrong.

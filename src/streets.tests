@@ -1,9 +1,12 @@
-import test_tabs
+import tasks
+import test_tabs { css }
 import server/scenarios { anonymous }
-import ../share/plan { mill_lane }
+import ../share/plan { Length, mill_lane }
+import ../share/run { report }
 import ./account { joined, signed_in }
 import ./main { play }
 import ./people { invited }
+import ./runs { logged }
 
 with scenarios
 
@@ -57,12 +60,19 @@ test "a street needs a name that no other street has" {
   })
 }
 
-test "a crew can't add a street, with the page or without it" with test_tabs {
+test "a crew can't add, correct or delete a street, with the page or without it" with test_tabs {
   play(() => {
     ann = joined("ann")
     expect not ann.open_tab("/").is_visible("Add a street")
     expect ann.open_tab("/new-street").is_visible("Only a supervisor can add a street.")
     expect ann.send(Server.streets.add(mill_lane())) fails e and e.kind is :forbidden
+
+    (id, same) = (add_mill_lane(), Edit.of(mill_lane(), mill_lane()))
+    expect not ann.open_tab("/").is_visible("Edit street")
+    expect ann.open_tab("/streets/{id}/edit").is_visible("Only a supervisor can edit a street.")
+    expect ann.send(Server.streets.correct(id, same)) fails e and e.kind is :forbidden
+    expect ann.send(Server.streets.delete(id, Seen.of(mill_lane()))) fails e
+      and e.kind is :forbidden
   })
 }
 
@@ -80,5 +90,92 @@ test "a supervisor loads the sample street, once, and a crew can't" with test_ta
 
     expect admin.send(Server.streets.load_sample()) fails e
       and e.message == "Tanners Row is already in the log."
+  })
+}
+
+// Mill Lane, with another length for the pipe from A to B.
+fn with_first_length(length: Length) -> Plan {
+  var changed = mill_lane()
+  changed.legs[0].length = length
+  changed
+}
+
+test "a pipe can't be made shorter than a run, and making it longer can open a gap" with test_tabs {
+  play(() => {
+    (id, ann) = (add_mill_lane(), joined("ann"))
+    _ = logged(ann, id, report("A>B", 10))
+    _ = logged(ann, id, report("B>A", 30))
+    tab = signed_in("admin").open_tab("/")
+    tab.click("Edit street")
+    tab.type("Pipe 1, in meters", "29.9")
+    tab.click("Save the street")
+    expect tab.has_text(css("form"), "ann's run of 30.0 m from B toward A would no longer fit.")
+
+    tab.type("Pipe 1, in meters", "42")
+    tab.click("Remove pipe 3")
+    tab.click("Save the street")
+    expect tab.is_visible(
+      "27.5 m of Mill Lane remains unseen, with the longest gap between B and C"
+    )
+    expect tab.is_visible("2.0 m unseen. The runs didn't meet.")
+  })
+}
+
+test "a withdrawn run doesn't hold its pipe in place, and can still be read" with test_tabs {
+  play(() => {
+    (id, ann, admin) = (add_mill_lane(), joined("ann"), signed_in("admin"))
+    run_id = logged(ann, id, report("A>B", 10))
+    renaming =
+      Server.streets.correct(id, Edit.of(mill_lane(), Plan { ..mill_lane(), top_manhole: "Z" }))
+    expect admin.send(renaming) fails e and e.kind is :invalid
+    ann.send(Server.runs.withdraw(id, run_id))
+    _ = admin.send(renaming)
+    expect ann.open_tab("/streets/{id}/runs").has_text(css("tbody"), "A to B")
+  })
+}
+
+test "a supervisor whose screen is behind can't undo another's correction, or delete the street" {
+  play(() => {
+    (id, admin, (sue, _)) = (add_mill_lane(), signed_in("admin"), invited("sue", :supervisor))
+    _ = admin.send(Server.streets.correct(id, Edit.of(mill_lane(), with_first_length(41))))
+    expect sue.send(Server.streets.correct(id, Edit.of(mill_lane(), with_first_length(39)))) fails _
+    expect sue.send(Server.streets.delete(id, Seen.of(mill_lane()))) fails e
+      and e.code == "changed_elsewhere"
+    expect sue.send(Server.streets.plan_of(id)) == with_first_length(41)
+  })
+}
+
+test "if a pipe is shortened just as a long run is logged, exactly one of them is saved" {
+  play(() => {
+    simulate(only: [], () => {
+      (id, ann, admin) = (add_mill_lane(), joined("ann"), signed_in("admin"))
+      logging = Server.runs.log(id, report("A>B", 35))
+      shortening = Server.streets.correct(id, Edit.of(mill_lane(), with_first_length(30)))
+      replies = tasks.map_index(2, i => if i == 0 {
+        ann.post_call(logging)
+      } else {
+        admin.post_call(shortening)
+      })
+
+      expect replies.count(reply => reply.status() == 200) == 1
+      expect replies.all(reply => reply.status() < 500)
+    })
+  })
+}
+
+test "a street goes with the supervisor's own runs, but never with another crew's" with test_tabs {
+  play(() => {
+    (id, ann, admin) = (add_mill_lane(), joined("ann"), signed_in("admin"))
+    ann.send(Server.runs.withdraw(id, logged(ann, id, report("A>B", 10))))
+    expect admin.send(Server.streets.delete(id, Seen.of(mill_lane()))) fails e
+      and e.message == "Another crew has logged a run in Mill Lane, so it has to stay."
+
+    sample_id = admin.send(Server.streets.load_sample())
+    tab = admin.open_tab("/streets/{sample_id}/edit")
+    tab.click("Delete the street")
+    tab.click("Delete it")
+    expect tab.address() == "/streets" and not tab.is_visible("Tanners Row")
+    expect ann.send(Server.runs.log(sample_id, report("MH1>MH2", 1))) fails e
+      and e.message == "That street isn't in the log."
   })
 }

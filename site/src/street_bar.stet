@@ -1,9 +1,12 @@
 // The line above each of a street's screens, with its name and the way to the others.
 import icons { Icon }
+import ../../src/account
 
-pub type Screen = summary | log | form
+pub type Screen = summary | log | plan | form
 
 pub view StreetBar(id: Str, name: Str, current: Screen) {
+  live is_supervisor = Server.account.is_supervisor()
+
   <nav class="street-bar" aria-label={name}>
     <strong>{name}</strong>
     <a href="/streets/{id}" aria-current={if current is :summary { "page" }}>
@@ -12,6 +15,11 @@ pub view StreetBar(id: Str, name: Str, current: Screen) {
     <a href="/streets/{id}/runs" aria-current={if current is :log { "page" }}>
       "Run log"
     </a>
+    if @is_supervisor == true {
+      <a href="/streets/{id}/edit" aria-current={if current is :plan { "page" }}>
+        "Edit street"
+      </a>
+    }
     if current is not :form {
       <a class="button primary" href="/streets/{id}/new-run">
         <Icon name={icons.plus}/>"Log a run"

@@ -1,12 +1,15 @@
 // The screens where a supervisor describes a street.
+import calls
 import editing { Draft }
 import icons { Icon }
 import router
+import widgets/dialog
 import ../../share/plan { Leg, Plan }
 import ../../src/account
 import ../../src/streets
 import ../../share/plan
 import ./layout { Field, Paper }
+import ./street_bar { StreetBar }
 
 view NewStreetScreen() at "/new-street" in Paper {
   live is_supervisor = await Server.account.is_supervisor()
@@ -31,6 +34,61 @@ view NewStreetScreen() at "/new-street" in Paper {
     <PlanFields draft={edit @draft}/>
     <footer><button class="primary">"Add the street"</button></footer>
   </form>
+}
+
+view EditStreetScreen(id: Text) at "/streets/{id}/edit" in Paper {
+  live is_supervisor = await Server.account.is_supervisor()
+  live street = await Server.streets.plan_of(id)
+  var draft = Draft.of(@street)
+
+  <title>"Edit {@street.name}"</title>
+  <StreetBar id={id} name={@street.name} current={:plan}/>
+  <h1>"Edit the street"</h1>
+  if not @is_supervisor {
+    <p class="empty">"Only a supervisor can edit a street."</p>
+    return
+  }
+  <p class="standfirst">
+    "Runs keep the distances that their crews measured, so each has to fit the street afterward."
+  </p>
+  <form
+    class="plan-form"
+    edits={edit @draft}
+    key={id}
+    on.submit={
+      await Server.streets.correct(id, form)
+      router.push("/streets/{id}")
+    }
+  >
+    <PlanFields draft={edit @draft}/>
+    <footer>
+      <DeleteButton id={id} street={@street}/>
+      <button class="primary">"Save the street"</button>
+    </footer>
+  </form>
+}
+
+view DeleteButton(id: Str, street: Plan) {
+  live decision = calls.deciding_on(street)
+
+  <button
+    type="button"
+    class="ghost delete"
+    on.click={
+      detail = "Your own runs in it go too. If anyone else has logged one, the street has to stay."
+      if await dialog.confirm(
+        "Delete {street.name}?",
+        detail: detail,
+        accept: "Delete it",
+        is_destructive: true,
+      ) {
+        await Server.streets.delete(id, @decision.seen)
+        router.push("/streets")
+      }
+    }
+  >
+    "Delete the street"
+  </button>
 }
 
 view PlanFields(edit draft: Draft<Plan>) {
