@@ -110,12 +110,15 @@ pub State is saved_state.Stored {
     kept_new_runs = checks.keeps_rule("a run that counts fits a pipe of its street", new_runs_fit)
     proved require kept_new_runs
 
-    old_runs_fit = streets.all_changes(before.streets, (street_id, _, new_street) => {
-      street = new_street else return runs.count_under(street_id) == 0
+    old_runs_fit = streets.all_changes(before.streets, (street_id, old_street, new_street) => {
+      if old_street is none { return true }  // Its runs are new too, so the rule above has them.
+      street = new_street else return runs.keys_in(:under(street_id)).is_empty()
       after.first_misfit(street_id, street.plan) is none
     })
 
-    checks.guard_rule("no change to a street leaves a run without its pipe", old_runs_fit)
+    kept_old_runs =
+      checks.keeps_rule("no change to a street leaves a run without its pipe", old_runs_fit)
+    proved require kept_old_runs
   }
 }
 

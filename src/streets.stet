@@ -63,7 +63,7 @@ export mutation delete(_: Staff, edit db: State, edit tx: Tx, id: Text, seen: Se
     fail calls.forbidden("Another crew has logged a run in {street.name}, so it has to stay.")
   }
 
-  for key in db.runs.keys_in(:under(id)) { db.runs.remove(key) }
+  _ = db.runs.remove_range(:under(id))
   db.streets.remove(id)
 }
 
