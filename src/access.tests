@@ -17,7 +17,6 @@ test "each route keeps users apart" with scenarios {
     :shared("/_calls/reset/*"),
     :shared("/_calls/runs/list"),
     :shared_input("POST /_calls/runs/log", "street_id"),  // Any crew may work in any street.
-    :shared("/_calls/streets/list"),
     :shared("/_calls/streets/plan_of"),
     :shared("/_calls/surveys/*"),
   ])
@@ -61,10 +60,7 @@ fn set_up_users(name: Str) -> Customer {
   Customer {
     people: [user],
     staff: [copy admin, copy clerk],  // They may see every user's data.
-    staff_only: [
-      "/_calls/people/*",
-      "/_calls/streets/* except /_calls/streets/list /_calls/streets/plan_of",
-    ],
+    staff_only: ["/_calls/people/*", "/_calls/streets/* except /_calls/streets/plan_of"],
     refused: [(signed_out, "/_calls/account/my_name"), (clerk, only_for_admins)],
     leavers: [(leaver, admin.new_call(Server.people.set_disabled(leaver_id, true)))],
   }

@@ -9,15 +9,6 @@ import ./runs
 import ./sample
 import ./state { Run, State, Street }
 
-pub data ListedStreet { key id: Text, name: Text, pipe_count: Int }
-
-export query list(_user: User, db: State) -> List<ListedStreet> {
-  access.street_ids(db).map(id => {
-    street = access.street(db, id)
-    ListedStreet { id, name: street.name, pipe_count: street.legs.size }
-  })
-}
-
 export query plan_of(_user: User, db: State, id: Text) -> Plan { access.street(db, id) }
 
 // Returns the new street's id.

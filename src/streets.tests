@@ -7,6 +7,7 @@ import ./account { joined, signed_in }
 import ./main { play }
 import ./people { invited }
 import ./runs { logged }
+import ./surveys
 
 with scenarios
 
@@ -18,7 +19,7 @@ pub fn add_mill_lane(name: Str = "Mill Lane") -> Text {
 test "a new server has no streets, and a visitor can't ask" with test_tabs {
   play(() => {
     expect joined("ann").open_tab("/streets").is_visible("There are no streets yet.")
-    expect anonymous().send(Server.streets.list()) fails e and e.kind is :signed_out
+    expect anonymous().send(Server.surveys.list()) fails e and e.kind is :signed_out
   })
 }
 
@@ -44,7 +45,7 @@ test "a supervisor describes a street, and is told which manhole's name is taken
 
     tab.type("Manhole below pipe 2", "C")
     tab.click("Add the street")
-    saved = sue.send(Server.streets.plan_of(sue.send(Server.streets.list())[0].id))
+    saved = sue.send(Server.streets.plan_of(sue.send(Server.surveys.list())[0].id))
     expect saved.name == "Mill Lane"
     expect saved.pipes().map(pipe => "{pipe.name()} {pipe.length}")
       == ["A to B 40.0", "B to C 25.5"]

@@ -8,6 +8,10 @@ pub data SurveyedStreet { key id: Text, survey: Survey }
 
 export query of_street(_user: User, db: State, id: Text) -> Survey { survey_of(db, id) }
 
+export query list(_user: User, db: State) -> List<SurveyedStreet> {
+  access.street_ids(db).map(id => SurveyedStreet { id, survey: survey_of(db, id) })
+}
+
 export query newest(_user: User, db: State) -> SurveyedStreet? {
   ids = access.street_ids(db)
   id = try ids.first()

@@ -109,3 +109,22 @@ test "an annotation says what the crews found, and whether a later run got past"
     expect style_of(tab, ".pin.is-minor") == "left:10%;"
   })
 }
+
+test "the list of streets puts the one with the most unseen first" {
+  play(() => {
+    (lane, road, ann) = (add_mill_lane(), add_mill_lane("Mill Road"), joined("ann"))
+    _ = logged(ann, lane, report("A>B", 5))
+    _ = logged(ann, road, report("D>C", 30))
+    _ = logged(ann, road, report("D>C", 20))
+
+    tab = ann.open_tab("/streets")
+    expect tab.texts(css("tbody tr > :not(:nth-child(2))")) == [
+      "Mill Lane", "125.5 m", "120.5 m", "C to D", "1",
+      "Mill Road", "125.5 m", "95.5 m", "A to B", "2",
+    ]
+
+    expect style_of(tab, "tbody tr:nth-child(2) .ink") == "left:50%;width:50%;"
+    tab.click("Mill Lane")
+    expect tab.address() == "/streets/{lane}"
+  })
+}
