@@ -231,3 +231,18 @@ test "a crew is offered only its own runs to withdraw, and is asked first" with 
     expect tab.texts(css(".annotation")) == ["Roots 10.0 m from A"]
   })
 }
+
+test "a download has the runs that are shown, and no note can run as a formula" with test_tabs {
+  play(() => {
+    (street, ann) = (add_mill_lane(), joined("ann"))
+    _ = logged(ann, street, Report { ..report("B>A", 12.5), note: "=1+1" })
+    _ = logged(ann, street, report("C>D", 3, :grease))
+    tab = ann.open_tab("/streets/{street}/runs?search=roots")
+    tab.click("Download")
+    file = copy tab.downloads()[0]
+    lines = file.text().replace(`"`, "").lines().map(line => Text(line))
+    expect file.name == "Mill Lane.csv" and lines.size == 2
+    expect lines[1].starts_with("1,A to B,B,12.5,Roots,'=1+1,ann,2027-03-01T09:00:")
+    expect lines[1].ends_with(",Counts")
+  })
+}

@@ -1,5 +1,8 @@
 // A street's log, where everyone reads every run and a crew withdraws its own.
+import browser
+import csv
 import fields
+import icons { Icon }
 import locale
 import extra/data_table { Query }
 import widgets/dialog
@@ -48,6 +51,20 @@ fn Row.new(listed: ListedRun, number: Int, pipes: [Pipe]) -> Row {
 // The `filter` for a link to one pipe's runs.
 pub fn pipe_filter(pipe: Pipe) -> Text { Query {}.with_filter("pipe", pipe.name(), true).filter }
 
+// The mark at the start tells Excel that this is UTF-8.
+fn as_csv(rows: [Row]) -> Text {
+  var sheet =
+    csv.Writer.for_people(',', [:general, :words, :words, :general, :words, :words, :words])
+  sheet.write_row([
+    "Run", "Pipe", "From", "Meters", "Stopped by", "Note", "Crew", "Logged", "Status",
+  ])
+  for Row { number, pipe, from, distance, stop, note, crew, logged_at, status, .. } in rows {
+    sheet.write_row(["{number}", pipe, from, "{distance}", stop, note, crew, "{logged_at}", status])
+  }
+
+  "\u{feff}{sheet.take_text()}"
+}
+
 view LogScreen(
   id: Text,
   edit search: Text = "",
@@ -91,6 +108,14 @@ view LogScreen(
   <StreetBar id={id} name={@street.name} current={:log}/>
   <h1>"Every run in {@street.name}"</h1>
   <data_table.DataTable table={@table} label="Runs" empty="No crew has logged a run here yet.">
+    view buttons() {
+      <button
+        on.click={Files.download(File([as_csv(@table.matching_rows())], "{@street.name}.csv"))}
+      >
+        <Icon name={icons.download}/>
+        "Download"
+      </button>
+    }
     view cell(row, field) {
       run = @listed.get(row.number - 1) else return
       match field {
