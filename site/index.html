@@ -1,5 +1,6 @@
 <!doctype html>
-<html lang="en">
+<!-- The page is always light, since dark ink is what "seen" looks like. -->
+<html lang="en" class="light">
 <head>
   <meta charset="utf-8">
   <meta name="viewport" content="width=device-width, initial-scale=1">

@@ -10,18 +10,18 @@
   --font-heading: var(--font-serif);
   --ink: #1c1a17;
   --faded-ink: #625c52;
-  --newsprint: #faf7f0;
   --hairline: #d6cfbf;
   --pale: #f3e6cf;
   --spot: #b3321c;
+  --background: #faf7f0;
+  --secondary: #eee8da;
 }
 
-body { background: var(--newsprint) }
 h1 { font-size: clamp(1.9rem, 4.6vw, 3.1rem); font-weight: 700; line-height: 1.06; letter-spacing: -0.015em; overflow-wrap: anywhere }
 h2, h3 { font-family: var(--font-serif); font-weight: 700 }
 h2 { font-size: 1.45rem }
 
-.sheet-of-paper { max-width: 72rem; margin-inline: auto; padding: 0 clamp(1rem, 4vw, 2.5rem) 4rem; background: none }
+.sheet-of-paper { max-width: 72rem; margin-inline: auto; padding: 0 clamp(1rem, 4vw, 2.5rem) 4rem }
 .masthead { padding-block: 1.1rem 0.6rem; border-bottom: 4px double var(--ink); text-align: center }
 .masthead a { color: var(--ink); font: 700 clamp(1.4rem, 4vw, 2.3rem) / 1.1 var(--font-serif); font-variant: small-caps; letter-spacing: 0.02em; text-decoration: none }
 
@@ -35,7 +35,7 @@ h2 { font-size: 1.45rem }
 .standfirst { max-width: 46rem; color: var(--faded-ink); font: 1.2rem / 1.4 var(--font-serif) }
 .short-form { max-width: 28rem }
 .entrance { max-width: 28rem; margin: 2rem auto; --gap: 1.5rem }
-.entrance .standfirst { text-align: center }
+.entrance h1 { font-size: 1.9rem }
 
 .sign-in { width: 100%; max-width: 24rem; margin-inline: auto }
 .signed-out { visibility: hidden }

@@ -197,7 +197,7 @@ test "the log lists every crew's runs, newest first, and a link narrows it to a 
     _ = logged(bo, street, report("C>D", 60, :far_manhole))
     _ = logged(bo, street, report("B>A", 10, :grease))
     tab.reload()
-    expect column(tab, 1) == ["3", "2", "1"]
+    expect column(tab, 1) == ["No. 3", "No. 2", "No. 1"]
     expect column(tab, 2) == ["A to B", "C to D", "A to B"]
     expect column(tab, 3) == ["B", "C", "A"]
     expect column(tab, 4) == ["10.0 m", "60.0 m", "12.5 m"]
@@ -207,7 +207,7 @@ test "the log lists every crew's runs, newest first, and a link narrows it to a 
 
     tab.click("Summary")
     tab.click("2 runs in A to B")
-    expect column(tab, 1) == ["3", "1"]
+    expect column(tab, 1) == ["No. 3", "No. 1"]
   })
 }
 

@@ -2,31 +2,30 @@
 // import that file here.
 import calls { CallError }
 import site
-import ./layout { Entrance }
+import ./layout { Layout }
 import ./account_screen
 import ./log_screen
 import ./people_screen
 import ./reset_screens
 import ./run_form
-import ./sign_in { SignInForm }
 import ./street_form
 import ./streets_screen
 import ./summary_screen
+import ./welcome { Welcome }
 
 // The page's settings, which an ordinary app leaves as they are.
 const config = site.Config {}
 
 // This takes a screen's place if there's no such address, or if a query that the screen awaits is
 // refused.
-view ErrorPage(error: CallError) at else in Entrance {
+view ErrorPage(error: CallError) at else in Layout {
   // If a session has just ended, the layout is already offering a sign-in.
   if error.kind is :signed_out and not Server.session_ended {
-    <p class="standfirst">
-      "The crews' shared camera log. It joins the runs from opposite manholes, and shows which stretches nobody has seen yet."
-    </p>
-    <SignInForm/>
+    <Welcome/>
   } else {
-    <h1>{error.message}</h1>
-    <a href="/">"Go to the front page"</a>
+    <div class="entrance stack">
+      <h1>{error.message}</h1>
+      <a href="/">"Go to the front page"</a>
+    </div>
   }
 }

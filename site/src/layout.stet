@@ -5,13 +5,13 @@ import widgets/toasts
 import ../../src/account
 import ./sign_in { SignInAgain }
 
-// Goes around every screen. The page is always light, since dark ink is what "seen" looks like.
+// Goes around every screen.
 pub view Layout(children: view()) {
   <title>"How Much Pipe We Saw"</title>
   if Server.session_ended { <SignInAgain/> }
 
   // An invisible screen keeps its typing and its scroll position.
-  <div class="light sheet-of-paper" class.signed-out={Server.session_ended}>
+  <div class="sheet-of-paper" class.signed-out={Server.session_ended}>
     <header class="masthead"><a href="/">"How Much Pipe We Saw"</a></header>
     children()
   </div>

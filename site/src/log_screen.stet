@@ -119,6 +119,7 @@ view LogScreen(
     view cell(row, field) {
       run = @listed.get(row.number - 1) else return
       match field {
+        "number" => "No. {row.number}"
         "pipe" => <PipeCell name={row.pipe} run={run} pipes={@pipes}/>
         "distance" => <span class.withdrawn={run.withdrawn_at is not none}>
           {meters(row.distance)}
@@ -150,7 +151,7 @@ view PipeCell(name: Str, run: ListedRun, pipes: [Pipe]) {
 
 view StatusCell(street_id: Str, run: ListedRun, number: Int) {
   if run.withdrawn_at is some(moment) {
-    <span class="badge" title={locale.date_time(moment)}>"Withdrawn"</span>
+    <span class="was-withdrawn" title={locale.date_time(moment)}>"Withdrawn"</span>
     return
   }
   <span class="counts">

@@ -3,13 +3,13 @@
 .ticks { position: absolute; inset: 100% 0 auto; height: 5px; background-image: linear-gradient(to right, var(--faded-ink) 1px, transparent 1px); print-color-adjust: exact }
 
 /* A manhole is a cover that's seen from above, with its name inside. */
-.manhole { display: grid; place-items: center; box-sizing: border-box; min-height: 2.75rem; margin: -0.625rem 0; padding: 0.1rem; border: 2px solid var(--ink); border-radius: 1.375rem; background: var(--newsprint); font-size: 0.75rem; font-weight: 700; line-height: 1.05; text-align: center; overflow-wrap: anywhere }
+.manhole { display: grid; place-items: center; box-sizing: border-box; min-height: 2.75rem; margin: -0.625rem 0; padding: 0.1rem; border: 2px solid var(--ink); border-radius: 1.375rem; background: var(--background); font-size: 0.75rem; font-weight: 700; line-height: 1.05; text-align: center; overflow-wrap: anywhere }
 .upper { grid-area: upper }
 .lower { grid-area: lower }
 
 .pin, .annotation { --mark: var(--spot) }
 .is-minor { --mark: var(--faded-ink) }
-.pin { position: absolute; z-index: 1; top: 50%; box-sizing: border-box; width: 0.875rem; height: 0.875rem; border: 2px solid var(--newsprint); background: var(--mark); transform: translate(-50%, -50%) rotate(45deg); print-color-adjust: exact }
+.pin { position: absolute; z-index: 1; top: 50%; box-sizing: border-box; width: 0.875rem; height: 0.875rem; border: 2px solid var(--background); background: var(--mark); transform: translate(-50%, -50%) rotate(45deg); print-color-adjust: exact }
 
 /* A leader runs from each annotation toward the pipe, and is cut off where it gets there. */
 .above, .below { display: grid; gap: 0.2rem; min-height: 0.625rem; margin-inline: -1px; padding-inline: 1px; overflow: hidden }

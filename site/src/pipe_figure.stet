@@ -45,7 +45,7 @@ view Annotations(pipe: Pipe, marked: [Mark], ...div) {
         style.--at="{share_of(pipe.length, mark.at)}%"
       >
         <b>{mark.stop.label}</b>
-        " {wording.mark_place(pipe, mark)}"
+        " {wording.unbroken(wording.mark_place(pipe, mark))}"
         if not mark.note.is_empty() { " " <q>{mark.note}</q> }
       </p>
     }

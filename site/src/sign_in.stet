@@ -8,9 +8,9 @@ pub view SignInForm() {
   var is_joining = false
 
   <div class="card stack sign-in">
-    <h1>
+    <h2>
       if @is_joining { "Join as a crew" } else { "Welcome" }
-    </h1>
+    </h2>
     if @is_joining {
       <JoinForm/>
     } else {

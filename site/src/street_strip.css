@@ -4,7 +4,7 @@
 .section { position: relative; flex: none; padding-top: 2.25rem }
 
 /* A shaft drops from the street to the end of each pipe. */
-.shaft { position: absolute; z-index: 1; inset: 0 -0.25rem -0.25rem auto; box-sizing: border-box; width: 0.5rem; border: 1.5px solid var(--ink); border-top: 0; background: var(--newsprint) }
+.shaft { position: absolute; z-index: 1; inset: 0 -0.25rem -0.25rem auto; box-sizing: border-box; width: 0.5rem; border: 1.5px solid var(--ink); border-top: 0; background: var(--background) }
 .shaft.first { inset-inline: -0.25rem auto }
 .shaft span { position: absolute; top: 0.45rem; right: 0.65rem; max-width: 5rem; overflow: hidden; font-size: 0.75rem; text-overflow: ellipsis; white-space: nowrap }
 .shaft.first span { inset-inline: 0.65rem auto }

@@ -49,7 +49,7 @@ view Summary(id: Str, found: Survey) {
   <div class="lead">
     <hgroup class="stack" aria-live="polite">
       <h1>{wording.headline(found)}</h1>
-      <p class="standfirst">{wording.standfirst(found)}</p>
+      <p class="standfirst">{wording.unbroken(wording.standfirst(found))}</p>
     </hgroup>
     <Figures found={found}/>
   </div>

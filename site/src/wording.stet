@@ -89,6 +89,9 @@ pub fn mark_place(pipe: Pipe, mark: Mark) -> Text {
   places.join(", ")
 }
 
+// Keeps each "m" on the same line as its number.
+pub fn unbroken(sentence: Str) -> Text { sentence.replace(" m ", "\u{a0}m ") }
+
 pub fn runs(count: Int) -> Text { count.with_noun("run", "runs") }
 
 // Ends a sentence about a pipe's gap.
