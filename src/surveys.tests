@@ -1,9 +1,9 @@
 // These read the summary back from the page, and compare it with answers worked out by hand.
 import test_tabs { BrowserTab, css, role }
 import server/scenarios { becomes_true }
-import ../share/plan { Meters }
+import ../share/plan { Meters, Plan, mill_lane }
 import ../share/run { Report, report }
-import ./account { joined }
+import ./account { joined, signed_in }
 import ./main { play }
 import ./runs { logged }
 import ./streets { add_mill_lane }
@@ -126,5 +126,22 @@ test "the list of streets puts the one with the most unseen first" {
     expect style_of(tab, "tbody tr:nth-child(2) .ink") == "left:50%;width:50%;"
     tab.click("Mill Lane")
     expect tab.address() == "/streets/{lane}"
+  })
+}
+
+test "the summary's links work whatever a manhole is called" {
+  play(() => {
+    (ann, odd_name) = (joined("ann"), "No. 4&5, 50%")
+    street =
+      signed_in("admin").send(Server.streets.add(Plan { ..mill_lane(), top_manhole: odd_name }))
+    _ = logged(ann, street, report("B>{odd_name}", 5))
+    _ = logged(ann, street, report("C>D", 5))
+
+    tab = ann.open_tab("/")
+    tab.click("Log a run from {odd_name}")
+    expect tab.is_checked("{odd_name}, going downstream")
+    tab.back()
+    tab.click("1 run in {odd_name} to B")
+    expect tab.texts(css("tbody tr > :first-child")) == ["No. 1"]
   })
 }

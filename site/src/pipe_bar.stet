@@ -38,6 +38,6 @@ pub view Key() {
     <li><span class="bar"><span class="ink"></span></span>"Seen"</li>
     <li><span class="bar"><span class="twice"></span></span>"Seen from both ends"</li>
     <li><span class="bar"><span class="gap"></span></span>"Unseen"</li>
-    <li><span class="diamond"></span>"Blockage"</li>
+    <li><span class="pointer"></span>"Blockage"</li>
   </ul>
 }

@@ -1,22 +1,25 @@
-.pipe-figure { display: grid; grid-template: ". above ." "upper pipe lower" ". below ." / 2.75rem minmax(0, 1fr) 2.75rem; align-items: start }
+.pipe-figure { display: grid; grid-template: ". above ." "upper pipe lower" ". below ." / auto minmax(0, 1fr) auto; align-items: start }
 .pipe { position: relative; grid-area: pipe }
 .ticks { position: absolute; inset: 100% 0 auto; height: 5px; background-image: linear-gradient(to right, var(--faded-ink) 1px, transparent 1px); print-color-adjust: exact }
 
 /* A manhole is a cover that's seen from above, with its name inside. */
-.manhole { display: grid; place-items: center; box-sizing: border-box; min-height: 2.75rem; margin: -0.625rem 0; padding: 0.1rem; border: 2px solid var(--ink); border-radius: 1.375rem; background: var(--background); font-size: 0.75rem; font-weight: 700; line-height: 1.05; text-align: center; overflow-wrap: anywhere }
+.manhole { display: grid; place-items: center; box-sizing: border-box; min-width: 2.75rem; max-width: min(7rem, 19vw); min-height: 2.75rem; margin: -0.625rem 0; padding: 0.1rem 0.35rem; border: 2px solid var(--ink); border-radius: 1.375rem; background: var(--background); font-size: 0.75rem; font-weight: 700; line-height: 1.05; text-align: center; overflow-wrap: anywhere }
 .upper { grid-area: upper }
 .lower { grid-area: lower }
 
 .pin, .annotation { --mark: var(--spot) }
 .is-minor { --mark: var(--faded-ink) }
-.pin { position: absolute; z-index: 1; top: 50%; box-sizing: border-box; width: 0.875rem; height: 0.875rem; border: 2px solid var(--background); background: var(--mark); transform: translate(-50%, -50%) rotate(45deg); print-color-adjust: exact }
+
+/* A pin points at the pipe from outside it, so that it can't hide a short gap. */
+.pin { position: absolute; bottom: 100%; width: 0.7rem; height: 0.55rem; background: var(--mark); clip-path: polygon(0 0, 100% 0, 50% 100%); translate: -50%; print-color-adjust: exact }
+.pin.is-below { top: 100%; scale: 1 -1 }
 
 /* A leader runs from each annotation toward the pipe, and is cut off where it gets there. */
 .above, .below { display: grid; gap: 0.2rem; min-height: 0.625rem; margin-inline: -1px; padding-inline: 1px; overflow: hidden }
 .above { grid-area: above }
 .below { grid-area: below }
-.above:has(p) { padding-bottom: 0.6rem }
-.below:has(p) { padding-top: 0.8rem }
+.above:has(p) { padding-bottom: 0.8rem }
+.below:has(p) { padding-top: 0.9rem }
 .annotation { position: relative; font-size: 0.8125rem; line-height: 1.25; overflow-wrap: anywhere }
 .annotation::before { content: ""; position: absolute; height: 500rem; border-left: 1px solid var(--mark) }
 .annotation b { color: var(--mark) }

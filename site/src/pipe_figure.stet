@@ -14,11 +14,7 @@ pub view PipeFigure(covered: Coverage, marked: [Mark], children: view()) {
   live pipe = covered.pipe
 
   <div class="pipe-figure">
-    <Annotations
-      class="above"
-      pipe={@pipe}
-      marked={marked.filter(it => it.at * 2 <= @pipe.length)}
-    />
+    <Annotations class="above" pipe={@pipe} marked={marked.filter(it => is_above(it, @pipe))}/>
     <p class="manhole upper">{@pipe.upper}</p>
     <div class="pipe" role="img" aria-label={wording.drawing(covered)}>
       <PipeBar covered={covered}>children()</PipeBar>
@@ -26,13 +22,14 @@ pub view PipeFigure(covered: Coverage, marked: [Mark], children: view()) {
       for position, mark in marked key position {
         <div
           class="pin"
+          class.is-below={not is_above(mark, @pipe)}
           class.is-minor={is_minor(mark)}
           style.left="{share_of(@pipe.length, mark.at)}%"
         ></div>
       }
     </div>
     <p class="manhole lower">{@pipe.lower}</p>
-    <Annotations class="below" pipe={@pipe} marked={marked.filter(it => it.at * 2 > @pipe.length)}/>
+    <Annotations class="below" pipe={@pipe} marked={marked.filter(it => not is_above(it, @pipe))}/>
   </div>
 }
 
@@ -51,6 +48,8 @@ view Annotations(pipe: Pipe, marked: [Mark], ...div) {
     }
   </div>
 }
+
+fn is_above(mark: Mark, pipe: Pipe) -> Bool { mark.at * 2 <= pipe.length }
 
 // The spot color is kept for what may still be in the way.
 fn is_minor(mark: Mark) -> Bool { mark.is_passed or not mark.stop.is_blockage }

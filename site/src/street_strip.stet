@@ -1,9 +1,9 @@
 // The whole street in section, with every pipe to the same scale.
-import ../../share/plan { Meters }
+import ../../share/coverage { Coverage }
 import ../../share/survey { Survey }
-import ./pipe_bar { PipeBar, share_of }
+import ./pipe_bar { Band, PipeBar, share_of }
 
-// A manhole's name is left out if it's within this percentage of the street from its neighbor's.
+// A pipe that's less than this percentage of the street has no room for a manhole's name.
 const room_for_a_name = 5.0
 
 pub view StreetStrip(found: Survey) {
@@ -17,26 +17,31 @@ pub view StreetStrip(found: Survey) {
         covered = surveyed.coverage
         width = share_of(found.length(), covered.pipe.length)
         <div class="section" class.is-tight={width < room_for_a_name} style.width="{width}%">
-          if position == 0 {
-            <b class="shaft first"><span>{covered.pipe.upper}</span></b>
-          }
+          <Manholes covered={covered} is_first={position == 0}/>
           <PipeBar covered={covered}/>
-          if @longest == covered and covered.gap() is some(gap) {
-            <Bracket start={gap.start} end={gap.end} length={covered.pipe.length}/>
-          }
-          <b class="shaft"><span>{covered.pipe.lower}</span></b>
+          if @longest == covered { <Bracket found={found} position={position}/> }
         </div>
       }
     </div>
   </div>
 }
 
-view Bracket(start: Meters, end: Meters, length: Meters) {
-  <div
-    class="bracket"
-    style.left="{share_of(length, start)}%"
-    style.width="{share_of(length, end - start)}%"
-  >
-    <span>"Longest gap"</span>
+view Manholes(covered: Coverage, is_first: Bool) {
+  <div class="names">
+    if is_first { <b class="first">{covered.pipe.upper}</b> }
+    <b>{covered.pipe.lower}</b>
   </div>
+  if is_first { <div class="shaft first"></div> }
+  <div class="shaft"></div>
+}
+
+view Bracket(found: Survey, position: Int) {
+  covered = found.pipes.get(position)?.coverage else return
+  gap = covered.gap() else return
+  above = found.pipes[..position].sum(it => it.coverage.pipe.length)
+  middle = above + gap.start + gap.length().div(2, :down)
+
+  <Band class="bracket" stretch={gap} length={covered.pipe.length}>
+    <span style.--along="{share_of(found.length(), middle)}%">"Longest gap"</span>
+  </Band>
 }
