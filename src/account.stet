@@ -1,5 +1,7 @@
 // Joining, signing in, and a user's own account.
 import calls
+import error
+import unicode
 import server/backend { Password, Session, User }
 import ../share/joining { anyone_may_join }
 import ./account_mail
@@ -9,6 +11,14 @@ import ./state { database, State }
 pub type UserName = state.UserName
 
 pub fn name_of(db: State, user_id: Str) -> Text { db.names.get(user_id) else "" }
+
+// The log shows a run under its crew's name, so a newcomer can't have one that's in use.
+pub fn is_name_taken(db: State, name: Str, user_id: Str) -> Bool {
+  wanted = unicode.name_key(name)
+  db.names.all().to_list().any(((id, other)) => id != user_id and unicode.name_key(other) == wanted)
+}
+
+pub const name_is_taken = "Another crew has that name. Choose one that tells you apart."
 
 export query my_name(user: User, db: State) -> Text { name_of(db, user.id) }
 
@@ -31,6 +41,7 @@ export mutation join(
   if not anyone_may_join { fail calls.forbidden("You need an invitation to join.") }
   account_mail.check_can_send()
   backend.sign_up_with_code(edit session, email, password, code, database, (draft, user) => {
+    if is_name_taken(draft.state, name, user.id) { fail error.bad_request(name_is_taken) }
     draft.state.names.insert(user.id, name)
   })
 }

@@ -80,3 +80,17 @@ test "nobody joins without the code that was mailed to their address" with scena
     expect anonymous().send(Server.account.sign_in("bo@example.com", "a-password")) fails _
   })
 }
+
+test "nobody joins or is invited under a name that another crew has" with scenarios {
+  play(() => {
+    (_, since) = (joined("ann"), checkpoint())
+    inviting = Server.people.invite("ANN", "cy@example.com", :crew)
+    expect signed_in("admin").send(inviting) fails e and e.message == name_is_taken
+    if not anyone_may_join { return }
+
+    _ = post_join("bo", none)
+    joining = Server.account.join("Ann ", "bo@example.com", "a-password", mailed_code("bo", since))
+    expect anonymous().send(joining) fails e and e.message == name_is_taken
+    expect post_join("bo", mailed_code("bo", since)).status() == 200
+  })
+}
