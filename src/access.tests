@@ -1,7 +1,7 @@
 import server/access_test { Customer }
 import server/scenarios { anonymous }
 import server/two_worlds
-import ../share/run { report }
+import ../share/run { Report, report }
 import ./account { joined, signed_in }
 import ./main { play }
 import ./people { invited }
@@ -56,7 +56,8 @@ fn set_up_users(name: Str) -> Customer {
   street = add_mill_lane("{name} lane")
   _ = logged(leaver, street, report("A>B", 5))
   user.send(Server.runs.withdraw(street, logged(user, street, report("A>B", 6))))
-  _ = logged(user, street, report("B>A", 7))
+  _ = logged(user, street, report("B>A", 40, :far_manhole))
+  _ = logged(user, street, Report { ..report("B>A", 7, :other), note: "A brick" })
   Customer {
     people: [user],
     staff: [copy admin, copy clerk],  // They may see every user's data.
