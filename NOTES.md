@@ -3,7 +3,8 @@
 ## Open questions
 - **Does "everyone can read all runs" include people who haven't signed in?** We took it to mean everyone with an account. Anyone with an email address can get one, unless share/joining.stet says otherwise.
 - **Does a gap go on past a manhole?** We end it there, since a camera can go in at any manhole. Two unseen pipes in a row are two gaps.
-- **May a supervisor withdraw a crew's run?** The brief says that crews withdraw only their own, so we let nobody else do it. A wrong run by a crew that has left stays in the log.
+- **May a supervisor withdraw a crew's run?** The brief says that crews withdraw only their own, so we let nobody else do it. A wrong run by a crew that has left stays in the log, and goes on counting.
+- **Are meters right?** The brief gives no unit. We use meters, to one decimal place.
 
 ## Rules that must always hold
 Who may see and do what:
@@ -16,7 +17,7 @@ Who may see and do what:
 The log:
 - Nobody logs a run in another crew's name.
 - Nobody withdraws, changes or removes another crew's run, not even an admin.
-- A run is never rewritten. It can only be withdrawn, and then stays withdrawn.
+- A run is never rewritten. It can only be withdrawn, and then stays withdrawn. It leaves the log only if its street is deleted.
 - A distance longer than the pipe is refused, and the log stays as it was.
 - Every run that counts fits a pipe of its street, even after the street is corrected.
 - A run is logged once, however often a bad connection sends it.
@@ -27,3 +28,19 @@ The summary:
 - Overlapping runs count only once.
 - The headline gives the total of the gaps, and no gap is longer than the one that it names.
 - The summary never says that a street has all been seen while any of it hasn't.
+
+## Other rules
+- A run of 0 m is allowed. It sees nothing, but marks a blockage at the manhole.
+- A run that "reached the far manhole" has to be exactly as long as the pipe. One that was stopped by "something else" needs a note.
+- A withdrawn run stays in the log, struck through, and keeps its number.
+- Runs that were stopped at the same spot by the same thing share one annotation, with the latest note.
+- A blockage turns gray once a later run gets past it. "Later" goes by when the runs were logged. A stop for cable or camera trouble is always gray, and goes once it's passed.
+- Of two equal gaps, the headline names the one further upstream.
+- The front page has the street that was added last.
+- A street is one line of 1 to 50 pipes, each of 0.1 to 1,000 m. It has no branches.
+- Streets, a street's manholes, and crews that join or are invited all need different names. Capitals make no difference.
+- A street can't be edited so that a run that counts would no longer fit. That includes renaming either of its manholes, and changing the length of a pipe that a run went right through to the far manhole.
+- When a pipe's length is corrected, each run keeps its distance from its own manhole, so a gap may open or close.
+- A street can't be deleted once anyone else has logged a run in it, even a withdrawn one.
+- The sample street is offered while there are no streets. Its runs are in the name of whoever loaded it.
+- The page is always light, even on a device in dark mode, so that ink always means "seen".

@@ -6,7 +6,7 @@ pub data Stretch { start: Meters, end: Meters } where 0 <= start < end
 
 pub fn Stretch.length(self) -> Meters { @end - @start }
 
-// Where a run ended. This is the only place that turns a crew's distance round.
+// Where a run ended.
 pub fn spot(pipe: Pipe, report: Report) -> Meters {
   require report.fits(pipe)
   claim 0 <= result <= pipe.length

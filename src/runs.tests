@@ -133,8 +133,10 @@ test "one crew is stopped by roots, and another finishes from the other end" wit
     expect bo.is_visible("This run adds 27.5 m that nobody has seen, and finishes the pipe.")
     expect style_of(bo, ".this-run") == "left:25%;width:75%;"
     bo.click("Grease")
+    bo.type("Note, if any", "Below the cafe")
     bo.click("Add to the log")
     expect scenarios.becomes_true(2s, () => ann.is_visible("The runs met, and overlap by 2.5 m."))
+    expect ann.texts(css(".annotation"))[0] == "Grease 30.0 m from B Below the cafe"
   })
 }
 
@@ -195,6 +197,7 @@ test "the log lists every crew's runs, newest first, and a link narrows it to a 
     expect tab.is_visible("No crew has logged a run here yet.")
     _ = logged(ann, street, Report { ..report("A>B", 12.5), note: "Tap root" })
     _ = logged(bo, street, report("C>D", 60, :far_manhole))
+    scenarios.wait(2h)
     _ = logged(bo, street, report("B>A", 10, :grease))
     tab.reload()
     expect column(tab, 1) == ["No. 3", "No. 2", "No. 1"]
@@ -203,6 +206,8 @@ test "the log lists every crew's runs, newest first, and a link narrows it to a 
     expect column(tab, 4) == ["10.0 m", "60.0 m", "12.5 m"]
     expect column(tab, 5) == ["Grease", "Reached far manhole", "Roots Tap root"]
     expect column(tab, 6) == ["bo", "bo", "ann"]
+    expect column(tab, 7)
+      == ["Mar 1, 2027, 11:00 AM", "Mar 1, 2027, 9:00 AM", "Mar 1, 2027, 9:00 AM"]
     expect tab.count(css(`.stretch[style*="left: 75%"][style*="width: 25%"]`)) == 1
 
     tab.click("Summary")

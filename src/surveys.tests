@@ -71,13 +71,14 @@ test "each pipe is inked where it was seen, and pale where it wasn't" {
     expect style_of(tab, ".pipes li:nth-child(3) .twice") == "left:50%;width:10%;"
     expect tab.count(css(".pipes .ink")) == 3
       and tab.texts(css(".pipes .gap")) == ["26.0 m", "25.5 m"]
+    expect style_of(tab, ".pipes li:nth-child(1) .ticks") == "background-size:25%;"
     expect tab.texts(css(".pipes .manhole")) == ["A", "B", "B", "C", "C", "D"]
     expect tab.is_visible(role(:img, "A to B has a gap of 26.0 m, which starts 10.0 m from A."))
 
     // In the strip, the first pipe is 40 m of 125.5, and its gap has the bracket.
     expect style_of(tab, ".section:nth-child(1)") == "width:31.87%;"
     expect style_of(tab, ".section:nth-child(1) .bracket") == "left:25%;width:65%;"
-    expect tab.count(css(".bracket")) == 1
+    expect tab.count(css(".bracket")) == 1 and tab.texts(css(".names b")) == ["A", "B", "C", "D"]
   })
 }
 

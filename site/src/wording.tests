@@ -49,3 +49,11 @@ test "a pipe's verdict says whether its runs met" {
   expect verdict_on([report("A>B", 40, :far_manhole)]) == "Seen right through from A."
   expect verdict_on([report("A>B", 15), report("B>A", 40)]) == "Seen right through from B."
 }
+
+test "a run's effect counts only what nobody has seen" {
+  covered = copy surveyed([report("A>B", 15)]).pipes[0].coverage
+  expect effect(covered, report("A>B", 15))
+    == "This run adds nothing that hasn't been seen already."
+  expect effect(covered, report("A>B", 16))
+    == "This run adds 1.0 m that nobody has seen, and leaves 24.0 m."
+}
