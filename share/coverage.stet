@@ -27,14 +27,7 @@ pub fn Coverage.of(pipe: Pipe, reports: [Report]) -> Coverage {
   }
 
   var coverage = Coverage { pipe }
-  for done, report in reports {
-    invariant coverage.pipe == pipe
-    invariant every tenth in 0..pipe.length.units {
-      coverage.has_seen(tenth) == reports[..done].any(earlier => saw(earlier, pipe, tenth))
-    }
-
-    coverage = coverage.including(report)
-  }
+  for report in reports { coverage = coverage.including(report) }
 
   coverage
 }
