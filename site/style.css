@@ -13,8 +13,8 @@
   --hairline: #d6cfbf;
   --pale: #f3e6cf;
   --spot: #b3321c;
-  --background: #faf7f0;
-  --secondary: #eee8da;
+  --background: light-dark(#faf7f0, #1c1a17);
+  --secondary: light-dark(#eee8da, #35312b);
 }
 
 h1 { font-size: clamp(1.9rem, 4.6vw, 3.1rem); font-weight: 700; line-height: 1.06; letter-spacing: -0.015em; overflow-wrap: anywhere }
