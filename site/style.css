@@ -14,7 +14,8 @@
   --pale: #f3e6cf;
   --spot: #b3321c;
   --background: light-dark(#faf7f0, #1c1a17);
-  --secondary: light-dark(#eee8da, #35312b);
+  --secondary: light-dark(#eee8da, #262320);
+  --ring: light-dark(#1f62a8, #8db8e8);
 }
 
 h1 { font-size: clamp(1.9rem, 4.6vw, 3.1rem); font-weight: 700; line-height: 1.06; letter-spacing: -0.015em; overflow-wrap: anywhere }
@@ -31,6 +32,10 @@ h2 { font-size: 1.45rem }
 .sections a:hover, .sections button:hover { color: var(--spot) }
 .sections a[aria-current] { font-weight: 700 }
 .whoami { margin-inline-start: auto }
+
+@media print {
+  .sections { display: none }
+}
 
 .standfirst { max-width: 46rem; color: var(--faded-ink); font: 1.2rem / 1.4 var(--font-serif) }
 .short-form { max-width: 28rem }

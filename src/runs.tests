@@ -224,7 +224,7 @@ test "a crew is offered only its own runs to withdraw, and is asked first" with 
     tab = ann.open_tab("/streets/{street}/runs")
     expect not tab.is_visible("Withdraw run 2")
     tab.click("Withdraw run 1")
-    expect tab.is_visible("Withdraw your run of 12.5 m from A toward B?")
+    expect tab.is_visible("Withdraw your run of 12.5\u{a0}m from A toward B?")
     tab.click("Cancel")
     expect ann.send(Server.runs.list(street))[0].withdrawn_at is none
 

@@ -14,6 +14,7 @@ import ../../src/streets
 import ./layout { Paper }
 import ./pipe_bar { Band }
 import ./street_bar { StreetBar }
+import ./wording
 
 // A run as the table sorts, searches and filters it.
 data Row {
@@ -171,7 +172,9 @@ view StatusCell(street_id: Str, run: ListedRun, number: Int) {
 fn withdraw(street_id: Str, run: ListedRun) {
   report = run.report
   is_sure = await dialog.confirm(
-    "Withdraw your run of {meters(report.distance)} from {report.from} toward {report.toward}?",
+    wording.unbroken(
+      "Withdraw your run of {meters(report.distance)} from {report.from} toward {report.toward}?"
+    ),
     detail: "It stays in the log, but no longer counts as pipe seen. This can't be undone.",
     accept: "Withdraw it",
     is_destructive: true,
