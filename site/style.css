@@ -15,7 +15,7 @@
   --spot: #b3321c;
   --background: light-dark(#faf7f0, #1c1a17);
   --secondary: light-dark(#eee8da, #262320);
-  --ring: light-dark(#1f62a8, #8db8e8);
+  --ring: light-dark(#1f62a8, #4f8fd6);
 }
 
 h1 { font-size: clamp(1.9rem, 4.6vw, 3.1rem); font-weight: 700; line-height: 1.06; letter-spacing: -0.015em; overflow-wrap: anywhere }

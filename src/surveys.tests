@@ -71,7 +71,7 @@ test "each pipe is inked where it was seen, and pale where it wasn't" {
     expect style_of(tab, ".pipes li:nth-child(3) .twice") == "left:50%;width:10%;"
     expect tab.count(css(".pipes .ink")) == 3
       and tab.texts(css(".pipes .gap")) == ["26.0 m", "25.5 m"]
-    expect style_of(tab, ".pipes li:nth-child(1) .ticks") == "background-size:25%;"
+    expect style_of(tab, ".pipes li:nth-child(1) .ticks") == "--spacing-of-ticks:25%;"
     expect tab.texts(css(".pipes .manhole")) == ["A", "B", "B", "C", "C", "D"]
     expect tab.is_visible(role(:img, "A to B has a gap of 26.0 m, which starts 10.0 m from A."))
 

@@ -18,7 +18,7 @@ pub view PipeFigure(covered: Coverage, marked: [Mark], children: view()) {
     <p class="manhole upper">{@pipe.upper}</p>
     <div class="pipe" role="img" aria-label={wording.drawing(covered)}>
       <PipeBar covered={covered}>children()</PipeBar>
-      <div class="ticks" style.background-size="{share_of(@pipe.length, tick_spacing)}%"></div>
+      <div class="ticks" style.--spacing-of-ticks="{share_of(@pipe.length, tick_spacing)}%"></div>
       for position, mark in marked key position {
         <div
           class="pin"
