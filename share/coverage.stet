@@ -11,6 +11,11 @@ pub fn spot(pipe: Pipe, report: Report) -> Meters {
   require report.fits(pipe)
   claim 0 <= result <= pipe.length
 
+  // The run saw all that's between its own manhole and the spot, and nothing beyond.
+  claim every tenth in 0..pipe.length.units {
+    saw(report, pipe, tenth) == ((tenth < result.units) == (report.from == pipe.upper))
+  }
+
   if report.from == pipe.upper { report.distance } else { pipe.length - report.distance }
 }
 
@@ -25,6 +30,9 @@ pub fn Coverage.of(pipe: Pipe, reports: [Report]) -> Coverage {
   claim every tenth in 0..pipe.length.units {
     result.has_seen(tenth) == reports.any(report => saw(report, pipe, tenth))
   }
+
+  claim is_furthest(result.upper_reach, pipe, reports, true)
+  claim is_furthest(result.lower_reach, pipe, reports, false)
 
   var coverage = Coverage { pipe }
   for report in reports { coverage = coverage.including(report) }
@@ -77,6 +85,8 @@ pub fn Coverage.seen_stretches(self) -> List<Stretch> {
 
 // What has been seen from both ends.
 pub fn Coverage.overlap(self) -> Stretch? {
+  claim if result is some(twice) { twice.end <= @pipe.length and @gap() is none }
+
   (start, end) = (@pipe.length - @from_lower(), @from_upper())
   if start < end { Stretch { start, end } } else { none }
 }
@@ -92,6 +102,17 @@ pub spec fn saw(report: Report, pipe: Pipe, tenth: Int) -> Bool {
   report.fits(pipe) and far_side <= report.distance.units
 }
 
+// Whether `reach` is the longest run from that end, or none if there's been no run from there.
+spec fn is_furthest(reach: Meters?, pipe: Pipe, reports: [Report], is_upper: Bool) -> Bool {
+  every report in reports {
+    if enters(report, pipe, is_upper) { reach is some(furthest) and report.distance <= furthest }
+  } and (reach is none or reports.any(it => enters(it, pipe, is_upper) and it.distance == reach))
+}
+
+spec fn enters(report: Report, pipe: Pipe, is_upper: Bool) -> Bool {
+  report.fits(pipe) and (report.from == pipe.upper) == is_upper
+}
+
 spec fn Coverage.has_seen(self, tenth: Int) -> Bool {
   tenth < @from_upper().units or tenth >= @pipe.length.units - @from_lower().units
 }
@@ -102,6 +123,29 @@ spec fn Stretch.has(self, tenth: Int) -> Bool { @start.units <= tenth < @end.uni
 pub proof fn either_end_gives_the_same_spot(pipe: Pipe, down: Report, up: Report) {
   require down.fits(pipe) and up.fits(pipe) and down.from != up.from
   claim (spot(pipe, down) == spot(pipe, up)) == (down.distance + up.distance == pipe.length)
+}
+
+// A run's pin is where its ink ends, and the ink's other end is at the manhole where it went in.
+pub proof fn ink_ends_at_the_spot(pipe: Pipe, report: Report) {
+  require report.fits(pipe) and report.distance > 0
+
+  spec ink = Coverage.of(pipe, [report]).seen_stretches()
+  claim ink.size == 1 and ink[0].length() == report.distance
+  claim if report.from == pipe.upper {
+    ink[0].start == 0 and ink[0].end == spot(pipe, report)
+  } else {
+    ink[0].start == spot(pipe, report) and ink[0].end == pipe.length
+  }
+}
+
+// A tenth is hatched just when one run saw it from the upper manhole, and another from the lower.
+pub proof fn overlap_was_seen_from_both_ends(pipe: Pipe, reports: [Report], tenth: Int) {
+  require 0 <= tenth < pipe.length.units
+
+  spec from_upper = reports.any(it => it.from == pipe.upper and saw(it, pipe, tenth))
+  spec from_lower = reports.any(it => it.from != pipe.upper and saw(it, pipe, tenth))
+  claim (Coverage.of(pipe, reports).overlap() is some(twice) and twice.has(tenth))
+    == (from_upper and from_lower)
 }
 
 // The unseen length is the number of tenths that no run saw, however many runs saw the others.

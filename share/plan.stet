@@ -39,6 +39,13 @@ pub fn Pipe.opposite(self, manhole: Str) -> Manhole? {
 
 // From the top of the street down.
 pub fn Plan.pipes(self) -> List<Pipe> {
+  claim result.size == @legs.size and result[0].upper == @top_manhole
+  claim every position, leg in @legs {
+    result[position].length == leg.length and result[position].lower == leg.manhole
+  }
+
+  claim every position in 1..result.size { result[position].upper == result[position - 1].lower }
+
   List.filled_by(@legs.size, position => Pipe {
     upper: if position == 0 { @top_manhole } else { @legs[position - 1].manhole },
     lower: @legs[position].manhole,
