@@ -156,7 +156,7 @@ pub proof fn overlaps_count_once(pipe: Pipe, reports: [Report]) {
 }
 
 // How many of the first `count` tenths no run saw.
-spec fn unseen_tenths(pipe: Pipe, reports: [Report], count: Int) -> Int {
+pub spec fn unseen_tenths(pipe: Pipe, reports: [Report], count: Int) -> Int {
   if count <= 0 { return 0 }
   is_seen = reports.any(report => saw(report, pipe, count - 1))
   unseen_tenths(pipe, reports, count - 1) + if is_seen { 0 } else { 1 }

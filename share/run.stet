@@ -30,8 +30,7 @@ pub fn Report.is_in(self, pipe: Pipe) -> Bool {
 pub fn Report.fits(self, pipe: Pipe) -> Bool {
   claim if result { @distance <= pipe.length }
 
-  // The other claims rest on this function, so this says all that it means without calling
-  // anything.
+  // The other claims rest on this function, so this one spells it out, and calls nothing.
   spec route = (@from, @toward)
   spec is_along_it = route == (pipe.upper, pipe.lower) or route == (pipe.lower, pipe.upper)
   spec stops_short = @distance < pipe.length and @stop is not :far_manhole

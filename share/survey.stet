@@ -1,5 +1,5 @@
 // What the runs add up to over a whole street.
-import ./coverage { Coverage, Stretch, saw }
+import ./coverage { Coverage, overlaps_count_once, saw, unseen_tenths }
 import ./marks
 import ./marks { Mark }
 import ./plan { Meters, Pipe, Plan }
@@ -11,7 +11,7 @@ pub data Survey { street: Text, pipes: List<PipeSurvey> }
 
 // `reports` are those of the runs that count, oldest first.
 pub fn Survey.of(street: Plan, reports: [Report]) -> Survey {
-  claim result.pipes.size == street.pipes().size
+  claim result.street == street.name and result.pipes.size == street.pipes().size
   claim every position, pipe in street.pipes() {
     result.pipes[position].coverage == Coverage.of(pipe, reports)
   }
@@ -37,6 +37,7 @@ pub fn Survey.unfinished(self) -> List<Coverage> {
     result.has(surveyed.coverage) == (surveyed.coverage.unseen() > 0)
   }
 
+  claim result.size == @pipes.count(it => it.coverage.unseen() > 0)
   claim every listed in result { @pipes.any(it => it.coverage == listed) }
   claim every listed in result { listed.unseen() <= result[0].unseen() }
 
@@ -47,6 +48,7 @@ pub fn Survey.unfinished(self) -> List<Coverage> {
 // The pipe that the headline names.
 pub fn Survey.longest_gap(self) -> Coverage? {
   claim (result is none) == @pipes.all(it => it.coverage.gap() is none)
+  claim (result is none) == (@unseen() == 0)
   claim if result is some(longest) {
     @pipes.any(it => it.coverage == longest)
       and @pipes.all(it => it.coverage.unseen() <= longest.unseen())
@@ -60,10 +62,31 @@ pub fn percent(part: Meters, whole: Meters) -> Int {
   require 0 <= part <= whole and whole > 0
   claim (result == 0) == (part == 0) and (result == 100) == (part == whole)
   claim result * whole.units - whole.units < part.units * 100 < result * whole.units + whole.units
+  claim if 1 < result < 99 {
+    (part.units * 100 - result * whole.units).abs() * 2 <= whole.units
+  }
 
   if part == 0 { return 0 }
   if part == whole { return 100 }
   ((part.units * 200 + whole.units) / (whole.units * 2)).clamp(1, 99)
+}
+
+// The street's length is what the supervisor entered, and its unseen length is the number of tenths
+// that no run saw, in all of its pipes.
+pub proof fn totals_add_up(street: Plan, reports: [Report]) {
+  spec found = Survey.of(street, reports)
+  claim found.length().units == street.legs.sum(leg => leg.length.units)
+  claim found.unseen().units == unseen_in_street(street, reports)
+
+  prove every position, pipe in street.pipes() {
+    found.pipes[position].coverage.unseen().units == unseen_tenths(pipe, reports, pipe.length.units)
+  } by {
+    overlaps_count_once(pipe, reports)
+  }
+}
+
+pub spec fn unseen_in_street(street: Plan, reports: [Report]) -> Int {
+  street.pipes().sum(pipe => unseen_tenths(pipe, reports, pipe.length.units))
 }
 
 // The harm to rule out is a supervisor signing off a street with pipe that no camera has been in.
