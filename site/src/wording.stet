@@ -1,11 +1,25 @@
 // The sentences that are written from the figures.
-import ../../share/coverage { Coverage }
+import ../../share/coverage { Coverage, saw }
 import ../../share/marks { Mark }
-import ../../share/plan { Pipe, meters }
+import ../../share/plan { Pipe, Plan, meters }
 import ../../share/run { Report }
-import ../../share/survey { Survey, percent }
+import ../../share/survey { Survey, percent, totals_add_up, unseen_in_street }
 
 pub fn headline(found: Survey) -> Text {
+  claim (result == "All {found.length()} m of {found.street} has been seen")
+    == (found.unseen() == 0)
+  claim if found.longest_gap() is some(longest) {
+    spec total = "{found.unseen()} m of {found.street} remains unseen"
+    spec ends = "between {longest.pipe.upper} and {longest.pipe.lower}"
+    if found.unfinished().size == 1 {
+      result == "{total}, all of it {ends}"
+    } else if found.unseen() == found.length() {
+      result == "All {total}, with the longest gap {ends}"
+    } else {
+      result == "{total}, with the longest gap {ends}"
+    }
+  }
+
   longest =
     found.longest_gap() else return "All {meters(found.length())} of {found.street} has been seen"
   place = "between {longest.pipe.upper} and {longest.pipe.lower}"
@@ -23,12 +37,20 @@ pub fn headline(found: Survey) -> Text {
 
 // The paragraph under the headline.
 pub fn standfirst(found: Survey) -> Text {
+  claim result.starts_with("Every pipe is inked") == (found.unseen() == 0)
+  claim if found.longest_gap() is some(longest) {
+    spec others = found.pipes.count(it => it.coverage.unseen() == longest.unseen()) - 1
+    (others != 1 or result.ends_with(". One other is just as long."))
+      and (others < 2 or result.ends_with(". {others} others are just as long."))
+  }
+
   longest = found.longest_gap()
     else return "Every pipe is inked from manhole to manhole, after {runs(found.run_count())}."
   share =
     "That is {percent(found.unseen(), found.length())}% of its {meters(found.length())} of pipe."
   gap = "The gap is {meters(longest.unseen())} long, and {gap_place(longest)}."
-  ties = found.unfinished().count(it => it.unseen() == longest.unseen()) - 1
+  ties = found.pipes.count(it => it.coverage.unseen() == longest.unseen()) - 1
+  prove share.starts_with("That is")
   match ties {
     0 => "{share} {gap}"
     1 => "{share} {gap} One other is just as long."
@@ -38,6 +60,12 @@ pub fn standfirst(found: Survey) -> Text {
 
 // Whether a pipe's runs met, and if not, which end is still to be tried.
 pub fn verdict(covered: Coverage) -> Text {
+  claim if covered.gap() is some(gap) {
+    result.starts_with("{gap.length()} m unseen. ")
+  } else {
+    result.starts_with("Seen right through") or result.starts_with("The runs met")
+  }
+
   pipe = covered.pipe
   if covered.upper_reach == pipe.length { return "Seen right through from {pipe.upper}." }
   if covered.lower_reach == pipe.length { return "Seen right through from {pipe.lower}." }
@@ -73,6 +101,8 @@ pub fn effect(covered: Coverage, report: Report) -> Text {
 
 // A pipe's drawing in words, for someone who can't see it.
 pub fn drawing(covered: Coverage) -> Text {
+  claim (result == "All of {covered.pipe.name()} has been seen.") == (covered.gap() is none)
+
   gap = covered.gap() else return "All of {covered.pipe.name()} has been seen."
   "{covered.pipe.name()} has a gap of {meters(gap.length())}, which {gap_place(covered)}."
 }
@@ -103,4 +133,29 @@ fn gap_place(covered: Coverage) -> Text {
     (false, true) => "ends at {pipe.lower}"
     (false, false) => "starts {meters(gap.start)} from {pipe.upper}"
   }
+}
+
+// ## What's proved
+// These go all the way from a street's runs to the words of its headline.
+
+// The harm to rule out is a supervisor signing off a street with pipe that no camera has been in.
+pub proof fn no_false_all_clear(street: Plan, reports: [Report], position: Int, tenth: Int) {
+  require 0 <= position < street.legs.size and 0 <= tenth < street.legs[position].length.units
+  require not reports.any(report => saw(report, street.pipes()[position], tenth))
+
+  spec found = Survey.of(street, reports)
+  spec total = "{found.unseen()} m of {street.name} remains unseen, "
+  claim headline(found).starts_with(total) or headline(found).starts_with("All {total}")
+  claim found.unseen().units == unseen_in_street(street, reports) > 0
+
+  totals_add_up(street, reports)
+}
+
+pub proof fn a_finished_street_is_announced(street: Plan, reports: [Report]) {
+  require unseen_in_street(street, reports) == 0
+
+  spec found = Survey.of(street, reports)
+  claim headline(found) == "All {found.length()} m of {street.name} has been seen"
+
+  totals_add_up(street, reports)
 }

@@ -1,3 +1,4 @@
+import ../../share/plan { Leg, Length }
 import ../../share/run { Report, report }
 import ../../share/survey { surveyed }
 
@@ -19,6 +20,25 @@ test "the headline for several gaps, of which two tie" {
     == "85.5 m of Mill Lane remains unseen, with the longest gap between A and B"
   expect standfirst(found)
     == "That is 68% of its 125.5 m of pipe. The gap is 30.0 m long, and ends at B. One other is just as long."
+}
+
+// A street with no runs, whose manholes are 0, 1, 2 and so on.
+fn unseen_street(lengths: [Length]) -> Survey {
+  legs = List.filled_by(lengths.size, id => Leg { id, length: lengths[id], manhole: "{id + 1}" })
+  Survey.of(Plan { name: "Mill Lane", top_manhole: "0", legs }, [])
+}
+
+test "gaps as long as the longest are counted, and the one furthest upstream is named" {
+  found = unseen_street([5, 30, 29.9, 30, 5, 30])
+  expect headline(found).ends_with("with the longest gap between 1 and 2")
+  expect standfirst(found).ends_with("takes in the whole pipe. 2 others are just as long.")
+  expect standfirst(unseen_street([30, 30, 30, 30])).ends_with("pipe. 3 others are just as long.")
+  expect standfirst(unseen_street([5, 30, 5])).ends_with("takes in the whole pipe.")
+}
+
+test "the headline for a street of one pipe" {
+  expect headline(unseen_street([8]))
+    == "8.0 m of Mill Lane remains unseen, all of it between 0 and 1"
 }
 
 test "the headline for one last gap, however small" {
@@ -56,4 +76,6 @@ test "a run's effect counts only what nobody has seen" {
     == "This run adds nothing that hasn't been seen already."
   expect effect(covered, report("A>B", 16))
     == "This run adds 1.0 m that nobody has seen, and leaves 24.0 m."
+  expect effect(covered, report("B>A", 24.9)).ends_with("and leaves 0.1 m.")
+  expect effect(covered, report("B>A", 25)).ends_with("and finishes the pipe.")
 }
