@@ -13,8 +13,19 @@ pub fn street_ids(db: State) -> List<Text> { db.streets.all().reversed().keys() 
 
 // A street's runs, each with its id. The oldest comes first.
 pub fn runs(db: State, street_id: Str) -> List<(Text, Run)> {
+  claim succeeds == (db.streets.row(street_id) is not none)
+  claim if succeeds {
+    every (id, saved) in result { db.runs.row((street_id, id)) == saved }
+  }
+
+  claim if succeeds {
+    every id: Text {
+      if db.runs.row((street_id, id)) is some(saved) { result.has((id, saved)) }
+    }
+  }
+
   _ = street(db, street_id)
-  db.runs.all().under(street_id).map(row => (copy row.key().1, row.value()))
+  db.runs.all().under(street_id).to_list().map(((key, saved)) => (copy key.1, copy saved))
 }
 
 // The log asks this too, so the page offers only what the server would allow.
