@@ -54,6 +54,9 @@ pub fn Plan.pipes(self) -> List<Pipe> {
 }
 
 pub fn Plan.manholes(self) -> List<Text> {
+  claim result.size == @legs.size + 1 and result[0] == @top_manhole
+  claim every position, leg in @legs { result[position + 1] == leg.manhole }
+
   var names: List<Text> = [@top_manhole]
   for leg in @legs { names.push(leg.manhole) }
   names

@@ -30,6 +30,19 @@ export query list(user: User, db: State, street_id: Text) -> List<ListedRun> {
 }
 
 export mutation log(edit db: State, edit tx: Tx, street_id: Text, report: Report) {
+  claim succeeds == (old db.streets.row(street_id) is some(street) and is_good(report, street.plan))
+  claim if fails { identical(db, old db) }
+
+  // It adds one run, as it was reported, and touches no other.
+  claim if succeeds {
+    any id: Text {
+      old db.runs.row((street_id, id)) is none
+        and db.runs.differs_only_at(old db.runs, (street_id, id))
+        and db.runs.row((street_id, id)) is some(added)
+        and is_as_reported(added, tx.user_id, report)
+    }
+  }
+
   saved = checked(tx, access.street(db, street_id), report)
   db.runs.insert((street_id, tx.new_id()), saved)
 }
@@ -37,6 +50,10 @@ export mutation log(edit db: State, edit tx: Tx, street_id: Text, report: Report
 // A run is never rewritten, so its id is enough to say what the crew was looking at. Withdrawing it
 // a second time, as from another phone, changes nothing.
 export mutation withdraw(edit db: State, edit tx: Tx, street_id: Text, id: Text) {
+  claim succeeds == (old db.runs.row((street_id, id))?.crew_id == tx.user_id)
+  claim if succeeds { db.runs.row((street_id, id))?.withdrawn_at is not none }
+  claim db.runs.differs_only_at(old db.runs, (street_id, id))
+
   saved = access.run_to_withdraw(db, tx.user_id, street_id, id)
   if saved.counts() {
     db.runs.put((street_id, id), Run { ..saved, withdrawn_at: tx.now })
@@ -45,6 +62,9 @@ export mutation withdraw(edit db: State, edit tx: Tx, street_id: Text, id: Text)
 
 // Returns the caller's run as it should be saved, or says what's wrong with their report.
 pub fn checked(tx: Tx, street: Plan, report: Report) -> Run {
+  claim succeeds == is_good(report, street)
+  claim if succeeds { is_as_reported(result, tx.user_id, report) }
+
   note = unicode.trim(report.note)
   tidy = Report { ..report, note }
   check_fits(street, tidy)
@@ -71,4 +91,20 @@ fn check_fits(street: Plan, report: Report) {
   }
 
   fail calls.invalid(message, field: "distance")
+}
+
+// ## What's proved
+
+spec fn is_good(report: Report, street: Plan) -> Bool {
+  street.pipes().any(pipe => report.fits(pipe))
+    and (report.stop is not :other or not unicode.trim(report.note).is_blank())
+}
+
+spec fn is_as_reported(saved: Run, crew_id: Str, report: Report) -> Bool {
+  kept = saved.report
+  (kept.from, kept.toward, kept.distance, kept.stop)
+      == (report.from, report.toward, report.distance, report.stop)
+    and kept.note == unicode.trim(report.note)
+    and saved.crew_id == crew_id
+    and saved.withdrawn_at is none
 }

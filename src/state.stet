@@ -65,7 +65,9 @@ pub State is saved_state.Stored {
     is_supervisor = tx.role >= Role.supervisor.rank()
 
     only_own_name = names.all_changes(before.names, (member_id, _, _) => member_id == tx.user_id)
-    tx.guard_rule("only a supervisor can set someone else's name", only_own_name or is_supervisor)
+    kept_names =
+      tx.keeps_rule("only a supervisor can set someone else's name", only_own_name or is_supervisor)
+    proved require kept_names
 
     by_supervisor = streets.all_changes(before.streets, (_, _, _) => is_supervisor)
     kept_streets = tx.keeps_rule("only a supervisor can change the streets", by_supervisor)
@@ -89,6 +91,12 @@ pub State is saved_state.Stored {
     kept_history =
       tx.keeps_rule("a run is only ever withdrawn, or goes with its street", only_withdrawn)
     proved require kept_history
+
+    // The invariants share helpers with the mutations, so one slip could get past both. This
+    // doesn't use them.
+    if not tx.skips_proof {
+      proved require if before.every_run_fits() { after.every_run_fits() }
+    }
   }
 
   // These run after every change too, and on all the rows when a new release starts.
@@ -99,7 +107,8 @@ pub State is saved_state.Stored {
       repeated_manhole(street?.plan else return true) is none
     })
 
-    checks.guard_rule("no two manholes of a street share a name", are_distinct)
+    kept_distinct = checks.keeps_rule("no two manholes of a street share a name", are_distinct)
+    proved require kept_distinct
 
     new_runs_fit = runs.all_changes(before.runs, ((street_id, _), _, new_run) => {
       saved = new_run else return true
@@ -122,6 +131,15 @@ pub State is saved_state.Stored {
   }
 }
 
+// Every run that hasn't been withdrawn is in a street, and fits one of its pipes.
+spec fn State.every_run_fits(self) -> Bool {
+  every key: (Text, Text) {
+    if @runs.row(key) is some(saved) and saved.withdrawn_at is none {
+      @streets.row(key.0) is some(street) and street.plan.pipes().any(it => saved.report.fits(it))
+    }
+  }
+}
+
 // Returns a run that counts in this street, and wouldn't fit it if it had this plan.
 pub fn State.first_misfit(self, street_id: Str, proposed: Plan) -> Run? {
   logged = @runs.all().under(street_id).values()
@@ -130,8 +148,14 @@ pub fn State.first_misfit(self, street_id: Str, proposed: Plan) -> Run? {
 
 // Returns the position of the first manhole that has the name of one above it.
 pub fn repeated_manhole(street: Plan) -> Int? {
+  spec keys = street.manholes().map(manhole => unicode.name_key(manhole))
+  claim (result is none) == every position, key in keys { not keys[..position].has(key) }
+
   var names = Set<Text>()
   for position, manhole in street.manholes() {
+    invariant every key: Text { names.has(key) == keys[..position].has(key) }
+    invariant every above in 0..position { not keys[..above].has(keys[above]) }
+
     if not names.add(unicode.name_key(manhole)) { return position }
   }
 
