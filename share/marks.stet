@@ -16,6 +16,15 @@ pub data Mark {
 
 // `reports` are oldest first, and may have other pipes' runs too. The marks go from left to right.
 pub fn of_pipe(pipe: Pipe, reports: [Report]) -> List<Mark> {
+  // No blockage goes unmarked, and there's no mark where no camera was stopped.
+  claim every report in reports {
+    if report.fits(pipe) and report.stop is not (:far_manhole | :equipment) {
+      result.any(mark => mark.shows(pipe, report))
+    }
+  }
+
+  claim every mark in result { reports.any(report => mark.shows(pipe, report)) }
+
   var found = List<Mark>()
   for report in reports {
     if not report.fits(pipe) { continue }
@@ -50,4 +59,10 @@ fn record_stop(edit found: List<Mark>, pipe: Pipe, report: Report) {
   }
 
   if not report.note.is_empty() { mark.note = report.note }
+}
+
+// ## What's proved
+
+spec fn Mark.shows(self, pipe: Pipe, report: Report) -> Bool {
+  report.fits(pipe) and @at == spot(pipe, report) and @stop == report.stop
 }

@@ -41,3 +41,62 @@ test "running out of cable is marked only until a run goes further" {
   expect marks_for([short_cable]).size == 1
   expect marks_for([short_cable, report("A>B", 40, :far_manhole)]).is_empty()
 }
+
+test "a run of 0 m marks the manhole where it went in" {
+  stop: Stop = each(:roots, :equipment)
+  expect marks_for([report("A>B", 0, stop)]) == [Mark { at: 0, stop, is_hit_from_upper: true }]
+  expect marks_for([report("B>A", 0, stop)]) == [Mark { at: 40, stop, is_hit_from_lower: true }]
+}
+
+// There are only five distances and two notes, so that runs often stop at the same spot.
+type Tens = Int where 0 <= it <= 4
+type Remark = nothing | first | second
+data Trip { is_down: Bool, tens: Tens, stop: Stop, remark: Remark }
+
+fn Trip.meters(self) -> Int {
+  if @stop is :far_manhole { 40 } else { @tens * 10 }
+}
+
+fn Trip.end(self) -> Int {
+  if @is_down { @meters() } else { 40 - @meters() }
+}
+
+fn Trip.note(self) -> Text {
+  if @remark is :nothing { "" } else { @remark.name }
+}
+
+fn Trip.goes_past(self, at: Int) -> Bool {
+  @stop is :far_manhole or @meters() > if @is_down { at } else { 40 - at }
+}
+
+// The mark that NOTES.md asks for at one spot, for one kind of stop.
+fn expected_mark(trips: [Trip], at: Int, stop: Stop) -> Mark? {
+  latest = try trips.find_last_where(it => it.end() == at and it.stop == stop)
+  stopped = trips.filter(it => it.end() == at and it.stop == stop)
+  is_passed = trips[latest + 1..].any(it => it.goes_past(at))
+  if stop is :far_manhole or (stop is :equipment and is_passed) { return none }
+
+  Mark {
+    at: Meters.units(at * 10),
+    stop,
+    is_hit_from_upper: stopped.any(it => it.is_down),
+    is_hit_from_lower: stopped.any(it => not it.is_down),
+    is_passed,
+    note: stopped.last_where(it => it.remark is not :nothing)?.note() else "",
+  }
+}
+
+test "the marks match working out each spot by itself" (trips: List<Trip>) {
+  found = marks_for(trips.map(trip => Report {
+    ..report(if trip.is_down { "A>B" } else { "B>A" }, Meters.units(trip.meters() * 10), trip.stop),
+    note: trip.note(),
+  }))
+
+  var expected = List<Mark>()
+  for at in 0..=40 by 10 {
+    expected.append(Stop.all.filter_map(stop => expected_mark(trips, at, stop)))
+  }
+
+  expect found.map(it => it.at) == expected.map(it => it.at)
+  expect found.sorted_by(it => (it.at.units, Int(it.stop))) == expected
+}

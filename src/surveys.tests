@@ -2,7 +2,7 @@
 import test_tabs { BrowserTab, css, role }
 import server/scenarios { becomes_true }
 import ../share/plan { Meters, Plan, mill_lane }
-import ../share/run { Report, report }
+import ../share/run { Report, Stop, report }
 import ./account { joined, signed_in }
 import ./main { play }
 import ./runs { logged }
@@ -108,6 +108,45 @@ test "an annotation says what the crews found, and whether a later run got past"
     ]
 
     expect style_of(tab, ".pin.is-minor") == "left:10%;"
+  })
+}
+
+test "each kind of stop has its own words, and only trouble with the cable starts out gray" {
+  play(() => {
+    (street, ann) = (add_mill_lane(), joined("ann"))
+
+    // Each run is shorter than the one before, so none gets past another's stop.
+    for position, stop in Stop.all.filter(it => it is not :far_manhole) {
+      reported = report("A>B", Meters.units(160 - position * 20), stop)
+      _ = logged(ann, street, Report { ..reported, note: "See the video" })
+    }
+
+    tab = ann.open_tab("/")
+    expect tab.texts(css(".annotation:not(.is-minor) b")) == [
+      "Something else", "High water", "Displaced joint", "Collapse", "Grease", "Silt or debris",
+      "Roots",
+    ]
+
+    expect tab.texts(css(".annotation.is-minor b")) == ["Cable or camera"]
+    expect tab.count(css(".pin")) == 8 and style_of(tab, ".pin.is-minor") == "left:10%;"
+
+    _ = logged(ann, street, report("B>A", 40, :far_manhole))
+    tab.reload()
+    expect tab.count(css(".pin")) == 7 and tab.count(css(".pin.is-minor")) == 7
+    expect tab.count(css(".annotation.is-minor")) == 7 and not tab.is_visible("Cable or camera")
+  })
+}
+
+test "a run of 0 m inks nothing, and has a pin at its own manhole" {
+  play(() => {
+    (street, ann) = (add_mill_lane(), joined("ann"))
+    for route in ["A>B", "B>A"] { _ = logged(ann, street, report(route, 0)) }
+
+    tab = ann.open_tab("/")
+    expect tab.count(css(".pipes .ink")) == 0
+    expect tab.texts(css(".annotation")) == ["Roots 0.0 m from A", "Roots 0.0 m from B"]
+    expect style_of(tab, ".pin:not(.is-below)") == "left:0%;"
+    expect style_of(tab, ".pin.is-below") == "left:100%;"
   })
 }
 
