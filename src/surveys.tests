@@ -82,6 +82,29 @@ test "each pipe is inked where it was seen, and pale where it wasn't" {
   })
 }
 
+test "the whole street is inked at the right ends, and its longest gap is labeled" {
+  play(() => {
+    (street, ann) = (add_mill_lane(), joined("ann"))
+    for reported in [report("A>B", 30), report("C>B", 5.1), report("C>D", 6), report("D>C", 15)] {
+      _ = logged(ann, street, reported)
+    }
+
+    tab = ann.open_tab("/")
+    expect [1, 2, 3].map(number => style_of(tab, ".section:nth-child({number})"))
+      == ["width:31.87%;", "width:20.32%;", "width:47.81%;"]
+    expect style_of(tab, ".section:nth-child(1) .ink") == "left:0%;width:75%;"
+    expect style_of(tab, ".section:nth-child(1) .gap") == "left:75%;width:25%;"
+    expect style_of(tab, ".section:nth-child(2) .gap") == "left:0%;width:80%;"
+    expect style_of(tab, ".section:nth-child(2) .ink") == "left:80%;width:20%;"
+    expect style_of(tab, ".section:nth-child(3) .gap") == "left:10%;width:65%;"
+    expect style_of(tab, ".section:nth-child(3) .bracket") == "left:10%;width:65%;"
+
+    // The gap's middle is 40 + 25.5 + 6 + 19.5 = 91 m down a street of 125.5 m.
+    expect style_of(tab, ".bracket span") == "--along:72.51%;"
+    expect tab.texts(css(".bracket")) == ["Longest gap"]
+  })
+}
+
 test "a blockage is drawn in the same place, whichever end it was measured from" {
   play(() => {
     (street, ann) = (add_mill_lane(), joined("ann"))

@@ -1,0 +1,189 @@
+// Plays generated days of work against the real server, with the summary open in a tab. After each
+// step, the page has to agree with a plain model, which paints each run onto its pipe.
+import calls { Edit }
+import test_tabs { BrowserTab, css }
+import server/scenarios { TestClient, kill, start }
+import ../share/plan { Leg, Meters, Plan }
+import ../share/run { Report }
+import ./account { joined, signed_in }
+import ./main { play }
+import ./surveys { style_of }
+import ./runs
+import ./streets
+
+with scenarios, test_tabs
+
+// The model counts in cells of 10 m, so that runs often meet exactly, and gaps often tie.
+type Cells = Int where 0 <= it <= 5
+type PipeNumber = Int where 0 <= it <= 2
+type Crew = ann | bo
+
+data Trip { crew: Crew, pipe: PipeNumber, is_down: Bool, cells: Cells }
+
+type Step =
+  | log(Trip)
+  | withdraw(crew: Crew, run: u8)
+  | resize(pipe: PipeNumber, cells: Cells)
+  | crash
+
+type Steps = List<Step> where it.size <= 12
+
+data ModelRun { trip: Trip, counts: Bool = true }
+data Model { lengths: List<Int> = [2, 4, 4], runs: List<ModelRun> = [] }
+
+fn Model.plan(self) -> Plan {
+  legs = [0, 1, 2].map(id => Leg { id, length: in_meters(@lengths[id]), manhole: "M{id + 1}" })
+  Plan { name: "Mill Lane", top_manhole: "M0", legs }
+}
+
+fn in_meters(cells: Int) -> Meters { Meters.units(cells * 100) }
+
+fn Trip.report(self) -> Report {
+  (from, toward) = if @is_down { (@pipe, @pipe + 1) } else { (@pipe + 1, @pipe) }
+  Report { from: "M{from}", toward: "M{toward}", distance: in_meters(@cells), stop: :roots }
+}
+
+fn Model.trips_in(self, pipe: Int) -> List<Trip> {
+  @runs.filter(it => it.counts and it.trip.pipe == pipe).map(it => it.trip)
+}
+
+// A pipe from left to right, with # for each cell that was seen, and . for each that wasn't.
+fn Model.picture(self, pipe: Int) -> Text {
+  var cells = List.filled(@lengths[pipe], Text("."))
+  for trip in @trips_in(pipe) {
+    for step in 0..trip.cells {
+      cells[if trip.is_down { step } else { cells.size - 1 - step }] = "#"
+    }
+  }
+
+  cells.join("")
+}
+
+// Takes the step on the server, which has to refuse it just when the model does.
+fn Model.take_step(edit self, step: Step, street: Str, crews: [TestClient], admin: TestClient) {
+  match step {
+    :log(trip) => {
+      reply = crews[Int(trip.crew)].post_call(Server.runs.log(street, trip.report()))
+      is_allowed = trip.cells <= @lengths[trip.pipe]
+      expect reply.status() == if is_allowed { 200 } else { 400 }
+      if is_allowed { @runs.push(ModelRun { trip }) }
+    }
+    :withdraw(crew, number) => {
+      if @runs.is_empty() { return }
+      position = Int(number) % @runs.size
+      id = copy admin.send(Server.runs.list(street))[position].id
+      reply = crews[Int(crew)].post_call(Server.runs.withdraw(street, id))
+      is_allowed = @runs[position].trip.crew == crew
+      expect reply.status() == if is_allowed { 200 } else { 403 }
+      if is_allowed { @runs[position].counts = false }
+    }
+    :resize(pipe, cells) => {
+      var resized = copy self
+      resized.lengths[pipe] = max(1, cells)
+      reply = admin.post_call(Server.streets.correct(street, Edit.of(@plan(), resized.plan())))
+      is_allowed = @trips_in(pipe).all(trip => trip.cells <= resized.lengths[pipe])
+      expect reply.status() == if is_allowed { 200 } else { 400 }
+      if is_allowed { @lengths = resized.lengths }
+    }
+    :crash => {
+      kill()
+      start([])
+      scenarios.wait(1m)
+    }
+  }
+}
+
+// Reads a bar on the page back into a picture. Its bands have to cover each cell exactly once.
+fn drawn(tab: BrowserTab, bar: Str, length: Int) -> Text {
+  var cells = List.filled(length, Text())
+  for number in 1..=tab.count(css("{bar} > *")) {
+    for (class, sign) in [("ink", "#"), ("gap", ".")] {
+      band = "{bar} > .{class}:nth-child({number})"
+      if tab.count(css(band)) == 0 { continue }
+      style = style_of(tab, band)
+      (left, width) = (percentage(style, "left"), percentage(style, "width"))
+      for cell in 0..length {
+        if left < (F64(cell) + 0.5) * 100.0 / F64(length) < left + width { cells[cell].add(sign) }
+      }
+    }
+  }
+
+  cells.map(cell => if cell.size == 1 { copy cell } else { "?" }).join("")
+}
+
+fn percentage(style: Str, property: Str) -> F64 {
+  rest = style.cut_text("{property}:").1 else panic("a band has a left and a width")
+  rest.cut('%').0.to_float() else panic("they're percentages")
+}
+
+fn Model.check_summary(self, tab: BrowserTab) {
+  pictures = [0, 1, 2].map(pipe => @picture(pipe))
+  for pipe, picture in pictures {
+    expect drawn(tab, ".pipes > :nth-child({pipe + 1}) .bar", picture.size) == picture
+    expect drawn(tab, ".section:nth-child({pipe + 1}) .bar", picture.size) == picture
+  }
+
+  gaps = pictures.map(picture => picture.bytes.count(cell => cell == '.') * 10)
+  (unseen, whole, finished) = (gaps.sum(), @lengths.sum() * 10, gaps.count(gap => gap == 0))
+  expect tab.texts(css(".figures dd"))
+    == ["{whole - unseen}.0 m", "{unseen}.0 m", "{finished} of 3", "{@runs.count(it => it.counts)}"]
+
+  headline = copy tab.texts(css("h1"))[0]
+  if unseen == 0 {
+    expect headline == "All {whole}.0 m of Mill Lane has been seen"
+    expect tab.count(css(".bracket")) == 0
+    return
+  }
+
+  longest = gaps.find_where(gap => gaps.all(other => other <= gap)) else panic("one is longest")
+  expect (headline.strip_prefix("All ") else headline).starts_with(
+    "{unseen}.0 m of Mill Lane remains unseen"
+  )
+  expect headline.ends_with("between M{longest} and M{longest + 1}")
+  expect tab.count(css(".bracket")) == 1
+  expect tab.count(css(".section:nth-child({longest + 1}) .bracket")) == 1
+}
+
+fn play_steps(steps: [Step]) {
+  play(() => {
+    var model = Model {}
+    (admin, crews) = (signed_in("admin"), [joined("ann"), joined("bo")])
+    street = admin.send(Server.streets.add(model.plan()))
+    tab = admin.open_tab("/")
+    for step in steps {
+      model.take_step(step, street, crews, admin)
+      scenarios.wait(2s)
+      model.check_summary(tab)
+    }
+
+    expect admin.send(Server.runs.list(street)).map(it => (copy it.report, it.withdrawn_at is none))
+      == model.runs.map(it => (it.trip.report(), it.counts))
+    tab.click("All streets")
+    for pipe, length in model.lengths {
+      expect drawn(tab, ".thumbnail > :nth-child({pipe + 1}) .bar", length) == model.picture(pipe)
+    }
+  })
+}
+
+test "the summary agrees with painting the runs that count" (steps: Steps) {
+  set_time_limit(2m)
+  play_steps(steps)
+}
+
+// Generated steps seldom finish the street.
+test "a finished street is unfinished again by a withdrawal, or by a longer pipe" {
+  first = Trip { crew: :ann, pipe: 0, is_down: true, cells: 2 }
+  play_steps([
+    :log(first),
+    :log(Trip { ..first, pipe: 1, is_down: false, cells: 4 }),
+    :log(Trip { ..first, pipe: 2, cells: 5 }),
+    :log(Trip { crew: :bo, pipe: 2, is_down: false, cells: 3 }),
+    :log(Trip { ..first, pipe: 2, cells: 1 }),
+    :withdraw(:bo, 0),
+    :resize(1, 3),
+    :resize(2, 5),
+    :resize(2, 4),
+    :crash,
+    :withdraw(:ann, 0),
+  ])
+}
