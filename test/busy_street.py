@@ -1,38 +1,14 @@
 #!/usr/bin/env python3
 """Gives the built server the largest street that it allows, has eight connections log 4,000 runs
 in it at once, and checks the summary against painting each run onto its pipe."""
-import json
-import os
 import random
-import subprocess
 import time
-import urllib.request
-import uuid
 from concurrent.futures import ThreadPoolExecutor
 
-URL = os.environ["URL"]
+import app
+from app import call
+
 PIPES, TENTHS, RUNS = 50, 10_000, 4_000
-ADMIN = {"email": "admin@example.com", "password": "a-long-password"}
-
-browser = urllib.request.build_opener(
-    urllib.request.ProxyHandler({}), urllib.request.HTTPCookieProcessor()
-)
-
-
-def call(export, **arguments):
-    headers = {"Content-Type": "application/json", "Idempotency-Key": str(uuid.uuid4())}
-    body = json.dumps(arguments).encode()
-    with browser.open(urllib.request.Request(f"{URL}/_calls/{export}", body, headers), timeout=60) as reply:
-        return json.load(reply)
-
-
-def wait_until_serving():
-    for _ in range(300):
-        try:
-            return browser.open(f"{URL}/healthz", timeout=5).close()
-        except OSError:
-            time.sleep(0.1)
-    raise SystemExit("the server didn't start")
 
 
 def log_run(street, pipe, is_down, tenths):
@@ -50,7 +26,6 @@ def painted_tenths(runs, pipe):
 
 
 def check_busy_street():
-    call("account/sign_in", **ADMIN)
     legs = [{"id": n, "length": TENTHS / 10, "manhole": f"MH{n + 1}"} for n in range(PIPES)]
     street = call("streets/add", typed={"name": "Long Road", "top_manhole": "MH0", "legs": legs})
 
@@ -70,12 +45,5 @@ def check_busy_street():
         assert min(TENTHS, round(reaches * 10)) == painted_tenths(runs, number), number
 
 
-settings = {"ADMIN_EMAIL": ADMIN["email"], "ADMIN_PASSWORD": ADMIN["password"]}
-with open("server.log", "w") as log:
-    server = subprocess.Popen([os.environ["PROGRAM"]], env=os.environ | settings, stdout=log, stderr=log)
-    try:
-        wait_until_serving()
-        check_busy_street()
-    finally:
-        server.terminate()
-        server.wait()
+with app.running():
+    check_busy_street()

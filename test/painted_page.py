@@ -1,0 +1,141 @@
+#!/usr/bin/env python3
+"""Opens the built app in Chromium, and compares the pixels of its drawings with answers worked out
+by hand. The scenes only see where the page asks for things to go, and not what its styles do."""
+import app
+import chromium
+
+DEVICES = [
+    {"width": 1200},
+    {"width": 390},
+    {"width": 1200, "scheme": "dark"},
+    {"width": 760, "media": "print"},
+]
+
+MILL_LANE = [40, 50, 60]
+RUNS = [
+    ("A", "B", 10, "roots"), ("B", "A", 8, "collapse"),
+    ("B", "C", 30, "grease"), ("C", "B", 35, "equipment"),
+    ("C", "D", 0, "water"), ("D", "C", 0, "debris"),
+]
+
+# For each pipe, in meters from its upper manhole.
+STRETCHES = [
+    [(0, 10, "ink"), (10, 32, "pale"), (32, 40, "ink")],
+    [(0, 15, "ink"), (15, 30, "hatched"), (30, 50, "ink")],
+    [(0, 60, "pale")],
+]
+MARKS = [
+    {"above": (10, "red"), "below": (32, "red")},
+    {"above": (15, "gray"), "below": (30, "gray")},
+    {"above": (0, "red"), "below": (60, "red")},
+]
+
+LOOKS = {"ink": {"ink"}, "pale": {"pale"}, "hatched": {"ink", "gray"}}
+
+
+def shade(pixel):
+    """What a reader would call this color. The palette can change without upsetting that."""
+    red, green, blue = pixel
+    if red > green + 60:
+        return "red"
+    if blue > red + 60:
+        return "blue"
+    return "ink" if max(pixel) < 60 else "pale" if min(pixel) > 190 else "gray"
+
+
+def shades(tab, y, left, right):
+    return {shade(pixel) for pixel in tab.row(y)[round(left):round(right)]}
+
+
+def add_street(name, lengths, runs):
+    legs = [{"id": n, "length": length, "manhole": "BCD"[n]} for n, length in enumerate(lengths)]
+    street = app.call("streets/add", typed={"name": name, "top_manhole": "A", "legs": legs})
+    for start, toward, distance, stop in runs:
+        report = {"from": start, "toward": toward, "distance": distance, "stop": stop, "note": ""}
+        app.call("runs/log", street_id=street, report=report)
+    return f"{app.URL}/streets/{street}"
+
+
+def check_bar(tab, bar, length, stretches, margin=1):
+    """Reads along the top of a bar, above any words. `margin` is left out at each end of a stretch."""
+    for start, end, look in stretches:
+        found = shades(tab, bar.top + 2, bar.x_at(start / length) + margin, bar.x_at(end / length) - margin)
+        assert found == LOOKS.get(look, {look}), f"{start} to {end} m should be {look}, and has {found}"
+
+
+def check_mark(tab, pipe, bar, side, x, color):
+    """The pin touches the pipe at `x`, and a leader runs from it to where the annotation begins."""
+    note = tab.box(f"{pipe} .{side} .annotation")
+    if side == "above":
+        edge, pin_y, leader_y, is_clear = note.left, bar.top - 7, bar.top - 12, note.bottom < bar.top
+    else:
+        edge, pin_y, leader_y, is_clear = note.right, bar.bottom + 7, bar.bottom + 12, note.top > bar.bottom
+
+    assert abs(edge - x) <= 1 and is_clear, f"the annotation {side} is at {note}, and its spot at {x}"
+    assert shades(tab, pin_y, x - 2, x + 2) == {color}, f"there's no {color} pin {side} {x}"
+    assert color in shades(tab, leader_y, x - 2, x + 2), f"there's no {color} leader {side} {x}"
+    label = tab.evaluate(f"getComputedStyle(document.querySelector('{pipe} .{side} b')).color.match(/\\d+/g)")
+    assert shade([int(part) for part in label]) == color, f"the label {side} {x} isn't {color}"
+
+
+def check_pipes(tab):
+    for number, length in enumerate(MILL_LANE):
+        pipe = f".pipes > :nth-child({number + 1})"
+        bar = tab.box(f"{pipe} .bar")
+        upper, lower = tab.boxes(f"{pipe} .manhole")
+        assert abs(upper.right - bar.left) <= 1 and abs(lower.left - bar.right) <= 1, "a manhole is astray"
+        check_bar(tab, bar, length, STRETCHES[number])
+        for side, (at, color) in MARKS[number].items():
+            check_mark(tab, pipe, bar, side, bar.x_at(at / length), color)
+
+    for swatch, look in zip(tab.boxes(".key .bar"), ["ink", "hatched", "pale"], strict=True):
+        check_bar(tab, swatch, 1, [(0, 1, look)])
+
+    # A printer leaves out backgrounds, which is what ink is, unless it's told not to.
+    assert tab.evaluate("""[...document.querySelectorAll('.ink, .twice, .gap, .pin')]
+        .every(it => getComputedStyle(it).printColorAdjust == 'exact')"""), "a printout would lose its ink"
+
+
+def check_whole_street(tab, selector, margin):
+    """Reads a street's bars as one, which only agrees if they're in order and to the same scale."""
+    bars = tab.boxes(selector)
+    street = bars[0]._replace(right=bars[-1].right)
+    for number, stretches in enumerate(STRETCHES):
+        above = sum(MILL_LANE[:number])
+        shifted = [(above + start, above + end, look) for start, end, look in stretches]
+        check_bar(tab, street, sum(MILL_LANE), shifted, margin)
+    return street
+
+
+def check_strip(tab):
+    street = check_whole_street(tab, ".strip .bar", margin=5)
+    bracket, label = tab.box(".bracket"), tab.box(".bracket span")
+    assert abs(bracket.left - street.x_at(90 / 150)) <= 1 and abs(bracket.right - street.right) <= 1, bracket
+    assert shades(tab, bracket.bottom - 1, bracket.left + 1, bracket.right - 1) == {"red"}, "there's no bracket"
+    assert bracket.left <= label.left < label.right <= bracket.right, "the label has left its gap"
+
+
+def check_mill_lane(tab, address):
+    tab.photograph(address, ".pipes")
+    check_pipes(tab)
+    check_strip(tab)
+
+    tab.photograph(f"{app.URL}/streets", "tbody .thumbnail")
+    check_whole_street(tab, "tbody tr:last-child .bar", margin=2)
+
+    # The oldest runs are last, and went 10 m down the first pipe and 8 m up it.
+    tab.photograph(f"{address}/runs", "tbody .thumbnail")
+    *_, second, first = tab.boxes("tbody .thumbnail")
+    check_bar(tab, first, 40, [(0, 10, "ink"), (10, 40, "pale")])
+    check_bar(tab, second, 40, [(0, 32, "pale"), (32, 40, "ink")])
+
+
+with chromium.open_tab() as tab, app.running():
+    for cookie in app.cookies:
+        tab.send("Network.setCookie", name=cookie.name, value=cookie.value, url=app.URL, secure=cookie.secure)
+
+    mill_lane = add_street("Mill Lane", MILL_LANE, RUNS)
+    for device in DEVICES:
+        print(f"Checking {device}.", flush=True)
+        tab.set_device(**device)
+        check_mill_lane(tab, mill_lane)
