@@ -2,6 +2,7 @@
 import contextlib
 import json
 import os
+import re
 import shutil
 import socket
 import subprocess
@@ -73,6 +74,10 @@ class Tab:
         """The red, green and blue of each pixel in one row of the picture."""
         data = self.evaluate(f"[...picture.getImageData(0, {round(y)}, picture.canvas.width, 1).data]")
         return [tuple(data[at:at + 3]) for at in range(0, len(data), 4)]
+
+    def color_of(self, selector, style):
+        text = self.evaluate(f"getComputedStyle(document.querySelector({json.dumps(selector)})).{style}")
+        return tuple(int(part) for part in re.findall(r"\d+", text))
 
     def boxes(self, selector):
         found = self.evaluate(f"""[...document.querySelectorAll({json.dumps(selector)})]

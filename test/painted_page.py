@@ -30,16 +30,21 @@ MARKS = [
     {"above": (0, "red"), "below": (60, "red")},
 ]
 
+# Each pipe has a gap of 0.1 m: at its lower manhole, at its upper one, and in its middle.
+LONG_ROAD = [1000, 1000, 1000]
+NEAR_MISSES = [
+    ("A", "B", 999.9, "roots"), ("C", "B", 999.9, "roots"),
+    ("C", "D", 500, "roots"), ("D", "C", 499.9, "roots"),
+]
+
 LOOKS = {"ink": {"ink"}, "pale": {"pale"}, "hatched": {"ink", "gray"}}
 
 
 def shade(pixel):
     """What a reader would call this color. The palette can change without upsetting that."""
-    red, green, blue = pixel
+    red, green, _ = pixel
     if red > green + 60:
         return "red"
-    if blue > red + 60:
-        return "blue"
     return "ink" if max(pixel) < 60 else "pale" if min(pixel) > 190 else "gray"
 
 
@@ -60,7 +65,7 @@ def check_bar(tab, bar, length, stretches, margin=1):
     """Reads along the top of a bar, above any words. `margin` is left out at each end of a stretch."""
     for start, end, look in stretches:
         found = shades(tab, bar.top + 2, bar.x_at(start / length) + margin, bar.x_at(end / length) - margin)
-        assert found == LOOKS.get(look, {look}), f"{start} to {end} m should be {look}, and has {found}"
+        assert found == LOOKS[look], f"{start} to {end} m should be {look}, and has {found}"
 
 
 def check_mark(tab, pipe, bar, side, x, color):
@@ -74,8 +79,7 @@ def check_mark(tab, pipe, bar, side, x, color):
     assert abs(edge - x) <= 1 and is_clear, f"the annotation {side} is at {note}, and its spot at {x}"
     assert shades(tab, pin_y, x - 2, x + 2) == {color}, f"there's no {color} pin {side} {x}"
     assert color in shades(tab, leader_y, x - 2, x + 2), f"there's no {color} leader {side} {x}"
-    label = tab.evaluate(f"getComputedStyle(document.querySelector('{pipe} .{side} b')).color.match(/\\d+/g)")
-    assert shade([int(part) for part in label]) == color, f"the label {side} {x} isn't {color}"
+    assert shade(tab.color_of(f"{pipe} .{side} b", "color")) == color, f"the label {side} {x} isn't {color}"
 
 
 def check_pipes(tab):
@@ -108,7 +112,7 @@ def check_whole_street(tab, selector, margin):
 
 
 def check_strip(tab):
-    street = check_whole_street(tab, ".strip .bar", margin=5)
+    street = check_whole_street(tab, ".strip .bar", margin=1)
     bracket, label = tab.box(".bracket"), tab.box(".bracket span")
     assert abs(bracket.left - street.x_at(90 / 150)) <= 1 and abs(bracket.right - street.right) <= 1, bracket
     assert shades(tab, bracket.bottom - 1, bracket.left + 1, bracket.right - 1) == {"red"}, "there's no bracket"
@@ -121,7 +125,7 @@ def check_mill_lane(tab, address):
     check_strip(tab)
 
     tab.photograph(f"{app.URL}/streets", "tbody .thumbnail")
-    check_whole_street(tab, "tbody tr:last-child .bar", margin=2)
+    check_whole_street(tab, "tbody tr:first-child .bar", margin=2)
 
     # The oldest runs are last, and went 10 m down the first pipe and 8 m up it.
     tab.photograph(f"{address}/runs", "tbody .thumbnail")
@@ -130,12 +134,34 @@ def check_mill_lane(tab, address):
     check_bar(tab, second, 40, [(0, 32, "pale"), (32, 40, "ink")])
 
 
+def check_short_gaps(tab, selector):
+    """However short a gap is, it shows in its own pipe, and nothing covers it."""
+    pale = tab.color_of(f"{selector} .gap", "backgroundColor")
+    for bar, share in zip(tab.boxes(selector), [1, 0, 0.5], strict=True):
+        x, row = bar.x_at(share), tab.row(bar.top + 2)
+        near = row[round(max(bar.left, x - 4)):round(min(bar.right, x + 4))]
+        assert near.count(pale) >= 2, f"the gap at {share} of a pipe is hidden in {selector}: {near}"
+
+
+def check_long_road(tab, address):
+    tab.photograph(address, ".pipes")
+    check_short_gaps(tab, ".pipes .bar")
+    check_short_gaps(tab, ".strip .bar")
+    label = tab.box(".bracket span")
+    assert label.left <= tab.box(".bracket").left <= label.right, "the label has left its gap"
+
+    tab.photograph(f"{app.URL}/streets", "tbody .thumbnail")
+    check_short_gaps(tab, "tbody tr:last-child .bar")
+
+
 with chromium.open_tab() as tab, app.running():
     for cookie in app.cookies:
         tab.send("Network.setCookie", name=cookie.name, value=cookie.value, url=app.URL, secure=cookie.secure)
 
     mill_lane = add_street("Mill Lane", MILL_LANE, RUNS)
+    long_road = add_street("Long Road", LONG_ROAD, NEAR_MISSES)
     for device in DEVICES:
         print(f"Checking {device}.", flush=True)
         tab.set_device(**device)
         check_mill_lane(tab, mill_lane)
+        check_long_road(tab, long_road)

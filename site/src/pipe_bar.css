@@ -4,9 +4,9 @@
 .ink { background: var(--ink) }
 .twice { background: repeating-linear-gradient(-45deg, var(--ink) 0 3px, #8d867a 3px 4.5px) }
 
-/* However short a gap is, it's drawn wide enough to notice. If its figure doesn't fit, that wraps
-   under the ::before, and out of sight. */
-.gap { display: flex; flex-wrap: wrap; justify-content: center; align-items: center; min-width: 3px; overflow: hidden; border-block: 1px dashed #9b8c6e; background: var(--pale) }
+/* However short a gap is, it's drawn wide enough to notice, and inside its own pipe. If its figure
+   doesn't fit, that wraps under the ::before, and out of sight. */
+.gap { display: flex; flex-wrap: wrap; justify-content: center; align-items: center; min-width: 3px; margin-left: min(0px, var(--room-for-gap, 100%) - 3px); overflow: hidden; border-block: 1px dashed #9b8c6e; background: var(--pale) }
 .gap::before { content: ""; width: 1px; height: 100% }
 .gap span { padding-inline: 2px; font-size: 0.8125rem; font-weight: 700; line-height: 1; white-space: nowrap }
 

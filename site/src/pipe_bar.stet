@@ -10,8 +10,9 @@ pub fn share_of(whole: Meters, distance: Meters) -> F64 {
 // `children` are drawn over the bar.
 pub view PipeBar(covered: Coverage, children: view()) {
   live length = covered.pipe.length
+  live gap_start = covered.gap()?.start else 0
 
-  <div class="bar">
+  <div class="bar" style.--room-for-gap="{share_of(@length, @length - @gap_start)}%">
     for position, seen in covered.seen_stretches() key position {
       <Band class="ink" stretch={seen} length={@length}/>
     }

@@ -3,8 +3,8 @@
 .ground { display: flex; padding-inline: 0.3rem }
 .section { position: relative; flex: none; padding-top: 2.25rem }
 
-/* A shaft drops from the street to the end of each pipe. */
-.shaft { position: absolute; z-index: 1; inset: 0 -0.25rem -0.25rem auto; box-sizing: border-box; width: 0.5rem; border: 1.5px solid var(--ink); border-top: 0; background: var(--background) }
+/* A shaft drops from the street to the end of each pipe. It goes behind, so that it can't hide a gap. */
+.shaft { position: absolute; inset: 0 -0.25rem -0.25rem auto; box-sizing: border-box; width: 0.5rem; border: 1.5px solid var(--ink); border-top: 0; background: var(--background) }
 .shaft.first { inset-inline: -0.25rem auto }
 .names { position: absolute; inset: 0.45rem 0.55rem auto; display: flex; justify-content: end; gap: 0.5rem; font-size: 0.75rem }
 .names b { overflow: hidden; text-overflow: ellipsis; white-space: nowrap }
