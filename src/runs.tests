@@ -93,6 +93,17 @@ test "crews that log at the same moment all get their runs into the log" {
   })
 }
 
+test "a run is logged once, even if its repeat arrives while it's being saved" {
+  play(() => {
+    (street, admin) = (add_mill_lane(), signed_in("admin"))
+    same_call = admin.with_header("idempotency-key", "first-run")
+    call = Server.runs.log(street, report("A>B", 7))
+    replies = simulate(only: [], () => tasks.map_index(3, _ => same_call.post_call(call)))
+    expect replies.all(reply => reply.status() == 200)
+    expect admin.send(Server.runs.list(street)).size == 1
+  })
+}
+
 test "a run is logged once, even if the server crashes or its disk fails" {
   play(() => {
     (street, ann) = (add_mill_lane(), joined("ann"))

@@ -164,6 +164,23 @@ test "if a pipe is shortened just as a long run is logged, exactly one of them i
   })
 }
 
+test "if a street is deleted just as a crew logs a run in it, exactly one of them is saved" {
+  play(() => {
+    (id, ann, admin) = (add_mill_lane(), joined("ann"), signed_in("admin"))
+    logging = Server.runs.log(id, report("A>B", 35))
+    deleting = Server.streets.delete(id, Seen.of(mill_lane()))
+    statuses = simulate(only: [], () => tasks.map_index(2, i => if i == 0 {
+      ann.post_call(logging).status()
+    } else {
+      admin.post_call(deleting).status()
+    }))
+
+    run_counts = ann.send(Server.surveys.list()).map(it => it.survey.run_count())
+    expect (statuses == [200, 403] and run_counts == [1])
+      or (statuses == [404, 200] and run_counts.is_empty())
+  })
+}
+
 test "a street goes with the supervisor's own runs, but never with another crew's" with test_tabs {
   play(() => {
     (id, ann, admin) = (add_mill_lane(), joined("ann"), signed_in("admin"))

@@ -2,6 +2,9 @@
 // import that file here.
 import calls { CallError }
 import site
+import widgets/dialog
+import ../../src/runs
+import ../../src/streets
 import ./layout { Layout }
 import ./account_screen
 import ./log_screen
@@ -12,6 +15,10 @@ import ./street_form
 import ./streets_screen
 import ./summary_screen
 import ./welcome { Welcome }
+
+// Neither of these can be undone, so no handler may send one without a yes.
+claim before Server.runs.withdraw(_, _) { dialog.confirm returned true }
+claim before Server.streets.delete(_, _) { dialog.confirm returned true }
 
 // The page's settings, which an ordinary app leaves as they are.
 const config = site.Config {}
