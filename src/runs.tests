@@ -143,6 +143,7 @@ test "one crew is stopped by roots, and another finishes from the other end" wit
     bo.type(distance_field, "30")
     expect bo.is_visible("This run adds 27.5 m that nobody has seen, and finishes the pipe.")
     expect style_of(bo, ".this-run") == "left:25%;width:75%;"
+    expect style_of(bo, ".preview .ink") == "left:0%;width:100%;"  // with Ann's run
     bo.click("Grease")
     bo.type("Note, if any", "Below the cafe")
     bo.click("Add to the log")
@@ -242,6 +243,8 @@ test "a crew is offered only its own runs to withdraw, and is asked first" with 
     tab.click("Withdraw run 1")
     tab.click("Withdraw it")
     expect column(tab, 8) == ["Counts", "Withdrawn"]
+    expect tab.texts(css(".withdrawn")) == ["A to B", "12.5 m"]
+    expect tab.count(css("tbody tr:last-child .withdrawn")) == 2
     tab.click("Summary")
     expect tab.is_visible("30.0 m unseen. Not yet tried from B.")
     expect tab.texts(css(".annotation")) == ["Roots 10.0 m from A"]

@@ -122,6 +122,24 @@ test "a pipe can't be made shorter than a run, and making it longer can open a g
   })
 }
 
+test "a street can be renamed, but not to another's name, and keeps its runs" {
+  play(() => {
+    (id, _, admin) = (add_mill_lane(), add_mill_lane("Mill Road"), signed_in("admin"))
+    _ = logged(admin, id, report("A>B", 10))
+    taken = Edit.of(mill_lane(), Plan { ..mill_lane(), name: "MILL ROAD" })
+    expect admin.send(Server.streets.correct(id, taken)) fails e
+      and e.message == "MILL ROAD is already in the log."
+
+    _ = admin.send(Server.streets.correct(id, Edit.of(mill_lane(), Plan {
+      ..mill_lane(),
+      name: "Mill Way ",
+    })))
+
+    found = admin.send(Server.surveys.of_street(id))
+    expect found.street == "Mill Way" and found.unseen() == 115.5
+  })
+}
+
 test "a withdrawn run doesn't hold its pipe in place, and can still be read" with test_tabs {
   play(() => {
     (id, ann, admin) = (add_mill_lane(), joined("ann"), signed_in("admin"))

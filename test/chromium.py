@@ -54,13 +54,23 @@ class Tab:
         features = [{"name": "prefers-color-scheme", "value": scheme}]
         self.send("Emulation.setEmulatedMedia", media=media, features=features)
 
-    def photograph(self, url, selector):
-        """Opens `url`, waits until `selector` shows, and takes the picture that `row` reads."""
+    def open(self, url, selector):
+        self.evaluate("document.body.replaceChildren()")  # so that the last page can't pass for this one
         self.send("Page.navigate", url=url)
+        self.wait_for(selector)
+
+    def wait_for(self, selector):
         deadline = time.monotonic() + 60
-        while self.evaluate("!!window.picture || document.readyState != 'complete'") or not self.boxes(selector):
-            assert time.monotonic() < deadline, f"{url} never showed {selector}"
+        while not (self.boxes(selector) and self.evaluate("document.readyState == 'complete'")):
+            assert time.monotonic() < deadline, f"the page never showed {selector}"
             time.sleep(0.05)
+
+    def type(self, selector, text):
+        self.evaluate(f"document.querySelector({json.dumps(selector)}).select()")
+        self.send("Input.insertText", text=text)
+
+    def photograph(self):
+        """Takes the picture that `row` reads."""
         self.evaluate("Promise.allSettled(document.getAnimations().map(it => it.finished))")
 
         png = self.send("Page.captureScreenshot")["data"]
@@ -113,6 +123,8 @@ def open_tab():
         ours.settimeout(60)
         yield Tab(ours)
     finally:
-        ours.close()
-        browser.terminate()
-        browser.wait()
+        ours.close()  # This tells Chromium to quit.
+        try:
+            browser.wait(20)
+        finally:
+            browser.kill()

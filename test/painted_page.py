@@ -37,12 +37,14 @@ NEAR_MISSES = [
     ("C", "D", 500, "roots"), ("D", "C", 499.9, "roots"),
 ]
 
-LOOKS = {"ink": {"ink"}, "pale": {"pale"}, "hatched": {"ink", "gray"}}
+LOOKS = {"ink": {"ink"}, "pale": {"pale"}, "hatched": {"ink", "gray"}, "blue": {"blue"}}
 
 
 def shade(pixel):
     """What a reader would call this color. The palette can change without upsetting that."""
-    red, green, _ = pixel
+    red, green, blue = pixel
+    if blue > red + 60:
+        return "blue"
     if red > green + 60:
         return "red"
     return "ink" if max(pixel) < 60 else "pale" if min(pixel) > 190 else "gray"
@@ -82,6 +84,15 @@ def check_mark(tab, pipe, bar, side, x, color):
     assert shade(tab.color_of(f"{pipe} .{side} b", "color")) == color, f"the label {side} {x} isn't {color}"
 
 
+def check_ticks(tab, bar, length, pin_at):
+    """There's a tick under the pipe every 10 m, and none halfway between them."""
+    for at in range(0, length, 5):
+        if abs(at - pin_at) > 3:
+            x = bar.x_at(at / length)
+            has_tick = shades(tab, bar.bottom + 2, x - 2, x + 3) != {"pale"}
+            assert has_tick == (at % 10 == 0), f"the ticks are wrong at {at} m"
+
+
 def check_pipes(tab):
     for number, length in enumerate(MILL_LANE):
         pipe = f".pipes > :nth-child({number + 1})"
@@ -89,6 +100,7 @@ def check_pipes(tab):
         upper, lower = tab.boxes(f"{pipe} .manhole")
         assert abs(upper.right - bar.left) <= 1 and abs(lower.left - bar.right) <= 1, "a manhole is astray"
         check_bar(tab, bar, length, STRETCHES[number])
+        check_ticks(tab, bar, length, MARKS[number]["below"][0])
         for side, (at, color) in MARKS[number].items():
             check_mark(tab, pipe, bar, side, bar.x_at(at / length), color)
 
@@ -120,18 +132,30 @@ def check_strip(tab):
 
 
 def check_mill_lane(tab, address):
-    tab.photograph(address, ".pipes")
+    tab.open(address, ".pipes")
+    tab.photograph()
     check_pipes(tab)
     check_strip(tab)
 
-    tab.photograph(f"{app.URL}/streets", "tbody .thumbnail")
+    tab.open(f"{app.URL}/streets", "tbody .thumbnail")
+    tab.photograph()
     check_whole_street(tab, "tbody tr:first-child .bar", margin=2)
 
     # The oldest runs are last, and went 10 m down the first pipe and 8 m up it.
-    tab.photograph(f"{address}/runs", "tbody .thumbnail")
+    tab.open(f"{address}/runs", "tbody .thumbnail")
+    tab.photograph()
     *_, second, first = tab.boxes("tbody .thumbnail")
     check_bar(tab, first, 40, [(0, 10, "ink"), (10, 40, "pale")])
     check_bar(tab, second, 40, [(0, 32, "pale"), (32, 40, "ink")])
+
+
+def check_preview(tab, address):
+    """A run of 20 m from B goes over the 8 m that were seen from there, and into the gap."""
+    tab.open(f"{address}/new-run?pipe=A&from=B", ".preview .bar")
+    tab.type("[name=distance]", "20")
+    tab.wait_for(".this-run")
+    tab.photograph()
+    check_bar(tab, tab.box(".preview .bar"), 40, [(0, 10, "ink"), (10, 20, "pale"), (20, 40, "blue")])
 
 
 def check_short_gaps(tab, selector):
@@ -144,13 +168,15 @@ def check_short_gaps(tab, selector):
 
 
 def check_long_road(tab, address):
-    tab.photograph(address, ".pipes")
+    tab.open(address, ".pipes")
+    tab.photograph()
     check_short_gaps(tab, ".pipes .bar")
     check_short_gaps(tab, ".strip .bar")
     label = tab.box(".bracket span")
     assert label.left <= tab.box(".bracket").left <= label.right, "the label has left its gap"
 
-    tab.photograph(f"{app.URL}/streets", "tbody .thumbnail")
+    tab.open(f"{app.URL}/streets", "tbody .thumbnail")
+    tab.photograph()
     check_short_gaps(tab, "tbody tr:last-child .bar")
 
 
@@ -165,3 +191,4 @@ with chromium.open_tab() as tab, app.running():
         tab.set_device(**device)
         check_mill_lane(tab, mill_lane)
         check_long_road(tab, long_road)
+        check_preview(tab, mill_lane)
