@@ -26,7 +26,14 @@ pub fn of_pipe(pipe: Pipe, reports: [Report]) -> List<Mark> {
   claim every mark in result { reports.any(report => mark.shows(pipe, report)) }
 
   var found = List<Mark>()
-  for report in reports {
+  for done, report in reports {
+    invariant every mark in found { reports.any(it => mark.shows(pipe, it)) }
+    invariant every earlier in reports[..done] {
+      if earlier.fits(pipe) and earlier.stop is not :far_manhole {
+        found.any(mark => mark.shows(pipe, earlier))
+      }
+    }
+
     if not report.fits(pipe) { continue }
     for edit mark in found {
       if gets_past(report, pipe, mark.at) { mark.is_passed = true }
