@@ -9,31 +9,47 @@ It's written in Stet, and needs Node 22.15 or later to run this way.
 
 Open http://127.0.0.1:8081, sign in with those, and press **Load the sample street**, or add your own. Crews create their own accounts, with a code that's mailed to them, which `stet run` prints. Under **People** an admin makes supervisors, and can demote or disable other admins. The server also starts with no settings, but then nobody can add a street.
 
-    stet test --scripts   # the tests, and the built server in Chromium and under load
+    stet test --scripts   # the tests, and the built server in Chromium and under load (needs Python 3.10)
     stet prove            # the proofs
 
 ## What's proved
 For every mutation, including any that's added later:
 - Nobody logs a run under another crew's account, or changes or removes another crew's run.
 - A run is never rewritten. It can be withdrawn once, and is only removed with its street.
-- No run that counts is longer than its pipe, when it's logged or after its street is edited.
-- Only a supervisor or an admin changes a street.
+- Every run that counts fits a pipe of its street, when it's logged and after the street is edited.
+- Only a supervisor or an admin changes a street, or sets someone else's name.
+- A street's manholes have different names.
+
+For logging and withdrawing:
+- A run is accepted just when it fits a pipe of the street, and has a note if it needs one. It's saved as it was sent, with its note trimmed, and no other run changes. A refused run changes nothing.
+- A crew can always withdraw its own run, and no other run changes.
+- The page withdraws a run or deletes a street only after a yes in a dialog.
 
 For every pipe and every list of runs:
-- Each tenth of a meter is in a seen stretch if a run saw it, and in the gap if none did.
+- Each tenth of a meter is in a seen stretch if a run saw it, and in the gap if none did. It's in the overlap just when it was seen from both ends.
 - A pipe's unseen length is the number of tenths that no run saw, so overlaps count once.
-- Runs from opposite ends stop at the same spot just when their distances add up to the pipe.
-- No gap is longer than the one that's chosen for the headline, and one is chosen while any tenth of the street is unseen.
-- The percentage is off by less than 1, and is 0 or 100 only if that's exact.
+- A run's spot is where its ink ends. Runs from opposite ends stop at the same spot just when their distances add up to the pipe.
+- Among a pipe's marks, every blockage has one at its spot, and none is where no run stopped.
 
-The proofs take the store's word for saving rows.
+For every street, from its saved rows to the words of its headline:
+- Its pipes are the ones in its plan, in order. Its summary comes from all of its runs that aren't withdrawn, and from no others.
+- Its unseen length is the number of tenths that none of those runs saw, and that's the total in the headline.
+- The headline says that it has all been seen just when it has. So does the paragraph below it. Each pipe's verdict and description do the same for that pipe.
+- Otherwise the headline names a pipe with a gap, and no gap is longer. If others are just as long, the paragraph says how many.
+- The function for percentages gives the nearest whole one, except that it gives 0 or 100 only if that's exact.
+
+The proofs take Stet's word for saving rows, for who is signed in, for sending replies to the page, and for running the page's handlers. They say nothing of a call that panics. They end at the stretches, marks and sentences, so none is about what the page draws.
+
+The rules in src/state.stet are also checked at every change. Rows that another release saved aren't covered by the proofs, and are checked at startup for runs that don't fit and for repeated manholes.
 
 ## What's only tested
-- All that the page draws and says, including where it puts the stretches and annotations. Tests read these back and compare them with answers worked out by hand.
-- What feeds the proved sums, and what's made of them: turning a street's manholes into pipes, leaving out withdrawn runs, adding up the pipes, and merging blockages into annotations.
-- That a good run is saved as it was typed, once, through lost replies, crashes and races, and that a refused one changes nothing.
-- That visitors read nothing, and crews can't find out email addresses.
-- That a street's manholes have different names, which is also checked at every change.
+- **What the page draws and shows.** Scenes compare it with answers worked out by hand. src/whole_app.tests also plays generated runs, withdrawals, corrections and crashes, and compares the open summary with a plain model after each.
+- **What a browser paints.** test/painted_page.py reads Chromium's pixels for the ink, gaps, pins, leaders and ticks, on a desktop and a phone, in dark mode and with the print styles. It's skipped if there's no Chromium, and no other browser is tried.
+- **The rest of an annotation:** its words and note, which runs share it, when it turns gray, and when a stop for the cable shows. share/marks.tests compares the marks with a plain model.
+- **The rest of the summary:** which of two equal gaps is named, the count and order of the runs, the other sentences, and which street is on the front page.
+- That the form sends what was typed, and that a run is saved once, through lost replies, crashes and races. The races are tried in only about a dozen orders each, unless you add `--for`.
+- That a good street can be added, corrected and deleted, and that streets and crews have different names.
+- That visitors read nothing, that crews can't find out email addresses, and who may invite, promote or disable whom.
 
 ## Finding your way
 NOTES.md has the rules and the open questions.

@@ -14,6 +14,7 @@ pub fn Survey.of(street: Plan, reports: [Report]) -> Survey {
   claim result.street == street.name and result.pipes.size == street.pipes().size
   claim every position, pipe in street.pipes() {
     result.pipes[position].coverage == Coverage.of(pipe, reports)
+      and result.pipes[position].marks == marks.of_pipe(pipe, reports)
   }
 
   Survey { street: street.name, pipes: street.pipes().map(pipe => survey_pipe(pipe, reports)) }
