@@ -195,6 +195,17 @@ test "a run that got right through is logged once, whatever the network does" wi
   })
 }
 
+test "a slip onto the far manhole doesn't leave the whole pipe as the distance" with test_tabs {
+  play(() => {
+    (street, ann) = (add_mill_lane(), joined("ann"))
+    tab = ann.open_tab("/streets/{street}/new-run?pipe=A&from=A")
+    tab.click("Reached far manhole")
+    tab.click("Roots")
+    tab.click("Add to the log")
+    expect ann.send(Server.runs.list(street)).is_empty() and tab.is_focused(distance_field)
+  })
+}
+
 // ## Reading the log
 
 fn column(tab: BrowserTab, number: Int) -> List<Text> {
