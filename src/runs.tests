@@ -206,6 +206,48 @@ test "a slip onto the far manhole doesn't leave the whole pipe as the distance" 
   })
 }
 
+// Mill Lane's first two pipes are 40 m and 25.5 m long.
+table Entry  | field: Str     | text: Str {
+  long_pipe  | "Pipe"         | "A to B (40.0 m)"
+  short_pipe | "Pipe"         | "B to C (25.5 m)"
+  distance   | distance_field | "25.5"
+  erase      | distance_field | ""
+  roots      | ""             | "Roots"
+  through    | ""             | "Reached far manhole"
+}
+
+// The run that a crew means by these entries, if it's a whole one that fits. It goes in at B.
+fn meant_by(entries: [Entry]) -> Report? {
+  pipe = try entries.last_where(it => it is :long_pipe | :short_pipe)
+  stop = try entries.last_where(it => it is :roots | :through)
+  has_distance = entries.last_where(it => it is :distance | :erase) is some(:distance)
+  match (pipe, stop, has_distance) {
+    (:long_pipe, :roots, true) => report("B>A", 25.5)
+    (:long_pipe, :through, false) => report("B>A", 40, :far_manhole)
+    (:short_pipe, :roots, true) => report("B>C", 25.5)
+    (:short_pipe, :through, _) => report("B>C", 25.5, :far_manhole)
+    else => none
+  }
+}
+
+fn each_entry() -> Entry { Entry.all[each(0..Entry.all.size)] }
+
+test "the form logs what the crew last entered, after any three entries" with test_tabs {
+  set_time_limit(3m)
+  entries = [each_entry(), each_entry(), each_entry()]
+  play(() => {
+    (street, crew) = (add_mill_lane(), signed_in("admin"))
+    tab = crew.open_tab("/streets/{street}/new-run?pipe=A")
+    for entry in entries {
+      if entry.field.is_empty() { tab.click(entry.text) } else { tab.type(entry.field, entry.text) }
+    }
+
+    tab.click(css(`input[value="B"]`))
+    tab.click("Add to the log")
+    expect crew.send(Server.runs.list(street)).first()?.report == meant_by([:long_pipe] + entries)
+  })
+}
+
 // ## Reading the log
 
 fn column(tab: BrowserTab, number: Int) -> List<Text> {
