@@ -31,7 +31,7 @@ The summary:
 
 ## Other rules
 - A run of 0 m is allowed. It sees nothing, but marks a blockage at the manhole.
-- A run that "reached the far manhole" has to be exactly as long as the pipe. One that was stopped by "something else" needs a note.
+- A run that "reached the far manhole" has to be exactly as long as the pipe, so the form lets its distance be left blank. One that was stopped by "something else" needs a note.
 - A withdrawn run stays in the log, struck through, and keeps its number.
 - Runs that were stopped at the same spot by the same thing share one annotation, with the latest note.
 - A blockage turns gray once a later run gets past it. "Later" goes by when the runs were logged. A stop for cable or camera trouble is always gray, and goes once it's passed.

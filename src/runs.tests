@@ -187,6 +187,8 @@ test "a run that got right through is logged once, whatever the network does" wi
     (street, ann) = (add_mill_lane(), joined("ann"))
     tab = ann.open_tab("/streets/{street}/new-run")
     fill_in(tab, "C to D (60.0 m)", "D, going upstream", "", "Reached far manhole")
+    expect tab.attribute(distance_field, "placeholder") == "60.0"
+    expect tab.is_visible("This run adds 60.0 m that nobody has seen, and finishes the pipe.")
     tab.set_network(each(:lost_request(1), :lost_reply(1), :repeat(5s)))
     tab.click("Add to the log")
     scenarios.wait(45s)

@@ -24,25 +24,23 @@ view RunForm(
   live found = await Server.surveys.of_street(id)
   live chosen = @found.pipes.first_where(it => it.coverage.pipe.upper == @pipe)
   var typed_distance: Distance? = none
+  var chosen_stop: Stop? = none
+
+  // Someone who got right through needn't look up how far that is. It's never put in the field,
+  // where it would stay if they chose another stop or another pipe.
+  live implied_distance = if @chosen_stop is some(:far_manhole) { @chosen?.coverage.pipe.length } else { none }
 
   // What stopped a run makes no difference to what it saw, so the drawing needn't wait for that.
-  live so_far = report_in(@chosen?.coverage.pipe, @from, @typed_distance)
+  live so_far = report_in(@chosen?.coverage.pipe, @from, @typed_distance else @implied_distance)
 
-  action send(distance: Distance, stop: Stop, note: Note) {
+  action send(distance: Distance?, stop: Stop, note: Note) {
     skip if running
 
-    report = report_in(@chosen?.coverage.pipe, @from, distance)
+    report = report_in(@chosen?.coverage.pipe, @from, distance else @implied_distance)
       else fail calls.invalid("Choose the manhole where the camera went in.", field: "from")
     await Server.runs.log(id, Report { ..report, stop, note })
     toasts.show("Your run is in the log.", kind: :success)
     router.push("/streets/{id}")
-  }
-
-  // Someone who got right through needn't look up how far that is.
-  fn fill_in_distance(stop: Stop) {
-    if stop is :far_manhole and @typed_distance is none and @chosen is some(surveyed) {
-      @typed_distance = surveyed.coverage.pipe.length
-    }
   }
 
   <title>"Log a run in {@found.street}"</title>
@@ -69,10 +67,11 @@ view RunForm(
       value={edit @typed_distance}
       inputmode="decimal"
       autocomplete="off"
-      required
+      placeholder={@implied_distance.map(it => "{it}")}
+      required={@implied_distance is none}
     />
     <Preview surveyed={@chosen} report={@so_far}/>
-    <StopChoice on.choose={fill_in_distance(value)}/>
+    <StopChoice on.choose={@chosen_stop = value}/>
     <Field label="Note, if any" name="note" autocomplete="off"/>
     <footer><button class="primary">"Add to the log"</button></footer>
   </form>
