@@ -48,11 +48,12 @@ class Tab:
         assert "exceptionDetails" not in reply, reply
         return reply["result"].get("value")
 
-    def set_device(self, width, media="screen", scheme="light"):
+    def set_device(self, width, media="screen", scheme="light", darkens_sites=False):
         # The window is tall enough that nothing has to scroll.
         self.send("Emulation.setDeviceMetricsOverride", width=width, height=2400, deviceScaleFactor=1, mobile=False)
         features = [{"name": "prefers-color-scheme", "value": scheme}]
         self.send("Emulation.setEmulatedMedia", media=media, features=features)
+        self.send("Emulation.setAutoDarkModeOverride", **({"enabled": True} if darkens_sites else {}))
 
     def open(self, url, selector):
         self.evaluate("document.body.replaceChildren()")  # so that the last page can't pass for this one

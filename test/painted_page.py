@@ -8,6 +8,7 @@ DEVICES = [
     {"width": 1200},
     {"width": 390},
     {"width": 1200, "scheme": "dark"},
+    {"width": 390, "scheme": "dark", "darkens_sites": True},
     {"width": 760, "media": "print"},
 ]
 
