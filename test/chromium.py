@@ -48,10 +48,10 @@ class Tab:
         assert "exceptionDetails" not in reply, reply
         return reply["result"].get("value")
 
-    def set_device(self, width, media="screen", scheme="light", darkens_sites=False):
+    def set_device(self, width, media="screen", scheme="light", darkens_sites=False, forced_colors="none"):
         # The window is tall enough that nothing has to scroll.
         self.send("Emulation.setDeviceMetricsOverride", width=width, height=2400, deviceScaleFactor=1, mobile=False)
-        features = [{"name": "prefers-color-scheme", "value": scheme}]
+        features = [{"name": "prefers-color-scheme", "value": scheme}, {"name": "forced-colors", "value": forced_colors}]
         self.send("Emulation.setEmulatedMedia", media=media, features=features)
         self.send("Emulation.setAutoDarkModeOverride", **({"enabled": True} if darkens_sites else {}))
 

@@ -8,8 +8,11 @@ DEVICES = [
     {"width": 1200},
     {"width": 390},
     {"width": 1200, "scheme": "dark"},
-    {"width": 390, "scheme": "dark", "darkens_sites": True},
     {"width": 760, "media": "print"},
+    # These are the ways in which a browser replaces a page's colors with its own.
+    {"width": 1200, "forced_colors": "active"},
+    {"width": 1200, "forced_colors": "active", "scheme": "dark"},
+    {"width": 390, "scheme": "dark", "darkens_sites": True},
 ]
 
 MILL_LANE = [40, 50, 60]
@@ -69,6 +72,8 @@ def check_bar(tab, bar, length, stretches, margin=1):
     for start, end, look in stretches:
         found = shades(tab, bar.top + 2, bar.x_at(start / length) + margin, bar.x_at(end / length) - margin)
         assert found == LOOKS[look], f"{start} to {end} m should be {look}, and has {found}"
+
+    assert "pale" in shades(tab, bar.bottom + 1, bar.left, bar.right), "the ink has no paper to show against"
 
 
 def check_mark(tab, pipe, bar, side, x, color):
