@@ -44,4 +44,4 @@ The summary:
 - When a pipe's length is corrected, each run keeps its distance from its own manhole, so a gap may open or close.
 - A street can't be deleted once anyone else has logged a run in it, even a withdrawn one.
 - The sample street is offered while there are no streets. Its runs are in the name of whoever loaded it.
-- The page is always light, even on a device in dark mode, so that ink always means "seen".
+- The page is always light, even on a device in dark mode, so that ink always means "seen". In a high contrast theme the words take the theme's colors, and the drawings keep their own.

@@ -44,7 +44,7 @@ The rules in src/state.stet are also checked at every change. Rows that another 
 
 ## What's only tested
 - **What the page draws and shows.** Scenes compare it with answers worked out by hand. src/whole_app.tests also plays generated runs, withdrawals, corrections and crashes, and compares the open summary with a plain model after each.
-- **What a browser paints.** test/painted_page.py reads Chromium's pixels for the ink, gaps, pins, leaders and ticks, on a desktop and a phone, in dark mode and with the print styles. It's skipped if there's no Chromium, and no other browser is tried.
+- **What a browser paints.** test/painted_page.py reads Chromium's pixels for the ink, gaps, pins, leaders and ticks, on a desktop and a phone, in dark mode, in high contrast and with the print styles. It's skipped if there's no Chromium, and no other browser is tried.
 - **The rest of an annotation:** its words and note, which runs share it, when it turns gray, and when a stop for the cable shows. share/marks.tests compares the marks with a plain model.
 - **The rest of the summary:** which of two equal gaps is named, the count and order of the runs, the other sentences, and which street is on the front page.
 - That the form sends what was typed, and that a run is saved once, through lost replies, crashes and races. The races are tried in only about a dozen orders each, unless you add `--for`.

@@ -18,6 +18,14 @@
   --ring: light-dark(#1f62a8, #4f8fd6);
 }
 
+/* Without `only`, a browser that darkens sites would turn the paper the color of the ink. */
+html.light { color-scheme: only light }
+
+/* High contrast drops backgrounds, which is what ink is. So a drawing keeps its colors and its paper. */
+@media (forced-colors: active) {
+  .drawing { forced-color-adjust: none; background-color: var(--background); box-shadow: 0 0 0 3px var(--background); color: var(--ink) }
+}
+
 h1 { font-size: clamp(1.9rem, 4.6vw, 3.1rem); font-weight: 700; line-height: 1.06; letter-spacing: -0.015em; overflow-wrap: anywhere }
 h2, h3 { font-family: var(--font-serif); font-weight: 700 }
 h2 { font-size: 1.45rem }

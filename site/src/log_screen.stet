@@ -141,7 +141,7 @@ view PipeCell(name: Str, run: ListedRun, pipes: [Pipe]) {
   <div class.withdrawn={run.withdrawn_at is not none}>
     {name}
     if pipes.first_where(it => run.report.fits(it)) is some(pipe) {
-      <div class="thumbnail">
+      <div class="drawing thumbnail">
         for seen in Coverage.of(pipe, [run.report]).seen_stretches() key seen.start.units {
           <Band class="stretch" stretch={seen} length={pipe.length}/>
         }

@@ -35,7 +35,7 @@ pub view Band(stretch: Stretch, length: Meters, children: view(), ...div) {
 }
 
 pub view Key() {
-  <ul class="key" aria-label="Key">
+  <ul class="drawing key" aria-label="Key">
     <li><span class="bar"><span class="ink"></span></span>"Seen"</li>
     <li><span class="bar"><span class="twice"></span></span>"Seen from both ends"</li>
     <li><span class="bar"><span class="gap"></span></span>"Unseen"</li>

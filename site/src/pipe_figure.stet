@@ -13,7 +13,7 @@ const tick_spacing: Meters = 10
 pub view PipeFigure(covered: Coverage, marked: [Mark], children: view()) {
   live pipe = covered.pipe
 
-  <div class="pipe-figure">
+  <div class="drawing pipe-figure">
     <Annotations class="above" pipe={@pipe} marked={marked.filter(it => is_above(it, @pipe))}/>
     <p class="manhole upper">{@pipe.upper}</p>
     <div class="pipe" role="img" aria-label={wording.drawing(covered)}>

@@ -10,7 +10,7 @@ pub view StreetStrip(found: Survey) {
   live longest = found.longest_gap()
 
   // The list of pipes says all of this in words.
-  <div class="strip" aria-hidden="true">
+  <div class="drawing strip" aria-hidden="true">
     <div class="houses"></div>
     <div class="ground">
       for position, surveyed in found.pipes key position {

@@ -55,7 +55,7 @@ view StreetsScreen() at "/streets" in Paper {
 }
 
 view Thumbnail(found: Survey) {
-  <div class="thumbnail" aria-hidden="true">
+  <div class="drawing thumbnail" aria-hidden="true">
     for position, surveyed in found.pipes key position {
       <div style.width="{share_of(found.length(), surveyed.coverage.pipe.length)}%">
         <PipeBar covered={surveyed.coverage}/>
