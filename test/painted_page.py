@@ -164,10 +164,10 @@ def check_preview(tab, address):
     check_bar(tab, tab.box(".preview .bar"), 40, [(0, 10, "ink"), (10, 20, "pale"), (20, 40, "blue")])
 
 
-def check_short_gaps(tab, selector):
+def check_short_gaps(tab, pale, selector, shares=(1, 0, 0.5)):
     """However short a gap is, it shows in its own pipe, and nothing covers it."""
-    pale = tab.color_of(f"{selector} .gap", "backgroundColor")
-    for bar, share in zip(tab.boxes(selector), [1, 0, 0.5], strict=True):
+    tab.photograph()
+    for bar, share in zip(tab.boxes(selector), shares, strict=True):
         x, row = bar.x_at(share), tab.row(bar.top + 2)
         near = row[round(max(bar.left, x - 4)):round(min(bar.right, x + 4))]
         assert near.count(pale) >= 2, f"the gap at {share} of a pipe is hidden in {selector}: {near}"
@@ -175,15 +175,19 @@ def check_short_gaps(tab, selector):
 
 def check_long_road(tab, address):
     tab.open(address, ".pipes")
-    tab.photograph()
-    check_short_gaps(tab, ".pipes .bar")
-    check_short_gaps(tab, ".strip .bar")
+    pale = tab.color_of(".pipes .gap", "backgroundColor")
+    check_short_gaps(tab, pale, ".pipes .bar")
+    check_short_gaps(tab, pale, ".strip .bar")
     label = tab.box(".bracket span")
     assert label.left <= tab.box(".bracket").left <= label.right, "the label has left its gap"
 
     tab.open(f"{app.URL}/streets", "tbody .thumbnail")
-    tab.photograph()
-    check_short_gaps(tab, "tbody tr:last-child .bar")
+    check_short_gaps(tab, pale, "tbody tr:last-child .bar")
+
+    tab.open(f"{address}/new-run?pipe=C&from=D", ".preview .bar")
+    tab.type("[name=distance]", "499.9")
+    tab.wait_for(".this-run")
+    check_short_gaps(tab, pale, ".preview .bar", [0.5])
 
 
 with chromium.open_tab() as tab, app.running():
