@@ -184,10 +184,15 @@ def check_long_road(tab, address):
     tab.open(f"{app.URL}/streets", "tbody .thumbnail")
     check_short_gaps(tab, pale, "tbody tr:last-child .bar")
 
-    tab.open(f"{address}/new-run?pipe=C&from=D", ".preview .bar")
-    tab.type("[name=distance]", "499.9")
-    tab.wait_for(".this-run")
-    check_short_gaps(tab, pale, ".preview .bar", [0.5])
+    # The two oldest runs each stop just short of the far manhole.
+    tab.open(f"{address}/runs", "tbody .thumbnail")
+    check_short_gaps(tab, pale, "tbody tr:nth-last-child(-n + 2) .thumbnail", [0, 1])
+
+    for (start, toward, distance, _), share in zip(NEAR_MISSES, [1, 0, 0.5, 0.5], strict=True):
+        tab.open(f"{address}/new-run?pipe={min(start, toward)}&from={start}", ".preview .bar")
+        tab.type("[name=distance]", str(distance))
+        tab.wait_for(".this-run")
+        check_short_gaps(tab, pale, ".preview .bar", [share])
 
 
 with chromium.open_tab() as tab, app.running():
