@@ -35,7 +35,7 @@ The summary:
 - A withdrawn run stays in the log, struck through, and keeps its number.
 - Runs that were stopped at the same spot by the same thing share one annotation, with the latest note.
 - A blockage turns gray once a later run gets past it. "Later" goes by when the runs were logged. A stop for cable or camera trouble is always gray, and goes once it's passed.
-- A gap is drawn at least 3 pixels wide, inside its own pipe, so a very short one isn't to scale.
+- A gap is drawn at least 3 pixels wide, so a very short one isn't to scale. It stays inside its own pipe, unless that's narrower still.
 - Of two equal gaps, the headline names the one further upstream.
 - The front page has the street that was added last.
 - A street is one line of 1 to 50 pipes, each of 0.1 to 1,000 m. It has no branches.

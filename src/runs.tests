@@ -275,7 +275,7 @@ test "the log lists every crew's runs, newest first, and a link narrows it to a 
     expect column(tab, 6) == ["bo", "bo", "ann"]
     expect column(tab, 7)
       == ["Mar 1, 2027, 11:00 AM", "Mar 1, 2027, 9:00 AM", "Mar 1, 2027, 9:00 AM"]
-    expect tab.count(css(`.stretch[style*="left: 75%"][style*="width: 25%"]`)) == 1
+    expect tab.count(css(`.ink[style*="left: 75%"][style*="width: 25%"]`)) == 1
 
     tab.click("Summary")
     tab.click("2 runs in A to B")

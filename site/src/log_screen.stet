@@ -12,7 +12,7 @@ import ../../share/plan { Meters, Pipe, meters }
 import ../../src/runs { ListedRun }
 import ../../src/streets
 import ./layout { Paper }
-import ./pipe_bar { Band }
+import ./pipe_bar { PipeBar }
 import ./street_bar { StreetBar }
 import ./wording
 
@@ -141,10 +141,8 @@ view PipeCell(name: Str, run: ListedRun, pipes: [Pipe]) {
   <div class.withdrawn={run.withdrawn_at is not none}>
     {name}
     if pipes.first_where(it => run.report.fits(it)) is some(pipe) {
-      <div class="drawing thumbnail">
-        for seen in Coverage.of(pipe, [run.report]).seen_stretches() key seen.start.units {
-          <Band class="stretch" stretch={seen} length={pipe.length}/>
-        }
+      <div class="drawing thumbnail" aria-hidden="true">
+        <PipeBar covered={Coverage.of(pipe, [run.report])} has_figure={false}/>
       </div>
     }
   </div>

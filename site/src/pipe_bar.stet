@@ -7,8 +7,8 @@ pub fn share_of(whole: Meters, distance: Meters) -> F64 {
   (F64(distance.units) * 10_000.0 / F64(whole.units)).round() / 100.0
 }
 
-// `children` are drawn over the bar.
-pub view PipeBar(covered: Coverage, children: view()) {
+// `children` are drawn over the ink. The gap comes last, so that nothing can hide a short one.
+pub view PipeBar(covered: Coverage, has_figure: Bool = true, children: view()) {
   live length = covered.pipe.length
   live gap_start = covered.gap()?.start else 0
 
@@ -17,10 +17,12 @@ pub view PipeBar(covered: Coverage, children: view()) {
       <Band class="ink" stretch={seen} length={@length}/>
     }
     if covered.overlap() is some(twice) { <Band class="twice" stretch={twice} length={@length}/> }
-    if covered.gap() is some(gap) {
-      <Band class="gap" stretch={gap} length={@length}><span>{meters(gap.length())}</span></Band>
-    }
     children()
+    if covered.gap() is some(gap) {
+      <Band class="gap" stretch={gap} length={@length}>
+        if has_figure { <span>{meters(gap.length())}</span> }
+      </Band>
+    }
   </div>
 }
 

@@ -9,7 +9,7 @@ const tick_spacing: Meters = 10
 
 // Each annotation has a line of its own. Those for the left half go above the pipe and read away to
 // the right, and the rest go below and read to the left, so at any width none can cross another.
-// `children` are drawn over the bar.
+// `children` are drawn over the ink.
 pub view PipeFigure(covered: Coverage, marked: [Mark], children: view()) {
   live pipe = covered.pipe
 

@@ -58,7 +58,7 @@ view Thumbnail(found: Survey) {
   <div class="drawing thumbnail" aria-hidden="true">
     for position, surveyed in found.pipes key position {
       <div style.width="{share_of(found.length(), surveyed.coverage.pipe.length)}%">
-        <PipeBar covered={surveyed.coverage}/>
+        <PipeBar covered={surveyed.coverage} has_figure={false}/>
       </div>
     }
   </div>
