@@ -295,9 +295,10 @@ test "a crew is offered only its own runs to withdraw, and is asked first" with 
     tab.click("Cancel")
     expect ann.send(Server.runs.list(street))[0].withdrawn_at is none
 
+    scenarios.wait(2h)
     tab.click("Withdraw run 1")
     tab.click("Withdraw it")
-    expect column(tab, 8) == ["Counts", "Withdrawn"]
+    expect column(tab, 8) == ["Counts", "Withdrawn Mar 1, 2027, 11:00 AM"]
     expect tab.texts(css(".withdrawn")) == ["A to B", "12.5 m"]
     expect tab.count(css("tbody tr:last-child .withdrawn")) == 2
     tab.click("Summary")
