@@ -208,3 +208,27 @@ test "the summary's links work whatever a manhole is called" {
     expect tab.texts(css("tbody tr > :first-child")) == ["No. 1"]
   })
 }
+
+// A `title` shows only under a mouse, so a keyboard, a phone and a printout never get it.
+test "no screen keeps anything for a mouse to hover over" {
+  play(() => {
+    admin = signed_in("admin")
+    id = admin.send(Server.streets.load_sample())
+    admin.send(Server.runs.withdraw(id, logged(admin, id, report("MH1>MH2", 5))))
+    tab = admin.open_tab("/")
+    street: Text = "/streets/{id}"
+    for path in [
+      "/streets",
+      "/new-street",
+      "/people",
+      "/account",
+      street,
+      "{street}/runs",
+      "{street}/edit",
+      "{street}/new-run?pipe=MH3",
+    ] {
+      tab.visit(path)
+      expect tab.address() == path and tab.texts(css("body [title]")) == []
+    }
+  })
+}
