@@ -150,7 +150,7 @@ view PipeCell(name: Str, run: ListedRun, pipes: [Pipe]) {
 
 view StatusCell(street_id: Str, run: ListedRun, number: Int) {
   if run.withdrawn_at is some(moment) {
-    <span class="was-withdrawn" title={locale.date_time(moment)}>"Withdrawn"</span>
+    <span class="was-withdrawn">"Withdrawn " <time>{locale.date_time(moment)}</time></span>
     return
   }
   <span class="counts">
