@@ -52,6 +52,17 @@ test "a supervisor describes a street, and is told which manhole's name is taken
   })
 }
 
+test "a street that's half entered is still there after a reload" with test_tabs {
+  play(() => {
+    tab = signed_in("admin").open_tab("/new-street")
+    tab.type("Street name", "Mill Lane")
+    tab.click("Add a pipe")
+    tab.type("Pipe 2, in meters", "25.5")
+    tab.reload()
+    expect tab.value("Street name") == "Mill Lane" and tab.value("Pipe 2, in meters") == "25.5"
+  })
+}
+
 test "a street needs a name that no other street has" {
   play(() => {
     admin = signed_in("admin")
