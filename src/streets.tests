@@ -63,6 +63,52 @@ test "a street that's half entered is still there after a reload" with test_tabs
   })
 }
 
+type Form = new_street | correction | run
+type Interruption = reload | back
+
+test "each form comes back as it was left, and can then be saved" with test_tabs {
+  (form, interruption) =
+    (each(Form.new_street, :correction, :run), each(Interruption.reload, :back))
+  play(() => {
+    id = add_mill_lane()
+    tab = signed_in("admin").open_tab(match form {
+      :new_street => "/new-street"
+      :correction => "/streets/{id}/edit"
+      :run => "/streets/{id}/new-run?pipe=A&from=B"
+    })
+
+    if form is :run {
+      tab.click("Reached far manhole")
+      tab.type("Note, if any", "Clear")
+    } else {
+      tab.type("Street name", "Mill Way")
+      tab.type("Top manhole", "Z")
+      tab.click("Add a pipe")
+      for number in 1..=tab.count(css(".leg")) {
+        tab.type("Pipe {number}, in meters", "{number}")
+        tab.type("Manhole below pipe {number}", "M{number}")
+      }
+    }
+
+    if interruption is :reload {
+      tab.reload()
+    } else {
+      tab.click("All streets")
+      tab.back()
+    }
+
+    tab.click(css("form .primary"))
+    expect tab.has_text(css("h1"), match form {
+      :new_street => "All 3.0 m of Mill Way remains unseen"
+      :correction => "All 10.0 m of Mill Way remains unseen"
+      :run => "85.5 m of Mill Lane remains unseen"
+    })
+
+    tab.click("Add a street")
+    expect tab.value("Street name") == "" and tab.count(css(".leg")) == 1
+  })
+}
+
 test "a street needs a name that no other street has" {
   play(() => {
     admin = signed_in("admin")
