@@ -42,6 +42,7 @@ The summary:
 - Streets, a street's manholes, and crews that join or are invited all need different names. Capitals make no difference.
 - A street can't be edited so that a run that counts would no longer fit. That includes renaming either of its manholes, and changing the length of a pipe that a run went right through to the far manhole.
 - When a pipe's length is corrected, each run keeps its distance from its own manhole, so a gap may open or close.
+- A street that's been typed and not saved stays on that device, for that account, until it's saved or discarded.
 - A street can't be deleted once anyone else has logged a run in it, even a withdrawn one.
 - The sample street is offered while there are no streets. Its runs are in the name of whoever loaded it.
 - The page is always light, even on a device in dark mode, so that ink always means "seen". In a high contrast theme the words take the theme's colors, and the drawings keep their own.

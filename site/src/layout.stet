@@ -1,4 +1,5 @@
 // What the screens share.
+import drafts
 import router
 import widgets/dialog
 import widgets/toasts
@@ -44,6 +45,7 @@ pub view Paper(children: view()) in Layout {
     </span>
   </nav>
   <main class="stack">children()</main>
+  <drafts.UnsavedDrafts/>
   <dialog.ConfirmDialog/>
   <toasts.ToastList/>
 }

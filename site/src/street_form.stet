@@ -1,5 +1,6 @@
 // The screens where a supervisor describes a street.
 import calls
+import drafts
 import editing { Draft }
 import icons { Icon }
 import router
@@ -32,6 +33,7 @@ view NewStreetScreen() at "/new-street" in Paper {
     }
   >
     <PlanFields draft={edit @draft}/>
+    <drafts.Autosave name="new street"/>
     <footer><button class="primary">"Add the street"</button></footer>
   </form>
 }
@@ -61,6 +63,7 @@ view EditStreetScreen(id: Text) at "/streets/{id}/edit" in Paper {
     }
   >
     <PlanFields draft={edit @draft}/>
+    <drafts.Autosave name="correction"/>
     <footer>
       <DeleteButton id={id} street={@street}/>
       <button class="primary">"Save the street"</button>
