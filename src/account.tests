@@ -94,3 +94,14 @@ test "nobody joins or is invited under a name that another crew has" with scenar
     expect post_join("bo", mailed_code("bo", since)).status() == 200
   })
 }
+
+test "nobody joins under another crew's name by adding an invisible character" with scenarios {
+  play(() => {
+    if not anyone_may_join { return }
+    (_, since) = (joined("ann"), checkpoint())
+    _ = post_join("bo", none)
+    code = mailed_code("bo", since)
+    joining = Server.account.join("ann\u{200b}", "bo@example.com", "a-password", code)
+    expect anonymous().send(joining) fails e and e.message == name_is_taken
+  })
+}
