@@ -1,10 +1,10 @@
 // Joining, signing in, and a user's own account.
 import calls
 import error
-import unicode
 import server/backend { Password, Session, User }
 import ../share/joining { anyone_may_join }
 import ./account_mail
+import ./naming
 import ./roles { Role }
 import ./state { database, State }
 
@@ -12,13 +12,19 @@ pub type UserName = state.UserName
 
 pub fn name_of(db: State, user_id: Str) -> Text { db.names.get(user_id) else "" }
 
-// The log shows a run under its crew's name, so a newcomer can't have one that's in use.
-pub fn is_name_taken(db: State, name: Str, user_id: Str) -> Bool {
-  wanted = unicode.name_key(name)
-  db.names.all().to_list().any(((id, other)) => id != user_id and unicode.name_key(other) == wanted)
+// The log shows a run under its crew's name, so a newcomer can't have one that looks like
+// another's.
+pub fn objection_to(db: State, name: Str, user_id: Str) -> error.Sentence? {
+  wanted = naming.key(name)
+  if db.names.all().to_list().any(((id, other)) => id != user_id and naming.key(other) == wanted) {
+    return name_is_taken
+  }
+
+  if naming.is_visible(name) { return none }
+  "That name has an invisible character in it. Type it again, without pasting."
 }
 
-pub const name_is_taken = "Another crew has that name. Choose one that tells you apart."
+const name_is_taken = "Another crew has that name. Choose one that tells you apart."
 
 export query my_name(user: User, db: State) -> Text { name_of(db, user.id) }
 
@@ -41,7 +47,7 @@ export mutation join(
   if not anyone_may_join { fail calls.forbidden("You need an invitation to join.") }
   account_mail.check_can_send()
   backend.sign_up_with_code(edit session, email, password, code, database, (draft, user) => {
-    if is_name_taken(draft.state, name, user.id) { fail error.bad_request(name_is_taken) }
+    if objection_to(draft.state, name, user.id) is some(reason) { fail error.bad_request(reason) }
     draft.state.names.insert(user.id, name)
   })
 }

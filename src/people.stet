@@ -65,8 +65,8 @@ Invitation is backend.Change {
     if @role is not :crew { roles.check_at_least(staff.role, :admin) }
     member = password_reset.invite(edit tx, @email, members.as_staff(staff), database)
     members.set_role(edit tx, member.id, @role.rank(), members.as_staff(staff), database)
-    if account.is_name_taken(db, @name, member.id) {
-      fail calls.invalid(account.name_is_taken, field: "name")
+    if account.objection_to(db, @name, member.id) is some(reason) {
+      fail calls.invalid(reason.text(), field: "name")
     }
 
     db.names.put(member.id, @name)

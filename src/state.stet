@@ -6,6 +6,7 @@ import server/saved_state
 import server/store
 import ../share/plan { Plan }
 import ../share/run { Report }
+import ./naming
 import ./roles { Role }
 
 // A form shows the message that follows each `where`.
@@ -104,7 +105,7 @@ pub State is saved_state.Stored {
     State { streets, runs, .. } = after
 
     are_distinct = streets.all_changes(before.streets, (_, _, street) => {
-      repeated_manhole(street?.plan else return true) is none
+      has_distinct_manholes(street?.plan else return true)
     })
 
     kept_distinct = checks.keeps_rule("no two manholes of a street share a name", are_distinct)
@@ -146,17 +147,25 @@ pub fn State.first_misfit(self, street_id: Str, proposed: Plan) -> Run? {
   logged.first_where(saved => saved.counts() and not saved.report.fits_street(proposed))
 }
 
-// Returns the position of the first manhole that has the name of one above it.
+// Returns the position of the first manhole whose name looks like that of one above it.
 pub fn repeated_manhole(street: Plan) -> Int? {
-  spec keys = street.manholes().map(manhole => unicode.name_key(manhole))
-  claim (result is none) == every position, key in keys { not keys[..position].has(key) }
+  claim if result is none { has_distinct_manholes(street) }
 
-  var names = Set<Text>()
-  for position, manhole in street.manholes() {
-    invariant every key: Text { names.has(key) == keys[..position].has(key) }
-    invariant every above in 0..position { not keys[..above].has(keys[above]) }
+  first_repeat(street.manholes().map(manhole => naming.key(manhole)))
+}
 
-    if not names.add(unicode.name_key(manhole)) { return position }
+// This allows look-alikes, so that one in an older release's data can't stop the server starting.
+fn has_distinct_manholes(street: Plan) -> Bool {
+  first_repeat(street.manholes().map(manhole => unicode.name_key(manhole))) is none
+}
+
+fn first_repeat(keys: [Text]) -> Int? {
+  claim (result is none) == every later in 0..keys.size {
+    every earlier in 0..later { keys[earlier] != keys[later] }
+  }
+
+  for position, key in keys {
+    if keys[..position].has(key) { return position }
   }
 
   none

@@ -5,6 +5,7 @@ import server/backend { Staff, Tx, User }
 import ../share/plan { Leg, Plan, meters }
 import ./access
 import ./account
+import ./naming
 import ./runs
 import ./sample
 import ./state { Run, State, Street }
@@ -66,8 +67,9 @@ fn checked(db: State, id: Str, typed: Plan) -> Plan {
     fail calls.invalid(message, field: "legs[{position - 1}].manhole")
   }
 
-  name_key = unicode.name_key(tidy.name)
-  if db.streets.find(it => it.name, name_key) is some((other_id, _)) and other_id != id {
+  wanted = naming.key(tidy.name)
+  streets = db.streets.all().to_list()
+  if streets.any(((other_id, other)) => other_id != id and naming.key(other.plan.name) == wanted) {
     fail calls.invalid("{tidy.name} is already in the log.", field: "name")
   }
 

@@ -28,7 +28,11 @@ view RunForm(
 
   // Someone who got right through needn't look up how far that is. It's never put in the field,
   // where it would stay if they chose another stop or another pipe.
-  live implied_distance = if @chosen_stop is some(:far_manhole) { @chosen?.coverage.pipe.length } else { none }
+  live implied_distance = if @chosen_stop is some(:far_manhole) {
+    @chosen?.coverage.pipe.length
+  } else {
+    none
+  }
 
   // What stopped a run makes no difference to what it saw, so the drawing needn't wait for that.
   live so_far = report_in(@chosen?.coverage.pipe, @from, @typed_distance else @implied_distance)

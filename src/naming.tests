@@ -1,6 +1,3 @@
-// People tell crews, streets and manholes apart by their names, so two can't look the same.
-import calls { CallError }
-import unicode
 import server/scenarios { TestClient }
 import ../share/plan { Plan, mill_lane }
 import ./account { signed_in }
