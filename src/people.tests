@@ -1,5 +1,5 @@
 import test_tabs { open_tab }
-import server/scenarios { TestClient, anonymous, checkpoint }
+import server/scenarios { TestClient, anonymous, checkpoint, start }
 import ./account { mailed_code, signed_in }
 import ./main { play }
 import ./people
@@ -56,5 +56,13 @@ test "an admin can disable another, even the first, but not themselves" with sce
     ann.send(Server.people.set_disabled(id_of(ann, "admin"), true))
     expect first.send(Server.people.list()) fails e and e.kind is :signed_out
     expect ann.send(Server.people.set_disabled(ann_id, true)) fails e and e.kind is :forbidden
+  })
+}
+
+test "an admin who is added at a later start gets a name of their own" with scenarios {
+  play(() => {
+    for name in ["ann", "bo"] { start(["ADMIN_EMAIL={name}@example.com"]) }
+    everyone = signed_in("bo").send(Server.people.list())
+    expect everyone.map(it => copy it.name) == ["Admin", "Admin 2", "Admin 3"]
   })
 }
