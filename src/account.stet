@@ -15,11 +15,7 @@ pub fn name_of(db: State, user_id: Str) -> Text { db.names.get(user_id) else "" 
 // The log shows a run under its crew's name, so a newcomer can't have one that looks like
 // another's.
 pub fn objection_to(db: State, name: Str, user_id: Str) -> error.Sentence? {
-  wanted = naming.key(name)
-  if db.names.all().to_list().any(((id, other)) => id != user_id and naming.key(other) == wanted) {
-    return name_is_taken
-  }
-
+  if db.is_name_taken(name, user_id) { return name_is_taken }
   if naming.is_visible(name) { return none }
   "That name has an invisible character in it. Type it again, without pasting."
 }

@@ -70,6 +70,14 @@ pub State is saved_state.Stored {
       tx.keeps_rule("only a supervisor can set someone else's name", only_own_name or is_supervisor)
     proved require kept_names
 
+    are_own_names = names.all_changes(before.names, (member_id, _, name) => {
+      not after.is_name_taken(name else return true, member_id)
+    })
+
+    kept_own_names =
+      tx.keeps_rule("nobody is given a name that looks like another's", are_own_names)
+    proved require kept_own_names
+
     by_supervisor = streets.all_changes(before.streets, (_, _, _) => is_supervisor)
     kept_streets = tx.keeps_rule("only a supervisor can change the streets", by_supervisor)
     proved require kept_streets
@@ -139,6 +147,23 @@ spec fn State.every_run_fits(self) -> Bool {
       @streets.row(key.0) is some(street) and street.plan.pipes().any(it => saved.report.fits(it))
     }
   }
+}
+
+// Whether anyone but this member has a name that looks like this one.
+pub fn State.is_name_taken(self, name: Str, member_id: Str) -> Bool {
+  claim result == any id: Text {
+    id != member_id and @names.row(id) is some(other) and naming.key(other) == naming.key(name)
+  }
+
+  wanted = naming.key(name)
+  for (id, other) in @names.all().to_list() {
+    if id != member_id and naming.key(other) == wanted {
+      prove @names.row(id) == other
+      return true
+    }
+  }
+
+  false
 }
 
 // Returns a run that counts in this street, and wouldn't fit it if it had this plan.

@@ -12,6 +12,7 @@ fn withdrawn(saved: Run) -> Run { Run { ..saved, withdrawn_at: Moment.epoch() + 
 // Ann has logged two runs in Mill Lane, and has withdrawn the second. Mill Road has none.
 fn sample_state() -> State {
   var sample = State {}
+  sample.names.insert("cy", "Cy Day")
   sample.streets.insert("mill", Street { plan: mill_lane() })
   sample.streets.insert("road", Street { plan: Plan { ..mill_lane(), name: "Mill Road" } })
   sample.runs.insert(("mill", "1"), run_by("ann"))
@@ -32,6 +33,12 @@ test "only a supervisor can set someone else's name" {
   expect is_allowed("ann", :crew, current => current.names.put("ann", "Ann"))
   expect not is_allowed("bo", :crew, current => current.names.put("ann", "Ann"))
   expect is_allowed("bo", :supervisor, current => current.names.put("ann", "Ann"))
+}
+
+test "nobody is given a name that looks like another's" {
+  (name, is_fine) = each(("Cy Day", false), ("cy  day", false), ("Cy Days", true))
+  expect is_allowed("bo", :admin, current => current.names.put("bo", name)) == is_fine
+  expect is_allowed("cy", :crew, current => current.names.put("cy", name))
 }
 
 test "only a supervisor can change the streets" {
