@@ -39,7 +39,8 @@ The summary:
 - Of two equal gaps, the headline names the one further upstream.
 - The front page has the street that was added last.
 - A street is one line of 1 to 50 pipes, each of 0.1 to 1,000 m. It has no branches.
-- Streets, a street's manholes, and crews that join or are invited all need different names. Capitals, extra spaces and invisible characters make no difference, and a crew's name can't have an invisible character at all.
+- Streets, a street's manholes, and crews all need different names. Capitals, extra spaces and invisible characters make no difference, and a crew's name can't have an invisible character at all.
+- An admin that ADMIN_EMAIL adds is called "Admin", or "Admin 2" and so on if that's taken.
 - A street can't be edited so that a run that counts would no longer fit. That includes renaming either of its manholes, and changing the length of a pipe that a run went right through to the far manhole.
 - When a pipe's length is corrected, each run keeps its distance from its own manhole, so a gap may open or close.
 - A street that's been typed and not saved stays on that device, for that account, until it's saved or discarded.

@@ -19,6 +19,7 @@ For every mutation, including any that's added later:
 - Every run that counts fits a pipe of its street, when it's logged and after the street is edited.
 - Only a supervisor or an admin changes a street, or sets someone else's name.
 - A street's manholes have different names.
+- No account is given a name that has the same key as another's. That look-alike names get the same key is only tested.
 
 For logging and withdrawing:
 - A run is accepted just when it fits a pipe of the street, and has a note if it needs one. It's saved as it was sent, with its note trimmed, and no other run changes. A refused run changes nothing.
@@ -48,7 +49,7 @@ The rules in src/state.stet are also checked at every change. Rows that another 
 - **The rest of an annotation:** its words and note, which runs share it, when it turns gray, and when a stop for the cable shows. share/marks.tests compares the marks with a plain model.
 - **The rest of the summary:** which of two equal gaps is named, the count and order of the runs, the other sentences, and which street is on the front page.
 - That the form sends what was typed, and that a run is saved once, through lost replies, crashes and races. The races are tried in only about a dozen orders each, unless you add `--for`.
-- That a good street can be added, corrected and deleted, and that streets and crews have different names.
+- That a good street can be added, corrected and deleted, that streets have different names, and that a space or an invisible character can't disguise a name.
 - That visitors read nothing, that crews can't find out email addresses, and who may invite, promote or disable whom.
 
 ## Finding your way

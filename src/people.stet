@@ -23,8 +23,21 @@ pub fn add_first_admin() {
     "ADMIN_PASSWORD",
     database,
     Role.admin.rank(),
-    (draft, admin) => { draft.state.names.insert(admin.id, "Admin") },
+    (draft, admin) => {
+      draft.state.names.insert(admin.id, admin_name(draft.state, admin.id))
+    },
   )
+}
+
+// The first of "Admin", "Admin 2" and so on that's free.
+fn admin_name(db: State, id: Str) -> UserName {
+  var name: Text = "Admin", number = 1
+  while db.is_name_taken(name, id) {
+    number += 1
+    name = "Admin {number}"
+  }
+
+  name
 }
 
 pub data Person {
