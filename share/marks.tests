@@ -48,6 +48,16 @@ test "a run of 0 m marks the manhole where it went in" {
   expect marks_for([report("B>A", 0, stop)]) == [Mark { at: 40, stop, is_hit_from_lower: true }]
 }
 
+// Anyone with an account can log these, and every open summary is worked out again at each save.
+test "a pipe with a stop of every kind at every tenth of a meter doesn't hold up the server" {
+  var reports = List<Report>()
+  for stop in Stop.all.filter(it => it.is_blockage) {
+    for tenths in 0..10_000 { reports.push(report("A>B", Meters.units(tenths), stop)) }
+  }
+
+  expect of_pipe(Pipe { upper: "A", lower: "B", length: 1_000 }, reports).size == 70_000
+}
+
 // There are only five distances and two notes, so that runs often stop at the same spot.
 type Tens = Int where 0 <= it <= 4
 type Remark = nothing | first | second
