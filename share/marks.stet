@@ -1,4 +1,5 @@
 // The annotations on a pipe's drawing, which show where cameras were stopped.
+import cost
 import ./coverage { spot }
 import ./plan { Meters, Pipe }
 import ./run { Report, Stop }
@@ -24,6 +25,9 @@ pub fn of_pipe(pipe: Pipe, reports: [Report]) -> List<Mark> {
   }
 
   claim every mark in result { reports.any(report => mark.shows(pipe, report)) }
+
+  // Any crew can log as many runs as it likes, so the work can't grow faster than they do.
+  claim cost.steps() <= 5_000 * (reports.size + 1)
 
   var found = List<Mark>()
   for done, report in reports {
