@@ -26,54 +26,109 @@ pub fn of_pipe(pipe: Pipe, reports: [Report]) -> List<Mark> {
 
   claim every mark in result { reports.any(report => mark.shows(pipe, report)) }
 
+  // A mark is gray just when a later run got past each of the runs that were stopped there.
+  claim every mark in result { mark.is_passed == mark.was_passed(pipe, reports, 0) }
+
+  // A stop for the cable is marked just until a later run gets past it.
+  claim every mark in result { mark.stop is not :equipment or not mark.is_passed }
+  claim every i, report in reports {
+    if report.fits(pipe) and report.stop is :equipment {
+      is_passed_from(pipe, reports, i + 1, spot(pipe, report))
+        or result.any(mark => mark.shows(pipe, report))
+    }
+  }
+
   // Any crew can log as many runs as it likes, so the work can't grow faster than they do.
   claim cost.steps() <= 5_000 * (reports.size + 1)
 
-  var found = List<Mark>()
-  for done, report in reports {
-    invariant every mark in found { reports.any(it => mark.shows(pipe, it)) }
-    invariant every earlier in reports[..done] {
-      if earlier.fits(pipe) and earlier.stop is not :far_manhole {
-        found.any(mark => mark.shows(pipe, earlier))
+  var shown = gather(pipe, reports)
+
+  // Running out of cable explains where a gap begins, and says nothing once a run has gone further.
+  shown.retain(mark => mark.stop.is_blockage or not mark.is_passed)
+  shown.sort_by(mark => (mark.at.units, Int(mark.stop)))
+  shown
+}
+
+// This goes from the newest run back, so that `later` sums up all that came after each one.
+fn gather(pipe: Pipe, reports: [Report]) -> List<Mark> {
+  claim cost.steps() <= 2_000 * (reports.size + 1) and result.size <= reports.size
+
+  var found = List<Mark>(), positions = Map<(Meters, Stop), Int>()
+  var later = Headway { down_to: 0, up_to: pipe.length }
+  for done, report in reverse reports {
+    invariant cost.steps() <= 1_000 * (reports.size - done + 1)
+    invariant found.size <= reports.size - done
+    invariant every key, index in positions {
+      0 <= index < found.size and key == (found[index].at, found[index].stop)
+    }
+
+    invariant every index, mark in found { positions.get((mark.at, mark.stop)) == index }
+    invariant every mark in found {
+      any i in done..reports.size { mark.shows(pipe, reports[i]) }
+    }
+
+    invariant every mark in found { mark.is_passed == mark.was_passed(pipe, reports, done) }
+    invariant every i in done..reports.size {
+      if reports[i].fits(pipe) and reports[i].stop is not :far_manhole {
+        positions.has((spot(pipe, reports[i]), reports[i].stop))
+      }
+    }
+
+    invariant every at: Meters {
+      if 0 <= at <= pipe.length {
+        later.has_passed(at) == is_passed_from(pipe, reports, done, at)
       }
     }
 
     if not report.fits(pipe) { continue }
-    for edit mark in found {
-      if gets_past(report, pipe, mark.at) { mark.is_passed = true }
+    if report.stop is :far_manhole {
+      later.is_through = true
+      continue
     }
 
-    if report.stop is not :far_manhole { record_stop(edit found, pipe, report) }
+    at = spot(pipe, report)
+    index = copy positions.get_or_insert((at, report.stop), found.size)
+    if index == found.size {
+      found.push(Mark { at, stop: report.stop, is_passed: later.has_passed(at) })
+    }
+
+    edit mark = found[index]
+    if mark.note.is_empty() { mark.note = report.note }
+    if report.from == pipe.upper {
+      mark.is_hit_from_upper = true
+      later.down_to = max(later.down_to, at)
+    } else {
+      mark.is_hit_from_lower = true
+      later.up_to = min(later.up_to, at)
+    }
   }
 
-  // Running out of cable explains where a gap begins, and says nothing once a run has gone further.
-  found.retain(mark => mark.stop.is_blockage or not mark.is_passed)
-  found.sorted_by(mark => mark.at.units)
+  found
 }
 
-fn gets_past(report: Report, pipe: Pipe, at: Meters) -> Bool {
-  if report.stop is :far_manhole { return true }
-  if report.from == pipe.upper { spot(pipe, report) > at } else { spot(pipe, report) < at }
-}
+// The furthest spots that some runs got to, going each way.
+data Headway { down_to: Meters, up_to: Meters, is_through: Bool = false }
 
-fn record_stop(edit found: List<Mark>, pipe: Pipe, report: Report) {
-  at = spot(pipe, report)
-  position = found.find_where(it => it.at == at and it.stop == report.stop) else found.size
-  if position == found.size { found.push(Mark { at, stop: report.stop }) }
-
-  edit mark = found[position]
-  mark.is_passed = false
-  if report.from == pipe.upper {
-    mark.is_hit_from_upper = true
-  } else {
-    mark.is_hit_from_lower = true
-  }
-
-  if not report.note.is_empty() { mark.note = report.note }
-}
+fn Headway.has_passed(self, at: Meters) -> Bool { @is_through or at < @down_to or at > @up_to }
 
 // ## What's proved
 
 spec fn Mark.shows(self, pipe: Pipe, report: Report) -> Bool {
   report.fits(pipe) and @at == spot(pipe, report) and @stop == report.stop
+}
+
+// Whether each run that was stopped here, from `first` on, was followed by one that got past.
+spec fn Mark.was_passed(self, pipe: Pipe, reports: [Report], first: Int) -> Bool {
+  every i in first..reports.size {
+    if @shows(pipe, reports[i]) { is_passed_from(pipe, reports, i + 1, @at) }
+  }
+}
+
+spec fn is_passed_from(pipe: Pipe, reports: [Report], first: Int, at: Meters) -> Bool {
+  any i in first..reports.size { gets_past(reports[i], pipe, at) }
+}
+
+spec fn gets_past(report: Report, pipe: Pipe, at: Meters) -> Bool {
+  way_in = if report.from == pipe.upper { at.units } else { pipe.length.units - at.units }
+  report.fits(pipe) and (report.stop is :far_manhole or report.distance.units > way_in)
 }
