@@ -38,7 +38,7 @@ For every street, from its saved rows to the words of its headline:
 - Its pipes are the ones in its plan, in order. Its summary comes from all of its runs that aren't withdrawn, and from no others.
 - Its unseen length is the number of tenths that none of those runs saw, and that's the total in the headline.
 - The headline says that it has all been seen just when it has. So does the paragraph below it. Each pipe's verdict and description do the same for that pipe.
-- Otherwise the headline names a pipe with a gap, and no gap is longer. If others are just as long, the paragraph says how many.
+- Otherwise the headline names a pipe with a gap, and no gap is longer. If others are just as long, it names the one furthest upstream, and the paragraph says how many.
 - The function for percentages gives the nearest whole one, except that it gives 0 or 100 only if that's exact.
 
 The proofs take Stet's word for saving rows, for who is signed in, for sending replies to the page, and for running the page's handlers. They say nothing of a call that panics. They end at the stretches, marks and sentences, so none is about what the page draws.
@@ -49,7 +49,7 @@ The rules in src/state.stet are also checked at every change. Rows that another 
 - **What the page draws and shows.** Scenes compare it with answers worked out by hand. src/whole_app.tests also plays generated runs, withdrawals, corrections and crashes, and compares the open summary with a plain model after each.
 - **What a browser paints.** test/painted_page.py reads Chromium's pixels for the ink, gaps, pins, leaders and ticks, on a desktop and a phone, in dark mode, in high contrast and with the print styles. It's skipped if there's no Chromium, and no other browser is tried.
 - **The rest of an annotation:** its words and note, which runs share it, and that a passed one is drawn in gray. share/marks.tests compares the marks with a plain model.
-- **The rest of the summary:** which of two equal gaps is named, the count and order of the runs, the other sentences, and which street is on the front page.
+- **The rest of the summary:** the count and order of the runs, the other sentences, and which street is on the front page.
 - That the form sends what was typed, and that a run is saved once, through lost replies, crashes and races. The races are tried in only about a dozen orders each, unless you add `--for`.
 - That a good street can be added, corrected and deleted, that streets have different names, and that a space or an invisible character can't disguise a name.
 - That visitors read nothing, that crews can't find out email addresses, and who may invite, promote or disable whom.

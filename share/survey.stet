@@ -32,7 +32,7 @@ pub fn Survey.length(self) -> Meters { @pipes.sum(it => it.coverage.pipe.length)
 pub fn Survey.unseen(self) -> Meters { @pipes.sum(it => it.coverage.unseen()) }
 pub fn Survey.run_count(self) -> Int { @pipes.sum(it => it.run_count) }
 
-// The pipes that have a gap, from the longest gap to the shortest. Ties go from the top down.
+// The pipes that have a gap.
 pub fn Survey.unfinished(self) -> List<Coverage> {
   claim every surveyed in @pipes {
     result.has(surveyed.coverage) == (surveyed.coverage.unseen() > 0)
@@ -40,10 +40,8 @@ pub fn Survey.unfinished(self) -> List<Coverage> {
 
   claim result.size == @pipes.count(it => it.coverage.unseen() > 0)
   claim every listed in result { @pipes.any(it => it.coverage == listed) }
-  claim every listed in result { listed.unseen() <= result[0].unseen() }
 
-  gapped = @pipes.map(it => copy it.coverage).filter(it => it.unseen() > 0)
-  gapped.sorted_by(it => -it.unseen().units)
+  @pipes.map(it => copy it.coverage).filter(it => it.unseen() > 0)
 }
 
 // The pipe that the headline names.
@@ -55,7 +53,16 @@ pub fn Survey.longest_gap(self) -> Coverage? {
       and @pipes.all(it => it.coverage.unseen() <= longest.unseen())
   }
 
-  @unfinished().first()
+  // Of two equal gaps, it's the one further upstream.
+  claim if result is some(longest) {
+    any position, surveyed in @pipes {
+      surveyed.coverage == longest
+        and @pipes[..position].all(it => it.coverage.unseen() < longest.unseen())
+    }
+  }
+
+  longest = try @pipes.max_by(it => it.coverage.unseen().units)
+  if longest.coverage.unseen() > 0 { longest.coverage } else { none }
 }
 
 // To the nearest whole percent, except that rounding never makes it 0 or 100.

@@ -3,7 +3,9 @@ import ../../share/coverage { Coverage, saw }
 import ../../share/marks { Mark }
 import ../../share/plan { Pipe, Plan, meters }
 import ../../share/run { Report }
-import ../../share/survey { Survey, percent, totals_add_up, unseen_in_street }
+import ../../share/survey {
+  Survey, no_gap_goes_unreported, percent, totals_add_up, unseen_in_street,
+}
 
 pub fn headline(found: Survey) -> Text {
   claim (result == "All {found.length()} m of {found.street} has been seen")
@@ -24,12 +26,10 @@ pub fn headline(found: Survey) -> Text {
     found.longest_gap() else return "All {meters(found.length())} of {found.street} has been seen"
   place = "between {longest.pipe.upper} and {longest.pipe.lower}"
   unseen = "{meters(found.unseen())} of {found.street} remains unseen"
-  if found.unseen() == found.length() and found.pipes.size > 1 {
-    return "All {unseen}, with the longest gap {place}"
-  }
-
   if found.unfinished().size == 1 {
     "{unseen}, all of it {place}"
+  } else if found.unseen() == found.length() {
+    "All {unseen}, with the longest gap {place}"
   } else {
     "{unseen}, with the longest gap {place}"
   }
@@ -149,6 +149,7 @@ pub proof fn no_false_all_clear(street: Plan, reports: [Report], position: Int, 
   claim found.unseen().units == unseen_in_street(street, reports) > 0
 
   totals_add_up(street, reports)
+  no_gap_goes_unreported(street, reports, position, tenth)
 }
 
 pub proof fn a_finished_street_is_announced(street: Plan, reports: [Report]) {
