@@ -19,7 +19,7 @@ For every mutation, including any that's added later:
 - Every run that counts fits a pipe of its street, when it's logged and after the street is edited.
 - Only a supervisor or an admin changes a street, or sets someone else's name.
 - A street's manholes have different names.
-- No account is given a name that has the same key as another's. That look-alike names get the same key is only tested.
+- No account is given a name that counts as the same as another's. Which names count as the same is only tested.
 
 For logging and withdrawing:
 - A run is accepted just when it fits a pipe of the street, and has a note if it needs one. It's saved as it was sent, with its note trimmed, and no other run changes. A refused run changes nothing.
@@ -43,14 +43,14 @@ For every street, from its saved rows to the words of its headline:
 
 The proofs take Stet's word for saving rows, for who is signed in, for sending replies to the page, and for running the page's handlers. They say nothing of a call that panics. They end at the stretches, marks and sentences, so none is about what the page draws.
 
-The rules in src/state.stet are also checked at every change. Rows that another release saved aren't covered by the proofs, and are checked at startup for runs that don't fit and for repeated manholes.
+The rules in src/state.stet are also checked at every change. Rows that another release saved aren't covered by the proofs. They're checked at startup for runs that don't fit and for repeated manholes, and not for names that look alike.
 
 ## What's only tested
 - **What the page draws and shows.** Scenes compare it with answers worked out by hand. src/whole_app.tests also plays generated runs, withdrawals, corrections and crashes, and compares the open summary with a plain model after each.
 - **What a browser paints.** test/painted_page.py reads Chromium's pixels for the ink, gaps, pins, leaders and ticks, on a desktop and a phone, in dark mode, in high contrast and with the print styles. It's skipped if there's no Chromium, and no other browser is tried.
 - **The rest of an annotation:** its words and note, which runs share it, and that a passed one is drawn in gray. share/marks.tests compares the marks with a plain model.
 - **The rest of the summary:** the count and order of the runs, the other sentences, and which street is on the front page.
-- That the form sends what was typed, and that a run is saved once, through lost replies, crashes and races. The races are tried in only about a dozen orders each, unless you add `--for`.
+- That the form sends what was last entered, that each form survives a reload, and that a run is saved once, through lost replies, crashes and races. The races are tried in only about a dozen orders each, unless you add `--for`.
 - That a good street can be added, corrected and deleted, that streets have different names, and that a space or an invisible character can't disguise a name.
 - That visitors read nothing, that crews can't find out email addresses, and who may invite, promote or disable whom.
 
@@ -61,7 +61,7 @@ NOTES.md has the rules and the open questions.
 - site/ is the page. wording.stet writes the headlines, and pipe_figure.stet draws a pipe.
 - After changing a saved type, run `stet accept`.
 
-The page uses Stet's look, data table, dialog, toasts and icons. It leaves out tabs, since a street's screens are links with addresses of their own; the combobox, since a phone's own select suits a short list of pipes; tooltips, since annotations have to show on a phone and on paper; and zoomable, since each pipe already fills the width and has its figures written beside it.
+The page uses Stet's look, data table, dialog, toasts, drafts and icons. It leaves out tabs, since a street's screens are links with addresses of their own; the combobox, since a phone's own select suits a short list of pipes; tooltips, since annotations have to show on a phone and on paper; and zoomable, since each pipe already fills the width and has its figures written beside it.
 
 ## Putting it online
 Stet's pages are experimental.
