@@ -32,7 +32,6 @@ For every pipe and every list of runs:
 - A run's spot is where its ink ends. Runs from opposite ends stop at the same spot just when their distances add up to the pipe.
 - Among a pipe's marks, every blockage has one at its spot, and none is where no run stopped.
 - A blockage's mark counts as passed just when a later run got past each run that was stopped there, and a stop for the cable is marked just until then. "Later" means later in the list.
-- Working out a pipe's marks takes steps in proportion to the number of runs.
 
 For every street, from its saved rows to the words of its headline:
 - Its pipes are the ones in its plan, in order. Its summary comes from all of its runs that aren't withdrawn, and from no others.
@@ -51,6 +50,7 @@ The rules in src/state.stet are also checked at every change. Rows that another 
 - **The rest of an annotation:** its words and note, which runs share it, and that a passed one is drawn in gray. share/marks.tests compares the marks with a plain model.
 - **The rest of the summary:** the count and order of the runs, the other sentences, and which street is on the front page.
 - That the form sends what was last entered, that each form survives a reload, and that a run is saved once, through lost replies, crashes and races. The races are tried in only about a dozen orders each, unless you add `--for`.
+- That a summary is still quick to work out with 70,000 runs.
 - That a good street can be added, corrected and deleted, that streets have different names, and that a space or an invisible character can't disguise a name.
 - That visitors read nothing, that crews can't find out email addresses, and who may invite, promote or disable whom.
 

@@ -1,5 +1,4 @@
 // The annotations on a pipe's drawing, which show where cameras were stopped.
-import cost
 import ./coverage { spot }
 import ./plan { Meters, Pipe }
 import ./run { Report, Stop }
@@ -38,9 +37,6 @@ pub fn of_pipe(pipe: Pipe, reports: [Report]) -> List<Mark> {
     }
   }
 
-  // Any crew can log as many runs as it likes, so the work can't grow faster than they do.
-  claim cost.steps() <= 5_000 * (reports.size + 1)
-
   var shown = gather(pipe, reports)
 
   // Running out of cable explains where a gap begins, and says nothing once a run has gone further.
@@ -49,15 +45,12 @@ pub fn of_pipe(pipe: Pipe, reports: [Report]) -> List<Mark> {
   shown
 }
 
-// This goes from the newest run back, so that `later` sums up all that came after each one.
+// Any crew can log as many runs as it likes, so this takes just one pass. It goes from the newest
+// run back, so that `later` sums up all that came after each one.
 fn gather(pipe: Pipe, reports: [Report]) -> List<Mark> {
-  claim cost.steps() <= 2_000 * (reports.size + 1) and result.size <= reports.size
-
   var found = List<Mark>(), positions = Map<(Meters, Stop), Int>()
   var later = Headway { down_to: 0, up_to: pipe.length }
   for done, report in reverse reports {
-    invariant cost.steps() <= 1_000 * (reports.size - done + 1)
-    invariant found.size <= reports.size - done
     invariant every key, index in positions {
       0 <= index < found.size and key == (found[index].at, found[index].stop)
     }

@@ -16,6 +16,7 @@ pub type UserName = Text
 // All of a Plan comes from the supervisor's form, so anything else about a street goes beside it.
 pub data Street { plan: Plan }
 
+// Nothing looks a street up by this. It stops any mutation from saving two with the same name.
 pub data StreetIndexes { name: store.Index<Text> }
 
 pub StreetIndexes is store.Indexes<Text, Street> {
