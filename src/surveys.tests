@@ -134,6 +134,33 @@ test "an annotation says what the crews found, and whether a later run got past"
   })
 }
 
+test "two different obstructions at one spot each have an annotation, which turns gray by itself" {
+  play(() => {
+    (street, ann) = (add_mill_lane(), joined("ann"))
+    gas_main = Report { ..report("A>B", 15, :other), note: "gas main" }
+    _ = logged(ann, street, gas_main)
+    _ = logged(ann, street, Report { ..report("B>A", 25, :other), note: "brick" })
+
+    tab = ann.open_tab("/")
+    expect tab.is_visible("The runs met exactly, 15.0 m from A.")
+    expect tab.texts(css(`.annotation[style*="37.5%"]:not(.is-minor)`))
+      == ["Something else 25.0 m from B brick", "Something else 15.0 m from A gas main"]
+
+    _ = logged(ann, street, report("A>B", 20))
+    tab.reload()
+    expect tab.texts(css(".annotation.is-minor q")) == ["brick", "gas main"]
+
+    _ = logged(ann, street, gas_main)
+    tab.reload()
+    expect tab.texts(css(".annotation.is-minor q")) == ["brick"]
+    expect tab.texts(css(".annotation")) == [
+      "Something else 25.0 m from B, passed by a later run brick",
+      "Something else 15.0 m from A gas main",
+      "Roots 20.0 m from A",
+    ]
+  })
+}
+
 test "each kind of stop has its own words, and only trouble with the cable starts out gray" {
   play(() => {
     (street, ann) = (add_mill_lane(), joined("ann"))
