@@ -25,6 +25,13 @@ pub fn of_pipe(pipe: Pipe, reports: [Report]) -> List<Mark> {
 
   claim every mark in result { reports.any(report => mark.shows(pipe, report)) }
 
+  // Only its note says what "something else" was, so a cutting crew has to be shown every one.
+  claim every report in reports {
+    if report.fits(pipe) and report.stop is :other {
+      result.any(mark => mark.at == spot(pipe, report) and mark.note == report.note)
+    }
+  }
+
   // A mark is gray just when a later run got past each of the runs that were stopped there.
   claim every mark in result { mark.is_passed == mark.was_passed(pipe, reports, 0) }
 
@@ -107,7 +114,10 @@ fn Headway.has_passed(self, at: Meters) -> Bool { @is_through or at < @down_to o
 // ## What's proved
 
 spec fn Mark.shows(self, pipe: Pipe, report: Report) -> Bool {
-  report.fits(pipe) and @at == spot(pipe, report) and @stop == report.stop
+  report.fits(pipe)
+    and @at == spot(pipe, report)
+    and @stop == report.stop
+    and (@stop is not :other or @note == report.note)
 }
 
 // Whether each run that was stopped here, from `first` on, was followed by one that got past.

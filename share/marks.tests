@@ -58,9 +58,17 @@ test "a pipe with a stop of every kind at every tenth of a meter doesn't hold up
   expect of_pipe(Pipe { upper: "A", lower: "B", length: 1_000 }, reports).size == 70_000
 }
 
-// There are only five distances and two notes, so that runs often stop at the same spot.
+// There are only five distances and a few notes, so that runs often stop at the same spot.
 type Tens = Int where 0 <= it <= 4
-type Remark = nothing | first | second
+
+// These are in the order of their notes.
+table Remark | note: Str {
+  nothing    | ""
+  capital    | "Gas main"
+  brick      | "brick"
+  gas_main   | "gas main"
+}
+
 data Trip { is_down: Bool, tens: Tens, stop: Stop, remark: Remark }
 
 fn Trip.meters(self) -> Int {
@@ -71,18 +79,15 @@ fn Trip.end(self) -> Int {
   if @is_down { @meters() } else { 40 - @meters() }
 }
 
-fn Trip.note(self) -> Text {
-  if @remark is :nothing { "" } else { @remark.name }
-}
-
 fn Trip.goes_past(self, at: Int) -> Bool {
   @stop is :far_manhole or @meters() > if @is_down { at } else { 40 - at }
 }
 
-// The mark that NOTES.md asks for at one spot, for one kind of stop.
-fn expected_mark(trips: [Trip], at: Int, stop: Stop) -> Mark? {
-  latest = try trips.find_last_where(it => it.end() == at and it.stop == stop)
-  stopped = trips.filter(it => it.end() == at and it.stop == stop)
+// The mark that NOTES.md asks for at one spot, for the trips that were stopped by one thing.
+fn expected_mark(trips: [Trip], at: Int, is_the_thing: fn(Trip) -> Bool) -> Mark? {
+  latest = try trips.find_last_where(it => it.end() == at and is_the_thing(it))
+  stopped = trips.filter(it => it.end() == at and is_the_thing(it))
+  stop = trips[latest].stop
   is_passed = trips[latest + 1..].any(it => it.goes_past(at))
   if stop is :far_manhole or (stop is :equipment and is_passed) { return none }
 
@@ -92,21 +97,36 @@ fn expected_mark(trips: [Trip], at: Int, stop: Stop) -> Mark? {
     is_hit_from_upper: stopped.any(it => it.is_down),
     is_hit_from_lower: stopped.any(it => not it.is_down),
     is_passed,
-    note: stopped.last_where(it => it.remark is not :nothing)?.note() else "",
+    note: stopped.last_where(it => it.remark is not :nothing)?.remark.note else "",
   }
 }
 
-test "the marks match working out each spot by itself" (trips: List<Trip>) {
+fn expect_marks_to_match(trips: [Trip]) {
   found = marks_for(trips.map(trip => Report {
     ..report(if trip.is_down { "A>B" } else { "B>A" }, Meters.units(trip.meters() * 10), trip.stop),
-    note: trip.note(),
+    note: trip.remark.note,
   }))
 
   var expected = List<Mark>()
   for at in 0..=40 by 10 {
-    expected.append(Stop.all.filter_map(stop => expected_mark(trips, at, stop)))
+    for stop in Stop.all {
+      if stop is :other {
+        expected.append(Remark.all.filter_map(remark => {
+          expected_mark(trips, at, it => it.stop is :other and it.remark == remark)
+        }))
+      } else if expected_mark(trips, at, it => it.stop == stop) is some(mark) {
+        expected.push(mark)
+      }
+    }
   }
 
-  expect found.map(it => it.at) == expected.map(it => it.at)
-  expect found.sorted_by(it => (it.at.units, Int(it.stop))) == expected
+  expect found == expected
+}
+
+test "the marks match working out each spot by itself" (trips: List<Trip>) {
+  expect_marks_to_match(trips)
+}
+
+test "so they do when every run was stopped by something else" (trips: List<Trip>) {
+  expect_marks_to_match(trips.map(trip => Trip { ..trip, stop: :other }))
 }
