@@ -5,7 +5,6 @@
 - **May a supervisor withdraw a crew's run?** The brief says that crews withdraw only their own, so we let nobody else do it. A wrong run by a stranger, or by a crew that has left or been disabled, goes on counting. It also keeps its street from being deleted, and can keep its pipe from being corrected. The alternative is to let a supervisor strike a run out, under their own name.
 - **Should there be a limit on a crew's runs?** There's none but the server's 100,000 calls a day. With 5,000 different stops in one pipe, a browser takes about 9 s to draw that street's summary.
 - **Should a correction to a street leave a trace?** A supervisor can shorten or remove an unseen pipe, and the headline then says "all seen" with no record of why. The alternative is to list corrections in the log.
-- **Are two stops for "something else" at one spot the same thing?** We give them one annotation, so "gas main" from one end is replaced by a later "brick" from the other. Both stay in the log. The alternative is an annotation for each note.
 - **Do names need to be safe from look-alike letters?** "ann" with a Cyrillic "а" counts as a different name. Refusing mixed alphabets would also refuse some real names.
 - **Does a gap go on past a manhole?** We end it there, since a camera can go in at any manhole. Two unseen pipes in a row are two gaps.
 - **Are meters right?** The brief gives no unit. We use meters, to one decimal place.
@@ -38,7 +37,7 @@ The summary:
 - A run of 0 m is allowed. It sees nothing, but marks a blockage at the manhole.
 - A run that "reached the far manhole" has to be exactly as long as the pipe, so the form lets its distance be left blank. One that was stopped by "something else" needs a note.
 - A withdrawn run stays in the log, struck through, and keeps its number. The log says when it was withdrawn.
-- Runs that were stopped at the same spot by the same thing share one annotation, with the latest note.
+- Runs that were stopped at the same spot by the same thing share one annotation, with the latest note. Stops for "something else" share one only if their notes are exactly the same, and each annotation turns gray by its own runs.
 - A blockage turns gray once a later run gets past it. "Later" goes by when the runs were logged. A stop for cable or camera trouble is always gray, and goes once it's passed.
 - A gap is drawn at least 3 pixels wide, so a very short one isn't to scale. It stays inside its own pipe, unless that's narrower still.
 - Of two equal gaps, the headline names the one further upstream.

@@ -30,7 +30,7 @@ For every pipe and every list of runs:
 - Each tenth of a meter is in a seen stretch if a run saw it, and in the gap if none did. It's in the overlap just when it was seen from both ends.
 - A pipe's unseen length is the number of tenths that no run saw, so overlaps count once.
 - A run's spot is where its ink ends. Runs from opposite ends stop at the same spot just when their distances add up to the pipe.
-- Among a pipe's marks, every blockage has one at its spot, and none is where no run stopped.
+- Among a pipe's marks, every blockage has one at its spot, and none is where no run stopped. Every stop for "something else" has one with its own note.
 - A blockage's mark counts as passed just when a later run got past each run that was stopped there, and a stop for the cable is marked just until then. "Later" means later in the list.
 
 For every street, from its saved rows to the words of its headline:
@@ -47,7 +47,7 @@ The rules in src/state.stet are also checked at every change. Rows that another 
 ## What's only tested
 - **What the page draws and shows.** Scenes compare it with answers worked out by hand. src/whole_app.tests also plays generated runs, withdrawals, corrections and crashes, and compares the open summary with a plain model after each.
 - **What a browser paints.** test/painted_page.py reads Chromium's pixels for the ink, gaps, pins, leaders and ticks, on a desktop and a phone, in dark mode, in high contrast and with the print styles. It's skipped if there's no Chromium, and no other browser is tried.
-- **The rest of an annotation:** its words and note, which runs share it, and that a passed one is drawn in gray. share/marks.tests compares the marks with a plain model.
+- **The rest of an annotation:** its words, the note of any other kind of stop, that runs which share it get just one, and that a passed one is drawn in gray. share/marks.tests compares the marks with a plain model.
 - **The rest of the summary:** the count and order of the runs, the other sentences, and which street is on the front page.
 - That the form sends what was last entered, that each form survives a reload, and that a run is saved once, through lost replies, crashes and races. The races are tried in only about a dozen orders each, unless you add `--for`.
 - That a summary is still quick to work out with 70,000 runs.

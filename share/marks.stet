@@ -4,7 +4,8 @@ import ./plan { Meters, Pipe }
 import ./run { Report, Stop }
 
 // Runs that were stopped at the same spot by the same thing share a mark, whichever end they came
-// from. `at` is measured from the upper manhole, and `note` is the latest that a crew wrote.
+// from. `at` is measured from the upper manhole, and `note` is the latest that a crew wrote. Two
+// stops for "something else" are the same thing only if their notes are exactly the same.
 pub data Mark {
   at: Meters,
   stop: Stop,
@@ -48,21 +49,21 @@ pub fn of_pipe(pipe: Pipe, reports: [Report]) -> List<Mark> {
 
   // Running out of cable explains where a gap begins, and says nothing once a run has gone further.
   shown.retain(mark => mark.stop.is_blockage or not mark.is_passed)
-  shown.sort_by(mark => (mark.at.units, Int(mark.stop)))
+  shown.sort_by(mark => (mark.at.units, Int(mark.stop), mark.note[..]))
   shown
 }
 
 // Any crew can log as many runs as it likes, so this takes just one pass. It goes from the newest
 // run back, so that `later` sums up all that came after each one.
 fn gather(pipe: Pipe, reports: [Report]) -> List<Mark> {
-  var found = List<Mark>(), positions = Map<(Meters, Stop), Int>()
+  var found = List<Mark>(), positions = Map<(Meters, Obstacle), Int>()
   var later = Headway { down_to: 0, up_to: pipe.length }
   for done, report in reverse reports {
     invariant every key, index in positions {
-      0 <= index < found.size and key == (found[index].at, found[index].stop)
+      0 <= index < found.size and key == found[index].identity()
     }
 
-    invariant every index, mark in found { positions.get((mark.at, mark.stop)) == index }
+    invariant every index, mark in found { positions.get(mark.identity()) == index }
     invariant every mark in found {
       any i in done..reports.size { mark.shows(pipe, reports[i]) }
     }
@@ -70,7 +71,7 @@ fn gather(pipe: Pipe, reports: [Report]) -> List<Mark> {
     invariant every mark in found { mark.is_passed == mark.was_passed(pipe, reports, done) }
     invariant every i in done..reports.size {
       if reports[i].fits(pipe) and reports[i].stop is not :far_manhole {
-        positions.has((spot(pipe, reports[i]), reports[i].stop))
+        positions.has((spot(pipe, reports[i]), Obstacle(reports[i].stop, reports[i].note)))
       }
     }
 
@@ -87,7 +88,7 @@ fn gather(pipe: Pipe, reports: [Report]) -> List<Mark> {
     }
 
     at = spot(pipe, report)
-    index = copy positions.get_or_insert((at, report.stop), found.size)
+    index = copy positions.get_or_insert((at, Obstacle(report.stop, report.note)), found.size)
     if index == found.size {
       found.push(Mark { at, stop: report.stop, is_passed: later.has_passed(at) })
     }
@@ -106,12 +107,21 @@ fn gather(pipe: Pipe, reports: [Report]) -> List<Mark> {
   found
 }
 
+// What tells apart the things that can stop a camera at one spot.
+data Obstacle { stop: Stop, name: Text }
+
+fn Obstacle.new(stop: Stop, note: Str) -> Obstacle {
+  Obstacle { stop, name: if stop is :other { note } else { "" } }
+}
+
 // The furthest spots that some runs got to, going each way.
 data Headway { down_to: Meters, up_to: Meters, is_through: Bool = false }
 
 fn Headway.has_passed(self, at: Meters) -> Bool { @is_through or at < @down_to or at > @up_to }
 
 // ## What's proved
+
+spec fn Mark.identity(self) -> (Meters, Obstacle) { (@at, Obstacle(@stop, @note)) }
 
 spec fn Mark.shows(self, pipe: Pipe, report: Report) -> Bool {
   report.fits(pipe)
