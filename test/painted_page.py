@@ -41,6 +41,17 @@ NEAR_MISSES = [
     ("C", "D", 500, "roots"), ("D", "C", 499.9, "roots"),
 ]
 
+# In each pipe, the first stop is passed, and the last run then finds another thing at that spot.
+# The gray annotation comes before the red one and after it, above the pipe and below.
+GAS_STREET = [40, 40, 40, 40, 40]
+SHARED_SPOTS = [
+    (15, ("other", "brick"), ("other", "gas main")),
+    (15, ("other", "gas main"), ("other", "brick")),
+    (25, ("other", "brick"), ("other", "gas main")),
+    (25, ("other", "gas main"), ("other", "brick")),
+    (15, ("grease", "Below the cafe"), ("roots", "Tap root")),
+]
+
 LOOKS = {"ink": {"ink"}, "pale": {"pale"}, "hatched": {"ink", "gray"}, "blue": {"blue"}}
 
 
@@ -59,12 +70,16 @@ def shades(tab, y, left, right):
 
 
 def add_street(name, lengths, runs):
-    legs = [{"id": n, "length": length, "manhole": "BCD"[n]} for n, length in enumerate(lengths)]
+    legs = [{"id": n, "length": length, "manhole": "BCDEF"[n]} for n, length in enumerate(lengths)]
     street = app.call("streets/add", typed={"name": name, "top_manhole": "A", "legs": legs})
-    for start, toward, distance, stop in runs:
-        report = {"from": start, "toward": toward, "distance": distance, "stop": stop, "note": ""}
-        app.call("runs/log", street_id=street, report=report)
+    for run in runs:
+        app.call("runs/log", street_id=street, report=dict(zip(["from", "toward", "distance", "stop", "note"], run)))
     return f"{app.URL}/streets/{street}"
+
+
+def runs_at_shared_spots():
+    for start, toward, (at, passed, blocking) in zip("ABCDE", "BCDEF", SHARED_SPOTS, strict=True):
+        yield from [(start, toward, at, *passed), (start, toward, 39, "equipment"), (start, toward, at, *blocking)]
 
 
 def check_bar(tab, bar, length, stretches, margin=1):
@@ -195,15 +210,33 @@ def check_long_road(tab, address):
         check_short_gaps(tab, pale, ".preview .bar", [share])
 
 
+def check_shared_spots(tab, address):
+    """Both annotations at a spot can be read, and what was passed doesn't hide what's in the way."""
+    tab.open(address, ".pipes")
+    tab.photograph()
+    for number, (at, _, _) in enumerate(SHARED_SPOTS):
+        pipe = f".pipes > :nth-child({number + 1})"
+        bar = tab.box(f"{pipe} .bar")
+        first, second = tab.boxes(f"{pipe} .annotation:has(q)")
+        assert first.bottom <= second.top, f"the annotations of pipe {number + 1} overlap"
+
+        x = bar.x_at(at / 40)
+        pin_y, leader_y = (bar.top - 7, bar.top - 12) if at < 20 else (bar.bottom + 7, bar.bottom + 12)
+        assert shades(tab, pin_y, x - 2, x + 2) == {"red"}, f"the pin of pipe {number + 1} isn't red"
+        assert "red" in shades(tab, leader_y, x - 2, x + 2), f"the leader of pipe {number + 1} isn't red"
+
+
 with chromium.open_tab() as tab, app.running():
     for cookie in app.cookies:
         tab.send("Network.setCookie", name=cookie.name, value=cookie.value, url=app.URL, secure=cookie.secure)
 
     mill_lane = add_street("Mill Lane", MILL_LANE, RUNS)
     long_road = add_street("Long Road", LONG_ROAD, NEAR_MISSES)
+    gas_street = add_street("Gas Street", GAS_STREET, runs_at_shared_spots())
     for device in DEVICES:
         print(f"Checking {device}.", flush=True)
         tab.set_device(**device)
         check_mill_lane(tab, mill_lane)
         check_long_road(tab, long_road)
         check_preview(tab, mill_lane)
+        check_shared_spots(tab, gas_street)
