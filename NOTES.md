@@ -38,7 +38,7 @@ The summary:
 - A run that "reached the far manhole" has to be exactly as long as the pipe, so the form lets its distance be left blank. One that was stopped by "something else" needs a note.
 - A withdrawn run stays in the log, struck through, and keeps its number. The log says when it was withdrawn.
 - Runs that were stopped at the same spot by the same thing share one annotation, with the latest note. Stops for "something else" share one only if their notes are exactly the same, and each annotation turns gray by its own runs.
-- A blockage turns gray once a later run gets past it. "Later" goes by when the runs were logged. A stop for cable or camera trouble is always gray, and goes once it's passed.
+- A blockage turns gray once a later run gets past it. "Later" goes by when the runs were logged. A stop for cable or camera trouble is always gray, and goes once it's passed. Where annotations share a spot, its pin is red if any of them is.
 - A gap is drawn at least 3 pixels wide, so a very short one isn't to scale. It stays inside its own pipe, unless that's narrower still.
 - Of two equal gaps, the headline names the one further upstream.
 - The front page has the street that was added last.

@@ -1,4 +1,4 @@
-.pipe-figure { display: grid; grid-template: ". above ." "upper pipe lower" ". below ." / auto minmax(0, 1fr) auto; align-items: start }
+.pipe-figure { display: grid; grid-template: ". above ." "upper pipe lower" ". below ." / auto minmax(0, 1fr) auto; align-items: start; isolation: isolate }
 .pipe { position: relative; grid-area: pipe }
 .ticks { position: absolute; inset: 100% 0 auto; height: 5px; background-image: linear-gradient(to right, var(--faded-ink) 1px, transparent 1px); background-size: var(--spacing-of-ticks); print-color-adjust: exact }
 
@@ -7,8 +7,9 @@
 .upper { grid-area: upper }
 .lower { grid-area: lower }
 
-.pin, .annotation { --mark: var(--spot) }
-.is-minor { --mark: var(--faded-ink) }
+/* Where marks share a spot, a red pin and its leader go over any gray ones. */
+.pin, .annotation { --mark: var(--spot); z-index: 1 }
+.is-minor { --mark: var(--faded-ink); z-index: 0 }
 
 /* A pin points at the pipe from outside it, so that it can't hide a short gap. */
 .pin { position: absolute; bottom: 100%; width: 0.7rem; height: 0.55rem; background: var(--mark); clip-path: polygon(0 0, 100% 0, 50% 100%); translate: -50%; print-color-adjust: exact }
