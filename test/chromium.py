@@ -48,6 +48,10 @@ class Tab:
         assert "exceptionDetails" not in reply, reply
         return reply["result"].get("value")
 
+    def set_cookies(self, cookies, url):
+        for cookie in cookies:
+            self.send("Network.setCookie", name=cookie.name, value=cookie.value, url=url, secure=cookie.secure)
+
     def set_device(self, width, media="screen", scheme="light", darkens_sites=False, forced_colors="none"):
         # The window is tall enough that nothing has to scroll.
         self.send("Emulation.setDeviceMetricsOverride", width=width, height=2400, deviceScaleFactor=1, mobile=False)

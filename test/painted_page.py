@@ -227,9 +227,7 @@ def check_shared_spots(tab, address):
 
 
 with chromium.open_tab() as tab, app.running():
-    for cookie in app.cookies:
-        tab.send("Network.setCookie", name=cookie.name, value=cookie.value, url=app.URL, secure=cookie.secure)
-
+    tab.set_cookies(app.cookies, app.URL)
     mill_lane = add_street("Mill Lane", MILL_LANE, RUNS)
     long_road = add_street("Long Road", LONG_ROAD, NEAR_MISSES)
     gas_street = add_street("Gas Street", GAS_STREET, runs_at_shared_spots())
