@@ -3,6 +3,7 @@ import contextlib
 import http.cookiejar
 import json
 import os
+import re
 import subprocess
 import time
 import urllib.request
@@ -24,6 +25,23 @@ def call(export, **arguments):
         return json.load(reply)
 
 
+def mailed_codes():
+    with open("server.log") as log:
+        return re.findall(r"/reset#([\w.-]+)", log.read())
+
+
+def become_new_admin(name, email):
+    """Invites them, and follows the link in their mail. Later calls are theirs."""
+    earlier = mailed_codes()
+    call("people/invite", name=name, email=email, role="admin")
+    deadline = time.monotonic() + 30
+    while mailed_codes() == earlier:
+        assert time.monotonic() < deadline, "no invitation was mailed"
+        time.sleep(0.05)
+    call("reset/set_password", code=mailed_codes()[-1], password=ADMIN["password"])
+    call("account/sign_in", email=email, password=ADMIN["password"])
+
+
 def wait_until_serving():
     for _ in range(300):
         try:
@@ -35,7 +53,7 @@ def wait_until_serving():
 
 @contextlib.contextmanager
 def running():
-    settings = {"ADMIN_EMAIL": ADMIN["email"], "ADMIN_PASSWORD": ADMIN["password"]}
+    settings = {"ADMIN_EMAIL": ADMIN["email"], "ADMIN_PASSWORD": ADMIN["password"], "SMTP": "log"}
     with open("server.log", "w") as log:
         server = subprocess.Popen([os.environ["PROGRAM"]], env=os.environ | settings, stdout=log, stderr=log)
         try:

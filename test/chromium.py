@@ -70,6 +70,10 @@ class Tab:
             assert time.monotonic() < deadline, f"the page never showed {selector}"
             time.sleep(0.05)
 
+    def click(self, selector, then_shows="body"):
+        self.evaluate(f"document.querySelector({json.dumps(selector)}).click()")
+        self.wait_for(then_shows)
+
     def type(self, selector, text):
         self.evaluate(f"document.querySelector({json.dumps(selector)}).select()")
         self.send("Input.insertText", text=text)

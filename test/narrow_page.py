@@ -1,22 +1,82 @@
 #!/usr/bin/env python3
-"""Opens the built app in Chromium with the widest names that it allows, and checks that it fits the
-window. The scenes have no layout, so they can't tell."""
+"""Opens each screen of the built app in Chromium, with the widest text that it allows in every name
+and note, and checks that it fits the window. The scenes have no layout, so they can't tell."""
 import app
 import chromium
 
+# These are phones, each side of the widths at which the layout changes, and a desktop.
+WIDTHS = [320, 390, 640, 641, 895, 896, 1200]
 
-def check_run_form(tab):
-    upper, lower = "W" * 16, "M" * 16
+# Each pair names two manholes, and its first fills everything else. The last are the widest letters.
+LETTERS = ["WM", "\u2e3b\ufdfd"]
+
+# Returns what sticks out of the window. A table may scroll in a box of its own, but not on a phone.
+OVERFLOW = """(() => {
+    const width = document.documentElement.clientWidth, excess = document.documentElement.scrollWidth - width
+    const outside = [...document.querySelectorAll('.manhole, .annotation, select, input, textarea, button, dialog, time, q')]
+        .filter(it => width <= 640 || !it.closest('table'))
+        .filter(it => it.getBoundingClientRect().left < 0 || it.getBoundingClientRect().right > width)
+    const spilling = [...document.querySelectorAll('dialog')].filter(it => it.scrollWidth > it.clientWidth)
+    return [...excess > 0 ? [`${excess} px`] : [], ...new Set([...outside, ...spilling].map(it => it.className || it.localName))]
+})()"""
+
+
+def add_street(upper, lower, words):
     legs = [{"id": 1, "length": 40, "manhole": lower}]
-    street = app.call("streets/add", typed={"name": "Mill Lane", "top_manhole": upper, "legs": legs})
-    tab.set_device(320)
-    tab.open(f"{app.URL}/streets/{street}/new-run?pipe={upper}", ".preview .bar")
-    excess = tab.evaluate("document.documentElement.scrollWidth - document.documentElement.clientWidth")
-    assert excess == 0, f"the run form is {excess} px too wide"
-    left, right = tab.boxes(".preview .manhole")
-    assert 0 <= left.left and right.right <= 320, "a manhole is off the screen"
+    street = app.call("streets/add", typed={"name": words[:60], "top_manhole": upper, "legs": legs})
+    for start, toward in [(upper, lower), (lower, upper)]:
+        report = {"from": start, "toward": toward, "distance": 15, "stop": "other", "note": words}
+        app.call("runs/log", street_id=street, report=report)
+    return f"/streets/{street}"
+
+
+def overflows(tab, screen):
+    for width in WIDTHS:
+        tab.set_device(width)
+        tab.evaluate("new Promise(done => requestAnimationFrame(() => requestAnimationFrame(done)))")
+        if found := tab.evaluate(OVERFLOW):
+            yield f"{screen} at {width} px: {', '.join(found)}"
+
+
+def visit_screens(tab, street, upper, lower):
+    """Brings up each screen in turn, and yields its name."""
+    for screen, path, selector in [
+        ("the summary", street, ".pipes"),
+        ("the list of streets", "/streets", "tbody .thumbnail"),
+        ("the list of people", "/people", ".list"),
+        ("the account", "/account", "form"),
+        ("the blank run form", f"{street}/new-run", ".preview"),
+        ("the run form", f"{street}/new-run?pipe={upper}&from={lower}", ".preview .manhole"),
+    ]:
+        tab.open(app.URL + path, selector)
+        yield screen
+
+    tab.type("[name=distance]", "39")
+    tab.click("[value=far_manhole]")
+    tab.click("form .primary", ".field-error")
+    yield "a refused run"
+
+    tab.open(f"{app.URL}{street}/runs", "tbody .thumbnail")
+    yield "the log"
+    tab.click("[aria-label='Withdraw run 1']", "dialog[open]")
+    yield "withdrawing"
+
+    tab.open(f"{app.URL}{street}/edit", ".leg")
+    tab.type(".leg [inputmode=decimal]", "1")
+    tab.click("form .primary", ".form-error")
+    yield "a refused correction"
+    tab.click(".delete", "dialog[open]")
+    yield "deleting"
+
+
+def check_screens(tab, number, letter, other_letter):
+    upper, lower, words = letter * 16, other_letter * 16, letter * 300
+    app.become_new_admin(words[:100], f"{'w' * 60}{number}@example.com")
+    tab.set_cookies(app.cookies, app.URL)
+    for screen in visit_screens(tab, add_street(upper, lower, words), upper, lower):
+        yield from overflows(tab, f"With {letter}, {screen}")
 
 
 with chromium.open_tab() as tab, app.running():
-    tab.set_cookies(app.cookies, app.URL)
-    check_run_form(tab)
+    found = [line for number, pair in enumerate(LETTERS) for line in check_screens(tab, number, *pair)]
+    assert not found, "\n".join(["these stick out of the window:", *found])
