@@ -26,7 +26,10 @@ html.light { color-scheme: only light }
   .drawing { forced-color-adjust: none; background-color: var(--background); box-shadow: 0 0 0 3px var(--background); color: var(--ink) }
 }
 
-h1 { font-size: clamp(1.9rem, 4.6vw, 3.1rem); font-weight: 700; line-height: 1.06; letter-spacing: -0.015em; overflow-wrap: anywhere }
+/* A name can be one word that's wider than a phone, and would otherwise stretch whatever it's in. */
+h1, h2, h3, p, form, dialog { overflow-wrap: anywhere }
+
+h1 { font-size: clamp(1.9rem, 4.6vw, 3.1rem); font-weight: 700; line-height: 1.06; letter-spacing: -0.015em }
 h2, h3 { font-family: var(--font-serif); font-weight: 700 }
 h2 { font-size: 1.45rem }
 

@@ -45,6 +45,7 @@ def visit_screens(tab, street, upper, lower):
         ("the list of streets", "/streets", "tbody .thumbnail"),
         ("the list of people", "/people", ".list"),
         ("the account", "/account", "form"),
+        ("the form for a new street", "/new-street", ".leg"),
         ("the blank run form", f"{street}/new-run", ".preview"),
         ("the run form", f"{street}/new-run?pipe={upper}&from={lower}", ".preview .manhole"),
     ]:

@@ -3,7 +3,7 @@
 .ticks { position: absolute; inset: 100% 0 auto; height: 5px; background-image: linear-gradient(to right, var(--faded-ink) 1px, transparent 1px); background-size: var(--spacing-of-ticks); print-color-adjust: exact }
 
 /* A manhole is a cover that's seen from above, with its name inside. */
-.manhole { display: grid; place-items: center; box-sizing: border-box; min-width: 2.75rem; max-width: min(7rem, 19vw); min-height: 2.75rem; margin: -0.625rem 0; padding: 0.1rem 0.35rem; border: 2px solid var(--ink); border-radius: 1.375rem; background: var(--background); font-size: 0.75rem; font-weight: 700; line-height: 1.05; text-align: center; overflow-wrap: anywhere }
+.manhole { display: grid; place-items: center; box-sizing: border-box; min-width: 2.75rem; max-width: min(7rem, 19vw); min-height: 2.75rem; margin: -0.625rem 0; padding: 0.1rem 0.35rem; border: 2px solid var(--ink); border-radius: 1.375rem; background: var(--background); font-size: 0.75rem; font-weight: 700; line-height: 1.05; text-align: center }
 .upper { grid-area: upper }
 .lower { grid-area: lower }
 
@@ -21,7 +21,7 @@
 .below { grid-area: below }
 .above:has(p) { padding-bottom: 0.8rem }
 .below:has(p) { padding-top: 0.9rem }
-.annotation { position: relative; font-size: 0.8125rem; line-height: 1.25; overflow-wrap: anywhere }
+.annotation { position: relative; font-size: 0.8125rem; line-height: 1.25 }
 .annotation::before { content: ""; position: absolute; height: 500rem; border-left: 1px solid var(--mark) }
 .annotation b { color: var(--mark) }
 .annotation q { display: block; color: var(--faded-ink); font: italic 0.875rem / 1.2 var(--font-serif) }

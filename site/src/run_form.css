@@ -3,7 +3,7 @@ form { display: grid; gap: 1rem 3rem; align-content: start }
 /* These are large enough to press with a glove on. */
 .choices { display: grid; grid-template-columns: repeat(auto-fit, minmax(9.5rem, 1fr)); gap: 0.4rem; margin: 0; padding: 0; border: 0 }
 .choices legend { margin-bottom: 0.35rem; padding: 0 }
-.choices label { display: flex; align-items: center; gap: 0.5rem; min-height: 2.75rem; padding: 0.25rem 0.6rem; border: 1px solid var(--input); background: var(--card); cursor: pointer; overflow-wrap: anywhere }
+.choices label { display: flex; align-items: center; gap: 0.5rem; min-height: 2.75rem; padding: 0.25rem 0.6rem; border: 1px solid var(--input); background: var(--card); cursor: pointer }
 .choices label:last-of-type:nth-of-type(odd), .choices :global(.field-error) { grid-column: 1 / -1 }
 .choices label:has(:checked) { border-color: var(--ink); box-shadow: inset 0 0 0 1px var(--ink) }
 

@@ -10,7 +10,7 @@
 .pipes > li { display: grid; align-items: center; gap: 0.6rem 2rem; margin: 0; padding-block: 0.9rem; border-top: 1px solid var(--hairline); break-inside: avoid }
 .caption { display: grid; gap: 0.2rem }
 .caption > * { margin: 0 }
-.caption h3 { font-size: 1.25rem; overflow-wrap: anywhere }
+.caption h3 { font-size: 1.25rem }
 .caption small { margin-inline-start: 0.25rem; color: var(--faded-ink); font: 0.875rem var(--font-sans); white-space: nowrap }
 .links { display: flex; flex-wrap: wrap; gap: 0 1rem; font-size: 0.8125rem }
 .links a { padding-block: 0.15rem; color: var(--ink) }
