@@ -12,6 +12,10 @@ Open http://127.0.0.1:8081, sign in with those, and press **Load the sample stre
     stet test --scripts   # the tests, and the built server in Chromium and under load (needs Python 3.10)
     stet prove            # the proofs
 
+## Limits
+- There's no cap on runs. With 5,000 different stops in one pipe, a browser takes about 9 s to draw that street's summary.
+- Look-alike letters from other alphabets make different names, so "ann" with a Cyrillic "а" isn't "ann".
+
 ## What's proved
 For every mutation, including any that's added later:
 - Nobody logs a run under another crew's account, or changes or removes another crew's run.
@@ -56,7 +60,7 @@ The rules in src/state.stet are also checked at every change. Rows that another 
 - That visitors read nothing, that crews can't find out email addresses, and who may invite, promote or disable whom.
 
 ## Finding your way
-NOTES.md has the rules and the open questions.
+NOTES.md has the rules.
 - share/ has the arithmetic, which both sides use. Start with coverage.stet.
 - src/ is the server. state.stet has the data and its rules, and access.stet says who may do what. No table is private, since everyone who is signed in may read them all.
 - site/ is the page. wording.stet writes the headlines, and pipe_figure.stet draws a pipe.
