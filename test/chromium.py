@@ -75,8 +75,11 @@ class Tab:
         self.wait_for(then_shows)
 
     def type(self, selector, text):
-        self.evaluate(f"document.querySelector({json.dumps(selector)}).select()")
-        self.send("Input.insertText", text=text)
+        """Replaces a field's text in one step, since a form that's still starting can drop a selection."""
+        assert self.evaluate(f"""{{
+            const field = document.querySelector({json.dumps(selector)})
+            field.focus(), field.select(), document.execCommand("insertText", false, {json.dumps(text)})
+        }}"""), f"nothing could be typed in {selector}"
 
     def photograph(self):
         """Takes the picture that `row` reads."""
