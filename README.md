@@ -7,7 +7,7 @@ It's written in Stet, and needs Node 22.15 or later to run this way.
 
     ADMIN_EMAIL=you@example.com ADMIN_PASSWORD=a-long-password stet run --watch
 
-Open http://127.0.0.1:8081, sign in with those, and press **Load the sample street**, or add your own. Crews create their own accounts, with a code that's mailed to them, which `stet run` prints. Under **People** an admin makes supervisors, and can demote or disable other admins. The server also starts with no settings, but then nobody can add a street.
+Open http://127.0.0.1:8081, sign in with those, and press **Load the sample street**, or add your own. A newcomer needs an invitation. Under **People** a supervisor invites a crew, who chooses a password by a mailed link, which `stet run` prints. There an admin also makes supervisors, and can demote or disable other admins. The server also starts with no settings, but then nobody can sign in.
 
     stet test --scripts   # the tests, and the built server in Chromium and under load (needs Python 3.10)
     stet prove            # the proofs
@@ -57,7 +57,7 @@ The rules in src/state.stet are also checked at every change. Rows that another 
 - That the form sends what was last entered, that each form survives a reload, and that a run is saved once, through lost replies, crashes and races. The races are tried in only about a dozen orders each, unless you add `--for`.
 - That a summary is still quick to work out with 70,000 runs.
 - That a good street can be added, corrected and deleted, that streets have different names, and that a space or an invisible character can't disguise a name.
-- That visitors read nothing, that crews can't find out email addresses, and who may invite, promote or disable whom.
+- That visitors read nothing and can't join uninvited, that crews can't find out email addresses, and who may invite, promote or disable whom.
 
 ## Finding your way
 NOTES.md has the rules.
@@ -76,4 +76,4 @@ For a hosting service, run `stet release --verify --target x86_64-linux-gnu` and
 - STET_BEHIND_PROXY=https says that a proxy in front of it handles TLS. With no proxy, as on a local network, set it to `none`. Passwords and cookies then travel unencrypted.
 - DATA is the folder that it saves in, which has to be on a disk that lasts. After the first start, set DATA_THERE=1, so that it won't start empty if that disk is missing. Back it up with `out/backup --from FOLDER --to NEW_FOLDER`, and never with cp.
 - ADMIN_EMAIL and ADMIN_PASSWORD add an admin. Use an address that's yours, since its mail can reset the password. If no admin can sign in, a new address adds another.
-- SMTP is the mail relay's HOST:PORT, and SMTP_LOGIN is user:password@HOST if it needs a login. MAIL_FROM is the sender's address, and SITE_URL is where a mail's links lead.
+- SMTP is the mail relay's HOST:PORT, and SMTP_LOGIN is user:password@HOST if it needs a login. MAIL_FROM is the sender's address, and SITE_URL is where a mail's links lead. Without mail, nobody can be invited.

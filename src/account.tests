@@ -5,6 +5,9 @@ import server/scenarios {
 }
 import ./main { play }
 import ./people { invited }
+import ./reset
+import ./runs
+import ./streets { add_mill_lane }
 
 // `Server.FILE.NAME(…)` makes the call that the page would. A client's `send` sends it and returns
 // the result, or fails as it would on the page. `post_call` returns the whole reply.
@@ -70,38 +73,46 @@ test "signing in takes the right password, which its owner can change" with scen
   })
 }
 
-test "nobody joins without the code that was mailed to their address" with scenarios {
+test "a stranger can't join, with the page or without it" with scenarios, test_tabs {
   play(() => {
-    since = checkpoint()
-    _ = post_join("ann", none)
-    code = if anyone_may_join { mailed_code("ann", since) } else { "" }
-    refusal = if anyone_may_join { "That code is wrong" } else { "You need an invitation" }
-    expect post_join("bo", code).contains(refusal)
+    (tab, since) = (open_tab(each("/", "/streets")), checkpoint())
+    expect tab.is_visible("You need an invitation to join. Ask your supervisor for one.")
+    expect not tab.is_visible("Create an account")
+
+    for code in [none, some(Text("123456"))] {
+      joining = Server.account.join("bo", "bo@example.com", "a-password", code)
+      expect anonymous().send(joining) fails e and e.message == "You need an invitation to join."
+    }
+
+    anonymous().send(Server.reset.send_link("bo@example.com"))
+    scenarios.wait(1m)
+    expect since.outgoing_calls("MAIL bo@example.com").is_empty()
     expect anonymous().send(Server.account.sign_in("bo@example.com", "a-password")) fails _
+    expect signed_in("admin").send(Server.people.list()).map(it => copy it.name) == ["Admin"]
   })
 }
 
-test "nobody joins or is invited under a name that another crew has" with scenarios {
+test "an invited crew chooses a password by its link, and logs a run" with scenarios, test_tabs {
   play(() => {
-    (_, since) = (joined("ann"), checkpoint())
-    inviting = Server.people.invite("ANN", "cy@example.com", :crew)
+    (street, (sue, _), since) = (add_mill_lane(), invited("sue", :supervisor), checkpoint())
+    sue.send(Server.people.invite("Ann", "ann@example.com", :crew))
+    tab = open_tab("/reset#{mailed_code("ann", since)}")
+    tab.type("Password", "her-own-password")
+    tab.click("Set password")
+    tab.click("Sign in with it")
+    sign_in_by_form(tab, "ann", "her-own-password")
+
+    tab.visit("/streets/{street}/new-run?pipe=A&from=A")
+    tab.click("Reached far manhole")
+    tab.click("Add to the log")
+    expect sue.send(Server.runs.list(street)).map(it => copy it.crew) == ["Ann"]
+  })
+}
+
+test "nobody is invited under a name that another crew has" with scenarios {
+  play(() => {
+    _ = joined("ann")
+    inviting = Server.people.invite(each("ANN", "Ann ", "ann\u{200b}"), "bo@example.com", :crew)
     expect signed_in("admin").send(inviting) fails e and e.message == name_is_taken
-    if not anyone_may_join { return }
-
-    _ = post_join("bo", none)
-    joining = Server.account.join("Ann ", "bo@example.com", "a-password", mailed_code("bo", since))
-    expect anonymous().send(joining) fails e and e.message == name_is_taken
-    expect post_join("bo", mailed_code("bo", since)).status() == 200
-  })
-}
-
-test "nobody joins under another crew's name by adding an invisible character" with scenarios {
-  play(() => {
-    if not anyone_may_join { return }
-    (_, since) = (joined("ann"), checkpoint())
-    _ = post_join("bo", none)
-    code = mailed_code("bo", since)
-    joining = Server.account.join("ann\u{200b}", "bo@example.com", "a-password", code)
-    expect anonymous().send(joining) fails e and e.message == name_is_taken
   })
 }
