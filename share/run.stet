@@ -6,6 +6,10 @@ pub type Distance = Meters where 0 <= it, "Enter a distance of 0 m or more."
 
 pub type Note = Text where it.char_count() <= 300, "Keep the note to 300 characters."
 
+// Why a supervisor struck out a run.
+pub type Reason = Text
+  where not it.is_blank() and it.char_count() <= 300, "Give a reason of up to 300 characters."
+
 pub table Stop | label: Str            | is_blockage: Bool {
   roots        | "Roots"               | true
   debris       | "Silt or debris"      | true

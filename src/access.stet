@@ -1,5 +1,5 @@
 // Who may see and do what. Everyone who is signed in reads every street and every run. The exports
-// that change streets take `Staff`, which only supervisors and admins are.
+// that change streets or strike out runs take `Staff`, which only supervisors and admins are.
 import calls
 import ../share/plan { Plan }
 import ./state { Run, State }
@@ -28,13 +28,17 @@ pub fn runs(db: State, street_id: Str) -> List<(Text, Run)> {
   db.runs.all().under(street_id).to_list().map(((key, saved)) => (copy key.1, copy saved))
 }
 
+pub fn run(db: State, street_id: Str, id: Str) -> Run {
+  db.runs.get((street_id, id)) else fail calls.not_found("That run isn't in the log.")
+}
+
 // The log asks this too, so the page offers only what the server would allow.
 pub fn may_withdraw(user_id: Str, saved: Run) -> Bool { saved.crew_id == user_id }
 
 pub fn run_to_withdraw(db: State, user_id: Str, street_id: Str, id: Str) -> Run {
   claim succeeds == (db.runs.row((street_id, id))?.crew_id == user_id)
 
-  saved = db.runs.get((street_id, id)) else fail calls.not_found("That run isn't in the log.")
+  saved = run(db, street_id, id)
   if not may_withdraw(user_id, saved) {
     fail calls.forbidden("Only the crew that logged a run can withdraw it.")
   }
@@ -42,7 +46,7 @@ pub fn run_to_withdraw(db: State, user_id: Str, street_id: Str, id: Str) -> Run 
   saved
 }
 
-// A street's runs go with it, and nobody may remove another crew's, even one that's withdrawn.
+// A street's runs go with it, and nobody may remove another crew's, even one that no longer counts.
 pub fn may_delete_street(db: State, user_id: Str, street_id: Str) -> Bool {
   db.runs.all().under(street_id).values().all(saved => saved.crew_id == user_id)
 }

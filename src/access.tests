@@ -36,7 +36,7 @@ test "only a supervisor can tell what a crew's email address is" with scenarios 
       () => admin.post_call(Server.people.invite("Ann", "amy@example.com", :crew)),
     )
 
-    bo.send(Server.runs.withdraw(street, logged(bo, street, report("A>B", 5))))
+    _ = bo.send(Server.runs.withdraw(street, logged(bo, street, report("A>B", 5))))
   })
 }
 
@@ -55,13 +55,20 @@ fn set_up_users(name: Str) -> Customer {
     (invited("clerk-{name}", :supervisor), invited("left-{name}", :supervisor))
   street = add_mill_lane("{name} lane")
   _ = logged(leaver, street, report("A>B", 5))
-  user.send(Server.runs.withdraw(street, logged(user, street, report("A>B", 6))))
+  _ = user.send(Server.runs.withdraw(street, logged(user, street, report("A>B", 6))))
+  _ = clerk.send(
+    Server.runs.strike_out(street, logged(user, street, report("A>B", 7)), "Wrong pipe")
+  )
   _ = logged(user, street, report("B>A", 40, :far_manhole))
   _ = logged(user, street, Report { ..report("B>A", 7, :other), note: "A brick" })
   Customer {
     people: [user],
     staff: [copy admin, copy clerk],  // They may see every user's data.
-    staff_only: ["/_calls/people/*", "/_calls/streets/* except /_calls/streets/plan_of"],
+    staff_only: [
+      "/_calls/people/*",
+      "/_calls/runs/strike_out",
+      "/_calls/streets/* except /_calls/streets/plan_of",
+    ],
     refused: [(signed_out, "/_calls/account/my_name"), (clerk, only_for_admins)],
     leavers: [(leaver, admin.new_call(Server.people.set_disabled(leaver_id, true)))],
   }

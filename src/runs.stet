@@ -1,12 +1,15 @@
 // The log of camera runs.
 import calls
 import unicode
-import server/backend { Tx, User }
+import server/backend { Staff, Tx, User }
 import ../share/plan { Plan, meters }
-import ../share/run { Report }
+import ../share/run { Reason, Report }
 import ./access
 import ./account
-import ./state { Run, State }
+import ./naming
+import ./state { Run, State, Strike }
+
+pub data ListedStrike { supervisor: Text, struck_at: Moment, reason: Text }
 
 pub data ListedRun {
   key id: Text,
@@ -14,10 +17,11 @@ pub data ListedRun {
   crew: Text,
   logged_at: Moment,
   withdrawn_at: Moment?,
+  strike: ListedStrike?,
   may_withdraw: Bool,
 }
 
-// Every run in a street, with those that were withdrawn. The oldest comes first.
+// Every run in a street, with those that no longer count. The oldest comes first.
 export query list(user: User, db: State, street_id: Text) -> List<ListedRun> {
   access.runs(db, street_id).map(((id, saved)) => ListedRun {
     id,
@@ -25,6 +29,11 @@ export query list(user: User, db: State, street_id: Text) -> List<ListedRun> {
     crew: account.name_of(db, saved.crew_id),
     logged_at: saved.logged_at,
     withdrawn_at: saved.withdrawn_at,
+    strike: saved.strike.map(it => ListedStrike {
+      supervisor: account.name_of(db, it.supervisor_id),
+      struck_at: it.struck_at,
+      reason: it.reason,
+    }),
     may_withdraw: saved.counts() and access.may_withdraw(user.id, saved),
   })
 }
@@ -47,18 +56,59 @@ export mutation log(edit db: State, edit tx: Tx, street_id: Text, report: Report
   db.runs.insert((street_id, tx.new_id()), saved)
 }
 
-// A run is never rewritten, so its id is enough to say what the crew was looking at. Withdrawing it
-// a second time, as from another phone, changes nothing.
-export mutation withdraw(edit db: State, edit tx: Tx, street_id: Text, id: Text) {
-  claim succeeds == (old db.runs.row((street_id, id))?.crew_id == tx.user_id)
-  claim if succeeds { db.runs.row((street_id, id))?.withdrawn_at is not none }
-  claim db.runs.differs_only_at(old db.runs, (street_id, id))
+// A run is never rewritten, so its id is enough to say what the crew was looking at. If it has been
+// withdrawn already, as from another phone, or struck out, this changes nothing and returns false.
+export mutation withdraw(edit db: State, edit tx: Tx, street_id: Text, id: Text) -> Bool {
+  spec key = (street_id, id)
+  claim succeeds == (old db.runs.row(key)?.crew_id == tx.user_id)
+  claim if succeeds { result == is_standing(old db.runs.row(key)) }
+  claim if succeeds and result {
+    db.runs.row(key)?.withdrawn_at is not none
+  } else {
+    identical(db, old db)
+  }
+
+  claim db.runs.differs_only_at(old db.runs, key)
 
   saved = access.run_to_withdraw(db, tx.user_id, street_id, id)
-  if saved.counts() {
-    db.runs.put((street_id, id), Run { ..saved, withdrawn_at: tx.now })
-  }
+  if not saved.counts() { return false }
+  db.runs.put((street_id, id), Run { ..saved, withdrawn_at: tx.now })
+  true
 }
+
+// If the run has been withdrawn or struck out already, this changes nothing and returns false.
+export mutation strike_out(
+  _: Staff,
+  edit db: State,
+  edit tx: Tx,
+  street_id: Text,
+  id: Text,
+  reason: Reason,
+) -> Bool {
+  spec key = (street_id, id)
+  claim succeeds == (old db.runs.row(key) is not none and has_words(reason))
+  claim if succeeds { result == is_standing(old db.runs.row(key)) }
+  claim if succeeds and result {
+    db.runs.row(key)?.strike is some(strike) and strike.reason == unicode.trim(reason)
+  } else {
+    identical(db, old db)
+  }
+
+  claim db.runs.differs_only_at(old db.runs, key)
+
+  saved = access.run(db, street_id, id)
+  if not has_words(reason) {
+    fail calls.invalid("Say why it's being struck out.", field: "reason")
+  }
+
+  if not saved.counts() { return false }
+  strike = Strike { supervisor_id: tx.user_id, struck_at: tx.now, reason: unicode.trim(reason) }
+  db.runs.put((street_id, id), Run { ..saved, strike })
+  true
+}
+
+// A reason that's made of invisible characters would look blank in the log.
+fn has_words(reason: Str) -> Bool { not naming.key(reason).is_empty() }
 
 // Returns the caller's run as it should be saved, or says what's wrong with their report.
 pub fn checked(tx: Tx, street: Plan, report: Report) -> Run {
@@ -106,5 +156,9 @@ spec fn is_as_reported(saved: Run, crew_id: Str, report: Report) -> Bool {
       == (report.from, report.toward, report.distance, report.stop)
     and kept.note == unicode.trim(report.note)
     and saved.crew_id == crew_id
-    and saved.withdrawn_at is none
+    and is_standing(saved)
+}
+
+spec fn is_standing(row: Run?) -> Bool {
+  row is some(saved) and saved.withdrawn_at is none and saved.strike is none
 }

@@ -6,6 +6,7 @@ import ../share/run { report }
 import ./account { joined, signed_in }
 import ./main { play }
 import ./people { invited }
+import ./roles { Role }
 import ./streets { add_mill_lane }
 import ./surveys { style_of }
 
@@ -70,12 +71,75 @@ test "only the crew that logged a run can withdraw it, and a second time changes
     }
 
     expect ann.send(Server.runs.list(street))[0].withdrawn_at is none
-    ann.send(withdrawal)
+    expect ann.send(withdrawal)
     after = ann.send(Server.runs.list(street))
     expect after[0].withdrawn_at is not none and not after[0].may_withdraw
     scenarios.wait(1h)
-    ann.send(withdrawal)
+    expect not ann.send(withdrawal)
     expect ann.send(Server.runs.list(street)) == after
+  })
+}
+
+test "only a supervisor or an admin strikes out a run, which stays as its crew entered it" {
+  (name, role) = each(("sue", Role.supervisor), ("max", Role.admin))
+  play(() => {
+    (street, ann, (supervisor, _)) = (add_mill_lane(), joined("ann"), invited(name, role))
+    id = logged(ann, street, report("A>B", 5))
+    (before, striking) =
+      (ann.send(Server.runs.list(street)), Server.runs.strike_out(street, id, " Wrong street "))
+    for crew in [ann, joined("bo")] { expect crew.send(striking) fails e and e.kind is :forbidden }
+    expect anonymous().send(striking) fails e and e.kind is :signed_out
+    expect supervisor.send(Server.runs.strike_out(add_mill_lane("Mill Road"), id, "Why")) fails e
+      and e.kind is :not_found
+    expect ann.send(Server.runs.list(street)) == before
+
+    expect supervisor.send(striking)
+    after = copy ann.send(Server.runs.list(street))[0]
+    expect (after.strike?.supervisor else "", after.strike?.reason else "")
+      == (name, "Wrong street")
+    expect not after.may_withdraw
+      and ListedRun { ..after, strike: none, may_withdraw: true } == before[0]
+  })
+}
+
+test "a reason has from 1 to 300 characters, and isn't blank" {
+  play(() => {
+    (street, admin) = (add_mill_lane(), signed_in("admin"))
+    reasons: List<(Text, Bool)> = [
+      ("", false), ("   ", false), ("\u{a0}\u{3000}", false), (" \u{200b}", false),
+      ("é".repeat(301), false), ("é".repeat(300), true), ("?", true),
+    ]
+
+    // This is sent as JSON, since a call that's written in Stet couldn't have most of them.
+    for (reason, is_fine) in reasons {
+      id = logged(admin, street, report("A>B", 5))
+      body = `{"street_id":"` + street + `","id":"` + id + `","reason":"` + reason + `"}`
+      reply = admin.with_header("idempotency-key", id).post("/_calls/runs/strike_out", body)
+      expect reply.status() == if is_fine { 200 } else { 400 }
+      expect (admin.send(Server.runs.list(street)).last()?.strike is not none) == is_fine
+    }
+  })
+}
+
+test "if a run is withdrawn and struck out twice at the same moment, just one of those stands" {
+  play(() => {
+    (street, ann) = (add_mill_lane(), joined("ann"))
+    (sue, admin) = (invited("sue", :supervisor).0, signed_in("admin"))
+    id = logged(ann, street, report("A>B", 5))
+    were_first = simulate(only: [], () => tasks.map_index(3, i => match i {
+      0 => ann.send(Server.runs.withdraw(street, id))
+      1 => sue.send(Server.runs.strike_out(street, id, "Sue's reason"))
+      else => admin.send(Server.runs.strike_out(street, id, "Another reason"))
+    }))
+
+    after = copy ann.send(Server.runs.list(street))[0]
+    signed = after.strike.map(it => "{it.supervisor}: {it.reason}") else ""
+    expect were_first.count(it => it) == 1
+    expect were_first == [
+      after.withdrawn_at is not none,
+      signed == "sue: Sue's reason",
+      signed == "Admin: Another reason",
+    ]
   })
 }
 

@@ -5,7 +5,7 @@ import server/members
 import server/saved_state
 import server/store
 import ../share/plan { Plan }
-import ../share/run { Report }
+import ../share/run { Reason, Report }
 import ./naming
 import ./roles { Role }
 
@@ -25,10 +25,19 @@ pub StreetIndexes is store.Indexes<Text, Street> {
   }
 }
 
-pub data Run { report: Report, crew_id: Text, logged_at: Moment, withdrawn_at: Moment? = none }
+pub data Strike { supervisor_id: Text, struck_at: Moment, reason: Reason }
 
-// A withdrawn run stays in the log, so that people can see why a gap has come back.
-pub fn Run.counts(self) -> Bool { @withdrawn_at is none }
+// The strike is a supervisor's entry, and all the rest is the crew's.
+pub data Run {
+  report: Report,
+  crew_id: Text,
+  logged_at: Moment,
+  withdrawn_at: Moment? = none,
+  strike: Strike? = none,
+}
+
+// A run that no longer counts stays in the log, so that people can see why a gap has come back.
+pub fn Run.counts(self) -> Bool { @withdrawn_at is none and @strike is none }
 
 // Everyone who is signed in may read all of these rows, so none of them is private.
 pub type State {
@@ -87,19 +96,41 @@ pub State is saved_state.Stored {
     kept_own_name = tx.keeps_rule("nobody logs a run in another crew's name", in_own_name)
     proved require kept_own_name
 
-    only_own_runs = runs.all_old_rows(before.runs, it => it.crew_id == tx.user_id)
-    kept_own_runs = tx.keeps_rule("nobody changes or removes another crew's run", only_own_runs)
-    proved require kept_own_runs
-
-    only_withdrawn = runs.all_changes(before.runs, ((street_id, _), old_run, new_run) => {
+    only_own_runs = runs.all_changes(before.runs, (_, old_run, new_run) => {
       previous = old_run else return true
-      current = new_run else return not streets.has(street_id)
-      current == previous
-        or (previous.counts() and Run { ..current, withdrawn_at: none } == previous)
+      previous.crew_id == tx.user_id
+        or (new_run is some(current) and Run { ..current, strike: previous.strike } == previous)
     })
 
-    kept_history =
-      tx.keeps_rule("a run is only ever withdrawn, or goes with its street", only_withdrawn)
+    kept_own_runs =
+      tx.keeps_rule("nobody alters or removes what another crew entered", only_own_runs)
+    proved require kept_own_runs
+
+    own_strikes = runs.all_new_values(
+      before.runs,
+      it => it.strike,
+      new_strike => {
+        strike = new_strike else return true
+        is_supervisor and strike.supervisor_id == tx.user_id and strike.struck_at == tx.now
+      },
+    )
+
+    kept_own_strikes =
+      tx.keeps_rule("only a supervisor strikes out a run, in their own name", own_strikes)
+    proved require kept_own_strikes
+
+    ends_once = runs.all_changes(before.runs, ((street_id, _), old_run, new_run) => {
+      previous = old_run else return true
+      current = new_run else return not streets.has(street_id)
+      is_withdrawal = Run { ..current, withdrawn_at: none } == previous
+      is_strike = Run { ..current, strike: none } == previous
+      current == previous or (previous.counts() and (is_withdrawal or is_strike))
+    })
+
+    kept_history = tx.keeps_rule(
+      "a run is only withdrawn or struck out, once, or goes with its street",
+      ends_once,
+    )
     proved require kept_history
 
     // The invariants share helpers with the mutations, so one slip could get past both. This
@@ -141,10 +172,10 @@ pub State is saved_state.Stored {
   }
 }
 
-// Every run that hasn't been withdrawn is in a street, and fits one of its pipes.
+// Every run that's neither withdrawn nor struck out is in a street, and fits one of its pipes.
 spec fn State.every_run_fits(self) -> Bool {
   every key: (Text, Text) {
-    if @runs.row(key) is some(saved) and saved.withdrawn_at is none {
+    if @runs.row(key) is some(saved) and saved.withdrawn_at is none and saved.strike is none {
       @streets.row(key.0) is some(street) and street.plan.pipes().any(it => saved.report.fits(it))
     }
   }

@@ -9,7 +9,12 @@ fn run_by(crew_id: Str) -> Run {
 
 fn withdrawn(saved: Run) -> Run { Run { ..saved, withdrawn_at: Moment.epoch() + 1h } }
 
-// Ann has logged two runs in Mill Lane, and has withdrawn the second. Mill Road has none.
+fn struck(saved: Run, supervisor_id: Str, struck_at: Moment = Moment.epoch()) -> Run {
+  Run { ..saved, strike: Strike { supervisor_id, struck_at, reason: "Wrong street" } }
+}
+
+// Ann has logged three runs in Mill Lane. She withdrew the second, and Sue struck out the one
+// after. Mill Road has none.
 fn sample_state() -> State {
   var sample = State {}
   sample.names.insert("cy", "Cy Day")
@@ -17,6 +22,7 @@ fn sample_state() -> State {
   sample.streets.insert("road", Street { plan: Plan { ..mill_lane(), name: "Mill Road" } })
   sample.runs.insert(("mill", "1"), run_by("ann"))
   sample.runs.insert(("mill", "2"), withdrawn(run_by("ann")))
+  sample.runs.insert(("mill", "struck"), struck(run_by("ann"), "sue"))
   sample
 }
 
@@ -61,20 +67,43 @@ test "nobody logs a run in another crew's name" {
   expect not is_allowed("bo", :admin, current => current.runs.put(("mill", "3"), run_by("ann")))
 }
 
-test "nobody changes or removes another crew's run" {
+test "nobody alters or removes what another crew entered" {
   taken_back = withdrawn(run_by("ann"))
   expect is_allowed("ann", :crew, current => current.runs.put(("mill", "1"), taken_back))
   expect not is_allowed("bo", :admin, current => current.runs.put(("mill", "1"), taken_back))
+  shortened = struck(Run { ..run_by("ann"), report: report("A>B", 29) }, "bo")
+  expect not is_allowed("bo", :admin, current => current.runs.put(("mill", "1"), shortened))
   expect is_allowed("ann", :admin, remove_mill_lane)
   expect not is_allowed("bo", :admin, remove_mill_lane)
 }
 
 fn remove_mill_lane(edit current: State) {
   current.streets.remove("mill")
-  for id in ["1", "2"] { current.runs.remove(("mill", id)) }
+  for id in ["1", "2", "struck"] { current.runs.remove(("mill", id)) }
 }
 
-test "a run is only ever withdrawn, or goes with its street" {
+fn may_put(user_id: Str, role: Role, id: Str, saved: Run) -> Bool {
+  is_allowed(user_id, role, current => current.runs.put(("mill", id), saved))
+}
+
+test "only a supervisor strikes out a run, in their own name" {
+  (user_id, role) = (each("ann", "bo"), each(Role.crew, :supervisor, :admin))
+  expect may_put(user_id, role, "1", struck(run_by("ann"), user_id)) == (role != :crew)
+  expect may_put(user_id, role, "3", struck(run_by(user_id), user_id)) == (role != :crew)
+  expect not may_put(user_id, role, "1", struck(run_by("ann"), "sue"))
+  expect not may_put(user_id, role, "1", struck(run_by("ann"), user_id, Moment.epoch() + 1h))
+}
+
+test "the first withdrawal or strike of a run stands" {
+  saved = run_by("ann")
+  expect not may_put("sue", :admin, "struck", saved)
+  expect not may_put("bo", :admin, "struck", struck(saved, "bo"))
+  expect not may_put("ann", :crew, "struck", withdrawn(struck(saved, "sue")))
+  expect not may_put("sue", :admin, "2", struck(withdrawn(saved), "sue"))
+  expect not may_put("ann", :admin, "1", struck(withdrawn(saved), "ann"))
+}
+
+test "a run is never rewritten, and is only removed with its street" {
   shortened = Run { ..run_by("ann"), report: report("A>B", 29) }
   expect not is_allowed("ann", :crew, current => current.runs.put(("mill", "1"), shortened))
   expect not is_allowed("ann", :crew, current => current.runs.put(("mill", "2"), run_by("ann")))

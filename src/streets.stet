@@ -40,7 +40,7 @@ export mutation correct(_: Staff, edit db: State, id: Text, change: Edit<Plan>) 
   if db.first_misfit(id, corrected) is some(Run { report, crew_id, .. }) {
     whose = "{account.name_of(db, crew_id)}'s run of {meters(report.distance)}"
     fail calls.invalid(
-      "{whose} from {report.from} toward {report.toward} would no longer fit. Leave that pipe as it was, or have them withdraw the run first."
+      "{whose} from {report.from} toward {report.toward} would no longer fit. Leave that pipe as it was, or first have the run withdrawn or struck out."
     )
   }
 

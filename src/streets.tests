@@ -204,7 +204,7 @@ test "a withdrawn run doesn't hold its pipe in place, and can still be read" wit
     renaming =
       Server.streets.correct(id, Edit.of(mill_lane(), Plan { ..mill_lane(), top_manhole: "Z" }))
     expect admin.send(renaming) fails e and e.kind is :invalid
-    ann.send(Server.runs.withdraw(id, run_id))
+    _ = ann.send(Server.runs.withdraw(id, run_id))
     _ = admin.send(renaming)
     expect ann.open_tab("/streets/{id}/runs").has_text(css("tbody"), "A to B")
   })
@@ -259,7 +259,7 @@ test "if a street is deleted just as a crew logs a run in it, exactly one of the
 test "a street goes with the supervisor's own runs, but never with another crew's" with test_tabs {
   play(() => {
     (id, ann, admin) = (add_mill_lane(), joined("ann"), signed_in("admin"))
-    ann.send(Server.runs.withdraw(id, logged(ann, id, report("A>B", 10))))
+    _ = ann.send(Server.runs.withdraw(id, logged(ann, id, report("A>B", 10))))
     expect admin.send(Server.streets.delete(id, Seen.of(mill_lane()))) fails e
       and e.message == "Another crew has logged a run in Mill Lane, so it has to stay."
 

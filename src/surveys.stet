@@ -62,7 +62,8 @@ spec fn is_true_to_the_log(found: Survey, db: State, street_id: Str) -> Bool {
   }
 }
 
-// Whether these are the reports of the street's runs that haven't been withdrawn, and no others.
+// Whether these are the reports of just the street's runs that are neither withdrawn nor struck
+// out.
 spec fn are_the_standing_runs(reports: [Report], db: State, street_id: Str) -> Bool {
   every id: Text {
     if standing_run(db, street_id, id) is some(report) { reports.has(report) }
@@ -74,5 +75,5 @@ spec fn are_the_standing_runs(reports: [Report], db: State, street_id: Str) -> B
 
 spec fn standing_run(db: State, street_id: Str, id: Str) -> Report? {
   saved = try db.runs.row((street_id, id))
-  if saved.withdrawn_at is none { saved.report } else { none }
+  if saved.withdrawn_at is none and saved.strike is none { saved.report } else { none }
 }

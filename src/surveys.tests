@@ -21,7 +21,7 @@ test "an open summary follows other crews' runs, and their withdrawals" {
     expect becomes_true(2s, () => tab.texts(css("h1")) == [met])
     expect tab.texts(css(".figures dd")) == ["64.0 m", "61.5 m", "1 of 3", "3"]
 
-    bo.send(Server.runs.withdraw(street, second_try))
+    _ = bo.send(Server.runs.withdraw(street, second_try))
     expect becomes_true(2s, () => tab.has_text(css("h1"), "86.5 m of Mill Lane remains unseen"))
     expect tab.texts(css(".figures dd")) == ["39.0 m", "86.5 m", "0 of 3", "2"]
   })
@@ -241,7 +241,7 @@ test "no screen keeps anything for a mouse to hover over" {
   play(() => {
     admin = signed_in("admin")
     id = admin.send(Server.streets.load_sample())
-    admin.send(Server.runs.withdraw(id, logged(admin, id, report("MH1>MH2", 5))))
+    _ = admin.send(Server.runs.withdraw(id, logged(admin, id, report("MH1>MH2", 5))))
     tab = admin.open_tab("/")
     street: Text = "/streets/{id}"
     for path in [

@@ -23,12 +23,15 @@ data Trip { crew: Crew, pipe: PipeNumber, is_down: Bool, cells: Cells }
 type Step =
   | log(Trip)
   | withdraw(crew: Crew, run: u8)
+  | strike_out(run: u8)
   | resize(pipe: PipeNumber, cells: Cells)
   | crash
 
 type Steps = List<Step> where it.size <= 12
 
-data ModelRun { trip: Trip, counts: Bool = true }
+type Status = counts | withdrawn | struck_out
+
+data ModelRun { trip: Trip, status: Status = :counts }
 data Model { lengths: List<Int> = [2, 4, 4], runs: List<ModelRun> = [] }
 
 fn Model.plan(self) -> Plan {
@@ -44,7 +47,7 @@ fn Trip.report(self) -> Report {
 }
 
 fn Model.trips_in(self, pipe: Int) -> List<Trip> {
-  @runs.filter(it => it.counts and it.trip.pipe == pipe).map(it => it.trip)
+  @runs.filter(it => it.status is :counts and it.trip.pipe == pipe).map(it => it.trip)
 }
 
 // A pipe from left to right, with # for each cell that was seen, and . for each that wasn't.
@@ -75,7 +78,15 @@ fn Model.take_step(edit self, step: Step, street: Str, crews: [TestClient], admi
       reply = crews[Int(crew)].post_call(Server.runs.withdraw(street, id))
       is_allowed = @runs[position].trip.crew == crew
       expect reply.status() == if is_allowed { 200 } else { 403 }
-      if is_allowed { @runs[position].counts = false }
+      if is_allowed and @runs[position].status is :counts { @runs[position].status = :withdrawn }
+    }
+    :strike_out(number) => {
+      if @runs.is_empty() { return }
+      position = Int(number) % @runs.size
+      id = copy admin.send(Server.runs.list(street))[position].id
+      was_first = admin.send(Server.runs.strike_out(street, id, "Wrong street"))
+      expect was_first == (@runs[position].status is :counts)
+      if was_first { @runs[position].status = :struck_out }
     }
     :resize(pipe, cells) => {
       var resized = copy self
@@ -125,8 +136,12 @@ fn Model.check_summary(self, tab: BrowserTab) {
 
   gaps = pictures.map(picture => picture.bytes.count(cell => cell == '.') * 10)
   (unseen, whole, finished) = (gaps.sum(), @lengths.sum() * 10, gaps.count(gap => gap == 0))
-  expect tab.texts(css(".figures dd"))
-    == ["{whole - unseen}.0 m", "{unseen}.0 m", "{finished} of 3", "{@runs.count(it => it.counts)}"]
+  expect tab.texts(css(".figures dd")) == [
+    "{whole - unseen}.0 m",
+    "{unseen}.0 m",
+    "{finished} of 3",
+    "{@runs.count(it => it.status is :counts)}",
+  ]
 
   headline = copy tab.texts(css("h1"))[0]
   if unseen == 0 {
@@ -156,8 +171,9 @@ fn play_steps(steps: [Step]) {
       model.check_summary(tab)
     }
 
-    expect admin.send(Server.runs.list(street)).map(it => (copy it.report, it.withdrawn_at is none))
-      == model.runs.map(it => (it.trip.report(), it.counts))
+    expect admin.send(Server.runs.list(street))
+        .map(it => (copy it.report, it.withdrawn_at is not none, it.strike is not none))
+      == model.runs.map(it => (it.trip.report(), it.status is :withdrawn, it.status is :struck_out))
     tab.click("All streets")
     for pipe, length in model.lengths {
       expect drawn(tab, ".thumbnail > :nth-child({pipe + 1}) .bar", length) == model.picture(pipe)
@@ -171,7 +187,7 @@ test "the summary agrees with painting the runs that count" (steps: Steps) {
 }
 
 // Generated steps seldom finish the street.
-test "a finished street is unfinished again by a withdrawal, or by a longer pipe" {
+test "a finished street is unfinished again by a withdrawal, a strike or a longer pipe" {
   first = Trip { crew: :ann, pipe: 0, is_down: true, cells: 2 }
   play_steps([
     :log(first),
@@ -185,5 +201,10 @@ test "a finished street is unfinished again by a withdrawal, or by a longer pipe
     :resize(2, 4),
     :crash,
     :withdraw(:ann, 0),
+    :strike_out(0),
+    :strike_out(1),
+    :withdraw(:ann, 1),
+    :resize(1, 3),
+    :crash,
   ])
 }

@@ -179,6 +179,8 @@ fn withdraw(street_id: Str, run: ListedRun) {
   )
 
   if not is_sure { return }
-  await Server.runs.withdraw(street_id, run.id)
-  toasts.show("Your run has been withdrawn.")
+  was_first = await Server.runs.withdraw(street_id, run.id)
+  toasts.show(if was_first { "Your run has been withdrawn." } else { too_late })
 }
+
+const too_late = "That run had already been withdrawn or struck out, so nothing has changed."
