@@ -382,6 +382,70 @@ test "a download has the runs that are shown, and no note can run as a formula" 
     lines = file.text().replace(`"`, "").lines().map(line => Text(line))
     expect file.name == "Mill Lane.csv" and lines.size == 2
     expect lines[1].starts_with("1,A to B,B,12.5,Roots,'=1+1,ann,2027-03-01T09:00:")
-    expect lines[1].ends_with(",Counts")
+    expect lines[1].ends_with(",Counts,,,")
+  })
+}
+
+// ## Striking out a run
+
+test "a supervisor confirms a strike and gives a reason, which everyone can read" with test_tabs {
+  play(() => {
+    (street, ann, (sue, _)) = (add_mill_lane(), joined("ann"), invited("sue", :supervisor))
+    _ = ann.send(Server.runs.withdraw(street, logged(ann, street, report("A>B", 3))))
+    for reported in [report("A>B", 12.5), report("B>A", 10)] { _ = logged(ann, street, reported) }
+    (office, van) = (sue.open_tab("/streets/{street}/runs"), ann.open_tab("/streets/{street}/runs"))
+    expect not van.is_visible("Strike out")
+      and office.texts(css("tbody button")) == ["Strike out", "Strike out"]
+
+    office.click("Strike out run 3")
+    office.type("Reason", "Not this one")
+    office.click("Cancel")
+    office.click("Strike out run 2")
+    expect office.has_text(css("dialog"), "ann's run of 12.5") and office.value("Reason") == ""
+    office.type("Reason", "   ")
+    office.click("Strike it out")
+    expect office.is_visible("Give a reason of up to 300 characters.")
+    expect ann.send(Server.runs.list(street)).all(it => it.strike is none)
+
+    scenarios.wait(2h)
+    office.type("Reason", "=Wrong street")
+    office.set_network(each(:ok, :lost_reply(1)))
+    office.click("Strike it out")
+    expect scenarios.becomes_true(20s, () => office.is_visible("The run has been struck out."))
+    expect office.count(css("dialog")) == 0 and not office.is_visible("Strike out run 2")
+
+    struck = "Struck out by sue Mar 1, 2027, 11:00 AM =Wrong street"
+    expect scenarios.becomes_true(2s, () => column(van, 8)[1] == struck)
+    expect van.texts(css("tbody tr:nth-child(2) .withdrawn")) == ["A to B", "12.5 m"]
+
+    van.visit("/streets/{street}/runs?search=wrong")
+    van.click("Download")
+    lines = van.downloads()[0].text().replace(`"`, "").lines().map(line => Text(line))
+    expect lines.size == 2 and lines[0].ends_with(",Status,Struck out by,Struck out at,Reason")
+    expect lines[1].starts_with("2,A to B,A,12.5,Roots,,ann,2027-03-01T09:00:")
+    expect lines[1].contains(",Struck out,sue,2027-03-01T11:00:")
+      and lines[1].ends_with(",'=Wrong street")
+  })
+}
+
+test "someone whose withdrawal or strike comes second is told that it changed nothing"
+    with test_tabs {
+  (button, confirmation) =
+    each(("Withdraw run 1", "Withdraw it"), ("Strike out run 1", "Strike it out"))
+  play(() => {
+    (street, admin, (sue, _)) = (add_mill_lane(), signed_in("admin"), invited("sue", :supervisor))
+    id = logged(admin, street, report("A>B", 5))
+    tab = admin.open_tab("/streets/{street}/runs")
+    tab.click(button)
+    if tab.is_visible("Reason") { tab.type("Reason", "Second") }
+    tab.set_network(:late_request(5s))
+    tab.click(confirmation)
+    expect sue.send(Server.runs.strike_out(street, id, "First"))
+    tab.set_network(:ok)
+    scenarios.wait(6s)
+    expect tab.is_visible(
+      "That run had already been withdrawn or struck out, so nothing has changed."
+    )
+    expect column(tab, 8) == ["Struck out by sue Mar 1, 2027, 9:00 AM First"]
   })
 }

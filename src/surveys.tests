@@ -242,6 +242,7 @@ test "no screen keeps anything for a mouse to hover over" {
     admin = signed_in("admin")
     id = admin.send(Server.streets.load_sample())
     _ = admin.send(Server.runs.withdraw(id, logged(admin, id, report("MH1>MH2", 5))))
+    _ = admin.send(Server.runs.strike_out(id, logged(admin, id, report("MH1>MH2", 6)), "A test"))
     tab = admin.open_tab("/")
     street: Text = "/streets/{id}"
     for path in [

@@ -38,7 +38,7 @@ def overflows(tab, screen):
             yield f"{screen} at {width} px: {', '.join(found)}"
 
 
-def visit_screens(tab, street, upper, lower):
+def visit_screens(tab, street, upper, lower, words):
     """Brings up each screen in turn, and yields its name."""
     for screen, path, selector in [
         ("the summary", street, ".pipes"),
@@ -58,6 +58,10 @@ def visit_screens(tab, street, upper, lower):
     yield "a refused run"
 
     tab.open(f"{app.URL}{street}/runs", "tbody .thumbnail")
+    tab.click("[aria-label='Strike out run 2']", "dialog[open]")
+    yield "striking out"
+    tab.type("[name=reason]", words)
+    tab.click("dialog .danger", "tbody .by")
     yield "the log"
     tab.click("[aria-label='Withdraw run 1']", "dialog[open]")
     yield "withdrawing"
@@ -74,7 +78,7 @@ def check_screens(tab, number, letter, other_letter):
     upper, lower, words = letter * 16, other_letter * 16, letter * 300
     app.become_new_admin(words[:100], f"{'w' * 60}{number}@example.com")
     tab.set_cookies(app.cookies, app.URL)
-    for screen in visit_screens(tab, add_street(upper, lower, words), upper, lower):
+    for screen in visit_screens(tab, add_street(upper, lower, words), upper, lower, words):
         yield from overflows(tab, f"With {letter}, {screen}")
 
 

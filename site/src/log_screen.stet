@@ -1,4 +1,5 @@
-// A street's log, where everyone reads every run and a crew withdraws its own.
+// A street's log, where everyone reads every run, a crew withdraws its own, and a supervisor
+// strikes out anyone's.
 import browser
 import csv
 import fields
@@ -9,9 +10,11 @@ import widgets/dialog
 import widgets/toasts
 import ../../share/coverage { Coverage }
 import ../../share/plan { Meters, Pipe, meters }
+import ../../share/run { Reason }
+import ../../src/account
 import ../../src/runs { ListedRun }
 import ../../src/streets
-import ./layout { Paper }
+import ./layout { Field, Paper }
 import ./pipe_bar { PipeBar }
 import ./street_bar { StreetBar }
 import ./wording
@@ -28,6 +31,9 @@ data Row {
   crew: Text,
   logged_at: Moment,
   status: Text,
+  struck_by: Text,
+  struck_at: Moment?,
+  reason: Text,
 }
 
 Row is fields.Fields
@@ -37,7 +43,7 @@ fn Row.new(listed: ListedRun, number: Int, pipes: [Pipe]) -> Row {
   Row {
     id: listed.id,
     number,
-    // A withdrawn run's pipe may have been taken out of the street since.
+    // If a run no longer counts, its pipe may have been taken out of the street since.
     pipe: pipes.first_where(it => report.is_in(it))?.name() else "{report.from} to {report.toward}",
     from: report.from,
     distance: report.distance,
@@ -45,22 +51,49 @@ fn Row.new(listed: ListedRun, number: Int, pipes: [Pipe]) -> Row {
     note: report.note,
     crew: listed.crew,
     logged_at: listed.logged_at,
-    status: if listed.withdrawn_at is none { "Counts" } else { "Withdrawn" },
+    status: if counts(listed) {
+      "Counts"
+    } else if listed.strike is none {
+      "Withdrawn"
+    } else {
+      "Struck out"
+    },
+    struck_by: listed.strike?.supervisor else "",
+    struck_at: listed.strike?.struck_at,
+    reason: listed.strike?.reason else "",
   }
 }
+
+fn counts(run: ListedRun) -> Bool { run.withdrawn_at is none and run.strike is none }
 
 // The `filter` for a link to one pipe's runs.
 pub fn pipe_filter(pipe: Pipe) -> Text { Query {}.with_filter("pipe", pipe.name(), true).filter }
 
 // The mark at the start tells Excel that this is UTF-8.
 fn as_csv(rows: [Row]) -> Text {
-  var sheet =
-    csv.Writer.for_people(',', [:general, :words, :words, :general, :words, :words, :words])
+  var sheet = csv.Writer.for_people(',', [
+    :general, :words, :words, :general, :words, :words, :words, :general, :words, :words, :general,
+    :words,
+  ])
   sheet.write_row([
     "Run", "Pipe", "From", "Meters", "Stopped by", "Note", "Crew", "Logged", "Status",
+    "Struck out by", "Struck out at", "Reason",
   ])
-  for Row { number, pipe, from, distance, stop, note, crew, logged_at, status, .. } in rows {
-    sheet.write_row(["{number}", pipe, from, "{distance}", stop, note, crew, "{logged_at}", status])
+  for row in rows {
+    sheet.write_row([
+      "{row.number}",
+      row.pipe,
+      row.from,
+      "{row.distance}",
+      row.stop,
+      row.note,
+      row.crew,
+      "{row.logged_at}",
+      row.status,
+      row.struck_by,
+      row.struck_at.map(it => "{it}") else "",
+      row.reason,
+    ])
   }
 
   "\u{feff}{sheet.take_text()}"
@@ -76,6 +109,8 @@ view LogScreen(
 ) at "/streets/{id}/runs" in Paper {
   live street = await Server.streets.plan_of(id)
   live listed = await Server.runs.list(id)
+  live is_supervisor = await Server.account.is_supervisor()
+  var striking: Row? = none
   live pipes = @street.pipes()
   live rows = List.filled_by(@listed.size, i => Row(@listed[i], i + 1, @pipes))
   live columns = [
@@ -86,7 +121,9 @@ view LogScreen(
     data_table.column("stop", "Stopped by", filter: true, cell_class: "wrap", also_shows: ["note"]),
     data_table.column("crew", "Crew", filter: true, cell_class: "wrap"),
     data_table.column("logged_at", "Logged"),
-    data_table.column("status", "Status", filter: true),
+    data_table.column("status", "Status", filter: true, cell_class: "wrap", also_shows: [
+      "struck_by", "reason",
+    ]),
   ]
   live query = Query {
     search: @search,
@@ -122,23 +159,32 @@ view LogScreen(
       match field {
         "number" => "No. {row.number}"
         "pipe" => <PipeCell name={row.pipe} run={run} pipes={@pipes}/>
-        "distance" => <span class.withdrawn={run.withdrawn_at is not none}>
-          {meters(row.distance)}
-        </span>
+        "distance" => <span class.withdrawn={not counts(run)}>{meters(row.distance)}</span>
         "stop" => <span>
           {row.stop} if not row.note.is_empty() { " " <q>{row.note}</q> }
         </span>
         "logged_at" => <time>{locale.date_time(row.logged_at)}</time>
-        "status" => <StatusCell street_id={id} run={run} number={row.number}/>
+        "status" => <StatusCell
+          street_id={id}
+          run={run}
+          number={row.number}
+          may_strike={@is_supervisor}
+          on.strike={@striking = row}
+        />
         else => "{@table.cell_text(row, field)}"
       }
     }
   </data_table.DataTable>
+
+  // This is outside the table, so that it stays open if new runs push its row onto another page.
+  if @striking is some(row) {
+    <StrikeDialog key={row.id} street_id={id} row={row} on.close={@striking = none}/>
+  }
 }
 
 // The pipe's name, over a thumbnail of the stretch that this run saw.
 view PipeCell(name: Str, run: ListedRun, pipes: [Pipe]) {
-  <div class.withdrawn={run.withdrawn_at is not none}>
+  <div class.withdrawn={not counts(run)}>
     {name}
     if pipes.first_where(it => run.report.fits(it)) is some(pipe) {
       <div class="drawing thumbnail" aria-hidden="true">
@@ -148,7 +194,17 @@ view PipeCell(name: Str, run: ListedRun, pipes: [Pipe]) {
   </div>
 }
 
-view StatusCell(street_id: Str, run: ListedRun, number: Int) {
+view StatusCell(street_id: Str, run: ListedRun, number: Int, may_strike: Bool, on.strike) {
+  if run.strike is some(strike) {
+    <span class="was-withdrawn">
+      "Struck out "
+      <span class="by">"by {strike.supervisor} "</span>
+      <time>{locale.date_time(strike.struck_at)}</time>
+      " "
+      <q>{strike.reason}</q>
+    </span>
+    return
+  }
   if run.withdrawn_at is some(moment) {
     <span class="was-withdrawn">"Withdrawn " <time>{locale.date_time(moment)}</time></span>
     return
@@ -164,7 +220,39 @@ view StatusCell(street_id: Str, run: ListedRun, number: Int) {
         "Withdraw"
       </button>
     }
+    if may_strike {
+      <button class="small" aria-label="Strike out run {number}" on.click={on.strike()}>
+        "Strike out"
+      </button>
+    }
   </span>
+}
+
+view StrikeDialog(street_id: Str, row: Row, on.close) {
+  action strike_out(reason: Reason) {
+    skip if running
+
+    was_first = await Server.runs.strike_out(street_id, row.id, reason)
+    toasts.show(if was_first { "The run has been struck out." } else { too_late })
+    await on.close()
+  }
+
+  <dialog.AlertDialog aria-label="Strike out run {row.number}" on.close={on.close()}>
+    <form on.submit={strike_out(form)}>
+      <h2>"Strike out No. {row.number}?"</h2>
+      <p>
+        {wording.unbroken(
+          "{row.crew}'s run of {meters(row.distance)} from {row.from} stays in the log, but no longer counts as pipe seen."
+        )}
+        " Everyone can read your name and your reason. This can't be undone."
+      </p>
+      <Field label="Reason" name="reason" required autocomplete="off" autofocus/>
+      <footer>
+        <button type="button" on.click={on.close()}>"Cancel"</button>
+        <button class="danger">"Strike it out"</button>
+      </footer>
+    </form>
+  </dialog.AlertDialog>
 }
 
 fn withdraw(street_id: Str, run: ListedRun) {
