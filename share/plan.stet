@@ -53,6 +53,8 @@ pub fn Plan.pipes(self) -> List<Pipe> {
   })
 }
 
+pub fn Plan.length(self) -> Meters { @legs.sum(leg => leg.length) }
+
 pub fn Plan.manholes(self) -> List<Text> {
   claim result.size == @legs.size + 1 and result[0] == @top_manhole
   claim every position, leg in @legs { result[position + 1] == leg.manhole }
