@@ -1,8 +1,9 @@
-// Who may see and do what. Everyone who is signed in reads every street and every run. The exports
-// that change streets or strike out runs take `Staff`, which only supervisors and admins are.
+// Who may see and do what. Everyone who is signed in reads every street, run and correction. The
+// exports that change streets or strike out runs take `Staff`, which only supervisors and admins
+// are.
 import calls
 import ../share/plan { Plan }
-import ./state { Run, State }
+import ./state { Correction, Run, State }
 
 pub fn street(db: State, id: Str) -> Plan {
   db.streets.get(id)?.plan else fail calls.not_found("That street isn't in the log.")
@@ -26,6 +27,12 @@ pub fn runs(db: State, street_id: Str) -> List<(Text, Run)> {
 
   _ = street(db, street_id)
   db.runs.all().under(street_id).to_list().map(((key, saved)) => (copy key.1, copy saved))
+}
+
+// The oldest comes first.
+pub fn corrections(db: State, street_id: Str) -> List<Correction> {
+  _ = street(db, street_id)
+  db.corrections.all().under(street_id).values()
 }
 
 pub fn run(db: State, street_id: Str, id: Str) -> Run {

@@ -1,6 +1,8 @@
+import calls { Edit }
 import server/access_test { Customer }
 import server/scenarios { anonymous }
 import server/two_worlds
+import ../share/plan { Plan }
 import ../share/run { Report, report }
 import ./account { joined, signed_in }
 import ./main { play }
@@ -14,6 +16,7 @@ test "each route keeps users apart" with scenarios {
   set_time_limit(5m)
   access_test.run(play, set_up_users, [
     :shared("/_calls/account/join"),
+    :shared("/_calls/corrections/*"),
     :shared("/_calls/reset/*"),
     :shared("/_calls/runs/list"),
     :shared_input("POST /_calls/runs/log", "street_id"),  // Any crew may work in any street.
@@ -54,6 +57,8 @@ fn set_up_users(name: Str) -> Customer {
   ((clerk, _), (leaver, leaver_id)) =
     (invited("clerk-{name}", :supervisor), invited("left-{name}", :supervisor))
   street = add_mill_lane("{name} lane")
+  plan = admin.send(Server.streets.plan_of(street))
+  _ = clerk.send(Server.streets.correct(street, Edit.of(plan, Plan { ..plan, name: "{name} way" })))
   _ = logged(leaver, street, report("A>B", 5))
   _ = user.send(Server.runs.withdraw(street, logged(user, street, report("A>B", 6))))
   _ = clerk.send(

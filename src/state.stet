@@ -25,6 +25,9 @@ pub StreetIndexes is store.Indexes<Text, Street> {
   }
 }
 
+// One change to a street's plan.
+pub data Correction { supervisor_id: Text, corrected_at: Moment, before: Plan, after: Plan }
+
 pub data Strike { supervisor_id: Text, struck_at: Moment, reason: Reason }
 
 // The strike is a supervisor's entry, and all the rest is the crew's.
@@ -47,6 +50,9 @@ pub type State {
 
   // By the street's id and then the run's, so each street's runs are together, oldest first.
   pub runs: store.Table<(Text, Text), Run> = store.Table(),
+
+  // By the street's id, and then by how many of its corrections came earlier.
+  pub corrections: store.Table<(Text, Int), Correction> = store.Table(),
 }
 
 pub State is store.Tables
@@ -72,7 +78,7 @@ pub State is saved_state.Stored {
   // This runs after every change, whichever mutation, job or sign-up made it. If a rule is broken,
   // nothing is saved. Each `proved require` has the prover show that no mutation breaks its rule.
   fn rules(before: State, after: State, edit tx: saved_state.Tx) {
-    State { names, streets, runs } = after
+    State { names, streets, runs, corrections } = after
     is_supervisor = tx.role >= Role.supervisor.rank()
 
     only_own_name = names.all_changes(before.names, (member_id, _, _) => member_id == tx.user_id)
@@ -91,6 +97,31 @@ pub State is saved_state.Stored {
     by_supervisor = streets.all_changes(before.streets, (_, _, _) => is_supervisor)
     kept_streets = tx.keeps_rule("only a supervisor can change the streets", by_supervisor)
     proved require kept_streets
+
+    are_traced = streets.all_changes(before.streets, (street_id, old_street, new_street) => {
+      (previous, current) = (old_street else return true, new_street else return true)
+      next = (copy street_id, before.corrections.count_under(street_id))
+      current.plan == previous.plan or (corrections.has(next) and not before.corrections.has(next))
+    })
+
+    kept_traces = tx.keeps_rule("a street's plan never changes without a new entry", are_traced)
+    proved require kept_traces
+
+    are_true = corrections.all_changes(
+      before.corrections,
+      ((street_id, _), old_entry, new_entry) => {
+        entry = new_entry else return not streets.has(street_id)
+        if old_entry is some(earlier) { return entry == earlier }
+        (entry.supervisor_id, entry.corrected_at) == (tx.user_id, tx.now)
+          and entry.before == before.streets.get(street_id)?.plan
+          and entry.after == streets.get(street_id)?.plan
+          and entry.after != entry.before
+      },
+    )
+
+    kept_entries =
+      tx.keeps_rule("an entry says who changed what, and only goes with its street", are_true)
+    proved require kept_entries
 
     in_own_name = runs.all_new_values(before.runs, it => it.crew_id, id => id == tx.user_id)
     kept_own_name = tx.keeps_rule("nobody logs a run in another crew's name", in_own_name)
@@ -142,7 +173,7 @@ pub State is saved_state.Stored {
 
   // These run after every change too, and on all the rows when a new release starts.
   fn invariants(before: State, after: State, edit checks: saved_state.Checks) {
-    State { streets, runs, .. } = after
+    State { streets, runs, corrections, .. } = after
 
     are_distinct = streets.all_changes(before.streets, (_, _, street) => {
       has_distinct_manholes(street?.plan else return true)
@@ -169,6 +200,13 @@ pub State is saved_state.Stored {
     kept_old_runs =
       checks.keeps_rule("no change to a street leaves a run without its pipe", old_runs_fit)
     proved require kept_old_runs
+
+    none_left = streets.all_changes(before.streets, (street_id, _, street) => {
+      street is not none or corrections.keys_in(:under(street_id)).is_empty()
+    })
+
+    kept_together = checks.keeps_rule("a street's corrections go with it", none_left)
+    proved require kept_together
   }
 }
 

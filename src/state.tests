@@ -13,13 +13,32 @@ fn struck(saved: Run, supervisor_id: Str, struck_at: Moment = Moment.epoch()) ->
   Run { ..saved, strike: Strike { supervisor_id, struck_at, reason: "Wrong street" } }
 }
 
+fn mill_road() -> Plan { Plan { ..mill_lane(), name: "Mill Road" } }
+
+fn entry(supervisor_id: Str, before: Plan, after: Plan) -> Correction {
+  Correction { supervisor_id, corrected_at: Moment.epoch(), before, after }
+}
+
+// Gives a street a new plan, with the entry that Bo would have to make for it.
+fn correct(edit current: State, id: Str, plan: Plan) {
+  before = current.streets.get(id)?.plan else panic("it's in the sample")
+  current.corrections.put((id, current.corrections.count_under(id)), entry("bo", before, plan))
+  current.streets.put(id, Street { plan })
+}
+
+fn remove_mill_road(edit current: State) {
+  current.streets.remove("road")
+  current.corrections.remove(("road", 0))
+}
+
 // Ann has logged three runs in Mill Lane. She withdrew the second, and Sue struck out the one
-// after. Mill Road has none.
+// after. Mill Road has none, and got its name by a correction.
 fn sample_state() -> State {
   var sample = State {}
   sample.names.insert("cy", "Cy Day")
   sample.streets.insert("mill", Street { plan: mill_lane() })
-  sample.streets.insert("road", Street { plan: Plan { ..mill_lane(), name: "Mill Road" } })
+  sample.streets.insert("road", Street { plan: mill_road() })
+  sample.corrections.insert(("road", 0), entry("sue", mill_lane(), mill_road()))
   sample.runs.insert(("mill", "1"), run_by("ann"))
   sample.runs.insert(("mill", "2"), withdrawn(run_by("ann")))
   sample.runs.insert(("mill", "struck"), struck(run_by("ann"), "sue"))
@@ -49,17 +68,45 @@ test "nobody is given a name that looks like another's" {
 
 test "only a supervisor can change the streets" {
   role: Role = each(:crew, :supervisor, :admin)
-  renamed = Street { plan: Plan { ..mill_lane(), name: "Mill Way" } }
+  renamed = Plan { ..mill_lane(), name: "Mill Way" }
   may = role != :crew
-  expect is_allowed("bo", role, current => current.streets.put(each("mill", "new"), renamed)) == may
-  expect is_allowed("bo", role, current => current.streets.remove("road")) == may
+  expect is_allowed("bo", role, current => current.streets.put("new", Street { plan: renamed }))
+    == may
+  expect is_allowed("bo", role, current => correct(edit current, "mill", renamed)) == may
+  expect is_allowed("bo", role, remove_mill_road) == may
+}
+
+test "a street's plan never changes without an entry that says who changed it, and how" {
+  renamed = Plan { ..mill_lane(), name: "Mill Way" }
+  truth = entry("bo", mill_road(), renamed)
+  entries: List<Correction?> = [
+    truth,
+    none,
+    Correction { ..truth, supervisor_id: "sue" },
+    Correction { ..truth, corrected_at: Moment.epoch() + 1h },
+    Correction { ..truth, before: mill_lane() },
+    Correction { ..truth, after: mill_lane() },
+  ]
+
+  for made in entries {
+    expect (made == truth) == is_allowed("bo", :admin, current => {
+      current.streets.put("road", Street { plan: renamed })
+      if made is some(it) { current.corrections.put(("road", 1), it) }
+    })
+  }
+}
+
+test "an entry is never changed or made up, and goes just when its street does" {
+  (key, made_up) =
+    each((0, entry("bo", mill_lane(), mill_road())), (1, entry("bo", mill_road(), mill_road())))
+  expect not is_allowed("bo", :admin, current => current.corrections.put(("road", key), made_up))
+  expect not is_allowed("sue", :admin, current => current.corrections.remove(("road", 0)))
+  expect not is_allowed("bo", :admin, current => current.streets.remove("road"))
 }
 
 test "no two manholes of a street share a name" {
   looped = Plan { ..mill_lane(), name: "Loop", top_manhole: each("B", "d") }
-  expect not is_allowed("bo", :admin, current => current.streets.put("road", Street {
-    plan: looped,
-  }))
+  expect not is_allowed("bo", :admin, current => correct(edit current, "road", looped))
 }
 
 test "nobody logs a run in another crew's name" {
@@ -124,7 +171,6 @@ test "no change to a street leaves a run without its pipe" {
     legs: [Leg { id: 1, length: Meters.units(tenths), manhole: "B" }],
   }
 
-  expect is_allowed("bo", :admin, current => current.streets.put("mill", Street { plan: changed }))
-    == is_fine
+  expect is_allowed("bo", :admin, current => correct(edit current, "mill", changed)) == is_fine
   expect not is_allowed("bo", :admin, current => current.streets.remove("mill"))
 }

@@ -8,7 +8,7 @@ import ./account
 import ./naming
 import ./runs
 import ./sample
-import ./state { Run, State, Street }
+import ./state { Correction, Run, State, Street }
 
 export query plan_of(_user: User, db: State, id: Text) -> Plan { access.street(db, id) }
 
@@ -35,8 +35,19 @@ fn add_street(edit db: State, edit tx: Tx, typed: Plan) -> Text {
   id
 }
 
-export mutation correct(_: Staff, edit db: State, id: Text, change: Edit<Plan>) -> Plan {
-  corrected = checked(db, id, change.over(access.street(db, id)))
+export mutation correct(
+  _: Staff,
+  edit db: State,
+  edit tx: Tx,
+  id: Text,
+  change: Edit<Plan>,
+) -> Plan {
+  before = access.street(db, id)
+  corrected = checked(db, id, change.over(before))
+
+  // A row that was removed and typed in again has a new id, but the street is just as it was.
+  if corrected.name == before.name and corrected.pipes() == before.pipes() { return before }
+
   if db.first_misfit(id, corrected) is some(Run { report, crew_id, .. }) {
     whose = "{account.name_of(db, crew_id)}'s run of {meters(report.distance)}"
     fail calls.invalid(
@@ -44,6 +55,8 @@ export mutation correct(_: Staff, edit db: State, id: Text, change: Edit<Plan>) 
     )
   }
 
+  entry = Correction { supervisor_id: tx.user_id, corrected_at: tx.now, before, after: corrected }
+  db.corrections.insert((id, db.corrections.count_under(id)), entry)
   db.streets.put(id, Street { plan: corrected })
   corrected
 }
@@ -56,6 +69,7 @@ export mutation delete(_: Staff, edit db: State, edit tx: Tx, id: Text, seen: Se
   }
 
   _ = db.runs.remove_range(:under(id))
+  _ = db.corrections.remove_range(:under(id))
   db.streets.remove(id)
 }
 

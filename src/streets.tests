@@ -152,7 +152,7 @@ test "a supervisor loads the sample street, once, and a crew can't" with test_ta
 }
 
 // Mill Lane, with another length for the pipe from A to B.
-fn with_first_length(length: Length) -> Plan {
+pub fn with_first_length(length: Length) -> Plan {
   var changed = mill_lane()
   changed.legs[0].length = length
   changed

@@ -6,6 +6,7 @@ import server/scenarios { TestClient, kill, start }
 import ../share/plan { Leg, Meters, Plan }
 import ../share/run { Report }
 import ./account { joined, signed_in }
+import ./corrections
 import ./main { play }
 import ./surveys { style_of }
 import ./runs
@@ -32,7 +33,13 @@ type Steps = List<Step> where it.size <= 12
 type Status = counts | withdrawn | struck_out
 
 data ModelRun { trip: Trip, status: Status = :counts }
-data Model { lengths: List<Int> = [2, 4, 4], runs: List<ModelRun> = [] }
+
+// `totals` has the street's length before and after each correction.
+data Model {
+  lengths: List<Int> = [2, 4, 4],
+  runs: List<ModelRun> = [],
+  totals: List<(Meters, Meters)> = [],
+}
 
 fn Model.plan(self) -> Plan {
   legs = [0, 1, 2].map(id => Leg { id, length: in_meters(@lengths[id]), manhole: "M{id + 1}" })
@@ -94,7 +101,10 @@ fn Model.take_step(edit self, step: Step, street: Str, crews: [TestClient], admi
       reply = admin.post_call(Server.streets.correct(street, Edit.of(@plan(), resized.plan())))
       is_allowed = @trips_in(pipe).all(trip => trip.cells <= resized.lengths[pipe])
       expect reply.status() == if is_allowed { 200 } else { 400 }
-      if is_allowed { @lengths = resized.lengths }
+      if is_allowed and resized.lengths != @lengths {
+        @totals.push((in_meters(@lengths.sum()), in_meters(resized.lengths.sum())))
+        @lengths = resized.lengths
+      }
     }
     :crash => {
       kill()
@@ -174,6 +184,8 @@ fn play_steps(steps: [Step]) {
     expect admin.send(Server.runs.list(street))
         .map(it => (copy it.report, it.withdrawn_at is not none, it.strike is not none))
       == model.runs.map(it => (it.trip.report(), it.status is :withdrawn, it.status is :struck_out))
+    corrected = admin.send(Server.corrections.list(street))
+    expect corrected.map(it => (it.length_before, it.length_after)) == model.totals
     tab.click("All streets")
     for pipe, length in model.lengths {
       expect drawn(tab, ".thumbnail > :nth-child({pipe + 1}) .bar", length) == model.picture(pipe)

@@ -1,0 +1,34 @@
+// The list of each street's corrections, which streets.correct adds to.
+import server/backend { User }
+import ../share/changes { Change }
+import ../share/changes
+import ../share/plan { Meters }
+import ./access
+import ./account
+import ./state { Correction, State }
+
+pub data Signature { supervisor: Text, corrected_at: Moment }
+
+pub data ListedCorrection {
+  signature: Signature,
+  length_before: Meters,
+  length_after: Meters,
+  changes: List<Change>,
+}
+
+// The oldest comes first.
+export query list(_user: User, db: State, street_id: Text) -> List<ListedCorrection> {
+  access.corrections(db, street_id).map(saved => ListedCorrection {
+    signature: signature_of(db, saved),
+    length_before: saved.before.length(),
+    length_after: saved.after.length(),
+    changes: changes.between(saved.before, saved.after),
+  })
+}
+
+fn signature_of(db: State, saved: Correction) -> Signature {
+  Signature {
+    supervisor: account.name_of(db, saved.supervisor_id),
+    corrected_at: saved.corrected_at,
+  }
+}

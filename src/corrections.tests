@@ -1,0 +1,81 @@
+import calls { Edit, Seen }
+import tasks
+import server/scenarios { TestClient, anonymous, kill, start }
+import ../share/plan { Pipe, Plan, mill_lane }
+import ../share/run { report }
+import ./account { joined, signed_in }
+import ./corrections
+import ./main { play }
+import ./people { invited }
+import ./runs { logged }
+import ./streets { add_mill_lane, with_first_length }
+
+with scenarios
+
+fn trail(reader: TestClient, street_id: Str) -> List<Text> {
+  listed = reader.send(Server.corrections.list(street_id))
+  listed.map(it => "{it.signature.supervisor} {it.length_before} {it.length_after}")
+}
+
+test "every crew reads each correction of a street, and a visitor reads none" {
+  play(() => {
+    (id, other_id, ann) = (add_mill_lane(), add_mill_lane("Mill Road"), joined("ann"))
+    (admin, (sue, _)) = (signed_in("admin"), invited("sue", :supervisor))
+    expect trail(ann, id) == []
+    _ = sue.send(Server.streets.correct(id, Edit.of(mill_lane(), with_first_length(41))))
+    _ = admin.send(Server.streets.correct(id, Edit.of(with_first_length(41), mill_lane())))
+
+    expect trail(ann, id) == ["sue 125.5 126.5", "Admin 126.5 125.5"] and trail(ann, other_id) == []
+    expect ann.send(Server.corrections.list(id))[0].changes
+      == [:resized(Pipe { upper: "A", lower: "B", length: 40 }, 41)]
+    expect anonymous().send(Server.corrections.list(id)) fails e and e.kind is :signed_out
+
+    admin.send(Server.streets.delete(id, Seen.of(mill_lane())))
+    expect ann.send(Server.corrections.list(id)) fails e and e.kind is :not_found
+  })
+}
+
+test "a correction that's refused, or that changes nothing, lists nothing" {
+  play(() => {
+    (id, _, admin) = (add_mill_lane(), add_mill_lane("Mill Road"), signed_in("admin"))
+    _ = logged(admin, id, report("A>B", 30))
+    for refused in [with_first_length(29), Plan { ..mill_lane(), name: "Mill Road" }] {
+      expect admin.send(Server.streets.correct(id, Edit.of(mill_lane(), refused))) fails _
+    }
+
+    // A row that's removed from the form and typed in again has a new id.
+    var retyped = mill_lane()
+    retyped.legs[2].id = 99
+    for same in [mill_lane(), Plan { ..mill_lane(), name: " Mill Lane " }, retyped] {
+      expect admin.send(Server.streets.correct(id, Edit.of(mill_lane(), same))) == mill_lane()
+    }
+
+    expect trail(admin, id) == [] and admin.send(Server.streets.plan_of(id)) == mill_lane()
+  })
+}
+
+test "if two supervisors correct a street at the same moment, just the one who's saved is listed" {
+  play(() => {
+    (id, admin, (sue, _)) = (add_mill_lane(), signed_in("admin"), invited("sue", :supervisor))
+    were_saved = simulate(only: [], () => tasks.map_index(2, i => {
+      change = Edit.of(mill_lane(), with_first_length(if i == 0 { 41 } else { 39 }))
+      [admin, sue][i].post_call(Server.streets.correct(id, change)).status() == 200
+    }))
+
+    expect were_saved[0] != were_saved[1]
+    expect trail(sue, id) == [if were_saved[0] { "Admin 125.5 126.5" } else { "sue 125.5 124.5" }]
+  })
+}
+
+test "a correction is listed once, even if the server crashes or its disk fails" {
+  play(() => {
+    (id, admin) = (add_mill_lane(), signed_in("admin"))
+    same_call = admin.with_header("idempotency-key", "first-correction")
+    correcting = Server.streets.correct(id, Edit.of(mill_lane(), with_first_length(41)))
+    _ = simulate(() => same_call.post_call(correcting))
+    _ = same_call.send(correcting)
+    kill()
+    start([])
+    expect trail(admin, id) == ["Admin 125.5 126.5"]
+  })
+}
