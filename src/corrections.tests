@@ -1,7 +1,8 @@
 import calls { Edit, Seen }
 import tasks
-import server/scenarios { TestClient, anonymous, kill, start }
-import ../share/plan { Pipe, Plan, mill_lane }
+import test_tabs { css }
+import server/scenarios { becomes_true, TestClient, anonymous, kill, start }
+import ../share/plan { Leg, Pipe, Plan, mill_lane }
 import ../share/run { report }
 import ./account { joined, signed_in }
 import ./corrections
@@ -77,5 +78,36 @@ test "a correction is listed once, even if the server crashes or its disk fails"
     kill()
     start([])
     expect trail(admin, id) == ["Admin 125.5 126.5"]
+  })
+}
+
+// ## On the page
+
+test "an open log lists each correction, newest first, with all that it changed" with test_tabs {
+  play(() => {
+    (id, admin, (sue, _)) = (add_mill_lane(), signed_in("admin"), invited("sue", :supervisor))
+    tab = joined("ann").open_tab("/streets/{id}/runs")
+    expect tab.is_visible("No correction has been listed.")
+
+    _ = admin.send(Server.streets.correct(id, Edit.of(mill_lane(), with_first_length(41))))
+    scenarios.wait(2h)
+    var rebuilt = Plan { ..with_first_length(39.5), name: "Mill Way" }
+    rebuilt.legs[2] = Leg { id: 4, length: 12, manhole: "E" }
+    _ = sue.send(Server.streets.correct(id, Edit.of(with_first_length(41), rebuilt)))
+
+    expect becomes_true(2s, () => tab.count(css("#corrections tbody tr")) == 2)
+    expect tab.texts(css("#corrections tbody tr > :not(:last-child), #corrections tbody li")) == [
+      "Mar 1, 2027, 11:00 AM",
+      "sue",
+      "126.5 m to 77.0 m",
+      "The street was renamed from Mill Lane to Mill Way.",
+      "A to B went from 41.0 m to 39.5 m.",
+      "C to D, of 60.0 m, was removed.",
+      "C to E, of 12.0 m, was added.",
+      "Mar 1, 2027, 9:00 AM",
+      "Admin",
+      "125.5 m to 126.5 m",
+      "A to B went from 40.0 m to 41.0 m.",
+    ]
   })
 }

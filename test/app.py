@@ -25,6 +25,10 @@ def call(export, **arguments):
         return json.load(reply)
 
 
+def correct(street, before, after):
+    call("streets/correct", id=street, change={"was": before, "now": after})
+
+
 def mailed_codes():
     with open("server.log") as log:
         return re.findall(r"/reset#([\w.-]+)", log.read())

@@ -23,7 +23,10 @@ OVERFLOW = """(() => {
 
 def add_street(upper, lower, words):
     legs = [{"id": 1, "length": 40, "manhole": lower}]
-    street = app.call("streets/add", typed={"name": words[:60], "top_manhole": upper, "legs": legs})
+    plan = {"name": words[:60], "top_manhole": upper, "legs": legs}
+    first_plan = plan | {"name": words[:59], "top_manhole": upper[:15]}
+    street = app.call("streets/add", typed=first_plan)
+    app.correct(street, first_plan, plan)
     for start, toward in [(upper, lower), (lower, upper)]:
         report = {"from": start, "toward": toward, "distance": 15, "stop": "other", "note": words}
         app.call("runs/log", street_id=street, report=report)

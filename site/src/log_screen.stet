@@ -12,8 +12,10 @@ import ../../share/coverage { Coverage }
 import ../../share/plan { Meters, Pipe, meters }
 import ../../share/run { Reason }
 import ../../src/account
+import ../../src/corrections
 import ../../src/runs { ListedRun }
 import ../../src/streets
+import ./correction_list { CorrectionList }
 import ./layout { Field, Paper }
 import ./pipe_bar { PipeBar }
 import ./street_bar { StreetBar }
@@ -109,6 +111,7 @@ view LogScreen(
 ) at "/streets/{id}/runs" in Paper {
   live street = await Server.streets.plan_of(id)
   live listed = await Server.runs.list(id)
+  live corrected = await Server.corrections.list(id)
   live is_supervisor = await Server.account.is_supervisor()
   var striking: Row? = none
   live pipes = @street.pipes()
@@ -175,6 +178,7 @@ view LogScreen(
       }
     }
   </data_table.DataTable>
+  <CorrectionList listed={@corrected}/>
 
   // This is outside the table, so that it stays open if new runs push its row onto another page.
   if @striking is some(row) {

@@ -78,7 +78,7 @@ view DeleteButton(id: Str, street: Plan) {
     type="button"
     class="ghost delete"
     on.click={
-      detail = "Your own runs in it go too. If anyone else has logged one, the street has to stay."
+      detail = "Your own runs in it go too, and so do its corrections. If anyone else has logged one, the street has to stay."
       if await dialog.confirm(
         "Delete {street.name}?",
         detail: detail,

@@ -1,4 +1,5 @@
 // The sentences that are written from the figures.
+import ../../share/changes { Change }
 import ../../share/coverage { Coverage, saw }
 import ../../share/marks { Mark }
 import ../../share/plan { Pipe, Plan, meters }
@@ -117,6 +118,15 @@ pub fn mark_place(pipe: Pipe, mark: Mark) -> Text {
 
   if mark.is_passed { places.push("passed by a later run") }
   places.join(", ")
+}
+
+pub fn change(made: Change) -> Text {
+  match made {
+    :renamed(from, to) => "The street was renamed from {from} to {to}."
+    :added(pipe) => "{pipe.name()}, of {meters(pipe.length)}, was added."
+    :removed(pipe) => "{pipe.name()}, of {meters(pipe.length)}, was removed."
+    :resized(pipe, to) => "{pipe.name()} went from {meters(pipe.length)} to {meters(to)}."
+  }
 }
 
 // Keeps each "m" on the same line as its number.
