@@ -35,6 +35,11 @@ pub fn corrections(db: State, street_id: Str) -> List<Correction> {
   db.corrections.all().under(street_id).values()
 }
 
+pub fn last_correction(db: State, street_id: Str) -> Correction? {
+  _ = street(db, street_id)
+  db.corrections.get((street_id, db.corrections.count_under(street_id) - 1))
+}
+
 pub fn run(db: State, street_id: Str, id: Str) -> Run {
   db.runs.get((street_id, id)) else fail calls.not_found("That run isn't in the log.")
 }

@@ -26,6 +26,14 @@ export query list(_user: User, db: State, street_id: Text) -> List<ListedCorrect
   })
 }
 
+export query last(_user: User, db: State, street_id: Text) -> Signature? {
+  last_signature(db, street_id)
+}
+
+pub fn last_signature(db: State, street_id: Str) -> Signature? {
+  signature_of(db, try access.last_correction(db, street_id))
+}
+
 fn signature_of(db: State, saved: Correction) -> Signature {
   Signature {
     supervisor: account.name_of(db, saved.supervisor_id),

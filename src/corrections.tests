@@ -111,3 +111,43 @@ test "an open log lists each correction, newest first, with all that it changed"
     ]
   })
 }
+
+test "an open summary says who last corrected its street, and when" with test_tabs {
+  play(() => {
+    (other_id, id) = (add_mill_lane("Mill Road"), add_mill_lane())
+    (admin, (sue, _)) = (signed_in("admin"), invited("sue", :supervisor))
+    tab = joined("ann").open_tab(each("/", "/streets/{id}"))
+    expect tab.count(css(".corrected")) == 0
+
+    _ = admin.send(Server.streets.correct(id, Edit.of(mill_lane(), with_first_length(41))))
+    scenarios.wait(2h)
+    _ = sue.send(Server.streets.correct(id, Edit.of(with_first_length(41), mill_lane())))
+    expected = "Last corrected by sue on Mar 1, 2027, 11:00 AM. See the corrections"
+    expect becomes_true(2s, () => tab.texts(css(".corrected")) == [expected])
+    tab.visit("/streets/{other_id}")
+    expect tab.count(css(".corrected")) == 0
+  })
+}
+
+test "a crew can find out why the sample street has lost its unseen pipe" with test_tabs {
+  play(() => {
+    (sue, _) = invited("sue", :supervisor)
+    id = sue.send(Server.streets.load_sample())
+    office = sue.open_tab("/streets/{id}/edit")
+    office.click("Remove pipe 6")
+    office.click("Save the street")
+
+    van = joined("ann").open_tab("/")
+    expect van.texts(css("h1"))
+      == ["57.5 m of Tanners Row remains unseen, with the longest gap between MH3 and MH4"]
+    expect van.has_text(css(".corrected"), "Last corrected by sue on Mar 1, 2027, 9:00 AM.")
+    van.click("See the corrections")
+    expect van.address() == "/streets/{id}/runs#corrections"
+    expect van.texts(css("#corrections tbody tr > *")) == [
+      "Mar 1, 2027, 9:00 AM",
+      "sue",
+      "279.5 m to 252.0 m",
+      "MH6 to MH7, of 27.5 m, was removed.",
+    ]
+  })
+}

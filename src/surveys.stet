@@ -3,9 +3,10 @@ import server/backend { User }
 import ../share/run { Report }
 import ../share/survey { Survey }
 import ./access
+import ./corrections { Signature, last_signature }
 import ./state { State }
 
-pub data SurveyedStreet { key id: Text, survey: Survey }
+pub data SurveyedStreet { key id: Text, survey: Survey, last_correction: Signature? }
 
 export query of_street(_user: User, db: State, id: Text) -> Survey {
   claim succeeds == (db.streets.row(id) is not none)
@@ -25,15 +26,18 @@ export query list(_user: User, db: State) -> List<SurveyedStreet> {
     }
   }
 
-  access.street_ids(db).map(id => SurveyedStreet { id, survey: survey_of(db, id) })
+  access.street_ids(db).map(id => surveyed_street(db, id))
 }
 
 export query newest(_user: User, db: State) -> SurveyedStreet? {
   claim if succeeds and result is some(shown) { is_true_to_the_log(shown.survey, db, shown.id) }
 
   ids = access.street_ids(db)
-  id = try ids.first()
-  SurveyedStreet { id, survey: survey_of(db, id) }
+  surveyed_street(db, try ids.first())
+}
+
+fn surveyed_street(db: State, id: Str) -> SurveyedStreet {
+  SurveyedStreet { id, survey: survey_of(db, id), last_correction: last_signature(db, id) }
 }
 
 fn survey_of(db: State, street_id: Str) -> Survey {

@@ -54,7 +54,7 @@ class Tab:
 
     def set_device(self, width, media="screen", scheme="light", darkens_sites=False, forced_colors="none"):
         # The window is tall enough that nothing has to scroll.
-        self.send("Emulation.setDeviceMetricsOverride", width=width, height=2400, deviceScaleFactor=1, mobile=False)
+        self.send("Emulation.setDeviceMetricsOverride", width=width, height=3000, deviceScaleFactor=1, mobile=False)
         features = [{"name": "prefers-color-scheme", "value": scheme}, {"name": "forced-colors", "value": forced_colors}]
         self.send("Emulation.setEmulatedMedia", media=media, features=features)
         self.send("Emulation.setAutoDarkModeOverride", **({"enabled": True} if darkens_sites else {}))

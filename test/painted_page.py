@@ -69,9 +69,12 @@ def shades(tab, y, left, right):
     return {shade(pixel) for pixel in tab.row(y)[round(left):round(right)]}
 
 
-def add_street(name, lengths, runs):
+def add_street(name, lengths, runs, first_name=None):
     legs = [{"id": n, "length": length, "manhole": "BCDEF"[n]} for n, length in enumerate(lengths)]
-    street = app.call("streets/add", typed={"name": name, "top_manhole": "A", "legs": legs})
+    plan = {"name": name, "top_manhole": "A", "legs": legs}
+    first_plan = plan | {"name": first_name or name}
+    street = app.call("streets/add", typed=first_plan)
+    app.correct(street, first_plan, plan)
     for run in runs:
         app.call("runs/log", street_id=street, report=dict(zip(["from", "toward", "distance", "stop", "note"], run)))
     return f"{app.URL}/streets/{street}"
@@ -226,11 +229,19 @@ def check_shared_spots(tab, address):
         assert "red" in shades(tab, leader_y, x - 2, x + 2), f"the leader of pipe {number + 1} isn't red"
 
 
+def check_corrected(tab, address):
+    """Who corrected the street and when is painted on every device, and on paper."""
+    tab.open(address, ".corrected")
+    tab.photograph()
+    for words in [tab.box(".corrected"), tab.box(".corrected time")]:
+        assert len(shades(tab, words.top + 10, words.left, words.right)) > 1, "its first line is blank"
+
+
 with chromium.open_tab() as tab, app.running():
     tab.set_cookies(app.cookies, app.URL)
     mill_lane = add_street("Mill Lane", MILL_LANE, RUNS)
     long_road = add_street("Long Road", LONG_ROAD, NEAR_MISSES)
-    gas_street = add_street("Gas Street", GAS_STREET, runs_at_shared_spots())
+    gas_street = add_street("Gas Street", GAS_STREET, runs_at_shared_spots(), first_name="Gas Lane")
     for device in DEVICES:
         print(f"Checking {device}.", flush=True)
         tab.set_device(**device)
@@ -238,3 +249,4 @@ with chromium.open_tab() as tab, app.running():
         check_long_road(tab, long_road)
         check_preview(tab, mill_lane)
         check_shared_spots(tab, gas_street)
+        check_corrected(tab, gas_street)

@@ -1,4 +1,6 @@
 .lead { display: grid; gap: 1.25rem 2.5rem; align-items: start }
+.corrected { color: var(--faded-ink); font-size: 0.875rem }
+.corrected a { color: var(--ink) }
 
 .figures { margin: 0; border-top: 3px solid var(--ink) }
 .figures div { display: flex; justify-content: space-between; align-items: baseline; gap: 1rem; padding-block: 0.4rem; border-bottom: 1px solid var(--hairline) }
@@ -24,5 +26,5 @@
 }
 
 @media print {
-  .links { display: none }
+  .links, .corrected a { display: none }
 }

@@ -1,8 +1,10 @@
 // A street's live summary, set as a newspaper's lead story. The front page has the newest street's.
+import locale
 import ../../share/coverage { Coverage }
 import ../../share/plan { meters }
 import ../../share/survey { PipeSurvey, Survey }
 import ../../src/account
+import ../../src/corrections { Signature }
 import ../../src/streets
 import ../../src/surveys
 import ./layout { Paper }
@@ -18,7 +20,7 @@ view FrontPage() at "/" in Paper {
   live is_supervisor = await Server.account.is_supervisor()
 
   if @newest is some(street) {
-    <Summary id={street.id} found={street.survey}/>
+    <Summary id={street.id} found={street.survey} last_correction={street.last_correction}/>
   } else {
     <h1>"There are no streets yet"</h1>
     if @is_supervisor {
@@ -39,17 +41,26 @@ view FrontPage() at "/" in Paper {
 
 view SummaryScreen(id: Text) at "/streets/{id}" in Paper {
   live found = await Server.surveys.of_street(id)
+  live last_correction = await Server.corrections.last(id)
 
   <title>{@found.street}</title>
-  <Summary id={id} found={@found}/>
+  <Summary id={id} found={@found} last_correction={@last_correction}/>
 }
 
-view Summary(id: Str, found: Survey) {
+view Summary(id: Str, found: Survey, last_correction: Signature?) {
   <StreetBar id={id} name={found.street} current={:summary}/>
   <div class="lead">
     <hgroup class="stack" aria-live="polite">
       <h1>{wording.headline(found)}</h1>
       <p class="standfirst">{wording.unbroken(wording.standfirst(found))}</p>
+      if last_correction is some(Signature { supervisor, corrected_at }) {
+        <p class="corrected">
+          "Last corrected by {supervisor} on "
+          <time>{locale.date_time(corrected_at)}</time>
+          ". "
+          <a href="/streets/{id}/runs#corrections">"See the corrections"</a>
+        </p>
+      }
     </hgroup>
     <Figures found={found}/>
   </div>
