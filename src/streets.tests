@@ -256,6 +256,19 @@ test "if a street is deleted just as a crew logs a run in it, exactly one of the
   })
 }
 
+test "a run that's struck out keeps its street only if it's another crew's" {
+  play(() => {
+    (admin, (sue, _)) = (signed_in("admin"), invited("sue", :supervisor))
+    id = add_mill_lane()
+    expect sue.send(
+      Server.runs.strike_out(id, logged(admin, id, report("A>B", 10)), "Wrong street")
+    )
+    deleting = Server.streets.delete(id, Seen.of(mill_lane()))
+    expect sue.send(deleting) fails e and e.kind is :forbidden
+    admin.send(deleting)
+  })
+}
+
 test "a street goes with the supervisor's own runs, but never with another crew's" with test_tabs {
   play(() => {
     (id, ann, admin) = (add_mill_lane(), joined("ann"), signed_in("admin"))

@@ -4,12 +4,13 @@ import calls { Edit }
 import test_tabs { BrowserTab, css }
 import server/scenarios { TestClient, kill, start }
 import ../share/plan { Leg, Meters, Plan }
-import ../share/run { Report }
+import ../share/run { Report, report }
 import ./account { joined, signed_in }
 import ./corrections
 import ./main { play }
+import ./people { invited }
 import ./surveys { style_of }
-import ./runs
+import ./runs { logged }
 import ./streets
 
 with scenarios, test_tabs
@@ -219,4 +220,79 @@ test "a finished street is unfinished again by a withdrawal, a strike or a longe
     :resize(1, 3),
     :crash,
   ])
+}
+
+// ## A wrong run in the sample street, from start to finish
+
+// Leaves time for an open page to follow the last step.
+fn texts_soon(tab: BrowserTab, selector: Str) -> List<Text> {
+  scenarios.wait(2s)
+  tab.texts(css(selector))
+}
+
+test "a wrong run holds up a correction until a supervisor strikes it out, and both leave a trace" {
+  play(() => {
+    ((ann, ann_id), bo) = (invited("ann"), joined("bo"))
+    ((sue, _), admin) = (invited("sue", :supervisor), signed_in("admin"))
+    street = sue.send(Server.streets.load_sample())
+    (summary, log) = (bo.open_tab("/"), bo.open_tab("/streets/{street}/runs"))
+    id = logged(ann, street, report("MH3>MH4", 64, :far_manhole))
+    expect texts_soon(summary, "h1")
+      == ["48.7 m of Tanners Row remains unseen, with the longest gap between MH6 and MH7"]
+    expect summary.texts(css(".annotation.is-minor b")).has("Collapse")
+
+    plan = sue.send(Server.streets.plan_of(street))
+    var longer = copy plan
+    longer.legs[2].length = 66
+    correcting = Server.streets.correct(street, Edit.of(plan, longer))
+    expect bo.send(Server.runs.strike_out(street, id, "Why not")) fails e and e.kind is :forbidden
+    expect sue.send(Server.runs.withdraw(street, id)) fails e and e.kind is :forbidden
+    expect sue.send(correcting) fails e and e.kind is :invalid
+    office = sue.open_tab("/streets/{street}/runs")
+    office.click("Strike out run 10")
+    office.type("Reason", "   ")
+    office.click("Strike it out")
+    expect texts_soon(log, "tbody tr:first-child > :last-child") == ["Counts"]
+    expect log.is_visible("No correction has been listed.")
+
+    sue.send(Server.people.set_disabled(ann_id, true))
+    office.type("Reason", "Wrong street")
+    office.click("Strike it out")
+    expect texts_soon(summary, "h1")
+      == ["85.0 m of Tanners Row remains unseen, with the longest gap between MH3 and MH4"]
+    expect summary.texts(css(".figures dd"))[3] == "9"
+    expect summary.texts(css(".annotation:not(.is-minor) b")).has("Collapse")
+    expect log.texts(css("tbody tr:first-child > *")) == [
+      "No. 10",
+      "MH3 to MH4",
+      "MH3",
+      "64.0 m",
+      "Reached far manhole",
+      "ann",
+      "Mar 1, 2027, 9:00 AM",
+      "Struck out by sue Mar 1, 2027, 9:00 AM Wrong street",
+    ]
+
+    struck = bo.send(Server.runs.list(street))
+    scenarios.wait(1h)
+    expect not admin.send(Server.runs.strike_out(street, id, "Another reason"))
+    sue.send(Server.people.set_disabled(ann_id, false))
+    expect not signed_in("ann").send(Server.runs.withdraw(street, id))
+
+    _ = sue.send(correcting)
+    _ = sue.send(Server.streets.correct(street, Edit.of(longer, longer)))
+    expect texts_soon(summary, "h1")[0].starts_with("87.0 m of Tanners Row remains unseen")
+    expect summary.has_text(css(".standfirst"), "The gap is 38.3")
+
+    kill()
+    start([])
+    log.reload()
+    expect bo.send(Server.runs.list(street)) == struck
+    expect log.texts(css("#corrections tbody tr > *")) == [
+      "Mar 1, 2027, 10:00 AM",
+      "sue",
+      "279.5 m to 281.5 m",
+      "MH3 to MH4 went from 64.0 m to 66.0 m.",
+    ]
+  })
 }
