@@ -1,6 +1,7 @@
 #!/usr/bin/env python3
 """Gives the built server the largest street that it allows, has eight connections log 4,000 runs
-in it at once, and checks the summary against painting each run onto its pipe."""
+in it at once and strike out half, and checks the summary against painting the rest onto their pipes.
+Then it replaces every pipe of such a street 500 times, and reads the list of corrections."""
 import random
 import time
 from concurrent.futures import ThreadPoolExecutor
@@ -8,7 +9,7 @@ from concurrent.futures import ThreadPoolExecutor
 import app
 from app import call
 
-PIPES, TENTHS, RUNS = 50, 10_000, 4_000
+PIPES, TENTHS, RUNS, CORRECTIONS = 50, 10_000, 4_000, 500
 
 
 def log_run(street, pipe, is_down, tenths):
@@ -25,16 +26,23 @@ def painted_tenths(runs, pipe):
     return len(seen)
 
 
+def largest_plan(name, prefix):
+    legs = [{"id": n, "length": TENTHS / 10, "manhole": f"{prefix}{n + 1}"} for n in range(PIPES)]
+    return {"name": name, "top_manhole": f"{prefix}0", "legs": legs}
+
+
 def check_busy_street():
-    legs = [{"id": n, "length": TENTHS / 10, "manhole": f"MH{n + 1}"} for n in range(PIPES)]
-    street = call("streets/add", typed={"name": "Long Road", "top_manhole": "MH0", "legs": legs})
+    street = call("streets/add", typed=largest_plan("Long Road", "MH"))
 
     # These reach just over halfway at most, so some pipes' runs meet and some don't.
     dice = random.Random(1)
     runs = [(dice.randrange(PIPES), dice.random() < 0.5, dice.randrange(5_100)) for _ in range(RUNS)]
     with ThreadPoolExecutor(8) as pool:
         list(pool.map(lambda run: log_run(street, *run), runs))
+        struck = [run["id"] for run in call("runs/list", street_id=street) if round(run["report"]["distance"] * 10) % 2]
+        list(pool.map(lambda id: call("runs/strike_out", street_id=street, id=id, reason="r" * 300), struck))
 
+    standing = [run for run in runs if run[2] % 2 == 0]
     began = time.monotonic()
     pipes = call("surveys/of_street", id=street)["pipes"]
     print(f"The summary of {RUNS} runs took {time.monotonic() - began:.3f} s.")
@@ -42,8 +50,21 @@ def check_busy_street():
     assert len(pipes) == PIPES and len(call("runs/list", street_id=street)) == RUNS
     for number, pipe in enumerate(pipes):
         reaches = pipe["coverage"]["upper_reach"] + pipe["coverage"]["lower_reach"]
-        assert min(TENTHS, round(reaches * 10)) == painted_tenths(runs, number), number
+        assert min(TENTHS, round(reaches * 10)) == painted_tenths(standing, number), number
+
+
+def check_much_corrected_street():
+    plans = [largest_plan(f"Road {number}", f"Manhole {number:04}-") for number in range(CORRECTIONS + 1)]
+    street = call("streets/add", typed=plans[0])
+    for before, after in zip(plans, plans[1:]):
+        app.correct(street, before, after)
+
+    began = time.monotonic()
+    listed = call("corrections/list", street_id=street)
+    print(f"The list of {CORRECTIONS} corrections took {time.monotonic() - began:.3f} s.")
+    assert [len(entry["changes"]) for entry in listed] == [1 + 2 * PIPES] * CORRECTIONS
 
 
 with app.running():
     check_busy_street()
+    check_much_corrected_street()
