@@ -52,5 +52,5 @@ The summary:
 - A street that's been typed and not saved stays on that device, for that account, until it's saved or discarded.
 - A street can't be deleted once anyone else has logged a run in it, even one that's withdrawn or struck out.
 - The sample street is offered while there are no streets. Its runs are in the name of whoever loaded it.
-- Every screen fits a window from 320 px up, with any names. A word that's too wide for its place is broken across lines.
+- Every screen fits a window from 320 px up, with any names. A word that's too wide for its place is broken across lines. A wide table scrolls in a box of its own, or becomes cards on a phone.
 - The page is always light, even on a device in dark mode, so that ink always means "seen". In a high contrast theme the words take the theme's colors, and the drawings keep their own.

@@ -1,6 +1,6 @@
 # How Much Pipe We Saw
 
-A shared sewer camera log. Crews enter each run: the pipe, their starting manhole, the distance reached and what stopped them. The summary joins the runs from opposite manholes, draws each pipe in ink where it was seen, and writes a headline about what's left. It follows the crews live, and prints as a report.
+A shared sewer camera log. Crews enter each run: the pipe, their starting manhole, the distance reached and what stopped them. The summary joins the runs from opposite manholes, draws each pipe in ink where it was seen, and writes a headline about what's left. It follows the crews live, and prints as a report. A supervisor can strike out a wrong run or correct a street, and the log shows who did.
 
 ## Starting it
 It's written in Stet, and needs Node 22.15 or later to run this way.
@@ -18,16 +18,20 @@ Open http://127.0.0.1:8081, sign in with those, and press **Load the sample stre
 
 ## What's proved
 For every mutation, including any that's added later:
-- Nobody logs a run under another crew's account, or changes or removes another crew's run.
-- A run is never rewritten. It can be withdrawn once, and is only removed with its street.
+- Nobody logs a run under another crew's account, withdraws or removes another crew's run, or alters what that crew entered.
+- Only a supervisor or an admin strikes out a run, and the strike has their own account and the time.
+- A run is never rewritten. It can be withdrawn or struck out, only one of those and only once, and is only removed with its street.
+- A street's plan never changes without a new entry that has who changed it, when, and the plan before and after. There's no entry without a change. An entry is never changed, and goes just when its street does.
 - Every run that counts fits a pipe of its street, when it's logged and after the street is edited.
 - Only a supervisor or an admin changes a street, or sets someone else's name.
 - A street's manholes have different names.
 - No account is given a name that counts as the same as another's. Which names count as the same is only tested.
 
-For logging and withdrawing:
+For logging, withdrawing and striking out:
 - A run is accepted just when it fits a pipe of the street, and has a note if it needs one. It's saved as it was sent, with its note trimmed, and no other run changes. A refused run changes nothing.
-- A crew can always withdraw its own run, and no other run changes.
+- A crew can always withdraw its own run while it counts, and no other run changes.
+- A supervisor can strike out any run that counts, with a reason that isn't blank. The reason is saved trimmed, and no other run changes. Which reasons count as blank is only tested.
+- Withdrawing or striking out a run that no longer counts changes nothing.
 - The page withdraws a run or deletes a street only after a yes in a dialog.
 
 For every pipe and every list of runs:
@@ -35,26 +39,31 @@ For every pipe and every list of runs:
 - A pipe's unseen length is the number of tenths that no run saw, so overlaps count once.
 - A run's spot is where its ink ends. Runs from opposite ends stop at the same spot just when their distances add up to the pipe.
 - Among a pipe's marks, every blockage has one at its spot, and none is where no run stopped. Every stop for "something else" has one with its own note.
-- A blockage's mark counts as passed just when a later run got past each run that was stopped there, and a stop for the cable is marked just until then. "Later" means later in the list.
+- A blockage's mark counts as passed just when a later run got past each run that it stands for, and a stop for the cable is marked just until then. "Later" means later in the list.
 
 For every street, from its saved rows to the words of its headline:
-- Its pipes are the ones in its plan, in order. Its summary comes from all of its runs that aren't withdrawn, and from no others.
+- Its pipes are the ones in its plan, in order. Its summary comes from all of its runs that are neither withdrawn nor struck out, and from no others.
 - Its unseen length is the number of tenths that none of those runs saw, and that's the total in the headline.
 - The headline says that it has all been seen just when it has. So does the paragraph below it. Each pipe's verdict and description do the same for that pipe.
 - Otherwise the headline names a pipe with a gap, and no gap is longer. If others are just as long, it names the one furthest upstream, and the paragraph says how many.
 - The function for percentages gives the nearest whole one, except that it gives 0 or 100 only if that's exact.
 
-The proofs take Stet's word for saving rows, for who is signed in, for sending replies to the page, and for running the page's handlers. They say nothing of a call that panics. They end at the stretches, marks and sentences, so none is about what the page draws.
+For any two plans of a street:
+- The changes that are found between them are just the new name, if there is one, and each pipe that was added, removed or changed in length, with its lengths.
+
+The proofs take Stet's word for saving rows, for who is signed in, for sending replies to the page, and for running the page's handlers. They say nothing of a call that panics. They end at the stretches, marks, changes and sentences, so none is about what the page draws.
 
 The rules in src/state.stet are also checked at every change. Rows that another release saved aren't covered by the proofs. They're checked at startup for runs that don't fit and for repeated manholes, and not for names that look alike.
 
 ## What's only tested
-- **What the page draws and shows.** Scenes compare it with answers worked out by hand. src/whole_app.tests also plays generated runs, withdrawals, corrections and crashes, and compares the open summary with a plain model after each.
+- **What the page draws and shows.** Scenes compare it with answers worked out by hand. src/whole_app.tests also plays generated runs, withdrawals, strikes, corrections and crashes, and compares the open summary with a plain model after each.
 - **What a browser paints.** test/painted_page.py reads Chromium's pixels for the ink, gaps, pins, leaders and ticks, on a desktop and a phone, in dark mode, in high contrast and with the print styles. It's skipped if there's no Chromium, and no other browser is tried.
 - **That it fits a phone.** test/narrow_page.py opens each signed-in screen in Chromium, at seven widths from 320 px up, with the widest names and notes.
 - **The rest of an annotation:** its words, the note of any other kind of stop, that runs which share it get just one, and that a passed one is drawn in gray. share/marks.tests compares the marks with a plain model.
 - **The rest of the summary:** the count and order of the runs, the other sentences, and which street is on the front page.
-- That the form sends what was last entered, that each form survives a reload, and that a run is saved once, through lost replies, crashes and races. The races are tried in only about a dozen orders each, unless you add `--for`.
+- **The rest of a strike:** that the page asks first, and what the log and its download show.
+- **The rest of a correction:** that the list has every entry in order, with the right names, totals and words, that the summary names the last, and that saving the same pipes again lists nothing.
+- That the form sends what was last entered, that the forms for a run and a street survive a reload, and that a run is saved once, through lost replies, crashes and races. The races are tried in only about a dozen orders each, unless you add `--for`.
 - That a summary is still quick to work out with 70,000 runs.
 - That a good street can be added, corrected and deleted, that streets have different names, and that a space or an invisible character can't disguise a name.
 - That visitors read nothing and can't join uninvited, that crews can't find out email addresses, and who may invite, promote or disable whom.
