@@ -4,7 +4,7 @@
 Who may see and do what:
 - A visitor sees nothing but the forms for getting in. A newcomer needs an invitation, and the sign-in page says so.
 - A crew reads every street, run, strike and correction, logs runs, and withdraws its own. One account is one crew.
-- A supervisor can do all that, and also strikes out runs, adds, corrects and deletes streets, loads the sample street, and invites or disables crews.
+- A supervisor can do all that, and also strikes out runs, adds, corrects and deletes streets, puts in and renames manholes, loads the sample street, and invites or disables crews.
 - An admin is a supervisor who also gives out roles.
 - Only supervisors and admins see email addresses.
 
@@ -13,9 +13,10 @@ The log:
 - Nobody withdraws or removes another crew's run, or alters what that crew entered, not even an admin.
 - Only a supervisor or an admin strikes out a run, always in their own name.
 - A run is never rewritten. It can only be withdrawn or struck out, and the first of those stands for good. It leaves the log only if its street is deleted.
+- A run stays between the manholes that its crew meant, whatever they're called later, and whoever takes their old names.
 - A street's plan never changes without an entry that says who changed it. Entries are never changed, and go only with their street.
 - A distance longer than the pipe is refused, and the log stays as it was.
-- Every run that counts fits a pipe of its street, even after the street is corrected.
+- A new run is for one pipe. Every run that counts fits between its two manholes, even after the street is corrected.
 - A run's distance is what the crew typed, or the pipe's length if they typed none and reached the far manhole.
 - A run is logged once, however often a bad connection sends it.
 
@@ -24,6 +25,7 @@ The summary:
 - It comes from just the runs that count, which are those that are neither withdrawn nor struck out.
 - A stretch is inked if one of them saw it, and pale if none did.
 - Overlapping runs count only once.
+- Putting in or renaming a manhole never changes what was seen. Along the street, every stretch stays inked or pale, every blockage stays at its spot, and every pin keeps its color.
 - The headline gives the total of the gaps, and no gap is longer than the one that it names.
 - The summary never says that a street has all been seen while any of it hasn't.
 
@@ -36,7 +38,8 @@ The summary:
 - Withdrawing or striking out a run that no longer counts changes nothing, and the page says so.
 - Runs that were stopped at the same spot by the same thing share one annotation, with the latest note. Stops for "something else" share one only if their notes are exactly the same, and each annotation turns gray by its own runs.
 - A blockage turns gray once a later run gets past it. "Later" goes by when the runs were logged. A stop for cable or camera trouble is always gray, and goes once it's passed. Where annotations share a spot, its pin is red if any of them is.
-- A gap ends at a manhole, so two unseen pipes in a row are two gaps.
+- A gap ends at a manhole, so two unseen pipes in a row are two gaps. With several gaps, the paragraph under the headline says "The longest gap is".
+- The street's strip shows a manhole's name whole or not at all, and always has the first and the last. Each of its pipes links to that pipe's row. The key explains both colors of pin.
 - Distances are in meters, to one decimal place.
 - A gap is drawn at least 3 pixels wide, so a very short one isn't to scale. It stays inside its own pipe, unless that's narrower still.
 - Of two equal gaps, the headline names the one further upstream.
@@ -44,10 +47,17 @@ The summary:
 - A street is one line of 1 to 50 pipes, each of 0.1 to 1,000 m. It has no branches.
 - Streets, a street's manholes, and crews all need different names. Capitals, extra spaces and invisible characters make no difference, and a crew's name can't have an invisible character, apart from the joiners that some scripts need.
 - An admin that ADMIN_EMAIL adds is called "Admin", or "Admin 2" and so on if that's taken.
-- A street can't be edited so that a run that counts would no longer fit. That includes renaming either of its manholes, and changing the length of a pipe that a run went right through to the far manhole.
+- A supervisor puts in a manhole by choosing a pipe, a name, and a distance from either end that's strictly inside it. The pipe becomes two, which add up to it and can be split again.
+- A run keeps its starting manhole, direction and distance. If it went beyond a manhole that was put in, it reads as a through run up to there, and as a run from there for the rest. It counts in each of those pipes, and once in the street. An annotation's distance is from its own pipe's manholes.
+- A run that stopped exactly where a manhole was put in belongs, with its annotation, only to the pipe that it came along. If runs from both sides shared that annotation, each side's keeps the color that it had.
+- Renaming a manhole is an action of its own, which keeps its runs. The same name exactly changes nothing, and other capitals are a new name.
+- The summary and the run form use today's pipes and names. The log and its download have each run once, as its crew entered it, with the pipes that it now lies in. A pipe's link finds every run that lies in it.
+- If a pipe is split, or either of its manholes is renamed, after a crew chose it, their run isn't logged, even if the change has been undone. The form keeps the distance, stop and note, and asks for the pipe again. So it does if an edit has taken that pipe away.
+- Putting in a manhole is refused in the same cases, and if the pipe's length has changed. Renaming one is refused if it has been renamed or taken out since it was chosen. A change elsewhere in the street refuses neither.
+- An edit of the street goes by names, so there a new name is another manhole. It can't take away either manhole of a run that counts, or put another between them. The run has to fit their total length, and exactly if it reached the far one. So an edit can move a manhole that was put in, or take it out if no run that counts starts from it or heads for it.
 - When a pipe's length is corrected, each run keeps its distance from its own manhole, so a gap may open or close.
 - The run log's page lists each saved correction, newest first: who, when, the street's length before and after, any change of its name, and each pipe that was added, removed or changed in length. One that's refused or changes nothing isn't listed.
-- In that list a pipe is known by its upper and lower manholes. So renaming a manhole shows its pipes as removed, and as added under their new names.
+- Putting in or renaming a manhole is one correction in that list, in its own words. In an edit, a pipe is known by its upper and lower manholes, so typing over a name shows its pipes as removed and added. Earlier entries keep the names that they had.
 - A corrected street's summary says who last corrected it and when, also in print, and links to the list.
 - A street that's been typed and not saved stays on that device, for that account, until it's saved or discarded.
 - A street can't be deleted once anyone else has logged a run in it, even one that's withdrawn or struck out.
