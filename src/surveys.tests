@@ -131,6 +131,8 @@ test "an annotation says what the crews found, and whether a later run got past"
     ]
 
     expect style_of(tab, ".pin.is-minor") == "left:10%;"
+    expect tab.texts(css(".key li:has(.is-gray)"))
+      == ["Passed by a later run, or cable or camera trouble"]
   })
 }
 

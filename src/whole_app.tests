@@ -282,7 +282,7 @@ test "a wrong run holds up a correction until a supervisor strikes it out, and b
     _ = sue.send(correcting)
     _ = sue.send(Server.streets.correct(street, Edit.of(longer, longer)))
     expect texts_soon(summary, "h1")[0].starts_with("87.0 m of Tanners Row remains unseen")
-    expect summary.has_text(css(".standfirst"), "The gap is 38.3")
+    expect summary.has_text(css(".standfirst"), "The longest gap is 38.3")
 
     kill()
     start([])

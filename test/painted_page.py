@@ -130,6 +130,8 @@ def check_pipes(tab):
 
     for swatch, look in zip(tab.boxes(".key .bar"), ["ink", "hatched", "pale"], strict=True):
         check_bar(tab, swatch, 1, [(0, 1, look)])
+    for pin, color in zip(tab.boxes(".key .pointer"), ["red", "gray"], strict=True):
+        assert shades(tab, pin.top + 2, pin.x_at(0.5) - 2, pin.x_at(0.5) + 2) == {color}, f"the key has no {color} pin"
 
     # A printer leaves out backgrounds, which is what ink is, unless it's told not to.
     assert tab.evaluate("""[...document.querySelectorAll('.ink, .twice, .gap, .pin')]

@@ -14,4 +14,5 @@
 .key li { display: flex; align-items: center; gap: 0.4rem; margin: 0 }
 .key .bar { width: 1.5rem }
 .key .bar > * { inset-inline: 0 }
-.pointer { width: 0.7rem; height: 0.55rem; background: var(--spot); clip-path: polygon(0 0, 100% 0, 50% 100%); print-color-adjust: exact }
+.pointer { flex: none; width: 0.7rem; height: 0.55rem; background: var(--spot); clip-path: polygon(0 0, 100% 0, 50% 100%); print-color-adjust: exact }
+.pointer.is-gray { background: var(--faded-ink) }

@@ -42,5 +42,8 @@ pub view Key() {
     <li><span class="bar"><span class="twice"></span></span>"Seen from both ends"</li>
     <li><span class="bar"><span class="gap"></span></span>"Unseen"</li>
     <li><span class="pointer"></span>"Blockage"</li>
+    <li>
+      <span class="pointer is-gray"></span>"Passed by a later run, or cable or camera trouble"
+    </li>
   </ul>
 }

@@ -49,7 +49,8 @@ pub fn standfirst(found: Survey) -> Text {
     else return "Every pipe is inked from manhole to manhole, after {runs(found.run_count())}."
   share =
     "That is {percent(found.unseen(), found.length())}% of its {meters(found.length())} of pipe."
-  gap = "The gap is {meters(longest.unseen())} long, and {gap_place(longest)}."
+  subject = if found.unfinished().size == 1 { "The gap" } else { "The longest gap" }
+  gap = "{subject} is {meters(longest.unseen())} long, and {gap_place(longest)}."
   ties = found.pipes.count(it => it.coverage.unseen() == longest.unseen()) - 1
   prove share.starts_with("That is")
   match ties {

@@ -11,7 +11,7 @@ test "the headline for a street that nobody has started" {
   expect headline(found)
     == "All 125.5 m of Mill Lane remains unseen, with the longest gap between C and D"
   expect standfirst(found)
-    == "That is 100% of its 125.5 m of pipe. The gap is 60.0 m long, and takes in the whole pipe."
+    == "That is 100% of its 125.5 m of pipe. The longest gap is 60.0 m long, and takes in the whole pipe."
 }
 
 test "the headline for several gaps, of which two tie" {
@@ -19,7 +19,7 @@ test "the headline for several gaps, of which two tie" {
   expect headline(found)
     == "85.5 m of Mill Lane remains unseen, with the longest gap between A and B"
   expect standfirst(found)
-    == "That is 68% of its 125.5 m of pipe. The gap is 30.0 m long, and ends at B. One other is just as long."
+    == "That is 68% of its 125.5 m of pipe. The longest gap is 30.0 m long, and ends at B. One other is just as long."
 }
 
 // A street with no runs, whose manholes are 0, 1, 2 and so on.
