@@ -105,6 +105,16 @@ test "the whole street is inked at the right ends, and its longest gap is labele
   })
 }
 
+test "each pipe in the strip links to its row" {
+  play(() => {
+    street = add_mill_lane()
+    path = each("/", "/streets/{street}")
+    tab = joined("ann").open_tab(path)
+    tab.click("Go to B to C")
+    expect tab.address() == "{path}#pipe-2" and tab.texts(css("#pipe-2 h3")) == ["B to C 25.5 m"]
+  })
+}
+
 test "a blockage is drawn in the same place, whichever end it was measured from" {
   play(() => {
     (street, ann) = (add_mill_lane(), joined("ann"))

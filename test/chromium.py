@@ -52,9 +52,9 @@ class Tab:
         for cookie in cookies:
             self.send("Network.setCookie", name=cookie.name, value=cookie.value, url=url, secure=cookie.secure)
 
-    def set_device(self, width, media="screen", scheme="light", darkens_sites=False, forced_colors="none"):
-        # The window is tall enough that nothing has to scroll.
-        self.send("Emulation.setDeviceMetricsOverride", width=width, height=3000, deviceScaleFactor=1, mobile=False)
+    def set_device(self, width, height=3000, media="screen", scheme="light", darkens_sites=False, forced_colors="none"):
+        # By default the window is tall enough that nothing has to scroll.
+        self.send("Emulation.setDeviceMetricsOverride", width=width, height=height, deviceScaleFactor=1, mobile=False)
         features = [{"name": "prefers-color-scheme", "value": scheme}, {"name": "forced-colors", "value": forced_colors}]
         self.send("Emulation.setEmulatedMedia", media=media, features=features)
         self.send("Emulation.setAutoDarkModeOverride", **({"enabled": True} if darkens_sites else {}))
@@ -65,9 +65,12 @@ class Tab:
         self.wait_for(selector)
 
     def wait_for(self, selector):
+        self.wait_until(f"!!document.querySelector({json.dumps(selector)}) && document.readyState == 'complete'")
+
+    def wait_until(self, condition):
         deadline = time.monotonic() + 60
-        while not (self.boxes(selector) and self.evaluate("document.readyState == 'complete'")):
-            assert time.monotonic() < deadline, f"the page never showed {selector}"
+        while not self.evaluate(condition):
+            assert time.monotonic() < deadline, f"it never came true that {condition}"
             time.sleep(0.05)
 
     def click(self, selector, then_shows="body"):

@@ -70,8 +70,8 @@ view Summary(id: Str, found: Survey, last_correction: Signature?) {
     <Key/>
   </header>
   <ol class="pipes">
-    for surveyed in found.pipes key surveyed.coverage.pipe.upper {
-      <PipeRow street_id={id} surveyed={surveyed}/>
+    for position, surveyed in found.pipes key surveyed.coverage.pipe.upper {
+      <PipeRow id="pipe-{position + 1}" street_id={id} surveyed={surveyed}/>
     }
   </ol>
   <p class="footnote">
@@ -79,10 +79,10 @@ view Summary(id: Str, found: Survey, last_correction: Signature?) {
   </p>
 }
 
-view PipeRow(street_id: Str, surveyed: PipeSurvey) {
+view PipeRow(street_id: Str, surveyed: PipeSurvey, ...li) {
   live covered = surveyed.coverage
 
-  <li class.has-gap={@covered.gap() is not none}>
+  <li class.has-gap={@covered.gap() is not none} ...>
     <div class="caption">
       <h3>{@covered.pipe.name()} <small>" {meters(@covered.pipe.length)}"</small></h3>
       <p class="verdict">{wording.verdict(@covered)}</p>
