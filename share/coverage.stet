@@ -1,56 +1,66 @@
 // Joins the runs from a pipe's two ends. Every position here is measured from the upper manhole.
-import ./plan { Meters, Pipe }
+import ./course { Course }
+import ./plan { Meters, Pipe, Section }
 import ./run { Report }
 
 pub data Stretch { start: Meters, end: Meters } where 0 <= start < end
 
 pub fn Stretch.length(self) -> Meters { @end - @start }
 
-// Where a run ended.
-pub fn spot(pipe: Pipe, report: Report) -> Meters {
-  require report.fits(pipe)
-  claim 0 <= result <= pipe.length
+// Where a run ended, which is outside this pipe if it ended in another.
+pub fn spot(section: Section, course: Course) -> Meters {
+  require course.is_along(section)
 
   // The run saw all that's between its own manhole and the spot, and nothing beyond.
-  claim every tenth in 0..pipe.length.units {
-    saw(report, pipe, tenth) == ((tenth < result.units) == (report.from == pipe.upper))
+  claim every tenth in 0..section.pipe.length.units {
+    saw(course, section, tenth) == ((tenth < result.units) == course.span.is_down())
   }
 
-  if report.from == pipe.upper { report.distance } else { pipe.length - report.distance }
+  course.end() - section.top
 }
 
-// Every run starts at a manhole, so only the furthest from each end matters, and a pipe has at most
-// one gap. A reach is none until someone has tried from that end.
+// Every run comes in at a manhole, so only the furthest from each end matters, and a pipe has at
+// most one gap. A reach is none until someone has tried from that end.
 pub data Coverage { pipe: Pipe, upper_reach: Meters? = none, lower_reach: Meters? = none }
   where 0 <= (upper_reach else 0) <= pipe.length and 0 <= (lower_reach else 0) <= pipe.length
 
-// `reports` may have other pipes' runs too.
-pub fn Coverage.of(pipe: Pipe, reports: [Report]) -> Coverage {
-  claim result.pipe == pipe
-  claim every tenth in 0..pipe.length.units {
-    result.has_seen(tenth) == reports.any(report => saw(report, pipe, tenth))
+// `courses` may have other pipes' runs too.
+pub fn Coverage.of(section: Section, courses: [Course]) -> Coverage {
+  claim result.pipe == section.pipe
+  claim every tenth in 0..section.pipe.length.units {
+    result.has_seen(tenth) == courses.any(course => saw(course, section, tenth))
   }
 
-  claim is_furthest(result.upper_reach, pipe, reports, true)
-  claim is_furthest(result.lower_reach, pipe, reports, false)
+  claim is_furthest(result.upper_reach, section, courses, true)
+  claim is_furthest(result.lower_reach, section, courses, false)
 
-  var coverage = Coverage { pipe }
-  for report in reports { coverage = coverage.including(report) }
+  var coverage = Coverage { pipe: section.pipe }
+  for course in courses {
+    if course.counts_in(section) {
+      coverage = coverage.reaching(course.span.is_down(), course.reach(section))
+    }
+  }
 
   coverage
 }
 
+// With a run that's about to be logged in this pipe.
 pub fn Coverage.including(self, report: Report) -> Coverage {
   claim result.pipe == @pipe
   claim every tenth in 0..@pipe.length.units {
-    result.has_seen(tenth) == (@has_seen(tenth) or saw(report, @pipe, tenth))
+    spec far_side = if report.from == @pipe.upper { tenth + 1 } else { @pipe.length.units - tenth }
+    spec is_seen_now = report.fits(@pipe) and far_side <= report.distance.units
+    result.has_seen(tenth) == (@has_seen(tenth) or is_seen_now)
   }
 
-  if not report.fits(@pipe) { return self }
-  if report.from == @pipe.upper {
-    Coverage { ..self, upper_reach: max(@from_upper(), report.distance) }
+  if report.fits(@pipe) { @reaching(report.from == @pipe.upper, report.distance) } else { self }
+}
+
+fn Coverage.reaching(self, is_from_upper: Bool, reach: Meters) -> Coverage {
+  if is_from_upper {
+    Coverage { ..self, upper_reach: max(@from_upper(), reach) }
   } else {
-    Coverage { ..self, lower_reach: max(@from_lower(), report.distance) }
+    Coverage { ..self, lower_reach: max(@from_lower(), reach) }
   }
 }
 
@@ -97,20 +107,25 @@ pub fn Coverage.unseen(self) -> Meters { @gap()?.length() else 0 }
 // The claims cut a pipe into tenths of a meter, numbered from 0 at the upper manhole.
 
 // A camera sees each tenth whose far side is within its distance of the manhole where it went in.
-pub spec fn saw(report: Report, pipe: Pipe, tenth: Int) -> Bool {
-  far_side = if report.from == pipe.upper { tenth + 1 } else { pipe.length.units - tenth }
-  report.fits(pipe) and far_side <= report.distance.units
+pub spec fn saw(course: Course, section: Section, tenth: Int) -> Bool {
+  (start, at) = (course.span.start.units, section.top.units + tenth)
+  far_side = if course.span.is_down() { at + 1 - start } else { start - at }
+  course.is_along(section) and far_side <= course.distance.units
 }
 
 // Whether `reach` is the longest run from that end, or none if there's been no run from there.
-spec fn is_furthest(reach: Meters?, pipe: Pipe, reports: [Report], is_upper: Bool) -> Bool {
-  every report in reports {
-    if enters(report, pipe, is_upper) { reach is some(furthest) and report.distance <= furthest }
-  } and (reach is none or reports.any(it => enters(it, pipe, is_upper) and it.distance == reach))
+spec fn is_furthest(reach: Meters?, section: Section, courses: [Course], is_upper: Bool) -> Bool {
+  every course in courses {
+    if enters(course, section, is_upper) {
+      reach is some(furthest) and course.reach(section) <= furthest
+    }
+  }
+    and (reach is none
+      or courses.any(it => enters(it, section, is_upper) and it.reach(section) == reach))
 }
 
-spec fn enters(report: Report, pipe: Pipe, is_upper: Bool) -> Bool {
-  report.fits(pipe) and (report.from == pipe.upper) == is_upper
+spec fn enters(course: Course, section: Section, is_upper: Bool) -> Bool {
+  course.counts_in(section) and course.span.is_down() == is_upper
 }
 
 spec fn Coverage.has_seen(self, tenth: Int) -> Bool {
@@ -119,56 +134,62 @@ spec fn Coverage.has_seen(self, tenth: Int) -> Bool {
 
 spec fn Stretch.has(self, tenth: Int) -> Bool { @start.units <= tenth < @end.units }
 
-// Two runs from opposite ends stop at the same spot just when their distances add up to the pipe.
-pub proof fn either_end_gives_the_same_spot(pipe: Pipe, down: Report, up: Report) {
-  require down.fits(pipe) and up.fits(pipe) and down.from != up.from
-  claim (spot(pipe, down) == spot(pipe, up)) == (down.distance + up.distance == pipe.length)
+// Two runs from opposite manholes stop at the same spot just when their distances add up to the
+// length between those.
+pub proof fn either_end_gives_the_same_spot(section: Section, down: Course, up: Course) {
+  require down.is_along(section) and up.is_along(section)
+  require down.span.start == up.span.goal and up.span.start == down.span.goal
+  claim (spot(section, down) == spot(section, up))
+    == (down.distance.units + up.distance.units
+      == (up.span.start.units - down.span.start.units).abs())
 }
 
-// A run's pin is where its ink ends, and the ink's other end is at the manhole where it went in.
-pub proof fn ink_ends_at_the_spot(pipe: Pipe, report: Report) {
-  require report.fits(pipe) and report.distance > 0
+// A run's pin is where its ink ends, and the ink's other end is at the manhole where it came in.
+pub proof fn ink_ends_at_the_spot(section: Section, course: Course) {
+  require course.counts_in(section) and course.distance > 0
+  require 0 <= spot(section, course) <= section.pipe.length
 
-  spec ink = Coverage.of(pipe, [report]).seen_stretches()
-  claim ink.size == 1 and ink[0].length() == report.distance
-  claim if report.from == pipe.upper {
-    ink[0].start == 0 and ink[0].end == spot(pipe, report)
+  spec ink = Coverage.of(section, [course]).seen_stretches()
+  claim ink.size == 1 and ink[0].length() == course.reach(section)
+  claim if course.span.is_down() {
+    ink[0].start == 0 and ink[0].end == spot(section, course)
   } else {
-    ink[0].start == spot(pipe, report) and ink[0].end == pipe.length
+    ink[0].start == spot(section, course) and ink[0].end == section.pipe.length
   }
 }
 
 // A tenth is hatched just when one run saw it from the upper manhole, and another from the lower.
-pub proof fn overlap_was_seen_from_both_ends(pipe: Pipe, reports: [Report], tenth: Int) {
-  require 0 <= tenth < pipe.length.units
+pub proof fn overlap_was_seen_from_both_ends(section: Section, courses: [Course], tenth: Int) {
+  require 0 <= tenth < section.pipe.length.units
 
-  spec from_upper = reports.any(it => it.from == pipe.upper and saw(it, pipe, tenth))
-  spec from_lower = reports.any(it => it.from != pipe.upper and saw(it, pipe, tenth))
-  claim (Coverage.of(pipe, reports).overlap() is some(twice) and twice.has(tenth))
+  spec from_upper = courses.any(it => it.span.is_down() and saw(it, section, tenth))
+  spec from_lower = courses.any(it => not it.span.is_down() and saw(it, section, tenth))
+  claim (Coverage.of(section, courses).overlap() is some(twice) and twice.has(tenth))
     == (from_upper and from_lower)
 }
 
 // The unseen length is the number of tenths that no run saw, however many runs saw the others.
-pub proof fn overlaps_count_once(pipe: Pipe, reports: [Report]) {
-  claim Coverage.of(pipe, reports).unseen().units == unseen_tenths(pipe, reports, pipe.length.units)
+pub proof fn overlaps_count_once(section: Section, courses: [Course]) {
+  claim Coverage.of(section, courses).unseen().units
+    == unseen_tenths(section, courses, section.pipe.length.units)
 
-  count_the_gap(pipe, reports, pipe.length.units)
+  count_the_gap(section, courses, section.pipe.length.units)
 }
 
 // How many of the first `count` tenths no run saw.
-pub spec fn unseen_tenths(pipe: Pipe, reports: [Report], count: Int) -> Int {
+pub spec fn unseen_tenths(section: Section, courses: [Course], count: Int) -> Int {
   if count <= 0 { return 0 }
-  is_seen = reports.any(report => saw(report, pipe, count - 1))
-  unseen_tenths(pipe, reports, count - 1) + if is_seen { 0 } else { 1 }
+  is_seen = courses.any(course => saw(course, section, count - 1))
+  unseen_tenths(section, courses, count - 1) + if is_seen { 0 } else { 1 }
 }
 
-proof fn count_the_gap(pipe: Pipe, reports: [Report], count: Int) {
-  require 0 <= count <= pipe.length.units
+proof fn count_the_gap(section: Section, courses: [Course], count: Int) {
+  require 0 <= count <= section.pipe.length.units
 
-  spec coverage = Coverage.of(pipe, reports)
-  spec gap_end = pipe.length.units - coverage.from_lower().units
-  claim unseen_tenths(pipe, reports, count)
+  spec coverage = Coverage.of(section, courses)
+  spec gap_end = section.pipe.length.units - coverage.from_lower().units
+  claim unseen_tenths(section, courses, count)
     == max(0, min(count, gap_end) - coverage.from_upper().units)
 
-  if count > 0 { count_the_gap(pipe, reports, count - 1) }
+  if count > 0 { count_the_gap(section, courses, count - 1) }
 }

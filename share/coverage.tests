@@ -1,8 +1,11 @@
+import ./course { placed }
+import ./plan { mill_lane }
 import ./run { report }
 
-fn forty_meters() -> Pipe { Pipe { upper: "A", lower: "B", length: 40 } }
-
-fn covered_by(reports: [Report]) -> Coverage { Coverage.of(forty_meters(), reports) }
+// Mill Lane's first pipe is 40 m long.
+fn covered_by(reports: [Report]) -> Coverage {
+  Coverage.of(mill_lane().sections()[0], placed(mill_lane(), reports))
+}
 
 test "a pipe with no runs of its own is one gap" {
   coverage = covered_by([report("B>C", 10), report("C>B", 10)])
@@ -28,6 +31,12 @@ test "runs meet when their distances add up to the pipe, and not a tenth sooner"
 test "a run of 0 m sees nothing, but shows that its end was tried" {
   coverage = covered_by([report("B>A", 0)])
   expect coverage.unseen() == 40 and coverage.lower_reach == 0 and coverage.upper_reach is none
+}
+
+test "a run from further along the street reads as one from the manhole where it came in" {
+  expect covered_by([report("D>A", 85.5)]).lower_reach is none
+  expect covered_by([report("D>A", 90)]).lower_reach == 4.5
+  expect covered_by([report("A>C", 50)]).upper_reach == 40
 }
 
 type Tenths = Int where 0 <= it <= 400

@@ -1,7 +1,8 @@
 // The annotations on a pipe's drawing, which show where cameras were stopped.
+import ./course { Course }
 import ./coverage { spot }
-import ./plan { Meters, Pipe }
-import ./run { Report, Stop }
+import ./plan { Meters, Section }
+import ./run { Stop }
 
 // Runs that were stopped at the same spot by the same thing share a mark, whichever end they came
 // from. `at` is measured from the upper manhole, and `note` is the latest that a crew wrote. Two
@@ -15,37 +16,40 @@ pub data Mark {
   note: Text = "",
 }
 
-// `reports` are oldest first, and may have other pipes' runs too. The marks go from left to right.
-pub fn of_pipe(pipe: Pipe, reports: [Report]) -> List<Mark> {
+// `courses` are oldest first, and may have other pipes' runs too. The marks go from left to right.
+pub fn of_pipe(section: Section, courses: [Course]) -> List<Mark> {
   // No blockage goes unmarked, and there's no mark where no camera was stopped.
-  claim every report in reports {
-    if report.fits(pipe) and report.stop is not (:far_manhole | :equipment) {
-      result.any(mark => mark.shows(pipe, report))
+  claim every course in courses {
+    if stops_in(course, section) and course.stop is not :equipment {
+      result.any(mark => mark.shows(section, course))
     }
   }
 
-  claim every mark in result { reports.any(report => mark.shows(pipe, report)) }
+  claim every mark in result {
+    courses.any(it => stops_in(it, section) and mark.shows(section, it))
+  }
 
   // Only its note says what "something else" was, so a cutting crew has to be shown every one.
-  claim every report in reports {
-    if report.fits(pipe) and report.stop is :other {
-      result.any(mark => mark.at == spot(pipe, report) and mark.note == report.note)
+  claim every course in courses {
+    if stops_in(course, section) and course.stop is :other {
+      result.any(mark => mark.at == spot(section, course) and mark.note == course.note)
     }
   }
 
   // A mark is gray just when a later run got past each of the runs that were stopped there.
-  claim every mark in result { mark.is_passed == mark.was_passed(pipe, reports, 0) }
+  claim every mark in result { mark.is_passed == mark.was_passed(section, courses, 0) }
 
   // A stop for the cable is marked just until a later run gets past it.
   claim every mark in result { mark.stop is not :equipment or not mark.is_passed }
-  claim every i, report in reports {
-    if report.fits(pipe) and report.stop is :equipment {
-      is_passed_from(pipe, reports, i + 1, spot(pipe, report))
-        or result.any(mark => mark.shows(pipe, report))
+  claim every i, course in courses {
+    if stops_in(course, section) and course.stop is :equipment {
+      is_passed_from(section, courses, i + 1, spot(section, course))
+        or result.any(mark => mark.shows(section, course))
     }
   }
 
-  var shown = gather(pipe, reports)
+  var shown = gather(section, courses)
+  shown.retain(mark => mark.is_hit())
 
   // Running out of cable explains where a gap begins, and says nothing once a run has gone further.
   shown.retain(mark => mark.stop.is_blockage or not mark.is_passed)
@@ -53,58 +57,75 @@ pub fn of_pipe(pipe: Pipe, reports: [Report]) -> List<Mark> {
   shown
 }
 
+fn Mark.is_hit(self) -> Bool { @is_hit_from_upper or @is_hit_from_lower }
+
 // Any crew can log as many runs as it likes, so this takes just one pass. It goes from the newest
 // run back, so that `later` sums up all that came after each one.
-fn gather(pipe: Pipe, reports: [Report]) -> List<Mark> {
+fn gather(section: Section, courses: [Course]) -> List<Mark> {
   var found = List<Mark>(), positions = Map<(Meters, Obstacle), Int>()
-  var later = Headway { down_to: 0, up_to: pipe.length }
-  for done, report in reverse reports {
+  var later = Headway { down_to: 0, up_to: section.pipe.length }
+  for done, course in reverse courses {
     invariant every key, index in positions {
       0 <= index < found.size and key == found[index].identity()
     }
 
     invariant every index, mark in found { positions.get(mark.identity()) == index }
     invariant every mark in found {
-      any i in done..reports.size { mark.shows(pipe, reports[i]) }
+      0 <= mark.at <= section.pipe.length and mark.stop is not :far_manhole
     }
 
-    invariant every mark in found { mark.is_passed == mark.was_passed(pipe, reports, done) }
-    invariant every i in done..reports.size {
-      if reports[i].fits(pipe) and reports[i].stop is not :far_manhole {
-        positions.has((spot(pipe, reports[i]), Obstacle(reports[i].stop, reports[i].note)))
+    invariant every mark in found {
+      mark.is_hit() == any i in done..courses.size {
+        courses[i].lies_in(section) and mark.shows(section, courses[i])
+      }
+    }
+
+    invariant every mark in found { mark.is_passed == mark.was_passed(section, courses, done) }
+    invariant every i in done..courses.size {
+      if stops_at(courses[i], section) {
+        positions.has((spot(section, courses[i]), Obstacle(courses[i].stop, courses[i].note)))
       }
     }
 
     invariant every at: Meters {
-      if 0 <= at <= pipe.length {
-        later.has_passed(at) == is_passed_from(pipe, reports, done, at)
+      if 0 <= at <= section.pipe.length {
+        later.has_passed(at) == is_passed_from(section, courses, done, at)
       }
     }
 
-    if not report.fits(pipe) { continue }
-    if report.stop is :far_manhole {
+    if not course.is_along(section) { continue }
+    if course.stop is :far_manhole {
       later.is_through = true
       continue
     }
 
-    at = spot(pipe, report)
-    index = copy positions.get_or_insert((at, Obstacle(report.stop, report.note)), found.size)
-    if index == found.size {
-      found.push(Mark { at, stop: report.stop, is_passed: later.has_passed(at) })
+    at = spot(section, course)
+    if 0 <= at <= section.pipe.length {
+      obstacle = Obstacle(course.stop, course.note)
+      index = copy positions.get_or_insert((at, obstacle), found.size)
+      if index == found.size {
+        is_passed = later.has_passed(at)
+        found.push(Mark { at, stop: course.stop, is_passed, note: obstacle.name })
+      }
+
+      // If a manhole was put in right where a run stopped, that run doesn't hit the mark in the
+      // pipe beyond. It did show that the blockage was still there, so it has a say in the color.
+      if course.lies_in(section) { found[index].add_hit(course) }
     }
 
-    edit mark = found[index]
-    if mark.note.is_empty() { mark.note = report.note }
-    if report.from == pipe.upper {
-      mark.is_hit_from_upper = true
+    if course.span.is_down() {
       later.down_to = max(later.down_to, at)
     } else {
-      mark.is_hit_from_lower = true
       later.up_to = min(later.up_to, at)
     }
   }
 
   found
+}
+
+fn Mark.add_hit(edit self, course: Course) {
+  if @note.is_empty() { @note = course.note }
+  if course.span.is_down() { @is_hit_from_upper = true } else { @is_hit_from_lower = true }
 }
 
 // What tells apart the things that can stop a camera at one spot.
@@ -123,25 +144,36 @@ fn Headway.has_passed(self, at: Meters) -> Bool { @is_through or at < @down_to o
 
 spec fn Mark.identity(self) -> (Meters, Obstacle) { (@at, Obstacle(@stop, @note)) }
 
-spec fn Mark.shows(self, pipe: Pipe, report: Report) -> Bool {
-  report.fits(pipe)
-    and @at == spot(pipe, report)
-    and @stop == report.stop
-    and (@stop is not :other or @note == report.note)
+// Whether the run was stopped in this pipe, or at one of its manholes on its way here.
+spec fn stops_at(course: Course, section: Section) -> Bool {
+  course.is_along(section)
+    and course.stop is not :far_manhole
+    and 0 <= spot(section, course) <= section.pipe.length
+}
+
+spec fn stops_in(course: Course, section: Section) -> Bool {
+  stops_at(course, section) and course.lies_in(section)
+}
+
+spec fn Mark.shows(self, section: Section, course: Course) -> Bool {
+  course.is_along(section)
+    and @at == spot(section, course)
+    and @stop == course.stop
+    and (@stop is not :other or @note == course.note)
 }
 
 // Whether each run that was stopped here, from `first` on, was followed by one that got past.
-spec fn Mark.was_passed(self, pipe: Pipe, reports: [Report], first: Int) -> Bool {
-  every i in first..reports.size {
-    if @shows(pipe, reports[i]) { is_passed_from(pipe, reports, i + 1, @at) }
+spec fn Mark.was_passed(self, section: Section, courses: [Course], first: Int) -> Bool {
+  every i in first..courses.size {
+    if @shows(section, courses[i]) { is_passed_from(section, courses, i + 1, @at) }
   }
 }
 
-spec fn is_passed_from(pipe: Pipe, reports: [Report], first: Int, at: Meters) -> Bool {
-  any i in first..reports.size { gets_past(reports[i], pipe, at) }
+spec fn is_passed_from(section: Section, courses: [Course], first: Int, at: Meters) -> Bool {
+  any i in first..courses.size { gets_past(courses[i], section, at) }
 }
 
-spec fn gets_past(report: Report, pipe: Pipe, at: Meters) -> Bool {
-  way_in = if report.from == pipe.upper { at.units } else { pipe.length.units - at.units }
-  report.fits(pipe) and (report.stop is :far_manhole or report.distance.units > way_in)
+spec fn gets_past(course: Course, section: Section, at: Meters) -> Bool {
+  way_in = (section.top.units + at.units - course.span.start.units).abs()
+  course.is_along(section) and (course.stop is :far_manhole or course.distance.units > way_in)
 }

@@ -1,7 +1,10 @@
-import ./run { report }
+import ./course { placed }
+import ./plan { Leg, Plan, mill_lane }
+import ./run { Report, report }
 
-fn marks_for(reports: [Report]) -> List<Mark> {
-  of_pipe(Pipe { upper: "A", lower: "B", length: 40 }, reports)
+// Mill Lane's first pipe is 40 m long, and its second is 25.5 m.
+fn marks_for(reports: [Report], pipe: Int = 0) -> List<Mark> {
+  of_pipe(mill_lane().sections()[pipe], placed(mill_lane(), reports))
 }
 
 test "a blockage that's hit from both ends has one mark, with the latest note" {
@@ -48,6 +51,22 @@ test "a run of 0 m marks the manhole where it went in" {
   expect marks_for([report("B>A", 0, stop)]) == [Mark { at: 40, stop, is_hit_from_lower: true }]
 }
 
+test "a run that went beyond a manhole passes all before it, and is marked from there" {
+  reports = [report("A>C", 40), report("A>C", 50, :grease)]
+  expect marks_for(reports).map(it => (it.at, it.is_passed)) == [(40, true)]
+  expect marks_for(reports, pipe: 1) == [Mark { at: 10, stop: :grease, is_hit_from_upper: true }]
+}
+
+test "a blockage at a manhole stays red on both sides if a run from either found it still there" {
+  down = Report { ..report("A>C", 40), note: "From above" }
+  (up, through) = (report("C>A", 25.5), report("A>C", 65.5, :far_manhole))
+  expect marks_for([down, through, up])
+    == [Mark { at: 40, stop: :roots, is_hit_from_upper: true, note: "From above" }]
+  expect marks_for([up, through, down], pipe: 1)
+    == [Mark { at: 0, stop: :roots, is_hit_from_lower: true }]
+  expect marks_for([down, through, up, report("A>B", 40, :far_manhole)])[0].is_passed
+}
+
 // Anyone with an account can log these, and every open summary is worked out again at each save.
 test "a pipe with a stop of every kind at every tenth of a meter doesn't hold up the server" {
   var reports = List<Report>()
@@ -55,7 +74,8 @@ test "a pipe with a stop of every kind at every tenth of a meter doesn't hold up
     for tenths in 0..10_000 { reports.push(report("A>B", Meters.units(tenths), stop)) }
   }
 
-  expect of_pipe(Pipe { upper: "A", lower: "B", length: 1_000 }, reports).size == 70_000
+  street = Plan { ..mill_lane(), legs: [Leg { id: 1, length: 1_000, manhole: "B" }] }
+  expect of_pipe(street.sections()[0], placed(street, reports)).size == 70_000
 }
 
 // There are only five distances and a few notes, so that runs often stop at the same spot.

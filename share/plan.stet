@@ -53,6 +53,28 @@ pub fn Plan.pipes(self) -> List<Pipe> {
   })
 }
 
+// A pipe, and how far down the street its upper manhole is.
+pub data Section { pipe: Pipe, top: Meters = 0 }
+
+pub fn Section.bottom(self) -> Meters { @top + @pipe.length }
+
+pub fn Plan.sections(self) -> List<Section> {
+  claim result.size == @legs.size
+  claim every position, pipe in @pipes() {
+    result[position] == Section { pipe, top: @distance_to(position) }
+  }
+
+  pipes = @pipes()
+  List.filled_by(pipes.size, i => Section { pipe: pipes[i], top: @distance_to(i) })
+}
+
+// How far down the street a manhole is. The top one's position is 0.
+pub fn Plan.distance_to(self, position: Int) -> Meters {
+  require 0 <= position <= @legs.size
+
+  Meters.units(@legs[..position].sum(leg => leg.length.units))
+}
+
 pub fn Plan.length(self) -> Meters { @legs.sum(leg => leg.length) }
 
 pub fn Plan.manholes(self) -> List<Text> {

@@ -1,36 +1,37 @@
 // What the runs add up to over a whole street.
+import ./course { Course }
 import ./coverage { Coverage, overlaps_count_once, saw, unseen_tenths }
 import ./marks
 import ./marks { Mark }
-import ./plan { Meters, Pipe, Plan }
-import ./run { Report }
+import ./plan { Meters, Plan, Section }
 
 pub data PipeSurvey { coverage: Coverage, marks: List<Mark>, run_count: Int }
 
-pub data Survey { street: Text, pipes: List<PipeSurvey> }
+// A run counts in each pipe that it lies in, and once in the street.
+pub data Survey { street: Text, pipes: List<PipeSurvey>, run_count: Int }
 
-// `reports` are those of the runs that count, oldest first.
-pub fn Survey.of(street: Plan, reports: [Report]) -> Survey {
-  claim result.street == street.name and result.pipes.size == street.pipes().size
-  claim every position, pipe in street.pipes() {
-    result.pipes[position].coverage == Coverage.of(pipe, reports)
-      and result.pipes[position].marks == marks.of_pipe(pipe, reports)
+// `courses` are those of the runs that count, oldest first.
+pub fn Survey.of(street: Plan, courses: [Course]) -> Survey {
+  claim result.street == street.name and result.pipes.size == street.sections().size
+  claim every position, section in street.sections() {
+    result.pipes[position].coverage == Coverage.of(section, courses)
+      and result.pipes[position].marks == marks.of_pipe(section, courses)
   }
 
-  Survey { street: street.name, pipes: street.pipes().map(pipe => survey_pipe(pipe, reports)) }
+  pipes = street.sections().map(section => survey_pipe(section, courses))
+  Survey { street: street.name, pipes, run_count: courses.size }
 }
 
-fn survey_pipe(pipe: Pipe, reports: [Report]) -> PipeSurvey {
+fn survey_pipe(section: Section, courses: [Course]) -> PipeSurvey {
   PipeSurvey {
-    coverage: Coverage.of(pipe, reports),
-    marks: marks.of_pipe(pipe, reports),
-    run_count: reports.count(report => report.is_in(pipe)),
+    coverage: Coverage.of(section, courses),
+    marks: marks.of_pipe(section, courses),
+    run_count: courses.count(course => course.lies_in(section)),
   }
 }
 
 pub fn Survey.length(self) -> Meters { @pipes.sum(it => it.coverage.pipe.length) }
 pub fn Survey.unseen(self) -> Meters { @pipes.sum(it => it.coverage.unseen()) }
-pub fn Survey.run_count(self) -> Int { @pipes.sum(it => it.run_count) }
 
 // The pipes that have a gap.
 pub fn Survey.unfinished(self) -> List<Coverage> {
@@ -81,25 +82,26 @@ pub fn percent(part: Meters, whole: Meters) -> Int {
 
 // The street's length is what the supervisor entered, and its unseen length is the number of tenths
 // that no run saw, in all of its pipes.
-pub proof fn totals_add_up(street: Plan, reports: [Report]) {
-  spec found = Survey.of(street, reports)
+pub proof fn totals_add_up(street: Plan, courses: [Course]) {
+  spec found = Survey.of(street, courses)
   claim found.length().units == street.legs.sum(leg => leg.length.units)
-  claim found.unseen().units == unseen_in_street(street, reports)
+  claim found.unseen().units == unseen_in_street(street, courses)
 
-  prove every position, pipe in street.pipes() {
-    found.pipes[position].coverage.unseen().units == unseen_tenths(pipe, reports, pipe.length.units)
+  prove every position, section in street.sections() {
+    found.pipes[position].coverage.unseen().units
+      == unseen_tenths(section, courses, section.pipe.length.units)
   } by {
-    overlaps_count_once(pipe, reports)
+    overlaps_count_once(section, courses)
   }
 }
 
-pub spec fn unseen_in_street(street: Plan, reports: [Report]) -> Int {
-  street.pipes().sum(pipe => unseen_tenths(pipe, reports, pipe.length.units))
+pub spec fn unseen_in_street(street: Plan, courses: [Course]) -> Int {
+  street.sections().sum(it => unseen_tenths(it, courses, it.pipe.length.units))
 }
 
 // The harm to rule out is a supervisor signing off a street with pipe that no camera has been in.
-pub proof fn no_gap_goes_unreported(street: Plan, reports: [Report], position: Int, tenth: Int) {
+pub proof fn no_gap_goes_unreported(street: Plan, courses: [Course], position: Int, tenth: Int) {
   require 0 <= position < street.pipes().size and 0 <= tenth < street.pipes()[position].length.units
-  require not reports.any(report => saw(report, street.pipes()[position], tenth))
-  claim Survey.of(street, reports).longest_gap() is not none
+  require not courses.any(course => saw(course, street.sections()[position], tenth))
+  claim Survey.of(street, courses).longest_gap() is not none
 }

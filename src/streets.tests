@@ -250,7 +250,7 @@ test "if a street is deleted just as a crew logs a run in it, exactly one of the
       admin.post_call(deleting).status()
     }))
 
-    run_counts = ann.send(Server.surveys.list()).map(it => it.survey.run_count())
+    run_counts = ann.send(Server.surveys.list()).map(it => it.survey.run_count)
     expect (statuses == [200, 403] and run_counts == [1])
       or (statuses == [404, 200] and run_counts.is_empty())
   })

@@ -1,5 +1,7 @@
 // Each street's summary. It's worked out from the runs at every read, so it can't fall behind them.
 import server/backend { User }
+import ../share/course { Course, Span }
+import ../share/plan { Plan }
 import ../share/run { Report }
 import ../share/survey { Survey }
 import ./access
@@ -44,7 +46,18 @@ fn survey_of(db: State, street_id: Str) -> Survey {
   claim succeeds == (db.streets.row(street_id) is not none)
   claim if succeeds { is_true_to_the_log(result, db, street_id) }
 
-  Survey.of(access.street(db, street_id), counted_reports(db, street_id))
+  street = access.street(db, street_id)
+  Survey.of(street, placed(street, counted_reports(db, street_id)))
+}
+
+fn placed(street: Plan, reports: [Report]) -> List<Course> {
+  sections = street.sections()
+  reports.map(report => {
+    section = sections.first_where(it => report.is_in(it.pipe)) else panic("a run that counts fits")
+    (top, bottom) = (section.top, section.bottom())
+    (start, goal) = if report.from == section.pipe.upper { (top, bottom) } else { (bottom, top) }
+    Course(Span { start, goal }, report)
+  })
 }
 
 // The oldest comes first.
@@ -62,7 +75,8 @@ fn counted_reports(db: State, street_id: Str) -> List<Report> {
 spec fn is_true_to_the_log(found: Survey, db: State, street_id: Str) -> Bool {
   street = db.streets.row(street_id) else return false
   any reports: List<Report> {
-    are_the_standing_runs(reports, db, street_id) and found == Survey.of(street.plan, reports)
+    are_the_standing_runs(reports, db, street_id)
+      and found == Survey.of(street.plan, placed(street.plan, reports))
   }
 }
 

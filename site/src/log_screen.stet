@@ -192,7 +192,7 @@ view PipeCell(name: Str, run: ListedRun, pipes: [Pipe]) {
     {name}
     if pipes.first_where(it => run.report.fits(it)) is some(pipe) {
       <div class="drawing thumbnail" aria-hidden="true">
-        <PipeBar covered={Coverage.of(pipe, [run.report])} has_figure={false}/>
+        <PipeBar covered={Coverage { pipe }.including(run.report)} has_figure={false}/>
       </div>
     }
   </div>

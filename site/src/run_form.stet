@@ -127,7 +127,8 @@ view Preview(surveyed: PipeSurvey?, report: Report?) {
         marked={marks}
       >
         if report is some(typed) {
-          for seen in Coverage.of(covered.pipe, [typed]).seen_stretches() key seen.start.units {
+          alone = Coverage { pipe: covered.pipe }.including(typed)
+          for seen in alone.seen_stretches() key seen.start.units {
             <Band class="this-run" stretch={seen} length={covered.pipe.length}>"Your run"</Band>
           }
         }

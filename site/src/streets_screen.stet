@@ -20,7 +20,7 @@ fn Row.new(street: SurveyedStreet) -> Row {
     length: found.length(),
     unseen: found.unseen(),
     longest_gap: found.longest_gap()?.pipe.name() else "None",
-    runs: found.run_count(),
+    runs: found.run_count,
   }
 }
 

@@ -123,6 +123,6 @@ view Figures(found: Survey) {
     <div><dt>"Seen"</dt><dd>{meters(found.length() - found.unseen())}</dd></div>
     <div><dt>"Unseen"</dt><dd>{meters(found.unseen())}</dd></div>
     <div><dt>"Pipes seen in full"</dt><dd>"{@finished} of {found.pipes.size}"</dd></div>
-    <div><dt>"Runs that count"</dt><dd>{found.run_count()}</dd></div>
+    <div><dt>"Runs that count"</dt><dd>{found.run_count}</dd></div>
   </dl>
 }

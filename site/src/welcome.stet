@@ -1,17 +1,17 @@
 // What a visitor sees: the form for signing in, beside an example of what's inside.
+import ../../share/course { Course, Span }
 import ../../share/coverage { Coverage }
 import ../../share/marks
-import ../../share/plan { Pipe }
-import ../../share/run { Report }
+import ../../share/plan { Pipe, Section }
 import ./pipe_bar { Key }
 import ./pipe_figure { PipeFigure }
 import ./sign_in { SignInForm }
 
-const example_pipe = Pipe { upper: "MH1", lower: "MH2", length: 48 }
+const example_pipe = Section { pipe: Pipe { upper: "MH1", lower: "MH2", length: 48 } }
 
-const example_runs: List<Report> = [
-  Report { from: "MH1", toward: "MH2", distance: 17.5, stop: :roots },
-  Report { from: "MH2", toward: "MH1", distance: 19, stop: :roots },
+const example_runs: List<Course> = [
+  Course { span: Span { start: 0, goal: 48 }, distance: 17.5, stop: :roots },
+  Course { span: Span { start: 48, goal: 0 }, distance: 19, stop: :roots },
 ]
 
 pub view Welcome() {

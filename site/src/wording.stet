@@ -1,5 +1,6 @@
 // The sentences that are written from the figures.
 import ../../share/changes { Change }
+import ../../share/course { Course }
 import ../../share/coverage { Coverage, saw }
 import ../../share/marks { Mark }
 import ../../share/plan { Pipe, Plan, meters }
@@ -46,7 +47,7 @@ pub fn standfirst(found: Survey) -> Text {
   }
 
   longest = found.longest_gap()
-    else return "Every pipe is inked from manhole to manhole, after {runs(found.run_count())}."
+    else return "Every pipe is inked from manhole to manhole, after {runs(found.run_count)}."
   share =
     "That is {percent(found.unseen(), found.length())}% of its {meters(found.length())} of pipe."
   subject = if found.unfinished().size == 1 { "The gap" } else { "The longest gap" }
@@ -150,24 +151,24 @@ fn gap_place(covered: Coverage) -> Text {
 // These go all the way from a street's runs to the words of its headline.
 
 // The harm to rule out is a supervisor signing off a street with pipe that no camera has been in.
-pub proof fn no_false_all_clear(street: Plan, reports: [Report], position: Int, tenth: Int) {
+pub proof fn no_false_all_clear(street: Plan, courses: [Course], position: Int, tenth: Int) {
   require 0 <= position < street.legs.size and 0 <= tenth < street.legs[position].length.units
-  require not reports.any(report => saw(report, street.pipes()[position], tenth))
+  require not courses.any(course => saw(course, street.sections()[position], tenth))
 
-  spec found = Survey.of(street, reports)
+  spec found = Survey.of(street, courses)
   spec total = "{found.unseen()} m of {street.name} remains unseen, "
   claim headline(found).starts_with(total) or headline(found).starts_with("All {total}")
-  claim found.unseen().units == unseen_in_street(street, reports) > 0
+  claim found.unseen().units == unseen_in_street(street, courses) > 0
 
-  totals_add_up(street, reports)
-  no_gap_goes_unreported(street, reports, position, tenth)
+  totals_add_up(street, courses)
+  no_gap_goes_unreported(street, courses, position, tenth)
 }
 
-pub proof fn a_finished_street_is_announced(street: Plan, reports: [Report]) {
-  require unseen_in_street(street, reports) == 0
+pub proof fn a_finished_street_is_announced(street: Plan, courses: [Course]) {
+  require unseen_in_street(street, courses) == 0
 
-  spec found = Survey.of(street, reports)
+  spec found = Survey.of(street, courses)
   claim headline(found) == "All {found.length()} m of {street.name} has been seen"
 
-  totals_add_up(street, reports)
+  totals_add_up(street, courses)
 }

@@ -1,0 +1,61 @@
+// Where a run lies along its street. Every position here is measured from the top manhole, so none
+// of them changes when a manhole is put in or renamed.
+import ./plan { Meters, Section }
+import ./run { Distance, Note, Report, Stop }
+
+// Where the manhole is that a run started from, and the one that it headed for. They were
+// neighbors when it was logged, but others may have been put in between them since.
+pub data Span { start: Meters, goal: Meters }
+
+pub data Course { span: Span, distance: Distance, stop: Stop, note: Note = "" }
+
+pub fn Course.new(span: Span, report: Report) -> Course {
+  Course { span, distance: report.distance, stop: report.stop, note: report.note }
+}
+
+pub fn Span.is_down(self) -> Bool { @start < @goal }
+pub fn Span.top(self) -> Meters { min(@start, @goal) }
+pub fn Span.bottom(self) -> Meters { max(@start, @goal) }
+
+pub fn Span.takes_in(self, section: Section) -> Bool {
+  @top() <= section.top and section.bottom() <= @bottom()
+}
+
+// How far the camera had to go to get to this pipe.
+fn Span.lead_in(self, section: Section) -> Meters {
+  if @is_down() { section.top - @start } else { @start - section.bottom() }
+}
+
+// A run can't go past the manhole that it headed for, and one that reached it went just that far.
+pub fn Course.fits(self) -> Bool {
+  // The other claims rest on this function, so this one spells it out, and calls nothing of ours.
+  spec apart = (@span.goal.units - @span.start.units).abs()
+  spec stops_short = @distance.units < apart and @stop is not :far_manhole
+  claim result == (stops_short or @distance.units == apart)
+
+  length = @span.bottom() - @span.top()
+  if @stop is :far_manhole { @distance == length } else { @distance <= length }
+}
+
+// Whether the pipe is on the run's way, though the camera may not have got that far.
+pub fn Course.is_along(self, section: Section) -> Bool { @span.takes_in(section) and @fits() }
+
+// A run lies in the pipe where it went in, and in each that it got into after that. If it stopped
+// exactly at a manhole, it didn't get into the next.
+pub fn Course.lies_in(self, section: Section) -> Bool {
+  @span.takes_in(section) and (@span.lead_in(section) == 0 or @span.lead_in(section) < @distance)
+}
+
+pub fn Course.counts_in(self, section: Section) -> Bool { @lies_in(section) and @fits() }
+
+// How much of the pipe it saw, from the end where it came in.
+pub fn Course.reach(self, section: Section) -> Meters {
+  require @lies_in(section)
+
+  min(@distance - @span.lead_in(section), section.pipe.length)
+}
+
+// Where the camera stopped.
+pub fn Course.end(self) -> Meters {
+  if @span.is_down() { @span.start + @distance } else { @span.start - @distance }
+}
