@@ -1,13 +1,24 @@
 // What a correction did to a street.
 import ./plan { Length, Pipe, Plan }
+import ./street { Action }
 
 pub type Change =
   | renamed(from: Text, to: Text)
   | added(Pipe)
   | removed(Pipe)
   | resized(pipe: Pipe, to: Length)
+  | manhole_renamed(from: Text, to: Text)
 
-// A pipe is known by its manholes, as it is to a run, and not by its row in the form. Taking a row
+pub fn made_by(action: Action, before: Plan, after: Plan) -> List<Change> {
+  match action {
+    :edited => between(before, after)
+    :renamed(position) => [
+      :manhole_renamed(before.manholes()[position], after.manholes()[position]),
+    ]
+  }
+}
+
+// In an edit a pipe is known by its manholes' names, and not by its row in the form. Taking a row
 // out of the middle joins up two other manholes, and that's a pipe which wasn't there before.
 pub fn between(before: Plan, after: Plan) -> List<Change> {
   claim every change in result { was_made(change, before, after) }
@@ -69,6 +80,7 @@ spec fn was_made(change: Change, before: Plan, after: Plan) -> Bool {
     :resized(pipe, to) => to != pipe.length
       and before.pipes().has(pipe)
       and after.pipes().has(Pipe { ..pipe, length: to })
+    :manhole_renamed(_, _) => false
   }
 }
 

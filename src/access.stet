@@ -2,11 +2,11 @@
 // exports that change streets or strike out runs take `Staff`, which only supervisors and admins
 // are.
 import calls
-import ../share/plan { Plan }
+import ../share/street { Street }
 import ./state { Correction, Run, State }
 
-pub fn street(db: State, id: Str) -> Plan {
-  db.streets.get(id)?.plan else fail calls.not_found("That street isn't in the log.")
+pub fn street(db: State, id: Str) -> Street {
+  db.streets.get(id) else fail calls.not_found("That street isn't in the log.")
 }
 
 // The newest comes first.

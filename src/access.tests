@@ -70,6 +70,7 @@ fn set_up_users(name: Str) -> Customer {
     people: [user],
     staff: [copy admin, copy clerk],  // They may see every user's data.
     staff_only: [
+      "/_calls/manholes/*",
       "/_calls/people/*",
       "/_calls/runs/strike_out",
       "/_calls/streets/* except /_calls/streets/plan_of",

@@ -1,4 +1,4 @@
-// The list of each street's corrections, which streets.correct adds to.
+// The list of each street's corrections, which streets.save_correction adds to.
 import server/backend { User }
 import ../share/changes { Change }
 import ../share/changes
@@ -22,7 +22,7 @@ export query list(_user: User, db: State, street_id: Text) -> List<ListedCorrect
     signature: signature_of(db, saved),
     length_before: saved.before.length(),
     length_after: saved.after.length(),
-    changes: changes.between(saved.before, saved.after),
+    changes: changes.made_by(saved.action, saved.before, saved.after),
   })
 }
 

@@ -4,6 +4,7 @@ import server/http
 import ./account
 import ./account_mail
 import ./corrections
+import ./manholes
 import ./people
 import ./reset
 import ./runs
@@ -22,6 +23,7 @@ pub fn config() -> http.Config {
 pub fn add(edit router: backend.Router) {
   account.add_routes(edit router)
   corrections.add_routes(edit router)
+  manholes.add_routes(edit router)
   people.add_routes(edit router)
   reset.add_routes(edit router)
   runs.add_routes(edit router)

@@ -4,6 +4,7 @@ import unicode
 import server/backend { Staff, Tx, User }
 import ../share/plan { Plan, meters }
 import ../share/run { Reason, Report }
+import ../share/street { Ends, Street, with_name }
 import ./access
 import ./account
 import ./naming
@@ -111,18 +112,24 @@ export mutation strike_out(
 fn has_words(reason: Str) -> Bool { not naming.key(reason).is_empty() }
 
 // Returns the caller's run as it should be saved, or says what's wrong with their report.
-pub fn checked(tx: Tx, street: Plan, report: Report) -> Run {
-  claim succeeds == is_good(report, street)
+pub fn checked(tx: Tx, street: Street, report: Report) -> Run {
+  claim succeeds == is_good(report, street.plan)
   claim if succeeds { is_as_reported(result, tx.user_id, report) }
 
   note = unicode.trim(report.note)
   tidy = Report { ..report, note }
-  check_fits(street, tidy)
+  check_fits(street.plan, tidy)
   if report.stop is :other and note.is_blank() {
     fail calls.invalid("Say what stopped the camera.", field: "note")
   }
 
-  Run { report: tidy, crew_id: tx.user_id, logged_at: tx.now }
+  stations = street.stations()
+  from = with_name(stations, report.from) else panic("its pipe was just found")
+  toward = with_name(stations, report.toward) else panic("its pipe was just found")
+  meant = Ends { from: from.tag.id, toward: toward.tag.id }
+  saved = Run { report: tidy, crew_id: tx.user_id, logged_at: tx.now, meant }
+  if not saved.fits(stations) { panic("no two manholes share a name or an id") }
+  saved
 }
 
 fn check_fits(street: Plan, report: Report) {

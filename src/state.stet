@@ -4,17 +4,16 @@ import unicode
 import server/members
 import server/saved_state
 import server/store
+import ../share/course { Course }
 import ../share/plan { Plan }
 import ../share/run { Reason, Report }
+import ../share/street { Action, Ends, ManholeId, Station, Street, with_id, with_name }
 import ./naming
 import ./roles { Role }
 
 // A form shows the message that follows each `where`.
 pub type UserName = Text
   where not it.is_blank() and it.char_count() <= 100, "Enter a name of up to 100 characters."
-
-// All of a Plan comes from the supervisor's form, so anything else about a street goes beside it.
-pub data Street { plan: Plan }
 
 // Nothing looks a street up by this. It stops any mutation from saving two with the same name.
 pub data StreetIndexes { name: store.Index<Text> }
@@ -26,17 +25,40 @@ pub StreetIndexes is store.Indexes<Text, Street> {
 }
 
 // One change to a street's plan.
-pub data Correction { supervisor_id: Text, corrected_at: Moment, before: Plan, after: Plan }
+pub data Correction {
+  supervisor_id: Text,
+  corrected_at: Moment,
+  before: Plan,
+  after: Plan,
+  action: Action = :edited,
+}
 
 pub data Strike { supervisor_id: Text, struck_at: Moment, reason: Reason }
 
-// The strike is a supervisor's entry, and all the rest is the crew's.
+// The strike is a supervisor's entry, and all the rest is the crew's. The report has the names that
+// the manholes had at the time.
 pub data Run {
   report: Report,
   crew_id: Text,
   logged_at: Moment,
   withdrawn_at: Moment? = none,
   strike: Strike? = none,
+  meant: Ends? = none,  // This is none for a run from before manholes could be renamed.
+}
+
+pub fn Run.ends(self) -> Ends {
+  @meant else Ends {
+    from: ManholeId { first_name: @report.from },
+    toward: ManholeId { first_name: @report.toward },
+  }
+}
+
+pub fn Run.course(self, stations: [Station]) -> Course? {
+  Course(try @ends().span(stations), @report)
+}
+
+pub fn Run.fits(self, stations: [Station]) -> Bool {
+  @course(stations) is some(course) and course.fits()
 }
 
 // A run that no longer counts stays in the log, so that people can see why a gap has come back.
@@ -101,7 +123,7 @@ pub State is saved_state.Stored {
     are_traced = streets.all_changes(before.streets, (street_id, old_street, new_street) => {
       (previous, current) = (old_street else return true, new_street else return true)
       next = (copy street_id, before.corrections.count_under(street_id))
-      current.plan == previous.plan or (corrections.has(next) and not before.corrections.has(next))
+      current == previous or (corrections.has(next) and not before.corrections.has(next))
     })
 
     kept_traces = tx.keeps_rule("a street's plan never changes without a new entry", are_traced)
@@ -122,6 +144,32 @@ pub State is saved_state.Stored {
     kept_entries =
       tx.keeps_rule("an entry says who changed what, and only goes with its street", are_true)
     proved require kept_entries
+
+    stay_themselves = streets.all_changes(before.streets, (street_id, old_street, new_street) => {
+      (previous, current) = (old_street else return true, new_street else return true)
+      next = (copy street_id, before.corrections.count_under(street_id))
+      if corrections.get(next)?.action is some(:renamed(_)) {
+        moves_nothing(previous.stations(), current.stations())
+      } else {
+        current == previous or goes_by_names(previous.stations(), current.stations())
+      }
+    })
+
+    kept_manholes =
+      tx.keeps_rule("only an edit moves a manhole, and an edit goes by names", stay_themselves)
+    proved require kept_manholes
+
+    are_as_meant = runs.all_changes(before.runs, ((street_id, _), old_run, new_run) => {
+      if old_run is not none { return true }
+      added = new_run else return true
+      streets.get(street_id) is some(street) and is_as_meant(added, street)
+    })
+
+    kept_meaning = tx.keeps_rule(
+      "a new run fits one pipe, and is tied to the manholes that it names",
+      are_as_meant,
+    )
+    proved require kept_meaning
 
     in_own_name = runs.all_new_values(before.runs, it => it.crew_id, id => id == tx.user_id)
     kept_own_name = tx.keeps_rule("nobody logs a run in another crew's name", in_own_name)
@@ -185,16 +233,16 @@ pub State is saved_state.Stored {
     new_runs_fit = runs.all_changes(before.runs, ((street_id, _), _, new_run) => {
       saved = new_run else return true
       not saved.counts()
-        or (streets.get(street_id) is some(street) and saved.report.fits_street(street.plan))
+        or (streets.get(street_id) is some(street) and saved.fits(street.stations()))
     })
 
-    kept_new_runs = checks.keeps_rule("a run that counts fits a pipe of its street", new_runs_fit)
+    kept_new_runs = checks.keeps_rule("a run that counts fits between its manholes", new_runs_fit)
     proved require kept_new_runs
 
     old_runs_fit = streets.all_changes(before.streets, (street_id, old_street, new_street) => {
       if old_street is none { return true }  // Its runs are new too, so the rule above has them.
       street = new_street else return runs.keys_in(:under(street_id)).is_empty()
-      after.first_misfit(street_id, street.plan) is none
+      after.first_misfit(street_id, street) is none
     })
 
     kept_old_runs =
@@ -210,13 +258,35 @@ pub State is saved_state.Stored {
   }
 }
 
-// Every run that's neither withdrawn nor struck out is in a street, and fits one of its pipes.
+// Every run that's neither withdrawn nor struck out is in a street, and fits between its manholes.
 spec fn State.every_run_fits(self) -> Bool {
   every key: (Text, Text) {
     if @runs.row(key) is some(saved) and saved.withdrawn_at is none and saved.strike is none {
-      @streets.row(key.0) is some(street) and street.plan.pipes().any(it => saved.report.fits(it))
+      @streets.row(key.0) is some(street)
+        and saved.ends().span(street.stations()) is some(span)
+        and Course(span, saved.report).fits()
     }
   }
+}
+
+fn is_as_meant(added: Run, street: Street) -> Bool {
+  (stations, report, ends) = (street.stations(), added.report, added.ends())
+  report.fits_street(street.plan)
+    and with_name(stations, report.from)?.tag.id == ends.from
+    and with_name(stations, report.toward)?.tag.id == ends.toward
+}
+
+// Whether every manhole is just as far down the street as it was.
+fn moves_nothing(before: [Station], after: [Station]) -> Bool {
+  before.all(it => with_id(after, it.tag.id)?.at == with_id(before, it.tag.id)?.at)
+}
+
+// Whether each name that stays is the same manhole, and each new name is another.
+fn goes_by_names(before: [Station], after: [Station]) -> Bool {
+  after.all(it => match with_name(before, it.name) {
+    some(earlier) => it.tag.id == earlier.tag.id
+    none => with_id(before, it.tag.id) is none
+  })
 }
 
 // Whether anyone but this member has a name that looks like this one.
@@ -236,10 +306,10 @@ pub fn State.is_name_taken(self, name: Str, member_id: Str) -> Bool {
   false
 }
 
-// Returns a run that counts in this street, and wouldn't fit it if it had this plan.
-pub fn State.first_misfit(self, street_id: Str, proposed: Plan) -> Run? {
-  logged = @runs.all().under(street_id).values()
-  logged.first_where(saved => saved.counts() and not saved.report.fits_street(proposed))
+// Returns a run that counts in this street, and wouldn't fit it if it were like this.
+pub fn State.first_misfit(self, street_id: Str, proposed: Street) -> Run? {
+  (logged, stations) = (@runs.all().under(street_id).values(), proposed.stations())
+  logged.first_where(saved => saved.counts() and not saved.fits(stations))
 }
 
 // Returns the position of the first manhole whose name looks like that of one above it.

@@ -21,9 +21,14 @@ fn entry(supervisor_id: Str, before: Plan, after: Plan) -> Correction {
 
 // Gives a street a new plan, with the entry that Bo would have to make for it.
 fn correct(edit current: State, id: Str, plan: Plan) {
+  revise(edit current, id, :edited, Street { plan })
+}
+
+fn revise(edit current: State, id: Str, action: Action, street: Street) {
   before = current.streets.get(id)?.plan else panic("it's in the sample")
-  current.corrections.put((id, current.corrections.count_under(id)), entry("bo", before, plan))
-  current.streets.put(id, Street { plan })
+  made = Correction { ..entry("bo", before, street.plan), action }
+  current.corrections.put((id, current.corrections.count_under(id)), made)
+  current.streets.put(id, street)
 }
 
 fn remove_mill_road(edit current: State) {
@@ -157,7 +162,7 @@ test "a run is never rewritten, and is only removed with its street" {
   expect not is_allowed("ann", :crew, current => current.runs.remove(("mill", "1")))
 }
 
-test "a run that counts fits a pipe of its street" {
+test "a new run fits a pipe of its street" {
   misfit = Run { ..run_by("bo"), report: each(report("B>A", 40.1), report("A>C", 1)) }
   expect not is_allowed("bo", :crew, current => current.runs.put(("mill", "3"), misfit))
   expect not is_allowed("bo", :crew, current => current.runs.put(("nowhere", "3"), run_by("bo")))
@@ -173,4 +178,38 @@ test "no change to a street leaves a run without its pipe" {
 
   expect is_allowed("bo", :admin, current => correct(edit current, "mill", changed)) == is_fine
   expect not is_allowed("bo", :admin, current => current.streets.remove("mill"))
+}
+
+test "only an edit moves a manhole, and an edit goes by names" {
+  renamed = Street { plan: mill_road() }.renamed(1, "X")
+  var moved = copy renamed, swapped = copy renamed
+  moved.plan.legs[2].length = 61
+  swapped.tags.swap(0, 1)
+  attempts: List<(Action, Street, Bool)> = [
+    (:renamed(1), renamed, true),
+    (:renamed(1), moved, false),
+    (:renamed(1), swapped, false),
+    (:renamed(1), Street { plan: renamed.plan }, false),
+    (:edited, Street { plan: renamed.plan }, true),
+    (:edited, renamed, false),
+    (:edited, Street { ..swapped, plan: Plan { ..mill_road(), name: "Mill Way" } }, false),
+  ]
+
+  for (action, street, is_fine) in attempts {
+    expect is_allowed("bo", :admin, current => revise(edit current, "road", action, street))
+      == is_fine
+  }
+
+  unlisted = Street { ..swapped, plan: mill_road() }
+  expect not is_allowed("bo", :admin, current => current.streets.put("road", unlisted))
+}
+
+fn ends(from: Str, toward: Str) -> Ends {
+  Ends { from: ManholeId { first_name: from }, toward: ManholeId { first_name: toward } }
+}
+
+test "a run is tied to the manholes that it names, for good" {
+  (meant, is_fine) = each((ends("A", "B"), true), (ends("B", "A"), false), (ends("A", "C"), false))
+  expect may_put("bo", :crew, "3", Run { ..run_by("bo"), meant }) == is_fine
+  expect not may_put("ann", :admin, "1", Run { ..run_by("ann"), meant })
 }

@@ -3,14 +3,15 @@ import calls { Edit, Seen }
 import unicode
 import server/backend { Staff, Tx, User }
 import ../share/plan { Leg, Plan, meters }
+import ../share/street { Action, Street, with_id }
 import ./access
 import ./account
 import ./naming
 import ./runs
 import ./sample
-import ./state { Correction, Run, State, Street }
+import ./state { Correction, Run, State }
 
-export query plan_of(_user: User, db: State, id: Text) -> Plan { access.street(db, id) }
+export query plan_of(_user: User, db: State, id: Text) -> Plan { access.street(db, id).plan }
 
 // Returns the new street's id.
 export mutation add(_: Staff, edit db: State, edit tx: Tx, typed: Plan) -> Text {
@@ -43,26 +44,52 @@ export mutation correct(
   change: Edit<Plan>,
 ) -> Plan {
   before = access.street(db, id)
-  corrected = checked(db, id, change.over(before))
+  corrected = checked(db, id, change.over(before.plan))
 
   // A row that was removed and typed in again has a new id, but the street is just as it was.
-  if corrected.name == before.name and corrected.pipes() == before.pipes() { return before }
-
-  if db.first_misfit(id, corrected) is some(Run { report, crew_id, .. }) {
-    whose = "{account.name_of(db, crew_id)}'s run of {meters(report.distance)}"
-    fail calls.invalid(
-      "{whose} from {report.from} toward {report.toward} would no longer fit. Leave that pipe as it was, or first have the run withdrawn or struck out."
-    )
+  if corrected.name == before.plan.name and corrected.pipes() == before.plan.pipes() {
+    return before.plan
   }
 
-  entry = Correction { supervisor_id: tx.user_id, corrected_at: tx.now, before, after: corrected }
-  db.corrections.insert((id, db.corrections.count_under(id)), entry)
-  db.streets.put(id, Street { plan: corrected })
+  save_correction(edit db, tx, id, :edited, before.edited(corrected))
   corrected
 }
 
+// Every change to a street comes through here, and is refused if it would upset a run that counts.
+pub fn save_correction(edit db: State, tx: Tx, id: Str, action: Action, after: Street) {
+  before = access.street(db, id)
+  if db.first_misfit(id, after) is some(misfit) {
+    fail calls.invalid(
+      "{described(db, before, misfit)} would no longer fit. Leave that pipe as it was, or first have the run withdrawn or struck out."
+    )
+  }
+
+  entry = Correction {
+    supervisor_id: tx.user_id,
+    corrected_at: tx.now,
+    before: before.plan,
+    after: after.plan,
+    action,
+  }
+
+  db.corrections.insert((id, db.corrections.count_under(id)), entry)
+  db.streets.put(id, after)
+}
+
+// The log has the names that the crew entered, and the supervisor's form has today's.
+fn described(db: State, street: Street, saved: Run) -> Text {
+  (report, ends, stations) = (saved.report, saved.ends(), street.stations())
+  from = both_names(report.from, with_id(stations, ends.from)?.name)
+  toward = both_names(report.toward, with_id(stations, ends.toward)?.name)
+  "{account.name_of(db, saved.crew_id)}'s run of {meters(report.distance)} from {from} toward {toward}"
+}
+
+fn both_names(entered: Str, today: Text?) -> Text {
+  if today is some(name) and name != entered { "{entered} (now {name})" } else { entered }
+}
+
 export mutation delete(_: Staff, edit db: State, edit tx: Tx, id: Text, seen: Seen<Plan>) {
-  street = access.street(db, id)
+  street = access.street(db, id).plan
   seen.check_unchanged(street)
   if not access.may_delete_street(db, tx.user_id, id) {
     fail calls.forbidden("Another crew has logged a run in {street.name}, so it has to stay.")

@@ -1,8 +1,6 @@
 // Each street's summary. It's worked out from the runs at every read, so it can't fall behind them.
 import server/backend { User }
-import ../share/course { Course, Span }
-import ../share/plan { Plan }
-import ../share/run { Report }
+import ../share/course { Course }
 import ../share/survey { Survey }
 import ./access
 import ./corrections { Signature, last_signature }
@@ -46,27 +44,18 @@ fn survey_of(db: State, street_id: Str) -> Survey {
   claim succeeds == (db.streets.row(street_id) is not none)
   claim if succeeds { is_true_to_the_log(result, db, street_id) }
 
-  street = access.street(db, street_id)
-  Survey.of(street, placed(street, counted_reports(db, street_id)))
-}
-
-fn placed(street: Plan, reports: [Report]) -> List<Course> {
-  sections = street.sections()
-  reports.map(report => {
-    section = sections.first_where(it => report.is_in(it.pipe)) else panic("a run that counts fits")
-    (top, bottom) = (section.top, section.bottom())
-    (start, goal) = if report.from == section.pipe.upper { (top, bottom) } else { (bottom, top) }
-    Course(Span { start, goal }, report)
-  })
+  Survey.of(access.street(db, street_id).plan, counted_courses(db, street_id))
 }
 
 // The oldest comes first.
-fn counted_reports(db: State, street_id: Str) -> List<Report> {
+fn counted_courses(db: State, street_id: Str) -> List<Course> {
   claim succeeds == (db.streets.row(street_id) is not none)
   claim if succeeds { are_the_standing_runs(result, db, street_id) }
 
+  stations = access.street(db, street_id).stations()
   access.runs(db, street_id).filter_map(((_, saved)) => {
-    if saved.counts() { some(copy saved.report) } else { none }
+    if not saved.counts() { return none }
+    some(saved.course(stations) else panic("a run that counts keeps its manholes"))
   })
 }
 
@@ -74,24 +63,27 @@ fn counted_reports(db: State, street_id: Str) -> List<Report> {
 
 spec fn is_true_to_the_log(found: Survey, db: State, street_id: Str) -> Bool {
   street = db.streets.row(street_id) else return false
-  any reports: List<Report> {
-    are_the_standing_runs(reports, db, street_id)
-      and found == Survey.of(street.plan, placed(street.plan, reports))
+  any courses: List<Course> {
+    are_the_standing_runs(courses, db, street_id) and found == Survey.of(street.plan, courses)
   }
 }
 
-// Whether these are the reports of just the street's runs that are neither withdrawn nor struck
+// Whether these are the courses of just the street's runs that are neither withdrawn nor struck
 // out.
-spec fn are_the_standing_runs(reports: [Report], db: State, street_id: Str) -> Bool {
+spec fn are_the_standing_runs(courses: [Course], db: State, street_id: Str) -> Bool {
   every id: Text {
-    if standing_run(db, street_id, id) is some(report) { reports.has(report) }
+    if standing_run(db, street_id, id) is some(course) { courses.has(course) }
   }
-    and every report in reports {
-      any id: Text { standing_run(db, street_id, id) == report }
+    and every course in courses {
+      any id: Text { standing_run(db, street_id, id) == course }
     }
 }
 
-spec fn standing_run(db: State, street_id: Str, id: Str) -> Report? {
-  saved = try db.runs.row((street_id, id))
-  if saved.withdrawn_at is none and saved.strike is none { saved.report } else { none }
+spec fn standing_run(db: State, street_id: Str, id: Str) -> Course? {
+  (saved, street) = (try db.runs.row((street_id, id)), try db.streets.row(street_id))
+  if saved.withdrawn_at is none and saved.strike is none {
+    saved.course(street.stations())
+  } else {
+    none
+  }
 }
