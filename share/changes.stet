@@ -7,11 +7,13 @@ pub type Change =
   | added(Pipe)
   | removed(Pipe)
   | resized(pipe: Pipe, to: Length)
+  | put_in(above: Pipe, below: Pipe)
   | manhole_renamed(from: Text, to: Text)
 
 pub fn made_by(action: Action, before: Plan, after: Plan) -> List<Change> {
   match action {
     :edited => between(before, after)
+    :put_in(position) => [:put_in(after.pipes()[position - 1], after.pipes()[position])]
     :renamed(position) => [
       :manhole_renamed(before.manholes()[position], after.manholes()[position]),
     ]
@@ -80,7 +82,7 @@ spec fn was_made(change: Change, before: Plan, after: Plan) -> Bool {
     :resized(pipe, to) => to != pipe.length
       and before.pipes().has(pipe)
       and after.pipes().has(Pipe { ..pipe, length: to })
-    :manhole_renamed(_, _) => false
+    :put_in(_, _) | :manhole_renamed(_, _) => false
   }
 }
 

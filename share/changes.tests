@@ -50,7 +50,7 @@ fn small_streets() -> List<Plan> {
 
 fn gain(change: Change) -> Meters {
   match change {
-    :renamed(_, _) | :manhole_renamed(_, _) => 0
+    :renamed(_, _) | :put_in(_, _) | :manhole_renamed(_, _) => 0
     :added(it) => it.length
     :removed(it) => -it.length
     :resized(it, to) => to - it.length

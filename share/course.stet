@@ -16,6 +16,7 @@ pub fn Course.new(span: Span, report: Report) -> Course {
 pub fn Span.is_down(self) -> Bool { @start < @goal }
 pub fn Span.top(self) -> Meters { min(@start, @goal) }
 pub fn Span.bottom(self) -> Meters { max(@start, @goal) }
+pub fn Span.has_inside(self, at: Meters) -> Bool { @top() < at < @bottom() }
 
 pub fn Span.takes_in(self, section: Section) -> Bool {
   @top() <= section.top and section.bottom() <= @bottom()

@@ -1,14 +1,14 @@
 // A street's plan, with what tells its manholes apart when their names change. A new era begins
 // each time that one is put in or renamed, and within an era everything goes by names.
 import ./course { Span }
-import ./plan { Manhole, Meters, Plan }
+import ./plan { Leg, Length, Manhole, Meters, Plan, max_pipes }
 
 // No two manholes have had the same name in the same era.
 pub data ManholeId { first_name: Manhole, era: Int = 0 }
 
 // A form sends back the version of what was chosen, since a name may have gone to another manhole
-// meanwhile. It's the era in which the manhole got its name.
-pub data Tag { id: ManholeId, name_version: Int }
+// meanwhile. These are the eras in which the manhole got its name, and the pipe below it got both.
+pub data Tag { id: ManholeId, name_version: Int, pipe_version: Int }
 
 // All of a Plan comes from the supervisor's form, so anything else about a street goes beside it.
 // There's a tag for each manhole from the top down, or none at all until the first correction.
@@ -23,7 +23,7 @@ fn are_tags_of(tags: [Tag], street: Plan, era: Int) -> Bool {
 }
 
 // How a correction was made. A position is a manhole's in the new plan, where the top one's is 0.
-pub type Action = edited | renamed(position: Int)
+pub type Action = edited | put_in(position: Int) | renamed(position: Int)
 
 // A manhole as it is today. `at` is how far down the street it is.
 pub data Station { name: Manhole, at: Meters, tag: Tag }
@@ -38,8 +38,14 @@ pub fn Street.stations(self) -> List<Station> {
   })
 }
 
+pub fn Street.pipe_version(self, pipe: Int) -> Int {
+  require 0 <= pipe < @plan.legs.size
+
+  if @tags.is_empty() { 0 } else { @tags[pipe].pipe_version }
+}
+
 fn new_tag(name: Manhole, era: Int) -> Tag {
-  Tag { id: ManholeId { first_name: name, era }, name_version: era }
+  Tag { id: ManholeId { first_name: name, era }, name_version: era, pipe_version: era }
 }
 
 // The manholes that a run started from and headed for.
@@ -58,10 +64,26 @@ pub fn Ends.span(self, stations: [Station]) -> Span? {
   Span { start: (try with_id(stations, @from)).at, goal: (try with_id(stations, @toward)).at }
 }
 
+// Whether some manhole is between these two that wasn't before.
+pub fn Ends.are_parted(self, before: [Station], after: [Station]) -> Bool {
+  (was, now) = (@span(before) else return false, @span(after) else return false)
+  after.any(
+    it => now.has_inside(it.at)
+      and not (with_id(before, it.tag.id) is some(earlier) and was.has_inside(earlier.at))
+  )
+}
+
 // An edit goes by names, so there a new name is another manhole.
 pub fn Street.edited(self, plan: Plan) -> Street {
   stations = @stations()
-  tags = plan.manholes().map(name => with_name(stations, name)?.tag else new_tag(name, @era))
+  (names, old_pipes) = (plan.manholes(), @plan.pipes())
+  tags = List.filled_by(names.size, position => {
+    tag = with_name(stations, names[position])?.tag else return new_tag(names[position], @era)
+    has_same_pipe =
+      old_pipes.any(it => it.upper == names[position] and it.lower == names.get(position + 1))
+    if has_same_pipe { tag } else { Tag { ..tag, pipe_version: @era } }
+  })
+
   Street { plan, era: @era, tags }
 }
 
@@ -73,5 +95,29 @@ pub fn Street.renamed(self, position: Int, name: Manhole) -> Street {
   era = @era + 1
   var tags = @stations().map(it => copy it.tag)
   tags[position].name_version = era
+  tags[position].pipe_version = era
+  if position > 0 { tags[position - 1].pipe_version = era }
   Street { plan, era, tags }
+}
+
+// Splits a pipe by a manhole that's `distance` below its upper one.
+pub fn Street.split(self, pipe: Int, distance: Length, name: Manhole) -> Street {
+  require 0 <= pipe < @plan.legs.size < max_pipes and distance < @plan.legs[pipe].length
+
+  era = @era + 1
+  var legs: List<Leg> = copy @plan.legs
+  legs[pipe].length -= distance
+  legs.insert(pipe, Leg { id: unused_leg_id(legs, era), length: distance, manhole: name })
+  var tags = @stations().map(it => copy it.tag)
+  tags[pipe].pipe_version = era
+  tags.insert(pipe + 1, new_tag(name, era))
+  Street { plan: Plan { ..@plan, legs }, era, tags }
+}
+
+// An open form matches rows by their ids, so a new row mustn't get one that another has had. The
+// form's own are never negative.
+fn unused_leg_id(legs: [Leg], era: Int) -> Int {
+  var id = -era
+  while legs.any(it => it.id == id) { id -= 1 }
+  id
 }

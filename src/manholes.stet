@@ -2,11 +2,48 @@
 import calls
 import unicode
 import server/backend { Staff, Tx }
-import ../share/plan { Manhole }
+import ../share/plan { Manhole, Meters, Pipe, max_pipes, meters }
 import ../share/street { Street }
 import ./access
 import ./state { State }
-import ./streets { save_correction }
+import ./streets { pipe_has_changed, save_correction }
+
+// `pipe` and `version` are as the supervisor saw them, and `from` is the end that they measured
+// from.
+export mutation put_in(
+  _: Staff,
+  edit db: State,
+  edit tx: Tx,
+  street_id: Text,
+  pipe: Pipe,
+  version: Int,
+  name: Manhole,
+  distance: Meters,
+  from: Manhole,
+) {
+  street = access.street(db, street_id)
+  position = street.plan.pipes().find(pipe) else fail pipe_has_changed()
+  if street.pipe_version(position) != version { fail pipe_has_changed() }
+  if street.plan.legs.size == max_pipes {
+    fail calls.invalid(
+      "{street.plan.name} already has {max_pipes} pipes, which is the most that a street can have."
+    )
+  }
+
+  if pipe.opposite(from) is none {
+    fail calls.invalid("Choose the end that you measured from.", field: "from")
+  }
+
+  if not (0 < distance < pipe.length) {
+    message = "The manhole has to be inside the pipe. Enter more than 0 m and less than {meters(pipe.length)}."
+    fail calls.invalid(message, field: "distance")
+  }
+
+  from_upper = if from == pipe.upper { distance } else { pipe.length - distance }
+  split = street.split(position, from_upper, unicode.trim(name))
+  check_names(split)
+  save_correction(edit db, tx, street_id, :put_in(position + 1), split)
+}
 
 // If the manhole already has exactly this name, this changes nothing and returns false.
 export mutation rename(

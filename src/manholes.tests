@@ -1,7 +1,7 @@
 // The first of these call the server directly, as anyone could. The rest use the page.
 import calls { Edit }
 import server/scenarios { TestClient, anonymous }
-import ../share/plan { mill_lane }
+import ../share/plan { Leg, Length, Pipe, Plan, mill_lane }
 import ../share/run { report }
 import ./account { joined, signed_in }
 import ./corrections
@@ -21,6 +21,101 @@ fn pipes_of(reader: TestClient, street_id: Str) -> List<Text> {
 
 fn correction_count(reader: TestClient, street_id: Str) -> Int {
   reader.send(Server.corrections.list(street_id)).size
+}
+
+pub fn pipe(route: Str, length: Length) -> Pipe {
+  (upper, some(lower)) = route.cut('>') else panic("a route has a >")
+  Pipe { upper, lower, length }
+}
+
+// Returns a supervisor, and the sample street's id.
+fn sample_street() -> (TestClient, Text) {
+  (sue, _) = invited("sue", :supervisor)
+  (copy sue, sue.send(Server.streets.load_sample()))
+}
+
+// Saves the street with these manholes below MH1 in place of its first `count` pipes.
+fn edit_top(sue: TestClient, id: Str, count: Int, top: [(Length, Text)]) {
+  before = sue.send(Server.streets.plan_of(id))
+  legs = List.filled_by(top.size, i => Leg { id: 100 + i, length: top[i].0, manhole: top[i].1 })
+  after = Plan { ..before, legs: legs + before.legs[count..] }
+  _ = sue.send(Server.streets.correct(id, Edit.of(before, after)))
+}
+
+test "a pipe is split twice under one run, and an edit can move those manholes or take them out" {
+  play(() => {
+    (sue, id) = sample_street()
+    unseen: Meters = 85
+    sue.send(Server.manholes.put_in(id, pipe("MH1>MH2", 42), 0, "MH1A", 12, "MH1"))
+    sue.send(Server.manholes.put_in(id, pipe("MH1A>MH2", 30), 1, " MH1B ", 10, "MH1A"))
+    inked: List<Text> = ["MH1 to MH1A 0.0 1", "MH1A to MH1B 0.0 1", "MH1B to MH2 0.0 1"]
+    expect pipes_of(sue, id)[..3] == inked
+    expect sue.send(Server.streets.plan_of(id)).legs[..3].map(it => it.length) == [12, 10, 20]
+    expect sue.send(Server.surveys.of_street(id)).unseen() == unseen
+
+    expect edit_top(sue, id, 3, [(13, "MH1A"), (10, "MH1B"), (20, "MH2")]) fails e
+      and e.message.starts_with("sue's run of 42.0 m from MH1 toward MH2 would no longer fit.")
+    edit_top(sue, id, 3, [(13, "MH1A"), (9, "MH1B"), (20, "MH2")])
+    expect pipes_of(sue, id)[..3] == inked
+    expect sue.send(Server.surveys.of_street(id)).unseen() == unseen
+
+    edit_top(sue, id, 3, [(42, "MH2")])
+    expect pipes_of(sue, id)[0] == "MH1 to MH2 0.0 1" and correction_count(sue, id) == 4
+    expect sue.send(Server.surveys.of_street(id)).unseen() == unseen
+  })
+}
+
+test "an edit can't put another manhole in a run's way, or take out one that a run ends at" {
+  play(() => {
+    (sue, id) = sample_street()
+    in_the_way = "toward MH2 would have another manhole in its way."
+    expect edit_top(sue, id, 1, [(12, "X"), (30, "MH2")]) fails e and e.message.contains(in_the_way)
+    sue.send(Server.manholes.put_in(id, pipe("MH1>MH2", 42), 0, "MH1A", 12, "MH1"))
+    expect edit_top(sue, id, 2, [(12, "X"), (30, "MH2")]) fails e and e.message.contains(in_the_way)
+
+    run_id = logged(sue, id, report(each("MH1>MH1A", "MH1A>MH2"), 0))
+    expect edit_top(sue, id, 2, [(42, "MH2")]) fails e and e.message.contains("would no longer fit")
+    expect correction_count(sue, id) == 1
+    _ = sue.send(Server.runs.withdraw(id, run_id))
+    edit_top(sue, id, 2, [(42, "MH2")])
+  })
+}
+
+test "only a supervisor puts in a manhole, strictly inside a pipe and with a name of its own" {
+  play(() => {
+    (sue, id) = sample_street()
+    third = pipe("MH3>MH4", 64)
+    putting = Server.manholes.put_in(id, third, 0, "X", 63.9, "MH3")
+    expect joined("ann").send(putting) fails e and e.kind is :forbidden
+    expect anonymous().send(putting) fails e and e.kind is :signed_out
+    for distance in [Meters(0), 64, 64.1, -1, -900_000_000_000_000_000] {
+      expect sue.send(
+        Server.manholes.put_in(id, third, 0, "X", distance, each("MH3", "MH4"))
+      ) fails e and e.message.ends_with("Enter more than 0 m and less than 64.0 m.")
+    }
+
+    expect sue.send(Server.manholes.put_in(id, third, 0, "mh5", 30, "MH3")) fails e
+      and e.message == "Another manhole has this name. Crews need to tell them apart."
+    expect sue.send(Server.manholes.put_in(id, third, 0, "X", 30, "MH5")) fails e
+      and e.message == "Choose the end that you measured from."
+    expect correction_count(sue, id) == 0
+
+    sue.send(putting)
+    expect sue.send(Server.corrections.list(id)).flat_map(it => copy it.changes)
+      == [:put_in(pipe("MH3>X", 63.9), pipe("X>MH4", 0.1))]
+  })
+}
+
+test "a manhole can make a street's fiftieth pipe, and no more" {
+  play(() => {
+    admin = signed_in("admin")
+    legs = List.filled_by(49, i => Leg { id: -1 - i, length: 10, manhole: "{i + 1}" })
+    id = admin.send(Server.streets.add(Plan { name: "Long Road", top_manhole: "0", legs }))
+    admin.send(Server.manholes.put_in(id, pipe("0>1", 10), 0, "X", 5, "0"))
+    expect admin.send(Server.manholes.put_in(id, pipe("1>2", 10), 0, "Y", 5, "1")) fails e
+      and e.message == "Long Road already has 50 pipes, which is the most that a street can have."
+    expect correction_count(admin, id) == 1
+  })
 }
 
 test "runs stay with their manholes, even if those swap names" {
@@ -57,8 +152,7 @@ test "an edit goes by today's names, and a name that it brings back is another m
 
 test "only a supervisor renames a manhole, to a name of its own, and the same name lists nothing" {
   play(() => {
-    (sue, _) = invited("sue", :supervisor)
-    id = sue.send(Server.streets.load_sample())
+    (sue, id) = sample_street()
     renaming = Server.manholes.rename(id, "MH3", 0, "X")
     expect joined("ann").send(renaming) fails e and e.kind is :forbidden
     expect anonymous().send(renaming) fails e and e.kind is :signed_out

@@ -148,7 +148,7 @@ pub State is saved_state.Stored {
     stay_themselves = streets.all_changes(before.streets, (street_id, old_street, new_street) => {
       (previous, current) = (old_street else return true, new_street else return true)
       next = (copy street_id, before.corrections.count_under(street_id))
-      if corrections.get(next)?.action is some(:renamed(_)) {
+      if corrections.get(next)?.action is some(:put_in(_) | :renamed(_)) {
         moves_nothing(previous.stations(), current.stations())
       } else {
         current == previous or goes_by_names(previous.stations(), current.stations())
@@ -158,6 +158,19 @@ pub State is saved_state.Stored {
     kept_manholes =
       tx.keeps_rule("only an edit moves a manhole, and an edit goes by names", stay_themselves)
     proved require kept_manholes
+
+    stay_together = streets.all_changes(before.streets, (street_id, old_street, new_street) => {
+      (previous, current) = (old_street else return true, new_street else return true)
+      next = (copy street_id, before.corrections.count_under(street_id))
+      corrections.get(next)?.action != :edited
+        or after.first_parted(street_id, previous, current) is none
+    })
+
+    kept_together = tx.keeps_rule(
+      "no edit puts another manhole between those of a run that counts",
+      stay_together,
+    )
+    proved require kept_together
 
     are_as_meant = runs.all_changes(before.runs, ((street_id, _), old_run, new_run) => {
       if old_run is not none { return true }
@@ -310,6 +323,12 @@ pub fn State.is_name_taken(self, name: Str, member_id: Str) -> Bool {
 pub fn State.first_misfit(self, street_id: Str, proposed: Street) -> Run? {
   (logged, stations) = (@runs.all().under(street_id).values(), proposed.stations())
   logged.first_where(saved => saved.counts() and not saved.fits(stations))
+}
+
+// Returns a run that counts in this street, and that this change puts another manhole into.
+pub fn State.first_parted(self, street_id: Str, before: Street, after: Street) -> Run? {
+  (logged, was, now) = (@runs.all().under(street_id).values(), before.stations(), after.stations())
+  logged.first_where(saved => saved.counts() and saved.ends().are_parted(was, now))
 }
 
 // Returns the position of the first manhole whose name looks like that of one above it.

@@ -213,3 +213,12 @@ test "a run is tied to the manholes that it names, for good" {
   expect may_put("bo", :crew, "3", Run { ..run_by("bo"), meant }) == is_fine
   expect not may_put("ann", :admin, "1", Run { ..run_by("ann"), meant })
 }
+
+test "a manhole comes between those of a run that counts only by being put in, and moves no other" {
+  split = Street { plan: mill_lane() }.split(0, 10, "X")
+  var moved = copy split
+  moved.plan.legs[0].length = 11
+  expect is_allowed("bo", :admin, current => revise(edit current, "mill", :put_in(1), split))
+  expect not is_allowed("bo", :admin, current => revise(edit current, "mill", :put_in(1), moved))
+  expect not is_allowed("bo", :admin, current => correct(edit current, "mill", split.plan))
+}

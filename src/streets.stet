@@ -64,6 +64,12 @@ pub fn save_correction(edit db: State, tx: Tx, id: Str, action: Action, after: S
     )
   }
 
+  if action is :edited and db.first_parted(id, before, after) is some(parted) {
+    fail calls.invalid(
+      "{described(db, before, parted)} would have another manhole in its way. To put one in and keep the runs, go to Manholes."
+    )
+  }
+
   entry = Correction {
     supervisor_id: tx.user_id,
     corrected_at: tx.now,
@@ -74,6 +80,10 @@ pub fn save_correction(edit db: State, tx: Tx, id: Str, action: Action, after: S
 
   db.corrections.insert((id, db.corrections.count_under(id)), entry)
   db.streets.put(id, after)
+}
+
+pub fn pipe_has_changed() -> calls.CallError {
+  calls.invalid("That pipe has changed since you chose it. Choose the pipe again.", field: "pipe")
 }
 
 // The log has the names that the crew entered, and the supervisor's form has today's.

@@ -128,6 +128,7 @@ pub fn change(made: Change) -> Text {
     :added(pipe) => "{pipe.name()}, of {meters(pipe.length)}, was added."
     :removed(pipe) => "{pipe.name()}, of {meters(pipe.length)}, was removed."
     :resized(pipe, to) => "{pipe.name()} went from {meters(pipe.length)} to {meters(to)}."
+    :put_in(above, below) => "Manhole {above.lower} was put in, {meters(above.length)} from {above.upper} and {meters(below.length)} from {below.lower}."
     :manhole_renamed(from, to) => "Manhole {from} was renamed {to}."
   }
 }
