@@ -1,13 +1,14 @@
 // The first of these call the server directly, as anyone could. The rest use the page.
 import calls { Edit }
-import server/scenarios { TestClient, anonymous }
+import test_tabs { BrowserTab, css }
+import server/scenarios { TestClient, anonymous, becomes_true, kill, start }
 import ../share/plan { Leg, Length, Pipe, Plan, mill_lane }
 import ../share/run { report }
 import ./account { joined, signed_in }
 import ./corrections
 import ./main { play }
 import ./people { invited }
-import ./runs { logged }
+import ./runs { column, logged }
 import ./streets { add_mill_lane }
 import ./surveys
 
@@ -182,5 +183,129 @@ test "a manhole isn't renamed if it has been renamed since it was chosen, but it
     expect admin.send(late) fails e
       and e.message == "That manhole has changed since you chose it. Choose it again."
     expect correction_count(admin, id) == 2 and admin.send(Server.manholes.rename(id, "A", 0, "Y"))
+  })
+}
+
+// ## The summary and the log
+
+fn texts_in_pipe(tab: BrowserTab, number: Int, selector: Str) -> List<Text> {
+  tab.texts(css("#pipe-{number} {selector}"))
+}
+
+const red = ".annotation:not(.is-minor)"
+const gray = ".annotation.is-minor"
+
+fn listed_runs(tab: BrowserTab) -> List<Text> { tab.texts(css("tbody .card-top")) }
+
+fn downloaded(tab: BrowserTab) -> List<Text> {
+  tab.click("Download")
+  file = copy tab.downloads().last() else panic("it was just downloaded")
+  file.text().replace(`"`, "").lines()[1..].map(line => Text(line))
+}
+
+test "a run that went beyond a new manhole is in both pipes, and in the log once" with test_tabs {
+  play(() => {
+    (sue, id) = sample_street()
+    sue.send(Server.manholes.put_in(id, pipe("MH2>MH3", 56.5), 0, "MH2A", 10, "MH2"))
+    tab = sue.open_tab("/")
+    expect texts_in_pipe(tab, 2, ".caption > *")
+      == ["MH2 to MH2A 10.0 m", "Seen right through from MH2.", "1 run"]
+    expect texts_in_pipe(tab, 2, ".annotation") == []
+    expect texts_in_pipe(tab, 3, ".caption > *")
+      == ["MH2A to MH3 46.5 m", "The runs met, and overlap by 2.5 m.", "2 runs"]
+    expect texts_in_pipe(tab, 3, gray) == ["Roots 11.4 m from MH2A, passed by a later run"]
+    expect texts_in_pipe(tab, 3, red) == ["Roots 37.6 m from MH3"]
+    expect tab.texts(css(".figures dd"))[3] == "9"
+
+    tab.click("2 runs in MH2A to MH3")
+    expect listed_runs(tab) == ["No. 3", "No. 2"]
+    tab.back()
+    tab.click("1 run in MH2 to MH2A")
+    expect tab.texts(css("tbody tr > *"))[..5]
+      == ["No. 2", "MH2 to MH2A MH2A to MH3", "MH2", "MH3", "21.4 m"]
+    expect tab.count(css(`.ink[style*="width: 100%"], .ink[style*="width: 24.52%"]`)) == 2
+
+    tab.visit("/streets/{id}/runs?search=MH2A")
+    expect listed_runs(tab) == ["No. 3", "No. 2"]
+    tab.visit("/streets/{id}/runs?sort=-pipe")
+    expect listed_runs(tab)[6..] == ["No. 3", "No. 2", "No. 1"]
+    tab.visit("/streets/{id}/runs?sort=pipe")
+    lines = downloaded(tab)
+    expect lines.map(line => line[..1].to_int() else 0) == [1, 2, 3, 4, 5, 6, 7, 8, 9]
+    expect lines[1].starts_with("2,MH2 to MH2A; MH2A to MH3,MH2,21.4,")
+      and lines[1].ends_with(",MH3")
+
+    tab.click("Withdraw run 2")
+    tab.click("Withdraw it")
+    tab.click("Summary")
+    expect tab.texts(css(".pipes .gap"))[..2] == ["10.0 m", "8.9 m"]
+    expect tab.has_text(css("h1"), "103.9 m of Tanners Row remains unseen")
+  })
+}
+
+test "runs that stopped right at a new manhole each stay in the pipe that they came along"
+    with test_tabs {
+  play(() => {
+    (sue, id) = sample_street()
+    sue.send(Server.manholes.put_in(id, pipe("MH4>MH5", 38.5), 0, "MH4A", 24, "MH4"))
+    tab = sue.open_tab("/")
+    expect texts_in_pipe(tab, 4, ".caption > *")
+      == ["MH4 to MH4A 24.0 m", "Seen right through from MH4.", "1 run"]
+    expect texts_in_pipe(tab, 5, ".caption > *")
+      == ["MH4A to MH5 14.5 m", "Seen right through from MH5.", "1 run"]
+    expect texts_in_pipe(tab, 4, red + `[style*="100%"]`) == ["Displaced joint 24.0 m from MH4"]
+    expect texts_in_pipe(tab, 5, red) == ["Displaced joint 14.5 m from MH5"]
+    expect tab.texts(css(".figures dd"))[2] == "4 of 7"
+  })
+}
+
+test "a run keeps its manhole when another takes its old name, and after a restart" with test_tabs {
+  play(() => {
+    (sue, id) = sample_street()
+    _ = sue.send(Server.manholes.rename(id, "MH3", 0, "SJ84974101"))
+    _ = sue.send(Server.manholes.rename(id, "MH5", 0, "MH3"))
+    if each(false, true) {
+      kill()
+      start([])
+    }
+
+    tab = sue.open_tab("/")
+    expect tab.texts(css("h1"))
+      == ["85.0 m of Tanners Row remains unseen, with the longest gap between SJ84974101 and MH4"]
+    expect texts_in_pipe(tab, 3, red).has("Collapse 9.5 m from MH4 Crown has fallen in")
+    expect texts_in_pipe(tab, 4, ".annotation")
+      == ["Displaced joint 24.0 m from MH4, 14.5 m from MH3"]
+
+    tab.click("2 runs in MH4 to MH3")
+    expect listed_runs(tab) == ["No. 7", "No. 6"]
+    tab.back()
+    tab.click("2 runs in SJ84974101 to MH4")
+    expect tab.texts(css("tbody tr > *"))[..5]
+      == ["No. 5", "SJ84974101 to MH4", "MH4", "MH3", "9.5 m"]
+    expect tab.texts(css("#corrections tbody li"))
+      == ["Manhole MH5 was renamed MH3.", "Manhole MH3 was renamed SJ84974101."]
+  })
+}
+
+test "a withdrawn run whose manhole was taken out isn't given to another of that name"
+    with test_tabs {
+  play(() => {
+    (id, admin) = (add_mill_lane(), signed_in("admin"))
+    _ = admin.send(Server.runs.withdraw(id, logged(admin, id, report("C>D", 5))))
+    shorter = Plan { ..mill_lane(), legs: mill_lane().legs[..2] }
+    _ = admin.send(Server.streets.correct(id, Edit.of(mill_lane(), shorter)))
+    tab = admin.open_tab("/streets/{id}/runs")
+    expect column(tab, 2)[0] == "C to D (taken out)"
+
+    // An edit alone goes by names, so it can be undone.
+    is_undone = each(true, false)
+    if is_undone {
+      _ = admin.send(Server.streets.correct(id, Edit.of(shorter, mill_lane())))
+    } else {
+      _ = admin.send(Server.manholes.rename(id, "B", 0, "D"))
+    }
+
+    tab.reload()
+    expect column(tab, 2)[0] == if is_undone { "C to D" } else { "C to D (taken out)" }
   })
 }

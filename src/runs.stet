@@ -2,6 +2,7 @@
 import calls
 import unicode
 import server/backend { Staff, Tx, User }
+import ../share/course { Span }
 import ../share/plan { Plan, meters }
 import ../share/run { Reason, Report }
 import ../share/street { Ends, Street, with_name }
@@ -15,6 +16,7 @@ pub data ListedStrike { supervisor: Text, struck_at: Moment, reason: Text }
 pub data ListedRun {
   key id: Text,
   report: Report,
+  span: Span?,  // If a run no longer counts, one of its manholes may have been taken out since.
   crew: Text,
   logged_at: Moment,
   withdrawn_at: Moment?,
@@ -24,9 +26,11 @@ pub data ListedRun {
 
 // Every run in a street, with those that no longer count. The oldest comes first.
 export query list(user: User, db: State, street_id: Text) -> List<ListedRun> {
+  stations = access.street(db, street_id).stations()
   access.runs(db, street_id).map(((id, saved)) => ListedRun {
     id,
     report: saved.report,
+    span: saved.ends().span(stations),
     crew: account.name_of(db, saved.crew_id),
     logged_at: saved.logged_at,
     withdrawn_at: saved.withdrawn_at,

@@ -316,7 +316,7 @@ test "the form logs what the crew last entered, after any three entries" with te
 
 // ## Reading the log
 
-fn column(tab: BrowserTab, number: Int) -> List<Text> {
+pub fn column(tab: BrowserTab, number: Int) -> List<Text> {
   tab.texts(css("tbody tr > :nth-child({number})"))
 }
 
@@ -333,11 +333,11 @@ test "the log lists every crew's runs, newest first, and a link narrows it to a 
     tab.reload()
     expect column(tab, 1) == ["No. 3", "No. 2", "No. 1"]
     expect column(tab, 2) == ["A to B", "C to D", "A to B"]
-    expect column(tab, 3) == ["B", "C", "A"]
-    expect column(tab, 4) == ["10.0 m", "60.0 m", "12.5 m"]
-    expect column(tab, 5) == ["Grease", "Reached far manhole", "Roots Tap root"]
-    expect column(tab, 6) == ["bo", "bo", "ann"]
-    expect column(tab, 7)
+    expect column(tab, 3) == ["B", "C", "A"] and column(tab, 4) == ["A", "D", "B"]
+    expect column(tab, 5) == ["10.0 m", "60.0 m", "12.5 m"]
+    expect column(tab, 6) == ["Grease", "Reached far manhole", "Roots Tap root"]
+    expect column(tab, 7) == ["bo", "bo", "ann"]
+    expect column(tab, 8)
       == ["Mar 1, 2027, 11:00 AM", "Mar 1, 2027, 9:00 AM", "Mar 1, 2027, 9:00 AM"]
     expect tab.count(css(`.ink[style*="left: 75%"][style*="width: 25%"]`)) == 1
 
@@ -362,7 +362,7 @@ test "a crew is offered only its own runs to withdraw, and is asked first" with 
     scenarios.wait(2h)
     tab.click("Withdraw run 1")
     tab.click("Withdraw it")
-    expect column(tab, 8) == ["Counts", "Withdrawn Mar 1, 2027, 11:00 AM"]
+    expect column(tab, 9) == ["Counts", "Withdrawn Mar 1, 2027, 11:00 AM"]
     expect tab.texts(css(".withdrawn")) == ["A to B", "12.5 m"]
     expect tab.count(css("tbody tr:last-child .withdrawn")) == 2
     tab.click("Summary")
@@ -382,7 +382,7 @@ test "a download has the runs that are shown, and no note can run as a formula" 
     lines = file.text().replace(`"`, "").lines().map(line => Text(line))
     expect file.name == "Mill Lane.csv" and lines.size == 2
     expect lines[1].starts_with("1,A to B,B,12.5,Roots,'=1+1,ann,2027-03-01T09:00:")
-    expect lines[1].ends_with(",Counts,,,")
+    expect lines[1].ends_with(",Counts,,,,A")
   })
 }
 
@@ -415,16 +415,17 @@ test "a supervisor confirms a strike and gives a reason, which everyone can read
     expect office.count(css("dialog")) == 0 and not office.is_visible("Strike out run 2")
 
     struck = "Struck out by sue Mar 1, 2027, 11:00 AM =Wrong street"
-    expect scenarios.becomes_true(2s, () => column(van, 8)[1] == struck)
+    expect scenarios.becomes_true(2s, () => column(van, 9)[1] == struck)
     expect van.texts(css("tbody tr:nth-child(2) .withdrawn")) == ["A to B", "12.5 m"]
 
     van.visit("/streets/{street}/runs?search=wrong")
     van.click("Download")
     lines = van.downloads()[0].text().replace(`"`, "").lines().map(line => Text(line))
-    expect lines.size == 2 and lines[0].ends_with(",Status,Struck out by,Struck out at,Reason")
+    expect lines.size == 2
+      and lines[0].ends_with(",Status,Struck out by,Struck out at,Reason,Toward")
     expect lines[1].starts_with("2,A to B,A,12.5,Roots,,ann,2027-03-01T09:00:")
     expect lines[1].contains(",Struck out,sue,2027-03-01T11:00:")
-      and lines[1].ends_with(",'=Wrong street")
+      and lines[1].ends_with(",'=Wrong street,B")
   })
 }
 
@@ -446,6 +447,6 @@ test "someone whose withdrawal or strike comes second is told that it changed no
     expect tab.is_visible(
       "That run had already been withdrawn or struck out, so nothing has changed."
     )
-    expect column(tab, 8) == ["Struck out by sue Mar 1, 2027, 9:00 AM First"]
+    expect column(tab, 9) == ["Struck out by sue Mar 1, 2027, 9:00 AM First"]
   })
 }

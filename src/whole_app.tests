@@ -10,7 +10,7 @@ import ./corrections
 import ./main { play }
 import ./people { invited }
 import ./surveys { style_of }
-import ./runs { logged }
+import ./runs { ListedRun, logged }
 import ./streets
 
 with scenarios, test_tabs
@@ -230,6 +230,11 @@ fn texts_soon(tab: BrowserTab, selector: Str) -> List<Text> {
   tab.texts(css(selector))
 }
 
+// The log, apart from where its runs lie today, which a longer pipe changes.
+fn entries(reader: TestClient, street: Str) -> List<ListedRun> {
+  reader.send(Server.runs.list(street)).map(it => ListedRun { ..it, span: none })
+}
+
 test "a wrong run holds up a correction until a supervisor strikes it out, and both leave a trace" {
   play(() => {
     ((ann, ann_id), bo) = (invited("ann"), joined("bo"))
@@ -266,6 +271,7 @@ test "a wrong run holds up a correction until a supervisor strikes it out, and b
       "No. 10",
       "MH3 to MH4",
       "MH3",
+      "MH4",
       "64.0 m",
       "Reached far manhole",
       "ann",
@@ -273,7 +279,7 @@ test "a wrong run holds up a correction until a supervisor strikes it out, and b
       "Struck out by sue Mar 1, 2027, 9:00 AM Wrong street",
     ]
 
-    struck = bo.send(Server.runs.list(street))
+    struck = entries(bo, street)
     scenarios.wait(1h)
     expect not admin.send(Server.runs.strike_out(street, id, "Another reason"))
     sue.send(Server.people.set_disabled(ann_id, false))
@@ -287,7 +293,7 @@ test "a wrong run holds up a correction until a supervisor strikes it out, and b
     kill()
     start([])
     log.reload()
-    expect bo.send(Server.runs.list(street)) == struck
+    expect entries(bo, street) == struck
     expect log.texts(css("#corrections tbody tr > *")) == [
       "Mar 1, 2027, 10:00 AM",
       "sue",

@@ -8,8 +8,9 @@ import locale
 import extra/data_table { Query }
 import widgets/dialog
 import widgets/toasts
+import ../../share/course { Course }
 import ../../share/coverage { Coverage }
-import ../../share/plan { Meters, Pipe, meters }
+import ../../share/plan { Meters, Pipe, Section, meters }
 import ../../share/run { Reason }
 import ../../src/account
 import ../../src/corrections
@@ -25,8 +26,9 @@ import ./wording
 data Row {
   id: Text,
   number: Int,
-  pipe: Text,
+  pipe: List<Text>,  // The names of the pipes that it lies in today.
   from: Text,
+  toward: Text,
   distance: Meters,
   stop: Text,
   note: Text,
@@ -40,14 +42,18 @@ data Row {
 
 Row is fields.Fields
 
-fn Row.new(listed: ListedRun, number: Int, pipes: [Pipe]) -> Row {
+fn Row.new(listed: ListedRun, number: Int, sections: [Section]) -> Row {
   report = listed.report
+  var pipes = lain_in(listed, sections).map(it => it.pipe.name())
+
+  // If a run no longer counts, its pipe may have been taken out, and another may have its names.
+  if pipes.is_empty() { pipes.push("{report.from} to {report.toward} (taken out)") }
   Row {
     id: listed.id,
     number,
-    // If a run no longer counts, its pipe may have been taken out of the street since.
-    pipe: pipes.first_where(it => report.is_in(it))?.name() else "{report.from} to {report.toward}",
+    pipe: pipes,
     from: report.from,
+    toward: report.toward,
     distance: report.distance,
     stop: report.stop.label,
     note: report.note,
@@ -66,6 +72,13 @@ fn Row.new(listed: ListedRun, number: Int, pipes: [Pipe]) -> Row {
   }
 }
 
+fn course_of(run: ListedRun) -> Course? { Course(try run.span, run.report) }
+
+fn lain_in(run: ListedRun, sections: [Section]) -> List<Section> {
+  course = course_of(run) else return []
+  sections.filter(it => course.lies_in(it))
+}
+
 fn counts(run: ListedRun) -> Bool { run.withdrawn_at is none and run.strike is none }
 
 // The `filter` for a link to one pipe's runs.
@@ -75,16 +88,16 @@ pub fn pipe_filter(pipe: Pipe) -> Text { Query {}.with_filter("pipe", pipe.name(
 fn as_csv(rows: [Row]) -> Text {
   var sheet = csv.Writer.for_people(',', [
     :general, :words, :words, :general, :words, :words, :words, :general, :words, :words, :general,
-    :words,
+    :words, :words,
   ])
   sheet.write_row([
     "Run", "Pipe", "From", "Meters", "Stopped by", "Note", "Crew", "Logged", "Status",
-    "Struck out by", "Struck out at", "Reason",
+    "Struck out by", "Struck out at", "Reason", "Toward",
   ])
   for row in rows {
     sheet.write_row([
       "{row.number}",
-      row.pipe,
+      row.pipe.join("; "),
       row.from,
       "{row.distance}",
       row.stop,
@@ -95,6 +108,7 @@ fn as_csv(rows: [Row]) -> Text {
       row.struck_by,
       row.struck_at.map(it => "{it}") else "",
       row.reason,
+      row.toward,
     ])
   }
 
@@ -114,12 +128,13 @@ view LogScreen(
   live corrected = await Server.corrections.list(id)
   live is_supervisor = await Server.account.is_supervisor()
   var striking: Row? = none
-  live pipes = @street.pipes()
-  live rows = List.filled_by(@listed.size, i => Row(@listed[i], i + 1, @pipes))
+  live sections = @street.sections()
+  live rows = List.filled_by(@listed.size, i => Row(@listed[i], i + 1, @sections))
   live columns = [
     data_table.column("number", "Run", cell_class: "card-top"),
     data_table.column("pipe", "Pipe", filter: true),
     data_table.column("from", "From"),
+    data_table.column("toward", "Toward"),
     data_table.column("distance", "Distance"),
     data_table.column("stop", "Stopped by", filter: true, cell_class: "wrap", also_shows: ["note"]),
     data_table.column("crew", "Crew", filter: true, cell_class: "wrap"),
@@ -161,7 +176,7 @@ view LogScreen(
       run = @listed.get(row.number - 1) else return
       match field {
         "number" => "No. {row.number}"
-        "pipe" => <PipeCell name={row.pipe} run={run} pipes={@pipes}/>
+        "pipe" => <PipeCell names={row.pipe} run={run} sections={@sections}/>
         "distance" => <span class.withdrawn={not counts(run)}>{meters(row.distance)}</span>
         "stop" => <span>
           {row.stop} if not row.note.is_empty() { " " <q>{row.note}</q> }
@@ -186,13 +201,21 @@ view LogScreen(
   }
 }
 
-// The pipe's name, over a thumbnail of the stretch that this run saw.
-view PipeCell(name: Str, run: ListedRun, pipes: [Pipe]) {
+// Each pipe's name, over a thumbnail of the stretch that this run saw.
+view PipeCell(names: [Text], run: ListedRun, sections: [Section]) {
+  live entered = lain_in(run, sections)
+
   <div class.withdrawn={not counts(run)}>
-    {name}
-    if pipes.first_where(it => run.report.fits(it)) is some(pipe) {
-      <div class="drawing thumbnail" aria-hidden="true">
-        <PipeBar covered={Coverage { pipe }.including(run.report)} has_figure={false}/>
+    for position, name in names key position {
+      <div>
+        {name}
+        if course_of(run) is some(course)
+            and course.fits()
+            and @entered.get(position) is some(section) {
+          <div class="drawing thumbnail" aria-hidden="true">
+            <PipeBar covered={Coverage.of(section, [course])} has_figure={false}/>
+          </div>
+        }
       </div>
     }
   </div>
