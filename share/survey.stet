@@ -3,30 +3,35 @@ import ./course { Course }
 import ./coverage { Coverage, overlaps_count_once, saw, unseen_tenths }
 import ./marks
 import ./marks { Mark }
-import ./plan { Meters, Plan, Section }
+import ./plan { Meters, Section }
+import ./street { Street }
 
-pub data PipeSurvey { coverage: Coverage, marks: List<Mark>, run_count: Int }
+// A new run in the pipe has to come with its `version`.
+pub data PipeSurvey { coverage: Coverage, marks: List<Mark>, run_count: Int, version: Int }
 
 // A run counts in each pipe that it lies in, and once in the street.
 pub data Survey { street: Text, pipes: List<PipeSurvey>, run_count: Int }
 
 // `courses` are those of the runs that count, oldest first.
-pub fn Survey.of(street: Plan, courses: [Course]) -> Survey {
-  claim result.street == street.name and result.pipes.size == street.sections().size
-  claim every position, section in street.sections() {
+pub fn Survey.of(street: Street, courses: [Course]) -> Survey {
+  claim result.street == street.plan.name and result.pipes.size == street.plan.sections().size
+  claim every position, section in street.plan.sections() {
     result.pipes[position].coverage == Coverage.of(section, courses)
       and result.pipes[position].marks == marks.of_pipe(section, courses)
   }
 
-  pipes = street.sections().map(section => survey_pipe(section, courses))
-  Survey { street: street.name, pipes, run_count: courses.size }
+  sections = street.plan.sections()
+  pipes =
+    List.filled_by(sections.size, i => survey_pipe(sections[i], street.pipe_version(i), courses))
+  Survey { street: street.plan.name, pipes, run_count: courses.size }
 }
 
-fn survey_pipe(section: Section, courses: [Course]) -> PipeSurvey {
+fn survey_pipe(section: Section, version: Int, courses: [Course]) -> PipeSurvey {
   PipeSurvey {
     coverage: Coverage.of(section, courses),
     marks: marks.of_pipe(section, courses),
     run_count: courses.count(course => course.lies_in(section)),
+    version,
   }
 }
 
@@ -82,12 +87,12 @@ pub fn percent(part: Meters, whole: Meters) -> Int {
 
 // The street's length is what the supervisor entered, and its unseen length is the number of tenths
 // that no run saw, in all of its pipes.
-pub proof fn totals_add_up(street: Plan, courses: [Course]) {
+pub proof fn totals_add_up(street: Street, courses: [Course]) {
   spec found = Survey.of(street, courses)
-  claim found.length().units == street.legs.sum(leg => leg.length.units)
+  claim found.length().units == street.plan.legs.sum(leg => leg.length.units)
   claim found.unseen().units == unseen_in_street(street, courses)
 
-  prove every position, section in street.sections() {
+  prove every position, section in street.plan.sections() {
     found.pipes[position].coverage.unseen().units
       == unseen_tenths(section, courses, section.pipe.length.units)
   } by {
@@ -95,13 +100,14 @@ pub proof fn totals_add_up(street: Plan, courses: [Course]) {
   }
 }
 
-pub spec fn unseen_in_street(street: Plan, courses: [Course]) -> Int {
-  street.sections().sum(it => unseen_tenths(it, courses, it.pipe.length.units))
+pub spec fn unseen_in_street(street: Street, courses: [Course]) -> Int {
+  street.plan.sections().sum(it => unseen_tenths(it, courses, it.pipe.length.units))
 }
 
 // The harm to rule out is a supervisor signing off a street with pipe that no camera has been in.
-pub proof fn no_gap_goes_unreported(street: Plan, courses: [Course], position: Int, tenth: Int) {
-  require 0 <= position < street.pipes().size and 0 <= tenth < street.pipes()[position].length.units
-  require not courses.any(course => saw(course, street.sections()[position], tenth))
+pub proof fn no_gap_goes_unreported(street: Street, courses: [Course], position: Int, tenth: Int) {
+  require 0 <= position < street.plan.pipes().size
+    and 0 <= tenth < street.plan.pipes()[position].length.units
+  require not courses.any(course => saw(course, street.plan.sections()[position], tenth))
   claim Survey.of(street, courses).longest_gap() is not none
 }

@@ -1,9 +1,9 @@
 import ./course { placed }
-import ./plan { Leg, mill_lane }
+import ./plan { Leg, Plan, mill_lane }
 import ./run { Report, Stop, report }
 
 pub fn surveyed(reports: [Report]) -> Survey {
-  Survey.of(mill_lane(), placed(mill_lane(), reports))
+  Survey.of(Street { plan: mill_lane() }, placed(mill_lane(), reports))
 }
 
 test "the longest gap is the longest that's left, and not the longest pipe" {
@@ -55,7 +55,7 @@ test "no pattern of runs makes the largest street slow to work out" {
   legs = List.filled_by(50, id => Leg { id, length: 1_000, manhole: "{id + 1}" })
   reports = List.filled_by(70_000, number => flood.run(number))
   street = Plan { name: "Long Road", top_manhole: "0", legs }
-  found = Survey.of(street, placed(street, reports))
+  found = Survey.of(Street { plan: street }, placed(street, reports))
   expect found.run_count == 70_000
   expect found.pipes.sum(it => it.marks.size) == if flood is :at_one_spot { 7 } else { 70_000 }
 }

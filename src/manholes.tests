@@ -3,12 +3,12 @@ import calls { Edit }
 import test_tabs { BrowserTab, css }
 import server/scenarios { TestClient, anonymous, becomes_true, kill, start }
 import ../share/plan { Leg, Length, Pipe, Plan, mill_lane }
-import ../share/run { report }
+import ../share/run { Report, report }
 import ./account { joined, signed_in }
 import ./corrections
 import ./main { play }
 import ./people { invited }
-import ./runs { column, logged }
+import ./runs { column, distance_field, fill_in, logged }
 import ./streets { add_mill_lane }
 import ./surveys
 
@@ -74,7 +74,7 @@ test "an edit can't put another manhole in a run's way, or take out one that a r
     sue.send(Server.manholes.put_in(id, pipe("MH1>MH2", 42), 0, "MH1A", 12, "MH1"))
     expect edit_top(sue, id, 2, [(12, "X"), (30, "MH2")]) fails e and e.message.contains(in_the_way)
 
-    run_id = logged(sue, id, report(each("MH1>MH1A", "MH1A>MH2"), 0))
+    run_id = logged(sue, id, report(each("MH1>MH1A", "MH1A>MH2"), 0), version: 1)
     expect edit_top(sue, id, 2, [(42, "MH2")]) fails e and e.message.contains("would no longer fit")
     expect correction_count(sue, id) == 1
     _ = sue.send(Server.runs.withdraw(id, run_id))
@@ -183,6 +183,53 @@ test "a manhole isn't renamed if it has been renamed since it was chosen, but it
     expect admin.send(late) fails e
       and e.message == "That manhole has changed since you chose it. Choose it again."
     expect correction_count(admin, id) == 2 and admin.send(Server.manholes.rename(id, "A", 0, "Y"))
+  })
+}
+
+// What may happen to Mill Lane after someone has chosen its pipe from B to C.
+type Meanwhile = split | split_and_joined | upper_renamed | lower_renamed_and_back | names_swapped
+
+fn Meanwhile.happen(self, admin: TestClient, id: Str) {
+  if self is :split | :split_and_joined {
+    admin.send(Server.manholes.put_in(id, pipe("B>C", 25.5), 0, "X", 20, "B"))
+  }
+
+  if self is :split_and_joined {
+    split = admin.send(Server.streets.plan_of(id))
+    _ = admin.send(Server.streets.correct(id, Edit.of(split, mill_lane())))
+  }
+
+  renamings: List<(Text, Int, Text)> = match self {
+    :upper_renamed => [("B", 0, "X")]
+    :lower_renamed_and_back => [("C", 0, "X"), ("X", 1, "C")]
+    :names_swapped => [("C", 0, "X"), ("A", 0, "C")]
+    else => []
+  }
+
+  for (manhole, version, name) in renamings {
+    expect admin.send(Server.manholes.rename(id, manhole, version, name))
+  }
+}
+
+test "a run or a manhole for a pipe that has changed is refused, and one for another pipe isn't" {
+  meanwhile = Meanwhile.all[each(0..Meanwhile.all.size)]
+  play(() => {
+    (id, admin) = (add_mill_lane(), signed_in("admin"))
+    meanwhile.happen(admin, id)
+    count = correction_count(admin, id)
+    expect admin.send(Server.runs.log(id, report("B>C", 5), 0)) fails e
+      and e.message.ends_with("Choose the pipe again.")
+    expect admin.send(Server.manholes.put_in(id, pipe("B>C", 25.5), 0, "Y", 5, "B")) fails e
+      and e.message == "That pipe has changed since you chose it. Choose the pipe again."
+    expect admin.send(Server.runs.list(id)).is_empty() and correction_count(admin, id) == count
+
+    untouched = match meanwhile {
+      :split | :split_and_joined | :lower_renamed_and_back => "A>B"
+      :upper_renamed => "C>D"
+      :names_swapped => return
+    }
+
+    _ = logged(admin, id, report(untouched, 5))
   })
 }
 
@@ -307,5 +354,89 @@ test "a withdrawn run whose manhole was taken out isn't given to another of that
 
     tab.reload()
     expect column(tab, 2)[0] == if is_undone { "C to D" } else { "C to D (taken out)" }
+  })
+}
+
+// ## The run form
+
+const choose_again = "That pipe has changed since you chose it. Choose the pipe again."
+
+type Learning = at_once | by_sending | by_reloading
+
+test "a crew whose pipe is split chooses again, and keeps the rest of the form" with test_tabs {
+  learning = Learning.all[each(0..Learning.all.size)]
+  play(() => {
+    ((sue, id), ann) = (sample_street(), joined("ann"))
+    tab = ann.open_tab("/streets/{id}/new-run")
+    fill_in(tab, "MH3 to MH4 (64.0 m)", "MH3, going downstream", "25.0", "Roots")
+    tab.type("Note, if any", "Tap root")
+    if learning is :by_sending {
+      tab.set_network(:late_request(5s))
+      tab.click("Add to the log")
+    }
+
+    sue.send(Server.manholes.put_in(id, pipe("MH3>MH4", 64), 0, "MH3A", 30, "MH3"))
+    tab.set_network(:ok)
+    scenarios.wait(10s)
+    if learning is :by_reloading { tab.reload() }
+    expect tab.texts(css("form .alert")) == [choose_again] and tab.value("Pipe") == ""
+    tab.click("Add to the log")
+    expect ann.send(Server.runs.list(id)).size == 9
+    expect tab.value(distance_field) == "25.0" and tab.is_checked("Roots")
+    expect tab.value("Note, if any") == "Tap root"
+
+    tab.type("Pipe", "MH3 to MH3A (30.0 m)")
+    expect tab.count(css("form .alert, .field-error")) == 0
+    tab.click("MH3, going downstream")
+    tab.click("Add to the log")
+    expect ann.send(Server.runs.list(id))[9..].map(it => copy it.report)
+      == [Report { ..report("MH3>MH3A", 25), note: "Tap root" }]
+  })
+}
+
+// Stet doesn't put text back into a form whose choices changed while it wasn't open.
+test "a crew that had left the form when its pipe was split is shown what it had typed"
+    with test_tabs {
+  play(() => {
+    (sue, id) = sample_street()
+    tab = joined("ann").open_tab("/streets/{id}/new-run")
+    fill_in(tab, "MH3 to MH4 (64.0 m)", "MH3, going downstream", "25.0", "Roots")
+    tab.type("Note, if any", "Tap root")
+    tab.click("Summary")
+    sue.send(Server.manholes.put_in(id, pipe("MH3>MH4", 64), 0, "MH3A", 30, "MH3"))
+    scenarios.wait(2s)
+    tab.back()
+    expect tab.is_visible(choose_again) and tab.value("Pipe") == "" and tab.is_checked("Roots")
+    expect tab.screen().contains("You had typed: “25.0 Tap root”")
+  })
+}
+
+test "the run form never turns a chosen pipe into another, however it was chosen" with test_tabs {
+  meanwhile = Meanwhile.all[each(0..Meanwhile.all.size)]
+  play(() => {
+    (id, admin) = (add_mill_lane(), signed_in("admin"))
+    tab = admin.open_tab("/")
+    if each(true, false) {
+      tab.click("Log a run in B to C")
+    } else {
+      tab.visit("/streets/{id}/new-run?pipe=B")
+    }
+
+    expect tab.texts(css(".preview h2")) == ["B to C"]
+    meanwhile.happen(admin, id)
+    scenarios.wait(2s)
+    expect tab.is_visible(choose_again) and tab.value("Pipe") == ""
+  })
+}
+
+test "nor does a pipe grow under a crew when an edit takes out its far manhole" with test_tabs {
+  play(() => {
+    (id, admin) = (add_mill_lane(), signed_in("admin"))
+    admin.send(Server.manholes.put_in(id, pipe("B>C", 25.5), 0, "X", 20, "B"))
+    tab = admin.open_tab("/streets/{id}/new-run")
+    fill_in(tab, "B to X (20.0 m)", "B, going downstream", "", "Reached far manhole")
+    split = admin.send(Server.streets.plan_of(id))
+    _ = admin.send(Server.streets.correct(id, Edit.of(split, mill_lane())))
+    expect becomes_true(2s, () => tab.is_visible(choose_again))
   })
 }

@@ -10,6 +10,7 @@ import ./access
 import ./account
 import ./naming
 import ./state { Run, State, Strike }
+import ./streets { pipe_has_changed }
 
 pub data ListedStrike { supervisor: Text, struck_at: Moment, reason: Text }
 
@@ -43,8 +44,19 @@ export query list(user: User, db: State, street_id: Text) -> List<ListedRun> {
   })
 }
 
-export mutation log(edit db: State, edit tx: Tx, street_id: Text, report: Report) {
-  claim succeeds == (old db.streets.row(street_id) is some(street) and is_good(report, street.plan))
+// `version` is the pipe's, from when the crew chose it. Every pipe's is 0 until a manhole is put in
+// or renamed.
+export mutation log(
+  edit db: State,
+  edit tx: Tx,
+  street_id: Text,
+  report: Report,
+  version: Int = 0,
+) {
+  claim succeeds
+    == (old db.streets.row(street_id) is some(street)
+      and is_good(report, street.plan)
+      and is_as_chosen(report, version, street))
   claim if fails { identical(db, old db) }
 
   // It adds one run, as it was reported, and touches no other.
@@ -57,7 +69,12 @@ export mutation log(edit db: State, edit tx: Tx, street_id: Text, report: Report
     }
   }
 
-  saved = checked(tx, access.street(db, street_id), report)
+  street = access.street(db, street_id)
+  for position, pipe in street.plan.pipes() {
+    if report.is_in(pipe) and street.pipe_version(position) != version { fail pipe_has_changed() }
+  }
+
+  saved = checked(tx, street, report)
   db.runs.insert((street_id, tx.new_id()), saved)
 }
 
@@ -143,8 +160,10 @@ fn check_fits(street: Plan, report: Report) {
   if report.fits_street(street) { return }
 
   pipes = street.pipes()
-  pipe = pipes.first_where(it => report.is_in(it))
-    else fail calls.invalid("{street.name} has no pipe from {report.from} to {report.toward}.")
+  pipe = pipes.first_where(it => report.is_in(it)) else fail calls.invalid(
+    "{street.name} has no pipe from {report.from} to {report.toward}. Choose the pipe again.",
+    field: "pipe",
+  )
   message = if report.distance > pipe.length {
     "That's longer than the pipe, which is {meters(pipe.length)}. Nothing was logged."
   } else {
@@ -159,6 +178,12 @@ fn check_fits(street: Plan, report: Report) {
 spec fn is_good(report: Report, street: Plan) -> Bool {
   street.pipes().any(pipe => report.fits(pipe))
     and (report.stop is not :other or not unicode.trim(report.note).is_blank())
+}
+
+spec fn is_as_chosen(report: Report, version: Int, street: Street) -> Bool {
+  every position, pipe in street.plan.pipes() {
+    if report.is_in(pipe) { street.pipe_version(position) == version }
+  }
 }
 
 spec fn is_as_reported(saved: Run, crew_id: Str, report: Report) -> Bool {

@@ -13,8 +13,8 @@ import ./surveys { style_of }
 with scenarios
 
 // Logs a run, and returns its id.
-pub fn logged(crew: TestClient, street_id: Str, reported: Report) -> Text {
-  crew.send(Server.runs.log(street_id, reported))
+pub fn logged(crew: TestClient, street_id: Str, reported: Report, version: Int = 0) -> Text {
+  crew.send(Server.runs.log(street_id, reported, version))
   copy (crew.send(Server.runs.list(street_id)).last() else panic("it was just logged")).id
 }
 
@@ -48,7 +48,7 @@ test "a run that can't be right is refused with the reason, and the log stays as
         report("B>C", 25.4, :far_manhole),
         "C is 25.5 m away. Enter that, or choose what stopped the camera.",
       ),
-      (report("A>C", 1), "Mill Lane has no pipe from A to C."),
+      (report("A>C", 1), "Mill Lane has no pipe from A to C. Choose the pipe again."),
       (report("A>B", 1, :other), "Say what stopped the camera."),
     ]
 
@@ -182,9 +182,9 @@ test "a run is logged once, even if the server crashes or its disk fails" {
 
 // ## Logging a run
 
-const distance_field = "Distance reached, in meters"
+pub const distance_field = "Distance reached, in meters"
 
-fn fill_in(tab: BrowserTab, pipe: Str, start_at: Str, distance: Str, stop: Str) {
+pub fn fill_in(tab: BrowserTab, pipe: Str, start_at: Str, distance: Str, stop: Str) {
   tab.type("Pipe", pipe)
   tab.click(start_at)
   tab.type(distance_field, distance)

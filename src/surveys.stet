@@ -44,7 +44,7 @@ fn survey_of(db: State, street_id: Str) -> Survey {
   claim succeeds == (db.streets.row(street_id) is not none)
   claim if succeeds { is_true_to_the_log(result, db, street_id) }
 
-  Survey.of(access.street(db, street_id).plan, counted_courses(db, street_id))
+  Survey.of(access.street(db, street_id), counted_courses(db, street_id))
 }
 
 // The oldest comes first.
@@ -64,7 +64,7 @@ fn counted_courses(db: State, street_id: Str) -> List<Course> {
 spec fn is_true_to_the_log(found: Survey, db: State, street_id: Str) -> Bool {
   street = db.streets.row(street_id) else return false
   any courses: List<Course> {
-    are_the_standing_runs(courses, db, street_id) and found == Survey.of(street.plan, courses)
+    are_the_standing_runs(courses, db, street_id) and found == Survey.of(street, courses)
   }
 }
 

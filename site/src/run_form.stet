@@ -8,21 +8,22 @@ import ../../share/run { Distance, Note, Report, Stop }
 import ../../share/survey { PipeSurvey }
 import ../../src/runs
 import ../../src/surveys
+import ./choice { Choice, Option, pipe_key }
 import ./layout { Field, Paper }
 import ./pipe_bar { Band }
 import ./pipe_figure { PipeFigure }
 import ./street_bar { StreetBar }
 import ./wording
 
-// `pipe` is the chosen pipe's upper manhole. It's in the address with `from`, so that the summary
-// can link to the end that's still to be tried.
+// `pipe` is the chosen pipe's key. It's in the address with `from`, so that the summary can link to
+// the end that's still to be tried.
 view RunForm(
   id: Text,
   edit pipe: Text = "",
   edit from: Text = "",
 ) at "/streets/{id}/new-run" in Paper {
   live found = await Server.surveys.of_street(id)
-  live chosen = @found.pipes.first_where(it => it.coverage.pipe.upper == @pipe)
+  live chosen = @found.pipes.first_where(it => is_meant(it, @pipe))
   var typed_distance: Distance? = none
   var chosen_stop: Stop? = none
 
@@ -40,9 +41,10 @@ view RunForm(
   action send(distance: Distance?, stop: Stop, note: Note) {
     skip if running
 
-    report = report_in(@chosen?.coverage.pipe, @from, distance else @implied_distance)
+    surveyed = @chosen else fail calls.invalid("Choose a pipe.", field: "pipe")
+    report = report_in(surveyed.coverage.pipe, @from, distance else @implied_distance)
       else fail calls.invalid("Choose the manhole where the camera went in.", field: "from")
-    await Server.runs.log(id, Report { ..report, stop, note })
+    await Server.runs.log(id, Report { ..report, stop, note }, surveyed.version)
     toasts.show("Your run is in the log.", kind: :success)
     router.push("/streets/{id}")
   }
@@ -51,17 +53,13 @@ view RunForm(
   <StreetBar id={id} name={@found.street} current={:form}/>
   <h1>"Log a run"</h1>
   <form key={id} on.submit={send(form)}>
-    <div>
-      <label>
-        "Pipe"
-        <select value={edit @pipe} on.change={@from = ""} required>
-          <option value="">"Choose a pipe"</option>
-          for listed in @found.pipes.map(it => copy it.coverage.pipe) key listed.upper {
-            <option value={listed.upper}>"{listed.name()} ({meters(listed.length)})"</option>
-          }
-        </select>
-      </label>
-    </div>
+    <Choice
+      label="Pipe"
+      noun="pipe"
+      options={@found.pipes.map(option_for)}
+      chosen={@chosen.map(it => option_for(it).value) else @pipe}
+      on.choose={(@pipe, @from) = (value, "")}
+    />
     if @chosen is some(surveyed) {
       <StartChoice pipe={surveyed.coverage.pipe} from={edit @from}/>
     }
@@ -79,6 +77,17 @@ view RunForm(
     <Field label="Note, if any" name="note" autocomplete="off"/>
     <footer><button class="primary">"Add to the log"</button></footer>
   </form>
+}
+
+fn option_for(surveyed: PipeSurvey) -> Option {
+  pipe = surveyed.coverage.pipe
+  Option { value: pipe_key(pipe, surveyed.version), label: "{pipe.name()} ({meters(pipe.length)})" }
+}
+
+// An address from before pipes had versions has just the upper manhole.
+fn is_meant(surveyed: PipeSurvey, key: Str) -> Bool {
+  pipe = surveyed.coverage.pipe
+  key == pipe_key(pipe, surveyed.version) or (key == pipe.upper and surveyed.version == 0)
 }
 
 fn report_in(pipe: Pipe?, from: Str, distance: Distance?) -> Report? {

@@ -7,6 +7,7 @@ import ../../src/account
 import ../../src/corrections { Signature }
 import ../../src/streets
 import ../../src/surveys
+import ./choice { pipe_key }
 import ./layout { Paper }
 import ./log_screen { pipe_filter }
 import ./pipe_bar { Key }
@@ -95,7 +96,9 @@ view PipeRow(street_id: Str, surveyed: PipeSurvey, ...li) {
             {wording.runs(surveyed.run_count)}
           </a>
         }
-        if @covered.gap() is not none { <NextRunLink street_id={street_id} covered={@covered}/> }
+        if @covered.gap() is not none {
+          <NextRunLink street_id={street_id} covered={@covered} version={surveyed.version}/>
+        }
       </p>
     </div>
     <PipeFigure covered={@covered} marked={surveyed.marks}/>
@@ -103,7 +106,7 @@ view PipeRow(street_id: Str, surveyed: PipeSurvey, ...li) {
 }
 
 // If just one end has been tried, the form opens at the other.
-view NextRunLink(street_id: Str, covered: Coverage) {
+view NextRunLink(street_id: Str, covered: Coverage, version: Int) {
   live pipe = covered.pipe
   live untried = match (covered.upper_reach, covered.lower_reach) {
     (none, some(_)) => copy @pipe.upper
@@ -111,7 +114,7 @@ view NextRunLink(street_id: Str, covered: Coverage) {
     else => ""
   }
 
-  <a href="/streets/{street_id}/new-run?pipe={@pipe.upper}&from={@untried}">
+  <a href="/streets/{street_id}/new-run?pipe={pipe_key(@pipe, version)}&from={@untried}">
     if @untried.is_empty() { "Log a run in {@pipe.name()}" } else { "Log a run from {@untried}" }
   </a>
 }

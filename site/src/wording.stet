@@ -3,8 +3,9 @@ import ../../share/changes { Change }
 import ../../share/course { Course }
 import ../../share/coverage { Coverage, saw }
 import ../../share/marks { Mark }
-import ../../share/plan { Pipe, Plan, meters }
+import ../../share/plan { Pipe, meters }
 import ../../share/run { Report }
+import ../../share/street { Street }
 import ../../share/survey {
   Survey, no_gap_goes_unreported, percent, totals_add_up, unseen_in_street,
 }
@@ -153,12 +154,13 @@ fn gap_place(covered: Coverage) -> Text {
 // These go all the way from a street's runs to the words of its headline.
 
 // The harm to rule out is a supervisor signing off a street with pipe that no camera has been in.
-pub proof fn no_false_all_clear(street: Plan, courses: [Course], position: Int, tenth: Int) {
-  require 0 <= position < street.legs.size and 0 <= tenth < street.legs[position].length.units
-  require not courses.any(course => saw(course, street.sections()[position], tenth))
+pub proof fn no_false_all_clear(street: Street, courses: [Course], position: Int, tenth: Int) {
+  require 0 <= position < street.plan.legs.size
+    and 0 <= tenth < street.plan.legs[position].length.units
+  require not courses.any(course => saw(course, street.plan.sections()[position], tenth))
 
   spec found = Survey.of(street, courses)
-  spec total = "{found.unseen()} m of {street.name} remains unseen, "
+  spec total = "{found.unseen()} m of {street.plan.name} remains unseen, "
   claim headline(found).starts_with(total) or headline(found).starts_with("All {total}")
   claim found.unseen().units == unseen_in_street(street, courses) > 0
 
@@ -166,11 +168,11 @@ pub proof fn no_false_all_clear(street: Plan, courses: [Course], position: Int, 
   no_gap_goes_unreported(street, courses, position, tenth)
 }
 
-pub proof fn a_finished_street_is_announced(street: Plan, courses: [Course]) {
+pub proof fn a_finished_street_is_announced(street: Street, courses: [Course]) {
   require unseen_in_street(street, courses) == 0
 
   spec found = Survey.of(street, courses)
-  claim headline(found) == "All {found.length()} m of {street.name} has been seen"
+  claim headline(found) == "All {found.length()} m of {street.plan.name} has been seen"
 
   totals_add_up(street, courses)
 }

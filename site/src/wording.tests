@@ -1,4 +1,4 @@
-import ../../share/plan { Leg, Length }
+import ../../share/plan { Leg, Length, Plan }
 import ../../share/run { Report, report }
 import ../../share/survey { surveyed }
 
@@ -25,7 +25,7 @@ test "the headline for several gaps, of which two tie" {
 // A street with no runs, whose manholes are 0, 1, 2 and so on.
 fn unseen_street(lengths: [Length]) -> Survey {
   legs = List.filled_by(lengths.size, id => Leg { id, length: lengths[id], manhole: "{id + 1}" })
-  Survey.of(Plan { name: "Mill Lane", top_manhole: "0", legs }, [])
+  Survey.of(Street { plan: Plan { name: "Mill Lane", top_manhole: "0", legs } }, [])
 }
 
 test "gaps as long as the longest are counted, and the one furthest upstream is named" {
