@@ -17,6 +17,7 @@ test "each route keeps users apart" with scenarios {
   access_test.run(play, set_up_users, [
     :shared("/_calls/account/join"),
     :shared("/_calls/corrections/*"),
+    :shared("/_calls/manholes/choices"),
     :shared("/_calls/reset/*"),
     :shared("/_calls/runs/list"),
     :shared_input("POST /_calls/runs/log", "street_id"),  // Any crew may work in any street.
@@ -70,7 +71,7 @@ fn set_up_users(name: Str) -> Customer {
     people: [user],
     staff: [copy admin, copy clerk],  // They may see every user's data.
     staff_only: [
-      "/_calls/manholes/*",
+      "/_calls/manholes/* except /_calls/manholes/choices",
       "/_calls/people/*",
       "/_calls/runs/strike_out",
       "/_calls/streets/* except /_calls/streets/plan_of",

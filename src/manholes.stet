@@ -1,12 +1,30 @@
 // Putting in a manhole that the plan missed, and renaming one. Both keep every run.
 import calls
 import unicode
-import server/backend { Staff, Tx }
+import server/backend { Staff, Tx, User }
 import ../share/plan { Manhole, Meters, Pipe, max_pipes, meters }
 import ../share/street { Street }
 import ./access
 import ./state { State }
 import ./streets { pipe_has_changed, save_correction }
+
+pub data VersionedPipe { pipe: Pipe, version: Int }
+pub data VersionedManhole { name: Manhole, version: Int }
+pub data Choices { street: Text, pipes: List<VersionedPipe>, manholes: List<VersionedManhole> }
+
+export query choices(_user: User, db: State, street_id: Text) -> Choices {
+  street = access.street(db, street_id)
+  pipes = street.plan.pipes()
+  Choices {
+    street: street.plan.name,
+    pipes: List.filled_by(pipes.size, i => VersionedPipe {
+      pipe: pipes[i],
+      version: street.pipe_version(i),
+    }),
+    manholes: street.stations()
+      .map(it => VersionedManhole { name: it.name, version: it.tag.name_version }),
+  }
+}
 
 // `pipe` and `version` are as the supervisor saw them, and `from` is the end that they measured
 // from.
@@ -59,7 +77,7 @@ export mutation rename(
   position = street.stations()
       .find_where(it => it.name == manhole and it.tag.name_version == version)
     else fail calls.invalid(
-      "That manhole has changed since you chose it. Choose it again.",
+      "That manhole has changed since you chose it. Choose the manhole again.",
       field: "manhole",
     )
   tidy = unicode.trim(name)

@@ -181,7 +181,7 @@ test "a manhole isn't renamed if it has been renamed since it was chosen, but it
     (manhole, version) = each(("X", 1), ("C", 0))
     _ = admin.send(Server.manholes.rename(id, manhole, version, "B"))
     expect admin.send(late) fails e
-      and e.message == "That manhole has changed since you chose it. Choose it again."
+      and e.message == "That manhole has changed since you chose it. Choose the manhole again."
     expect correction_count(admin, id) == 2 and admin.send(Server.manholes.rename(id, "A", 0, "Y"))
   })
 }
@@ -438,5 +438,147 @@ test "nor does a pipe grow under a crew when an edit takes out its far manhole" 
     split = admin.send(Server.streets.plan_of(id))
     _ = admin.send(Server.streets.correct(id, Edit.of(split, mill_lane())))
     expect becomes_true(2s, () => tab.is_visible(choose_again))
+  })
+}
+
+// ## The supervisor's forms
+
+const name_field = "Name of the new manhole"
+const how_far_field = "Its distance from one end, in meters"
+
+fn describe_manhole(tab: BrowserTab, chosen: Str, name: Str, distance: Str, from: Str) {
+  tab.type("Pipe that it's in", chosen)
+  tab.type(name_field, name)
+  tab.type(how_far_field, distance)
+  tab.click("From {from}")
+}
+
+test "a supervisor puts in a manhole, open pages follow, and a crew goes in at it" with test_tabs {
+  play(() => {
+    ((sue, id), ann) = (sample_street(), joined("ann"))
+    (summary, log) = (ann.open_tab("/"), ann.open_tab("/streets/{id}/runs"))
+    expect not summary.is_visible("Manholes")
+    office = sue.open_tab("/")
+    office.click("Manholes")
+    describe_manhole(office, "MH3 to MH4 (64.0 m)", "MH3A", "34.0", "MH4")
+    office.set_network(each(:ok, :lost_reply(1)))
+    office.click("Put it in")
+    expect becomes_true(20s, () => office.is_visible("The manhole has been put in."))
+
+    headline = "85.0 m of Tanners Row remains unseen, with the longest gap between MH6 and MH7"
+    expect becomes_true(2s, () => summary.texts(css("h1")) == [headline])
+    expect texts_in_pipe(summary, 3, ":is(h3, .gap)") == ["MH3 to MH3A 30.0 m", "11.8 m"]
+    expect texts_in_pipe(summary, 4, ":is(h3, .gap)") == ["MH3A to MH4 34.0 m", "24.5 m"]
+    expect becomes_true(2s, () => log.count(css("#corrections tbody tr")) == 1)
+    expect log.texts(css("#corrections tbody tr > *"))[1..] == [
+      "sue",
+      "279.5 m to 279.5 m",
+      "Manhole MH3A was put in, 30.0 m from MH3 and 34.0 m from MH4.",
+    ]
+
+    van = ann.open_tab("/streets/{id}/new-run")
+    fill_in(van, "MH3 to MH3A (30.0 m)", "MH3, going downstream", "30.1", "Roots")
+    van.click("Add to the log")
+    expect van.is_visible("That's longer than the pipe, which is 30.0 m. Nothing was logged.")
+    van.click("MH3A, going upstream")
+    van.type(distance_field, "11.8")
+    van.click("Add to the log")
+    expect van.has_text(css("h1"), "73.2 m of Tanners Row remains unseen")
+    expect texts_in_pipe(van, 3, gray) == []
+    expect texts_in_pipe(van, 3, red)
+      == ["Roots 18.2 m from MH3, 11.8 m from MH3A Under the plane tree"]
+  })
+}
+
+test "each form says at which field it's wrong, and a crew gets neither" with test_tabs {
+  play(() => {
+    (sue, id) = sample_street()
+    expect joined("ann")
+      .open_tab("/streets/{id}/manholes")
+      .is_visible("Only a supervisor can put in or rename a manhole.")
+
+    tab = sue.open_tab("/streets/{id}/manholes")
+    describe_manhole(tab, "MH3 to MH4 (64.0 m)", "mh5", "64", "MH3")
+    tab.click("Put it in")
+    expect tab.has_text(css(".field-error"), "inside the pipe") and tab.is_focused(how_far_field)
+    tab.type(how_far_field, "30")
+    tab.click("Put it in")
+    expect tab.has_text(css(".field-error"), "Another manhole has") and tab.is_focused(name_field)
+
+    // MH3 is an end of this pipe too.
+    tab.type("Pipe that it's in", "MH2 to MH3 (56.5 m)")
+    expect not tab.is_checked("From MH3")
+
+    tab.type("Manhole to rename", "MH3")
+    for refused in ["mh4", "\u{a0}", "x".repeat(17)] {
+      tab.type("Its new name", refused)
+      tab.click("Rename it")
+      expect tab.is_focused("Its new name")
+    }
+
+    tab.type("Its new name", "MH3")
+    tab.click("Rename it")
+    expect tab.is_visible("That's its name already, so nothing has changed.")
+    expect correction_count(sue, id) == 0
+
+    tab.click("Manholes")
+    tab.type("Manhole to rename", "MH3")
+    tab.type("Its new name", "mh3")
+    tab.click("Rename it")
+    expect tab.has_text(css("h1"), "between mh3 and MH4") and correction_count(sue, id) == 1
+  })
+}
+
+test "a supervisor whose pipe has been split or corrected has to choose it again" with test_tabs {
+  (is_split, is_sent_late) = (each(true, false), each(true, false))
+  play(() => {
+    (sue, id) = sample_street()
+    tab = signed_in("admin").open_tab("/streets/{id}/manholes")
+    describe_manhole(tab, "MH3 to MH4 (64.0 m)", "MH3B", "20.0", "MH3")
+    if is_sent_late {
+      tab.set_network(:late_request(5s))
+      tab.click("Put it in")
+    }
+
+    if is_split {
+      sue.send(Server.manholes.put_in(id, pipe("MH3>MH4", 64), 0, "MH3A", 30, "MH3"))
+    } else {
+      edit_top(sue, id, 3, [(42, "MH2"), (56.5, "MH3"), (66, "MH4")])
+    }
+
+    tab.set_network(:ok)
+    scenarios.wait(10s)
+    tab.click("Put it in")
+    expect tab.texts(css("form .alert")) == [choose_again] and correction_count(sue, id) == 1
+    expect tab.value(name_field) == "MH3B" and tab.value(how_far_field) == "20.0"
+  })
+}
+
+test "so does one whose manhole's name has gone to another" with test_tabs {
+  play(() => {
+    (sue, id) = sample_street()
+    tab = signed_in("admin").open_tab("/streets/{id}/manholes")
+    tab.type("Manhole to rename", "MH3")
+    tab.type("Its new name", "SJ84974103")
+    _ = sue.send(Server.manholes.rename(id, "MH3", 0, "X"))
+    _ = sue.send(Server.manholes.rename(id, "MH5", 0, "MH3"))
+    scenarios.wait(2s)
+    if each(true, false) { tab.reload() }
+    tab.click("Rename it")
+    expect tab.is_visible("That manhole has changed since you chose it. Choose the manhole again.")
+    expect correction_count(sue, id) == 2
+  })
+}
+
+test "an edit that was begun before a manhole was put in doesn't take it out" with test_tabs {
+  play(() => {
+    (sue, id) = sample_street()
+    tab = signed_in("admin").open_tab("/streets/{id}/edit")
+    tab.type("Pipe 6, in meters", "30")
+    sue.send(Server.manholes.put_in(id, pipe("MH3>MH4", 64), 0, "MH3A", 30, "MH3"))
+    scenarios.wait(2s)
+    for _ in 0..2 { tab.click("Save the street") }  // The first press only shows the other change.
+    expect sue.send(Server.streets.plan_of(id)).legs.map(it => it.length)
+      == [42, 56.5, 30, 34, 38.5, 51, 30]
   })
 }

@@ -265,6 +265,7 @@ test "no screen keeps anything for a mouse to hover over" {
       street,
       "{street}/runs",
       "{street}/edit",
+      "{street}/manholes",
       "{street}/new-run?pipe=MH3",
     ] {
       tab.visit(path)

@@ -84,6 +84,13 @@ class Tab:
             field.focus(), field.select(), document.execCommand("insertText", false, {json.dumps(text)})
         }}"""), f"nothing could be typed in {selector}"
 
+    def choose(self, selector, index):
+        self.evaluate(f"""{{
+            const select = document.querySelector({json.dumps(selector)})
+            select.selectedIndex = {index}
+            for (const kind of ["input", "change"]) select.dispatchEvent(new Event(kind, {{ bubbles: true }}))
+        }}""")
+
     def photograph(self):
         """Takes the picture that `row` reads."""
         self.evaluate("Promise.allSettled(document.getAnimations().map(it => it.finished))")

@@ -49,6 +49,8 @@ def visit_screens(tab, street, upper, lower, words):
         ("the list of people", "/people", ".list"),
         ("the account", "/account", "form"),
         ("the form for a new street", "/new-street", ".leg"),
+        ("the forms for manholes", f"{street}/manholes", "select"),
+        ("a pipe that has changed", f"{street}/new-run?pipe=gone", "form .alert"),
         ("the blank run form", f"{street}/new-run", ".preview"),
         ("the run form", f"{street}/new-run?pipe={upper}&from={lower}", ".preview .manhole"),
     ]:
@@ -75,6 +77,20 @@ def visit_screens(tab, street, upper, lower, words):
     yield "a refused correction"
     tab.click(".delete", "dialog[open]")
     yield "deleting"
+
+    tab.open(f"{app.URL}{street}/manholes", "select")
+    tab.choose("[name=pipe]", 1)
+    tab.wait_for("[name=from] input")
+    tab.click("[name=from] input")
+    tab.type("[name=name]", upper[:8] + lower[:8])
+    tab.type("[name=distance]", "40")
+    tab.click("form .primary", ".field-error")
+    yield "a refused manhole"
+    tab.type("[name=distance]", "10")
+    tab.click("form .primary", "#pipe-2")
+    yield "the summary of a split pipe"
+    tab.open(f"{app.URL}{street}/runs", "tbody .thumbnail")
+    yield "the log of a split pipe"
 
 
 def check_screens(tab, number, letter, other_letter):

@@ -8,6 +8,7 @@ import ../../src/streets
 import ./layout { Layout }
 import ./account_screen
 import ./log_screen
+import ./manholes_screen
 import ./people_screen
 import ./reset_screens
 import ./run_form

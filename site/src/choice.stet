@@ -1,11 +1,13 @@
 // A select for one of a street's pipes or manholes, which may change while the form is open.
-import ../../share/plan { Pipe }
+import ../../share/plan { Pipe, meters }
 
 pub data Option { key value: Text, label: Text }
 
 // What a form keeps in its address for a pipe. No other pipe has it, and nor does this one once it
 // has been split or renamed, so a reload can't turn a choice into another.
 pub fn pipe_key(pipe: Pipe, version: Int) -> Text { "{pipe.name()}.{pipe.upper.size}.{version}" }
+
+pub fn pipe_label(pipe: Pipe) -> Text { "{pipe.name()} ({meters(pipe.length)})" }
 
 // If `chosen` is no longer among the options, this asks again, and never chooses for the person.
 pub view Choice(label: Str, noun: Literal, options: [Option], chosen: Str, on.choose: Text) {

@@ -3,12 +3,12 @@ import calls
 import router
 import widgets/toasts
 import ../../share/coverage { Coverage }
-import ../../share/plan { Pipe, meters }
+import ../../share/plan { Pipe }
 import ../../share/run { Distance, Note, Report, Stop }
 import ../../share/survey { PipeSurvey }
 import ../../src/runs
 import ../../src/surveys
-import ./choice { Choice, Option, pipe_key }
+import ./choice { Choice, Option, pipe_key, pipe_label }
 import ./layout { Field, Paper }
 import ./pipe_bar { Band }
 import ./pipe_figure { PipeFigure }
@@ -81,7 +81,7 @@ view RunForm(
 
 fn option_for(surveyed: PipeSurvey) -> Option {
   pipe = surveyed.coverage.pipe
-  Option { value: pipe_key(pipe, surveyed.version), label: "{pipe.name()} ({meters(pipe.length)})" }
+  Option { value: pipe_key(pipe, surveyed.version), label: pipe_label(pipe) }
 }
 
 // An address from before pipes had versions has just the upper manhole.

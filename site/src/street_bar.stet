@@ -2,7 +2,7 @@
 import icons { Icon }
 import ../../src/account
 
-pub type Screen = summary | log | plan | form
+pub type Screen = summary | log | plan | manholes | form
 
 pub view StreetBar(id: Str, name: Str, current: Screen) {
   live is_supervisor = Server.account.is_supervisor()
@@ -18,6 +18,9 @@ pub view StreetBar(id: Str, name: Str, current: Screen) {
     if @is_supervisor == true {
       <a href="/streets/{id}/edit" aria-current={if current is :plan { "page" }}>
         "Edit street"
+      </a>
+      <a href="/streets/{id}/manholes" aria-current={if current is :manholes { "page" }}>
+        "Manholes"
       </a>
     }
     if current is not :form {

@@ -51,7 +51,10 @@ view EditStreetScreen(id: Text) at "/streets/{id}/edit" in Paper {
     return
   }
   <p class="standfirst">
-    "Runs keep the distances that their crews measured, so each has to fit the street afterward."
+    "Runs keep the distances that their crews measured, so each has to fit the street afterward. "
+    "To keep a manhole's runs, "
+    <a href="/streets/{id}/manholes">"put it in or rename it"</a>
+    " instead."
   </p>
   <form
     class="plan-form"
