@@ -268,8 +268,8 @@ test "a run that went beyond a new manhole is in both pipes, and in the log once
     expect listed_runs(tab) == ["No. 3", "No. 2"]
     tab.back()
     tab.click("1 run in MH2 to MH2A")
-    expect tab.texts(css("tbody tr > *"))[..5]
-      == ["No. 2", "MH2 to MH2A MH2A to MH3", "MH2", "MH3", "21.4 m"]
+    expect tab.texts(css("tbody tr > *"))[..4]
+      == ["No. 2", "MH2 to MH2A MH2A to MH3", "MH2 toward MH3", "21.4 m"]
     expect tab.count(css(`.ink[style*="width: 100%"], .ink[style*="width: 24.52%"]`)) == 2
 
     tab.visit("/streets/{id}/runs?search=MH2A")
@@ -327,8 +327,8 @@ test "a run keeps its manhole when another takes its old name, and after a resta
     expect listed_runs(tab) == ["No. 7", "No. 6"]
     tab.back()
     tab.click("2 runs in SJ84974101 to MH4")
-    expect tab.texts(css("tbody tr > *"))[..5]
-      == ["No. 5", "SJ84974101 to MH4", "MH4", "MH3", "9.5 m"]
+    expect tab.texts(css("tbody tr > *"))[..4]
+      == ["No. 5", "SJ84974101 to MH4", "MH4 toward MH3", "9.5 m"]
     expect tab.texts(css("#corrections tbody li"))
       == ["Manhole MH5 was renamed MH3.", "Manhole MH3 was renamed SJ84974101."]
   })

@@ -333,11 +333,11 @@ test "the log lists every crew's runs, newest first, and a link narrows it to a 
     tab.reload()
     expect column(tab, 1) == ["No. 3", "No. 2", "No. 1"]
     expect column(tab, 2) == ["A to B", "C to D", "A to B"]
-    expect column(tab, 3) == ["B", "C", "A"] and column(tab, 4) == ["A", "D", "B"]
-    expect column(tab, 5) == ["10.0 m", "60.0 m", "12.5 m"]
-    expect column(tab, 6) == ["Grease", "Reached far manhole", "Roots Tap root"]
-    expect column(tab, 7) == ["bo", "bo", "ann"]
-    expect column(tab, 8)
+    expect column(tab, 3) == ["B toward A", "C toward D", "A toward B"]
+    expect column(tab, 4) == ["10.0 m", "60.0 m", "12.5 m"]
+    expect column(tab, 5) == ["Grease", "Reached far manhole", "Roots Tap root"]
+    expect column(tab, 6) == ["bo", "bo", "ann"]
+    expect column(tab, 7)
       == ["Mar 1, 2027, 11:00 AM", "Mar 1, 2027, 9:00 AM", "Mar 1, 2027, 9:00 AM"]
     expect tab.count(css(`.ink[style*="left: 75%"][style*="width: 25%"]`)) == 1
 
@@ -362,7 +362,7 @@ test "a crew is offered only its own runs to withdraw, and is asked first" with 
     scenarios.wait(2h)
     tab.click("Withdraw run 1")
     tab.click("Withdraw it")
-    expect column(tab, 9) == ["Counts", "Withdrawn Mar 1, 2027, 11:00 AM"]
+    expect column(tab, 8) == ["Counts", "Withdrawn Mar 1, 2027, 11:00 AM"]
     expect tab.texts(css(".withdrawn")) == ["A to B", "12.5 m"]
     expect tab.count(css("tbody tr:last-child .withdrawn")) == 2
     tab.click("Summary")
@@ -415,7 +415,7 @@ test "a supervisor confirms a strike and gives a reason, which everyone can read
     expect office.count(css("dialog")) == 0 and not office.is_visible("Strike out run 2")
 
     struck = "Struck out by sue Mar 1, 2027, 11:00 AM =Wrong street"
-    expect scenarios.becomes_true(2s, () => column(van, 9)[1] == struck)
+    expect scenarios.becomes_true(2s, () => column(van, 8)[1] == struck)
     expect van.texts(css("tbody tr:nth-child(2) .withdrawn")) == ["A to B", "12.5 m"]
 
     van.visit("/streets/{street}/runs?search=wrong")
@@ -447,6 +447,6 @@ test "someone whose withdrawal or strike comes second is told that it changed no
     expect tab.is_visible(
       "That run had already been withdrawn or struck out, so nothing has changed."
     )
-    expect column(tab, 9) == ["Struck out by sue Mar 1, 2027, 9:00 AM First"]
+    expect column(tab, 8) == ["Struck out by sue Mar 1, 2027, 9:00 AM First"]
   })
 }

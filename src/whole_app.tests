@@ -270,8 +270,7 @@ test "a wrong run holds up a correction until a supervisor strikes it out, and b
     expect log.texts(css("tbody tr:first-child > *")) == [
       "No. 10",
       "MH3 to MH4",
-      "MH3",
-      "MH4",
+      "MH3 toward MH4",
       "64.0 m",
       "Reached far manhole",
       "ann",

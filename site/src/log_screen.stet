@@ -133,8 +133,7 @@ view LogScreen(
   live columns = [
     data_table.column("number", "Run", cell_class: "card-top"),
     data_table.column("pipe", "Pipe", filter: true),
-    data_table.column("from", "From"),
-    data_table.column("toward", "Toward"),
+    data_table.column("from", "From", also_shows: ["toward"]),
     data_table.column("distance", "Distance"),
     data_table.column("stop", "Stopped by", filter: true, cell_class: "wrap", also_shows: ["note"]),
     data_table.column("crew", "Crew", filter: true, cell_class: "wrap"),
@@ -177,6 +176,7 @@ view LogScreen(
       match field {
         "number" => "No. {row.number}"
         "pipe" => <PipeCell names={row.pipe} run={run} sections={@sections}/>
+        "from" => <span>{row.from} <small class="toward">" toward {row.toward}"</small></span>
         "distance" => <span class.withdrawn={not counts(run)}>{meters(row.distance)}</span>
         "stop" => <span>
           {row.stop} if not row.note.is_empty() { " " <q>{row.note}</q> }
