@@ -1,5 +1,6 @@
 // The first of these call the server directly, as anyone could. The rest use the page.
 import calls { Edit }
+import tasks
 import test_tabs { BrowserTab, css }
 import server/scenarios { TestClient, anonymous, becomes_true, kill, start }
 import ../share/plan { Leg, Length, Pipe, Plan, mill_lane }
@@ -230,6 +231,55 @@ test "a run or a manhole for a pipe that has changed is refused, and one for ano
     }
 
     _ = logged(admin, id, report(untouched, 5))
+  })
+}
+
+test "if a run is logged just as its pipe is split twice, it's kept whole or refused" {
+  play(() => {
+    (id, ann) = (add_mill_lane(), joined("ann"))
+    (admin, (sue, _)) = (signed_in("admin"), invited("sue", :supervisor))
+    statuses = simulate(only: [], () => tasks.map_index(3, i => match i {
+      0 => ann.post_call(Server.runs.log(id, report("A>B", 25), 0)).status()
+      1 => admin.post_call(Server.manholes.put_in(id, pipe("A>B", 40), 0, "X", 30, "A")).status()
+      else => sue.post_call(Server.manholes.put_in(id, pipe("A>B", 40), 0, "Y", 20, "A")).status()
+    }))
+
+    expect correction_count(ann, id) == 1
+    expect pipes_of(ann, id)[..2] == match statuses[..] {
+      [200, 200, 400] => ["A to X 5.0 1", "X to B 10.0 0"]
+      [200, 400, 200] => ["A to Y 0.0 1", "Y to B 15.0 1"]
+      [400, 200, 400] => ["A to X 30.0 0", "X to B 10.0 0"]
+      [400, 400, 200] => ["A to Y 20.0 0", "Y to B 20.0 0"]
+      else => panic("just one manhole goes in")
+    }
+  })
+}
+
+test "if two manholes are given one name at the same moment, just one gets it" {
+  play(() => {
+    (id, admin, (sue, _)) = (add_mill_lane(), signed_in("admin"), invited("sue", :supervisor))
+    statuses = simulate(only: [], () => tasks.map_index(2, i => if i == 0 {
+      admin.post_call(Server.manholes.rename(id, "D", 0, "x")).status()
+    } else {
+      sue.post_call(Server.manholes.put_in(id, pipe("A>B", 40), 0, "X", 20, "A")).status()
+    }))
+
+    expect statuses.sorted() == [200, 400] and correction_count(sue, id) == 1
+  })
+}
+
+test "a manhole is put in once, even if the server crashes or its disk fails" {
+  play(() => {
+    (id, admin) = (add_mill_lane(), signed_in("admin"))
+    _ = logged(admin, id, report("A>B", 25))
+    same_call = admin.with_header("idempotency-key", "first-manhole")
+    putting = Server.manholes.put_in(id, pipe("A>B", 40), 0, "X", 20, "A")
+    _ = simulate(() => same_call.post_call(putting))
+    same_call.send(putting)
+    kill()
+    start([])
+    expect pipes_of(admin, id)[..2] == ["A to X 0.0 1", "X to B 15.0 1"]
+    expect correction_count(admin, id) == 1
   })
 }
 

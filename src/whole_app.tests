@@ -1,5 +1,5 @@
 // Plays generated days of work against the real server, with the summary open in a tab. After each
-// step, the page has to agree with a plain model, which paints each run onto its pipe.
+// step, the page has to agree with a plain model, which paints each run onto the street.
 import calls { Edit }
 import test_tabs { BrowserTab, css }
 import server/scenarios { TestClient, kill, start }
@@ -8,6 +8,7 @@ import ../share/run { Report, report }
 import ./account { joined, signed_in }
 import ./corrections
 import ./main { play }
+import ./manholes
 import ./people { invited }
 import ./surveys { style_of }
 import ./runs { ListedRun, logged }
@@ -17,67 +18,112 @@ with scenarios, test_tabs
 
 // The model counts in cells of 10 m, so that runs often meet exactly, and gaps often tie.
 type Cells = Int where 0 <= it <= 5
-type PipeNumber = Int where 0 <= it <= 2
+type Pick = Int where 0 <= it <= 5  // One of the pipes, manholes or names, counting round.
 type Crew = ann | bo
 
-data Trip { crew: Crew, pipe: PipeNumber, is_down: Bool, cells: Cells }
+data Trip { crew: Crew, pipe: Pick, is_down: Bool, cells: Cells }
 
 type Step =
   | log(Trip)
   | withdraw(crew: Crew, run: u8)
   | strike_out(run: u8)
-  | resize(pipe: PipeNumber, cells: Cells)
+  | resize(pipe: Pick, cells: Cells)
+  | put_in(pipe: Pick, cells: Cells, name: Pick)
+  | rename(manhole: Pick, name: Pick)
+  | take_out(manhole: Pick)
   | crash
 
 type Steps = List<Step> where it.size <= 12
 
 type Status = counts | withdrawn | struck_out
 
-data ModelRun { trip: Trip, status: Status = :counts }
+// A manhole keeps its number for good.
+data ModelManhole { number: Int, name: Text }
+
+data ModelRun { trip: Trip, from: Int, toward: Int, entered: Report, status: Status = :counts }
 
 // `totals` has the street's length before and after each correction.
 data Model {
+  manholes: List<ModelManhole> =
+    List.filled_by(4, number => ModelManhole { number, name: "M{number}" }),
   lengths: List<Int> = [2, 4, 4],
   runs: List<ModelRun> = [],
   totals: List<(Meters, Meters)> = [],
 }
 
 fn Model.plan(self) -> Plan {
-  legs = [0, 1, 2].map(id => Leg { id, length: in_meters(@lengths[id]), manhole: "M{id + 1}" })
-  Plan { name: "Mill Lane", top_manhole: "M0", legs }
+  legs = List.filled_by(@lengths.size, id => Leg {
+    id,
+    length: in_meters(@lengths[id]),
+    manhole: @manholes[id + 1].name,
+  })
+
+  Plan { name: "Mill Lane", top_manhole: @manholes[0].name, legs }
 }
 
 fn in_meters(cells: Int) -> Meters { Meters.units(cells * 100) }
 
-fn Trip.report(self) -> Report {
-  (from, toward) = if @is_down { (@pipe, @pipe + 1) } else { (@pipe + 1, @pipe) }
-  Report { from: "M{from}", toward: "M{toward}", distance: in_meters(@cells), stop: :roots }
+fn Model.standing(self) -> List<ModelRun> { @runs.filter(it => it.status is :counts) }
+
+// How many cells down the street a manhole is, if it's still there.
+fn Model.cells_to(self, number: Int) -> Int? {
+  @lengths[..try @manholes.find_where(it => it.number == number)].sum()
 }
 
-fn Model.trips_in(self, pipe: Int) -> List<Trip> {
-  @runs.filter(it => it.status is :counts and it.trip.pipe == pipe).map(it => it.trip)
+fn Model.has_room_for(self, run: ModelRun) -> Bool {
+  @cells_to(run.from) is some(from)
+    and @cells_to(run.toward) is some(toward)
+    and run.trip.cells <= (toward - from).abs()
 }
 
 // A pipe from left to right, with # for each cell that was seen, and . for each that wasn't.
 fn Model.picture(self, pipe: Int) -> Text {
-  var cells = List.filled(@lengths[pipe], Text("."))
-  for trip in @trips_in(pipe) {
-    for step in 0..trip.cells {
-      cells[if trip.is_down { step } else { cells.size - 1 - step }] = "#"
+  var cells = List.filled(@lengths.sum(), Text("."))
+  for run in @standing() {
+    from = @cells_to(run.from) else panic("a run that counts keeps its manholes")
+    for step in 0..run.trip.cells {
+      cells[if run.trip.is_down { from + step } else { from - 1 - step }] = "#"
     }
   }
 
-  cells.join("")
+  cells[@lengths[..pipe].sum()..@lengths[..pipe + 1].sum()].join("")
+}
+
+fn Model.become(edit self, corrected: Model) {
+  if corrected.plan() == @plan() { return }
+  @totals.push((in_meters(@lengths.sum()), in_meters(corrected.lengths.sum())))
+  (@manholes, @lengths) = (copy corrected.manholes, copy corrected.lengths)
+}
+
+fn Model.try_edit(edit self, edited: Model, street: Str, admin: TestClient) {
+  change = Edit.of(admin.send(Server.streets.plan_of(street)), edited.plan())
+  is_allowed = @standing().all(run => edited.has_room_for(run))
+  expect_allowed(admin.post_call(Server.streets.correct(street, change)).status(), is_allowed)
+  if is_allowed { @become(edited) }
+}
+
+fn expect_allowed(status: Int, is_allowed: Bool) {
+  expect status == if is_allowed { 200 } else { 400 }
 }
 
 // Takes the step on the server, which has to refuse it just when the model does.
 fn Model.take_step(edit self, step: Step, street: Str, crews: [TestClient], admin: TestClient) {
+  shown = admin.send(Server.manholes.choices(street))
+  expect shown.pipes.map(it => copy it.pipe) == @plan().pipes()
+  var next = copy self
   match step {
     :log(trip) => {
-      reply = crews[Int(trip.crew)].post_call(Server.runs.log(street, trip.report()))
-      is_allowed = trip.cells <= @lengths[trip.pipe]
-      expect reply.status() == if is_allowed { 200 } else { 400 }
-      if is_allowed { @runs.push(ModelRun { trip }) }
+      pipe = trip.pipe % @lengths.size
+      (upper, lower) = (copy @manholes[pipe], copy @manholes[pipe + 1])
+      (from, toward) = if trip.is_down { (upper, lower) } else { (lower, upper) }
+      entered = report("{from.name}>{toward.name}", in_meters(trip.cells))
+      reply =
+        crews[Int(trip.crew)].post_call(Server.runs.log(street, entered, shown.pipes[pipe].version))
+      is_allowed = trip.cells <= @lengths[pipe]
+      expect_allowed(reply.status(), is_allowed)
+      if is_allowed {
+        @runs.push(ModelRun { trip, from: from.number, toward: toward.number, entered })
+      }
     }
     :withdraw(crew, number) => {
       if @runs.is_empty() { return }
@@ -97,15 +143,43 @@ fn Model.take_step(edit self, step: Step, street: Str, crews: [TestClient], admi
       if was_first { @runs[position].status = :struck_out }
     }
     :resize(pipe, cells) => {
-      var resized = copy self
-      resized.lengths[pipe] = max(1, cells)
-      reply = admin.post_call(Server.streets.correct(street, Edit.of(@plan(), resized.plan())))
-      is_allowed = @trips_in(pipe).all(trip => trip.cells <= resized.lengths[pipe])
-      expect reply.status() == if is_allowed { 200 } else { 400 }
-      if is_allowed and resized.lengths != @lengths {
-        @totals.push((in_meters(@lengths.sum()), in_meters(resized.lengths.sum())))
-        @lengths = resized.lengths
-      }
+      next.lengths[pipe % @lengths.size] = max(1, cells)
+      @try_edit(next, street, admin)
+    }
+    :take_out(pick) => {
+      if @lengths.size == 1 { return }
+      position = 1 + pick % (@lengths.size - 1)
+      _ = next.manholes.remove(position)
+      _ = next.lengths.remove(position)
+      next.lengths[position - 1] += @lengths[position]
+      @try_edit(next, street, admin)
+    }
+    :put_in(pick, cells, name_pick) => {
+      (position, name) = (pick % @lengths.size, "M{name_pick + 3}")
+      chosen = shown.pipes[position]
+      putting = Server.manholes.put_in(
+        street,
+        chosen.pipe,
+        chosen.version,
+        name,
+        in_meters(cells),
+        chosen.pipe.lower,
+      )
+      is_allowed = 0 < cells < @lengths[position] and @manholes.all(it => it.name != name)
+      expect_allowed(admin.post_call(putting).status(), is_allowed)
+      next.manholes.insert(position + 1, ModelManhole { number: 4 + @totals.size, name })
+      next.lengths.insert(position + 1, cells)
+      next.lengths[position] -= cells
+      if is_allowed { @become(next) }
+    }
+    :rename(pick, name_pick) => {
+      (position, name) = (pick % @manholes.size, "M{name_pick}")
+      chosen = shown.manholes[position]
+      reply = admin.post_call(Server.manholes.rename(street, chosen.name, chosen.version, name))
+      next.manholes[position].name = name
+      is_allowed = next.manholes.count(it => it.name == name) == 1
+      expect_allowed(reply.status(), is_allowed)
+      if is_allowed { @become(next) }
     }
     :crash => {
       kill()
@@ -139,7 +213,7 @@ fn percentage(style: Str, property: Str) -> F64 {
 }
 
 fn Model.check_summary(self, tab: BrowserTab) {
-  pictures = [0, 1, 2].map(pipe => @picture(pipe))
+  pictures = List.filled_by(@lengths.size, pipe => @picture(pipe))
   for pipe, picture in pictures {
     expect drawn(tab, ".pipes > :nth-child({pipe + 1}) .bar", picture.size) == picture
     expect drawn(tab, ".section:nth-child({pipe + 1}) .bar", picture.size) == picture
@@ -150,7 +224,7 @@ fn Model.check_summary(self, tab: BrowserTab) {
   expect tab.texts(css(".figures dd")) == [
     "{whole - unseen}.0 m",
     "{unseen}.0 m",
-    "{finished} of 3",
+    "{finished} of {@lengths.size}",
     "{@runs.count(it => it.status is :counts)}",
   ]
 
@@ -165,7 +239,7 @@ fn Model.check_summary(self, tab: BrowserTab) {
   expect (headline.strip_prefix("All ") else headline).starts_with(
     "{unseen}.0 m of Mill Lane remains unseen"
   )
-  expect headline.ends_with("between M{longest} and M{longest + 1}")
+  expect headline.ends_with("between {@manholes[longest].name} and {@manholes[longest + 1].name}")
   expect tab.count(css(".bracket")) == 1
   expect tab.count(css(".section:nth-child({longest + 1}) .bracket")) == 1
 }
@@ -184,7 +258,7 @@ fn play_steps(steps: [Step]) {
 
     expect admin.send(Server.runs.list(street))
         .map(it => (copy it.report, it.withdrawn_at is not none, it.strike is not none))
-      == model.runs.map(it => (it.trip.report(), it.status is :withdrawn, it.status is :struck_out))
+      == model.runs.map(it => (copy it.entered, it.status is :withdrawn, it.status is :struck_out))
     corrected = admin.send(Server.corrections.list(street))
     expect corrected.map(it => (it.length_before, it.length_after)) == model.totals
     tab.click("All streets")
@@ -219,6 +293,28 @@ test "a finished street is unfinished again by a withdrawal, a strike or a longe
     :withdraw(:ann, 1),
     :resize(1, 3),
     :crash,
+  ])
+}
+
+test "runs stay in place through splits, names that change hands, and edits" {
+  long = Trip { crew: :ann, pipe: 1, is_down: false, cells: 3 }
+  play_steps([
+    :log(long),
+    :put_in(1, 1, 1),
+    :put_in(1, 2, 2),
+    :rename(4, 0),
+    :rename(0, 2),
+    :rename(4, 1),
+    :rename(5, 4),
+    :rename(3, 3),
+    :log(Trip { ..long, pipe: 2, is_down: true, cells: 1 }),
+    :crash,
+    :resize(2, 1),
+    :take_out(1),
+    :strike_out(1),
+    :take_out(1),
+    :resize(1, 1),
+    :take_out(1),
   ])
 }
 
