@@ -1,7 +1,8 @@
 #!/usr/bin/env python3
 """Gives the built server the largest street that it allows, has eight connections log 4,000 runs
 in it at once and strike out half, and checks the summary against painting the rest onto their pipes.
-Then it replaces every pipe of such a street 500 times, and reads the list of corrections."""
+Then it replaces every pipe of such a street 500 times, and reads the list of corrections. Last,
+it splits a pipe that has 4,000 runs into 50, and renames every manhole."""
 import random
 import time
 from concurrent.futures import ThreadPoolExecutor
@@ -65,6 +66,43 @@ def check_much_corrected_street():
     assert [len(entry["changes"]) for entry in listed] == [1 + 2 * PIPES] * CORRECTIONS
 
 
+def pins_and_gap(street):
+    """Each pin's spot along the street and its color, and how many tenths are unseen."""
+    top, pins, unseen = 0, set(), 0
+    for pipe in call("surveys/of_street", id=street)["pipes"]:
+        covered = pipe["coverage"]
+        length = round(covered["pipe"]["length"] * 10)
+        pins |= {(top + round(mark["at"] * 10), mark["is_passed"]) for mark in pipe["marks"]}
+        unseen += max(0, length - round((covered.get("upper_reach", 0) + covered.get("lower_reach", 0)) * 10))
+        top += length
+    return pins, unseen
+
+
+def check_much_split_street():
+    plan = largest_plan("Split Road", "MH")
+    street = call("streets/add", typed=plan | {"legs": plan["legs"][:1]})
+
+    # Later runs go less far, so that many pins stay red, and every hundredth is at a new manhole.
+    runs = [(0, number % 3 == 0, (RUNS - number) * 2) for number in range(RUNS)]
+    with ThreadPoolExecutor(8) as pool:
+        list(pool.map(lambda run: log_run(street, *run), runs))
+
+    before, began = pins_and_gap(street), time.monotonic()
+    for number in range(1, PIPES):
+        last = call("manholes/choices", street_id=street)["pipes"][-1]
+        call("manholes/put_in", street_id=street, **last, name=f"N{number}", distance=20, **{"from": last["pipe"]["upper"]})
+    for number, old in enumerate(call("manholes/choices", street_id=street)["manholes"]):
+        call("manholes/rename", street_id=street, manhole=old["name"], version=old["version"], name=f"R{number}")
+    print(f"Putting in {PIPES - 1} manholes and renaming {PIPES + 1} took {time.monotonic() - began:.3f} s.")
+
+    plan = call("streets/plan_of", id=street)
+    began = time.monotonic()
+    app.correct(street, plan, plan | {"name": "Split Way"})
+    assert pins_and_gap(street) == before and len(plan["legs"]) == PIPES
+    print(f"An edit and the summary then took {time.monotonic() - began:.3f} s.")
+
+
 with app.running():
     check_busy_street()
     check_much_corrected_street()
+    check_much_split_street()
