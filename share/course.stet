@@ -1,11 +1,11 @@
 // Where a run lies along its street. Every position here is measured from the top manhole, so none
 // of them changes when a manhole is put in or renamed.
-import ./plan { Meters, Section }
+import ./plan { Chainage, Meters, Section }
 import ./run { Distance, Note, Report, Stop }
 
 // Where the manhole is that a run started from, and the one that it headed for. They were
 // neighbors when it was logged, but others may have been put in between them since.
-pub data Span { start: Meters, goal: Meters }
+pub data Span { start: Chainage, goal: Chainage }
 
 pub data Course { span: Span, distance: Distance, stop: Stop, note: Note = "" }
 
@@ -58,5 +58,11 @@ pub fn Course.reach(self, section: Section) -> Meters {
 
 // Where the camera stopped.
 pub fn Course.end(self) -> Meters {
+  require @fits()
+
   if @span.is_down() { @span.start + @distance } else { @span.start - @distance }
+}
+
+pub spec fn Span.takes_all_or_none(self, whole: Section, above: Section, below: Section) -> Bool {
+  @takes_in(above) == @takes_in(whole) and @takes_in(below) == @takes_in(whole)
 }

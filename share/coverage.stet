@@ -128,7 +128,7 @@ spec fn enters(course: Course, section: Section, is_upper: Bool) -> Bool {
   course.counts_in(section) and course.span.is_down() == is_upper
 }
 
-spec fn Coverage.has_seen(self, tenth: Int) -> Bool {
+pub spec fn Coverage.has_seen(self, tenth: Int) -> Bool {
   tenth < @from_upper().units or tenth >= @pipe.length.units - @from_lower().units
 }
 

@@ -62,6 +62,16 @@ fn Mark.is_hit(self) -> Bool { @is_hit_from_upper or @is_hit_from_lower }
 // Any crew can log as many runs as it likes, so this takes just one pass. It goes from the newest
 // run back, so that `later` sums up all that came after each one.
 fn gather(section: Section, courses: [Course]) -> List<Mark> {
+  claim every course in courses {
+    if stops_at(course, section) { result.any(mark => mark.shows(section, course)) }
+  }
+
+  claim every mark in result {
+    mark.is_hit() == courses.any(it => stops_in(it, section) and mark.shows(section, it))
+  }
+
+  claim every mark in result { mark.is_passed == mark.was_passed(section, courses, 0) }
+
   var found = List<Mark>(), positions = Map<(Meters, Obstacle), Int>()
   var later = Headway { down_to: 0, up_to: section.pipe.length }
   for done, course in reverse courses {
@@ -76,8 +86,12 @@ fn gather(section: Section, courses: [Course]) -> List<Mark> {
 
     invariant every mark in found {
       mark.is_hit() == any i in done..courses.size {
-        courses[i].lies_in(section) and mark.shows(section, courses[i])
+        stops_in(courses[i], section) and mark.shows(section, courses[i])
       }
+    }
+
+    invariant every mark in found {
+      if mark.is_passed { is_passed_from(section, courses, done, mark.at) }
     }
 
     invariant every mark in found { mark.is_passed == mark.was_passed(section, courses, done) }
@@ -129,7 +143,7 @@ fn Mark.add_hit(edit self, course: Course) {
 }
 
 // What tells apart the things that can stop a camera at one spot.
-data Obstacle { stop: Stop, name: Text }
+pub data Obstacle { stop: Stop, name: Text }
 
 fn Obstacle.new(stop: Stop, note: Str) -> Obstacle {
   Obstacle { stop, name: if stop is :other { note } else { "" } }
@@ -170,10 +184,85 @@ spec fn Mark.was_passed(self, section: Section, courses: [Course], first: Int) -
 }
 
 spec fn is_passed_from(section: Section, courses: [Course], first: Int, at: Meters) -> Bool {
-  any i in first..courses.size { gets_past(courses[i], section, at) }
+  any i in first..courses.size { gets_past(courses[i], section, section.top.units + at.units) }
 }
 
-spec fn gets_past(course: Course, section: Section, at: Meters) -> Bool {
-  way_in = (section.top.units + at.units - course.span.start.units).abs()
+// `at` is in tenths of a meter down the street.
+spec fn gets_past(course: Course, section: Section, at: Int) -> Bool {
+  way_in = (at - course.span.start.units).abs()
   course.is_along(section) and (course.stop is :far_manhole or course.distance.units > way_in)
+}
+
+// A pin as someone walking along the street would find it.
+pub spec data Pin { at: Int, obstacle: Obstacle, is_passed: Bool }
+
+pub spec fn has_pin(section: Section, courses: [Course], pin: Pin) -> Bool {
+  of_pipe(section, courses).any(mark => {
+    section.top.units + mark.at.units == pin.at
+      and Obstacle(mark.stop, mark.note) == pin.obstacle
+      and mark.is_passed == pin.is_passed
+  })
+}
+
+// The halves of a pipe have just the pins that it had, at the same spots and in the same colors.
+pub proof fn halves_keep_the_pins(
+  whole: Section,
+  above: Section,
+  below: Section,
+  courses: [Course],
+  pin: Pin,
+) {
+  require whole.is_split_into(above, below)
+  require every course in courses { course.span.takes_all_or_none(whole, above, below) }
+  claim has_pin(whole, courses, pin)
+    == (has_pin(above, courses, pin) or has_pin(below, courses, pin))
+
+  pins_come_from_the_runs(whole, courses, pin)
+  pins_come_from_the_runs(above, courses, pin)
+  pins_come_from_the_runs(below, courses, pin)
+  prove every course in courses {
+    leaves(course, whole, pin) == (leaves(course, above, pin) or leaves(course, below, pin))
+  }
+
+  if courses.any(it => leaves(it, above, pin)) { same_color(whole, above, courses, pin) }
+  if courses.any(it => leaves(it, below, pin)) { same_color(whole, below, courses, pin) }
+}
+
+pub proof fn names_change_no_pin(before: Section, after: Section, courses: [Course], pin: Pin) {
+  require before.top == after.top and before.pipe.length == after.pipe.length
+  claim has_pin(before, courses, pin) == has_pin(after, courses, pin)
+
+  pins_come_from_the_runs(before, courses, pin)
+  pins_come_from_the_runs(after, courses, pin)
+  same_color(before, after, courses, pin)
+}
+
+spec fn ends_at(course: Course, section: Section, pin: Pin) -> Bool {
+  course.is_along(section)
+    and course.end().units == pin.at
+    and Obstacle(course.stop, course.note) == pin.obstacle
+}
+
+spec fn leaves(course: Course, section: Section, pin: Pin) -> Bool {
+  stops_in(course, section) and ends_at(course, section, pin)
+}
+
+spec fn is_cleared(section: Section, courses: [Course], pin: Pin) -> Bool {
+  every i in 0..courses.size {
+    if ends_at(courses[i], section, pin) {
+      any later in i + 1..courses.size { gets_past(courses[later], section, pin.at) }
+    }
+  }
+}
+
+proof fn pins_come_from_the_runs(section: Section, courses: [Course], pin: Pin) {
+  claim has_pin(section, courses, pin)
+    == (courses.any(it => leaves(it, section, pin))
+      and pin.is_passed == is_cleared(section, courses, pin)
+      and not (pin.is_passed and pin.obstacle.stop is :equipment))
+}
+
+proof fn same_color(one: Section, other: Section, courses: [Course], pin: Pin) {
+  require every course in courses { course.span.takes_in(one) == course.span.takes_in(other) }
+  claim is_cleared(one, courses, pin) == is_cleared(other, courses, pin)
 }

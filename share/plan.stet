@@ -53,10 +53,17 @@ pub fn Plan.pipes(self) -> List<Pipe> {
   })
 }
 
-// A pipe, and how far down the street its upper manhole is.
-pub data Section { pipe: Pipe, top: Meters = 0 }
+// How far down a street something is. The longest street has 50 pipes of 1,000 m.
+pub type Chainage = Meters where 0 <= it <= 50_000
+
+// A pipe, and where its upper manhole is.
+pub data Section { pipe: Pipe, top: Chainage = 0 }
 
 pub fn Section.bottom(self) -> Meters { @top + @pipe.length }
+
+pub spec fn Section.is_split_into(self, above: Section, below: Section) -> Bool {
+  above.top == @top and above.bottom() == below.top and below.bottom() == @bottom()
+}
 
 pub fn Plan.sections(self) -> List<Section> {
   claim result.size == @legs.size
@@ -69,7 +76,7 @@ pub fn Plan.sections(self) -> List<Section> {
 }
 
 // How far down the street a manhole is. The top one's position is 0.
-pub fn Plan.distance_to(self, position: Int) -> Meters {
+pub fn Plan.distance_to(self, position: Int) -> Chainage {
   require 0 <= position <= @legs.size
 
   Meters.units(@legs[..position].sum(leg => leg.length.units))

@@ -1,7 +1,7 @@
 // A street's plan, with what tells its manholes apart when their names change. A new era begins
 // each time that one is put in or renamed, and within an era everything goes by names.
 import ./course { Span }
-import ./plan { Leg, Length, Manhole, Meters, Plan, max_pipes }
+import ./plan { Chainage, Leg, Length, Manhole, Plan, max_pipes }
 
 // No two manholes have had the same name in the same era.
 pub data ManholeId { first_name: Manhole, era: Int = 0 }
@@ -26,10 +26,15 @@ fn are_tags_of(tags: [Tag], street: Plan, era: Int) -> Bool {
 pub type Action = edited | put_in(position: Int) | renamed(position: Int)
 
 // A manhole as it is today. `at` is how far down the street it is.
-pub data Station { name: Manhole, at: Meters, tag: Tag }
+pub data Station { name: Manhole, at: Chainage, tag: Tag }
 
 // From the top of the street down.
 pub fn Street.stations(self) -> List<Station> {
+  claim result.size == @plan.legs.size + 1
+  claim every position, station in result {
+    station.name == @plan.manholes()[position] and station.at == @plan.distance_to(position)
+  }
+
   names = @plan.manholes()
   List.filled_by(names.size, position => Station {
     name: names[position],
@@ -73,6 +78,11 @@ pub fn Ends.are_parted(self, before: [Station], after: [Station]) -> Bool {
   )
 }
 
+// Whether every manhole is just as far down the street as it was.
+pub fn moves_nothing(before: [Station], after: [Station]) -> Bool {
+  before.all(it => with_id(after, it.tag.id)?.at == with_id(before, it.tag.id)?.at)
+}
+
 // An edit goes by names, so there a new name is another manhole.
 pub fn Street.edited(self, plan: Plan) -> Street {
   stations = @stations()
@@ -89,6 +99,15 @@ pub fn Street.edited(self, plan: Plan) -> Street {
 
 pub fn Street.renamed(self, position: Int, name: Manhole) -> Street {
   require 0 <= position <= @plan.legs.size
+  claim result.plan.name == @plan.name and result.plan.legs.size == @plan.legs.size
+  claim every i, leg in @plan.legs { result.plan.legs[i].length == leg.length }
+  claim every i, station in @stations() {
+    spec renamed = result.stations()[i]
+    (renamed.tag.id, renamed.at) == (station.tag.id, station.at)
+      and renamed.name == if i == position { name } else { station.name }
+  }
+
+  claim moves_nothing(@stations(), result.stations())
 
   var plan = copy @plan
   if position == 0 { plan.top_manhole = name } else { plan.legs[position - 1].manhole = name }
@@ -103,6 +122,20 @@ pub fn Street.renamed(self, position: Int, name: Manhole) -> Street {
 // Splits a pipe by a manhole that's `distance` below its upper one.
 pub fn Street.split(self, pipe: Int, distance: Length, name: Manhole) -> Street {
   require 0 <= pipe < @plan.legs.size < max_pipes and distance < @plan.legs[pipe].length
+  claim result.plan.name == @plan.name and result.plan.legs.size == @plan.legs.size + 1
+
+  claim result.plan.legs[pipe].length + result.plan.legs[pipe + 1].length == @plan.legs[pipe].length
+
+  // The new manhole is where it was measured to be, and every other is as it was.
+  spec added = result.stations()[pipe + 1]
+  claim added.name == name and added.at == @stations()[pipe].at + distance
+  claim every i, station in @stations() {
+    spec kept = result.stations()[if i <= pipe { i } else { i + 1 }]
+    (kept.tag.id, kept.name, kept.at) == (station.tag.id, station.name, station.at)
+      and station.tag.id != added.tag.id
+  }
+
+  claim moves_nothing(@stations(), result.stations())
 
   era = @era + 1
   var legs: List<Leg> = copy @plan.legs

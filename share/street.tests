@@ -1,6 +1,6 @@
 // These compare a street's summary before and after, without asking what either should be.
 import ./course { Course }
-import ./plan { mill_lane }
+import ./plan { Meters, mill_lane }
 import ./survey { Survey }
 
 // There are few spots and few kinds of stop, so that runs and new manholes often share a spot.

@@ -2,7 +2,7 @@
 import calls
 import unicode
 import server/backend { Staff, Tx, User }
-import ../share/plan { Manhole, Meters, Pipe, max_pipes, meters }
+import ../share/plan { Length, Manhole, Meters, Pipe, max_pipes, meters }
 import ../share/street { Street }
 import ./access
 import ./state { State }
@@ -39,6 +39,21 @@ export mutation put_in(
   distance: Meters,
   from: Manhole,
 ) {
+  claim identical(db.runs, old db.runs)
+  claim if fails { identical(db, old db) }
+
+  // It's the pipe that they chose, and the manhole is as far as they said from the end they named.
+  claim if succeeds {
+    old db.streets.row(street_id) is some(before) and any i, chosen in before.plan.pipes() {
+      chosen == pipe and before.pipe_version(i) == version and any above: Length {
+        (from == pipe.upper and above == distance
+            or from == pipe.lower and above + distance == pipe.length)
+          and above < pipe.length
+          and db.streets.row(street_id) == before.split(i, above, unicode.trim(name))
+      }
+    }
+  }
+
   street = access.street(db, street_id)
   position = street.plan.pipes().find(pipe) else fail pipe_has_changed()
   if street.pipe_version(position) != version { fail pipe_has_changed() }
@@ -73,6 +88,17 @@ export mutation rename(
   version: Int,
   name: Manhole,
 ) -> Bool {
+  claim identical(db.runs, old db.runs)
+  claim if succeeds { result == (unicode.trim(name) != manhole) }
+  claim if succeeds and result {
+    old db.streets.row(street_id) is some(before) and any i, station in before.stations() {
+      (station.name, station.tag.name_version) == (manhole, version)
+        and db.streets.row(street_id) == before.renamed(i, unicode.trim(name))
+    }
+  } else {
+    identical(db, old db)
+  }
+
   street = access.street(db, street_id)
   position = street.stations()
       .find_where(it => it.name == manhole and it.tag.name_version == version)

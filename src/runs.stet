@@ -136,6 +136,9 @@ fn has_words(reason: Str) -> Bool { not naming.key(reason).is_empty() }
 pub fn checked(tx: Tx, street: Street, report: Report) -> Run {
   claim succeeds == is_good(report, street.plan)
   claim if succeeds { is_as_reported(result, tx.user_id, report) }
+  claim if succeeds {
+    state.is_as_meant(result, street) and result.fits(street.stations())
+  }
 
   note = unicode.trim(report.note)
   tidy = Report { ..report, note }

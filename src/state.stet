@@ -7,7 +7,9 @@ import server/store
 import ../share/course { Course }
 import ../share/plan { Plan }
 import ../share/run { Reason, Report }
-import ../share/street { Action, Ends, ManholeId, Station, Street, with_id, with_name }
+import ../share/street {
+  Action, Ends, ManholeId, Station, Street, moves_nothing, with_id, with_name,
+}
 import ./naming
 import ./roles { Role }
 
@@ -163,7 +165,7 @@ pub State is saved_state.Stored {
       (previous, current) = (old_street else return true, new_street else return true)
       next = (copy street_id, before.corrections.count_under(street_id))
       corrections.get(next)?.action != :edited
-        or after.first_parted(street_id, previous, current) is none
+        or after.first_parted(street_id, previous.stations(), current.stations()) is none
     })
 
     kept_together = tx.keeps_rule(
@@ -282,16 +284,11 @@ spec fn State.every_run_fits(self) -> Bool {
   }
 }
 
-fn is_as_meant(added: Run, street: Street) -> Bool {
+pub fn is_as_meant(added: Run, street: Street) -> Bool {
   (stations, report, ends) = (street.stations(), added.report, added.ends())
   report.fits_street(street.plan)
     and with_name(stations, report.from)?.tag.id == ends.from
     and with_name(stations, report.toward)?.tag.id == ends.toward
-}
-
-// Whether every manhole is just as far down the street as it was.
-fn moves_nothing(before: [Station], after: [Station]) -> Bool {
-  before.all(it => with_id(after, it.tag.id)?.at == with_id(before, it.tag.id)?.at)
 }
 
 // Whether each name that stays is the same manhole, and each new name is another.
@@ -321,14 +318,39 @@ pub fn State.is_name_taken(self, name: Str, member_id: Str) -> Bool {
 
 // Returns a run that counts in this street, and wouldn't fit it if it were like this.
 pub fn State.first_misfit(self, street_id: Str, proposed: Street) -> Run? {
-  (logged, stations) = (@runs.all().under(street_id).values(), proposed.stations())
-  logged.first_where(saved => saved.counts() and not saved.fits(stations))
+  claim (result is none) == every id: Text {
+    if @runs.row((street_id, id)) is some(saved) and saved.counts() {
+      saved.fits(proposed.stations())
+    }
+  }
+
+  stations = proposed.stations()
+  for (key, saved) in @runs.all().under(street_id).to_list() {
+    if saved.counts() and not saved.fits(stations) {
+      prove @runs.row((street_id, key.1)) == saved
+      return saved
+    }
+  }
+
+  none
 }
 
 // Returns a run that counts in this street, and that this change puts another manhole into.
-pub fn State.first_parted(self, street_id: Str, before: Street, after: Street) -> Run? {
-  (logged, was, now) = (@runs.all().under(street_id).values(), before.stations(), after.stations())
-  logged.first_where(saved => saved.counts() and saved.ends().are_parted(was, now))
+pub fn State.first_parted(self, street_id: Str, before: [Station], after: [Station]) -> Run? {
+  claim (result is none) == every id: Text {
+    if @runs.row((street_id, id)) is some(saved) and saved.counts() {
+      not saved.ends().are_parted(before, after)
+    }
+  }
+
+  for (key, saved) in @runs.all().under(street_id).to_list() {
+    if saved.counts() and saved.ends().are_parted(before, after) {
+      prove @runs.row((street_id, key.1)) == saved
+      return saved
+    }
+  }
+
+  none
 }
 
 // Returns the position of the first manhole whose name looks like that of one above it.

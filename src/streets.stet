@@ -23,6 +23,11 @@ export mutation load_sample(_: Staff, edit db: State, edit tx: Tx) -> Text {
   id = add_street(edit db, edit tx, sample.street())
   street = access.street(db, id)
   for report in sample.reports() {
+    invariant every key: (Text, Text) {
+      db.runs.row(key) == old db.runs.row(key)
+        or (key.0 == id and db.runs.row(key) is some(saved) and saved.fits(street.stations()))
+    }
+
     saved = runs.checked(tx, street, report)
     db.runs.insert((id, tx.new_id()), saved)
   }
@@ -64,7 +69,8 @@ pub fn save_correction(edit db: State, tx: Tx, id: Str, action: Action, after: S
     )
   }
 
-  if action is :edited and db.first_parted(id, before, after) is some(parted) {
+  if action is :edited
+      and db.first_parted(id, before.stations(), after.stations()) is some(parted) {
     fail calls.invalid(
       "{described(db, before, parted)} would have another manhole in its way. To put one in and keep the runs, go to Manholes."
     )
