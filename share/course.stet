@@ -19,6 +19,11 @@ pub fn Span.bottom(self) -> Meters { max(@start, @goal) }
 pub fn Span.has_inside(self, at: Meters) -> Bool { @top() < at < @bottom() }
 
 pub fn Span.takes_in(self, section: Section) -> Bool {
+  // The other claims rest on this function too.
+  spec top = section.top
+  spec bottom = section.top + section.pipe.length
+  claim result == ((@start <= top and bottom <= @goal) or (@goal <= top and bottom <= @start))
+
   @top() <= section.top and section.bottom() <= @bottom()
 }
 
@@ -44,6 +49,10 @@ pub fn Course.is_along(self, section: Section) -> Bool { @span.takes_in(section)
 // A run lies in the pipe where it went in, and in each that it got into after that. If it stopped
 // exactly at a manhole, it didn't get into the next.
 pub fn Course.lies_in(self, section: Section) -> Bool {
+  spec start = @span.start.units
+  spec to_pipe = min((start - section.top.units).abs(), (start - section.bottom().units).abs())
+  claim result == (@span.takes_in(section) and (to_pipe == 0 or to_pipe < @distance.units))
+
   @span.takes_in(section) and (@span.lead_in(section) == 0 or @span.lead_in(section) < @distance)
 }
 

@@ -10,6 +10,7 @@ pub fn Stretch.length(self) -> Meters { @end - @start }
 // Where a run ended, which is outside this pipe if it ended in another.
 pub fn spot(section: Section, course: Course) -> Meters {
   require course.is_along(section)
+  claim course.span.top() <= section.top + result <= course.span.bottom()
 
   // The run saw all that's between its own manhole and the spot, and nothing beyond.
   claim every tenth in 0..section.pipe.length.units {

@@ -7,7 +7,8 @@ import ./plan { Chainage, Leg, Length, Manhole, Plan, max_pipes }
 pub data ManholeId { first_name: Manhole, era: Int = 0 }
 
 // A form sends back the version of what was chosen, since a name may have gone to another manhole
-// meanwhile. These are the eras in which the manhole got its name, and the pipe below it got both.
+// meanwhile. These are the eras in which the manhole got its name, and in which the pipe
+// below it got the two that it has.
 pub data Tag { id: ManholeId, name_version: Int, pipe_version: Int }
 
 // All of a Plan comes from the supervisor's form, so anything else about a street goes beside it.
@@ -66,6 +67,13 @@ pub fn with_name(stations: [Station], name: Str) -> read Station? {
 
 // Returns none if either manhole has been taken out.
 pub fn Ends.span(self, stations: [Station]) -> Span? {
+  claim (result is not none)
+    == (stations.any(it => it.tag.id == @from) and stations.any(it => it.tag.id == @toward))
+  claim if result is some(span) {
+    stations.any(it => it.tag.id == @from and it.at == span.start)
+      and stations.any(it => it.tag.id == @toward and it.at == span.goal)
+  }
+
   Span { start: (try with_id(stations, @from)).at, goal: (try with_id(stations, @toward)).at }
 }
 
@@ -83,8 +91,18 @@ pub fn moves_nothing(before: [Station], after: [Station]) -> Bool {
   before.all(it => with_id(after, it.tag.id)?.at == with_id(before, it.tag.id)?.at)
 }
 
+// Whether each name that stays is the same manhole, and each new name is another.
+pub fn goes_by_names(before: [Station], after: [Station]) -> Bool {
+  after.all(it => match with_name(before, it.name) {
+    some(earlier) => it.tag.id == earlier.tag.id
+    none => with_id(before, it.tag.id) is none
+  })
+}
+
 // An edit goes by names, so there a new name is another manhole.
 pub fn Street.edited(self, plan: Plan) -> Street {
+  claim result.plan == plan and goes_by_names(@stations(), result.stations())
+
   stations = @stations()
   (names, old_pipes) = (plan.manholes(), @plan.pipes())
   tags = List.filled_by(names.size, position => {
@@ -123,7 +141,6 @@ pub fn Street.renamed(self, position: Int, name: Manhole) -> Street {
 pub fn Street.split(self, pipe: Int, distance: Length, name: Manhole) -> Street {
   require 0 <= pipe < @plan.legs.size < max_pipes and distance < @plan.legs[pipe].length
   claim result.plan.name == @plan.name and result.plan.legs.size == @plan.legs.size + 1
-
   claim result.plan.legs[pipe].length + result.plan.legs[pipe + 1].length == @plan.legs[pipe].length
 
   // The new manhole is where it was measured to be, and every other is as it was.

@@ -8,7 +8,7 @@ import ../share/course { Course }
 import ../share/plan { Plan }
 import ../share/run { Reason, Report }
 import ../share/street {
-  Action, Ends, ManholeId, Station, Street, moves_nothing, with_id, with_name,
+  Action, Ends, ManholeId, Station, Street, goes_by_names, moves_nothing, with_name,
 }
 import ./naming
 import ./roles { Role }
@@ -289,14 +289,6 @@ pub fn is_as_meant(added: Run, street: Street) -> Bool {
   report.fits_street(street.plan)
     and with_name(stations, report.from)?.tag.id == ends.from
     and with_name(stations, report.toward)?.tag.id == ends.toward
-}
-
-// Whether each name that stays is the same manhole, and each new name is another.
-fn goes_by_names(before: [Station], after: [Station]) -> Bool {
-  after.all(it => match with_name(before, it.name) {
-    some(earlier) => it.tag.id == earlier.tag.id
-    none => with_id(before, it.tag.id) is none
-  })
 }
 
 // Whether anyone but this member has a name that looks like this one.

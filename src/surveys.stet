@@ -1,6 +1,7 @@
 // Each street's summary. It's worked out from the runs at every read, so it can't fall behind them.
 import server/backend { User }
 import ../share/course { Course }
+import ../share/run { Report }
 import ../share/survey { Survey }
 import ./access
 import ./corrections { Signature, last_signature }
@@ -81,9 +82,7 @@ spec fn are_the_standing_runs(courses: [Course], db: State, street_id: Str) -> B
 
 spec fn standing_run(db: State, street_id: Str, id: Str) -> Course? {
   (saved, street) = (try db.runs.row((street_id, id)), try db.streets.row(street_id))
-  if saved.withdrawn_at is none and saved.strike is none {
-    saved.course(street.stations())
-  } else {
-    none
-  }
+  if saved.withdrawn_at is not none or saved.strike is not none { return none }
+  Report { distance, stop, note, .. } = saved.report
+  Course { span: try saved.ends().span(street.stations()), distance, stop, note }
 }

@@ -52,6 +52,7 @@ def check_names(tab, names, with_room):
 def check_third_pipe(tab, width, address):
     tab.set_device(width, height=700)
     tab.open(address, ".pipes")
+    assert "The longest gap is 64.0\u00a0m long" in tab.evaluate("document.querySelector('.standfirst').textContent")
     tab.evaluate("document.querySelector('.strip').scrollIntoView({ behavior: 'instant' })")
     bar = tab.boxes(".strip .bar")[2]
     for kind in ["mousePressed", "mouseReleased"]:
