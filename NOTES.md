@@ -51,7 +51,7 @@ The summary:
 - A run keeps its starting manhole, direction and distance. If it went beyond a manhole that was put in, it reads as a through run up to there, and as a run from there for the rest. It counts in each of those pipes, and once in the street. An annotation's distance is from its own pipe's manholes.
 - A run that stopped exactly where a manhole was put in belongs, with its annotation, only to the pipe that it came along. If runs from both sides shared that annotation, each side's keeps the color that it had.
 - Renaming a manhole is an action of its own, which keeps its runs. The same name exactly changes nothing, and other capitals are a new name.
-- The summary and the run form use today's pipes and names. The log and its download have each run once, as its crew entered it, with the pipes that it now lies in. A pipe's link finds every run that lies in it.
+- The summary and the run form use today's pipes and names. The log and its download have each run once, as its crew entered it, with the pipes that it now lies in. A pipe's link finds every run that lies in it. If a run no longer counts and its pipe is gone, they give its two names and "(taken out)". In the download, its pipes are joined by semicolons, and the last column is the manhole that it headed for.
 - If a pipe is split, or either of its manholes is renamed, after a crew chose it, their run isn't logged, even if the change has been undone. The form keeps the distance, stop and note, and asks for the pipe again. So it does if an edit has taken that pipe away. If the form wasn't open at the time, the distance and note come back in a notice, to be typed again.
 - Putting in a manhole is refused in the same cases, and if the pipe's length has changed. Renaming one is refused if it has been renamed or taken out since it was chosen. A change elsewhere in the street refuses neither.
 - An edit of the street goes by names, so there a new name is another manhole. It can't take away either manhole of a run that counts, or put another between them. The run has to fit their total length, and exactly if it reached the far one. So an edit can move a manhole that was put in, or take it out if no run that counts starts from it or heads for it.

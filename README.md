@@ -1,16 +1,18 @@
 # How Much Pipe We Saw
 
-A shared sewer camera log. Crews enter each run: the pipe, their starting manhole, the distance reached and what stopped them. The summary joins the runs from opposite manholes, draws each pipe in ink where it was seen, and writes a headline about what's left. It follows the crews live, and prints as a report. A supervisor can strike out a wrong run or correct a street, and the log shows who did.
+A shared sewer camera log. Crews enter each run: the pipe, their starting manhole, the distance reached and what stopped them. The summary joins the runs from opposite manholes, draws each pipe in ink where it was seen, and writes a headline about what's left. It follows the crews live, and prints as a report. A supervisor can strike out a wrong run, correct a street, put in a manhole that the plan missed or rename one, and the log shows who did.
 
 ## Starting it
 It's written in Stet, and needs Node 22.15 or later to run this way.
 
     ADMIN_EMAIL=you@example.com ADMIN_PASSWORD=a-long-password stet run --watch
 
-Open http://127.0.0.1:8081, sign in with those, and press **Load the sample street**, or add your own. A newcomer needs an invitation. Under **People** a supervisor invites a crew, who chooses a password by a mailed link, which `stet run` prints. There an admin also makes supervisors, and can demote or disable other admins. The server also starts with no settings, but then nobody can sign in.
+Open http://127.0.0.1:8081, sign in with those, and press **Load the sample street**, or add your own. A newcomer needs an invitation. Under **People** a supervisor invites a crew, who chooses a password by a mailed link, which `stet run` prints. There an admin also makes supervisors, and can demote or disable other admins. A street's **Manholes** screen is where a supervisor puts one in or renames one. The server also starts with no settings, but then nobody can sign in.
 
     stet test --scripts   # the tests, and the built server in Chromium and under load (needs Python 3.10)
     stet prove            # the proofs
+
+Some scenes of the summary run in Chromium too, since the strip's names depend on its width.
 
 ## Limits
 - There's no cap on runs. With 5,000 different stops in one pipe, a browser takes about 9 s to draw that street's summary.
@@ -22,24 +24,32 @@ For every mutation, including any that's added later:
 - Only a supervisor or an admin strikes out a run, and the strike has their own account and the time.
 - A run is never rewritten. It can be withdrawn or struck out, only one of those and only once, and is only removed with its street.
 - A street's plan never changes without a new entry that has who changed it, when, and the plan before and after. There's no entry without a change. An entry is never changed, and goes just when its street does.
-- Every run that counts fits a pipe of its street, when it's logged and after the street is edited.
+- A new run fits one pipe of its street, and is tied for good to the two manholes that had the names in it.
+- Every run that counts fits between those two, whatever is done to the street. That a new run does is checked on every call.
+- A correction that's listed as putting in or renaming a manhole leaves every manhole as far down the street as it was.
+- In an edit, each name that stays is the same manhole, and each new name is another. No edit puts another manhole between those of a run that counts.
 - Only a supervisor or an admin changes a street, or sets someone else's name.
 - A street's manholes have different names.
 - No account is given a name that counts as the same as another's. Which names count as the same is only tested.
 
 For logging, withdrawing and striking out:
-- A run is accepted just when it fits a pipe of the street, and has a note if it needs one. It's saved as it was sent, with its note trimmed, and no other run changes. A refused run changes nothing.
+- A run is accepted just when it fits a pipe of the street, comes with that pipe's version, and has a note if it needs one. That splitting or renaming gives a pipe a new version is only tested. It's saved as it was sent, with its note trimmed, and no other run changes. A refused run changes nothing.
 - A crew can always withdraw its own run while it counts, and no other run changes.
 - A supervisor can strike out any run that counts, with a reason that isn't blank. The reason is saved trimmed, and no other run changes. Which reasons count as blank is only tested.
 - Withdrawing or striking out a run that no longer counts changes nothing.
 - The page withdraws a run or deletes a street only after a yes in a dialog.
 
-For every pipe and every list of runs:
+For putting in and renaming a manhole:
+- Neither changes a run, and one that's refused changes nothing. Nor does renaming a manhole to exactly its name.
+- A manhole goes strictly inside the pipe that was chosen, at the distance given from the end that was named. The two pipes add up to the old one. A renaming changes just the chosen manhole's name.
+- Neither changes what was seen. Along the street, each tenth of a meter is inked just if it was before, and there are the same pins, at the same spots and in the same colors.
+
+For every pipe and every list of runs, including those that cover several pipes:
 - Each tenth of a meter is in a seen stretch if a run saw it, and in the gap if none did. It's in the overlap just when it was seen from both ends.
 - A pipe's unseen length is the number of tenths that no run saw, so overlaps count once.
-- A run's spot is where its ink ends. Runs from opposite ends stop at the same spot just when their distances add up to the pipe.
-- Among a pipe's marks, every blockage has one at its spot, and none is where no run stopped. Every stop for "something else" has one with its own note.
-- A blockage's mark counts as passed just when a later run got past each run that it stands for, and a stop for the cable is marked just until then. "Later" means later in the list.
+- A run's spot is where its ink ends. Runs from opposite manholes stop at the same spot just when their distances add up to the length between those.
+- Among a pipe's marks, every blockage that a run met in that pipe has one at its spot, and there's no other. Every stop for "something else" has one with its own note.
+- A blockage's mark counts as passed just when a later run got past each run that the same thing stopped there, and a stop for the cable is marked just until then. "Later" means later in the list. If a manhole was put in at that very spot, the older runs from its other side count too.
 
 For every street, from its saved rows to the words of its headline:
 - Its pipes are the ones in its plan, in order. Its summary comes from all of its runs that are neither withdrawn nor struck out, and from no others.
@@ -48,21 +58,22 @@ For every street, from its saved rows to the words of its headline:
 - Otherwise the headline names a pipe with a gap, and no gap is longer. If others are just as long, it names the one furthest upstream, and the paragraph says how many.
 - The function for percentages gives the nearest whole one, except that it gives 0 or 100 only if that's exact.
 
-For any two plans of a street:
-- The changes that are found between them are just the new name, if there is one, and each pipe that was added, removed or changed in length, with its lengths.
+For an edit of a street:
+- The changes that are found between its two plans are just the new name, if there is one, and each pipe that was added, removed or changed in length, with its lengths.
 
 The proofs take Stet's word for saving rows, for who is signed in, for sending replies to the page, and for running the page's handlers. They say nothing of a call that panics. They end at the stretches, marks, changes and sentences, so none is about what the page draws.
 
 The rules in src/state.stet are also checked at every change. Rows that another release saved aren't covered by the proofs. They're checked at startup for runs that don't fit and for repeated manholes, and not for names that look alike.
 
 ## What's only tested
-- **What the page draws and shows.** Scenes compare it with answers worked out by hand. src/whole_app.tests also plays generated runs, withdrawals, strikes, corrections and crashes, and compares the open summary with a plain model after each.
+- **What the page draws and shows.** Scenes compare it with answers worked out by hand. src/whole_app.tests also plays generated runs, withdrawals, strikes, edits, new manholes, renamings and crashes, and compares the open summary with a plain model after each.
 - **What a browser paints.** test/painted_page.py reads Chromium's pixels for the ink, gaps, pins, leaders and ticks, on a desktop and a phone, in dark mode, in high contrast and with the print styles. It's skipped if there's no Chromium, and no other browser is tried.
-- **That it fits a phone.** test/narrow_page.py opens each signed-in screen in Chromium, at seven widths from 320 px up, with the widest names and notes.
+- **That it fits a phone.** test/narrow_page.py opens each signed-in screen in Chromium, at seven widths from 320 px up, with the widest names and notes. test/strip_names.py checks that the strip's names are whole and apart, and that its pipes lead to their rows.
 - **The rest of an annotation:** its words, the note of any other kind of stop, that runs which share it get just one, and that a passed one is drawn in gray. share/marks.tests compares the marks with a plain model.
 - **The rest of the summary:** the count and order of the runs, the other sentences, and which street is on the front page.
 - **The rest of a strike:** that the page asks first, and what the log and its download show.
 - **The rest of a correction:** that the list has every entry in order, with the right names, totals and words, that the summary names the last, and that saving the same pipes again lists nothing.
+- **The rest of putting in and renaming:** that a good one is accepted, the words of its entry, which pipes the log and its download give for a run, and that a form asks again if what was chosen has changed.
 - That the form sends what was last entered, that the forms for a run and a street survive a reload, and that a run is saved once, through lost replies, crashes and races. The races are tried in only about a dozen orders each, unless you add `--for`.
 - That a summary is still quick to work out with 70,000 runs.
 - That a good street can be added, corrected and deleted, that streets have different names, and that a space or an invisible character can't disguise a name.
@@ -70,12 +81,12 @@ The rules in src/state.stet are also checked at every change. Rows that another 
 
 ## Finding your way
 NOTES.md has the rules.
-- share/ has the arithmetic, which both sides use. Start with coverage.stet.
+- share/ has the arithmetic, which both sides use. Start with course.stet, which places a run along its street, and coverage.stet. street.stet says how a manhole outlasts its name.
 - src/ is the server. state.stet has the data and its rules, and access.stet says who may do what. No table is private, since everyone who is signed in may read them all.
 - site/ is the page. wording.stet writes the headlines, and pipe_figure.stet draws a pipe.
 - After changing a saved type, run `stet accept`.
 
-The page uses Stet's look, data table, dialog, toasts, drafts and icons. It leaves out tabs, since a street's screens are links with addresses of their own; the combobox, since a phone's own select suits a short list of pipes; tooltips, since annotations have to show on a phone and on paper; and zoomable, since each pipe already fills the width and has its figures written beside it.
+The page uses Stet's look, data table, dialog, toasts, drafts and icons. It leaves out tabs, since a street's screens are links with addresses of their own; the combobox, since a phone's own select suits a short list of pipes or manholes; tooltips, since annotations have to show on a phone and on paper; and zoomable, since each pipe already fills the width and has its figures written beside it.
 
 ## Putting it online
 Stet's pages are experimental.
