@@ -1,5 +1,8 @@
 # Notes
 
+## Open question
+**May a run that reached the far manhole read up to 1.0 m *more* than the plan?** For now it may only read less. The ticket on the counter's reading allows "a difference" of 1.0 m, but SPEC.md and the rules below say that a distance longer than the pipe is refused, and that every run that counts fits between its manholes. The ticket names neither, and none of its cases has a reading over the length, so both stand. So 27.6 m in a pipe of 27.5 m is refused, and so is an edit that makes a pipe shorter than a through run's reading. If the allowance is meant both ways, those two rules need that exception.
+
 ## Rules that must always hold
 Who may see and do what:
 - A visitor sees nothing but the forms for getting in. A newcomer needs an invitation, and the sign-in page says so.
@@ -18,6 +21,8 @@ The log:
 - A distance longer than the pipe is refused, and the log stays as it was.
 - A new run is for one pipe. Every run that counts fits between its two manholes, even after the street is corrected.
 - A run's distance is what the crew typed, or the pipe's length if they typed none and reached the far manhole.
+- A run that reached the far manhole inks all the way to it, and the log keeps the distance that its crew typed.
+- A run that was stopped by anything else never inks more than its distance.
 - A run is logged once, however often a bad connection sends it.
 
 The summary:
@@ -30,8 +35,10 @@ The summary:
 - The summary never says that a street has all been seen while any of it hasn't.
 
 ## Other rules
-- A run of 0 m is allowed. It sees nothing, but marks a blockage at the manhole.
-- A run that "reached the far manhole" has to be exactly as long as the pipe, so the form lets its distance be left blank. One that was stopped by "something else" needs a note.
+- A run of 0 m is allowed, unless it "reached the far manhole". It sees nothing, but marks a blockage at the manhole.
+- A run that "reached the far manhole" may read up to and including 1.0 m less than the pipe, and the form lets its distance be left blank. It has no annotation, passes every earlier blockage, is fully inked in the log, and doesn't change the plan. If it's refused for its distance, the message gives the pipe's length, and says to check the pipe and the reading, or have a supervisor correct the plan.
+- A run that was stopped by "something else" needs a note.
+- The run form's drawing, and the sentence under it, show what the run would add with the stop that's chosen now. Until one is chosen, they go by the distance alone.
 - A withdrawn run stays in the log, struck through, and keeps its number. The log says when it was withdrawn.
 - So does a run that's struck out. The log and its download say who struck it out, when and why.
 - A supervisor can strike out any run that counts, even their own. They confirm it, and give a reason of 1 to 300 characters that isn't just spaces or invisible characters.
@@ -48,14 +55,14 @@ The summary:
 - Streets, a street's manholes, and crews all need different names. Capitals, extra spaces and invisible characters make no difference, and a crew's name can't have an invisible character, apart from the joiners that some scripts need.
 - An admin that ADMIN_EMAIL adds is called "Admin", or "Admin 2" and so on if that's taken.
 - A supervisor puts in a manhole by choosing a pipe, a name, and a distance from either end that's strictly inside it. The pipe becomes two, which add up to it and can be split again.
-- A run keeps its starting manhole, direction and distance. If it went beyond a manhole that was put in, it reads as a through run up to there, and as a run from there for the rest. It counts in each of those pipes, and once in the street. An annotation's distance is from its own pipe's manholes.
+- A run keeps its starting manhole, direction and distance. If it went beyond a manhole that was put in, it reads as a through run up to there, and as a run from there for the rest. One that reached its far manhole went beyond them all, whatever it reads. It counts in each of those pipes, and once in the street. An annotation's distance is from its own pipe's manholes.
 - A run that stopped exactly where a manhole was put in belongs, with its annotation, only to the pipe that it came along. If runs from both sides shared that annotation, each side's keeps the color that it had.
 - Renaming a manhole is an action of its own, which keeps its runs. The same name exactly changes nothing, and other capitals are a new name.
 - The summary and the run form use today's pipes and names. The log and its download have each run once, as its crew entered it, with the pipes that it now lies in. A pipe's link finds every run that lies in it. If a run no longer counts and its pipe is gone, they give its two names and "(taken out)". In the download, its pipes are joined by semicolons, and the last column is the manhole that it headed for.
 - If a pipe is split, or either of its manholes is renamed, after a crew chose it, their run isn't logged, even if the change has been undone. The form keeps the distance, stop and note, and asks for the pipe again. So it does if an edit has taken that pipe away. If the form wasn't open at the time, the distance and note come back in a notice, to be typed again.
 - Putting in a manhole is refused in the same cases, and if the pipe's length has changed. Renaming one is refused if it has been renamed or taken out since it was chosen. A change elsewhere in the street refuses neither.
-- An edit of the street goes by names, so there a new name is another manhole. It can't take away either manhole of a run that counts, or put another between them. The run has to fit their total length, and exactly if it reached the far one. So an edit can move a manhole that was put in, or take it out if no run that counts starts from it or heads for it.
-- When a pipe's length is corrected, each run keeps its distance from its own manhole, so a gap may open or close.
+- An edit of the street goes by names, so there a new name is another manhole. It can't take away either manhole of a run that counts, or put another between them. The run can't be longer than their total length, or more than 1.0 m shorter if it reached the far one, however long ago it was logged. So an edit can move a manhole that was put in, or take it out if no run that counts starts from it or heads for it.
+- When a pipe's length is corrected, each run keeps its distance from its own manhole, so a gap may open or close. One that reached the far manhole still inks all the way to it.
 - The run log's page lists each saved correction, newest first: who, when, the street's length before and after, any change of its name, and each pipe that was added, removed or changed in length. One that's refused or changes nothing isn't listed.
 - Putting in or renaming a manhole is one correction in that list, in its own words. In an edit, a pipe is known by its upper and lower manholes, so typing over a name shows its pipes as removed and added. Earlier entries keep the names that they had.
 - A corrected street's summary says who last corrected it and when, also in print, and links to the list.
@@ -63,4 +70,5 @@ The summary:
 - A street can't be deleted once anyone else has logged a run in it, even one that's withdrawn or struck out.
 - The sample street is offered while there are no streets. Its runs are in the name of whoever loaded it.
 - Every screen fits a window from 320 px up, with any names. A word that's too wide for its place is broken across lines. A wide table scrolls in a box of its own, or becomes cards on a phone.
+- From 390 px up, the ring at a pipe's end has a reference such as SJ84974101 on one line.
 - The page is always light, even on a device in dark mode, so that ink always means "seen". In a high contrast theme the words take the theme's colors, and the drawings keep their own.
