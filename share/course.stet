@@ -1,7 +1,7 @@
 // Where a run lies along its street. Every position here is measured from the top manhole, so none
 // of them changes when a manhole is put in or renamed.
 import ./plan { Chainage, Meters, Section }
-import ./run { Distance, Note, Report, Stop }
+import ./run { Distance, Note, Report, Stop, reading_fits }
 
 // Where the manhole is that a run started from, and the one that it headed for. They were
 // neighbors when it was logged, but others may have been put in between them since.
@@ -16,6 +16,7 @@ pub fn Course.new(span: Span, report: Report) -> Course {
 pub fn Span.is_down(self) -> Bool { @start < @goal }
 pub fn Span.top(self) -> Meters { min(@start, @goal) }
 pub fn Span.bottom(self) -> Meters { max(@start, @goal) }
+fn Span.length(self) -> Meters { @bottom() - @top() }
 pub fn Span.has_inside(self, at: Meters) -> Bool { @top() < at < @bottom() }
 
 pub fn Span.takes_in(self, section: Section) -> Bool {
@@ -32,15 +33,20 @@ fn Span.lead_in(self, section: Section) -> Meters {
   if @is_down() { section.top - @start } else { @start - section.bottom() }
 }
 
-// A run can't go past the manhole that it headed for, and one that reached it went just that far.
+// A run can't go past the manhole that it headed for, and one that reached it reads about that far.
 pub fn Course.fits(self) -> Bool {
   // The other claims rest on this function, so this one spells it out, and calls nothing of ours.
   spec apart = (@span.goal.units - @span.start.units).abs()
-  spec stops_short = @distance.units < apart and @stop is not :far_manhole
-  claim result == (stops_short or @distance.units == apart)
+  spec least = if @stop is :far_manhole { max(1, apart - 10) } else { 0 }
+  claim result == (least <= @distance.units <= apart)
 
-  length = @span.bottom() - @span.top()
-  if @stop is :far_manhole { @distance == length } else { @distance <= length }
+  reading_fits(@distance, @stop, @span.length())
+}
+
+// How far the camera went by the plan, which at the far manhole may be more than its counter read.
+// A run that no longer counts may have stopped fitting, and then there's only its reading to go by.
+fn Course.traveled(self) -> Meters {
+  if @stop is :far_manhole and @fits() { @span.length() } else { @distance }
 }
 
 // Whether the pipe is on the run's way, though the camera may not have got that far.
@@ -51,9 +57,10 @@ pub fn Course.is_along(self, section: Section) -> Bool { @span.takes_in(section)
 pub fn Course.lies_in(self, section: Section) -> Bool {
   spec start = @span.start.units
   spec to_pipe = min((start - section.top.units).abs(), (start - section.bottom().units).abs())
-  claim result == (@span.takes_in(section) and (to_pipe == 0 or to_pipe < @distance.units))
+  spec got_in = to_pipe == 0 or to_pipe < @distance.units or (@stop is :far_manhole and @fits())
+  claim result == (@span.takes_in(section) and got_in)
 
-  @span.takes_in(section) and (@span.lead_in(section) == 0 or @span.lead_in(section) < @distance)
+  @span.takes_in(section) and (@span.lead_in(section) == 0 or @span.lead_in(section) < @traveled())
 }
 
 pub fn Course.counts_in(self, section: Section) -> Bool { @lies_in(section) and @fits() }
@@ -62,14 +69,14 @@ pub fn Course.counts_in(self, section: Section) -> Bool { @lies_in(section) and 
 pub fn Course.reach(self, section: Section) -> Meters {
   require @lies_in(section)
 
-  min(@distance - @span.lead_in(section), section.pipe.length)
+  min(@traveled() - @span.lead_in(section), section.pipe.length)
 }
 
 // Where the camera stopped.
 pub fn Course.end(self) -> Meters {
   require @fits()
 
-  if @span.is_down() { @span.start + @distance } else { @span.start - @distance }
+  if @span.is_down() { @span.start + @traveled() } else { @span.start - @traveled() }
 }
 
 pub spec fn Span.takes_all_or_none(self, whole: Section, above: Section, below: Section) -> Bool {

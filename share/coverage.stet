@@ -50,11 +50,13 @@ pub fn Coverage.including(self, report: Report) -> Coverage {
   claim result.pipe == @pipe
   claim every tenth in 0..@pipe.length.units {
     spec far_side = if report.from == @pipe.upper { tenth + 1 } else { @pipe.length.units - tenth }
-    spec is_seen_now = report.fits(@pipe) and far_side <= report.distance.units
-    result.has_seen(tenth) == (@has_seen(tenth) or is_seen_now)
+    spec is_reached = report.stop is :far_manhole or far_side <= report.distance.units
+    result.has_seen(tenth) == (@has_seen(tenth) or (report.fits(@pipe) and is_reached))
   }
 
-  if report.fits(@pipe) { @reaching(report.from == @pipe.upper, report.distance) } else { self }
+  if not report.fits(@pipe) { return self }
+  reach = if report.stop is :far_manhole { @pipe.length } else { report.distance }
+  @reaching(report.from == @pipe.upper, reach)
 }
 
 fn Coverage.reaching(self, is_from_upper: Bool, reach: Meters) -> Coverage {
@@ -108,10 +110,11 @@ pub fn Coverage.unseen(self) -> Meters { @gap()?.length() else 0 }
 // The claims cut a pipe into tenths of a meter, numbered from 0 at the upper manhole.
 
 // A camera sees each tenth whose far side is within its distance of the manhole where it went in.
+// If it reached the far manhole, it saw them all.
 pub spec fn saw(course: Course, section: Section, tenth: Int) -> Bool {
   (start, at) = (course.span.start.units, section.top.units + tenth)
   far_side = if course.span.is_down() { at + 1 - start } else { start - at }
-  course.is_along(section) and far_side <= course.distance.units
+  course.is_along(section) and (course.stop is :far_manhole or far_side <= course.distance.units)
 }
 
 // Whether `reach` is the longest run from that end, or none if there's been no run from there.
@@ -136,13 +139,15 @@ pub spec fn Coverage.has_seen(self, tenth: Int) -> Bool {
 spec fn Stretch.has(self, tenth: Int) -> Bool { @start.units <= tenth < @end.units }
 
 // Two runs from opposite manholes stop at the same spot just when their distances add up to the
-// length between those.
+// length between those. One that reached its far manhole counts as all of that length.
 pub proof fn either_end_gives_the_same_spot(section: Section, down: Course, up: Course) {
   require down.is_along(section) and up.is_along(section)
   require down.span.start == up.span.goal and up.span.start == down.span.goal
-  claim (spot(section, down) == spot(section, up))
-    == (down.distance.units + up.distance.units
-      == (up.span.start.units - down.span.start.units).abs())
+
+  spec apart = (up.span.start.units - down.span.start.units).abs()
+  spec way_down = if down.stop is :far_manhole { apart } else { down.distance.units }
+  spec way_up = if up.stop is :far_manhole { apart } else { up.distance.units }
+  claim (spot(section, down) == spot(section, up)) == (way_down + way_up == apart)
 }
 
 // A run's pin is where its ink ends, and the ink's other end is at the manhole where it came in.

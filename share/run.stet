@@ -30,18 +30,26 @@ pub fn Report.is_in(self, pipe: Pipe) -> Bool {
   (@from == pipe.upper and @toward == pipe.lower) or (@from == pipe.lower and @toward == pipe.upper)
 }
 
-// A run can't be longer than its pipe, and one that reached the far manhole is exactly as long.
+// A cable counter seldom agrees exactly with the plan, so it may read this much less at the far
+// manhole.
+const counter_allowance: Meters = 1
+
+// Whether a run can read this between two manholes that are `length` apart. No run may read more.
+pub fn reading_fits(distance: Distance, stop: Stop, length: Meters) -> Bool {
+  if distance > length { return false }
+  stop is not :far_manhole or (distance > 0 and length - distance <= counter_allowance)
+}
+
 pub fn Report.fits(self, pipe: Pipe) -> Bool {
   claim if result { @distance <= pipe.length }
 
   // The other claims rest on this function, so this one spells it out, and calls nothing.
   spec route = (@from, @toward)
   spec is_along_it = route == (pipe.upper, pipe.lower) or route == (pipe.lower, pipe.upper)
-  spec stops_short = @distance < pipe.length and @stop is not :far_manhole
-  claim result == (is_along_it and (stops_short or @distance == pipe.length))
+  spec least = if @stop is :far_manhole { max(1, pipe.length.units - 10) } else { 0 }
+  claim result == (is_along_it and least <= @distance.units <= pipe.length.units)
 
-  @is_in(pipe)
-    and if @stop is :far_manhole { @distance == pipe.length } else { @distance <= pipe.length }
+  @is_in(pipe) and reading_fits(@distance, @stop, pipe.length)
 }
 
 pub fn Report.fits_street(self, street: Plan) -> Bool { street.pipes().any(pipe => @fits(pipe)) }

@@ -31,7 +31,7 @@ pub fn pipe(route: Str, length: Length) -> Pipe {
 }
 
 // Returns a supervisor, and the sample street's id.
-fn sample_street() -> (TestClient, Text) {
+pub fn sample_street() -> (TestClient, Text) {
   (sue, _) = invited("sue", :supervisor)
   (copy sue, sue.send(Server.streets.load_sample()))
 }
@@ -55,14 +55,19 @@ test "a pipe is split twice under one run, and an edit can move those manholes o
     expect sue.send(Server.streets.plan_of(id)).legs[..3].map(it => it.length) == [12, 10, 20]
     expect sue.send(Server.surveys.of_street(id)).unseen() == unseen
 
-    expect edit_top(sue, id, 3, [(13, "MH1A"), (10, "MH1B"), (20, "MH2")]) fails e
+    expect edit_top(sue, id, 3, [(13.1, "MH1A"), (10, "MH1B"), (20, "MH2")]) fails e
       and e.message.starts_with("sue's run of 42.0 m from MH1 toward MH2 would no longer fit.")
+    edit_top(sue, id, 3, [(13, "MH1A"), (10, "MH1B"), (20, "MH2")])
+    longer = sue.send(Server.surveys.of_street(id))
+    expect pipes_of(sue, id)[..3] == inked and (longer.unseen(), longer.length()) == (unseen, 280.5)
+    expect sue.send(Server.runs.list(id))[0].report == report("MH1>MH2", 42, :far_manhole)
+
     edit_top(sue, id, 3, [(13, "MH1A"), (9, "MH1B"), (20, "MH2")])
     expect pipes_of(sue, id)[..3] == inked
     expect sue.send(Server.surveys.of_street(id)).unseen() == unseen
 
     edit_top(sue, id, 3, [(42, "MH2")])
-    expect pipes_of(sue, id)[0] == "MH1 to MH2 0.0 1" and correction_count(sue, id) == 4
+    expect pipes_of(sue, id)[0] == "MH1 to MH2 0.0 1" and correction_count(sue, id) == 5
     expect sue.send(Server.surveys.of_street(id)).unseen() == unseen
   })
 }
@@ -285,16 +290,16 @@ test "a manhole is put in once, even if the server crashes or its disk fails" {
 
 // ## The summary and the log
 
-fn texts_in_pipe(tab: BrowserTab, number: Int, selector: Str) -> List<Text> {
+pub fn texts_in_pipe(tab: BrowserTab, number: Int, selector: Str) -> List<Text> {
   tab.texts(css("#pipe-{number} {selector}"))
 }
 
-const red = ".annotation:not(.is-minor)"
-const gray = ".annotation.is-minor"
+pub const red = ".annotation:not(.is-minor)"
+pub const gray = ".annotation.is-minor"
 
 fn listed_runs(tab: BrowserTab) -> List<Text> { tab.texts(css("tbody .card-top")) }
 
-fn downloaded(tab: BrowserTab) -> List<Text> {
+pub fn downloaded(tab: BrowserTab) -> List<Text> {
   tab.click("Download")
   file = copy tab.downloads().last() else panic("it was just downloaded")
   file.text().replace(`"`, "").lines()[1..].map(line => Text(line))

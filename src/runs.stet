@@ -167,10 +167,10 @@ fn check_fits(street: Plan, report: Report) {
     "{street.name} has no pipe from {report.from} to {report.toward}. Choose the pipe again.",
     field: "pipe",
   )
-  message = if report.distance > pipe.length {
-    "That's longer than the pipe, which is {meters(pipe.length)}. Nothing was logged."
-  } else {
-    "{report.toward} is {meters(pipe.length)} away. Enter that, or choose what stopped the camera."
+  comparison = if report.distance > pipe.length { "longer than" } else { "too short for" }
+  var message = "That's {comparison} the pipe, which is {meters(pipe.length)}. Nothing was logged."
+  if report.stop is :far_manhole {
+    message.add(" Check the pipe and the reading, or have a supervisor correct the plan.")
   }
 
   fail calls.invalid(message, field: "distance")

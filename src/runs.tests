@@ -1,10 +1,13 @@
 // The first of these call the server directly, as anyone could. The rest use the page.
+import calls { Edit }
 import tasks
 import test_tabs { BrowserTab, css }
 import server/scenarios { TestClient, anonymous, kill, start }
-import ../share/run { report }
+import ../share/plan { Leg, Length }
+import ../share/run { Distance, report }
 import ./account { joined, signed_in }
 import ./main { play }
+import ./manholes { downloaded, gray, pipe, red, sample_street, texts_in_pipe }
 import ./people { invited }
 import ./roles { Role }
 import ./streets { add_mill_lane }
@@ -40,14 +43,16 @@ test "a run that can't be right is refused with the reason, and the log stays as
     _ = logged(ann, street, report("B>C", 10))
     before = ann.send(Server.runs.list(street))
     too_long = "That's longer than the pipe, which is 25.5 m. Nothing was logged."
+    too_short = "That's too short for the pipe, which is 25.5 m. Nothing was logged."
+    advice = "Check the pipe and the reading, or have a supervisor correct the plan."
     refusals: List<(Report, Text)> = [
       (report("B>C", 25.6), too_long),
-      (report("C>B", 25.6, :far_manhole), too_long),
+      (report("C>B", 25.6, :far_manhole), "{too_long} {advice}"),
+      (report("C>B", 26.6, :far_manhole), "{too_long} {advice}"),
+      (report("C>B", 900_000_000_000_000_000, :far_manhole), "{too_long} {advice}"),
       (report("C>B", 900_000_000_000_000_000), too_long),
-      (
-        report("B>C", 25.4, :far_manhole),
-        "C is 25.5 m away. Enter that, or choose what stopped the camera.",
-      ),
+      (report("B>C", 24.4, :far_manhole), "{too_short} {advice}"),
+      (report("B>C", 0, :far_manhole), "{too_short} {advice}"),
       (report("A>C", 1), "Mill Lane has no pipe from A to C. Choose the pipe again."),
       (report("A>B", 1, :other), "Say what stopped the camera."),
     ]
@@ -448,5 +453,122 @@ test "someone whose withdrawal or strike comes second is told that it changed no
       "That run had already been withdrawn or struck out, so nothing has changed."
     )
     expect column(tab, 8) == ["Struck out by sue Mar 1, 2027, 9:00 AM First"]
+  })
+}
+
+// ## A counter that disagrees with the plan
+
+// The sample's last pipe is 27.5 m long, and no camera has been in it.
+const last_pipe = "MH6 to MH7 (27.5 m)"
+
+const without_last_pipe =
+  "57.5 m of Tanners Row remains unseen, with the longest gap between MH3 and MH4"
+
+test "a through run that reads short inks the whole pipe, and the log keeps its reading"
+    with test_tabs {
+  play(() => {
+    ((_, street), ann) = (sample_street(), joined("ann"))
+    tab = ann.open_tab("/streets/{street}/new-run")
+    fill_in(tab, last_pipe, "MH6, going downstream", "27.2", "Reached far manhole")
+    tab.click("Add to the log")
+    if each(false, true) {
+      kill()
+      start([])
+      tab.reload()
+    }
+
+    expect tab.texts(css("h1")) == [without_last_pipe]
+    expect tab.has_text(css(".standfirst"), "of its 279.5")
+    expect texts_in_pipe(tab, 6, ":is(h3, .verdict, .gap, .annotation, .pin)")
+      == ["MH6 to MH7 27.5 m", "Seen right through from MH6."]
+
+    tab.click("1 run in MH6 to MH7")
+    expect column(tab, 4) == ["27.2 m"] and tab.count(css("tbody .gap")) == 0
+    expect style_of(tab, "tbody .ink") == "left:0%;width:100%;"
+    expect downloaded(tab)[0].starts_with("10,MH6 to MH7,MH6,27.2,Reached far manhole,,ann,")
+
+    tab.click("Withdraw run 10")
+    tab.click("Withdraw it")
+    tab.click("Summary")
+    expect tab.has_text(css("h1"), "85.0 m of Tanners Row remains unseen")
+  })
+}
+
+test "a through run may be 1.0 m short and no more, and a blank is the pipe's length"
+    with test_tabs {
+  (typed, kept) = each(("26.5", Distance(26.5)), ("", Distance(27.5)))
+  play(() => {
+    ((_, street), ann) = (sample_street(), joined("ann"))
+    tab = ann.open_tab("/streets/{street}/new-run")
+    fill_in(tab, last_pipe, "MH7, going upstream", "26.4", "Reached far manhole")
+    tab.click("Add to the log")
+    expect tab.has_text(css(".field-error"), "27.5 m") and tab.is_focused(distance_field)
+    expect ann.send(Server.runs.list(street)).size == 9
+
+    tab.type(distance_field, typed)
+    tab.click("Add to the log")
+    expect tab.texts(css("h1")) == [without_last_pipe]
+    expect ann.send(Server.runs.list(street))[9..].map(it => copy it.report)
+      == [report("MH7>MH6", kept, :far_manhole)]
+  })
+}
+
+test "a through run that reads short passes the earlier blockages" with test_tabs {
+  play(() => {
+    ((_, street), ann) = (sample_street(), joined("ann"))
+    _ = logged(ann, street, report("MH4>MH3", 63.4, :far_manhole))
+    tab = ann.open_tab("/")
+    expect texts_in_pipe(tab, 3, "{gray} b") == ["Roots", "Collapse"]
+    expect texts_in_pipe(tab, 3, red) == []
+    expect tab.texts(css("h1"))
+      == ["48.7 m of Tanners Row remains unseen, with the longest gap between MH6 and MH7"]
+    expect tab.texts(css(".figures dd"))[2] == "4 of 6"
+  })
+}
+
+test "a through run can't read 0 m, even in a pipe of under 1.0 m" with test_tabs {
+  play(() => {
+    admin = signed_in("admin")
+    legs: List<Leg> = [Leg { id: 1, length: 0.8, manhole: "B" }]
+    street = admin.send(Server.streets.add(Plan { name: "Short", top_manhole: "A", legs }))
+    expect admin.send(Server.runs.log(street, report("A>B", 0, :far_manhole))) fails e
+      and e.message.starts_with("That's too short for the pipe, which is 0.8 m.")
+    _ = logged(admin, street, report("A>B", 0.5, :far_manhole))
+    expect admin.open_tab("/").texts(css("h1")) == ["All 0.8 m of Short has been seen"]
+  })
+}
+
+test "an edit may make a pipe up to 1.0 m longer than a through run reads, and never shorter" {
+  play(() => {
+    ((sue, street), ann) = (sample_street(), joined("ann"))
+    through = report("MH6>MH7", 27.2, :far_manhole)
+    _ = logged(ann, street, through)
+    edits: List<(Length, Bool)> = [(28.2, true), (28.3, false), (27.2, true), (27.1, false)]
+    for (length, is_saved) in edits {
+      before = sue.send(Server.streets.plan_of(street))
+      var after = copy before
+      after.legs[5].length = length
+      reply = sue.post_call(Server.streets.correct(street, Edit.of(before, after)))
+      expect reply.status() == if is_saved { 200 } else { 400 }
+      expect sue.send(Server.streets.plan_of(street)) == if is_saved { after } else { before }
+
+      found = ann.send(Server.surveys.of_street(street))
+      expect found.pipes[5].coverage.gap() is none and found.unseen() == 57.5
+      expect ann.send(Server.runs.list(street))[9].report == through
+    }
+  })
+}
+
+test "a through run is in both pipes if a manhole goes in beyond its reading" with test_tabs {
+  play(() => {
+    ((sue, street), ann) = (sample_street(), joined("ann"))
+    _ = logged(ann, street, report("MH6>MH7", 27.2, :far_manhole))
+    sue.send(Server.manholes.put_in(street, pipe("MH6>MH7", 27.5), 0, "X", each(27.2, 27.4), "MH6"))
+    tab = ann.open_tab("/")
+    expect tab.texts(css("h1")) == [without_last_pipe]
+    expect texts_in_pipe(tab, 7, ".verdict") == ["Seen right through from X."]
+    tab.click("1 run in X to MH7")
+    expect column(tab, 2)[0] == "MH6 to X X to MH7" and column(tab, 4)[0] == "27.2 m"
+    expect tab.count(css(`tbody .ink[style*="width: 100%"]`)) == 2
   })
 }
