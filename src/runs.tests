@@ -501,6 +501,8 @@ test "a through run may be 1.0 m short and no more, and a blank is the pipe's le
     ((_, street), ann) = (sample_street(), joined("ann"))
     tab = ann.open_tab("/streets/{street}/new-run")
     fill_in(tab, last_pipe, "MH7, going upstream", "26.4", "Reached far manhole")
+    expect tab.is_visible("26.4 m is too short to reach MH6, which is 27.5 m away.")
+    expect tab.count(css(".this-run")) == 0
     tab.click("Add to the log")
     expect tab.has_text(css(".field-error"), "27.5 m") and tab.is_focused(distance_field)
     expect ann.send(Server.runs.list(street)).size == 9
@@ -510,6 +512,37 @@ test "a through run may be 1.0 m short and no more, and a blank is the pipe's le
     expect tab.texts(css("h1")) == [without_last_pipe]
     expect ann.send(Server.runs.list(street))[9..].map(it => copy it.report)
       == [report("MH7>MH6", kept, :far_manhole)]
+  })
+}
+
+test "the form shows what a run would add with the stop that's chosen now" with test_tabs {
+  play(() => {
+    (_, street) = sample_street()
+    tab = joined("ann").open_tab("/streets/{street}/new-run")
+    stopped = "This run adds 27.2 m that nobody has seen, and leaves 0.3 m."
+    fill_in(tab, last_pipe, "MH6, going downstream", "27.2", "Roots")
+    expect tab.is_visible(stopped) and tab.texts(css(".preview .gap")) == ["0.3 m"]
+
+    tab.click("Reached far manhole")
+    match each("stay", "reload", "leave") {
+      "reload" => tab.reload()
+      "leave" => {
+        tab.click("Summary")
+        tab.back()
+      }
+      else => {}
+    }
+
+    expect tab.is_checked("Reached far manhole") and tab.value(distance_field) == "27.2"
+    expect tab.is_visible("This run adds 27.5 m that nobody has seen, and finishes the pipe.")
+    expect tab.count(css(".preview .gap")) == 0
+    expect style_of(tab, ".this-run") == "left:0%;width:100%;"
+
+    tab.click("Roots")
+    expect tab.is_visible(stopped) and tab.texts(css(".preview .gap")) == ["0.3 m"]
+    expect style_of(tab, ".this-run") == "left:0%;width:98.91%;"
+    tab.click("Add to the log")
+    expect tab.has_text(css("h1"), "57.8 m of Tanners Row remains unseen")
   })
 }
 

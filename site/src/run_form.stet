@@ -35,16 +35,21 @@ view RunForm(
     none
   }
 
-  // What stopped a run makes no difference to what it saw, so the drawing needn't wait for that.
-  live so_far = report_in(@chosen?.coverage.pipe, @from, @typed_distance else @implied_distance)
+  // The drawing doesn't wait for a stop, but goes by the distance alone until one is chosen.
+  live so_far = report_in(
+    @chosen?.coverage.pipe,
+    @from,
+    @typed_distance else @implied_distance,
+    @chosen_stop else :other,
+  )
 
   action send(distance: Distance?, stop: Stop, note: Note) {
     skip if running
 
     surveyed = @chosen else fail calls.invalid("Choose a pipe.", field: "pipe")
-    report = report_in(surveyed.coverage.pipe, @from, distance else @implied_distance)
+    report = report_in(surveyed.coverage.pipe, @from, distance else @implied_distance, stop)
       else fail calls.invalid("Choose the manhole where the camera went in.", field: "from")
-    await Server.runs.log(id, Report { ..report, stop, note }, surveyed.version)
+    await Server.runs.log(id, Report { ..report, note }, surveyed.version)
     toasts.show("Your run is in the log.", kind: :success)
     router.push("/streets/{id}")
   }
@@ -90,9 +95,9 @@ fn is_meant(surveyed: PipeSurvey, key: Str) -> Bool {
   key == pipe_key(pipe, surveyed.version) or (key == pipe.upper and surveyed.version == 0)
 }
 
-fn report_in(pipe: Pipe?, from: Str, distance: Distance?) -> Report? {
+fn report_in(pipe: Pipe?, from: Str, distance: Distance?, stop: Stop) -> Report? {
   toward = try (try pipe).opposite(from)
-  Report { from, toward, distance: try distance, stop: :other }
+  Report { from, toward, distance: try distance, stop }
 }
 
 // Neither end is chosen to begin with, since a run from the wrong one would ink the wrong stretch.

@@ -90,7 +90,9 @@ pub fn verdict(covered: Coverage) -> Text {
 // What a run would do for its pipe, if it were logged.
 pub fn effect(covered: Coverage, report: Report) -> Text {
   if not report.fits(covered.pipe) {
-    return "{meters(report.distance)} won't fit in a pipe of {meters(covered.pipe.length)}."
+    (reading, length) = (meters(report.distance), meters(covered.pipe.length))
+    if report.distance > covered.pipe.length { return "{reading} won't fit in a pipe of {length}." }
+    return "{reading} is too short to reach {report.toward}, which is {length} away."
   }
 
   after = covered.including(report)

@@ -79,3 +79,13 @@ test "a run's effect counts only what nobody has seen" {
   expect effect(covered, report("B>A", 24.9)).ends_with("and leaves 0.1 m.")
   expect effect(covered, report("B>A", 25)).ends_with("and finishes the pipe.")
 }
+
+test "a through run's effect is the rest of the pipe, if its reading is near enough" {
+  covered = copy surveyed([report("A>B", 15)]).pipes[0].coverage
+  expect effect(covered, report("A>B", 39, :far_manhole))
+    == "This run adds 25.0 m that nobody has seen, and finishes the pipe."
+  expect effect(covered, report("A>B", 38.9, :far_manhole))
+    == "38.9 m is too short to reach B, which is 40.0 m away."
+  expect effect(covered, report("A>B", 40.1, :far_manhole))
+    == "40.1 m won't fit in a pipe of 40.0 m."
+}
