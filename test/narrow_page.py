@@ -57,7 +57,7 @@ def visit_screens(tab, street, upper, lower, words):
         tab.open(app.URL + path, selector)
         yield screen
 
-    tab.type("[name=distance]", "39")
+    tab.type("[name=distance]", "38.9")
     tab.click("[value=far_manhole]")
     tab.click("form .primary", ".field-error")
     yield "a refused run"

@@ -1,6 +1,7 @@
 #!/usr/bin/env python3
 """Opens the summary in Chromium, and checks that the street's strip shows each name whole or not at
-all, and that pressing a pipe goes to its row. The scenes have no layout, so they can't tell."""
+all, that pressing a pipe goes to its row, and that a ring has a reference on one line. The scenes
+have no layout, so they can't tell."""
 import itertools
 
 import app
@@ -25,6 +26,13 @@ STREETS = [
 SHOWN = """[...document.querySelectorAll('.names b')].filter(it => it.checkVisibility()).map(it => {
     const box = it.getBoundingClientRect()
     return [it.textContent, [box.left, box.top, box.right, box.bottom], it.scrollWidth <= it.clientWidth]
+})"""
+
+# How many lines each ring's name takes, or 0 if it spills out of the ring.
+RING_LINES = """[...document.querySelectorAll('.manhole')].map(it => {
+    const name = document.createRange()
+    name.selectNodeContents(it)
+    return it.scrollWidth <= it.clientWidth ? name.getClientRects().length : 0
 })"""
 
 
@@ -60,6 +68,17 @@ def check_third_pipe(tab, width, address):
     tab.wait_until("Math.abs(document.querySelector('.pipes > :nth-child(3)').getBoundingClientRect().top) < 30")
 
 
+def check_rings(tab, street, names):
+    for old, name in zip(app.call("manholes/choices", street_id=street)["manholes"], names, strict=True):
+        app.call("manholes/rename", street_id=street, manhole=old["name"], version=old["version"], name=name)
+    tab.open(f"{app.URL}/streets/{street}", ".pipes")
+    for width in [320, 390, 430, 641, 896, 1200]:
+        tab.set_device(width)
+        assert tab.evaluate("document.documentElement.scrollWidth <= document.documentElement.clientWidth"), width
+        lines = tab.evaluate(RING_LINES)
+        assert width < 390 or lines == [1] * 12, f"at {width} px, the rings of {names[0]} take {lines} lines"
+
+
 with chromium.open_tab() as tab, app.running():
     tab.set_cookies(app.cookies, app.URL)
     addresses = [add_street(number, names, lengths) for number, (names, lengths, _) in enumerate(STREETS)]
@@ -72,3 +91,8 @@ with chromium.open_tab() as tab, app.running():
 
     for width in [320, 390, 1200]:
         check_third_pipe(tab, width, addresses[0])
+
+    # A grid reference with a W in it is the widest.
+    sample = app.call("streets/load_sample")
+    for letters in ["SJ", "NW"]:
+        check_rings(tab, sample, [name.replace("SJ", letters) for name in REFERENCES[:7]])

@@ -2,8 +2,9 @@
 .pipe { position: relative; grid-area: pipe }
 .ticks { position: absolute; inset: 100% 0 auto; height: 5px; background-image: linear-gradient(to right, var(--faded-ink) 1px, transparent 1px); background-size: var(--spacing-of-ticks); print-color-adjust: exact }
 
-/* A manhole is a cover that's seen from above, with its name inside. */
-.manhole { display: grid; place-items: center; box-sizing: border-box; min-width: 2.75rem; max-width: min(7rem, 19vw); min-height: 2.75rem; margin: -0.625rem 0; padding: 0.1rem 0.35rem; border: 2px solid var(--ink); border-radius: 1.375rem; background: var(--background); font-size: 0.75rem; font-weight: 700; line-height: 1.05; text-align: center }
+/* A manhole is a cover that's seen from above, with its name inside. On a phone the two share
+   what the pipe can spare, which from 390 px up is enough for a reference such as SJ84974101. */
+.manhole { display: grid; place-items: center; box-sizing: border-box; min-width: 2.75rem; max-width: min(7rem, 50vw - 99px); min-height: 2.75rem; margin: -0.625rem 0; padding: 0.1rem 0.35rem; border: 2px solid var(--ink); border-radius: 1.375rem; background: var(--background); font-size: 0.75rem; font-weight: 700; line-height: 1.05; text-align: center }
 .upper { grid-area: upper }
 .lower { grid-area: lower }
 
