@@ -39,6 +39,11 @@ test "a blockage is passed only by a run that came later and went beyond it" {
   expect marks_for([blocked, report("B>A", 27.4)]).map(it => it.is_passed) == [false, false]
 }
 
+test "a through run passes a blockage that's beyond its reading, and has no mark of its own" {
+  found = marks_for([report("B>A", each(0, 0.5)), report("A>B", 39, :far_manhole)])
+  expect found.map(it => (it.stop, it.is_passed)) == [(:roots, true)]
+}
+
 test "running out of cable is marked only until a run goes further" {
   short_cable = report("A>B", 20, :equipment)
   expect marks_for([short_cable]).size == 1
@@ -95,6 +100,11 @@ fn Trip.meters(self) -> Int {
   if @stop is :far_manhole { 40 } else { @tens * 10 }
 }
 
+// At the far manhole, the counter is up to 1.0 m short.
+fn Trip.reading(self) -> Meters {
+  Meters.units(@meters() * 10 - if @stop is :far_manhole { [0, 1, 5, 9, 10][@tens] } else { 0 })
+}
+
 fn Trip.end(self) -> Int {
   if @is_down { @meters() } else { 40 - @meters() }
 }
@@ -123,7 +133,7 @@ fn expected_mark(trips: [Trip], at: Int, is_the_thing: fn(Trip) -> Bool) -> Mark
 
 fn expect_marks_to_match(trips: [Trip]) {
   found = marks_for(trips.map(trip => Report {
-    ..report(if trip.is_down { "A>B" } else { "B>A" }, Meters.units(trip.meters() * 10), trip.stop),
+    ..report(if trip.is_down { "A>B" } else { "B>A" }, trip.reading(), trip.stop),
     note: trip.remark.note,
   }))
 

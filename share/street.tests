@@ -28,7 +28,11 @@ fn Trip.course(self, street: Street) -> Course {
 
   Course {
     span: ends.span(street.stations()) else panic("no manhole was taken out"),
-    distance: if @kind is :through { 40 } else { Meters.units(@tens * 100) },
+    distance: if @kind is :through {
+      Meters.units([390, 391, 395, 399, 400][@tens])
+    } else {
+      Meters.units(@tens * 100)
+    },
     stop: match @kind {
       :roots => :roots
       :gas_main | :brick => :other

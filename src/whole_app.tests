@@ -4,7 +4,7 @@ import calls { Edit }
 import test_tabs { BrowserTab, css }
 import server/scenarios { TestClient, kill, start }
 import ../share/plan { Leg, Meters, Plan }
-import ../share/run { Report, report }
+import ../share/run { Report, Stop, report }
 import ./account { joined, signed_in }
 import ./corrections
 import ./main { play }
@@ -18,13 +18,15 @@ with scenarios, test_tabs
 
 // The model counts in cells of 10 m, so that runs often meet exactly, and gaps often tie.
 type Cells = Int where 0 <= it <= 5
-type Pick = Int where 0 <= it <= 5  // One of the pipes, manholes or names, counting round.
+type Pick = Int where 0 <= it <= 5         // One of the pipes, manholes or names, counting round.
+type Shortfall = Int where -2 <= it <= 12  // How many tenths a counter reads under the plan.
 type Crew = ann | bo
 
 data Trip { crew: Crew, pipe: Pick, is_down: Bool, cells: Cells }
 
 type Step =
   | log(Trip)
+  | get_through(crew: Crew, pipe: Pick, is_down: Bool, shortfall: Shortfall)
   | withdraw(crew: Crew, run: u8)
   | strike_out(run: u8)
   | resize(pipe: Pick, cells: Cells)
@@ -71,9 +73,9 @@ fn Model.cells_to(self, number: Int) -> Int? {
 }
 
 fn Model.has_room_for(self, run: ModelRun) -> Bool {
-  @cells_to(run.from) is some(from)
-    and @cells_to(run.toward) is some(toward)
-    and run.trip.cells <= (toward - from).abs()
+  (from, toward) = (@cells_to(run.from) else return false, @cells_to(run.toward) else return false)
+  to_spare = in_meters((toward - from).abs()) - run.entered.distance
+  to_spare >= 0 and (run.entered.stop is not :far_manhole or to_spare <= 1)
 }
 
 // A pipe from left to right, with # for each cell that was seen, and . for each that wasn't.
@@ -95,6 +97,25 @@ fn Model.become(edit self, corrected: Model) {
   (@manholes, @lengths) = (copy corrected.manholes, copy corrected.lengths)
 }
 
+fn Model.try_log(
+  edit self,
+  trip: Trip,
+  reading: Meters,
+  stop: Stop,
+  street: Str,
+  crew: TestClient,
+) {
+  pipe = trip.pipe % @lengths.size
+  version = crew.send(Server.manholes.choices(street)).pipes[pipe].version
+  (upper, lower) = (copy @manholes[pipe], copy @manholes[pipe + 1])
+  (from, toward) = if trip.is_down { (upper, lower) } else { (lower, upper) }
+  entered = report("{from.name}>{toward.name}", reading, stop)
+  run = ModelRun { trip, from: from.number, toward: toward.number, entered }
+  is_allowed = @has_room_for(run)
+  expect_allowed(crew.post_call(Server.runs.log(street, entered, version)).status(), is_allowed)
+  if is_allowed { @runs.push(run) }
+}
+
 fn Model.try_edit(edit self, edited: Model, street: Str, admin: TestClient) {
   change = Edit.of(admin.send(Server.streets.plan_of(street)), edited.plan())
   is_allowed = @standing().all(run => edited.has_room_for(run))
@@ -113,17 +134,12 @@ fn Model.take_step(edit self, step: Step, street: Str, crews: [TestClient], admi
   var next = copy self
   match step {
     :log(trip) => {
-      pipe = trip.pipe % @lengths.size
-      (upper, lower) = (copy @manholes[pipe], copy @manholes[pipe + 1])
-      (from, toward) = if trip.is_down { (upper, lower) } else { (lower, upper) }
-      entered = report("{from.name}>{toward.name}", in_meters(trip.cells))
-      reply =
-        crews[Int(trip.crew)].post_call(Server.runs.log(street, entered, shown.pipes[pipe].version))
-      is_allowed = trip.cells <= @lengths[pipe]
-      expect_allowed(reply.status(), is_allowed)
-      if is_allowed {
-        @runs.push(ModelRun { trip, from: from.number, toward: toward.number, entered })
-      }
+      @try_log(trip, in_meters(trip.cells), :roots, street, crews[Int(trip.crew)])
+    }
+    :get_through(crew, pipe, is_down, shortfall) => {
+      trip = Trip { crew, pipe, is_down, cells: @lengths[pipe % @lengths.size] }
+      reading = in_meters(trip.cells) - Meters.units(shortfall)
+      @try_log(trip, reading, :far_manhole, street, crews[Int(crew)])
     }
     :withdraw(crew, number) => {
       if @runs.is_empty() { return }
@@ -315,6 +331,21 @@ test "runs stay in place through splits, names that change hands, and edits" {
     :take_out(1),
     :resize(1, 1),
     :take_out(1),
+  ])
+}
+
+test "a through run that reads short stays inked through splits and edits, until it's withdrawn" {
+  play_steps([
+    :get_through(:ann, 1, false, 11),
+    :get_through(:ann, 1, false, -1),
+    :get_through(:ann, 1, false, 10),
+    :put_in(1, 1, 1),
+    :resize(1, 4),
+    :resize(1, 2),
+    :crash,
+    :take_out(1),
+    :withdraw(:ann, 0),
+    :resize(1, 5),
   ])
 }
 

@@ -2,7 +2,8 @@
 """Gives the built server the largest street that it allows, has eight connections log 4,000 runs
 in it at once and strike out half, and checks the summary against painting the rest onto their pipes.
 Then it replaces every pipe of such a street 500 times, and reads the list of corrections. Last,
-it splits a pipe that has 4,000 runs into 50, and renames every manhole."""
+it splits a pipe that has 4,000 runs into 50, and renames every manhole. It does that again
+with runs that got through and read short."""
 import random
 import time
 from concurrent.futures import ThreadPoolExecutor
@@ -13,10 +14,10 @@ from app import call
 PIPES, TENTHS, RUNS, CORRECTIONS = 50, 10_000, 4_000, 500
 
 
-def log_run(street, pipe, is_down, tenths):
+def log_run(street, pipe, is_down, tenths, stop="roots"):
     ends = [f"MH{pipe}", f"MH{pipe + 1}"]
     start, toward = ends if is_down else reversed(ends)
-    report = {"from": start, "toward": toward, "distance": tenths / 10, "stop": "roots", "note": "n" * 300}
+    report = {"from": start, "toward": toward, "distance": tenths / 10, "stop": stop, "note": "n" * 300}
     call("runs/log", street_id=street, report=report)
 
 
@@ -78,12 +79,9 @@ def pins_and_gap(street):
     return pins, unseen
 
 
-def check_much_split_street():
-    plan = largest_plan("Split Road", "MH")
+def check_much_split_street(name, runs):
+    plan = largest_plan(f"{name} Road", "MH")
     street = call("streets/add", typed=plan | {"legs": plan["legs"][:1]})
-
-    # Later runs go less far, so that many pins stay red, and every hundredth is at a new manhole.
-    runs = [(0, number % 3 == 0, (RUNS - number) * 2) for number in range(RUNS)]
     with ThreadPoolExecutor(8) as pool:
         list(pool.map(lambda run: log_run(street, *run), runs))
 
@@ -97,12 +95,17 @@ def check_much_split_street():
 
     plan = call("streets/plan_of", id=street)
     began = time.monotonic()
-    app.correct(street, plan, plan | {"name": "Split Way"})
+    app.correct(street, plan, plan | {"name": f"{name} Way"})
     assert pins_and_gap(street) == before and len(plan["legs"]) == PIPES
     print(f"An edit and the summary then took {time.monotonic() - began:.3f} s.")
+    return before
 
 
 with app.running():
     check_busy_street()
     check_much_corrected_street()
-    check_much_split_street()
+
+    # Later runs go less far, so that many pins stay red, and every hundredth is at a new manhole.
+    check_much_split_street("Split", [(0, number % 3 == 0, (RUNS - number) * 2) for number in range(RUNS)])
+    short_readings = [(0, True, TENTHS - 1 - number % 10, "far_manhole") for number in range(RUNS)]
+    assert check_much_split_street("Clear", short_readings) == (set(), 0)
