@@ -164,6 +164,19 @@ pub proof fn ink_ends_at_the_spot(section: Section, course: Course) {
   }
 }
 
+// The allowance for a counter mustn't hide pipe that's beyond a blockage. All that such a run inks
+// is on one side of its manhole, and within its distance.
+pub proof fn stopped_run_inks_only_its_distance(section: Section, course: Course) {
+  require course.stop is not :far_manhole
+
+  spec (start, distance) = (course.span.start.units, course.distance.units)
+  spec first = if start < course.span.goal.units { start } else { start - distance }
+  claim every ink in Coverage.of(section, [course]).seen_stretches() {
+    first <= section.top.units + ink.start.units
+      and section.top.units + ink.end.units <= first + distance
+  }
+}
+
 // A tenth is hatched just when one run saw it from the upper manhole, and another from the lower.
 pub proof fn overlap_was_seen_from_both_ends(section: Section, courses: [Course], tenth: Int) {
   require 0 <= tenth < section.pipe.length.units

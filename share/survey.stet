@@ -111,3 +111,21 @@ pub proof fn no_gap_goes_unreported(street: Street, courses: [Course], position:
   require not courses.any(course => saw(course, street.plan.sections()[position], tenth))
   claim Survey.of(street, courses).longest_gap() is not none
 }
+
+// Nobody is sent back to a pipe that a camera got right through, whatever its counter read.
+pub proof fn through_run_leaves_no_gap(
+  street: Street,
+  courses: [Course],
+  course: Course,
+  position: Int,
+) {
+  require 0 <= position < street.plan.legs.size
+  require courses.has(course) and course.stop is :far_manhole and course.fits()
+
+  spec (start, goal) = (course.span.start, course.span.goal)
+  spec is_on_its_way = min(start, goal) <= street.plan.distance_to(position)
+    and street.plan.distance_to(position + 1) <= max(start, goal)
+  claim if is_on_its_way {
+    Survey.of(street, courses).pipes[position].coverage.gap() is none
+  }
+}

@@ -27,6 +27,11 @@ pub data ListedRun {
 
 // Every run in a street, with those that no longer count. The oldest comes first.
 export query list(user: User, db: State, street_id: Text) -> List<ListedRun> {
+  // The log has what each crew entered, even where the summary goes by the plan.
+  claim if succeeds {
+    every listed in result { db.runs.row((street_id, listed.id))?.report == listed.report }
+  }
+
   stations = access.street(db, street_id).stations()
   access.runs(db, street_id).map(((id, saved)) => ListedRun {
     id,
