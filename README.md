@@ -1,6 +1,6 @@
 # How Much Pipe We Saw
 
-A shared sewer camera log. Crews enter each run: the pipe, their starting manhole, the distance reached and what stopped them. The summary joins the runs from opposite manholes, draws each pipe in ink where it was seen, and writes a headline about what's left. It follows the crews live, and prints as a report. A supervisor can strike out a wrong run, correct a street, put in a manhole that the plan missed or rename one, and the log shows who did.
+A shared sewer camera log. Crews enter each run: the pipe, their starting manhole, the distance reached and what stopped them. The summary joins the runs from opposite manholes, draws each pipe in ink where it was seen, and writes a headline about what's left. A run that got right through inks its whole pipe, even if the counter reads up to 1.0 m less than the plan. The summary follows the crews live, and prints as a report. A supervisor can strike out a wrong run, correct a street, put in a manhole that the plan missed or rename one, and the log shows who did.
 
 ## Starting it
 It's written in Stet, and needs Node 22.15 or later to run this way.
@@ -24,7 +24,7 @@ For every mutation, including any that's added later:
 - Only a supervisor or an admin strikes out a run, and the strike has their own account and the time.
 - A run is never rewritten. It can be withdrawn or struck out, only one of those and only once, and is only removed with its street.
 - A street's plan never changes without a new entry that has who changed it, when, and the plan before and after. There's no entry without a change. An entry is never changed, and goes just when its street does.
-- A new run fits one pipe of its street, and is tied for good to the two manholes that had the names in it.
+- A new run fits one pipe of its street, and is tied for good to the two manholes that had the names in it. To fit, it can't be longer. If it reached the far manhole, it also can't be more than 1.0 m shorter, or read 0 m.
 - Every run that counts fits between those two, whatever is done to the street. That a new run does is checked on every call.
 - A correction that's listed as putting in or renaming a manhole leaves every manhole as far down the street as it was.
 - In an edit, each name that stays is the same manhole, and each new name is another. No edit puts another manhole between those of a run that counts.
@@ -34,6 +34,7 @@ For every mutation, including any that's added later:
 
 For logging, withdrawing and striking out:
 - A run is accepted just when it fits a pipe of the street, comes with that pipe's version, and has a note if it needs one. That splitting or renaming gives a pipe a new version is only tested. It's saved as it was sent, with its note trimmed, and no other run changes. A refused run changes nothing.
+- The server lists each run with the distance that was saved. That the page and the download show it is only tested.
 - A crew can always withdraw its own run while it counts, and no other run changes.
 - A supervisor can strike out any run that counts, with a reason that isn't blank. The reason is saved trimmed, and no other run changes. Which reasons count as blank is only tested.
 - Withdrawing or striking out a run that no longer counts changes nothing.
@@ -45,9 +46,10 @@ For putting in and renaming a manhole:
 - Neither changes what was seen. Along the street, each tenth of a meter is inked just if it was before, and there are the same pins, at the same spots and in the same colors.
 
 For every pipe and every list of runs, including those that cover several pipes:
+- A run that counts and reached the far manhole leaves no gap in any pipe between its two manholes. One that was stopped by anything else inks nothing beyond its distance.
 - Each tenth of a meter is in a seen stretch if a run saw it, and in the gap if none did. It's in the overlap just when it was seen from both ends.
 - A pipe's unseen length is the number of tenths that no run saw, so overlaps count once.
-- A run's spot is where its ink ends. Runs from opposite manholes stop at the same spot just when their distances add up to the length between those.
+- A run's spot is where its ink ends. Runs from opposite manholes stop at the same spot just when their distances add up to the length between those, where one that reached the far manhole counts as all of that length.
 - Among a pipe's marks, every blockage that a run met in that pipe has one at its spot, and there's no other. Every stop for "something else" has one with its own note.
 - A blockage's mark counts as passed just when a later run got past each run that the same thing stopped there, and a stop for the cable is marked just until then. "Later" means later in the list. If a manhole was put in at that very spot, the older runs from its other side count too.
 
@@ -68,12 +70,13 @@ The rules in src/state.stet are also checked at every change. Rows that another 
 ## What's only tested
 - **What the page draws and shows.** Scenes compare it with answers worked out by hand. src/whole_app.tests also plays generated runs, withdrawals, strikes, edits, new manholes, renamings and crashes, and compares the open summary with a plain model after each.
 - **What a browser paints.** test/painted_page.py reads Chromium's pixels for the ink, gaps, pins, leaders and ticks, on a desktop and a phone, in dark mode, in high contrast and with the print styles. It's skipped if there's no Chromium, and no other browser is tried.
-- **That it fits a phone.** test/narrow_page.py opens each signed-in screen in Chromium, at seven widths from 320 px up, with the widest names and notes. test/strip_names.py checks that the strip's names are whole and apart, and that its pipes lead to their rows.
+- **That it fits a phone.** test/narrow_page.py opens each signed-in screen in Chromium, at seven widths from 320 px up, with the widest names and notes. test/strip_names.py checks that the strip's names are whole and apart, that its pipes lead to their rows, and that from 390 px up a ring has a reference such as SJ84974101 on one line.
 - **The rest of an annotation:** its words, the note of any other kind of stop, that runs which share it get just one, and that a passed one is drawn in gray. share/marks.tests compares the marks with a plain model.
 - **The rest of the summary:** the count and order of the runs, the other sentences, and which street is on the front page.
 - **The rest of a strike:** that the page asks first, and what the log and its download show.
 - **The rest of a correction:** that the list has every entry in order, with the right names, totals and words, that the summary names the last, and that saving the same pipes again lists nothing.
 - **The rest of putting in and renaming:** that a good one is accepted, the words of its entry, which pipes the log and its download give for a run, and that a form asks again if what was chosen has changed.
+- That the form's drawing and sentence follow the chosen stop, and the words of a refusal.
 - That the form sends what was last entered, that the forms for a run and a street survive a reload, and that a run is saved once, through lost replies, crashes and races. The races are tried in only about a dozen orders each, unless you add `--for`.
 - That a summary is still quick to work out with 70,000 runs.
 - That a good street can be added, corrected and deleted, that streets have different names, and that a space or an invisible character can't disguise a name.
