@@ -4,7 +4,7 @@ import calls { Edit }
 import test_tabs { BrowserTab, css }
 import server/scenarios { TestClient, kill, start }
 import ../share/plan { Leg, Meters, Plan }
-import ../share/run { Report, Stop, report }
+import ../share/run { Report, report }
 import ./account { joined, signed_in }
 import ./corrections
 import ./main { play }
@@ -42,7 +42,7 @@ type Status = counts | withdrawn | struck_out
 // A manhole keeps its number for good.
 data ModelManhole { number: Int, name: Text }
 
-data ModelRun { trip: Trip, from: Int, toward: Int, entered: Report, status: Status = :counts }
+data ModelRun { crew: Crew, from: Int, toward: Int, entered: Report, status: Status = :counts }
 
 // `totals` has the street's length before and after each correction.
 data Model {
@@ -83,8 +83,11 @@ fn Model.picture(self, pipe: Int) -> Text {
   var cells = List.filled(@lengths.sum(), Text("."))
   for run in @standing() {
     from = @cells_to(run.from) else panic("a run that counts keeps its manholes")
-    for step in 0..run.trip.cells {
-      cells[if run.trip.is_down { from + step } else { from - 1 - step }] = "#"
+    toward = @cells_to(run.toward) else panic("a run that counts keeps its manholes")
+    is_through = run.entered.stop is :far_manhole
+    count = if is_through { (toward - from).abs() } else { run.entered.distance.units / 100 }
+    for step in 0..count {
+      cells[if from < toward { from + step } else { from - 1 - step }] = "#"
     }
   }
 
@@ -97,20 +100,19 @@ fn Model.become(edit self, corrected: Model) {
   (@manholes, @lengths) = (copy corrected.manholes, copy corrected.lengths)
 }
 
-fn Model.try_log(
-  edit self,
-  trip: Trip,
-  reading: Meters,
-  stop: Stop,
-  street: Str,
-  crew: TestClient,
-) {
+// A trip with a shortfall reached the far manhole, however many cells away that is.
+fn Model.try_log(edit self, trip: Trip, shortfall: Shortfall?, street: Str, crew: TestClient) {
   pipe = trip.pipe % @lengths.size
   version = crew.send(Server.manholes.choices(street)).pipes[pipe].version
   (upper, lower) = (copy @manholes[pipe], copy @manholes[pipe + 1])
   (from, toward) = if trip.is_down { (upper, lower) } else { (lower, upper) }
-  entered = report("{from.name}>{toward.name}", reading, stop)
-  run = ModelRun { trip, from: from.number, toward: toward.number, entered }
+  route = "{from.name}>{toward.name}"
+  entered = match shortfall {
+    some(tenths) => report(route, in_meters(@lengths[pipe]) - Meters.units(tenths), :far_manhole)
+    none => report(route, in_meters(trip.cells))
+  }
+
+  run = ModelRun { crew: trip.crew, from: from.number, toward: toward.number, entered }
   is_allowed = @has_room_for(run)
   expect_allowed(crew.post_call(Server.runs.log(street, entered, version)).status(), is_allowed)
   if is_allowed { @runs.push(run) }
@@ -133,20 +135,16 @@ fn Model.take_step(edit self, step: Step, street: Str, crews: [TestClient], admi
   expect shown.pipes.map(it => copy it.pipe) == @plan().pipes()
   var next = copy self
   match step {
-    :log(trip) => {
-      @try_log(trip, in_meters(trip.cells), :roots, street, crews[Int(trip.crew)])
-    }
+    :log(trip) => { @try_log(trip, none, street, crews[Int(trip.crew)]) }
     :get_through(crew, pipe, is_down, shortfall) => {
-      trip = Trip { crew, pipe, is_down, cells: @lengths[pipe % @lengths.size] }
-      reading = in_meters(trip.cells) - Meters.units(shortfall)
-      @try_log(trip, reading, :far_manhole, street, crews[Int(crew)])
+      @try_log(Trip { crew, pipe, is_down, cells: 0 }, shortfall, street, crews[Int(crew)])
     }
     :withdraw(crew, number) => {
       if @runs.is_empty() { return }
       position = Int(number) % @runs.size
       id = copy admin.send(Server.runs.list(street))[position].id
       reply = crews[Int(crew)].post_call(Server.runs.withdraw(street, id))
-      is_allowed = @runs[position].trip.crew == crew
+      is_allowed = @runs[position].crew == crew
       expect reply.status() == if is_allowed { 200 } else { 403 }
       if is_allowed and @runs[position].status is :counts { @runs[position].status = :withdrawn }
     }
@@ -346,6 +344,8 @@ test "a through run that reads short stays inked through splits and edits, until
     :take_out(1),
     :withdraw(:ann, 0),
     :resize(1, 5),
+    :take_out(0),
+    :get_through(:ann, 0, false, 0),
   ])
 }
 
