@@ -19,22 +19,25 @@ Some scenes of the summary run in Chromium too, since the strip's names depend o
 - Look-alike letters from other alphabets make different names, so "ann" with a Cyrillic "а" isn't "ann".
 
 ## What's proved
-For every mutation, including any that's added later:
+The proofs end at what the server saves and at the figures and sentences that are worked out from it. What the page draws, lists and downloads is only tested. A run *counts* until it's withdrawn or struck out, and a *through run* is one that reached the far manhole.
+
+For every change that the server saves, including any kind that's added later:
 - Nobody logs a run under another crew's account, withdraws or removes another crew's run, or alters what that crew entered.
 - Only a supervisor or an admin strikes out a run, and the strike has their own account and the time.
 - A run is never rewritten. It can be withdrawn or struck out, only one of those and only once, and is only removed with its street.
 - A street's plan never changes without a new entry that has who changed it, when, and the plan before and after. There's no entry without a change. An entry is never changed, and goes just when its street does.
-- A new run fits one pipe of its street, and is tied for good to the two manholes that had the names in it. To fit, it can't be longer. If it reached the far manhole, it also can't be more than 1.0 m shorter, or read 0 m.
-- Every run that counts fits between those two, whatever is done to the street. That a new run does is checked on every call.
-- A correction that's listed as putting in or renaming a manhole leaves every manhole as far down the street as it was.
-- In an edit, each name that stays is the same manhole, and each new name is another. No edit puts another manhole between those of a run that counts.
+- A new run fits one pipe of its street, which means that it's no longer than the pipe. A through run also can't be more than 1.0 m shorter, or read 0 m.
+- A run is tied to the two manholes that its crew named. While it counts it fits between them, whatever is done to the street. For a new run, that's checked on every call.
+- Putting in or renaming a manhole moves none of the manholes that were there.
+- In an edit, each name that stays is the same manhole, and a new name is none of those that the street had just before. It can be one that an earlier edit took out, so a run that no longer counts can be listed in the wrong pipe (REVIEWS.md, bug 1).
+- An edit is refused if it's found to put another manhole between those of a run that counts. Finding that is only tested.
 - Only a supervisor or an admin changes a street, or sets someone else's name.
-- A street's manholes have different names.
-- No account is given a name that counts as the same as another's. Which names count as the same is only tested.
+- A street's manholes have different names, and no account is given the same name as another. Which names look alike enough to be the same is only tested.
 
 For logging, withdrawing and striking out:
-- A run is accepted just when it fits a pipe of the street, comes with that pipe's version, and has a note if it needs one. That splitting or renaming gives a pipe a new version is only tested. It's saved as it was sent, with its note trimmed, and no other run changes. A refused run changes nothing.
-- The server lists each run with the distance that was saved. That the page and the download show it is only tested.
+- A run is accepted just when it fits a pipe of the street, has a note if it needs one, and that pipe isn't marked as changed since the crew chose it. That splitting or renaming marks a pipe is only tested.
+- A run is saved as it was sent, with its note trimmed, and no other run changes. A refused run changes nothing.
+- Each run that the server lists has the distance that was saved. That the list leaves none out is only tested.
 - A crew can always withdraw its own run while it counts, and no other run changes.
 - A supervisor can strike out any run that counts, with a reason that isn't blank. The reason is saved trimmed, and no other run changes. Which reasons count as blank is only tested.
 - Withdrawing or striking out a run that no longer counts changes nothing.
@@ -45,25 +48,25 @@ For putting in and renaming a manhole:
 - A manhole goes strictly inside the pipe that was chosen, at the distance given from the end that was named. The two pipes add up to the old one. A renaming changes just the chosen manhole's name.
 - Neither changes what was seen. Along the street, each tenth of a meter is inked just if it was before, and there are the same pins, at the same spots and in the same colors.
 
-For every pipe and every list of runs, including those that cover several pipes:
-- A run that counts and reached the far manhole leaves no gap in any pipe between its two manholes. One that was stopped by anything else inks nothing beyond its distance.
-- Each tenth of a meter is in a seen stretch if a run saw it, and in the gap if none did. It's in the overlap just when it was seen from both ends.
-- A pipe's unseen length is the number of tenths that no run saw, so overlaps count once.
-- A run's spot is where its ink ends. Runs from opposite manholes stop at the same spot just when their distances add up to the length between those, where one that reached the far manhole counts as all of that length.
-- Among a pipe's marks, every blockage that a run met in that pipe has one at its spot, and there's no other. Every stop for "something else" has one with its own note.
-- A blockage's mark counts as passed just when a later run got past each run that the same thing stopped there, and a stop for the cable is marked just until then. "Later" means later in the list. If a manhole was put in at that very spot, the older runs from its other side count too.
+For every pipe, and the runs that count in it, including those that cover several pipes:
+- A through run leaves no gap in any pipe between its two manholes. A run that was stopped by anything else inks nothing beyond its distance.
+- Each tenth of a meter is inked if a run saw it, and in the gap if none did. It's in the overlap just when it was seen from both ends.
+- A pipe's unseen length is the total that no run saw, so overlaps count once.
+- A run's stop is placed where its ink ends. Runs from opposite manholes stop at the same spot just when their distances add up to the length between those manholes. A through run counts as that whole length.
+- Every blockage that a run met in the pipe has an annotation at its spot, and there's none where no camera was stopped. Every stop for "something else" has one with its own note.
+- A blockage is called passed just when a later run got past, after the last run that it stopped. If a manhole was put in at that very spot, the runs that it stopped from the other side count too. A stop for the cable has an annotation just until a later run gets past. That "later" follows the order in which the runs were logged is only tested.
 
 For every street, from its saved rows to the words of its headline:
-- Its pipes are the ones in its plan, in order. Its summary comes from all of its runs that are neither withdrawn nor struck out, and from no others.
-- Its unseen length is the number of tenths that none of those runs saw, and that's the total in the headline.
+- Its pipes are the ones in its plan, in order. Its summary comes from all of its runs that count, and from no others.
+- Its unseen length is the total that none of those runs saw, and that's the figure in the headline.
 - The headline says that it has all been seen just when it has. So does the paragraph below it. Each pipe's verdict and description do the same for that pipe.
 - Otherwise the headline names a pipe with a gap, and no gap is longer. If others are just as long, it names the one furthest upstream, and the paragraph says how many.
 - The function for percentages gives the nearest whole one, except that it gives 0 or 100 only if that's exact.
 
 For an edit of a street:
-- The changes that are found between its two plans are just the new name, if there is one, and each pipe that was added, removed or changed in length, with its lengths.
+- Comparing the plans before and after finds just the street's new name, if it has one, and each pipe that was added, removed or changed in length, with its lengths.
 
-The proofs take Stet's word for saving rows, for who is signed in, for sending replies to the page, and for running the page's handlers. They say nothing of a call that panics. They end at the stretches, marks, changes and sentences, so none is about what the page draws.
+The proofs take Stet's word for saving rows, for who is signed in, for sending replies to the page, and for running the page's handlers. They say nothing of a call that panics.
 
 The rules in src/state.stet are also checked at every change. Rows that another release saved aren't covered by the proofs. They're checked at startup for runs that don't fit and for repeated manholes, and not for names that look alike.
 
