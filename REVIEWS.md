@@ -36,3 +36,53 @@ Each of these looks deliberate, and I saw each happen.
 - **Should a blockage turn gray by when the runs were logged?** Log a collapse, and then a through run that was made before it fell in, and the collapse is gray, as "passed by a later run". A run has no time of its own.
 - **Should an edit warn when it closes a gap?** With a through run in MH6 to MH7, shortening the sample's MH3 to MH4 to 27.7 m and MH5 to MH6 to 29.8 m gives "All 222.0 m of Tanners Row has been seen". The summary does say who corrected it, and links to the list.
 - **Are look-alike letters still acceptable?** You accepted them earlier. "ann" and "аnn", with a Cyrillic "а", can both be invited, and would read the same in the log.
+
+## 2027-01-09, a second review, at 4007020
+Six more bugs, all small. None changes a figure or loses a run that was logged. The program hasn't changed since the review above, so its bugs stand, and these are numbered on from them.
+
+### What I tried
+I looked where that review didn't, with the built server, in Chromium and by direct calls, and with one scene for a summary that goes offline.
+- Upgrading the data of two earlier releases under an open run form, and going back. A second server on the same data, and a journal cut short.
+- Invitations that are repeated, deleted or disabled, and ADMIN_EMAIL set to a member's address.
+- Two supervisors' edits of the same rows, a draft that comes back after a split or a renaming, and a street deleted under each of its screens.
+- A lost reply followed by a reload, more typing or a split, and leaving the form while it's being sent. No run was logged twice, and the page reported each one that wasn't saved.
+- Nine live tabs, the summary and the log printed to A4, and the log's search, sorting, pages and download.
+- Right-to-left names, more invisible characters, and German, French and Arabic browsers.
+- 2,000 streets with 40,000 runs, and 600 corrections of one street. Each screen that I timed opened in under a second.
+
+### Bugs
+**4. A crew that comes back to the run form by a link has lost what it typed, with no notice.**
+- Input: in the sample street, press Log a run. Choose MH3 to MH4, from MH3, 25.0 m and Roots, with the note "Tap root". Press Summary. A supervisor puts in MH3A, 30 m from MH3. Press Log a run again.
+- Right answer: a notice with the distance and the note. NOTES.md says of a split pipe, "If the form wasn't open at the time, the distance and note come back in a notice, to be typed again."
+- What it did: the form is blank, and there's no notice. The pipe's own link on the summary does the same. The browser's Back does give the notice.
+- With no split, Summary and then Log a run also gives a blank form. Yet a form that was opened by "Log a run from MH5" gets its typing back by that link.
+
+**5. Right-to-left text in a manhole's name scrambles the summary's distances.**
+- Input: add a street with one pipe of 40 m, from a manhole called `א` to one called `ב`. Log 12 m from the first and 28 m from the second, both stopped by roots. Arabic names do the same.
+- Right answer: each distance stays with its "m" and its own manhole, as it does for other names. A cutting crew finds the roots by that annotation.
+- What it did: from left to right, with A and B standing for the names, the annotation is drawn as "Roots 12.0 m from 28.0 ,A m from B". The pipe's heading is "A to 40.0 B m".
+- An invisible character can do it to a Latin name. In a street of MH1, 40 m, MH2, 31.5 m, MH3, with a through run in the first pipe, rename MH2 to `MH2` followed by U+202E. The headline then ends "between MH23HM dna", and the first pipe's length reads "m 0.04".
+
+**6. An invisible character still gives two crews, or two manholes, the same name.** It takes a supervisor, who types or pastes the character.
+- Input: with a crew called Ann, invite `Ann` followed by U+FFFC, and log a run from each account.
+- Right answer: the invitation is refused. NOTES.md says that nobody "is given a name that reads the same as another's", and that invisible characters make no difference to a street's or a manhole's name either.
+- What it did: it's accepted, and Chromium's log shows both runs as by "Ann", with nothing to tell them apart.
+- Renaming the sample's MH7 to `MH6` followed by U+2800 is accepted, and the log then has a pipe "MH6 to MH6". So is a second street called `Tanners Row` followed by U+2800, though a crew's name is refused for that same "invisible character". A street can also have both `MH12` and `MH`, U+202E, `21`, U+202C, and its headline then says "between MH12 and MH12".
+
+**7. A strike's reason, or the note for "Something else", can be blank.**
+- Input: strike out a run with U+2800 alone as the reason. Log a run that was stopped by "Something else" with that as its note.
+- Right answer: both are refused. NOTES.md says that a reason "isn't just spaces or invisible characters", and that such a run needs a note. A note of U+200B is refused.
+- What it did: both are saved, and the log shows empty quotation marks.
+
+**8. A renaming goes to another manhole, if edits took out the chosen one and reused its name.** These are bug 1's edits, with another result.
+- Input: in a street of A, 40 m, B, 30 m, C, choose C under Rename one, and type Q. Another supervisor edits the street to remove B to C, and then again, to C, 20 m, A, 40 m, B. Press Rename it.
+- Right answer: it asks for the manhole again. NOTES.md says that renaming one is refused if it has been "taken out since it was chosen", and that in an edit a new name is another manhole.
+- What it did: the form's warning comes after the first edit and goes after the second, with C chosen again. The new manhole at the top of the street is renamed Q.
+
+**9. Searching the log for a run, as the log names it, finds nothing.**
+- Input: in the sample street's log, search for `No. 3`.
+- Right answer: the row that reads "No. 3" is among the results.
+- What it did: no run is listed. A bare number is no way round it in a longer log, since `20` also finds other runs that were logged in 2027.
+
+### For the owner to decide
+- **Should disabling someone end the invitations that they sent?** An admin invited a second admin, and was then disabled. The link still worked, and the new account could sign in as an admin. So an admin who is leaving can keep a way back in, unless someone spots the invitation under People and deletes it.
