@@ -1,11 +1,11 @@
 // What the run form keeps of a crew's typing when they leave it and come back.
 import test_tabs { BrowserTab, css }
-import server/scenarios
+import server/scenarios { TestClient }
 import ../share/run { Report, report }
-import ./account { joined, sign_in_by_form }
+import ./account { joined, sign_in_by_form, signed_in }
 import ./main { play }
 import ./manholes { pipe, sample_street }
-import ./runs { distance_field, fill_in }
+import ./runs { distance_field, fill_in, logged }
 import ./streets { add_mill_lane }
 
 with scenarios, test_tabs
@@ -121,4 +121,115 @@ test "a run that's sent on a bad connection comes back just if it wasn't logged"
     expect ann.send(Server.runs.list(id)).size == if mishap is :request_lost { 9 } else { 10 }
     if mishap is :request_lost { expect_as_typed(tab) } else { expect_blank(tab) }
   })
+}
+
+// ## Any comings and goings
+
+// A summary of Mill Lane has these links once its first and last pipes each have a run.
+table Way   | link: Str             | pipe: Str | start: Str {
+  plain     | "Log a run"           | ""        | ""
+  from_b    | "Log a run from B"    | "A to B"  | "B"
+  in_second | "Log a run in B to C" | "B to C"  | ""
+  from_c    | "Log a run from C"    | "C to D"  | "C"
+  back      | ""                    | ""        | ""
+}
+
+table Entrance | pipe: Str | length: Str | start: Str | heading: Str {
+  a_down       | "A to B"  | "40.0"      | "A"        | "downstream"
+  b_up         | "A to B"  | "40.0"      | "B"        | "upstream"
+  b_down       | "B to C"  | "25.5"      | "B"        | "downstream"
+  c_down       | "C to D"  | "60.0"      | "C"        | "downstream"
+}
+
+// A change is to manhole C, which is renamed and then gets its name back.
+type Step = choose(Entrance) | enter | watch_change | reload | come_back(Way, is_changed: Bool)
+type Steps = List<Step> where it.size <= 8
+
+// What the crew should see. `pipe` is "" while they're being asked for it again.
+data Seen { pipe: Text = "", start: Text = "", typed: Text = "", quoted: Text = "" }
+
+fn Seen.lose_pipe(edit self) {
+  if @pipe.contains("C") { (@pipe, @start) = ("", "") }
+}
+
+fn Seen.come_back(edit self, way: Way, is_changed: Bool) {
+  left = copy self
+  if is_changed { @lose_pipe() }
+  is_same = match way {
+    :back => @pipe == left.pipe
+    :plain => @pipe != ""
+    else => @pipe == way.pipe and (way.start == "" or way.start == @start)
+  }
+
+  if is_same { return }
+  (@pipe, @start) = (way.pipe, way.start)
+  if @typed != "" { (@typed, @quoted) = ("", copy @typed) }
+}
+
+fn Seen.is_on(self, tab: BrowserTab) -> Bool {
+  starts = ["A", "B", "C", "D"].filter(it => tab.count(css(`[value="` + it + `"]:checked`)) == 1)
+  quotation = if @quoted == "" { "You had typed" } else { "You had typed: “{@quoted}”" }
+  tab.texts(css(".preview h2")).join("") == @pipe
+    and starts.join("") == @start
+    and "{tab.value(distance_field)} {tab.value(note_field)}".trim() == @typed
+    and tab.screen().contains(quotation) == (@quoted != "")
+}
+
+fn change_c(admin: TestClient, id: Str) {
+  for name in ["X", "C"] {
+    chosen = copy admin.send(Server.manholes.choices(id)).manholes[2]
+    expect admin.send(Server.manholes.rename(id, chosen.name, chosen.version, name))
+  }
+
+  scenarios.wait(2s)
+}
+
+fn play_steps(steps: [Step]) {
+  play(() => {
+    (id, admin) = (add_mill_lane(), signed_in("admin"))
+    for route in ["A>B", "D>C"] { _ = logged(admin, id, report(route, 1)) }
+    tab = admin.open_tab("/streets/{id}/new-run")
+    var seen = Seen {}
+    for number, step in steps {
+      match step {
+        :choose(entrance) => {
+          tab.type("Pipe", "{entrance.pipe} ({entrance.length} m)")
+          tab.click("{entrance.start}, going {entrance.heading}")
+          (seen.pipe, seen.start) = (entrance.pipe, entrance.start)
+        }
+        :enter => {
+          tab.type(distance_field, "{number}.5")
+          tab.type(note_field, "Note {number}")
+          seen.typed = "{number}.5 Note {number}"
+        }
+        :watch_change => {
+          change_c(admin, id)
+          seen.lose_pipe()
+        }
+        :reload => tab.reload()
+        :come_back(way, is_changed) => {
+          tab.click("Summary")
+          if is_changed { change_c(admin, id) }
+          if way is :back { tab.back() } else { tab.click(way.link) }
+          seen.come_back(way, is_changed)
+        }
+      }
+
+      expect seen.is_on(tab)
+    }
+  })
+}
+
+test "typing comes back in its fields for just the pipe and manhole that it was for" (
+  first: Entrance,
+  steps: Steps,
+) {
+  set_time_limit(2m)
+  play_steps([Step.choose(first), :enter] + steps)
+}
+
+test "that holds for every way back, and through a reload after it" {
+  set_time_limit(2m)
+  (first, way) = (Entrance.all[each(0..Entrance.all.size)], Way.all[each(0..Way.all.size)])
+  play_steps([:choose(first), :enter, :come_back(way, each(false, true)), :reload])
 }
