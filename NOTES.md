@@ -24,6 +24,7 @@ The log:
 - A run that reached the far manhole inks all the way to it, and the log keeps the distance that its crew typed.
 - A run that was stopped by anything else never inks more than its distance.
 - A run is logged once, however often a bad connection sends it.
+- A distance that was typed for one pipe and manhole never comes back filled in under another.
 
 The summary:
 - A spot lands in the same place on the drawing, whichever end it was measured from.
@@ -59,7 +60,9 @@ The summary:
 - A run that stopped exactly where a manhole was put in belongs, with its annotation, only to the pipe that it came along. If runs from both sides shared that annotation, each side's keeps the color that it had.
 - Renaming a manhole is an action of its own, which keeps its runs. The same name exactly changes nothing, and other capitals are a new name.
 - The summary and the run form use today's pipes and names. The log and its download have each run once, as its crew entered it, with the pipes that it now lies in. A pipe's link finds every run that lies in it. If a run no longer counts and its pipe is gone, they give its two names and "(taken out)". In the download, its pipes are joined by semicolons, and the last column is the manhole that it headed for.
-- If a pipe is split, or either of its manholes is renamed, after a crew chose it, their run isn't logged, even if the change has been undone. The form keeps the distance, stop and note, and asks for the pipe again. So it does if an edit has taken that pipe away. If the form wasn't open at the time, the distance and note come back in a notice, to be typed again.
+- If a pipe is split, or either of its manholes is renamed, after a crew chose it, their run isn't logged, even if the change has been undone. The form keeps the distance, stop and note, and asks for the pipe again. So it does if an edit has taken that pipe away. A reload or Back then leaves it so.
+- A run that's been typed stays on that device, for that account and street, even through a sign-out, until it's logged or discarded. It comes back as it was left, by Log a run, by Back, or by a link that names no other pipe or starting manhole. While it's open in one tab, another offers to continue it.
+- If its pipe has changed, or the link names another pipe or starting manhole, its distance and note come back in a notice, and their fields are empty. Such a link clears the stop too. The notice stays until a run is logged from the form, it's discarded, or a later one replaces it.
 - Putting in a manhole is refused in the same cases, and if the pipe's length has changed. Renaming one is refused if it has been renamed or taken out since it was chosen. A change elsewhere in the street refuses neither.
 - An edit of the street goes by names, so there a new name is another manhole. It can't take away either manhole of a run that counts, or put another between them. The run can't be longer than their total length, or more than 1.0 m shorter if it reached the far one, however long ago it was logged. So an edit can move a manhole that was put in, or take it out if no run that counts starts from it or heads for it.
 - When a pipe's length is corrected, each run keeps its distance from its own manhole, so a gap may open or close. One that reached the far manhole still inks all the way to it.

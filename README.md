@@ -80,6 +80,7 @@ The rules in src/state.stet are also checked at every change. Rows that another 
 - **The rest of a correction:** that the list has every entry in order, with the right names, totals and words, that the summary names the last, and that saving the same pipes again lists nothing.
 - **The rest of putting in and renaming:** that a good one is accepted, the words of its entry, which pipes the log and its download give for a run, and that a form asks again if what was chosen has changed.
 - That the form's drawing and sentence follow the chosen stop, and the words of a refusal.
+- **What the run form keeps.** src/run_form.tests plays generated choices, typing, reloads, changed pipes and ways back, and compares the fields and the notice with a plain model.
 - That the form sends what was last entered, that the forms for a run and a street survive a reload, and that a run is saved once, through lost replies, crashes and races. The races are tried in only about a dozen orders each, unless you add `--for`.
 - That a summary is still quick to work out with 70,000 runs.
 - That a good street can be added, corrected and deleted, that streets have different names, and that a space or an invisible character can't disguise a name.

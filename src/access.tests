@@ -1,11 +1,13 @@
 import calls { Edit }
 import server/access_test { Customer }
-import server/scenarios { anonymous }
+import server/scenarios { TestClient, anonymous }
 import server/two_worlds
 import ../share/plan { Plan }
-import ../share/run { Report, report }
+import ../share/run { Report, Stop, report }
+import ../share/typing { Place, Typing }
 import ./account { joined, signed_in }
 import ./main { play }
+import ./manholes { pipe }
 import ./people { invited }
 import ./runs { logged }
 import ./streets { add_mill_lane }
@@ -21,6 +23,7 @@ test "each route keeps users apart" with scenarios {
     :shared("/_calls/reset/*"),
     :shared("/_calls/runs/list"),
     :shared_input("POST /_calls/runs/log", "street_id"),  // Any crew may work in any street.
+    :shared_input("POST /_calls/runs/log_typed", "street_id"),
     :shared("/_calls/streets/plan_of"),
     :shared("/_calls/surveys/*"),
   ])
@@ -40,8 +43,15 @@ test "only a supervisor can tell what a crew's email address is" with scenarios 
       () => admin.post_call(Server.people.invite("Ann", "amy@example.com", :crew)),
     )
 
+    log_by_form(bo, street, :roots)
     _ = bo.send(Server.runs.withdraw(street, logged(bo, street, report("A>B", 5))))
   })
+}
+
+fn log_by_form(crew: TestClient, street: Str, stop: Stop) {
+  typed_for = Place { pipe_key: "A", start: "A", is_gone: false }
+  typed = Typing { distance: 40, stop, note: "A brick", typed_for, quoted: "" }
+  crew.send(Server.runs.log_typed(street, pipe("A>B", 40), 0, "A", typed))
 }
 
 // List what a lower role may use after `except`, so that a route that's added later is refused too.
@@ -67,6 +77,7 @@ fn set_up_users(name: Str) -> Customer {
   )
   _ = logged(user, street, report("B>A", 40, :far_manhole))
   _ = logged(user, street, Report { ..report("B>A", 7, :other), note: "A brick" })
+  for stop in Stop.all { log_by_form(user, street, stop) }
   Customer {
     people: [user],
     staff: [copy admin, copy clerk],  // They may see every user's data.

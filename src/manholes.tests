@@ -449,7 +449,6 @@ test "a crew whose pipe is split chooses again, and keeps the rest of the form" 
   })
 }
 
-// Stet doesn't put text back into a form whose choices changed while it wasn't open.
 test "a crew that had left the form when its pipe was split is shown what it had typed"
     with test_tabs {
   play(() => {

@@ -3,9 +3,10 @@ import calls
 import unicode
 import server/backend { Staff, Tx, User }
 import ../share/course { Span }
-import ../share/plan { Plan, meters }
+import ../share/plan { Pipe, Plan, meters }
 import ../share/run { Reason, Report }
 import ../share/street { Ends, Street, with_name }
+import ../share/typing { Typing, implied_distance }
 import ./access
 import ./account
 import ./naming
@@ -81,6 +82,26 @@ export mutation log(
 
   saved = checked(tx, street, report)
   db.runs.insert((street_id, tx.new_id()), saved)
+}
+
+// The run form calls this. Stet erases a draft once a mutation that was given it is saved, even if
+// the reply is lost and the tab is closed. `pipe` is as the crew saw it.
+export mutation log_typed(
+  edit db: State,
+  edit tx: Tx,
+  street_id: Text,
+  pipe: Pipe,
+  version: Int,
+  start: Text,
+  typed: Typing,
+) {
+  toward = pipe.opposite(start)
+    else fail calls.invalid("Choose the manhole where the camera went in.", field: "from")
+  distance = typed.distance
+    else implied_distance(pipe, typed.stop)
+    else fail calls.invalid("Enter the distance that the camera reached.", field: "distance")
+  report = Report { from: start, toward, distance, stop: typed.stop, note: typed.note }
+  log(edit db, edit tx, street_id, report, version)
 }
 
 // A run is never rewritten, so its id is enough to say what the crew was looking at. If it has been

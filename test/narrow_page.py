@@ -62,6 +62,10 @@ def visit_screens(tab, street, upper, lower, words):
     tab.click("form .primary", ".field-error")
     yield "a refused run"
 
+    tab.type("[name=note]", words)
+    tab.open(f"{app.URL}{street}/new-run?pipe={upper}&from={upper}", "form .alert")
+    yield "a run that was typed for another manhole"
+
     tab.open(f"{app.URL}{street}/runs", "tbody .thumbnail")
     tab.click("[aria-label='Strike out run 2']", "dialog[open]")
     yield "striking out"
