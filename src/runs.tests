@@ -546,6 +546,25 @@ test "the form shows what a run would add with the stop that's chosen now" with 
   })
 }
 
+test "a distance that can't be read adds nothing, and only a blank is the pipe's length"
+    with test_tabs {
+  play(() => {
+    (_, street) = sample_street()
+    tab = joined("ann").open_tab("/streets/{street}/new-run")
+    for unreadable in ["12.25", "27,2", "abc", "\u{200b}"] {
+      fill_in(tab, last_pipe, "MH6, going downstream", unreadable, "Reached far manhole")
+      expect tab.texts(css(".preview > p")) == ["27.5 m unseen. No camera has been in yet."]
+      expect tab.texts(css(".preview .bar > *")) == ["27.5 m"]
+    }
+
+    tab.type(distance_field, each("", " "))
+    expect tab.is_visible("This run adds 27.5 m that nobody has seen, and finishes the pipe.")
+    tab.click("Roots")
+    tab.click("Add to the log")
+    expect tab.count(css(".field-error")) == 1 and tab.is_focused(distance_field)
+  })
+}
+
 test "a through run that reads short passes the earlier blockages" with test_tabs {
   play(() => {
     ((_, street), ann) = (sample_street(), joined("ann"))
