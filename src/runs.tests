@@ -565,6 +565,40 @@ test "a distance that can't be read adds nothing, and only a blank is the pipe's
   })
 }
 
+// What a distance may be typed with, on purpose or not.
+table Key   | text: Str {
+  whole     | "27"
+  digit     | "2"
+  tenths    | ".5"
+  point     | "."
+  comma     | ","
+  minus     | "-"
+  unit      | "m"
+  space     | " "
+  wide      | "\u{3000}"
+  invisible | "\u{200b}"
+}
+
+type Keys = List<Key> where it.size <= 3
+
+test "the preview promises just what sending the run then does" (keys: Keys, is_through: Bool)
+    with test_tabs {
+  set_time_limit(2m)
+  play(() => {
+    (street, crew) = (add_mill_lane(), signed_in("admin"))
+    tab = crew.open_tab("/streets/{street}/new-run?pipe=A&from=A")
+    tab.type(distance_field, keys.map(it => Text(it.text)).join(""))
+    tab.click(if is_through { "Reached far manhole" } else { "Roots" })
+    (gap, sentence) = (tab.texts(css(".preview .gap")), tab.texts(css(".preview > p")).join(""))
+
+    tab.click("Add to the log")
+    unseen = crew.send(Server.surveys.of_street(street)).pipes[0].coverage.unseen()
+    expect gap.join("") == if unseen == 0 { "" } else { "{unseen} m" }
+    promise = if unseen == 40 { "This run adds" } else { "This run adds {40 - unseen} m" }
+    expect sentence.starts_with(promise) == (unseen < 40)
+  })
+}
+
 test "a through run that reads short passes the earlier blockages" with test_tabs {
   play(() => {
     ((_, street), ann) = (sample_street(), joined("ann"))
