@@ -39,7 +39,7 @@ The summary:
 - A run of 0 m is allowed, unless it "reached the far manhole". It sees nothing, but marks a blockage at the manhole.
 - A run that "reached the far manhole" may read up to and including 1.0 m less than the pipe, and the form lets its distance be left blank. It has no annotation, passes every earlier blockage, is fully inked in the log, and doesn't change the plan. If it's refused for its distance, the message gives the pipe's length, and says to check the pipe and the reading, or have a supervisor correct the plan.
 - A run that was stopped by "something else" needs a note.
-- The run form's drawing, and the sentence under it, show what the run would add with the stop that's chosen now. Until one is chosen, they go by the distance alone.
+- The run form's drawing, and the sentence under it, show what the run would add with the stop that's chosen now. Until one is chosen, they go by the distance alone. A distance that can't be read adds nothing, whatever the stop.
 - A withdrawn run stays in the log, struck through, and keeps its number. The log says when it was withdrawn.
 - So does a run that's struck out. The log and its download say who struck it out, when and why.
 - A supervisor can strike out any run that counts, even their own. They confirm it, and give a reason of 1 to 300 characters that isn't just spaces or invisible characters.

@@ -79,7 +79,7 @@ The rules in src/state.stet are also checked at every change. Rows that another 
 - **The rest of a strike:** that the page asks first, and what the log and its download show.
 - **The rest of a correction:** that the list has every entry in order, with the right names, totals and words, that the summary names the last, and that saving the same pipes again lists nothing.
 - **The rest of putting in and renaming:** that a good one is accepted, the words of its entry, which pipes the log and its download give for a run, and that a form asks again if what was chosen has changed.
-- That the form's drawing and sentence follow the chosen stop, and the words of a refusal.
+- That the form's drawing and sentence follow the chosen stop and promise just what sending the run does, and the words of a refusal.
 - **What the run form keeps.** src/run_form.tests plays generated choices, typing, reloads, changed pipes and ways back, and compares the fields and the notice with a plain model.
 - That the form sends what was last entered, that the forms for a run and a street survive a reload, and that a run is saved once, through lost replies, crashes and races. The races are tried in only about a dozen orders each, unless you add `--for`.
 - That a summary is still quick to work out with 70,000 runs.

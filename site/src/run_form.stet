@@ -40,8 +40,10 @@ view RunForm(
 
   // This is never put in the field, where it would stay if they chose another stop or another pipe.
   live implied = if @chosen is some(it) { implied_distance(it.coverage.pipe, @stop) } else { none }
-  live so_far =
-    report_in(@chosen?.coverage.pipe, @from, @draft.distance.value() else @implied, @stop)
+
+  // A field that can't be read has no value either, but only a blank one is off.
+  live distance = if @draft.distance.is_on() { @draft.distance.value() } else { @implied }
+  live so_far = report_in(@chosen?.coverage.pipe, @from, @distance, @stop)
 
   // Whatever the crew enters or chooses, their typing is then for the place that they can see.
   fn note_place() { @draft.typed_for.set(@place) }
