@@ -2,6 +2,7 @@
 import calls { Edit }
 import tasks
 import test_tabs { BrowserTab, css }
+import extra/data_table { Query }
 import server/scenarios { TestClient, anonymous, becomes_true, kill, start }
 import ../share/plan { Leg, Length, Pipe, Plan, mill_lane }
 import ../share/run { Report, report }
@@ -412,6 +413,56 @@ test "a withdrawn run whose manhole was taken out isn't given to another of that
   })
 }
 
+// Edits a street to have these manholes, with the length of the pipe that leads to each.
+fn edit_to(sue: TestClient, id: Str, top_manhole: Str, below: [(Length, Text)]) {
+  before = sue.send(Server.streets.plan_of(id))
+  legs = List.filled_by(below.size, i => Leg { id: i, length: below[i].0, manhole: below[i].1 })
+  _ = sue.send(Server.streets.correct(id, Edit.of(before, Plan { ..before, top_manhole, legs })))
+}
+
+fn add_short_street(sue: TestClient) -> Text {
+  legs: List<Leg> = [
+    Leg { id: 0, length: 40, manhole: "B" },
+    Leg { id: 1, length: 30, manhole: "C" },
+  ]
+  sue.send(Server.streets.add(Plan { ..mill_lane(), legs }))
+}
+
+test "nor is a run given to a manhole that a later edit adds with that name, even in its place"
+    with test_tabs {
+  (is_struck, is_in_its_place) = (each(true, false), each(false, true))
+  play(() => {
+    ((sue, _), ann) = (invited("sue", :supervisor), joined("ann"))
+    id = add_short_street(sue)
+    run_id = logged(ann, id, report("B>C", 12, :collapse))
+    expect if is_struck {
+      sue.send(Server.runs.strike_out(id, run_id, "Wrong street"))
+    } else {
+      ann.send(Server.runs.withdraw(id, run_id))
+    }
+
+    edit_to(sue, id, "A", [(40, "B")])
+    if is_in_its_place {
+      edit_to(sue, id, "A", [(40, "B"), (30, "C")])
+    } else {
+      edit_to(sue, id, "C", [(20, "A"), (40, "B")])
+    }
+
+    if each(false, true) {
+      kill()
+      start([])
+    }
+
+    tab = ann.open_tab("/streets/{id}/runs")
+    expect column(tab, 2)[0] == "B to C (taken out)" and tab.count(css("tbody .bar")) == 0
+    expect downloaded(tab)[0].starts_with("1,B to C (taken out),B,12.0,Collapse,")
+    for name in ["A to B", "B to C", "C to A", "B to C (taken out)"] {
+      tab.visit("/streets/{id}/runs?filter={Query {}.with_filter("pipe", name, true).filter}")
+      expect listed_runs(tab).size == if name.ends_with("(taken out)") { 1 } else { 0 }
+    }
+  })
+}
+
 // ## The run form
 
 const choose_again = "That pipe has changed since you chose it. Choose the pipe again."
@@ -621,6 +672,35 @@ test "so does one whose manhole's name has gone to another" with test_tabs {
     tab.click("Rename it")
     expect tab.is_visible("That manhole has changed since you chose it. Choose the manhole again.")
     expect correction_count(sue, id) == 2
+  })
+}
+
+test "and so does one whose manhole was taken out, though an edit brought its name back"
+    with test_tabs {
+  play(() => {
+    ((sue, _), admin) = (invited("sue", :supervisor), signed_in("admin"))
+    id = add_short_street(sue)
+    tab = sue.open_tab("/streets/{id}/manholes")
+    tab.type("Manhole to rename", "C")
+    tab.type("Its new name", "Q")
+    is_sent_late = each(false, true)
+    if is_sent_late {
+      tab.set_network(:late_request(5s))
+      tab.click("Rename it")
+    }
+
+    edit_to(admin, id, "A", [(40, "B")])
+    edit_to(admin, id, "C", [(20, "A"), (40, "B")])
+    tab.set_network(:ok)
+    scenarios.wait(10s)
+    if not is_sent_late { tab.click("Rename it") }
+    expect tab.screen().contains("That manhole has changed since you chose it. Choose the manhole")
+    expect sue.send(Server.streets.plan_of(id)).manholes() == ["C", "A", "B"]
+    expect correction_count(sue, id) == 2
+
+    tab.type("Manhole to rename", "C")
+    tab.click("Rename it")
+    expect sue.send(Server.streets.plan_of(id)).manholes() == ["Q", "A", "B"]
   })
 }
 
