@@ -99,6 +99,26 @@ pub fn goes_by_names(before: [Station], after: [Station]) -> Bool {
   })
 }
 
+// Whether each manhole and each name that's new has an era that the street hadn't reached. Runs and
+// forms only have those of earlier eras, so none of them can take it for the one that they meant.
+pub fn Street.reuses_nothing_of(self, earlier: Street) -> Bool {
+  before = earlier.stations()
+  earlier.era <= @era and @stations().all(now => {
+    has_same_name = before.any(
+      it => (it.tag.id, it.name, it.tag.name_version) == (now.tag.id, now.name, now.tag.name_version)
+    )
+    (earlier.era < now.tag.id.era or before.any(it => it.tag.id == now.tag.id))
+      and (earlier.era < now.tag.name_version <= @era or has_same_name)
+  })
+}
+
+// However long ago the street had a manhole, no change brings it back once it has gone.
+pub proof fn stays_gone(long_ago: Street, before: Street, after: Street, id: ManholeId) {
+  require long_ago.era <= before.era and after.reuses_nothing_of(before)
+  require with_id(long_ago.stations(), id) is not none and with_id(before.stations(), id) is none
+  claim with_id(after.stations(), id) is none
+}
+
 // An edit goes by names, so there a new name is another manhole.
 pub fn Street.edited(self, plan: Plan) -> Street {
   claim result.plan == plan and goes_by_names(@stations(), result.stations())

@@ -161,6 +161,14 @@ pub State is saved_state.Stored {
       tx.keeps_rule("only an edit moves a manhole, and an edit goes by names", stay_themselves)
     proved require kept_manholes
 
+    are_new = streets.all_changes(before.streets, (_, old_street, new_street) => {
+      (previous, current) = (old_street else return true, new_street else return true)
+      current.reuses_nothing_of(previous)
+    })
+
+    kept_apart = tx.keeps_rule("a new manhole or name is never taken for an earlier one", are_new)
+    proved require kept_apart
+
     stay_together = streets.all_changes(before.streets, (street_id, old_street, new_street) => {
       (previous, current) = (old_street else return true, new_street else return true)
       next = (copy street_id, before.corrections.count_under(street_id))

@@ -3,6 +3,7 @@
 import calls { Edit }
 import test_tabs { BrowserTab, css }
 import server/scenarios { TestClient, kill, start }
+import ../share/course { Span }
 import ../share/plan { Leg, Meters, Plan }
 import ../share/run { Report, report }
 import ./account { joined, signed_in }
@@ -33,6 +34,8 @@ type Step =
   | put_in(pipe: Pick, cells: Cells, name: Pick)
   | rename(manhole: Pick, name: Pick)
   | take_out(manhole: Pick)
+  | shorten(is_at_top: Bool)
+  | lengthen(is_at_top: Bool, name: Pick)
   | crash
 
 type Steps = List<Step> where it.size <= 12
@@ -168,6 +171,19 @@ fn Model.take_step(edit self, step: Step, street: Str, crews: [TestClient], admi
       next.lengths[position - 1] += @lengths[position]
       @try_edit(next, street, admin)
     }
+    :shorten(is_at_top) => {
+      if @lengths.size == 1 { return }
+      _ = next.manholes.remove(if is_at_top { 0 } else { @lengths.size })
+      _ = next.lengths.remove(if is_at_top { 0 } else { @lengths.size - 1 })
+      @try_edit(next, street, admin)
+    }
+    :lengthen(is_at_top, name_pick) => {
+      added = ModelManhole { number: 4 + @totals.size, name: "M{name_pick}" }
+      if @manholes.any(it => it.name == added.name) { return }
+      next.manholes.insert(if is_at_top { 0 } else { @manholes.size }, added)
+      next.lengths.insert(if is_at_top { 0 } else { @lengths.size }, 4)
+      @try_edit(next, street, admin)
+    }
     :put_in(pick, cells, name_pick) => {
       (position, name) = (pick % @lengths.size, "M{name_pick + 3}")
       chosen = shown.pipes[position]
@@ -258,6 +274,11 @@ fn Model.check_summary(self, tab: BrowserTab) {
   expect tab.count(css(".section:nth-child({longest + 1}) .bracket")) == 1
 }
 
+// Where the log should have a run, whether or not it counts.
+fn Model.span_of(self, run: ModelRun) -> Span? {
+  Span { start: in_meters(try @cells_to(run.from)), goal: in_meters(try @cells_to(run.toward)) }
+}
+
 fn play_steps(steps: [Step]) {
   play(() => {
     var model = Model {}
@@ -268,6 +289,8 @@ fn play_steps(steps: [Step]) {
       model.take_step(step, street, crews, admin)
       scenarios.wait(2s)
       model.check_summary(tab)
+      expect admin.send(Server.runs.list(street)).map(it => it.span)
+        == model.runs.map(it => model.span_of(it))
     }
 
     expect admin.send(Server.runs.list(street))
@@ -347,6 +370,12 @@ test "a through run that reads short stays inked through splits and edits, until
     :take_out(0),
     :get_through(:ann, 0, false, 0),
   ])
+}
+
+test "a run that has lost a manhole is given no other, whatever is done next" (steps: Steps) {
+  set_time_limit(2m)
+  last = Trip { crew: :ann, pipe: 2, is_down: true, cells: 1 }
+  play_steps([Step.log(last), :strike_out(0), :shorten(false)] + steps)
 }
 
 // ## A wrong run in the sample street, from start to finish
