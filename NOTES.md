@@ -16,7 +16,8 @@ The log:
 - Nobody withdraws or removes another crew's run, or alters what that crew entered, not even an admin.
 - Only a supervisor or an admin strikes out a run, always in their own name.
 - A run is never rewritten. It can only be withdrawn or struck out, and the first of those stands for good. It leaves the log only if its street is deleted.
-- A run stays between the manholes that its crew meant, whatever they're called later, and whoever takes their old names.
+- A run or a renaming stays with the manholes that were meant, whatever they're called later, and whoever takes their old names.
+- A manhole that's been taken out is gone for good, even if its name returns to the same place.
 - A street's plan never changes without an entry that says who changed it. Entries are never changed, and go only with their street.
 - A distance longer than the pipe is refused, and the log stays as it was.
 - A new run is for one pipe. Every run that counts fits between its two manholes, even after the street is corrected.
@@ -60,7 +61,7 @@ The summary:
 - A run that stopped exactly where a manhole was put in belongs, with its annotation, only to the pipe that it came along. If runs from both sides shared that annotation, each side's keeps the color that it had.
 - Renaming a manhole is an action of its own, which keeps its runs. The same name exactly changes nothing, and other capitals are a new name.
 - The summary and the run form use today's pipes and names. The log and its download have each run once, as its crew entered it, with the pipes that it now lies in. A pipe's link finds every run that lies in it. If a run no longer counts and its pipe is gone, they give its two names and "(taken out)". In the download, its pipes are joined by semicolons, and the last column is the manhole that it headed for.
-- If a pipe is split, or either of its manholes is renamed, after a crew chose it, their run isn't logged, even if the change has been undone. The form keeps the distance, stop and note, and asks for the pipe again. So it does if an edit has taken that pipe away. A reload or Back then leaves it so.
+- If a pipe is split, or either of its manholes is renamed, after a crew chose it, their run isn't logged, even if the change has been undone. The form keeps the distance, stop and note, and asks for the pipe again. So it does if an edit has taken that pipe away, even if another has put one like it back. A reload or Back then leaves it so.
 - A run that's been typed stays on that device, for that account and street, even through a sign-out, until it's logged or discarded. It comes back as it was left, by Log a run, by Back, or by a link that names no other pipe or starting manhole. While it's open in one tab, another offers to continue it.
 - If its pipe has changed, or the link names another pipe or starting manhole, its distance and note come back in a notice, and their fields are empty. Such a link clears the stop too. The notice stays until a run is logged from the form, it's discarded, or a later one replaces it.
 - Putting in a manhole is refused in the same cases, and if the pipe's length has changed. Renaming one is refused if it has been renamed or taken out since it was chosen. A change elsewhere in the street refuses neither.

@@ -29,7 +29,8 @@ For every change that the server saves, including any kind that's added later:
 - A new run fits one pipe of its street, which means that it's no longer than the pipe. A through run also can't be more than 1.0 m shorter, or read 0 m.
 - A run is tied to the two manholes that its crew named. While it counts it fits between them, whatever is done to the street. For a new run, that's checked on every call.
 - Putting in or renaming a manhole moves none of the manholes that were there.
-- In an edit, each name that stays is the same manhole, and a new name is none of those that the street had just before. It can be one that an earlier edit took out, so a run that no longer counts can be listed in the wrong pipe (REVIEWS.md, bug 1).
+- In an edit, each name that stays is the same manhole, and a new name is none of those that the street had just before.
+- A manhole that's been taken out never comes back, whatever is done to the street later.
 - An edit is refused if it's found to put another manhole between those of a run that counts. Finding that is only tested.
 - Only a supervisor or an admin changes a street, or sets someone else's name.
 - A street's manholes have different names, and no account is given the same name as another. Which names look alike enough to be the same is only tested.
@@ -71,7 +72,7 @@ The proofs take Stet's word for saving rows, for who is signed in, for sending r
 The rules in src/state.stet are also checked at every change. Rows that another release saved aren't covered by the proofs. They're checked at startup for runs that don't fit and for repeated manholes, and not for names that look alike.
 
 ## What's only tested
-- **What the page draws and shows.** Scenes compare it with answers worked out by hand. src/whole_app.tests also plays generated runs, withdrawals, strikes, edits, new manholes, renamings and crashes, and compares the open summary with a plain model after each.
+- **What the page draws and shows.** Scenes compare it with answers worked out by hand. src/whole_app.tests also plays generated runs, withdrawals, strikes, edits, new manholes, renamings and crashes, and compares the open summary, and where the log has each run, with a plain model after each.
 - **What a browser paints.** test/painted_page.py reads Chromium's pixels for the ink, gaps, pins, leaders and ticks, on a desktop and a phone, in dark mode, in high contrast and with the print styles. It's skipped if there's no Chromium, and no other browser is tried.
 - **That it fits a phone.** test/narrow_page.py opens each signed-in screen in Chromium, at seven widths from 320 px up, with the widest names and notes. test/strip_names.py checks that the strip's names are whole and apart, that its pipes lead to their rows, and that from 390 px up a ring has a reference such as SJ84974101 on one line.
 - **The rest of an annotation:** its words, the note of any other kind of stop, that runs which share it get just one, and that a passed one is drawn in gray. share/marks.tests compares the marks with a plain model.

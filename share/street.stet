@@ -1,5 +1,5 @@
 // A street's plan, with what tells its manholes apart when their names change. A new era begins
-// each time that one is put in or renamed, and within an era everything goes by names.
+// with each correction, and a manhole is known by the era and the name that it came with.
 import ./course { Span }
 import ./plan { Chainage, Leg, Length, Manhole, Plan, max_pipes }
 
@@ -105,7 +105,8 @@ pub fn Street.reuses_nothing_of(self, earlier: Street) -> Bool {
   before = earlier.stations()
   earlier.era <= @era and @stations().all(now => {
     has_same_name = before.any(
-      it => (it.tag.id, it.name, it.tag.name_version) == (now.tag.id, now.name, now.tag.name_version)
+      it => (it.tag.id, it.name, it.tag.name_version)
+        == (now.tag.id, now.name, now.tag.name_version)
     )
     (earlier.era < now.tag.id.era or before.any(it => it.tag.id == now.tag.id))
       and (earlier.era < now.tag.name_version <= @era or has_same_name)
@@ -122,17 +123,18 @@ pub proof fn stays_gone(long_ago: Street, before: Street, after: Street, id: Man
 // An edit goes by names, so there a new name is another manhole.
 pub fn Street.edited(self, plan: Plan) -> Street {
   claim result.plan == plan and goes_by_names(@stations(), result.stations())
+  claim result.reuses_nothing_of(self)
 
-  stations = @stations()
+  (stations, era) = (@stations(), @era + 1)
   (names, old_pipes) = (plan.manholes(), @plan.pipes())
   tags = List.filled_by(names.size, position => {
-    tag = with_name(stations, names[position])?.tag else return new_tag(names[position], @era)
+    tag = with_name(stations, names[position])?.tag else return new_tag(names[position], era)
     has_same_pipe =
       old_pipes.any(it => it.upper == names[position] and it.lower == names.get(position + 1))
-    if has_same_pipe { tag } else { Tag { ..tag, pipe_version: @era } }
+    if has_same_pipe { tag } else { Tag { ..tag, pipe_version: era } }
   })
 
-  Street { plan, era: @era, tags }
+  Street { plan, era, tags }
 }
 
 pub fn Street.renamed(self, position: Int, name: Manhole) -> Street {
@@ -145,7 +147,7 @@ pub fn Street.renamed(self, position: Int, name: Manhole) -> Street {
       and renamed.name == if i == position { name } else { station.name }
   }
 
-  claim moves_nothing(@stations(), result.stations())
+  claim moves_nothing(@stations(), result.stations()) and result.reuses_nothing_of(self)
 
   var plan = copy @plan
   if position == 0 { plan.top_manhole = name } else { plan.legs[position - 1].manhole = name }
@@ -172,7 +174,7 @@ pub fn Street.split(self, pipe: Int, distance: Length, name: Manhole) -> Street 
       and station.tag.id != added.tag.id
   }
 
-  claim moves_nothing(@stations(), result.stations())
+  claim moves_nothing(@stations(), result.stations()) and result.reuses_nothing_of(self)
 
   era = @era + 1
   var legs: List<Leg> = copy @plan.legs

@@ -400,16 +400,14 @@ test "a withdrawn run whose manhole was taken out isn't given to another of that
     tab = admin.open_tab("/streets/{id}/runs")
     expect column(tab, 2)[0] == "C to D (taken out)"
 
-    // An edit alone goes by names, so it can be undone.
-    is_undone = each(true, false)
-    if is_undone {
+    if each(true, false) {
       _ = admin.send(Server.streets.correct(id, Edit.of(shorter, mill_lane())))
     } else {
       _ = admin.send(Server.manholes.rename(id, "B", 0, "D"))
     }
 
     tab.reload()
-    expect column(tab, 2)[0] == if is_undone { "C to D" } else { "C to D (taken out)" }
+    expect column(tab, 2)[0] == "C to D (taken out)"
   })
 }
 

@@ -50,8 +50,8 @@ export query list(user: User, db: State, street_id: Text) -> List<ListedRun> {
   })
 }
 
-// `version` is the pipe's, from when the crew chose it. Every pipe's is 0 until a manhole is put in
-// or renamed.
+// `version` is the pipe's, from when the crew chose it. Every pipe's is 0 until a correction
+// changes its manholes.
 export mutation log(
   edit db: State,
   edit tx: Tx,

@@ -21,7 +21,8 @@ fn entry(supervisor_id: Str, before: Plan, after: Plan) -> Correction {
 
 // Gives a street a new plan, with the entry that Bo would have to make for it.
 fn correct(edit current: State, id: Str, plan: Plan) {
-  revise(edit current, id, :edited, Street { plan })
+  before = current.streets.get(id) else panic("it's in the sample")
+  revise(edit current, id, :edited, before.edited(plan))
 }
 
 fn revise(edit current: State, id: Str, action: Action, street: Street) {
@@ -190,7 +191,7 @@ test "only an edit moves a manhole, and an edit goes by names" {
     (:renamed(1), moved, false),
     (:renamed(1), swapped, false),
     (:renamed(1), Street { plan: renamed.plan }, false),
-    (:edited, Street { plan: renamed.plan }, true),
+    (:edited, Street { plan: mill_road() }.edited(renamed.plan), true),
     (:edited, renamed, false),
     (:edited, Street { ..swapped, plan: Plan { ..mill_road(), name: "Mill Way" } }, false),
   ]
@@ -202,6 +203,25 @@ test "only an edit moves a manhole, and an edit goes by names" {
 
   unlisted = Street { ..swapped, plan: mill_road() }
   expect not is_allowed("bo", :admin, current => current.streets.put("road", unlisted))
+}
+
+test "a new manhole or name is never taken for an earlier one" {
+  road = Street { plan: mill_road() }
+  renamed = road.renamed(1, "X")
+  var unmarked = copy renamed
+  unmarked.tags[1].name_version = each(0, 2)
+  attempts: List<(Action, Street, Bool)> = [
+    (:edited, road.edited(renamed.plan), true),
+    (:edited, Street { plan: renamed.plan }, false),
+    (:edited, Street { plan: renamed.plan, era: 1 }, false),
+    (:renamed(1), renamed, true),
+    (:renamed(1), unmarked, false),
+  ]
+
+  for (action, street, is_fine) in attempts {
+    expect is_allowed("bo", :admin, current => revise(edit current, "road", action, street))
+      == is_fine
+  }
 }
 
 fn ends(from: Str, toward: Str) -> Ends {
