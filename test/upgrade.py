@@ -1,0 +1,52 @@
+#!/usr/bin/env python3
+"""Starts the built server on earlier_data/, which holds what today's rules no longer allow. The
+release at dac70f1 wrote it, with app.py's admin:
+- The sample street, with MH7 renamed to "MH6" and U+2800.
+- "Tanners Row" and U+2800, which is A, 10 m, and a manhole called just U+3164.
+- An account called "Ann" and U+FFFC.
+- Short Lane, which was A, 40 m, B, 30 m, C. Runs from A to B and from B to C were withdrawn, and
+  then C was edited away.
+- Back Lane, which is the same, but was then edited to C, 20 m, A, 40 m, B. A run from that C to A
+  was withdrawn too."""
+import os
+import shutil
+
+import app
+
+
+def street_called(name):
+    [found] = [it["id"] for it in app.call("surveys/list") if it["survey"]["street"] == name]
+    return found
+
+
+def edit(street, change):
+    before, after = (app.call("streets/plan_of", id=street) for _ in range(2))
+    change(after)
+    app.correct(street, before, after)
+
+
+def rename(street, manhole, name):
+    [chosen] = [it for it in app.call("manholes/choices", street_id=street)["manholes"] if it["name"] == manhole]
+    app.call("manholes/rename", street_id=street, manhole=manhole, version=chosen["version"], name=name)
+
+
+def spans(street):
+    """Where the log has each run, in meters from the top of the street."""
+    listed = [it.get("span") for it in app.call("runs/list", street_id=street)]
+    return [span and (float(span["start"]), float(span["goal"])) for span in listed]
+
+
+def check_manholes_stay_gone():
+    short_lane, back_lane = street_called("Short Lane"), street_called("Back Lane")
+    edit(short_lane, lambda plan: plan["legs"].append({"id": 9, "length": 30, "manhole": "C"}))
+    assert spans(short_lane) == [(0, 40), None], spans(short_lane)
+
+    assert spans(back_lane) == [(20, 60), None, (0, 20)], spans(back_lane)
+    rename(back_lane, "C", "Q")
+    rename(back_lane, "A", "C")
+    assert spans(back_lane) == [(20, 60), None, (0, 20)], spans(back_lane)
+
+
+shutil.copytree(os.path.join(os.path.dirname(__file__), "earlier_data"), "data")
+with app.running():
+    check_manholes_stay_gone()
