@@ -83,6 +83,7 @@ The rules in src/state.stet are also checked at every change. Rows that another 
 - That the form's drawing and sentence follow the chosen stop and promise just what sending the run does, and the words of a refusal.
 - **What the run form keeps.** src/run_form.tests plays generated choices, typing, reloads, changed pipes and ways back, and compares the fields and the notice with a plain model.
 - That the form sends what was last entered, that the forms for a run and a street survive a reload, and that a run is saved once, through lost replies, crashes and races. The races are tried in only about a dozen orders each, unless you add `--for`.
+- **Data from before.** test/upgrade.py starts on an earlier release's data. There a new manhole may have the id of one that was taken out, and the log tells them apart by when the run was logged and the manhole was added.
 - That a summary is still quick to work out with 70,000 runs.
 - That a good street can be added, corrected and deleted, that streets have different names, and that a space or an invisible character can't disguise a name.
 - That visitors read nothing and can't join uninvited, that crews can't find out email addresses, and who may invite, promote or disable whom.
