@@ -1,9 +1,15 @@
+import test_tabs { css }
 import server/scenarios { TestClient }
 import ../share/plan { Plan, mill_lane }
+import ../share/run { Report, report }
 import ./account { signed_in }
 import ./main { play }
+import ./manholes { pipe, sample_street }
 import ./people
+import ./runs { logged }
 import ./streets
+import ./surveys
+import ./corrections
 
 with scenarios
 
@@ -59,5 +65,70 @@ test "a crew's name can't be invisible, or be turned round to read as another's"
   play(() => {
     name = each("\u{200e}", "\u{3164}", "\u{2800}", "\u{202e}nimdA", "Admin\u{1}")
     expect not is_accepted(signed_in("admin"), :crew, name, 0)
+  })
+}
+
+const invisible = "That name has an invisible character in it. Type it again, without pasting."
+
+test "a new crew, street or manhole can't have an invisible character, and is told why" {
+  play(() => {
+    (sue, id) = sample_street()
+    sue.send(Server.people.invite("Ann", "ann@example.com", :crew))
+    before = (sue.send(Server.people.list()), sue.send(Server.surveys.list()))
+    expect sue.send(Server.people.invite("Ann\u{fffc}", "twin@example.com", :crew)) fails e
+      and e.message == invisible
+    for street in [
+      Plan { ..mill_lane(), name: "Tanners Row\u{2800}" },
+      Plan { ..mill_lane(), top_manhole: "MH\u{202e}21\u{202c}" },
+    ] {
+      expect sue.send(Server.streets.add(street)) fails e and e.message == invisible
+    }
+
+    putting = Server.manholes.put_in(id, pipe("MH3>MH4", 64), 0, "MH3A\u{200b}", 30, "MH3")
+    expect sue.send(putting) fails e and e.message == invisible
+    expect (sue.send(Server.people.list()), sue.send(Server.surveys.list())) == before
+  })
+}
+
+test "nor can a manhole be renamed with one, apart from a joiner that its script needs"
+    with test_tabs {
+  play(() => {
+    (sue, id) = sample_street()
+    tab = sue.open_tab("/streets/{id}/manholes")
+    tab.type("Manhole to rename", "MH7")
+    for name in [
+      "MH6\u{2800}",
+      "MH7\u{202e}",
+      "\u{ad}",
+      "\u{200d}",
+      "\u{200e}",
+      "\u{fe0f}",
+      "\u{3164}",
+      "\u{2800}",
+    ] {
+      tab.type("Its new name", name)
+      tab.click("Rename it")
+      expect tab.texts(css(".field-error")) == [invisible] and tab.is_focused("Its new name")
+    }
+
+    expect sue.send(Server.corrections.list(id)).is_empty()
+
+    // The second is Persian. The third is Malayalam, whose last letter takes a joiner after it.
+    name = each("Église 2", "می\u{200c}روم", "\u{d05}\u{d35}\u{d28}\u{d4d}\u{200d}")
+    tab.type("Its new name", name)
+    tab.click("Rename it")
+    expect sue.send(Server.streets.plan_of(id)).legs[5].manhole == name
+  })
+}
+
+test "an invisible character is no reason for a strike, and no note for something else" {
+  play(() => {
+    ((sue, id), blank) = (sample_street(), each("\u{2800}", "\u{fffc}", "\u{3164}"))
+    run_id = logged(sue, id, report("MH6>MH7", 5))
+    expect sue.send(Server.runs.strike_out(id, run_id, blank)) fails e
+      and e.message == "Say why it's being struck out."
+    unexplained = Report { ..report("MH6>MH7", 5, :other), note: blank }
+    expect sue.send(Server.runs.log(id, unexplained)) fails e
+      and e.message == "Say what stopped the camera."
   })
 }
