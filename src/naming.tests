@@ -1,13 +1,14 @@
+import calls { Edit }
 import test_tabs { css }
 import server/scenarios { TestClient }
-import ../share/plan { Plan, mill_lane }
+import ../share/plan { Leg, Plan, mill_lane }
 import ../share/run { Report, report }
 import ./account { signed_in }
 import ./main { play }
 import ./manholes { pipe, sample_street }
 import ./people
 import ./runs { logged }
-import ./streets
+import ./streets { add_mill_lane }
 import ./surveys
 import ./corrections
 
@@ -130,5 +131,69 @@ test "an invisible character is no reason for a strike, and no note for somethin
     unexplained = Report { ..report("MH6>MH7", 5, :other), note: blank }
     expect sue.send(Server.runs.log(id, unexplained)) fails e
       and e.message == "Say what stopped the camera."
+  })
+}
+
+// Unicode calls none of these ignorable. Chromium painted nothing for those up to U+FFFC, when it
+// was given every character, and the rest are blank by their definitions.
+const blanks = [
+  0x2800, 0xfb37, 0xfb45, 0xfff9, 0xfffa, 0xfffb, 0xfffc, 0x13430, 0x13441, 0x13442, 0x16fe4,
+  0x1d159,
+]
+
+// Those, and the first and last of each run of ignorable characters, controls and odd spaces.
+fn hard_to_see() -> List<Char> {
+  is_in = List.filled_by(0xe1001, code => {
+    c = Char.of(code) else return false
+    unicode.is_default_ignorable(c)
+      or unicode.category(c) is :control
+      or (c.is_space() and c != ' ')
+  })
+
+  var codes: List<Int> = blanks
+  for code in 0..0xe1000 {
+    if is_in[code] and (code == 0 or not is_in[code - 1] or not is_in[code + 1]) {
+      codes.push(code)
+    }
+  }
+
+  codes.filter_map(code => Char.of(code))
+}
+
+type Way = invite | add_street | add_manhole | edit_street | edit_top | edit_last | put_in | rename
+
+// Tries to bring a name into a log that has Mill Lane.
+fn Way.give(self, name: Text, admin: TestClient, id: Str) {
+  var plan = mill_lane()
+  match self {
+    :invite => return admin.send(Server.people.invite(name, "crew@example.com", :crew))
+    :put_in => return admin.send(Server.manholes.put_in(id, pipe("A>B", 40), 0, name, 5, "A"))
+    :rename => {
+      _ = admin.send(Server.manholes.rename(id, "B", 0, name))
+      return
+    }
+    :add_street | :edit_street => plan.name = name
+    :add_manhole => (plan.name, plan.legs[1].manhole) = ("Mill Road", name)
+    :edit_top => plan.top_manhole = name
+    :edit_last => plan.legs.push(Leg { id: 9, length: 5, manhole: name })
+  }
+
+  if self is :add_street | :add_manhole {
+    _ = admin.send(Server.streets.add(plan))
+  } else {
+    _ = admin.send(Server.streets.correct(id, Edit.of(mill_lane(), plan)))
+  }
+}
+
+test "every way of giving a name refuses every kind of invisible character" {
+  set_time_limit(2m)
+  way = Way.all[each(0..Way.all.size)]
+  play(() => {
+    (id, admin) = (add_mill_lane(), signed_in("admin"))
+    for c in hard_to_see() {
+      expect way.give("Q{c}Z", admin, id) fails e and (Int(c), e.message) == (Int(c), invisible)
+    }
+
+    way.give("Q Z", admin, id)
   })
 }

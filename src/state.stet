@@ -118,6 +118,20 @@ pub State is saved_state.Stored {
       tx.keeps_rule("nobody is given a name that looks like another's", are_own_names)
     proved require kept_own_names
 
+    crews_show = names.all_changes(before.names, (_, old_name, name) => {
+      name == old_name or naming.is_visible(name else return true)
+    })
+
+    streets_show = streets.all_changes(before.streets, (_, old_street, new_street) => {
+      (previous, current) = (old_street?.plan, new_street?.plan else return true)
+      (current.name == previous?.name or naming.is_visible(current.name))
+        and invisible_manhole(current, previous?.manholes() else []) is none
+    })
+
+    kept_visible =
+      tx.keeps_rule("no new name has an invisible character", crews_show and streets_show)
+    proved require kept_visible
+
     by_supervisor = streets.all_changes(before.streets, (_, _, _) => is_supervisor)
     kept_streets = tx.keeps_rule("only a supervisor can change the streets", by_supervisor)
     proved require kept_streets
@@ -351,6 +365,14 @@ pub fn State.first_parted(self, street_id: Str, before: [Station], after: [Stati
   }
 
   none
+}
+
+// Returns the position of the first manhole that has an invisible character, unless its name is one
+// that the street has `saved`.
+pub fn invisible_manhole(street: Plan, saved: [Text]) -> Int? {
+  claim (result is none) == street.manholes().all(it => saved.has(it) or naming.is_visible(it))
+
+  street.manholes().find_where(it => not saved.has(it) and not naming.is_visible(it))
 }
 
 // Returns the position of the first manhole whose name looks like that of one above it.

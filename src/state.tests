@@ -72,6 +72,19 @@ test "nobody is given a name that looks like another's" {
   expect is_allowed("cy", :crew, current => current.names.put("cy", name))
 }
 
+test "no new name has an invisible character" {
+  (name, is_fine) = each(("Q", true), ("Q\u{200e}", false))
+  expect is_allowed("bo", :crew, current => current.names.put("bo", name)) == is_fine
+  for plan in [
+    Plan { ..mill_road(), name },
+    Plan { ..mill_lane(), name: "New", top_manhole: name },
+  ] {
+    expect is_allowed("bo", :admin, current => current.streets.put("new", Street { plan }))
+      == is_fine
+    expect is_allowed("bo", :admin, current => correct(edit current, "road", plan)) == is_fine
+  }
+}
+
 test "only a supervisor can change the streets" {
   role: Role = each(:crew, :supervisor, :admin)
   renamed = Plan { ..mill_lane(), name: "Mill Way" }
