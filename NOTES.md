@@ -39,7 +39,7 @@ The summary:
 ## Other rules
 - A run of 0 m is allowed, unless it "reached the far manhole". It sees nothing, but marks a blockage at the manhole.
 - A run that "reached the far manhole" may read up to and including 1.0 m less than the pipe, and the form lets its distance be left blank. It has no annotation, passes every earlier blockage, is fully inked in the log, and doesn't change the plan. If it's refused for its distance, the message gives the pipe's length, and says to check the pipe and the reading, or have a supervisor correct the plan.
-- A run that was stopped by "something else" needs a note.
+- A run that was stopped by "something else" needs a note that isn't just spaces or invisible characters.
 - The run form's drawing, and the sentence under it, show what the run would add with the stop that's chosen now. Until one is chosen, they go by the distance alone. A distance that can't be read adds nothing, whatever the stop.
 - A withdrawn run stays in the log, struck through, and keeps its number. The log says when it was withdrawn.
 - So does a run that's struck out. The log and its download say who struck it out, when and why.
@@ -54,7 +54,8 @@ The summary:
 - Of two equal gaps, the headline names the one further upstream.
 - The front page has the street that was added last.
 - A street is one line of 1 to 50 pipes, each of 0.1 to 1,000 m. It has no branches.
-- Streets, a street's manholes, and crews all need different names. Capitals, extra spaces and invisible characters make no difference, and a crew's name can't have an invisible character, apart from the joiners that some scripts need.
+- Streets, a street's manholes, and crews all need different names. Capitals, extra spaces and invisible characters make no difference.
+- A new name of any of those is refused if it has an invisible character, and README.md says which count. A name that's already saved stays, even if it has one or looks like another, and doesn't stop its street being corrected or its crew being invited again.
 - An admin that ADMIN_EMAIL adds is called "Admin", or "Admin 2" and so on if that's taken.
 - A supervisor puts in a manhole by choosing a pipe, a name, and a distance from either end that's strictly inside it. The pipe becomes two, which add up to it and can be split again.
 - A run keeps its starting manhole, direction and distance. If it went beyond a manhole that was put in, it reads as a through run up to there, and as a run from there for the rest. One that reached its far manhole went beyond them all, whatever it reads. It counts in each of those pipes, and once in the street. An annotation's distance is from its own pipe's manholes.

@@ -14,6 +14,15 @@ Open http://127.0.0.1:8081, sign in with those, and press **Load the sample stre
 
 Some scenes of the summary run in Chromium too, since the strip's names depend on its width.
 
+## Invisible characters
+A new name of a crew, a street or a manhole is refused if it has any of these. Names that are already saved stay as they are.
+- Those that Unicode 17 calls *default ignorable*. They include the soft hyphen U+00AD, the zero-width space U+200B, direction marks such as U+200E and U+202E, variation selectors such as U+FE0F, and fillers such as U+3164.
+- Control characters, and code points that Unicode 17 hasn't assigned.
+- Any space but the ordinary one, such as the no-break space U+00A0, unless it's at the start or the end.
+- The blank Braille pattern U+2800, U+FFF9 to U+FFFC, and the blanks and layout marks U+13430 to U+13442, U+16FE4 and U+1D159.
+
+The joiners U+200C and U+200D are allowed straight after a character of a script that needs them, such as Arabic, Persian or an Indic one. They don't make a name alone, or tell two names apart.
+
 ## Limits
 - There's no cap on runs. With 5,000 different stops in one pipe, a browser takes about 9 s to draw that street's summary.
 - Look-alike letters from other alphabets make different names, so "ann" with a Cyrillic "а" isn't "ann".
@@ -34,13 +43,14 @@ For every change that the server saves, including any kind that's added later:
 - An edit is refused if it's found to put another manhole between those of a run that counts. Finding that is only tested.
 - Only a supervisor or an admin changes a street, or sets someone else's name.
 - A street's manholes have different names, and no account is given the same name as another. Which names look alike enough to be the same is only tested.
+- No crew, street or manhole is given a new name in which an invisible character is found. Finding those is only tested.
 
 For logging, withdrawing and striking out:
 - A run is accepted just when it fits a pipe of the street, has a note if it needs one, and that pipe isn't marked as changed since the crew chose it. That splitting or renaming marks a pipe is only tested.
 - A run is saved as it was sent, with its note trimmed, and no other run changes. A refused run changes nothing.
 - Each run that the server lists has the distance that was saved. That the list leaves none out is only tested.
 - A crew can always withdraw its own run while it counts, and no other run changes.
-- A supervisor can strike out any run that counts, with a reason that isn't blank. The reason is saved trimmed, and no other run changes. Which reasons count as blank is only tested.
+- A supervisor can strike out any run that counts, with a reason that isn't blank. The reason is saved trimmed, and no other run changes. Which reasons and notes count as blank is only tested.
 - Withdrawing or striking out a run that no longer counts changes nothing.
 - The page withdraws a run or deletes a street only after a yes in a dialog.
 
@@ -69,7 +79,7 @@ For an edit of a street:
 
 The proofs take Stet's word for saving rows, for who is signed in, for sending replies to the page, and for running the page's handlers. They say nothing of a call that panics.
 
-The rules in src/state.stet are also checked at every change. Rows that another release saved aren't covered by the proofs. They're checked at startup for runs that don't fit and for repeated manholes, and not for names that look alike.
+The rules in src/state.stet are also checked at every change. Rows that another release saved aren't covered by the proofs. They're checked at startup for runs that don't fit and for repeated manholes, and not for names that look alike or have invisible characters.
 
 ## What's only tested
 - **What the page draws and shows.** Scenes compare it with answers worked out by hand. src/whole_app.tests also plays generated runs, withdrawals, strikes, edits, new manholes, renamings and crashes, and compares the open summary, and where the log has each run, with a plain model after each.
@@ -83,7 +93,7 @@ The rules in src/state.stet are also checked at every change. Rows that another 
 - That the form's drawing and sentence follow the chosen stop and promise just what sending the run does, and the words of a refusal.
 - **What the run form keeps.** src/run_form.tests plays generated choices, typing, reloads, changed pipes and ways back, and compares the fields and the notice with a plain model.
 - That the form sends what was last entered, that the forms for a run and a street survive a reload, and that a run is saved once, through lost replies, crashes and races. The races are tried in only about a dozen orders each, unless you add `--for`.
-- **Data from before.** test/upgrade.py starts on an earlier release's data. There a new manhole may have the id of one that was taken out, and the log tells them apart by when the run was logged and the manhole was added.
+- **Data from before.** test/upgrade.py starts on an earlier release's data, and corrects streets whose names have invisible characters. In such data a new manhole may have the id of one that was taken out, and the log tells them apart by when the run was logged and the manhole was added.
 - That a summary is still quick to work out with 70,000 runs.
 - That a good street can be added, corrected and deleted, that streets have different names, and that a space or an invisible character can't disguise a name.
 - That visitors read nothing and can't join uninvited, that crews can't find out email addresses, and who may invite, promote or disable whom.

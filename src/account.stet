@@ -13,11 +13,11 @@ pub type UserName = state.UserName
 pub fn name_of(db: State, user_id: Str) -> Text { db.names.get(user_id) else "" }
 
 // The log shows a run under its crew's name, so a newcomer can't have one that looks like
-// another's.
+// another's. Someone who is invited again keeps the name that they have.
 pub fn objection_to(db: State, name: Str, user_id: Str) -> error.Sentence? {
-  if db.is_name_taken(name, user_id) { return name_is_taken }
-  if naming.is_visible(name) { return none }
-  "That name has an invisible character in it. Type it again, without pasting."
+  if db.names.get(user_id) == name { return none }
+  if not naming.is_visible(name) { return naming.has_invisible }
+  if db.is_name_taken(name, user_id) { name_is_taken } else { none }
 }
 
 const name_is_taken = "Another crew has that name. Choose one that tells you apart."

@@ -112,7 +112,17 @@ test "an invited crew chooses a password by its link, and logs a run" with scena
 test "nobody is invited under a name that another crew has" with scenarios {
   play(() => {
     _ = joined("ann")
-    inviting = Server.people.invite(each("ANN", "Ann ", "ann\u{200b}"), "bo@example.com", :crew)
-    expect signed_in("admin").send(inviting) fails e and e.message == name_is_taken
+    name = each("ANN", "Ann ", "ann\u{200b}")
+    expect signed_in("admin").send(Server.people.invite(name, "bo@example.com", :crew)) fails e
+      and e.message == if name.contains("\u{200b}") { naming.has_invisible } else { name_is_taken }
   })
+}
+
+test "someone can be invited again under a name that an older release allowed" {
+  var db = State {}
+  db.names.insert("first", "Ann")
+  db.names.insert("second", "Ann\u{fffc}")
+  expect objection_to(db, "Ann", "first") is none
+  expect objection_to(db, "Ann\u{fffc}", "second") is none
+  expect objection_to(db, "Ann\u{fffc}", "first") is not none
 }

@@ -5,6 +5,7 @@ import server/backend { Staff, Tx, User }
 import ../share/plan { Length, Manhole, Meters, Pipe, max_pipes, meters }
 import ../share/street { Street }
 import ./access
+import ./naming
 import ./state { State }
 import ./streets { pipe_has_changed, save_correction }
 
@@ -74,7 +75,7 @@ export mutation put_in(
 
   from_upper = if from == pipe.upper { distance } else { pipe.length - distance }
   split = street.split(position, from_upper, unicode.trim(name))
-  check_names(split)
+  check_names(street, split)
   save_correction(edit db, tx, street_id, :put_in(position + 1), split)
 }
 
@@ -110,13 +111,18 @@ export mutation rename(
   if tidy == manhole { return false }
 
   renamed = street.renamed(position, tidy)
-  check_names(renamed)
+  check_names(street, renamed)
   save_correction(edit db, tx, street_id, :renamed(position), renamed)
   true
 }
 
-fn check_names(street: Street) {
-  if state.repeated_manhole(street.plan) is not none {
+fn check_names(before: Street, after: Street) {
+  saved = before.plan.manholes()
+  if state.invisible_manhole(after.plan, saved) is not none {
+    fail calls.invalid(naming.has_invisible, field: "name")
+  }
+
+  if state.repeated_manhole(after.plan, saved) is not none {
     fail calls.invalid(
       "Another manhole has this name. Crews need to tell them apart.",
       field: "name",

@@ -164,11 +164,13 @@ test "only a supervisor renames a manhole, to a name of its own, and the same na
     renaming = Server.manholes.rename(id, "MH3", 0, "X")
     expect joined("ann").send(renaming) fails e and e.kind is :forbidden
     expect anonymous().send(renaming) fails e and e.kind is :signed_out
-    for taken in ["mh4", " MH1", "M\u{200b}H7"] {
+    for taken in ["mh4", " MH1"] {
       expect sue.send(Server.manholes.rename(id, "MH3", 0, taken)) fails e
         and e.message == "Another manhole has this name. Crews need to tell them apart."
     }
 
+    expect sue.send(Server.manholes.rename(id, "MH3", 0, "M\u{200b}H7")) fails e
+      and e.message.starts_with("That name has an invisible character in it.")
     for same in ["MH3", " MH3 "] {
       expect not sue.send(Server.manholes.rename(id, "MH3", 0, same))
     }

@@ -109,7 +109,11 @@ test "nor can a manhole be renamed with one, apart from a joiner that its script
     ] {
       tab.type("Its new name", name)
       tab.click("Rename it")
-      expect tab.texts(css(".field-error")) == [invisible] and tab.is_focused("Its new name")
+
+      // The form itself takes a joiner alone for no name at all.
+      as_blank = "Name the manhole in up to 16 characters."
+      expect tab.texts(css(".field-error")) == [if name.is_blank() { as_blank } else { invisible }]
+      expect tab.is_focused("Its new name")
     }
 
     expect sue.send(Server.corrections.list(id)).is_empty()
@@ -196,4 +200,22 @@ test "every way of giving a name refuses every kind of invisible character" {
 
     way.give("Q Z", admin, id)
   })
+}
+
+test "the form for a street says which name has an invisible character" with test_tabs {
+  field = each("Street name", "Top manhole", "Manhole below pipe 2")
+  play(() => {
+    tab = signed_in("admin").open_tab("/streets/{add_mill_lane()}/edit")
+    tab.type(field, "Q\u{2800}")
+    tab.click("Save the street")
+    expect tab.texts(css(".field-error")) == [invisible] and tab.is_focused(field)
+  })
+}
+
+test "a joiner is only allowed after a character of a script that needs it" {
+  joiner = each("\u{200c}", "\u{200d}")
+  expect ["م{joiner}م", "م{joiner}", "م{joiner}1"].all(name => is_visible(name))
+  for name in [joiner, "{joiner}م", "م {joiner}م", "م{joiner}{joiner}م", "MH{joiner}6"] {
+    expect not is_visible(name)
+  }
 }

@@ -32,7 +32,7 @@ pub fn add_first_admin() {
 // The first of "Admin", "Admin 2" and so on that's free.
 fn admin_name(db: State, id: Str) -> UserName {
   var name: Text = "Admin", number = 1
-  while db.is_name_taken(name, id) {
+  while account.objection_to(db, name, id) is not none {
     number += 1
     name = "Admin {number}"
   }

@@ -171,8 +171,8 @@ export mutation strike_out(
   true
 }
 
-// A reason that's made of invisible characters would look blank in the log.
-fn has_words(reason: Str) -> Bool { not naming.key(reason).is_empty() }
+// A reason or a note that's made of invisible characters would look blank in the log.
+fn has_words(text: Str) -> Bool { not naming.key(text).is_empty() }
 
 // Returns the caller's run as it should be saved, or says what's wrong with their report.
 pub fn checked(tx: Tx, street: Street, report: Report) -> Run {
@@ -185,7 +185,7 @@ pub fn checked(tx: Tx, street: Street, report: Report) -> Run {
   note = unicode.trim(report.note)
   tidy = Report { ..report, note }
   check_fits(street.plan, tidy)
-  if report.stop is :other and note.is_blank() {
+  if report.stop is :other and not has_words(note) {
     fail calls.invalid("Say what stopped the camera.", field: "note")
   }
 
@@ -222,7 +222,7 @@ fn check_fits(street: Plan, report: Report) {
 
 spec fn is_good(report: Report, street: Plan) -> Bool {
   street.pipes().any(pipe => report.fits(pipe))
-    and (report.stop is not :other or not unicode.trim(report.note).is_blank())
+    and (report.stop is not :other or has_words(unicode.trim(report.note)))
 }
 
 spec fn is_as_chosen(report: Report, version: Int, street: Street) -> Bool {

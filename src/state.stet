@@ -110,8 +110,8 @@ pub State is saved_state.Stored {
       tx.keeps_rule("only a supervisor can set someone else's name", only_own_name or is_supervisor)
     proved require kept_names
 
-    are_own_names = names.all_changes(before.names, (member_id, _, name) => {
-      not after.is_name_taken(name else return true, member_id)
+    are_own_names = names.all_changes(before.names, (member_id, old_name, name) => {
+      name == old_name or not after.is_name_taken(name else return true, member_id)
     })
 
     kept_own_names =
@@ -375,11 +375,22 @@ pub fn invisible_manhole(street: Plan, saved: [Text]) -> Int? {
   street.manholes().find_where(it => not saved.has(it) and not naming.is_visible(it))
 }
 
-// Returns the position of the first manhole whose name looks like that of one above it.
-pub fn repeated_manhole(street: Plan) -> Int? {
+// Returns the position of a manhole whose name looks like that of one above it. Two names that the
+// street has `saved` may look alike, since an older release may have allowed them.
+pub fn repeated_manhole(street: Plan, saved: [Text]) -> Int? {
   claim if result is none { has_distinct_manholes(street) }
 
-  first_repeat(street.manholes().map(manhole => naming.key(manhole)))
+  names = street.manholes()
+  keys = names.map(manhole => naming.key(manhole))
+  for later, key in keys {
+    for earlier in 0..later {
+      if keys[earlier] == key and not (saved.has(names[earlier]) and saved.has(names[later])) {
+        return later
+      }
+    }
+  }
+
+  first_repeat(names.map(manhole => unicode.name_key(manhole)))
 }
 
 // This allows look-alikes, so that one in an older release's data can't stop the server starting.

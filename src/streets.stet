@@ -116,13 +116,22 @@ export mutation delete(_: Staff, edit db: State, edit tx: Tx, id: Text, seen: Se
   db.streets.remove(id)
 }
 
-// Returns the plan as it should be saved under `id`, or says at which field it's wrong.
+// Returns the plan as it should be saved under `id`, or says at which field it's wrong. A name that
+// the street already has can stay, whatever it looks like.
 fn checked(db: State, id: Str, typed: Plan) -> Plan {
-  tidy = trimmed(typed)
-  if state.repeated_manhole(tidy) is some(position) {
-    message = "Two manholes have this name. Crews need to tell them apart."
-    fail calls.invalid(message, field: "legs[{position - 1}].manhole")
+  (tidy, saved) = (trimmed(typed), db.streets.get(id)?.plan)
+  saved_manholes = saved?.manholes() else []
+  if state.invisible_manhole(tidy, saved_manholes) is some(position) {
+    fail calls.invalid(naming.has_invisible, field: manhole_field(position))
   }
+
+  if state.repeated_manhole(tidy, saved_manholes) is some(position) {
+    message = "Two manholes have this name. Crews need to tell them apart."
+    fail calls.invalid(message, field: manhole_field(position))
+  }
+
+  if tidy.name == saved?.name { return tidy }
+  if not naming.is_visible(tidy.name) { fail calls.invalid(naming.has_invisible, field: "name") }
 
   wanted = naming.key(tidy.name)
   streets = db.streets.all().to_list()
@@ -131,6 +140,10 @@ fn checked(db: State, id: Str, typed: Plan) -> Plan {
   }
 
   tidy
+}
+
+fn manhole_field(position: Int) -> Text {
+  if position == 0 { "top_manhole" } else { "legs[{position - 1}].manhole" }
 }
 
 fn trimmed(typed: Plan) -> Plan {
