@@ -29,7 +29,7 @@ def add_street(upper, lower, words):
     app.correct(street, first_plan, plan)
     for start, toward in [(upper, lower), (lower, upper)]:
         report = {"from": start, "toward": toward, "distance": 15, "stop": "other", "note": words}
-        app.call("runs/log", street_id=street, report=report)
+        app.call("runs/log", street_id=street, report=report, version=1)
     return f"/streets/{street}"
 
 
@@ -43,6 +43,7 @@ def overflows(tab, screen):
 
 def visit_screens(tab, street, upper, lower, words):
     """Brings up each screen in turn, and yields its name."""
+    pipe = f"{upper} to {lower}.{len(upper.encode())}.1"  # its key, after add_street's edit
     for screen, path, selector in [
         ("the summary", street, ".pipes"),
         ("the list of streets", "/streets", "tbody .thumbnail"),
@@ -52,7 +53,7 @@ def visit_screens(tab, street, upper, lower, words):
         ("the forms for manholes", f"{street}/manholes", "select"),
         ("a pipe that has changed", f"{street}/new-run?pipe=gone", "form .alert"),
         ("the blank run form", f"{street}/new-run", ".preview"),
-        ("the run form", f"{street}/new-run?pipe={upper}&from={lower}", ".preview .manhole"),
+        ("the run form", f"{street}/new-run?pipe={pipe}&from={lower}", ".preview .manhole"),
     ]:
         tab.open(app.URL + path, selector)
         yield screen
@@ -63,7 +64,7 @@ def visit_screens(tab, street, upper, lower, words):
     yield "a refused run"
 
     tab.type("[name=note]", words)
-    tab.open(f"{app.URL}{street}/new-run?pipe={upper}&from={upper}", "form .alert")
+    tab.open(f"{app.URL}{street}/new-run?pipe={pipe}&from={upper}", "form .alert")
     yield "a run that was typed for another manhole"
 
     tab.open(f"{app.URL}{street}/runs", "tbody .thumbnail")
