@@ -1,6 +1,8 @@
 #!/usr/bin/env python3
 """Reads the pixels of the street's strip in Chromium. It may be pale only where pipe is unseen, and
 every gap has to show."""
+import random
+
 import app
 import chromium
 
@@ -49,7 +51,40 @@ def check_real_gap(tab, street):
         assert pale == list(expected), f"at {width} px the gap is at {pale}, and its pipe at {pipe}"
 
 
+def draw_street(chance, number):
+    """Adds a street of long and short pipes, and returns it with its gaps, as shares of its length."""
+    tenths = [chance.choice([1, 5, 20, chance.randint(1, 100), chance.randint(100, 1500)]) for _ in range(chance.randint(1, 50))]
+    street, gaps = add_street(f"Street {number}", [it / 10 for it in tenths]), []
+    for n, length in enumerate(tenths):
+        down = chance.randint(0, length)
+        up = chance.choices([length - down, length, chance.randint(0, length)], [4, 1, number % 3])[0]
+        log(street, n + 1, n + 2, down / 10, "roots")
+        log(street, n + 2, n + 1, up / 10, "roots")
+        if down + up < length:
+            gaps.append(((sum(tenths[:n]) + down) / sum(tenths), (sum(tenths[:n + 1]) - up) / sum(tenths)))
+    return street, gaps
+
+
+def check_drawn_street(tab, chance, number):
+    street, gaps = draw_street(chance, number)
+    tab.open(f"{app.URL}/streets/{street}", ".strip")
+    for width in [chance.randint(320, 640) for _ in range(4)] + [chance.randint(641, 1300) for _ in range(4)]:
+        tab.set_device(width, 900)
+        pale, whole = pale_pixels(tab), tab.box(".strip .ground")
+
+        # A gap may be widened to 3 px, to either side, and its edges are rounded to pixels.
+        edges = [(whole.x_at(start), whole.x_at(end)) for start, end in gaps]
+        places = [range(round(min(left, right - 3)) - 1, round(max(right, left + 3)) + 1) for left, right in edges]
+        stray = [x for x in pale if not any(x in place for place in places)]
+        assert not stray, f"street {number} is pale where it was seen, at {width} px: {stray}"
+        for place, (left, right) in zip(places, edges):
+            shown = [x for x in pale if x in place]
+            assert len(shown) >= max(2, right - left - 2), f"street {number} hides its gap at {left} of {width} px"
+
+
 with chromium.open_tab() as tab, app.running():
     tab.set_cookies(app.cookies, app.URL)
     check_real_gap(tab, check_short_pipes(tab, "Mill Lane", MILL_LANE))
     check_short_pipes(tab, "Mill Road", MILL_LANE[:5] + [0.5, 0.5, 26.5])
+    for number in range(9):
+        check_drawn_street(tab, random.Random(number), number)
