@@ -31,6 +31,7 @@ The summary:
 - A spot lands in the same place on the drawing, whichever end it was measured from.
 - It comes from just the runs that count, which are those that are neither withdrawn nor struck out.
 - A stretch is inked if one of them saw it, and pale if none did.
+- The strip is pale only where pipe is unseen, at every width, apart from widening a real gap so that it shows.
 - Overlapping runs count only once.
 - Putting in or renaming a manhole never changes what was seen. Along the street, every stretch stays inked or pale, every blockage stays at its spot, and every pin keeps its color.
 - The headline gives the total of the gaps, and no gap is longer than the one that it names.

@@ -83,7 +83,7 @@ The rules in src/state.stet are also checked at every change. Rows that another 
 
 ## What's only tested
 - **What the page draws and shows.** Scenes compare it with answers worked out by hand. src/whole_app.tests also plays generated runs, withdrawals, strikes, edits, new manholes, renamings and crashes, and compares the open summary, and where the log has each run, with a plain model after each.
-- **What a browser paints.** test/painted_page.py reads Chromium's pixels for the ink, gaps, pins, leaders and ticks, on a desktop and a phone, in dark mode, in high contrast and with the print styles. It's skipped if there's no Chromium, and no other browser is tried.
+- **What a browser paints.** test/painted_page.py reads Chromium's pixels for the ink, gaps, pins, leaders and ticks, on a desktop and a phone, in dark mode, in high contrast and with the print styles. test/strip_ink.py checks that the strip is pale just at its gaps, in streets with very short pipes and at many widths. They're skipped if there's no Chromium, and no other browser is tried.
 - **That it fits a phone.** test/narrow_page.py opens each signed-in screen in Chromium, at seven widths from 320 px up, with the widest names and notes. test/strip_names.py checks that the strip's names are whole and apart, that its pipes lead to their rows, and that from 390 px up a ring has a reference such as SJ84974101 on one line.
 - **The rest of an annotation:** its words, the note of any other kind of stop, that runs which share it get just one, and that a passed one is drawn in gray. share/marks.tests compares the marks with a plain model.
 - **The rest of the summary:** the count and order of the runs, the other sentences, and which street is on the front page.

@@ -36,6 +36,14 @@ def check_short_pipes(tab, name, lengths):
     for width in [320, 390, 1200]:
         tab.set_device(width, 900)
         assert not pale_pixels(tab), f"the ink of {name} is broken at {width} px: {pale_pixels(tab)}"
+
+    # At this scale, edges fall between pixels and are smoothed.
+    scale = 2.625
+    tab.send("Emulation.setDeviceMetricsOverride", width=390, height=900, deviceScaleFactor=scale, mobile=False)
+    tab.photograph()
+    first, *_, last = tab.boxes(".strip .bar")
+    row = tab.row((first.top + 2) * scale)[round((first.left + 1) * scale):round((last.right - 1) * scale)]
+    assert max(map(max, row)) < 60, f"the ink of {name} has a seam: {set(row)}"
     return street
 
 
@@ -52,7 +60,7 @@ def check_real_gap(tab, street):
 
 
 def draw_street(chance, number):
-    """Adds a street of long and short pipes, and returns it with its gaps, as shares of its length."""
+    """Adds a street of long and short pipes, and returns it with its gaps, as shares of their pipes."""
     tenths = [chance.choice([1, 5, 20, chance.randint(1, 100), chance.randint(100, 1500)]) for _ in range(chance.randint(1, 50))]
     street, gaps = add_street(f"Street {number}", [it / 10 for it in tenths]), []
     for n, length in enumerate(tenths):
@@ -61,24 +69,28 @@ def draw_street(chance, number):
         log(street, n + 1, n + 2, down / 10, "roots")
         log(street, n + 2, n + 1, up / 10, "roots")
         if down + up < length:
-            gaps.append(((sum(tenths[:n]) + down) / sum(tenths), (sum(tenths[:n + 1]) - up) / sum(tenths)))
+            gaps.append((n, down / length, 1 - up / length))
     return street, gaps
 
 
 def check_drawn_street(tab, chance, number):
     street, gaps = draw_street(chance, number)
     tab.open(f"{app.URL}/streets/{street}", ".strip")
+    gap_color = tab.color_of(".key .gap", "backgroundColor")
     for width in [chance.randint(320, 640) for _ in range(4)] + [chance.randint(641, 1300) for _ in range(4)]:
         tab.set_device(width, 900)
-        pale, whole = pale_pixels(tab), tab.box(".strip .ground")
+        pale, bars = pale_pixels(tab), tab.boxes(".strip .bar")
 
         # A gap may be widened to 3 px, to either side, and its edges are rounded to pixels.
-        edges = [(whole.x_at(start), whole.x_at(end)) for start, end in gaps]
+        edges = [(bars[n].x_at(start), bars[n].x_at(end)) for n, start, end in gaps]
         places = [range(round(min(left, right - 3)) - 1, round(max(right, left + 3)) + 1) for left, right in edges]
         stray = [x for x in pale if not any(x in place for place in places)]
         assert not stray, f"street {number} is pale where it was seen, at {width} px: {stray}"
+
+        # One at the top of the street may be widened beyond the bars, onto the first shaft.
+        row = tab.row(bars[0].top + 2)
         for place, (left, right) in zip(places, edges):
-            shown = [x for x in pale if x in place]
+            shown = [x for x in place if row[x] == gap_color]
             assert len(shown) >= max(2, right - left - 2), f"street {number} hides its gap at {left} of {width} px"
 
 
@@ -86,5 +98,7 @@ with chromium.open_tab() as tab, app.running():
     tab.set_cookies(app.cookies, app.URL)
     check_real_gap(tab, check_short_pipes(tab, "Mill Lane", MILL_LANE))
     check_short_pipes(tab, "Mill Road", MILL_LANE[:5] + [0.5, 0.5, 26.5])
-    for number in range(9):
+
+    # Street 40 starts with a tiny gap, and in each after it a band's rounded edge falls a pixel short.
+    for number in [*range(9), 40, 50, 88, 115]:
         check_drawn_street(tab, random.Random(number), number)

@@ -1,7 +1,8 @@
 .bar { position: relative; display: block; height: var(--bar-height, 1.5rem); background: var(--pale); print-color-adjust: exact }
 .bar > * { position: absolute; inset-block: 0 }
 
-.ink { background: var(--ink) }
+/* A band's place and its width are each rounded down, which could leave its pipe's last pixel pale. */
+.ink { box-sizing: content-box; padding-right: 0.05px; background: var(--ink) }
 .twice { background: repeating-linear-gradient(-45deg, var(--ink) 0 3px, #8d867a 3px 4.5px) }
 
 /* However short a gap is, it's drawn wide enough to notice, and inside its own pipe. If its figure

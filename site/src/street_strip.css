@@ -1,12 +1,18 @@
 .strip { padding-bottom: 1.9rem; print-color-adjust: exact; --bar-height: 1.25rem }
 .houses { height: 4rem; border-bottom: 2px solid var(--ink); background: url(./terrace.svg) left bottom / auto 100% repeat-x }
-.underground { padding-inline: 0.3rem; clip-path: inset(0 -1rem -2rem) }
+.underground { isolation: isolate; padding-inline: 0.3rem; clip-path: inset(0 -1rem -2rem) }
 .ground { display: flex }
 .section { position: relative; flex: none; color: inherit; text-decoration: none }
 .section::before { content: ""; position: absolute; inset: -2.25rem 0 0 }
 
-/* A shaft drops from the street to the end of each pipe. It goes behind, so that it can't hide a gap. */
-.shaft { position: absolute; inset: -20rem -0.25rem -0.25rem auto; box-sizing: border-box; width: 0.5rem; border: 1.5px solid var(--ink); border-top: 0; background: var(--background) }
+/* Where edges are smoothed, as on a zoomed screen, a seam would show between two pipes. So ink runs
+   on under the next pipe, which paints only its own ink and its gap. */
+.section :global(.bar) { background: none }
+.section :global(.ink) { padding-right: 1px }
+
+/* A shaft drops from the street to the end of each pipe. It goes behind all the pipes, since it may
+   be wider than its own, and would hide their ink or a gap. */
+.shaft { position: absolute; z-index: -1; inset: -20rem -0.25rem -0.25rem auto; box-sizing: border-box; width: 0.5rem; border: 1.5px solid var(--ink); border-top: 0; background: var(--background) }
 .shaft.first { inset-inline: -0.25rem auto }
 
 .names { --clear: 0.45rem; position: relative; z-index: 1; display: flex; flex-wrap: wrap; align-items: start; box-sizing: border-box; min-height: 2.25rem; padding-block: 0.45rem 0.25rem; font-size: 0.75rem; font-weight: 700; line-height: 1.25; pointer-events: none }
