@@ -1,8 +1,5 @@
 # Notes
 
-## Open question
-**May a run that reached the far manhole read up to 1.0 m *more* than the plan?** For now it may only read less. The ticket on the counter's reading allows "a difference" of 1.0 m, but SPEC.md and the rules below say that a distance longer than the pipe is refused, and that every run that counts fits between its manholes. The ticket names neither, and none of its cases has a reading over the length, so both stand. So 27.6 m in a pipe of 27.5 m is refused, and so is an edit that makes a pipe shorter than a through run's reading. If the allowance is meant both ways, those two rules need that exception.
-
 ## Rules that must always hold
 Who may see and do what:
 - A visitor sees nothing but the forms for getting in. A newcomer needs an invitation, and the sign-in page says so.
@@ -39,7 +36,7 @@ The summary:
 
 ## Other rules
 - A run of 0 m is allowed, unless it "reached the far manhole". It sees nothing, but marks a blockage at the manhole.
-- A run that "reached the far manhole" may read up to and including 1.0 m less than the pipe, and the form lets its distance be left blank. It has no annotation, passes every earlier blockage, is fully inked in the log, and doesn't change the plan. If it's refused for its distance, the message gives the pipe's length, and says to check the pipe and the reading, or have a supervisor correct the plan.
+- A run that "reached the far manhole" may read up to and including 1.0 m less than the pipe, but never more, in edits too. The form lets its distance be left blank, and that's logged as the length, with no mark. It has no annotation, passes every earlier blockage, is fully inked in the log, and doesn't change the plan. If it's refused for its distance, the message gives the pipe's length, and says to check the pipe and the reading, or have a supervisor correct the plan.
 - A run that was stopped by "something else" needs a note that isn't just spaces or invisible characters.
 - The run form's drawing, and the sentence under it, show what the run would add with the stop that's chosen now. Until one is chosen, they go by the distance alone. A distance that can't be read adds nothing, whatever the stop.
 - A withdrawn run stays in the log, struck through, and keeps its number. The log says when it was withdrawn.
@@ -68,7 +65,7 @@ The summary:
 - If its pipe has changed, or the link names another pipe or starting manhole, its distance and note come back in a notice, and their fields are empty. Such a link clears the stop too. The notice stays until a run is logged from the form, it's discarded, or a later one replaces it.
 - Putting in a manhole is refused in the same cases, and if the pipe's length has changed. Renaming one is refused if it has been renamed or taken out since it was chosen. A change elsewhere in the street refuses neither.
 - An edit of the street goes by names, so there a new name is another manhole. It can't take away either manhole of a run that counts, or put another between them. The run can't be longer than their total length, or more than 1.0 m shorter if it reached the far one, however long ago it was logged. So an edit can move a manhole that was put in, or take it out if no run that counts starts from it or heads for it.
-- When a pipe's length is corrected, each run keeps its distance from its own manhole, so a gap may open or close. One that reached the far manhole still inks all the way to it.
+- When a pipe's length is corrected, each run keeps its distance from its own manhole, so a gap may open or close, with no warning. One that reached the far manhole still inks all the way to it.
 - The run log's page lists each saved correction, newest first: who, when, the street's length before and after, any change of its name, and each pipe that was added, removed or changed in length. One that's refused or changes nothing isn't listed.
 - Putting in or renaming a manhole is one correction in that list, in its own words. In an edit, a pipe is known by its upper and lower manholes, so typing over a name shows its pipes as removed and added. Earlier entries keep the names that they had.
 - A corrected street's summary says who last corrected it and when, also in print, and links to the list.

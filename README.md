@@ -7,7 +7,7 @@ It's written in Stet, and needs Node 22.15 or later to run this way.
 
     ADMIN_EMAIL=you@example.com ADMIN_PASSWORD=a-long-password stet run --watch
 
-Open http://127.0.0.1:8081, sign in with those, and press **Load the sample street**, or add your own. A newcomer needs an invitation. Under **People** a supervisor invites a crew, who chooses a password by a mailed link, which `stet run` prints. There an admin also makes supervisors, and can demote or disable other admins. A street's **Manholes** screen is where a supervisor puts one in or renames one. The server also starts with no settings, but then nobody can sign in.
+Open http://127.0.0.1:8081, sign in with those, and press **Load the sample street**, or add your own. A newcomer needs an invitation. Under **People** a supervisor invites a crew, who chooses a password by a mailed link, which `stet run` prints. There an admin also makes supervisors, and can demote or disable other admins. An invitation still works after its sender is disabled. So when you disable someone, check **People** for anyone marked "invited", and delete the invitations that shouldn't stand. A street's **Manholes** screen is where a supervisor puts one in or renames one. The server also starts with no settings, but then nobody can sign in.
 
     stet test --scripts   # the tests, and the built server in Chromium and under load (needs Python 3.10)
     stet prove            # the proofs
