@@ -111,6 +111,18 @@ export mutation log_typed(
   start: Text,
   typed: Typing,
 ) {
+  claim if fails { identical(db, old db) }
+  claim if succeeds {
+    (typed.distance is not none or typed.stop is :far_manhole) and any id: Text {
+      old db.runs.row((street_id, id)) is none
+        and db.runs.differs_only_at(old db.runs, (street_id, id))
+        and db.runs.row((street_id, id))?.report is some(saved)
+        and saved.is_in(pipe)
+        and (saved.from, saved.stop, saved.note) == (start, typed.stop, unicode.trim(typed.note))
+        and saved.distance == (typed.distance else pipe.length)
+    }
+  }
+
   toward = pipe.opposite(start)
     else fail calls.invalid("Choose the manhole where the camera went in.", field: "from")
   distance = typed.distance
