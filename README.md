@@ -48,7 +48,7 @@ For every change that the server saves, including any kind that's added later:
 For logging, withdrawing and striking out:
 - A run is accepted just when it fits a pipe of the street, has a note if it needs one, and that pipe isn't marked as changed since the crew chose it. That splitting or renaming marks a pipe is only tested.
 - A run is saved as it was sent, with its note trimmed, and no other run changes. A refused run changes nothing.
-- A run from the form is saved with the pipe, manhole, stop and distance that the form sent. A blank distance is accepted only for a through run, and is saved as the length that the form showed. That the server accepts a good run from the form is only tested.
+- A run from the form is saved with the pipe, manhole, stop and distance that the form sent. A blank distance is accepted only for a through run, and is saved as the length that the form sent for the pipe. That the server accepts a good run from the form is only tested.
 - Each run that the server lists has the distance that was saved. That the list leaves none out is only tested.
 - A crew can always withdraw its own run while it counts, and no other run changes.
 - A supervisor can strike out any run that counts, with a reason that isn't blank. The reason is saved trimmed, and no other run changes. Which reasons and notes count as blank is only tested.
