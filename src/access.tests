@@ -5,12 +5,11 @@ import server/two_worlds
 import ../share/plan { Plan }
 import ../share/run { Report, Stop, report }
 import ../share/typing { Place, Typing }
-import ./account { joined, signed_in }
+import ./helpers { account_id, add_mill_lane, invited, logged, pipe, signed_in }
 import ./main { play }
-import ./manholes { pipe }
-import ./people { invited }
-import ./runs { logged }
-import ./streets { add_mill_lane }
+import ./people
+import ./runs
+import ./streets
 
 // This fails if a user can see or change what's another's, or use what's only for staff. It finds
 // each export by itself. What the app is meant to share is listed here.
@@ -34,7 +33,7 @@ test "each route keeps users apart" with scenarios {
 test "only a supervisor can tell what a crew's email address is" with scenarios {
   set_time_limit(5m)
   two_worlds.run(play, worlds => {
-    (admin, (bo, _)) = (signed_in("admin"), invited("bo"))
+    (admin, bo) = (signed_in("admin"), invited("bo"))
     street = add_mill_lane()
     _ = worlds.secretly_either(
       owner: admin,
@@ -63,10 +62,10 @@ const only_for_admins = """
 // This is called for each of two users, on one server. If the test can't make an export work, it
 // prints a line to add here, and a release waits for that.
 fn set_up_users(name: Str) -> Customer {
-  (user, signed_out, admin) = (joined(name), joined("old-{name}"), signed_in("admin"))
+  (user, signed_out, admin) = (invited(name), invited("old-{name}"), signed_in("admin"))
   expect signed_out.post("/_calls/sign_out", "").status() == 204
-  ((clerk, _), (leaver, leaver_id)) =
-    (invited("clerk-{name}", :supervisor), invited("left-{name}", :supervisor))
+  (clerk, leaver) = (invited("clerk-{name}", :supervisor), invited("left-{name}", :supervisor))
+  leaver_id = account_id("left-{name}")
   street = add_mill_lane("{name} lane")
   plan = admin.send(Server.streets.plan_of(street))
   _ = clerk.send(Server.streets.correct(street, Edit.of(plan, Plan { ..plan, name: "{name} way" })))

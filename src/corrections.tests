@@ -4,12 +4,10 @@ import test_tabs { css }
 import server/scenarios { becomes_true, TestClient, anonymous, kill, start }
 import ../share/plan { Leg, Pipe, Plan, mill_lane }
 import ../share/run { report }
-import ./account { joined, signed_in }
 import ./corrections
+import ./helpers { add_mill_lane, invited, logged, signed_in, with_first_length }
 import ./main { play }
-import ./people { invited }
-import ./runs { logged }
-import ./streets { add_mill_lane, with_first_length }
+import ./streets
 
 with scenarios
 
@@ -20,8 +18,8 @@ fn trail(reader: TestClient, street_id: Str) -> List<Text> {
 
 test "every crew reads each correction of a street, and a visitor reads none" {
   play(() => {
-    (id, other_id, ann) = (add_mill_lane(), add_mill_lane("Mill Road"), joined("ann"))
-    (admin, (sue, _)) = (signed_in("admin"), invited("sue", :supervisor))
+    (id, other_id, ann) = (add_mill_lane(), add_mill_lane("Mill Road"), invited("ann"))
+    (admin, sue) = (signed_in("admin"), invited("sue", :supervisor))
     expect trail(ann, id) == []
     _ = sue.send(Server.streets.correct(id, Edit.of(mill_lane(), with_first_length(41))))
     _ = admin.send(Server.streets.correct(id, Edit.of(with_first_length(41), mill_lane())))
@@ -57,7 +55,7 @@ test "a correction that's refused, or that changes nothing, lists nothing" {
 
 test "if two supervisors correct a street at the same moment, just the one who's saved is listed" {
   play(() => {
-    (id, admin, (sue, _)) = (add_mill_lane(), signed_in("admin"), invited("sue", :supervisor))
+    (id, admin, sue) = (add_mill_lane(), signed_in("admin"), invited("sue", :supervisor))
     were_saved = simulate(only: [], () => tasks.map_index(2, i => {
       change = Edit.of(mill_lane(), with_first_length(if i == 0 { 41 } else { 39 }))
       [admin, sue][i].post_call(Server.streets.correct(id, change)).status() == 200
@@ -85,8 +83,8 @@ test "a correction is listed once, even if the server crashes or its disk fails"
 
 test "an open log lists each correction, newest first, with all that it changed" with test_tabs {
   play(() => {
-    (id, admin, (sue, _)) = (add_mill_lane(), signed_in("admin"), invited("sue", :supervisor))
-    tab = joined("ann").open_tab("/streets/{id}/runs")
+    (id, admin, sue) = (add_mill_lane(), signed_in("admin"), invited("sue", :supervisor))
+    tab = invited("ann").open_tab("/streets/{id}/runs")
     expect tab.is_visible("No correction has been listed.")
 
     _ = admin.send(Server.streets.correct(id, Edit.of(mill_lane(), with_first_length(41))))
@@ -115,8 +113,8 @@ test "an open log lists each correction, newest first, with all that it changed"
 test "an open summary says who last corrected its street, and when" with test_tabs {
   play(() => {
     (other_id, id) = (add_mill_lane("Mill Road"), add_mill_lane())
-    (admin, (sue, _)) = (signed_in("admin"), invited("sue", :supervisor))
-    tab = joined("ann").open_tab(each("/", "/streets/{id}"))
+    (admin, sue) = (signed_in("admin"), invited("sue", :supervisor))
+    tab = invited("ann").open_tab(each("/", "/streets/{id}"))
     expect tab.count(css(".corrected")) == 0
 
     _ = admin.send(Server.streets.correct(id, Edit.of(mill_lane(), with_first_length(41))))
@@ -131,13 +129,13 @@ test "an open summary says who last corrected its street, and when" with test_ta
 
 test "a crew can find out why the sample street has lost its unseen pipe" with test_tabs {
   play(() => {
-    (sue, _) = invited("sue", :supervisor)
+    sue = invited("sue", :supervisor)
     id = sue.send(Server.streets.load_sample())
     office = sue.open_tab("/streets/{id}/edit")
     office.click("Remove pipe 6")
     office.click("Save the street")
 
-    van = joined("ann").open_tab("/")
+    van = invited("ann").open_tab("/")
     expect van.texts(css("h1"))
       == ["57.5 m of Tanners Row remains unseen, with the longest gap between MH3 and MH4"]
     expect van.has_text(css(".corrected"), "Last corrected by sue on Mar 1, 2027, 9:00 AM.")

@@ -6,12 +6,14 @@ import extra/data_table { Query }
 import server/scenarios { TestClient, anonymous, becomes_true, kill, start }
 import ../share/plan { Leg, Length, Pipe, Plan, mill_lane }
 import ../share/run { Report, report }
-import ./account { joined, signed_in }
 import ./corrections
+import ./helpers {
+  add_mill_lane, column, distance_field, downloaded, edit_to, fill_in, gray, invited, logged, pipe,
+  red, sample_street, signed_in, texts_in_pipe,
+}
 import ./main { play }
-import ./people { invited }
-import ./runs { column, distance_field, fill_in, logged }
-import ./streets { add_mill_lane }
+import ./runs
+import ./streets
 import ./surveys
 
 with scenarios
@@ -26,25 +28,6 @@ fn correction_count(reader: TestClient, street_id: Str) -> Int {
   reader.send(Server.corrections.list(street_id)).size
 }
 
-pub fn pipe(route: Str, length: Length) -> Pipe {
-  (upper, some(lower)) = route.cut('>') else panic("a route has a >")
-  Pipe { upper, lower, length }
-}
-
-// Returns a supervisor, and the sample street's id.
-pub fn sample_street() -> (TestClient, Text) {
-  (sue, _) = invited("sue", :supervisor)
-  (copy sue, sue.send(Server.streets.load_sample()))
-}
-
-// Saves the street with these manholes below MH1 in place of its first `count` pipes.
-fn edit_top(sue: TestClient, id: Str, count: Int, top: [(Length, Text)]) {
-  before = sue.send(Server.streets.plan_of(id))
-  legs = List.filled_by(top.size, i => Leg { id: 100 + i, length: top[i].0, manhole: top[i].1 })
-  after = Plan { ..before, legs: legs + before.legs[count..] }
-  _ = sue.send(Server.streets.correct(id, Edit.of(before, after)))
-}
-
 test "a pipe is split twice under one run, and an edit can move those manholes or take them out" {
   play(() => {
     (sue, id) = sample_street()
@@ -56,18 +39,18 @@ test "a pipe is split twice under one run, and an edit can move those manholes o
     expect sue.send(Server.streets.plan_of(id)).legs[..3].map(it => it.length) == [12, 10, 20]
     expect sue.send(Server.surveys.of_street(id)).unseen() == unseen
 
-    expect edit_top(sue, id, 3, [(13.1, "MH1A"), (10, "MH1B"), (20, "MH2")]) fails e
+    expect edit_to(sue, id, "MH1", [(13.1, "MH1A"), (10, "MH1B"), (20, "MH2")], kept: 5) fails e
       and e.message.starts_with("sue's run of 42.0 m from MH1 toward MH2 would no longer fit.")
-    edit_top(sue, id, 3, [(13, "MH1A"), (10, "MH1B"), (20, "MH2")])
+    edit_to(sue, id, "MH1", [(13, "MH1A"), (10, "MH1B"), (20, "MH2")], kept: 5)
     longer = sue.send(Server.surveys.of_street(id))
     expect pipes_of(sue, id)[..3] == inked and (longer.unseen(), longer.length()) == (unseen, 280.5)
     expect sue.send(Server.runs.list(id))[0].report == report("MH1>MH2", 42, :far_manhole)
 
-    edit_top(sue, id, 3, [(13, "MH1A"), (9, "MH1B"), (20, "MH2")])
+    edit_to(sue, id, "MH1", [(13, "MH1A"), (9, "MH1B"), (20, "MH2")], kept: 5)
     expect pipes_of(sue, id)[..3] == inked
     expect sue.send(Server.surveys.of_street(id)).unseen() == unseen
 
-    edit_top(sue, id, 3, [(42, "MH2")])
+    edit_to(sue, id, "MH1", [(42, "MH2")], kept: 5)
     expect pipes_of(sue, id)[0] == "MH1 to MH2 0.0 1" and correction_count(sue, id) == 5
     expect sue.send(Server.surveys.of_street(id)).unseen() == unseen
   })
@@ -77,15 +60,18 @@ test "an edit can't put another manhole in a run's way, or take out one that a r
   play(() => {
     (sue, id) = sample_street()
     in_the_way = "toward MH2 would have another manhole in its way."
-    expect edit_top(sue, id, 1, [(12, "X"), (30, "MH2")]) fails e and e.message.contains(in_the_way)
+    expect edit_to(sue, id, "MH1", [(12, "X"), (30, "MH2")], kept: 5) fails e
+      and e.message.contains(in_the_way)
     sue.send(Server.manholes.put_in(id, pipe("MH1>MH2", 42), 0, "MH1A", 12, "MH1"))
-    expect edit_top(sue, id, 2, [(12, "X"), (30, "MH2")]) fails e and e.message.contains(in_the_way)
+    expect edit_to(sue, id, "MH1", [(12, "X"), (30, "MH2")], kept: 5) fails e
+      and e.message.contains(in_the_way)
 
     run_id = logged(sue, id, report(each("MH1>MH1A", "MH1A>MH2"), 0), version: 1)
-    expect edit_top(sue, id, 2, [(42, "MH2")]) fails e and e.message.contains("would no longer fit")
+    expect edit_to(sue, id, "MH1", [(42, "MH2")], kept: 5) fails e
+      and e.message.contains("would no longer fit")
     expect correction_count(sue, id) == 1
     _ = sue.send(Server.runs.withdraw(id, run_id))
-    edit_top(sue, id, 2, [(42, "MH2")])
+    edit_to(sue, id, "MH1", [(42, "MH2")], kept: 5)
   })
 }
 
@@ -94,7 +80,7 @@ test "only a supervisor puts in a manhole, strictly inside a pipe and with a nam
     (sue, id) = sample_street()
     third = pipe("MH3>MH4", 64)
     putting = Server.manholes.put_in(id, third, 0, "X", 63.9, "MH3")
-    expect joined("ann").send(putting) fails e and e.kind is :forbidden
+    expect invited("ann").send(putting) fails e and e.kind is :forbidden
     expect anonymous().send(putting) fails e and e.kind is :signed_out
     for distance in [Meters(0), 64, 64.1, -1, -900_000_000_000_000_000] {
       expect sue.send(
@@ -128,7 +114,7 @@ test "a manhole can make a street's fiftieth pipe, and no more" {
 
 test "runs stay with their manholes, even if those swap names" {
   play(() => {
-    (id, ann, admin) = (add_mill_lane(), joined("ann"), signed_in("admin"))
+    (id, ann, admin) = (add_mill_lane(), invited("ann"), signed_in("admin"))
     _ = logged(ann, id, report("A>B", 10))
     for (manhole, version, name) in [("A", 0, " X "), ("C", 0, "A"), ("X", 1, "C")] {
       expect admin.send(Server.manholes.rename(id, manhole, version, name))
@@ -143,7 +129,7 @@ test "runs stay with their manholes, even if those swap names" {
 
 test "an edit goes by today's names, and a name that it brings back is another manhole" {
   play(() => {
-    (id, ann, admin) = (add_mill_lane(), joined("ann"), signed_in("admin"))
+    (id, ann, admin) = (add_mill_lane(), invited("ann"), signed_in("admin"))
     _ = logged(ann, id, report("C>D", 10))
     _ = admin.send(Server.manholes.rename(id, "D", 0, "X"))
     before = admin.send(Server.streets.plan_of(id))
@@ -162,7 +148,7 @@ test "only a supervisor renames a manhole, to a name of its own, and the same na
   play(() => {
     (sue, id) = sample_street()
     renaming = Server.manholes.rename(id, "MH3", 0, "X")
-    expect joined("ann").send(renaming) fails e and e.kind is :forbidden
+    expect invited("ann").send(renaming) fails e and e.kind is :forbidden
     expect anonymous().send(renaming) fails e and e.kind is :signed_out
     for taken in ["mh4", " MH1"] {
       expect sue.send(Server.manholes.rename(id, "MH3", 0, taken)) fails e
@@ -244,8 +230,8 @@ test "a run or a manhole for a pipe that has changed is refused, and one for ano
 
 test "if a run is logged just as its pipe is split twice, it's kept whole or refused" {
   play(() => {
-    (id, ann) = (add_mill_lane(), joined("ann"))
-    (admin, (sue, _)) = (signed_in("admin"), invited("sue", :supervisor))
+    (id, ann) = (add_mill_lane(), invited("ann"))
+    (admin, sue) = (signed_in("admin"), invited("sue", :supervisor))
     statuses = simulate(only: [], () => tasks.map_index(3, i => match i {
       0 => ann.post_call(Server.runs.log(id, report("A>B", 25), 0)).status()
       1 => admin.post_call(Server.manholes.put_in(id, pipe("A>B", 40), 0, "X", 30, "A")).status()
@@ -265,7 +251,7 @@ test "if a run is logged just as its pipe is split twice, it's kept whole or ref
 
 test "if two manholes are given one name at the same moment, just one gets it" {
   play(() => {
-    (id, admin, (sue, _)) = (add_mill_lane(), signed_in("admin"), invited("sue", :supervisor))
+    (id, admin, sue) = (add_mill_lane(), signed_in("admin"), invited("sue", :supervisor))
     statuses = simulate(only: [], () => tasks.map_index(2, i => if i == 0 {
       admin.post_call(Server.manholes.rename(id, "D", 0, "x")).status()
     } else {
@@ -293,20 +279,7 @@ test "a manhole is put in once, even if the server crashes or its disk fails" {
 
 // ## The summary and the log
 
-pub fn texts_in_pipe(tab: BrowserTab, number: Int, selector: Str) -> List<Text> {
-  tab.texts(css("#pipe-{number} {selector}"))
-}
-
-pub const red = ".annotation:not(.is-minor)"
-pub const gray = ".annotation.is-minor"
-
 fn listed_runs(tab: BrowserTab) -> List<Text> { tab.texts(css("tbody .card-top")) }
-
-pub fn downloaded(tab: BrowserTab) -> List<Text> {
-  tab.click("Download")
-  file = copy tab.downloads().last() else panic("it was just downloaded")
-  file.text().replace(`"`, "").lines()[1..].map(line => Text(line))
-}
 
 test "a run that went beyond a new manhole is in both pipes, and in the log once" with test_tabs {
   play(() => {
@@ -413,13 +386,6 @@ test "a withdrawn run whose manhole was taken out isn't given to another of that
   })
 }
 
-// Edits a street to have these manholes, with the length of the pipe that leads to each.
-fn edit_to(sue: TestClient, id: Str, top_manhole: Str, below: [(Length, Text)]) {
-  before = sue.send(Server.streets.plan_of(id))
-  legs = List.filled_by(below.size, i => Leg { id: i, length: below[i].0, manhole: below[i].1 })
-  _ = sue.send(Server.streets.correct(id, Edit.of(before, Plan { ..before, top_manhole, legs })))
-}
-
 fn add_short_street(sue: TestClient) -> Text {
   legs: List<Leg> = [
     Leg { id: 0, length: 40, manhole: "B" },
@@ -432,7 +398,7 @@ test "nor is a run given to a manhole that a later edit adds with that name, eve
     with test_tabs {
   (is_struck, is_in_its_place) = (each(true, false), each(false, true))
   play(() => {
-    ((sue, _), ann) = (invited("sue", :supervisor), joined("ann"))
+    (sue, ann) = (invited("sue", :supervisor), invited("ann"))
     id = add_short_street(sue)
     run_id = logged(ann, id, report("B>C", 12, :collapse))
     expect if is_struck {
@@ -472,7 +438,7 @@ type Learning = at_once | by_sending | by_reloading
 test "a crew whose pipe is split chooses again, and keeps the rest of the form" with test_tabs {
   learning = Learning.all[each(0..Learning.all.size)]
   play(() => {
-    ((sue, id), ann) = (sample_street(), joined("ann"))
+    ((sue, id), ann) = (sample_street(), invited("ann"))
     tab = ann.open_tab("/streets/{id}/new-run")
     fill_in(tab, "MH3 to MH4 (64.0 m)", "MH3, going downstream", "25.0", "Roots")
     tab.type("Note, if any", "Tap root")
@@ -504,7 +470,7 @@ test "a crew that had left the form when its pipe was split is shown what it had
     with test_tabs {
   play(() => {
     (sue, id) = sample_street()
-    tab = joined("ann").open_tab("/streets/{id}/new-run")
+    tab = invited("ann").open_tab("/streets/{id}/new-run")
     fill_in(tab, "MH3 to MH4 (64.0 m)", "MH3, going downstream", "25.0", "Roots")
     tab.type("Note, if any", "Tap root")
     tab.click("Summary")
@@ -560,7 +526,7 @@ fn describe_manhole(tab: BrowserTab, chosen: Str, name: Str, distance: Str, from
 
 test "a supervisor puts in a manhole, open pages follow, and a crew goes in at it" with test_tabs {
   play(() => {
-    ((sue, id), ann) = (sample_street(), joined("ann"))
+    ((sue, id), ann) = (sample_street(), invited("ann"))
     (summary, log) = (ann.open_tab("/"), ann.open_tab("/streets/{id}/runs"))
     expect not summary.is_visible("Manholes")
     office = sue.open_tab("/")
@@ -598,7 +564,7 @@ test "a supervisor puts in a manhole, open pages follow, and a crew goes in at i
 test "each form says at which field it's wrong, and a crew gets neither" with test_tabs {
   play(() => {
     (sue, id) = sample_street()
-    expect joined("ann")
+    expect invited("ann")
       .open_tab("/streets/{id}/manholes")
       .is_visible("Only a supervisor can put in or rename a manhole.")
 
@@ -648,7 +614,7 @@ test "a supervisor whose pipe has been split or corrected has to choose it again
     if is_split {
       sue.send(Server.manholes.put_in(id, pipe("MH3>MH4", 64), 0, "MH3A", 30, "MH3"))
     } else {
-      edit_top(sue, id, 3, [(42, "MH2"), (56.5, "MH3"), (66, "MH4")])
+      edit_to(sue, id, "MH1", [(42, "MH2"), (56.5, "MH3"), (66, "MH4")], kept: 3)
     }
 
     tab.set_network(:ok)
@@ -678,7 +644,7 @@ test "so does one whose manhole's name has gone to another" with test_tabs {
 test "and so does one whose manhole was taken out, though an edit brought its name back"
     with test_tabs {
   play(() => {
-    ((sue, _), admin) = (invited("sue", :supervisor), signed_in("admin"))
+    (sue, admin) = (invited("sue", :supervisor), signed_in("admin"))
     id = add_short_street(sue)
     tab = sue.open_tab("/streets/{id}/manholes")
     tab.type("Manhole to rename", "C")

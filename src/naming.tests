@@ -3,12 +3,12 @@ import test_tabs { css }
 import server/scenarios { TestClient }
 import ../share/plan { Leg, Plan, mill_lane }
 import ../share/run { Report, report }
-import ./account { signed_in }
+import ./helpers { add_mill_lane, logged, pipe, sample_street, signed_in }
 import ./main { play }
-import ./manholes { pipe, sample_street }
+import ./manholes
 import ./people
-import ./runs { logged }
-import ./streets { add_mill_lane }
+import ./runs
+import ./streets
 import ./surveys
 import ./corrections
 

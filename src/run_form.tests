@@ -2,11 +2,13 @@
 import test_tabs { BrowserTab, css }
 import server/scenarios { TestClient }
 import ../share/run { Report, report }
-import ./account { joined, sign_in_by_form, signed_in }
+import ./helpers {
+  add_mill_lane, distance_field, fill_in, invited, logged, pipe, sample_street, sign_in_by_form,
+  signed_in,
+}
 import ./main { play }
-import ./manholes { pipe, sample_street }
-import ./runs { distance_field, fill_in, logged }
-import ./streets { add_mill_lane }
+import ./manholes
+import ./runs
 
 with scenarios, test_tabs
 
@@ -40,7 +42,7 @@ fn expect_blank(tab: BrowserTab) {
 
 test "a half-typed run outlasts a look at the summary, and is gone once it's logged" {
   play(() => {
-    ((_, id), ann) = (sample_street(), joined("ann"))
+    ((_, id), ann) = (sample_street(), invited("ann"))
     tab = ann.open_tab("/")
     type_and_leave(tab)
     tab.click(each("Log a run", "Log a run in MH3 to MH4"))
@@ -58,7 +60,7 @@ test "a half-typed run outlasts a look at the summary, and is gone once it's log
 test "if its pipe has been split meanwhile, the distance and note are only quoted" {
   play(() => {
     (sue, id) = sample_street()
-    tab = joined("ann").open_tab("/")
+    tab = invited("ann").open_tab("/")
     type_and_leave(tab)
     sue.send(Server.manholes.put_in(id, pipe("MH3>MH4", 64), 0, "MH3A", 30, "MH3"))
     tab.click("Log a run")
@@ -70,7 +72,7 @@ test "if its pipe has been split meanwhile, the distance and note are only quote
 test "so they are after a link for another pipe" {
   play(() => {
     _ = sample_street()
-    tab = joined("ann").open_tab("/")
+    tab = invited("ann").open_tab("/")
     type_and_leave(tab)
     tab.click("Log a run from MH5")
     expect_only_quoted(tab)
@@ -80,7 +82,7 @@ test "so they are after a link for another pipe" {
 
 test "typing belongs to one account and one street, on one device" {
   play(() => {
-    ((_, id), ann, _) = (sample_street(), joined("ann"), joined("bo"))
+    ((_, id), ann, _) = (sample_street(), invited("ann"), invited("bo"))
     tab = ann.open_tab("/")
     type_and_leave(tab)
     expect_blank(ann.open_tab("/streets/{id}/new-run", browser: "phone"))
@@ -102,7 +104,7 @@ type Mishap = reply_lost | request_lost | left_while_sending
 test "a run that's sent on a bad connection comes back just if it wasn't logged" {
   mishap = Mishap.all[each(0..Mishap.all.size)]
   play(() => {
-    ((_, id), ann) = (sample_street(), joined("ann"))
+    ((_, id), ann) = (sample_street(), invited("ann"))
     tab = ann.open_tab("/")
     type_and_leave(tab)
     tab.click("Log a run")

@@ -5,25 +5,21 @@ import test_tabs { BrowserTab, css }
 import server/scenarios { TestClient, anonymous, kill, start }
 import ../share/plan { Leg, Length }
 import ../share/run { Distance, report }
-import ./account { joined, signed_in }
+import ./helpers {
+  add_mill_lane, column, distance_field, downloaded, fill_in, gray, invited, logged, pipe, red,
+  sample_street, signed_in, style_of, texts_in_pipe,
+}
 import ./main { play }
-import ./manholes { downloaded, gray, pipe, red, sample_street, texts_in_pipe }
-import ./people { invited }
+import ./manholes
 import ./roles { Role }
-import ./streets { add_mill_lane }
-import ./surveys { style_of }
+import ./streets
+import ./surveys
 
 with scenarios
 
-// Logs a run, and returns its id.
-pub fn logged(crew: TestClient, street_id: Str, reported: Report, version: Int = 0) -> Text {
-  crew.send(Server.runs.log(street_id, reported, version))
-  copy (crew.send(Server.runs.list(street_id)).last() else panic("it was just logged")).id
-}
-
 test "every crew reads every run of a street, and a visitor reads none" {
   play(() => {
-    (street, ann, bo) = (add_mill_lane(), joined("ann"), joined("bo"))
+    (street, ann, bo) = (add_mill_lane(), invited("ann"), invited("bo"))
     _ = logged(ann, street, Report { ..report("A>B", 12.5), note: " Fine roots " })
     _ = logged(bo, street, report("B>A", 40, :far_manhole))
     _ = logged(bo, add_mill_lane("Mill Road"), report("A>B", 1))
@@ -39,7 +35,7 @@ test "every crew reads every run of a street, and a visitor reads none" {
 
 test "a run that can't be right is refused with the reason, and the log stays as it was" {
   play(() => {
-    (street, ann) = (add_mill_lane(), joined("ann"))
+    (street, ann) = (add_mill_lane(), invited("ann"))
     _ = logged(ann, street, report("B>C", 10))
     before = ann.send(Server.runs.list(street))
     too_long = "That's longer than the pipe, which is 25.5 m. Nothing was logged."
@@ -68,9 +64,9 @@ test "a run that can't be right is refused with the reason, and the log stays as
 
 test "only the crew that logged a run can withdraw it, and a second time changes nothing" {
   play(() => {
-    (street, ann) = (add_mill_lane(), joined("ann"))
+    (street, ann) = (add_mill_lane(), invited("ann"))
     withdrawal = Server.runs.withdraw(street, logged(ann, street, report("A>B", 5)))
-    for other in [joined("bo"), invited("sue", :supervisor).0, signed_in("admin")] {
+    for other in [invited("bo"), invited("sue", :supervisor), signed_in("admin")] {
       expect other.send(withdrawal) fails e
         and e.message == "Only the crew that logged a run can withdraw it."
     }
@@ -88,11 +84,11 @@ test "only the crew that logged a run can withdraw it, and a second time changes
 test "only a supervisor or an admin strikes out a run, which stays as its crew entered it" {
   (name, role) = each(("sue", Role.supervisor), ("max", Role.admin))
   play(() => {
-    (street, ann, (supervisor, _)) = (add_mill_lane(), joined("ann"), invited(name, role))
+    (street, ann, supervisor) = (add_mill_lane(), invited("ann"), invited(name, role))
     id = logged(ann, street, report("A>B", 5))
     (before, striking) =
       (ann.send(Server.runs.list(street)), Server.runs.strike_out(street, id, " Wrong street "))
-    for crew in [ann, joined("bo")] { expect crew.send(striking) fails e and e.kind is :forbidden }
+    for crew in [ann, invited("bo")] { expect crew.send(striking) fails e and e.kind is :forbidden }
     expect anonymous().send(striking) fails e and e.kind is :signed_out
     expect supervisor.send(Server.runs.strike_out(add_mill_lane("Mill Road"), id, "Why")) fails e
       and e.kind is :not_found
@@ -128,8 +124,8 @@ test "a reason has from 1 to 300 characters, and isn't blank" {
 
 test "if a run is withdrawn and struck out twice at the same moment, just one of those stands" {
   play(() => {
-    (street, ann) = (add_mill_lane(), joined("ann"))
-    (sue, admin) = (invited("sue", :supervisor).0, signed_in("admin"))
+    (street, ann) = (add_mill_lane(), invited("ann"))
+    (sue, admin) = (invited("sue", :supervisor), signed_in("admin"))
     id = logged(ann, street, report("A>B", 5))
     were_first = simulate(only: [], () => tasks.map_index(3, i => match i {
       0 => ann.send(Server.runs.withdraw(street, id))
@@ -152,7 +148,7 @@ test "crews that log at the same moment all get their runs into the log" {
   play(() => {
     simulate(only: [], () => {
       street = add_mill_lane()
-      crews = ["ann", "bo", "cy", "di"].map(name => joined(name))
+      crews = ["ann", "bo", "cy", "di"].map(name => invited(name))
       call = Server.runs.log(street, report("A>B", 7))
       replies = tasks.map_index(crews.size, i => crews[i].post_call(call))
       expect replies.all(reply => reply.status() == 200)
@@ -175,7 +171,7 @@ test "a run is logged once, even if its repeat arrives while it's being saved" {
 
 test "a run is logged once, even if the server crashes or its disk fails" {
   play(() => {
-    (street, ann) = (add_mill_lane(), joined("ann"))
+    (street, ann) = (add_mill_lane(), invited("ann"))
     same_call = ann.with_header("idempotency-key", "first-run")
     _ = simulate(() => same_call.post_call(Server.runs.log(street, report("A>B", 7))))
     same_call.send(Server.runs.log(street, report("A>B", 7)))
@@ -187,26 +183,17 @@ test "a run is logged once, even if the server crashes or its disk fails" {
 
 // ## Logging a run
 
-pub const distance_field = "Distance reached, in meters"
-
-pub fn fill_in(tab: BrowserTab, pipe: Str, start_at: Str, distance: Str, stop: Str) {
-  tab.type("Pipe", pipe)
-  tab.click(start_at)
-  tab.type(distance_field, distance)
-  tab.click(stop)
-}
-
 test "one crew is stopped by roots, and another finishes from the other end" with test_tabs {
   play(() => {
     street = add_mill_lane()
-    ann = joined("ann").open_tab("/")
+    ann = invited("ann").open_tab("/")
     ann.click("Log a run")
     fill_in(ann, "A to B (40.0 m)", "A, going downstream", "12.5", "Roots")
     expect ann.is_visible("This run adds 12.5 m that nobody has seen, and leaves 27.5 m.")
     ann.click("Add to the log")
     expect ann.address() == "/streets/{street}" and ann.is_visible("Your run is in the log.")
 
-    bo = joined("bo").open_tab("/")
+    bo = invited("bo").open_tab("/")
     bo.click("Log a run from B")
     expect bo.is_checked("B, going upstream")
     bo.type(distance_field, "30")
@@ -223,7 +210,7 @@ test "one crew is stopped by roots, and another finishes from the other end" wit
 
 test "the form explains a distance that can't be right, and keeps what was typed" with test_tabs {
   play(() => {
-    (street, ann) = (add_mill_lane(), joined("ann"))
+    (street, ann) = (add_mill_lane(), invited("ann"))
     tab = ann.open_tab("/streets/{street}/new-run")
     fill_in(tab, "B to C (25.5 m)", "C, going upstream", "25.6", "Roots")
     expect tab.is_visible("25.6 m won't fit in a pipe of 25.5 m.")
@@ -240,7 +227,7 @@ test "the form explains a distance that can't be right, and keeps what was typed
 
 test "choosing another pipe asks for the starting manhole again" with test_tabs {
   play(() => {
-    (street, ann) = (add_mill_lane(), joined("ann"))
+    (street, ann) = (add_mill_lane(), invited("ann"))
     tab = ann.open_tab("/streets/{street}/new-run")
     fill_in(tab, "A to B (40.0 m)", "B, going upstream", "5", "Roots")
     tab.type("Pipe", "B to C (25.5 m)")
@@ -253,7 +240,7 @@ test "choosing another pipe asks for the starting manhole again" with test_tabs 
 
 test "a run that got right through is logged once, whatever the network does" with test_tabs {
   play(() => {
-    (street, ann) = (add_mill_lane(), joined("ann"))
+    (street, ann) = (add_mill_lane(), invited("ann"))
     tab = ann.open_tab("/streets/{street}/new-run")
     fill_in(tab, "C to D (60.0 m)", "D, going upstream", "", "Reached far manhole")
     expect tab.attribute(distance_field, "placeholder") == "60.0"
@@ -268,7 +255,7 @@ test "a run that got right through is logged once, whatever the network does" wi
 
 test "a slip onto the far manhole doesn't leave the whole pipe as the distance" with test_tabs {
   play(() => {
-    (street, ann) = (add_mill_lane(), joined("ann"))
+    (street, ann) = (add_mill_lane(), invited("ann"))
     tab = ann.open_tab("/streets/{street}/new-run?pipe=A&from=A")
     tab.click("Reached far manhole")
     tab.click("Roots")
@@ -321,14 +308,10 @@ test "the form logs what the crew last entered, after any three entries" with te
 
 // ## Reading the log
 
-pub fn column(tab: BrowserTab, number: Int) -> List<Text> {
-  tab.texts(css("tbody tr > :nth-child({number})"))
-}
-
 test "the log lists every crew's runs, newest first, and a link narrows it to a pipe"
     with test_tabs {
   play(() => {
-    (street, ann, bo) = (add_mill_lane(), joined("ann"), joined("bo"))
+    (street, ann, bo) = (add_mill_lane(), invited("ann"), invited("bo"))
     tab = ann.open_tab("/streets/{street}/runs")
     expect tab.is_visible("No crew has logged a run here yet.")
     _ = logged(ann, street, Report { ..report("A>B", 12.5), note: "Tap root" })
@@ -354,9 +337,9 @@ test "the log lists every crew's runs, newest first, and a link narrows it to a 
 
 test "a crew is offered only its own runs to withdraw, and is asked first" with test_tabs {
   play(() => {
-    (street, ann) = (add_mill_lane(), joined("ann"))
+    (street, ann) = (add_mill_lane(), invited("ann"))
     _ = logged(ann, street, report("A>B", 12.5))
-    _ = logged(joined("bo"), street, report("A>B", 10))
+    _ = logged(invited("bo"), street, report("A>B", 10))
     tab = ann.open_tab("/streets/{street}/runs")
     expect not tab.is_visible("Withdraw run 2")
     tab.click("Withdraw run 1")
@@ -378,7 +361,7 @@ test "a crew is offered only its own runs to withdraw, and is asked first" with 
 
 test "a download has the runs that are shown, and no note can run as a formula" with test_tabs {
   play(() => {
-    (street, ann) = (add_mill_lane(), joined("ann"))
+    (street, ann) = (add_mill_lane(), invited("ann"))
     _ = logged(ann, street, Report { ..report("B>A", 12.5), note: "=1+1" })
     _ = logged(ann, street, report("C>D", 3, :grease))
     tab = ann.open_tab("/streets/{street}/runs?search=roots")
@@ -395,7 +378,7 @@ test "a download has the runs that are shown, and no note can run as a formula" 
 
 test "a supervisor confirms a strike and gives a reason, which everyone can read" with test_tabs {
   play(() => {
-    (street, ann, (sue, _)) = (add_mill_lane(), joined("ann"), invited("sue", :supervisor))
+    (street, ann, sue) = (add_mill_lane(), invited("ann"), invited("sue", :supervisor))
     _ = ann.send(Server.runs.withdraw(street, logged(ann, street, report("A>B", 3))))
     for reported in [report("A>B", 12.5), report("B>A", 10)] { _ = logged(ann, street, reported) }
     (office, van) = (sue.open_tab("/streets/{street}/runs"), ann.open_tab("/streets/{street}/runs"))
@@ -439,7 +422,7 @@ test "someone whose withdrawal or strike comes second is told that it changed no
   (button, confirmation) =
     each(("Withdraw run 1", "Withdraw it"), ("Strike out run 1", "Strike it out"))
   play(() => {
-    (street, admin, (sue, _)) = (add_mill_lane(), signed_in("admin"), invited("sue", :supervisor))
+    (street, admin, sue) = (add_mill_lane(), signed_in("admin"), invited("sue", :supervisor))
     id = logged(admin, street, report("A>B", 5))
     tab = admin.open_tab("/streets/{street}/runs")
     tab.click(button)
@@ -467,7 +450,7 @@ const without_last_pipe =
 test "a through run that reads short inks the whole pipe, and the log keeps its reading"
     with test_tabs {
   play(() => {
-    ((_, street), ann) = (sample_street(), joined("ann"))
+    ((_, street), ann) = (sample_street(), invited("ann"))
     tab = ann.open_tab("/streets/{street}/new-run")
     fill_in(tab, last_pipe, "MH6, going downstream", "27.2", "Reached far manhole")
     tab.click("Add to the log")
@@ -498,7 +481,7 @@ test "a through run may be 1.0 m short and no more, and a blank is the pipe's le
     with test_tabs {
   (typed, kept) = each(("26.5", Distance(26.5)), ("", Distance(27.5)))
   play(() => {
-    ((_, street), ann) = (sample_street(), joined("ann"))
+    ((_, street), ann) = (sample_street(), invited("ann"))
     tab = ann.open_tab("/streets/{street}/new-run")
     fill_in(tab, last_pipe, "MH7, going upstream", "26.4", "Reached far manhole")
     expect tab.is_visible("26.4 m is too short to reach MH6, which is 27.5 m away.")
@@ -518,7 +501,7 @@ test "a through run may be 1.0 m short and no more, and a blank is the pipe's le
 test "the form shows what a run would add with the stop that's chosen now" with test_tabs {
   play(() => {
     (_, street) = sample_street()
-    tab = joined("ann").open_tab("/streets/{street}/new-run")
+    tab = invited("ann").open_tab("/streets/{street}/new-run")
     stopped = "This run adds 27.2 m that nobody has seen, and leaves 0.3 m."
     fill_in(tab, last_pipe, "MH6, going downstream", "27.2", "Roots")
     expect tab.is_visible(stopped) and tab.texts(css(".preview .gap")) == ["0.3 m"]
@@ -550,7 +533,7 @@ test "a distance that can't be read adds nothing, and only a blank is the pipe's
     with test_tabs {
   play(() => {
     (_, street) = sample_street()
-    tab = joined("ann").open_tab("/streets/{street}/new-run")
+    tab = invited("ann").open_tab("/streets/{street}/new-run")
     for unreadable in ["12.25", "27,2", "abc", "\u{200b}"] {
       fill_in(tab, last_pipe, "MH6, going downstream", unreadable, "Reached far manhole")
       expect tab.texts(css(".preview > p")) == ["27.5 m unseen. No camera has been in yet."]
@@ -601,7 +584,7 @@ test "the preview promises just what sending the run then does" (keys: Keys, is_
 
 test "a through run that reads short passes the earlier blockages" with test_tabs {
   play(() => {
-    ((_, street), ann) = (sample_street(), joined("ann"))
+    ((_, street), ann) = (sample_street(), invited("ann"))
     _ = logged(ann, street, report("MH4>MH3", 63.4, :far_manhole))
     tab = ann.open_tab("/")
     expect texts_in_pipe(tab, 3, "{gray} b") == ["Roots", "Collapse"]
@@ -626,7 +609,7 @@ test "a through run can't read 0 m, even in a pipe of under 1.0 m" with test_tab
 
 test "an edit may make a pipe up to 1.0 m longer than a through run reads, and never shorter" {
   play(() => {
-    ((sue, street), ann) = (sample_street(), joined("ann"))
+    ((sue, street), ann) = (sample_street(), invited("ann"))
     through = report("MH6>MH7", 27.2, :far_manhole)
     _ = logged(ann, street, through)
     edits: List<(Length, Bool)> = [(28.2, true), (28.3, false), (27.2, true), (27.1, false)]
@@ -647,7 +630,7 @@ test "an edit may make a pipe up to 1.0 m longer than a through run reads, and n
 
 test "a through run is in both pipes if a manhole goes in beyond its reading" with test_tabs {
   play(() => {
-    ((sue, street), ann) = (sample_street(), joined("ann"))
+    ((sue, street), ann) = (sample_street(), invited("ann"))
     _ = logged(ann, street, report("MH6>MH7", 27.2, :far_manhole))
     sue.send(Server.manholes.put_in(street, pipe("MH6>MH7", 27.5), 0, "X", each(27.2, 27.4), "MH6"))
     tab = ann.open_tab("/")

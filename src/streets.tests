@@ -3,29 +3,23 @@ import test_tabs { css }
 import server/scenarios { anonymous }
 import ../share/plan { Length, mill_lane }
 import ../share/run { report }
-import ./account { joined, signed_in }
+import ./helpers { add_mill_lane, invited, logged, signed_in, with_first_length }
 import ./main { play }
-import ./people { invited }
-import ./runs { logged }
+import ./runs
 import ./surveys
 
 with scenarios
 
-// Has the admin add a street with Mill Lane's pipes, and returns its id.
-pub fn add_mill_lane(name: Str = "Mill Lane") -> Text {
-  signed_in("admin").send(Server.streets.add(Plan { ..mill_lane(), name }))
-}
-
 test "a new server has no streets, and a visitor can't ask" with test_tabs {
   play(() => {
-    expect joined("ann").open_tab("/streets").is_visible("There are no streets yet.")
+    expect invited("ann").open_tab("/streets").is_visible("There are no streets yet.")
     expect anonymous().send(Server.surveys.list()) fails e and e.kind is :signed_out
   })
 }
 
 test "a supervisor describes a street, and is told which manhole's name is taken" with test_tabs {
   play(() => {
-    (sue, _) = invited("sue", :supervisor)
+    sue = invited("sue", :supervisor)
     tab = sue.open_tab("/")
     tab.click("Add a street")
     tab.type("Street name", " Mill Lane ")
@@ -120,7 +114,7 @@ test "a street needs a name that no other street has" {
 
 test "a crew can't add, correct or delete a street, with the page or without it" with test_tabs {
   play(() => {
-    ann = joined("ann")
+    ann = invited("ann")
     expect not ann.open_tab("/").is_visible("Add a street")
     expect ann.open_tab("/new-street").is_visible("Only a supervisor can add a street.")
     expect ann.send(Server.streets.add(mill_lane())) fails e and e.kind is :forbidden
@@ -136,7 +130,7 @@ test "a crew can't add, correct or delete a street, with the page or without it"
 
 test "a supervisor loads the sample street, once, and a crew can't" with test_tabs {
   play(() => {
-    (ann, admin) = (joined("ann"), signed_in("admin"))
+    (ann, admin) = (invited("ann"), signed_in("admin"))
     expect not ann.open_tab("/").is_visible("Load the sample street")
     expect ann.send(Server.streets.load_sample()) fails e and e.kind is :forbidden
 
@@ -151,16 +145,9 @@ test "a supervisor loads the sample street, once, and a crew can't" with test_ta
   })
 }
 
-// Mill Lane, with another length for the pipe from A to B.
-pub fn with_first_length(length: Length) -> Plan {
-  var changed = mill_lane()
-  changed.legs[0].length = length
-  changed
-}
-
 test "a pipe can't be made shorter than a run, and making it longer can open a gap" with test_tabs {
   play(() => {
-    (id, ann) = (add_mill_lane(), joined("ann"))
+    (id, ann) = (add_mill_lane(), invited("ann"))
     _ = logged(ann, id, report("A>B", 10))
     _ = logged(ann, id, report("B>A", 30))
     tab = signed_in("admin").open_tab("/")
@@ -199,7 +186,7 @@ test "a street can be renamed, but not to another's name, and keeps its runs" {
 
 test "a withdrawn run doesn't hold its pipe in place, and can still be read" with test_tabs {
   play(() => {
-    (id, ann, admin) = (add_mill_lane(), joined("ann"), signed_in("admin"))
+    (id, ann, admin) = (add_mill_lane(), invited("ann"), signed_in("admin"))
     run_id = logged(ann, id, report("A>B", 10))
     renaming =
       Server.streets.correct(id, Edit.of(mill_lane(), Plan { ..mill_lane(), top_manhole: "Z" }))
@@ -212,7 +199,7 @@ test "a withdrawn run doesn't hold its pipe in place, and can still be read" wit
 
 test "a supervisor whose screen is behind can't undo another's correction, or delete the street" {
   play(() => {
-    (id, admin, (sue, _)) = (add_mill_lane(), signed_in("admin"), invited("sue", :supervisor))
+    (id, admin, sue) = (add_mill_lane(), signed_in("admin"), invited("sue", :supervisor))
     _ = admin.send(Server.streets.correct(id, Edit.of(mill_lane(), with_first_length(41))))
     expect sue.send(Server.streets.correct(id, Edit.of(mill_lane(), with_first_length(39)))) fails _
     expect sue.send(Server.streets.delete(id, Seen.of(mill_lane()))) fails e
@@ -224,7 +211,7 @@ test "a supervisor whose screen is behind can't undo another's correction, or de
 test "if a pipe is shortened just as a long run is logged, exactly one of them is saved" {
   play(() => {
     simulate(only: [], () => {
-      (id, ann, admin) = (add_mill_lane(), joined("ann"), signed_in("admin"))
+      (id, ann, admin) = (add_mill_lane(), invited("ann"), signed_in("admin"))
       logging = Server.runs.log(id, report("A>B", 35))
       shortening = Server.streets.correct(id, Edit.of(mill_lane(), with_first_length(30)))
       replies = tasks.map_index(2, i => if i == 0 {
@@ -241,7 +228,7 @@ test "if a pipe is shortened just as a long run is logged, exactly one of them i
 
 test "if a street is deleted just as a crew logs a run in it, exactly one of them is saved" {
   play(() => {
-    (id, ann, admin) = (add_mill_lane(), joined("ann"), signed_in("admin"))
+    (id, ann, admin) = (add_mill_lane(), invited("ann"), signed_in("admin"))
     logging = Server.runs.log(id, report("A>B", 35))
     deleting = Server.streets.delete(id, Seen.of(mill_lane()))
     statuses = simulate(only: [], () => tasks.map_index(2, i => if i == 0 {
@@ -258,7 +245,7 @@ test "if a street is deleted just as a crew logs a run in it, exactly one of the
 
 test "a run that's struck out keeps its street only if it's another crew's" {
   play(() => {
-    (admin, (sue, _)) = (signed_in("admin"), invited("sue", :supervisor))
+    (admin, sue) = (signed_in("admin"), invited("sue", :supervisor))
     id = add_mill_lane()
     expect sue.send(
       Server.runs.strike_out(id, logged(admin, id, report("A>B", 10)), "Wrong street")
@@ -271,7 +258,7 @@ test "a run that's struck out keeps its street only if it's another crew's" {
 
 test "a street goes with the supervisor's own runs, but never with another crew's" with test_tabs {
   play(() => {
-    (id, ann, admin) = (add_mill_lane(), joined("ann"), signed_in("admin"))
+    (id, ann, admin) = (add_mill_lane(), invited("ann"), signed_in("admin"))
     _ = ann.send(Server.runs.withdraw(id, logged(ann, id, report("A>B", 10))))
     expect admin.send(Server.streets.delete(id, Seen.of(mill_lane()))) fails e
       and e.message == "Another crew has logged a run in Mill Lane, so it has to stay."

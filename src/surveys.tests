@@ -3,17 +3,17 @@ import test_tabs { BrowserTab, css, role }
 import server/scenarios { becomes_true }
 import ../share/plan { Meters, Plan, mill_lane }
 import ../share/run { Report, Stop, report }
-import ./account { joined, signed_in }
+import ./helpers { add_mill_lane, invited, logged, signed_in, style_of }
 import ./main { play }
-import ./runs { logged }
-import ./streets { add_mill_lane }
+import ./runs
+import ./streets
 
 with scenarios, test_tabs
 
 test "an open summary follows other crews' runs, and their withdrawals" {
   play(() => {
-    (street, ann, bo) = (add_mill_lane(), joined("ann"), joined("bo"))
-    tab = joined("cy").open_tab("/streets/{street}")
+    (street, ann, bo) = (add_mill_lane(), invited("ann"), invited("bo"))
+    tab = invited("cy").open_tab("/streets/{street}")
     _ = logged(ann, street, report("C>D", 35))
     second_try = logged(bo, street, report("D>C", 30))
     _ = logged(bo, street, report("B>A", 4))
@@ -29,7 +29,7 @@ test "an open summary follows other crews' runs, and their withdrawals" {
 
 test "the front page leads with the newest street, and counts only that street's runs" {
   play(() => {
-    ann = joined("ann")
+    ann = invited("ann")
     tab = ann.open_tab("/")
     expect tab.is_visible("There are no streets yet")
     _ = logged(ann, add_mill_lane(), report("A>B", 35))
@@ -43,14 +43,9 @@ test "the front page leads with the newest street, and counts only that street's
   })
 }
 
-// The style of the one element that matches, without its spaces.
-pub fn style_of(tab: BrowserTab, selector: Str) -> Text {
-  (tab.attribute(css(selector), "style") else "").replace(" ", "")
-}
-
 test "each pipe is inked where it was seen, and pale where it wasn't" {
   play(() => {
-    (street, ann) = (add_mill_lane(), joined("ann"))
+    (street, ann) = (add_mill_lane(), invited("ann"))
     for reported in [report("A>B", 10), report("B>A", 4), report("C>D", 36), report("D>C", 30)] {
       _ = logged(ann, street, reported)
     }
@@ -84,7 +79,7 @@ test "each pipe is inked where it was seen, and pale where it wasn't" {
 
 test "the whole street is inked at the right ends, and its longest gap is labeled" {
   play(() => {
-    (street, ann) = (add_mill_lane(), joined("ann"))
+    (street, ann) = (add_mill_lane(), invited("ann"))
     for reported in [report("A>B", 30), report("C>B", 5.1), report("C>D", 6), report("D>C", 15)] {
       _ = logged(ann, street, reported)
     }
@@ -109,7 +104,7 @@ test "each pipe in the strip links to its row" {
   play(() => {
     street = add_mill_lane()
     path = each("/", "/streets/{street}")
-    tab = joined("ann").open_tab(path)
+    tab = invited("ann").open_tab(path)
     tab.click("Go to B to C")
     expect tab.address() == "{path}#pipe-2" and tab.texts(css("#pipe-2 h3")) == ["B to C 25.5 m"]
   })
@@ -117,7 +112,7 @@ test "each pipe in the strip links to its row" {
 
 test "a blockage is drawn in the same place, whichever end it was measured from" {
   play(() => {
-    (street, ann) = (add_mill_lane(), joined("ann"))
+    (street, ann) = (add_mill_lane(), invited("ann"))
     (route, distance, words) = each(("A>B", 300, "30.0 m from A"), ("B>A", 100, "10.0 m from B"))
     _ = logged(ann, street, report(route, Meters.units(distance)))
 
@@ -129,7 +124,7 @@ test "a blockage is drawn in the same place, whichever end it was measured from"
 
 test "an annotation says what the crews found, and whether a later run got past" {
   play(() => {
-    (street, ann) = (add_mill_lane(), joined("ann"))
+    (street, ann) = (add_mill_lane(), invited("ann"))
     _ = logged(ann, street, report("A>B", 4, :grease))
     _ = logged(ann, street, Report { ..report("A>B", 12.5), note: "Tap root" })
     _ = logged(ann, street, report("B>A", 27.5))
@@ -148,7 +143,7 @@ test "an annotation says what the crews found, and whether a later run got past"
 
 test "two different obstructions at one spot each have an annotation, which turns gray by itself" {
   play(() => {
-    (street, ann) = (add_mill_lane(), joined("ann"))
+    (street, ann) = (add_mill_lane(), invited("ann"))
     gas_main = Report { ..report("A>B", 15, :other), note: "gas main" }
     _ = logged(ann, street, gas_main)
     _ = logged(ann, street, Report { ..report("B>A", 25, :other), note: "brick" })
@@ -175,7 +170,7 @@ test "two different obstructions at one spot each have an annotation, which turn
 
 test "each kind of stop has its own words, and only trouble with the cable starts out gray" {
   play(() => {
-    (street, ann) = (add_mill_lane(), joined("ann"))
+    (street, ann) = (add_mill_lane(), invited("ann"))
 
     // Each run is shorter than the one before, so none gets past another's stop.
     for position, stop in Stop.all.filter(it => it is not :far_manhole) {
@@ -201,7 +196,7 @@ test "each kind of stop has its own words, and only trouble with the cable start
 
 test "a run of 0 m inks nothing, and has a pin at its own manhole" {
   play(() => {
-    (street, ann) = (add_mill_lane(), joined("ann"))
+    (street, ann) = (add_mill_lane(), invited("ann"))
     for route in ["A>B", "B>A"] { _ = logged(ann, street, report(route, 0)) }
 
     tab = ann.open_tab("/")
@@ -214,7 +209,7 @@ test "a run of 0 m inks nothing, and has a pin at its own manhole" {
 
 test "the list of streets puts the one with the most unseen first" {
   play(() => {
-    (lane, road, ann) = (add_mill_lane(), add_mill_lane("Mill Road"), joined("ann"))
+    (lane, road, ann) = (add_mill_lane(), add_mill_lane("Mill Road"), invited("ann"))
     _ = logged(ann, lane, report("A>B", 5))
     _ = logged(ann, road, report("D>C", 30))
     _ = logged(ann, road, report("D>C", 20))
@@ -233,7 +228,7 @@ test "the list of streets puts the one with the most unseen first" {
 
 test "the summary's links work whatever a manhole is called" {
   play(() => {
-    (ann, odd_name) = (joined("ann"), "No. 4&5, 50%")
+    (ann, odd_name) = (invited("ann"), "No. 4&5, 50%")
     street =
       signed_in("admin").send(Server.streets.add(Plan { ..mill_lane(), top_manhole: odd_name }))
     _ = logged(ann, street, report("B>{odd_name}", 5))

@@ -6,13 +6,12 @@ import server/scenarios { TestClient, kill, start }
 import ../share/course { Span }
 import ../share/plan { Leg, Meters, Plan }
 import ../share/run { Report, report }
-import ./account { joined, signed_in }
 import ./corrections
+import ./helpers { account_id, invited, logged, signed_in, style_of }
 import ./main { play }
 import ./manholes
-import ./people { invited }
-import ./surveys { style_of }
-import ./runs { ListedRun, logged }
+import ./people
+import ./runs { ListedRun }
 import ./streets
 
 with scenarios, test_tabs
@@ -282,7 +281,7 @@ fn Model.span_of(self, run: ModelRun) -> Span? {
 fn play_steps(steps: [Step]) {
   play(() => {
     var model = Model {}
-    (admin, crews) = (signed_in("admin"), [joined("ann"), joined("bo")])
+    (admin, crews) = (signed_in("admin"), [invited("ann"), invited("bo")])
     street = admin.send(Server.streets.add(model.plan()))
     tab = admin.open_tab("/")
     for step in steps {
@@ -393,8 +392,8 @@ fn entries(reader: TestClient, street: Str) -> List<ListedRun> {
 
 test "a wrong run holds up a correction until a supervisor strikes it out, and both leave a trace" {
   play(() => {
-    ((ann, ann_id), bo) = (invited("ann"), joined("bo"))
-    ((sue, _), admin) = (invited("sue", :supervisor), signed_in("admin"))
+    (ann, bo, ann_id) = (invited("ann"), invited("bo"), account_id("ann"))
+    (sue, admin) = (invited("sue", :supervisor), signed_in("admin"))
     street = sue.send(Server.streets.load_sample())
     (summary, log) = (bo.open_tab("/"), bo.open_tab("/streets/{street}/runs"))
     id = logged(ann, street, report("MH3>MH4", 64, :far_manhole))
