@@ -10,6 +10,7 @@ import server/scenarios {
 import ../share/plan { Leg, Length, Pipe, Plan, mill_lane }
 import ../share/run { Report }
 import ./account
+import ./manholes
 import ./people
 import ./reset
 import ./roles { Role }
@@ -71,6 +72,13 @@ pub fn sample_street() -> (TestClient, Text) {
   (copy sue, sue.send(Server.streets.load_sample()))
 }
 
+// The sample's last pipe is 27.5 m long, and no camera has been in it.
+pub const last_pipe = "MH6 to MH7 (27.5 m)"
+
+// The sample's headline once that pipe has been seen.
+pub const without_last_pipe =
+  "57.5 m of Tanners Row remains unseen, with the longest gap between MH3 and MH4"
+
 // Builds a pipe from a route such as "A>B", where A is its upper manhole.
 pub fn pipe(route: Str, length: Length) -> Pipe {
   (upper, some(lower)) = route.cut('>') else panic("a route has a >")
@@ -93,6 +101,36 @@ pub fn edit_to(
   _ = supervisor.send(Server.streets.correct(id, Edit.of(before, after)))
 }
 
+// What may happen to Mill Lane after someone has chosen its pipe from B to C.
+pub type Meanwhile =
+  | split
+  | split_and_joined
+  | upper_renamed
+  | lower_renamed_and_back
+  | names_swapped
+
+pub fn Meanwhile.happen(self, admin: TestClient, id: Str) {
+  if self is :split | :split_and_joined {
+    admin.send(Server.manholes.put_in(id, pipe("B>C", 25.5), 0, "X", 20, "B"))
+  }
+
+  if self is :split_and_joined {
+    split = admin.send(Server.streets.plan_of(id))
+    _ = admin.send(Server.streets.correct(id, Edit.of(split, mill_lane())))
+  }
+
+  renamings: List<(Text, Int, Text)> = match self {
+    :upper_renamed => [("B", 0, "X")]
+    :lower_renamed_and_back => [("C", 0, "X"), ("X", 1, "C")]
+    :names_swapped => [("C", 0, "X"), ("A", 0, "C")]
+    else => []
+  }
+
+  for (manhole, version, name) in renamings {
+    expect admin.send(Server.manholes.rename(id, manhole, version, name))
+  }
+}
+
 // Logs a run, and returns its id.
 pub fn logged(crew: TestClient, street_id: Str, reported: Report, version: Int = 0) -> Text {
   crew.send(Server.runs.log(street_id, reported, version))
@@ -102,6 +140,7 @@ pub fn logged(crew: TestClient, street_id: Str, reported: Report, version: Int =
 // ## The page
 
 pub const distance_field = "Distance reached, in meters"
+pub const choose_again = "That pipe has changed since you chose it. Choose the pipe again."
 
 pub fn fill_in(tab: BrowserTab, pipe: Str, start_at: Str, distance: Str, stop: Str) {
   tab.type("Pipe", pipe)

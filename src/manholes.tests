@@ -4,12 +4,12 @@ import tasks
 import test_tabs { BrowserTab, css }
 import extra/data_table { Query }
 import server/scenarios { TestClient, anonymous, becomes_true, kill, start }
-import ../share/plan { Leg, Length, Pipe, Plan, mill_lane }
-import ../share/run { Report, report }
+import ../share/plan { Leg, Plan, mill_lane }
+import ../share/run { report }
 import ./corrections
 import ./helpers {
-  add_mill_lane, column, distance_field, downloaded, edit_to, fill_in, gray, invited, logged, pipe,
-  red, sample_street, signed_in, texts_in_pipe,
+  Meanwhile, add_mill_lane, choose_again, column, distance_field, downloaded, edit_to, fill_in,
+  gray, invited, logged, pipe, red, sample_street, signed_in, texts_in_pipe, without_last_pipe,
 }
 import ./main { play }
 import ./runs
@@ -181,31 +181,6 @@ test "a manhole isn't renamed if it has been renamed since it was chosen, but it
   })
 }
 
-// What may happen to Mill Lane after someone has chosen its pipe from B to C.
-type Meanwhile = split | split_and_joined | upper_renamed | lower_renamed_and_back | names_swapped
-
-fn Meanwhile.happen(self, admin: TestClient, id: Str) {
-  if self is :split | :split_and_joined {
-    admin.send(Server.manholes.put_in(id, pipe("B>C", 25.5), 0, "X", 20, "B"))
-  }
-
-  if self is :split_and_joined {
-    split = admin.send(Server.streets.plan_of(id))
-    _ = admin.send(Server.streets.correct(id, Edit.of(split, mill_lane())))
-  }
-
-  renamings: List<(Text, Int, Text)> = match self {
-    :upper_renamed => [("B", 0, "X")]
-    :lower_renamed_and_back => [("C", 0, "X"), ("X", 1, "C")]
-    :names_swapped => [("C", 0, "X"), ("A", 0, "C")]
-    else => []
-  }
-
-  for (manhole, version, name) in renamings {
-    expect admin.send(Server.manholes.rename(id, manhole, version, name))
-  }
-}
-
 test "a run or a manhole for a pipe that has changed is refused, and one for another pipe isn't" {
   meanwhile = Meanwhile.all[each(0..Meanwhile.all.size)]
   play(() => {
@@ -321,6 +296,20 @@ test "a run that went beyond a new manhole is in both pipes, and in the log once
   })
 }
 
+test "a through run is in both pipes if a manhole goes in beyond its reading" with test_tabs {
+  play(() => {
+    ((sue, street), ann) = (sample_street(), invited("ann"))
+    _ = logged(ann, street, report("MH6>MH7", 27.2, :far_manhole))
+    sue.send(Server.manholes.put_in(street, pipe("MH6>MH7", 27.5), 0, "X", each(27.2, 27.4), "MH6"))
+    tab = ann.open_tab("/")
+    expect tab.texts(css("h1")) == [without_last_pipe]
+    expect texts_in_pipe(tab, 7, ".verdict") == ["Seen right through from X."]
+    tab.click("1 run in X to MH7")
+    expect column(tab, 2)[0] == "MH6 to X X to MH7" and column(tab, 4)[0] == "27.2 m"
+    expect tab.count(css(`tbody .ink[style*="width: 100%"]`)) == 2
+  })
+}
+
 test "runs that stopped right at a new manhole each stay in the pipe that they came along"
     with test_tabs {
   play(() => {
@@ -426,89 +415,6 @@ test "nor is a run given to a manhole that a later edit adds with that name, eve
       tab.visit("/streets/{id}/runs?filter={Query {}.with_filter("pipe", name, true).filter}")
       expect listed_runs(tab).size == if name.ends_with("(taken out)") { 1 } else { 0 }
     }
-  })
-}
-
-// ## The run form
-
-const choose_again = "That pipe has changed since you chose it. Choose the pipe again."
-
-type Learning = at_once | by_sending | by_reloading
-
-test "a crew whose pipe is split chooses again, and keeps the rest of the form" with test_tabs {
-  learning = Learning.all[each(0..Learning.all.size)]
-  play(() => {
-    ((sue, id), ann) = (sample_street(), invited("ann"))
-    tab = ann.open_tab("/streets/{id}/new-run")
-    fill_in(tab, "MH3 to MH4 (64.0 m)", "MH3, going downstream", "25.0", "Roots")
-    tab.type("Note, if any", "Tap root")
-    if learning is :by_sending {
-      tab.set_network(:late_request(5s))
-      tab.click("Add to the log")
-    }
-
-    sue.send(Server.manholes.put_in(id, pipe("MH3>MH4", 64), 0, "MH3A", 30, "MH3"))
-    tab.set_network(:ok)
-    scenarios.wait(10s)
-    if learning is :by_reloading { tab.reload() }
-    expect tab.texts(css("form .alert")) == [choose_again] and tab.value("Pipe") == ""
-    tab.click("Add to the log")
-    expect ann.send(Server.runs.list(id)).size == 9
-    expect tab.value(distance_field) == "25.0" and tab.is_checked("Roots")
-    expect tab.value("Note, if any") == "Tap root"
-
-    tab.type("Pipe", "MH3 to MH3A (30.0 m)")
-    expect tab.count(css("form .alert, .field-error")) == 0
-    tab.click("MH3, going downstream")
-    tab.click("Add to the log")
-    expect ann.send(Server.runs.list(id))[9..].map(it => copy it.report)
-      == [Report { ..report("MH3>MH3A", 25), note: "Tap root" }]
-  })
-}
-
-test "a crew that had left the form when its pipe was split is shown what it had typed"
-    with test_tabs {
-  play(() => {
-    (sue, id) = sample_street()
-    tab = invited("ann").open_tab("/streets/{id}/new-run")
-    fill_in(tab, "MH3 to MH4 (64.0 m)", "MH3, going downstream", "25.0", "Roots")
-    tab.type("Note, if any", "Tap root")
-    tab.click("Summary")
-    sue.send(Server.manholes.put_in(id, pipe("MH3>MH4", 64), 0, "MH3A", 30, "MH3"))
-    scenarios.wait(2s)
-    tab.back()
-    expect tab.is_visible(choose_again) and tab.value("Pipe") == "" and tab.is_checked("Roots")
-    expect tab.screen().contains("You had typed: “25.0 Tap root”")
-  })
-}
-
-test "the run form never turns a chosen pipe into another, however it was chosen" with test_tabs {
-  meanwhile = Meanwhile.all[each(0..Meanwhile.all.size)]
-  play(() => {
-    (id, admin) = (add_mill_lane(), signed_in("admin"))
-    tab = admin.open_tab("/")
-    if each(true, false) {
-      tab.click("Log a run in B to C")
-    } else {
-      tab.visit("/streets/{id}/new-run?pipe=B")
-    }
-
-    expect tab.texts(css(".preview h2")) == ["B to C"]
-    meanwhile.happen(admin, id)
-    scenarios.wait(2s)
-    expect tab.is_visible(choose_again) and tab.value("Pipe") == ""
-  })
-}
-
-test "nor does a pipe grow under a crew when an edit takes out its far manhole" with test_tabs {
-  play(() => {
-    (id, admin) = (add_mill_lane(), signed_in("admin"))
-    admin.send(Server.manholes.put_in(id, pipe("B>C", 25.5), 0, "X", 20, "B"))
-    tab = admin.open_tab("/streets/{id}/new-run")
-    fill_in(tab, "B to X (20.0 m)", "B, going downstream", "", "Reached far manhole")
-    split = admin.send(Server.streets.plan_of(id))
-    _ = admin.send(Server.streets.correct(id, Edit.of(split, mill_lane())))
-    expect becomes_true(2s, () => tab.is_visible(choose_again))
   })
 }
 

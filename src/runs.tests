@@ -1,16 +1,15 @@
 // The first of these call the server directly, as anyone could. The rest use the page.
 import calls { Edit }
 import tasks
-import test_tabs { BrowserTab, css }
-import server/scenarios { TestClient, anonymous, kill, start }
+import test_tabs { css }
+import server/scenarios { anonymous, kill, start }
 import ../share/plan { Leg, Length }
-import ../share/run { Distance, report }
+import ../share/run { report }
 import ./helpers {
-  add_mill_lane, column, distance_field, downloaded, fill_in, gray, invited, logged, pipe, red,
-  sample_street, signed_in, style_of, texts_in_pipe,
+  add_mill_lane, column, downloaded, fill_in, gray, invited, last_pipe, logged, red, sample_street,
+  signed_in, style_of, texts_in_pipe, without_last_pipe,
 }
 import ./main { play }
-import ./manholes
 import ./roles { Role }
 import ./streets
 import ./surveys
@@ -181,131 +180,6 @@ test "a run is logged once, even if the server crashes or its disk fails" {
   })
 }
 
-// ## Logging a run
-
-test "one crew is stopped by roots, and another finishes from the other end" with test_tabs {
-  play(() => {
-    street = add_mill_lane()
-    ann = invited("ann").open_tab("/")
-    ann.click("Log a run")
-    fill_in(ann, "A to B (40.0 m)", "A, going downstream", "12.5", "Roots")
-    expect ann.is_visible("This run adds 12.5 m that nobody has seen, and leaves 27.5 m.")
-    ann.click("Add to the log")
-    expect ann.address() == "/streets/{street}" and ann.is_visible("Your run is in the log.")
-
-    bo = invited("bo").open_tab("/")
-    bo.click("Log a run from B")
-    expect bo.is_checked("B, going upstream")
-    bo.type(distance_field, "30")
-    expect bo.is_visible("This run adds 27.5 m that nobody has seen, and finishes the pipe.")
-    expect style_of(bo, ".this-run") == "left:25%;width:75%;"
-    expect style_of(bo, ".preview .ink") == "left:0%;width:100%;"  // with Ann's run
-    bo.click("Grease")
-    bo.type("Note, if any", "Below the cafe")
-    bo.click("Add to the log")
-    expect scenarios.becomes_true(2s, () => ann.is_visible("The runs met, and overlap by 2.5 m."))
-    expect ann.texts(css(".annotation"))[0] == "Grease 30.0 m from B Below the cafe"
-  })
-}
-
-test "the form explains a distance that can't be right, and keeps what was typed" with test_tabs {
-  play(() => {
-    (street, ann) = (add_mill_lane(), invited("ann"))
-    tab = ann.open_tab("/streets/{street}/new-run")
-    fill_in(tab, "B to C (25.5 m)", "C, going upstream", "25.6", "Roots")
-    expect tab.is_visible("25.6 m won't fit in a pipe of 25.5 m.")
-    tab.click("Add to the log")
-    expect tab.is_visible("That's longer than the pipe, which is 25.5 m. Nothing was logged.")
-    expect tab.value(distance_field) == "25.6" and tab.is_focused(distance_field)
-
-    tab.type(distance_field, "-1")
-    tab.click("Add to the log")
-    expect tab.is_visible("Enter a distance of 0 m or more.")
-    expect ann.send(Server.runs.list(street)).is_empty()
-  })
-}
-
-test "choosing another pipe asks for the starting manhole again" with test_tabs {
-  play(() => {
-    (street, ann) = (add_mill_lane(), invited("ann"))
-    tab = ann.open_tab("/streets/{street}/new-run")
-    fill_in(tab, "A to B (40.0 m)", "B, going upstream", "5", "Roots")
-    tab.type("Pipe", "B to C (25.5 m)")
-    tab.click("Add to the log")
-    expect not tab.is_checked("B, going downstream")
-    expect tab.texts(css(".field-error")) == ["Choose the manhole where the camera went in."]
-    expect ann.send(Server.runs.list(street)).is_empty()
-  })
-}
-
-test "a run that got right through is logged once, whatever the network does" with test_tabs {
-  play(() => {
-    (street, ann) = (add_mill_lane(), invited("ann"))
-    tab = ann.open_tab("/streets/{street}/new-run")
-    fill_in(tab, "C to D (60.0 m)", "D, going upstream", "", "Reached far manhole")
-    expect tab.attribute(distance_field, "placeholder") == "60.0"
-    expect tab.is_visible("This run adds 60.0 m that nobody has seen, and finishes the pipe.")
-    tab.set_network(each(:lost_request(1), :lost_reply(1), :repeat(5s)))
-    tab.click("Add to the log")
-    scenarios.wait(45s)
-    listed = ann.send(Server.runs.list(street))
-    expect listed.map(it => copy it.report) == [report("D>C", 60, :far_manhole)]
-  })
-}
-
-test "a slip onto the far manhole doesn't leave the whole pipe as the distance" with test_tabs {
-  play(() => {
-    (street, ann) = (add_mill_lane(), invited("ann"))
-    tab = ann.open_tab("/streets/{street}/new-run?pipe=A&from=A")
-    tab.click("Reached far manhole")
-    tab.click("Roots")
-    tab.click("Add to the log")
-    expect ann.send(Server.runs.list(street)).is_empty() and tab.is_focused(distance_field)
-  })
-}
-
-// Mill Lane's first two pipes are 40 m and 25.5 m long.
-table Entry  | field: Str     | text: Str {
-  long_pipe  | "Pipe"         | "A to B (40.0 m)"
-  short_pipe | "Pipe"         | "B to C (25.5 m)"
-  distance   | distance_field | "25.5"
-  erase      | distance_field | ""
-  roots      | ""             | "Roots"
-  through    | ""             | "Reached far manhole"
-}
-
-// The run that a crew means by these entries, if it's a whole one that fits. It goes in at B.
-fn meant_by(entries: [Entry]) -> Report? {
-  pipe = try entries.last_where(it => it is :long_pipe | :short_pipe)
-  stop = try entries.last_where(it => it is :roots | :through)
-  has_distance = entries.last_where(it => it is :distance | :erase) is some(:distance)
-  match (pipe, stop, has_distance) {
-    (:long_pipe, :roots, true) => report("B>A", 25.5)
-    (:long_pipe, :through, false) => report("B>A", 40, :far_manhole)
-    (:short_pipe, :roots, true) => report("B>C", 25.5)
-    (:short_pipe, :through, _) => report("B>C", 25.5, :far_manhole)
-    else => none
-  }
-}
-
-fn each_entry() -> Entry { Entry.all[each(0..Entry.all.size)] }
-
-test "the form logs what the crew last entered, after any three entries" with test_tabs {
-  set_time_limit(3m)
-  entries = [each_entry(), each_entry(), each_entry()]
-  play(() => {
-    (street, crew) = (add_mill_lane(), signed_in("admin"))
-    tab = crew.open_tab("/streets/{street}/new-run?pipe=A")
-    for entry in entries {
-      if entry.field.is_empty() { tab.click(entry.text) } else { tab.type(entry.field, entry.text) }
-    }
-
-    tab.click(css(`input[value="B"]`))
-    tab.click("Add to the log")
-    expect crew.send(Server.runs.list(street)).first()?.report == meant_by([:long_pipe] + entries)
-  })
-}
-
 // ## Reading the log
 
 test "the log lists every crew's runs, newest first, and a link narrows it to a pipe"
@@ -441,12 +315,6 @@ test "someone whose withdrawal or strike comes second is told that it changed no
 
 // ## A counter that disagrees with the plan
 
-// The sample's last pipe is 27.5 m long, and no camera has been in it.
-const last_pipe = "MH6 to MH7 (27.5 m)"
-
-const without_last_pipe =
-  "57.5 m of Tanners Row remains unseen, with the longest gap between MH3 and MH4"
-
 test "a through run that reads short inks the whole pipe, and the log keeps its reading"
     with test_tabs {
   play(() => {
@@ -474,111 +342,6 @@ test "a through run that reads short inks the whole pipe, and the log keeps its 
     tab.click("Withdraw it")
     tab.click("Summary")
     expect tab.has_text(css("h1"), "85.0 m of Tanners Row remains unseen")
-  })
-}
-
-test "a through run may be 1.0 m short and no more, and a blank is the pipe's length"
-    with test_tabs {
-  (typed, kept) = each(("26.5", Distance(26.5)), ("", Distance(27.5)))
-  play(() => {
-    ((_, street), ann) = (sample_street(), invited("ann"))
-    tab = ann.open_tab("/streets/{street}/new-run")
-    fill_in(tab, last_pipe, "MH7, going upstream", "26.4", "Reached far manhole")
-    expect tab.is_visible("26.4 m is too short to reach MH6, which is 27.5 m away.")
-    expect tab.count(css(".this-run")) == 0
-    tab.click("Add to the log")
-    expect tab.has_text(css(".field-error"), "27.5 m") and tab.is_focused(distance_field)
-    expect ann.send(Server.runs.list(street)).size == 9
-
-    tab.type(distance_field, typed)
-    tab.click("Add to the log")
-    expect tab.texts(css("h1")) == [without_last_pipe]
-    expect ann.send(Server.runs.list(street))[9..].map(it => copy it.report)
-      == [report("MH7>MH6", kept, :far_manhole)]
-  })
-}
-
-test "the form shows what a run would add with the stop that's chosen now" with test_tabs {
-  play(() => {
-    (_, street) = sample_street()
-    tab = invited("ann").open_tab("/streets/{street}/new-run")
-    stopped = "This run adds 27.2 m that nobody has seen, and leaves 0.3 m."
-    fill_in(tab, last_pipe, "MH6, going downstream", "27.2", "Roots")
-    expect tab.is_visible(stopped) and tab.texts(css(".preview .gap")) == ["0.3 m"]
-
-    tab.click("Reached far manhole")
-    match each("stay", "reload", "leave") {
-      "reload" => tab.reload()
-      "leave" => {
-        tab.click("Summary")
-        tab.back()
-      }
-      else => {}
-    }
-
-    expect tab.is_checked("Reached far manhole") and tab.value(distance_field) == "27.2"
-    expect tab.is_visible("This run adds 27.5 m that nobody has seen, and finishes the pipe.")
-    expect tab.count(css(".preview .gap")) == 0
-    expect style_of(tab, ".this-run") == "left:0%;width:100%;"
-
-    tab.click("Roots")
-    expect tab.is_visible(stopped) and tab.texts(css(".preview .gap")) == ["0.3 m"]
-    expect style_of(tab, ".this-run") == "left:0%;width:98.91%;"
-    tab.click("Add to the log")
-    expect tab.has_text(css("h1"), "57.8 m of Tanners Row remains unseen")
-  })
-}
-
-test "a distance that can't be read adds nothing, and only a blank is the pipe's length"
-    with test_tabs {
-  play(() => {
-    (_, street) = sample_street()
-    tab = invited("ann").open_tab("/streets/{street}/new-run")
-    for unreadable in ["12.25", "27,2", "abc", "\u{200b}"] {
-      fill_in(tab, last_pipe, "MH6, going downstream", unreadable, "Reached far manhole")
-      expect tab.texts(css(".preview > p")) == ["27.5 m unseen. No camera has been in yet."]
-      expect tab.texts(css(".preview .bar > *")) == ["27.5 m"]
-    }
-
-    tab.type(distance_field, each("", " "))
-    expect tab.is_visible("This run adds 27.5 m that nobody has seen, and finishes the pipe.")
-    tab.click("Roots")
-    tab.click("Add to the log")
-    expect tab.count(css(".field-error")) == 1 and tab.is_focused(distance_field)
-  })
-}
-
-// What a distance may be typed with, on purpose or not.
-table Key   | text: Str {
-  whole     | "27"
-  digit     | "2"
-  tenths    | ".5"
-  point     | "."
-  comma     | ","
-  minus     | "-"
-  unit      | "m"
-  space     | " "
-  wide      | "\u{3000}"
-  invisible | "\u{200b}"
-}
-
-type Keys = List<Key> where it.size <= 3
-
-test "the preview promises just what sending the run then does" (keys: Keys, is_through: Bool)
-    with test_tabs {
-  set_time_limit(2m)
-  play(() => {
-    (street, crew) = (add_mill_lane(), signed_in("admin"))
-    tab = crew.open_tab("/streets/{street}/new-run?pipe=A&from=A")
-    tab.type(distance_field, keys.map(it => Text(it.text)).join(""))
-    tab.click(if is_through { "Reached far manhole" } else { "Roots" })
-    (gap, sentence) = (tab.texts(css(".preview .gap")), tab.texts(css(".preview > p")).join(""))
-
-    tab.click("Add to the log")
-    unseen = crew.send(Server.surveys.of_street(street)).pipes[0].coverage.unseen()
-    expect gap.join("") == if unseen == 0 { "" } else { "{unseen} m" }
-    promise = if unseen == 40 { "This run adds" } else { "This run adds {40 - unseen} m" }
-    expect sentence.starts_with(promise) == (unseen < 40)
   })
 }
 
@@ -625,19 +388,5 @@ test "an edit may make a pipe up to 1.0 m longer than a through run reads, and n
       expect found.pipes[5].coverage.gap() is none and found.unseen() == 57.5
       expect ann.send(Server.runs.list(street))[9].report == through
     }
-  })
-}
-
-test "a through run is in both pipes if a manhole goes in beyond its reading" with test_tabs {
-  play(() => {
-    ((sue, street), ann) = (sample_street(), invited("ann"))
-    _ = logged(ann, street, report("MH6>MH7", 27.2, :far_manhole))
-    sue.send(Server.manholes.put_in(street, pipe("MH6>MH7", 27.5), 0, "X", each(27.2, 27.4), "MH6"))
-    tab = ann.open_tab("/")
-    expect tab.texts(css("h1")) == [without_last_pipe]
-    expect texts_in_pipe(tab, 7, ".verdict") == ["Seen right through from X."]
-    tab.click("1 run in X to MH7")
-    expect column(tab, 2)[0] == "MH6 to X X to MH7" and column(tab, 4)[0] == "27.2 m"
-    expect tab.count(css(`tbody .ink[style*="width: 100%"]`)) == 2
   })
 }

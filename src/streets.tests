@@ -1,7 +1,7 @@
 import tasks
 import test_tabs { css }
 import server/scenarios { anonymous }
-import ../share/plan { Length, mill_lane }
+import ../share/plan { mill_lane }
 import ../share/run { report }
 import ./helpers { add_mill_lane, invited, logged, signed_in, with_first_length }
 import ./main { play }

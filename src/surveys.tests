@@ -1,5 +1,5 @@
 // These read the summary back from the page, and compare it with answers worked out by hand.
-import test_tabs { BrowserTab, css, role }
+import test_tabs { css, role }
 import server/scenarios { becomes_true }
 import ../share/plan { Meters, Plan, mill_lane }
 import ../share/run { Report, Stop, report }
