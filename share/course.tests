@@ -40,7 +40,7 @@ test "a run that reached the far manhole lies in every pipe up to there, whateve
   expect pieces(report("A>D", 26.5), street) == ["A to B 0.3", "B to C 26.2"]
 }
 
-test "one that no longer fits, as after a withdrawal and an edit, lies as far as it reads" {
+test "a through run that no longer fits its manholes lies only as far as it reads" {
   expect pieces(report("A>D", 50, :far_manhole)) == ["A to B 40.0", "B to C 10.0"]
 }
 

@@ -157,6 +157,8 @@ test "the marks match working out each spot by itself" (trips: List<Trip>) {
   expect_marks_to_match(trips)
 }
 
-test "so they do when every run was stopped by something else" (trips: List<Trip>) {
+test "the marks match working out each spot by itself, if something else stopped every run" (
+  trips: List<Trip>,
+) {
   expect_marks_to_match(trips.map(trip => Trip { ..trip, stop: :other }))
 }

@@ -82,7 +82,7 @@ test "putting in and renaming manholes changes no ink, and no pin's spot or colo
   expect_no_change(trips, Int(first))
 }
 
-test "nor does it after any three runs in one pipe that roots or nothing stopped" {
+test "a new or renamed manhole changes no ink or pin of any three runs to roots or right through" {
   var trips = List<Trip>()
   for is_down in [true, false] {
     trips.push(Trip { is_lower_pipe: false, is_down, tens: 4, kind: :through })

@@ -383,7 +383,7 @@ fn add_short_street(sue: TestClient) -> Text {
   sue.send(Server.streets.add(Plan { ..mill_lane(), legs }))
 }
 
-test "nor is a run given to a manhole that a later edit adds with that name, even in its place"
+test "a run whose manhole was taken out isn't given to a later edit's namesake, even in its place"
     with test_tabs {
   (is_struck, is_in_its_place) = (each(true, false), each(false, true))
   play(() => {
@@ -467,7 +467,8 @@ test "a supervisor puts in a manhole, open pages follow, and a crew goes in at i
   })
 }
 
-test "each form says at which field it's wrong, and a crew gets neither" with test_tabs {
+test "each form for manholes says at which field it's wrong, and a crew gets neither"
+    with test_tabs {
   play(() => {
     (sue, id) = sample_street()
     expect invited("ann")
@@ -531,7 +532,7 @@ test "a supervisor whose pipe has been split or corrected has to choose it again
   })
 }
 
-test "so does one whose manhole's name has gone to another" with test_tabs {
+test "a supervisor has to choose a manhole again if its name has gone to another" with test_tabs {
   play(() => {
     (sue, id) = sample_street()
     tab = signed_in("admin").open_tab("/streets/{id}/manholes")
@@ -547,7 +548,7 @@ test "so does one whose manhole's name has gone to another" with test_tabs {
   })
 }
 
-test "and so does one whose manhole was taken out, though an edit brought its name back"
+test "a supervisor has to choose a manhole again if it was taken out, though its name is back"
     with test_tabs {
   play(() => {
     (sue, admin) = (invited("sue", :supervisor), signed_in("admin"))

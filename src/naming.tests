@@ -91,7 +91,7 @@ test "a new crew, street or manhole can't have an invisible character, and is to
   })
 }
 
-test "nor can a manhole be renamed with one, apart from a joiner that its script needs"
+test "a manhole can't be renamed with an invisible character, except a joiner that its script needs"
     with test_tabs {
   play(() => {
     (sue, id) = sample_street()

@@ -315,7 +315,7 @@ test "the run form never turns a chosen pipe into another, however it was chosen
   })
 }
 
-test "nor does a pipe grow under a crew when an edit takes out its far manhole" {
+test "the run form asks for the pipe again when an edit takes out its far manhole" {
   play(() => {
     (id, admin) = (add_mill_lane(), signed_in("admin"))
     admin.send(Server.manholes.put_in(id, pipe("B>C", 25.5), 0, "X", 20, "B"))
@@ -372,7 +372,7 @@ test "a half-typed run outlasts a look at the summary, and is gone once it's log
   })
 }
 
-test "if its pipe has been split meanwhile, the distance and note are only quoted" {
+test "a half-typed run's distance and note are only quoted if its pipe was split meanwhile" {
   play(() => {
     (sue, id) = sample_street()
     tab = invited("ann").open_tab("/")
@@ -384,7 +384,7 @@ test "if its pipe has been split meanwhile, the distance and note are only quote
   })
 }
 
-test "so they are after a link for another pipe" {
+test "a half-typed run's distance and note are only quoted after a link for another pipe" {
   play(() => {
     _ = sample_street()
     tab = invited("ann").open_tab("/")
@@ -545,7 +545,7 @@ test "typing comes back in its fields for just the pipe and manhole that it was 
   play_steps([Step.choose(first), :enter] + steps)
 }
 
-test "that holds for every way back, and through a reload after it" {
+test "typing stays with its pipe and manhole by every way back to the form, and through a reload" {
   set_time_limit(2m)
   (first, way) = (Entrance.all[each(0..Entrance.all.size)], Way.all[each(0..Way.all.size)])
   play_steps([:choose(first), :enter, :come_back(way, each(false, true)), :reload])
