@@ -1,5 +1,5 @@
 import test_tabs { open_tab }
-import server/scenarios { TestClient, anonymous, checkpoint, start }
+import server/scenarios { anonymous, checkpoint, start }
 import ./helpers { account_id, invited, mailed_code, signed_in }
 import ./main { play }
 import ./people

@@ -25,8 +25,31 @@ def call(export, **arguments):
         return json.load(reply)
 
 
+def plan(name, manholes, lengths):
+    """The manholes go from the top down, and any beyond the last pipe are left out."""
+    legs = [{"id": n, "length": length, "manhole": manholes[n + 1]} for n, length in enumerate(lengths)]
+    return {"name": name, "top_manhole": manholes[0], "legs": legs}
+
+
+def add_street(name, manholes, lengths):
+    """Returns its id."""
+    return call("streets/add", typed=plan(name, manholes, lengths))
+
+
 def correct(street, before, after):
     call("streets/correct", id=street, change={"was": before, "now": after})
+
+
+def edit(street, change):
+    """Saves what the function `change` does to the street's plan."""
+    before, after = (call("streets/plan_of", id=street) for _ in range(2))
+    change(after)
+    correct(street, before, after)
+
+
+def log_run(street, start, toward, distance, stop, note=None, **more):
+    report = {"from": start, "toward": toward, "distance": distance, "stop": stop}
+    call("runs/log", street_id=street, report=report | ({"note": note} if note else {}), **more)
 
 
 def mailed_codes():

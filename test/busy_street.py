@@ -17,8 +17,7 @@ PIPES, TENTHS, RUNS, CORRECTIONS = 50, 10_000, 4_000, 500
 def log_run(street, pipe, is_down, tenths, stop="roots"):
     ends = [f"MH{pipe}", f"MH{pipe + 1}"]
     start, toward = ends if is_down else reversed(ends)
-    report = {"from": start, "toward": toward, "distance": tenths / 10, "stop": stop, "note": "n" * 300}
-    call("runs/log", street_id=street, report=report)
+    app.log_run(street, start, toward, tenths / 10, stop, "n" * 300)
 
 
 def painted_tenths(runs, pipe):
@@ -29,8 +28,7 @@ def painted_tenths(runs, pipe):
 
 
 def largest_plan(name, prefix):
-    legs = [{"id": n, "length": TENTHS / 10, "manhole": f"{prefix}{n + 1}"} for n in range(PIPES)]
-    return {"name": name, "top_manhole": f"{prefix}0", "legs": legs}
+    return app.plan(name, [f"{prefix}{n}" for n in range(PIPES + 1)], [TENTHS / 10] * PIPES)
 
 
 def check_busy_street():
@@ -80,8 +78,7 @@ def pins_and_gap(street):
 
 
 def check_much_split_street(name, runs):
-    plan = largest_plan(f"{name} Road", "MH")
-    street = call("streets/add", typed=plan | {"legs": plan["legs"][:1]})
+    street = app.add_street(f"{name} Road", ["MH0", "MH1"], [TENTHS / 10])
     with ThreadPoolExecutor(8) as pool:
         list(pool.map(lambda run: log_run(street, *run), runs))
 

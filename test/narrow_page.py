@@ -21,18 +21,6 @@ OVERFLOW = """(() => {
 })()"""
 
 
-def add_street(upper, lower, words):
-    legs = [{"id": 1, "length": 40, "manhole": lower}]
-    plan = {"name": words[:60], "top_manhole": upper, "legs": legs}
-    first_plan = plan | {"name": words[:59], "top_manhole": upper[:15]}
-    street = app.call("streets/add", typed=first_plan)
-    app.correct(street, first_plan, plan)
-    for start, toward in [(upper, lower), (lower, upper)]:
-        report = {"from": start, "toward": toward, "distance": 15, "stop": "other", "note": words}
-        app.call("runs/log", street_id=street, report=report, version=1)
-    return f"/streets/{street}"
-
-
 def overflows(tab, screen):
     for width in WIDTHS:
         tab.set_device(width)
@@ -43,7 +31,7 @@ def overflows(tab, screen):
 
 def visit_screens(tab, street, upper, lower, words):
     """Brings up each screen in turn, and yields its name."""
-    pipe = f"{upper} to {lower}.{len(upper.encode())}.1"  # its key, after add_street's edit
+    pipe = f"{upper} to {lower}.{len(upper.encode())}.1"  # its key, after the street's one edit
     for screen, path, selector in [
         ("the summary", street, ".pipes"),
         ("the list of streets", "/streets", "tbody .thumbnail"),
@@ -102,7 +90,11 @@ def check_screens(tab, number, letter, other_letter):
     upper, lower, words = letter * 16, other_letter * 16, letter * 300
     app.become_new_admin(words[:100], f"{'w' * 60}{number}@example.com")
     tab.set_cookies(app.cookies, app.URL)
-    for screen in visit_screens(tab, add_street(upper, lower, words), upper, lower, words):
+    street = app.add_street(words[:59], [upper[:15], lower], [40])
+    app.edit(street, lambda plan: plan.update(name=words[:60], top_manhole=upper))
+    for start, toward in [(upper, lower), (lower, upper)]:
+        app.log_run(street, start, toward, 15, "other", words, version=1)
+    for screen in visit_screens(tab, f"/streets/{street}", upper, lower, words):
         yield from overflows(tab, f"With {letter}, {screen}")
 
 

@@ -69,17 +69,6 @@ def shades(tab, y, left, right):
     return {shade(pixel) for pixel in tab.row(y)[round(left):round(right)]}
 
 
-def add_street(name, lengths, runs, first_name=None):
-    legs = [{"id": n, "length": length, "manhole": "BCDEF"[n]} for n, length in enumerate(lengths)]
-    plan = {"name": name, "top_manhole": "A", "legs": legs}
-    first_plan = plan | {"name": first_name or name}
-    street = app.call("streets/add", typed=first_plan)
-    app.correct(street, first_plan, plan)
-    for run in runs:
-        app.call("runs/log", street_id=street, report=dict(zip(["from", "toward", "distance", "stop", "note"], run)))
-    return f"{app.URL}/streets/{street}"
-
-
 def runs_at_shared_spots():
     for start, toward, (at, passed, blocking) in zip("ABCDE", "BCDEF", SHARED_SPOTS, strict=True):
         yield from [(start, toward, at, *passed), (start, toward, 39, "equipment"), (start, toward, at, *blocking)]
@@ -241,9 +230,14 @@ def check_corrected(tab, address):
 
 with chromium.open_tab() as tab, app.running():
     tab.set_cookies(app.cookies, app.URL)
-    mill_lane = add_street("Mill Lane", MILL_LANE, RUNS)
-    long_road = add_street("Long Road", LONG_ROAD, NEAR_MISSES)
-    gas_street = add_street("Gas Street", GAS_STREET, runs_at_shared_spots(), first_name="Gas Lane")
+    plans = [("Mill Lane", MILL_LANE), ("Long Road", LONG_ROAD), ("Gas Lane", GAS_STREET)]
+    streets = [app.add_street(name, "ABCDEF", lengths) for name, lengths in plans]
+    app.edit(streets[2], lambda plan: plan.update(name="Gas Street"))
+    for street, runs in zip(streets, [RUNS, NEAR_MISSES, runs_at_shared_spots()]):
+        for run in runs:
+            app.log_run(street, *run)
+
+    mill_lane, long_road, gas_street = (f"{app.URL}/streets/{street}" for street in streets)
     for device in DEVICES:
         print(f"Checking {device}.", flush=True)
         tab.set_device(**device)

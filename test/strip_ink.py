@@ -7,16 +7,7 @@ import app
 import chromium
 
 MILL_LANE = [42, 56.5, 64, 38.5, 51, 2, 25.5]
-
-
-def add_street(name, lengths):
-    legs = [{"id": n, "length": length, "manhole": f"MH{n + 2}"} for n, length in enumerate(lengths)]
-    return app.call("streets/add", typed={"name": name, "top_manhole": "MH1", "legs": legs})
-
-
-def log(street, start, toward, distance, stop):
-    report = {"from": f"MH{start}", "toward": f"MH{toward}", "distance": distance, "stop": stop}
-    app.call("runs/log", street_id=street, report=report)
+MANHOLES = [f"MH{number}" for number in range(1, 52)]
 
 
 def pale_pixels(tab):
@@ -28,9 +19,9 @@ def pale_pixels(tab):
 
 
 def check_short_pipes(tab, name, lengths):
-    street = add_street(name, lengths)
+    street = app.add_street(name, MANHOLES, lengths)
     for n, length in enumerate(lengths):
-        log(street, n + 1, n + 2, length, "far_manhole")
+        app.log_run(street, MANHOLES[n], MANHOLES[n + 1], length, "far_manhole")
     tab.open(f"{app.URL}/streets/{street}", ".strip")
     assert tab.evaluate("document.querySelector('h1').textContent") == f"All 279.5 m of {name} has been seen"
     for width in [320, 390, 1200]:
@@ -62,12 +53,12 @@ def check_real_gap(tab, street):
 def draw_street(chance, number):
     """Adds a street of long and short pipes, and returns it with its gaps, as shares of their pipes."""
     tenths = [chance.choice([1, 5, 20, chance.randint(1, 100), chance.randint(100, 1500)]) for _ in range(chance.randint(1, 50))]
-    street, gaps = add_street(f"Street {number}", [it / 10 for it in tenths]), []
+    street, gaps = app.add_street(f"Street {number}", MANHOLES, [it / 10 for it in tenths]), []
     for n, length in enumerate(tenths):
         down = chance.randint(0, length)
         up = chance.choices([length - down, length, chance.randint(0, length)], [4, 1, number % 3])[0]
-        log(street, n + 1, n + 2, down / 10, "roots")
-        log(street, n + 2, n + 1, up / 10, "roots")
+        app.log_run(street, MANHOLES[n], MANHOLES[n + 1], down / 10, "roots")
+        app.log_run(street, MANHOLES[n + 1], MANHOLES[n], up / 10, "roots")
         if down + up < length:
             gaps.append((n, down / length, 1 - up / length))
     return street, gaps

@@ -36,12 +36,6 @@ RING_LINES = """[...document.querySelectorAll('.manhole')].map(it => {
 })"""
 
 
-def add_street(number, names, lengths):
-    legs = [{"id": n, "length": length, "manhole": names[n + 1]} for n, length in enumerate(lengths)]
-    street = app.call("streets/add", typed={"name": f"Street {number}", "top_manhole": names[0], "legs": legs})
-    return f"{app.URL}/streets/{street}"
-
-
 def check_names(tab, names, with_room):
     shown = [(name, chromium.Box(*edges), is_whole) for name, edges, is_whole in tab.evaluate(SHOWN)]
     texts, strip, bars = [name for name, _, _ in shown], tab.box(".strip"), tab.boxes(".strip .bar")
@@ -81,7 +75,8 @@ def check_rings(tab, street, names):
 
 with chromium.open_tab() as tab, app.running():
     tab.set_cookies(app.cookies, app.URL)
-    addresses = [add_street(number, names, lengths) for number, (names, lengths, _) in enumerate(STREETS)]
+    streets = [app.add_street(f"Street {number}", names, lengths) for number, (names, lengths, _) in enumerate(STREETS)]
+    addresses = [f"{app.URL}/streets/{street}" for street in streets]
     for address, (names, _, with_room) in zip(addresses, STREETS):
         tab.open(address, ".names")
         for device in DEVICES:

@@ -14,17 +14,12 @@ import shutil
 import urllib.error
 
 import app
+from app import edit
 
 
 def street_called(name):
     [found] = [it["id"] for it in app.call("surveys/list") if it["survey"]["street"] == name]
     return found
-
-
-def edit(street, change):
-    before, after = (app.call("streets/plan_of", id=street) for _ in range(2))
-    change(after)
-    app.correct(street, before, after)
 
 
 def rename(street, manhole, name):
