@@ -28,7 +28,7 @@ pub fn signed_in(name: Str) -> TestClient {
 // Has the admin invite someone, who chooses a password and signs in.
 pub fn invited(name: Str, role: Role = :crew) -> TestClient {
   (admin, since) = (signed_in("admin"), checkpoint())
-  admin.send(Server.people.invite(name, "{name}@example.com", role))
+  admin.send(Server.people.invite(name, "{name.lower_ascii()}@example.com", role))
   anonymous().send(Server.reset.set_password(mailed_code(name, since), "a-password"))
   signed_in(name)
 }

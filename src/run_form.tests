@@ -5,11 +5,12 @@ import server/scenarios { TestClient, becomes_true }
 import ../share/plan { mill_lane }
 import ../share/run { Distance, Report, report }
 import ./helpers {
-  Meanwhile, add_mill_lane, choose_again, distance_field, fill_in, invited, last_pipe, logged, pipe,
-  sample_street, sign_in_by_form, signed_in, style_of, without_last_pipe,
+  Meanwhile, account_id, add_mill_lane, choose_again, distance_field, fill_in, invited, last_pipe,
+  logged, pipe, sample_street, sign_in_by_form, signed_in, style_of, without_last_pipe,
 }
 import ./main { play }
 import ./manholes
+import ./people
 import ./runs
 import ./streets
 import ./surveys
@@ -329,11 +330,15 @@ test "the run form asks for the pipe again when an edit takes out its far manhol
 
 // ## Leaving the form and coming back
 
-// Leaves the tab at the sample street's summary.
-fn type_and_leave(tab: BrowserTab) {
+// This starts on any of the sample street's screens.
+fn type_a_run(tab: BrowserTab) {
   tab.click("Log a run")
   fill_in(tab, "MH3 to MH4 (64.0 m)", "MH3, going downstream", "25.0", "Roots")
   tab.type(note_field, "Tap root")
+}
+
+fn type_and_leave(tab: BrowserTab) {
+  type_a_run(tab)
   tab.click("Summary")
 }
 
@@ -392,6 +397,62 @@ test "a half-typed run's distance and note are only quoted after a link for anot
     tab.click("Log a run from MH5")
     expect_only_quoted(tab)
     expect tab.is_checked("MH5, going downstream") and not tab.is_checked("Roots")
+  })
+}
+
+test "a half-typed run that's discarded doesn't come back, and isn't logged" {
+  play(() => {
+    ((_, id), ann) = (sample_street(), invited("ann"))
+    tab = ann.open_tab("/")
+    type_and_leave(tab)
+    tab.click("Log a run")
+    tab.click("Discard")
+    expect tab.value(distance_field) == "" and tab.value(note_field) == ""
+    expect tab.count(css(`[name="stop"]:checked`)) == 0
+
+    tab.click("Summary")
+    tab.click("Log a run")
+    expect_blank(tab)
+    expect ann.send(Server.runs.list(id)).size == 9
+  })
+}
+
+test "the notice quotes just the latest typing, and goes for good when it's discarded" {
+  play(() => {
+    _ = sample_street()
+    tab = invited("ann").open_tab("/")
+    type_and_leave(tab)
+    tab.click("Log a run from MH5")
+    tab.type(distance_field, "7.5")
+    tab.type(note_field, "Fat")
+    tab.click("Summary")
+    tab.click("Log a run in MH6 to MH7")
+    expect tab.screen().contains("You had typed: “7.5 Fat”")
+    expect not tab.screen().contains("25.0 Tap root")
+
+    tab.click("Discard")
+    tab.click("Discard them all")
+    expect not tab.screen().contains("You had typed")
+    tab.click("Summary")
+    tab.click("Log a run")
+    expect_blank(tab)
+  })
+}
+
+test "a half-typed run outlasts its crew being disabled and enabled again" {
+  play(() => {
+    ((sue, _), tab) = (sample_street(), invited("ann").open_tab("/"))
+    type_a_run(tab)
+    sue.send(Server.people.set_disabled(account_id("ann"), true))
+    expect becomes_true(1m, () => tab.is_visible("Your session has ended."))
+    sign_in_by_form(tab, "ann", "a-password")
+    expect tab.is_visible("That account has been disabled.")
+
+    sue.send(Server.people.set_disabled(account_id("ann"), false))
+    sign_in_by_form(tab, "ann", "a-password")
+    expect_as_typed(tab)
+    tab.click("Add to the log")
+    expect tab.has_text(css("h1"), "78.2 m of Tanners Row remains unseen")
   })
 }
 

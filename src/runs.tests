@@ -3,7 +3,7 @@ import calls { Edit }
 import tasks
 import test_tabs { css }
 import server/scenarios { anonymous, kill, start }
-import ../share/plan { Leg, Length }
+import ../share/plan { Leg, Length, Meters }
 import ../share/run { report }
 import ./helpers {
   add_mill_lane, column, downloaded, fill_in, gray, invited, last_pipe, logged, red, sample_street,
@@ -245,6 +245,26 @@ test "a download has the runs that are shown, and no note can run as a formula" 
     expect file.name == "Mill Lane.csv" and lines.size == 2
     expect lines[1].starts_with("1,A to B,B,12.5,Roots,'=1+1,ann,2027-03-01T09:00:")
     expect lines[1].ends_with(",Counts,,,,A")
+  })
+}
+
+test "the log has 25 runs on a page, and a download from any page has them all" with test_tabs {
+  play(() => {
+    ((_, street), ann) = (sample_street(), invited("Ann"))
+    for tenths in 1..=21 {
+      _ = logged(ann, street, report("MH1>MH2", Meters.units(tenths)))
+    }
+
+    tab = ann.open_tab("/streets/{street}/runs")
+    expect column(tab, 1) == List.filled_by(25, i => "No. {30 - i}")
+    tab.click("Next page")
+    expect column(tab, 1) == ["No. 5", "No. 4", "No. 3", "No. 2", "No. 1"]
+
+    lines = downloaded(tab)
+    expect lines.map(line => line.cut(',').0.to_int() else 0) == List.filled_by(30, i => 30 - i)
+    expect lines[0].starts_with("30,MH1 to MH2,MH1,2.1,Roots,,Ann,")
+    expect tab.downloads()[0].text().replace(`"`, "").lines()[0]
+      == "Run,Pipe,From,Meters,Stopped by,Note,Crew,Logged,Status,Struck out by,Struck out at,Reason,Toward"
   })
 }
 
