@@ -48,7 +48,7 @@ test "only a supervisor can tell what a crew's email address is" with scenarios 
 }
 
 fn log_by_form(crew: TestClient, street: Str, stop: Stop) {
-  typed_for = Place { pipe_key: "A", start: "A", is_gone: false }
+  typed_for = Place { pipe_key: "A to B.1.0", start: "A", is_gone: false }
   typed = Typing { distance: 40, stop, note: "A brick", typed_for, quoted: "" }
   crew.send(Server.runs.log_typed(street, pipe("A>B", 40), 0, "A", typed))
 }

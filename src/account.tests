@@ -1,6 +1,8 @@
 import test_tabs { open_tab }
 import server/scenarios { anonymous, checkpoint }
-import ./helpers { add_mill_lane, invited, mailed_code, sign_in_by_form, signed_in }
+import ./helpers {
+  add_mill_lane, invited, mailed_code, run_form_address, sign_in_by_form, signed_in,
+}
 import ./main { play }
 import ./people
 import ./reset
@@ -49,7 +51,7 @@ test "an invited crew chooses a password by its link, and logs a run" with scena
     tab.click("Sign in with it")
     sign_in_by_form(tab, "ann", "her-own-password")
 
-    tab.visit("/streets/{street}/new-run?pipe=A&from=A")
+    tab.visit(run_form_address(street, "A>B", from: "A"))
     tab.click("Reached far manhole")
     tab.click("Add to the log")
     expect sue.send(Server.runs.list(street)).map(it => copy it.crew) == ["Ann"]

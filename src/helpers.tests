@@ -142,6 +142,12 @@ pub fn logged(crew: TestClient, street_id: Str, reported: Report, version: Int =
 pub const distance_field = "Distance reached, in meters"
 pub const choose_again = "That pipe has changed since you chose it. Choose the pipe again."
 
+// The summary's link for a pipe such as "A>B", which hasn't changed since the street was added.
+pub fn run_form_address(street_id: Str, route: Str, from: Str = "") -> Text {
+  (upper, some(lower)) = route.cut('>') else panic("a route has a >")
+  "/streets/{street_id}/new-run?pipe={upper}%20to%20{lower}.{upper.size}.0&from={from}"
+}
+
 pub fn fill_in(tab: BrowserTab, pipe: Str, start_at: Str, distance: Str, stop: Str) {
   tab.type("Pipe", pipe)
   tab.click(start_at)

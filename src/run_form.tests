@@ -5,8 +5,9 @@ import server/scenarios { TestClient, becomes_true }
 import ../share/plan { mill_lane }
 import ../share/run { Distance, Report, report }
 import ./helpers {
-  Meanwhile, account_id, add_mill_lane, choose_again, distance_field, fill_in, invited, last_pipe,
-  logged, pipe, sample_street, sign_in_by_form, signed_in, style_of, without_last_pipe,
+  Meanwhile, account_id, add_mill_lane, choose_again, distance_field, edit_to, fill_in, invited,
+  last_pipe, logged, pipe, run_form_address, sample_street, sign_in_by_form, signed_in, style_of,
+  without_last_pipe,
 }
 import ./main { play }
 import ./manholes
@@ -94,7 +95,7 @@ test "a run that got right through is logged once, whatever the network does" {
 test "a slip onto the far manhole doesn't leave the whole pipe as the distance" {
   play(() => {
     (street, ann) = (add_mill_lane(), invited("ann"))
-    tab = ann.open_tab("/streets/{street}/new-run?pipe=A&from=A")
+    tab = ann.open_tab(run_form_address(street, "A>B", from: "A"))
     tab.click("Reached far manhole")
     tab.click("Roots")
     tab.click("Add to the log")
@@ -133,7 +134,7 @@ test "the form logs what the crew last entered, after any three entries" {
   entries = [each_entry(), each_entry(), each_entry()]
   play(() => {
     (street, crew) = (add_mill_lane(), signed_in("admin"))
-    tab = crew.open_tab("/streets/{street}/new-run?pipe=A")
+    tab = crew.open_tab(run_form_address(street, "A>B"))
     for entry in entries {
       if entry.field.is_empty() { tab.click(entry.text) } else { tab.type(entry.field, entry.text) }
     }
@@ -235,7 +236,7 @@ test "the preview promises just what sending the run then does" (keys: Keys, is_
   set_time_limit(2m)
   play(() => {
     (street, crew) = (add_mill_lane(), signed_in("admin"))
-    tab = crew.open_tab("/streets/{street}/new-run?pipe=A&from=A")
+    tab = crew.open_tab(run_form_address(street, "A>B", from: "A"))
     tab.type(distance_field, keys.map(it => Text(it.text)).join(""))
     tab.click(if is_through { "Reached far manhole" } else { "Roots" })
     (gap, sentence) = (tab.texts(css(".preview .gap")), tab.texts(css(".preview > p")).join(""))
@@ -245,6 +246,48 @@ test "the preview promises just what sending the run then does" (keys: Keys, is_
     expect gap.join("") == if unseen == 0 { "" } else { "{unseen} m" }
     promise = if unseen == 40 { "This run adds" } else { "This run adds {40 - unseen} m" }
     expect sentence.starts_with(promise) == (unseen < 40)
+  })
+}
+
+// ## Addresses
+
+test "the summary's link to the run form names the pipe and its untried end" {
+  play(() => {
+    (sue, id) = sample_street()
+    expect sue.open_tab("/").attribute("Log a run from MH5", "href")
+      == run_form_address(id, "MH5>MH6", from: "MH5")
+  })
+}
+
+test "the run form tells apart two pipes whose names read the same" {
+  play(() => {
+    (id, admin) = (add_mill_lane(), signed_in("admin"))
+    edit_to(admin, id, "A", [(10, "B to C"), (20, "A to B"), (30, "C")])
+    tab = admin.open_tab("/streets/{id}/new-run")
+    fill_in(tab, "A to B to C (30.0 m)", "C, going upstream", "25", "Roots")
+    tab.click("Add to the log")
+    expect admin.send(Server.runs.list(id)).map(it => copy it.report) == [report("C>A to B", 25)]
+  })
+}
+
+test "an earlier release's address, which has just the upper manhole, still opens its pipe" {
+  play(() => {
+    (id, ann) = (add_mill_lane(), invited("ann"))
+    tab = ann.open_tab("/streets/{id}/new-run?pipe=A&from=B")
+    tab.type(distance_field, "12.5")
+    tab.click("Roots")
+    match each("stay", "reload", "back", "link") {
+      "reload" => tab.reload()
+      "back" => {
+        tab.click("Summary")
+        tab.back()
+      }
+      "link" => tab.visit(run_form_address(id, "A>B"))
+      else => {}
+    }
+
+    tab.click("Add to the log")
+    expect ann.send(Server.runs.list(id)).map(it => copy it.report) == [report("B>A", 12.5)]
   })
 }
 
@@ -306,7 +349,7 @@ test "the run form never turns a chosen pipe into another, however it was chosen
     if each(true, false) {
       tab.click("Log a run in B to C")
     } else {
-      tab.visit("/streets/{id}/new-run?pipe=B")
+      tab.visit("/streets/{id}/new-run?pipe=B")  // as an earlier release's links were
     }
 
     expect tab.texts(css(".preview h2")) == ["B to C"]

@@ -3,7 +3,7 @@ import test_tabs { css }
 import server/scenarios { anonymous }
 import ../share/plan { mill_lane }
 import ../share/run { report }
-import ./helpers { add_mill_lane, invited, logged, signed_in, with_first_length }
+import ./helpers { add_mill_lane, invited, logged, run_form_address, signed_in, with_first_length }
 import ./main { play }
 import ./runs
 import ./surveys
@@ -68,7 +68,7 @@ test "each form comes back as it was left, and can then be saved" with test_tabs
     tab = signed_in("admin").open_tab(match form {
       :new_street => "/new-street"
       :correction => "/streets/{id}/edit"
-      :run => "/streets/{id}/new-run?pipe=A&from=B"
+      :run => run_form_address(id, "A>B", from: "B")
     })
 
     if form is :run {

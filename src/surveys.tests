@@ -3,7 +3,7 @@ import test_tabs { css, role }
 import server/scenarios { becomes_true }
 import ../share/plan { Meters, Plan, mill_lane }
 import ../share/run { Report, Stop, report }
-import ./helpers { add_mill_lane, invited, logged, signed_in, style_of }
+import ./helpers { add_mill_lane, invited, logged, run_form_address, signed_in, style_of }
 import ./main { play }
 import ./runs
 import ./streets
@@ -261,7 +261,7 @@ test "no screen keeps anything for a mouse to hover over" {
       "{street}/runs",
       "{street}/edit",
       "{street}/manholes",
-      "{street}/new-run?pipe=MH3",
+      run_form_address(id, "MH3>MH4"),
     ] {
       tab.visit(path)
       expect tab.address() == path and tab.texts(css("body [title]")) == []

@@ -52,6 +52,11 @@ def log_run(street, start, toward, distance, stop, note=None, **more):
     call("runs/log", street_id=street, report=report | ({"note": note} if note else {}), **more)
 
 
+def run_form(summary_address, upper, lower, start, version=0):
+    """The address of the run form, as the summary links to it."""
+    return f"{summary_address}/new-run?pipe={upper} to {lower}.{len(upper.encode())}.{version}&from={start}"
+
+
 def mailed_codes():
     with open("server.log") as log:
         return re.findall(r"/reset#([\w.-]+)", log.read())

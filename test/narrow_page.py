@@ -31,7 +31,6 @@ def overflows(tab, screen):
 
 def visit_screens(tab, street, upper, lower, words):
     """Brings up each screen in turn, and yields its name."""
-    pipe = f"{upper} to {lower}.{len(upper.encode())}.1"  # its key, after the street's one edit
     for screen, path, selector in [
         ("the summary", street, ".pipes"),
         ("the list of streets", "/streets", "tbody .thumbnail"),
@@ -41,7 +40,7 @@ def visit_screens(tab, street, upper, lower, words):
         ("the forms for manholes", f"{street}/manholes", "select"),
         ("a pipe that has changed", f"{street}/new-run?pipe=gone", "form .alert"),
         ("the blank run form", f"{street}/new-run", ".preview"),
-        ("the run form", f"{street}/new-run?pipe={pipe}&from={lower}", ".preview .manhole"),
+        ("the run form", app.run_form(street, upper, lower, lower, version=1), ".preview .manhole"),
     ]:
         tab.open(app.URL + path, selector)
         yield screen
@@ -52,7 +51,7 @@ def visit_screens(tab, street, upper, lower, words):
     yield "a refused run"
 
     tab.type("[name=note]", words)
-    tab.open(f"{app.URL}{street}/new-run?pipe={pipe}&from={upper}", "form .alert")
+    tab.open(app.URL + app.run_form(street, upper, lower, upper, version=1), "form .alert")
     yield "a run that was typed for another manhole"
 
     tab.open(f"{app.URL}{street}/runs", "tbody .thumbnail")

@@ -166,7 +166,7 @@ def check_mill_lane(tab, address):
 
 def check_preview(tab, address):
     """A run of 20 m from B goes over the 8 m that were seen from there, and into the gap."""
-    tab.open(f"{address}/new-run?pipe=A&from=B", ".preview .bar")
+    tab.open(app.run_form(address, "A", "B", start="B"), ".preview .bar")
     tab.type("[name=distance]", "20")
     tab.wait_for(".this-run")
     tab.photograph()
@@ -198,7 +198,7 @@ def check_long_road(tab, address):
     check_short_gaps(tab, pale, "tbody tr:nth-last-child(-n + 2) .thumbnail", [0, 1])
 
     for (start, toward, distance, _), share in zip(NEAR_MISSES, [1, 0, 0.5, 0.5], strict=True):
-        tab.open(f"{address}/new-run?pipe={min(start, toward)}&from={start}", ".preview .bar")
+        tab.open(app.run_form(address, *sorted([start, toward]), start), ".preview .bar")
         tab.type("[name=distance]", str(distance))
         tab.wait_for(".this-run")
         check_short_gaps(tab, pale, ".preview .bar", [share])

@@ -4,7 +4,9 @@ import ../../share/plan { Pipe, meters }
 pub data Option { key value: Text, label: Text }
 
 // What a form keeps in its address for a pipe. No other pipe has it, and nor does this one once it
-// has been split or renamed, so a reload can't turn a choice into another.
+// has been split or renamed, so a reload can't turn a choice into another. A manhole's name may
+// have " to " in it, so `upper.size` says where the first name ends. Addresses and drafts on crews'
+// devices have these keys, so don't change how they're written.
 pub fn pipe_key(pipe: Pipe, version: Int) -> Text { "{pipe.name()}.{pipe.upper.size}.{version}" }
 
 pub fn pipe_label(pipe: Pipe) -> Text { "{pipe.name()} ({meters(pipe.length)})" }
