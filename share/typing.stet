@@ -7,7 +7,8 @@ import ./run { Distance, Note, Stop }
 pub data Place { pipe_key: Text, start: Text, is_gone: Bool }
 
 // What's kept on the device until the run is logged. `quoted` is a distance and a note that were
-// typed for another place, and have been taken out of the fields.
+// typed for another place, and have been taken out of the fields. Crews' devices have drafts with
+// these fields and Place's, so none can be renamed or removed.
 pub data Typing { distance: Distance?, stop: Stop, note: Note, typed_for: Place?, quoted: Text }
 
 // Someone who got right through needn't look up how far that is.

@@ -8,13 +8,14 @@ import ../../share/coverage { Coverage }
 import ../../share/plan { Pipe }
 import ../../share/run { Distance, Report, Stop }
 import ../../share/survey { PipeSurvey }
-import ../../share/typing { Place, Typing, implied_distance }
+import ../../share/typing { Typing, implied_distance }
 import ../../src/runs
 import ../../src/surveys
-import ./choice { Choice, Option, pipe_key, pipe_label }
+import ./choice { Choice, Option, pipe_label }
 import ./layout { Field, Paper }
 import ./pipe_bar { Band }
 import ./pipe_figure { PipeFigure }
+import ./run_place { key_of, leads_elsewhere, only_the_notice, place_of, set_aside, with_key }
 import ./street_bar { StreetBar }
 import ./wording
 
@@ -26,13 +27,8 @@ view RunForm(
   edit from: Text = "",
 ) at "/streets/{id}/new-run" in Paper {
   live found = await Server.surveys.of_street(id)
-  live chosen = @found.pipes.first_where(it => is_meant(it, @pipe))
-  live place = Place {
-    pipe_key: @chosen.map(it => option_for(it).value) else @pipe,
-    start: @from,
-    is_gone: @chosen is none and not @pipe.is_empty(),
-  }
-
+  live chosen = with_key(@found.pipes, @pipe)
+  live place = place_of(@chosen, @pipe, @from)
   var draft = Draft<Typing>.blank()
 
   // The drawing doesn't wait for a stop, but goes by the distance alone until one is chosen.
@@ -46,33 +42,33 @@ view RunForm(
   live so_far = report_in(@chosen?.coverage.pipe, @from, @distance, @stop)
 
   // Whatever the crew enters or chooses, their typing is then for the place that they can see.
-  fn note_place() { @draft.typed_for.set(@place) }
+  fn label_draft() { @draft.typed_for.set(@place) }
 
-  // So the two only differ once a draft has come back, or the address has changed under it.
-  task take_up_draft {
+  fn choose(key: Str, start: Str) {
+    (@pipe, @from) = (key, start)
+    label_draft()
+  }
+
+  // So there are just three ways for the label and the place to come apart, which this puts right.
+  task keep_in_step {
     restart on @draft.typed_for.value(), @pipe, @from
 
-    kept = @draft.typed_for.value() else return
-    if kept == @place { return }
-    if leads_elsewhere(@place, kept) {
-      // The stop goes too, since "Reached far manhole" would finish the other pipe by itself.
-      quoted = set_aside(@draft).quoted
-      @draft = Draft.blank()
-      if quoted.text().is_empty() { return }
-      @draft.quoted = quoted
+    typed_for = @draft.typed_for.value() else return
+    if typed_for == @place {
+      // The pipe changes while the crew watches. They keep their fields, even through a reload.
+      address = (@pipe, @from)
+      await until @place != typed_for and (@pipe, @from) == address
+    } else if leads_elsewhere(@place, typed_for) {
+      // They come by a link to another place. The link wins, and their typing is only quoted.
+      @draft = only_the_notice(@draft)
+      if @draft.quoted.text().is_empty() { return }
     } else {
-      (@pipe, @from) = (kept.pipe_key, kept.start)
+      // They come back any other way. The draft wins, but is only quoted if its pipe has changed.
+      (@pipe, @from) = (typed_for.pipe_key, typed_for.start)
       if @place.is_gone { @draft = set_aside(@draft) }
     }
 
-    note_place()
-  }
-
-  // A crew that watches its pipe change keeps its fields, even through a reload.
-  task follow_pipe {
-    restart on @place.is_gone
-
-    if @draft.typed_for.is_on() { note_place() }
+    label_draft()
   }
 
   <title>"Log a run in {@found.street}"</title>
@@ -81,7 +77,7 @@ view RunForm(
   <form
     edits={edit @draft}
     key={id}
-    on.input={note_place()}
+    on.input={label_draft()}
     on.submit={
       surveyed = @chosen else fail calls.invalid("Choose a pipe.", field: "pipe")
       await Server.runs.log_typed(id, surveyed.coverage.pipe, surveyed.version, @from, form)
@@ -101,20 +97,10 @@ view RunForm(
       noun="pipe"
       options={@found.pipes.map(option_for)}
       chosen={@place.pipe_key}
-      on.choose={
-        (@pipe, @from) = (value, "")
-        note_place()
-      }
+      on.choose={choose(value, "")}
     />
     if @chosen is some(surveyed) {
-      <StartChoice
-        pipe={surveyed.coverage.pipe}
-        from={@from}
-        on.choose={
-          @from = value
-          note_place()
-        }
-      />
+      <StartChoice pipe={surveyed.coverage.pipe} from={@from} on.choose={choose(@pipe, value)}/>
     }
     <Field
       label="Distance reached, in meters"
@@ -132,30 +118,8 @@ view RunForm(
   </form>
 }
 
-// Whether a link names another pipe or starting manhole. It needn't name either.
-fn leads_elsewhere(link: Place, kept: Place) -> Bool {
-  (not link.pipe_key.is_empty() and link.pipe_key != kept.pipe_key)
-    or (not link.start.is_empty() and link.start != kept.start)
-}
-
-// Moves the distance and the note from their fields to the notice.
-fn set_aside(take draft: Draft<Typing>) -> Draft<Typing> {
-  typed = Text("{draft.distance.text()} {draft.note.text()}".trim())
-  if not typed.is_empty() { draft.quoted.set(typed) }
-  draft.distance.set(none)
-  draft.note.set("")
-  draft
-}
-
 fn option_for(surveyed: PipeSurvey) -> Option {
-  pipe = surveyed.coverage.pipe
-  Option { value: pipe_key(pipe, surveyed.version), label: pipe_label(pipe) }
-}
-
-// An address from before pipes had versions has just the upper manhole.
-fn is_meant(surveyed: PipeSurvey, key: Str) -> Bool {
-  pipe = surveyed.coverage.pipe
-  key == pipe_key(pipe, surveyed.version) or (key == pipe.upper and surveyed.version == 0)
+  Option { value: key_of(surveyed), label: pipe_label(surveyed.coverage.pipe) }
 }
 
 fn report_in(pipe: Pipe?, from: Str, distance: Distance?, stop: Stop) -> Report? {
