@@ -30,7 +30,6 @@ pub fn add(edit router: backend.Router) {
   streets.add_routes(edit router)
   surveys.add_routes(edit router)
   backend.add_sign_out(edit router, database)
-  router.background(() => account_mail.send_codes(database))
   router.background(() => account_mail.send_links(database))
 }
 
