@@ -117,15 +117,6 @@ export mutation rename(
 }
 
 fn check_names(before: Street, after: Street) {
-  saved = before.plan.manholes()
-  if state.invisible_manhole(after.plan, saved) is not none {
-    fail calls.invalid(naming.has_invisible, field: "name")
-  }
-
-  if state.repeated_manhole(after.plan, saved) is not none {
-    fail calls.invalid(
-      "Another manhole has this name. Crews need to tell them apart.",
-      field: "name",
-    )
-  }
+  if_repeated = "Another manhole has this name."
+  naming.check_manholes(after.plan, before.plan.manholes(), if_repeated, _ => "name")
 }

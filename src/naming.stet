@@ -1,6 +1,8 @@
 // People tell crews, streets and manholes apart by their names, so two can't look the same.
+import calls
 import unicode
 import server/account as accounts
+import ../share/plan { Plan }
 
 pub const has_invisible =
   "That name has an invisible character in it. Type it again, without pasting."
@@ -49,4 +51,61 @@ pub fn is_visible(name: Str) -> Bool {
 // also has them at the end of a word, and Persian before a number.
 fn is_needed_joiner(previous: Char, c: Char) -> Bool {
   c is '\u{200c}' | '\u{200d}' and accounts.is_visible_name("{previous}{c}{previous}")
+}
+
+// ## A street's manholes
+
+// Refuses a plan in which a name is invisible or repeated. `saved` has the names that the street
+// has already, and `field_at` gives the form's field for the manhole at a position.
+pub fn check_manholes(street: Plan, saved: [Text], if_repeated: Str, field_at: fn(Int) -> Text) {
+  if invisible_manhole(street, saved) is some(position) {
+    fail calls.invalid(has_invisible, field: field_at(position))
+  }
+
+  if repeated_manhole(street, saved) is some(position) {
+    fail calls.invalid("{if_repeated} Crews need to tell them apart.", field: field_at(position))
+  }
+}
+
+// Returns the position of the first manhole that has an invisible character, unless its name is one
+// that the street has `saved`.
+pub fn invisible_manhole(street: Plan, saved: [Text]) -> Int? {
+  claim (result is none) == street.manholes().all(it => saved.has(it) or is_visible(it))
+
+  street.manholes().find_where(it => not saved.has(it) and not is_visible(it))
+}
+
+// Returns the position of a manhole whose name looks like that of one above it. Two names that the
+// street has `saved` may look alike, since an older release may have allowed them.
+fn repeated_manhole(street: Plan, saved: [Text]) -> Int? {
+  claim if result is none { has_distinct_manholes(street) }
+
+  names = street.manholes()
+  keys = names.map(manhole => key(manhole))
+  for later, key in keys {
+    for earlier in 0..later {
+      if keys[earlier] == key and not (saved.has(names[earlier]) and saved.has(names[later])) {
+        return later
+      }
+    }
+  }
+
+  first_repeat(names.map(manhole => unicode.name_key(manhole)))
+}
+
+// This allows look-alikes, so that one in an older release's data can't stop the server starting.
+pub fn has_distinct_manholes(street: Plan) -> Bool {
+  first_repeat(street.manholes().map(manhole => unicode.name_key(manhole))) is none
+}
+
+fn first_repeat(keys: [Text]) -> Int? {
+  claim (result is none) == every later in 0..keys.size {
+    every earlier in 0..later { keys[earlier] != keys[later] }
+  }
+
+  for position, key in keys {
+    if keys[..position].has(key) { return position }
+  }
+
+  none
 }

@@ -125,7 +125,7 @@ pub State is saved_state.Stored {
     streets_show = streets.all_changes(before.streets, (_, old_street, new_street) => {
       (previous, current) = (old_street?.plan, new_street?.plan else return true)
       (current.name == previous?.name or naming.is_visible(current.name))
-        and invisible_manhole(current, previous?.manholes() else []) is none
+        and naming.invisible_manhole(current, previous?.manholes() else []) is none
     })
 
     kept_visible =
@@ -261,7 +261,7 @@ pub State is saved_state.Stored {
     State { streets, runs, corrections, .. } = after
 
     are_distinct = streets.all_changes(before.streets, (_, _, street) => {
-      has_distinct_manholes(street?.plan else return true)
+      naming.has_distinct_manholes(street?.plan else return true)
     })
 
     kept_distinct = checks.keeps_rule("no two manholes of a street share a name", are_distinct)
@@ -362,49 +362,6 @@ pub fn State.first_parted(self, street_id: Str, before: [Station], after: [Stati
       prove @runs.row((street_id, key.1)) == saved
       return saved
     }
-  }
-
-  none
-}
-
-// Returns the position of the first manhole that has an invisible character, unless its name is one
-// that the street has `saved`.
-pub fn invisible_manhole(street: Plan, saved: [Text]) -> Int? {
-  claim (result is none) == street.manholes().all(it => saved.has(it) or naming.is_visible(it))
-
-  street.manholes().find_where(it => not saved.has(it) and not naming.is_visible(it))
-}
-
-// Returns the position of a manhole whose name looks like that of one above it. Two names that the
-// street has `saved` may look alike, since an older release may have allowed them.
-pub fn repeated_manhole(street: Plan, saved: [Text]) -> Int? {
-  claim if result is none { has_distinct_manholes(street) }
-
-  names = street.manholes()
-  keys = names.map(manhole => naming.key(manhole))
-  for later, key in keys {
-    for earlier in 0..later {
-      if keys[earlier] == key and not (saved.has(names[earlier]) and saved.has(names[later])) {
-        return later
-      }
-    }
-  }
-
-  first_repeat(names.map(manhole => unicode.name_key(manhole)))
-}
-
-// This allows look-alikes, so that one in an older release's data can't stop the server starting.
-fn has_distinct_manholes(street: Plan) -> Bool {
-  first_repeat(street.manholes().map(manhole => unicode.name_key(manhole))) is none
-}
-
-fn first_repeat(keys: [Text]) -> Int? {
-  claim (result is none) == every later in 0..keys.size {
-    every earlier in 0..later { keys[earlier] != keys[later] }
-  }
-
-  for position, key in keys {
-    if keys[..position].has(key) { return position }
   }
 
   none

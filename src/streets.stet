@@ -120,16 +120,12 @@ export mutation delete(_: Staff, edit db: State, edit tx: Tx, id: Text, seen: Se
 // the street already has can stay, whatever it looks like.
 fn checked(db: State, id: Str, typed: Plan) -> Plan {
   (tidy, saved) = (trimmed(typed), db.streets.get(id)?.plan)
-  saved_manholes = saved?.manholes() else []
-  if state.invisible_manhole(tidy, saved_manholes) is some(position) {
-    fail calls.invalid(naming.has_invisible, field: manhole_field(position))
-  }
-
-  if state.repeated_manhole(tidy, saved_manholes) is some(position) {
-    message = "Two manholes have this name. Crews need to tell them apart."
-    fail calls.invalid(message, field: manhole_field(position))
-  }
-
+  naming.check_manholes(
+    tidy,
+    saved?.manholes() else [],
+    "Two manholes have this name.",
+    manhole_field,
+  )
   if tidy.name == saved?.name { return tidy }
   if not naming.is_visible(tidy.name) { fail calls.invalid(naming.has_invisible, field: "name") }
 
