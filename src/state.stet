@@ -2,7 +2,7 @@
 // synced to a log on disk before the reply is sent.
 import unicode
 import server/members
-import server/saved_state
+import server/saved_state { Tx }
 import server/store
 import ../share/course { Course }
 import ../share/plan { Plan }
@@ -100,154 +100,26 @@ pub State is saved_state.Stored {
   staff_role = Role.supervisor.rank()  // The lowest rank for an export that takes `Staff`.
 
   // This runs after every change, whichever mutation, job or sign-up made it. If a rule is broken,
-  // nothing is saved. Each `proved require` has the prover show that no mutation breaks its rule.
-  fn rules(before: State, after: State, edit tx: saved_state.Tx) {
-    State { names, streets, runs, corrections } = after
-    is_supervisor = tx.role >= Role.supervisor.rank()
+  // nothing is saved. A new table won't compile until it's listed here, so give it its rules.
+  fn rules(before: State, after: State, edit tx: Tx) {
+    State { names: _, streets: _, runs: _, corrections: _ } = after
 
-    only_own_name = names.all_changes(before.names, (member_id, _, _) => member_id == tx.user_id)
-    kept_names =
-      tx.keeps_rule("only a supervisor can set someone else's name", only_own_name or is_supervisor)
-    proved require kept_names
+    only_supervisors_name_others(before, after, edit tx)
+    crew_names_look_different(before, after, edit tx)
+    new_names_are_visible(before, after, edit tx)
 
-    are_own_names = names.all_changes(before.names, (member_id, old_name, name) => {
-      name == old_name or not after.is_name_taken(name else return true, member_id)
-    })
+    only_supervisors_change_streets(before, after, edit tx)
+    changed_streets_get_an_entry(before, after, edit tx)
+    entries_record_their_change(before, after, edit tx)
+    only_edits_move_manholes(before, after, edit tx)
+    manholes_are_never_reused(before, after, edit tx)
+    edits_put_nothing_inside_a_run(before, after, edit tx)
 
-    kept_own_names =
-      tx.keeps_rule("nobody is given a name that looks like another's", are_own_names)
-    proved require kept_own_names
-
-    crews_show = names.all_changes(before.names, (_, old_name, name) => {
-      name == old_name or naming.is_visible(name else return true)
-    })
-
-    streets_show = streets.all_changes(before.streets, (_, old_street, new_street) => {
-      (previous, current) = (old_street?.plan, new_street?.plan else return true)
-      (current.name == previous?.name or naming.is_visible(current.name))
-        and naming.invisible_manhole(current, previous?.manholes() else []) is none
-    })
-
-    kept_visible =
-      tx.keeps_rule("no new name has an invisible character", crews_show and streets_show)
-    proved require kept_visible
-
-    by_supervisor = streets.all_changes(before.streets, (_, _, _) => is_supervisor)
-    kept_streets = tx.keeps_rule("only a supervisor can change the streets", by_supervisor)
-    proved require kept_streets
-
-    are_traced = streets.all_changes(before.streets, (street_id, old_street, new_street) => {
-      (previous, current) = (old_street else return true, new_street else return true)
-      next = (copy street_id, before.corrections.count_under(street_id))
-      current == previous or (corrections.has(next) and not before.corrections.has(next))
-    })
-
-    kept_traces = tx.keeps_rule("a street's plan never changes without a new entry", are_traced)
-    proved require kept_traces
-
-    are_true = corrections.all_changes(
-      before.corrections,
-      ((street_id, _), old_entry, new_entry) => {
-        entry = new_entry else return not streets.has(street_id)
-        if old_entry is some(earlier) { return entry == earlier }
-        (entry.supervisor_id, entry.corrected_at) == (tx.user_id, tx.now)
-          and entry.before == before.streets.get(street_id)?.plan
-          and entry.after == streets.get(street_id)?.plan
-          and entry.after != entry.before
-      },
-    )
-
-    kept_entries =
-      tx.keeps_rule("an entry says who changed what, and only goes with its street", are_true)
-    proved require kept_entries
-
-    stay_themselves = streets.all_changes(before.streets, (street_id, old_street, new_street) => {
-      (previous, current) = (old_street else return true, new_street else return true)
-      next = (copy street_id, before.corrections.count_under(street_id))
-      if corrections.get(next)?.action is some(:put_in(_) | :renamed(_)) {
-        moves_nothing(previous.stations(), current.stations())
-      } else {
-        current == previous or goes_by_names(previous.stations(), current.stations())
-      }
-    })
-
-    kept_manholes =
-      tx.keeps_rule("only an edit moves a manhole, and an edit goes by names", stay_themselves)
-    proved require kept_manholes
-
-    are_new = streets.all_changes(before.streets, (_, old_street, new_street) => {
-      (previous, current) = (old_street else return true, new_street else return true)
-      current.reuses_nothing_of(previous)
-    })
-
-    kept_apart = tx.keeps_rule("a new manhole or name is never taken for an earlier one", are_new)
-    proved require kept_apart
-
-    stay_together = streets.all_changes(before.streets, (street_id, old_street, new_street) => {
-      (previous, current) = (old_street else return true, new_street else return true)
-      next = (copy street_id, before.corrections.count_under(street_id))
-      corrections.get(next)?.action != :edited
-        or after.first_parted(street_id, previous.stations(), current.stations()) is none
-    })
-
-    kept_together = tx.keeps_rule(
-      "no edit puts another manhole between those of a run that counts",
-      stay_together,
-    )
-    proved require kept_together
-
-    are_as_meant = runs.all_changes(before.runs, ((street_id, _), old_run, new_run) => {
-      if old_run is not none { return true }
-      added = new_run else return true
-      streets.get(street_id) is some(street) and is_as_meant(added, street)
-    })
-
-    kept_meaning = tx.keeps_rule(
-      "a new run fits one pipe, and is tied to the manholes that it names",
-      are_as_meant,
-    )
-    proved require kept_meaning
-
-    in_own_name = runs.all_new_values(before.runs, it => it.crew_id, id => id == tx.user_id)
-    kept_own_name = tx.keeps_rule("nobody logs a run in another crew's name", in_own_name)
-    proved require kept_own_name
-
-    only_own_runs = runs.all_changes(before.runs, (_, old_run, new_run) => {
-      previous = old_run else return true
-      previous.crew_id == tx.user_id
-        or (new_run is some(current) and Run { ..current, strike: previous.strike } == previous)
-    })
-
-    kept_own_runs =
-      tx.keeps_rule("nobody alters or removes what another crew entered", only_own_runs)
-    proved require kept_own_runs
-
-    own_strikes = runs.all_new_values(
-      before.runs,
-      it => it.strike,
-      new_strike => {
-        strike = new_strike else return true
-        is_supervisor and strike.supervisor_id == tx.user_id and strike.struck_at == tx.now
-      },
-    )
-
-    kept_own_strikes =
-      tx.keeps_rule("only a supervisor strikes out a run, in their own name", own_strikes)
-    proved require kept_own_strikes
-
-    ends_once = runs.all_changes(before.runs, ((street_id, _), old_run, new_run) => {
-      previous = old_run else return true
-      current = new_run else return not streets.has(street_id)
-      is_withdrawal = Run { ..current, withdrawn_at: none } == previous
-      is_strike = Run { ..current, strike: none } == previous
-      current == previous or (previous.counts() and (is_withdrawal or is_strike))
-    })
-
-    kept_history = tx.keeps_rule(
-      "a run is only withdrawn or struck out, once, or goes with its street",
-      ends_once,
-    )
-    proved require kept_history
+    new_runs_are_tied_to_their_pipe(before, after, edit tx)
+    runs_are_logged_in_own_name(before, after, edit tx)
+    crews_alter_only_own_runs(before, after, edit tx)
+    only_supervisors_strike_out(before, after, edit tx)
+    runs_are_never_rewritten(before, after, edit tx)
 
     // The invariants share helpers with the mutations, so one slip could get past both. This
     // doesn't use them.
@@ -260,11 +132,12 @@ pub State is saved_state.Stored {
   fn invariants(before: State, after: State, edit checks: saved_state.Checks) {
     State { streets, runs, corrections, .. } = after
 
-    are_distinct = streets.all_changes(before.streets, (_, _, street) => {
+    names_are_distinct = streets.all_changes(before.streets, (_, _, street) => {
       naming.has_distinct_manholes(street?.plan else return true)
     })
 
-    kept_distinct = checks.keeps_rule("no two manholes of a street share a name", are_distinct)
+    kept_distinct =
+      checks.keeps_rule("no two manholes of a street share a name", names_are_distinct)
     proved require kept_distinct
 
     new_runs_fit = runs.all_changes(before.runs, ((street_id, _), _, new_run) => {
@@ -286,14 +159,179 @@ pub State is saved_state.Stored {
       checks.keeps_rule("no change to a street leaves a run without its pipe", old_runs_fit)
     proved require kept_old_runs
 
-    none_left = streets.all_changes(before.streets, (street_id, _, street) => {
+    corrections_go_too = streets.all_changes(before.streets, (street_id, _, street) => {
       street is not none or corrections.keys_in(:under(street_id)).is_empty()
     })
 
-    kept_together = checks.keeps_rule("a street's corrections go with it", none_left)
-    proved require kept_together
+    kept_corrections = checks.keeps_rule("a street's corrections go with it", corrections_go_too)
+    proved require kept_corrections
   }
 }
+
+// ## The rules
+// Each `proved require` has the prover show that no mutation breaks its rule.
+
+fn is_by_supervisor(tx: Tx) -> Bool { tx.role >= Role.supervisor.rank() }
+
+fn only_supervisors_name_others(before: State, after: State, edit tx: Tx) {
+  holds = after.names.all_changes(before.names, (member_id, _, _) => member_id == tx.user_id)
+    or is_by_supervisor(tx)
+  kept = tx.keeps_rule("only a supervisor can set someone else's name", holds)
+  proved require kept
+}
+
+fn crew_names_look_different(before: State, after: State, edit tx: Tx) {
+  holds = after.names.all_changes(before.names, (member_id, old_name, name) => {
+    name == old_name or not after.is_name_taken(name else return true, member_id)
+  })
+
+  kept = tx.keeps_rule("nobody is given a name that looks like another's", holds)
+  proved require kept
+}
+
+fn new_names_are_visible(before: State, after: State, edit tx: Tx) {
+  in_crews = after.names.all_changes(before.names, (_, old_name, name) => {
+    name == old_name or naming.is_visible(name else return true)
+  })
+
+  in_streets = after.streets.all_changes(before.streets, (_, old_street, new_street) => {
+    (previous, current) = (old_street?.plan, new_street?.plan else return true)
+    (current.name == previous?.name or naming.is_visible(current.name))
+      and naming.invisible_manhole(current, previous?.manholes() else []) is none
+  })
+
+  kept = tx.keeps_rule("no new name has an invisible character", in_crews and in_streets)
+  proved require kept
+}
+
+fn only_supervisors_change_streets(before: State, after: State, edit tx: Tx) {
+  holds = after.streets.all_changes(before.streets, (_, _, _) => is_by_supervisor(tx))
+  kept = tx.keeps_rule("only a supervisor can change the streets", holds)
+  proved require kept
+}
+
+fn changed_streets_get_an_entry(before: State, after: State, edit tx: Tx) {
+  holds = after.streets.all_changes(before.streets, (street_id, old_street, new_street) => {
+    (previous, current) = (old_street else return true, new_street else return true)
+    next = before.next_correction_key(street_id)
+    current == previous or (after.corrections.has(next) and not before.corrections.has(next))
+  })
+
+  kept = tx.keeps_rule("a street's plan never changes without a new entry", holds)
+  proved require kept
+}
+
+fn entries_record_their_change(before: State, after: State, edit tx: Tx) {
+  holds = after.corrections.all_changes(
+    before.corrections,
+    ((street_id, _), old_entry, new_entry) => {
+      entry = new_entry else return not after.streets.has(street_id)
+      if old_entry is some(earlier) { return entry == earlier }
+      (entry.supervisor_id, entry.corrected_at) == (tx.user_id, tx.now)
+        and entry.before == before.streets.get(street_id)?.plan
+        and entry.after == after.streets.get(street_id)?.plan
+        and entry.after != entry.before
+    },
+  )
+
+  kept = tx.keeps_rule("an entry says who changed what, and only goes with its street", holds)
+  proved require kept
+}
+
+fn only_edits_move_manholes(before: State, after: State, edit tx: Tx) {
+  holds = after.streets.all_changes(before.streets, (street_id, old_street, new_street) => {
+    (previous, current) = (old_street else return true, new_street else return true)
+    entry = after.corrections.get(before.next_correction_key(street_id))
+    if entry?.action is some(:put_in(_) | :renamed(_)) {
+      moves_nothing(previous.stations(), current.stations())
+    } else {
+      current == previous or goes_by_names(previous.stations(), current.stations())
+    }
+  })
+
+  kept = tx.keeps_rule("only an edit moves a manhole, and an edit goes by names", holds)
+  proved require kept
+}
+
+fn manholes_are_never_reused(before: State, after: State, edit tx: Tx) {
+  holds = after.streets.all_changes(before.streets, (_, old_street, new_street) => {
+    (previous, current) = (old_street else return true, new_street else return true)
+    current.reuses_nothing_of(previous)
+  })
+
+  kept = tx.keeps_rule("a new manhole or name is never taken for an earlier one", holds)
+  proved require kept
+}
+
+fn edits_put_nothing_inside_a_run(before: State, after: State, edit tx: Tx) {
+  holds = after.streets.all_changes(before.streets, (street_id, old_street, new_street) => {
+    (previous, current) = (old_street else return true, new_street else return true)
+    entry = after.corrections.get(before.next_correction_key(street_id))
+    entry?.action != :edited
+      or after.first_parted(street_id, previous.stations(), current.stations()) is none
+  })
+
+  kept = tx.keeps_rule("no edit puts another manhole between those of a run that counts", holds)
+  proved require kept
+}
+
+fn new_runs_are_tied_to_their_pipe(before: State, after: State, edit tx: Tx) {
+  holds = after.runs.all_changes(before.runs, ((street_id, _), old_run, new_run) => {
+    if old_run is not none { return true }
+    added = new_run else return true
+    after.streets.get(street_id) is some(street) and is_as_meant(added, street)
+  })
+
+  kept = tx.keeps_rule("a new run fits one pipe, and is tied to the manholes that it names", holds)
+  proved require kept
+}
+
+fn runs_are_logged_in_own_name(before: State, after: State, edit tx: Tx) {
+  holds = after.runs.all_new_values(before.runs, it => it.crew_id, id => id == tx.user_id)
+  kept = tx.keeps_rule("nobody logs a run in another crew's name", holds)
+  proved require kept
+}
+
+fn crews_alter_only_own_runs(before: State, after: State, edit tx: Tx) {
+  holds = after.runs.all_changes(before.runs, (_, old_run, new_run) => {
+    previous = old_run else return true
+    previous.crew_id == tx.user_id
+      or (new_run is some(current) and Run { ..current, strike: previous.strike } == previous)
+  })
+
+  kept = tx.keeps_rule("nobody alters or removes what another crew entered", holds)
+  proved require kept
+}
+
+fn only_supervisors_strike_out(before: State, after: State, edit tx: Tx) {
+  holds = after.runs.all_new_values(
+    before.runs,
+    it => it.strike,
+    new_strike => {
+      strike = new_strike else return true
+      is_by_supervisor(tx) and strike.supervisor_id == tx.user_id and strike.struck_at == tx.now
+    },
+  )
+
+  kept = tx.keeps_rule("only a supervisor strikes out a run, in their own name", holds)
+  proved require kept
+}
+
+fn runs_are_never_rewritten(before: State, after: State, edit tx: Tx) {
+  holds = after.runs.all_changes(before.runs, ((street_id, _), old_run, new_run) => {
+    previous = old_run else return true
+    current = new_run else return not after.streets.has(street_id)
+    is_withdrawal = Run { ..current, withdrawn_at: none } == previous
+    is_strike = Run { ..current, strike: none } == previous
+    current == previous or (previous.counts() and (is_withdrawal or is_strike))
+  })
+
+  kept =
+    tx.keeps_rule("a run is only withdrawn or struck out, once, or goes with its street", holds)
+  proved require kept
+}
+
+// ## What the rules and the mutations ask of the rows
 
 // Every run that's neither withdrawn nor struck out is in a street, and fits between its manholes.
 spec fn State.every_run_fits(self) -> Bool {
@@ -311,6 +349,10 @@ pub fn is_as_meant(added: Run, street: Street) -> Bool {
   report.fits_street(street.plan)
     and with_name(stations, report.from)?.tag.id == ends.from
     and with_name(stations, report.toward)?.tag.id == ends.toward
+}
+
+fn State.next_correction_key(self, street_id: Str) -> (Text, Int) {
+  (street_id, @corrections.count_under(street_id))
 }
 
 // Whether anyone but this member has a name that looks like this one.
