@@ -1,4 +1,5 @@
 // The list of each street's corrections, which streets.save_correction adds to.
+import calls
 import server/backend { User }
 import ../share/changes { Change }
 import ../share/changes
@@ -51,6 +52,11 @@ pub fn times_added(db: State, street_id: Str) -> Map<Text, Moment> {
   }
 
   times
+}
+
+// The refusal for a run or a new manhole, if its pipe has been corrected since it was chosen.
+pub fn pipe_has_changed() -> calls.CallError {
+  calls.invalid("That pipe has changed since you chose it. Choose the pipe again.", field: "pipe")
 }
 
 fn signature_of(db: State, saved: Correction) -> Signature {

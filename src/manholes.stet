@@ -5,9 +5,10 @@ import server/backend { Staff, Tx, User }
 import ../share/plan { Length, Manhole, Meters, Pipe, max_pipes, meters }
 import ../share/street { Street }
 import ./access
+import ./corrections { pipe_has_changed }
 import ./naming
 import ./state { State }
-import ./streets { pipe_has_changed, save_correction }
+import ./streets { save_correction }
 
 pub data VersionedPipe { pipe: Pipe, version: Int }
 pub data VersionedManhole { name: Manhole, version: Int }

@@ -9,10 +9,9 @@ import ../share/street { Ends, Station, Street, with_id, with_name }
 import ../share/typing { Typing, implied_distance }
 import ./access
 import ./account
-import ./corrections
+import ./corrections { pipe_has_changed }
 import ./naming
 import ./state { Run, State, Strike }
-import ./streets { pipe_has_changed }
 
 pub data ListedStrike { supervisor: Text, struck_at: Moment, reason: Text }
 
@@ -96,7 +95,7 @@ export mutation log(
     if report.is_in(pipe) and street.pipe_version(position) != version { fail pipe_has_changed() }
   }
 
-  saved = checked(tx, street, report)
+  saved = run_to_save(tx, street, report)
   db.runs.insert((street_id, tx.new_id()), saved)
 }
 
@@ -187,7 +186,7 @@ export mutation strike_out(
 fn has_words(text: Str) -> Bool { not naming.key(text).is_empty() }
 
 // Returns the caller's run as it should be saved, or says what's wrong with their report.
-pub fn checked(tx: Tx, street: Street, report: Report) -> Run {
+pub fn run_to_save(tx: Tx, street: Street, report: Report) -> Run {
   claim succeeds == is_good(report, street.plan)
   claim if succeeds { is_as_reported(result, tx.user_id, report) }
   claim if succeeds {

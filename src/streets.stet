@@ -28,7 +28,7 @@ export mutation load_sample(_: Staff, edit db: State, edit tx: Tx) -> Text {
         or (key.0 == id and db.runs.row(key) is some(saved) and saved.fits(street.stations()))
     }
 
-    saved = runs.checked(tx, street, report)
+    saved = runs.run_to_save(tx, street, report)
     db.runs.insert((id, tx.new_id()), saved)
   }
 
@@ -37,7 +37,7 @@ export mutation load_sample(_: Staff, edit db: State, edit tx: Tx) -> Text {
 
 fn add_street(edit db: State, edit tx: Tx, typed: Plan) -> Text {
   id = tx.new_id()
-  db.streets.insert(id, Street { plan: checked(db, id, typed) })
+  db.streets.insert(id, Street { plan: plan_to_save(db, id, typed) })
   id
 }
 
@@ -49,7 +49,7 @@ export mutation correct(
   change: Edit<Plan>,
 ) -> Plan {
   before = access.street(db, id)
-  corrected = checked(db, id, change.over(before.plan))
+  corrected = plan_to_save(db, id, change.over(before.plan))
 
   // A row that was removed and typed in again has a new id, but the street is just as it was.
   if corrected.name == before.plan.name and corrected.pipes() == before.plan.pipes() {
@@ -88,10 +88,6 @@ pub fn save_correction(edit db: State, tx: Tx, id: Str, action: Action, after: S
   db.streets.put(id, after)
 }
 
-pub fn pipe_has_changed() -> calls.CallError {
-  calls.invalid("That pipe has changed since you chose it. Choose the pipe again.", field: "pipe")
-}
-
 // The log has the names that the crew entered, and the supervisor's form has today's.
 fn described(db: State, street: Street, saved: Run) -> Text {
   (report, ends, stations) = (saved.report, saved.ends(), street.stations())
@@ -118,7 +114,7 @@ export mutation delete(_: Staff, edit db: State, edit tx: Tx, id: Text, seen: Se
 
 // Returns the plan as it should be saved under `id`, or says at which field it's wrong. A name that
 // the street already has can stay, whatever it looks like.
-fn checked(db: State, id: Str, typed: Plan) -> Plan {
+fn plan_to_save(db: State, id: Str, typed: Plan) -> Plan {
   (tidy, saved) = (trimmed(typed), db.streets.get(id)?.plan)
   naming.check_manholes(
     tidy,
