@@ -12,7 +12,8 @@ pub data ManholeId { first_name: Manhole, era: Int = 0 }
 pub data Tag { id: ManholeId, name_version: Int, pipe_version: Int }
 
 // All of a Plan comes from the supervisor's form, so anything else about a street goes beside it.
-// There's a tag for each manhole from the top down, or none at all until the first correction.
+// There's a tag for each manhole from the top down, or none at all until the first correction
+// (src/older_data.stet).
 pub data Street { plan: Plan, era: Int = 0, tags: List<Tag> = [] }
   where 0 <= era and (tags.is_empty() or are_tags_of(tags, plan, era))
 

@@ -35,25 +35,6 @@ pub fn last_signature(db: State, street_id: Str) -> Signature? {
   signature_of(db, try access.last_correction(db, street_id))
 }
 
-// When each of a street's manholes was added, by its name today. One that the street began with
-// has the epoch, or no time.
-pub fn times_added(db: State, street_id: Str) -> Map<Text, Moment> {
-  var times = Map<Text, Moment>()
-  for saved in access.corrections(db, street_id) {
-    before = saved.before.manholes()
-    for position, name in saved.after.manholes() {
-      if before.has(name) { continue }
-      times[name] = if saved.action is :renamed(_) {
-        times.get(before[position]) else Moment.epoch()
-      } else {
-        saved.corrected_at
-      }
-    }
-  }
-
-  times
-}
-
 // The refusal for a run or a new manhole, if its pipe has been corrected since it was chosen.
 pub fn pipe_has_changed() -> calls.CallError {
   calls.invalid("That pipe has changed since you chose it. Choose the pipe again.", field: "pipe")

@@ -76,7 +76,8 @@ pub fn invisible_manhole(street: Plan, saved: [Text]) -> Int? {
 }
 
 // Returns the position of a manhole whose name looks like that of one above it. Two names that the
-// street has `saved` may look alike, since an older release may have allowed them.
+// street has `saved` may look alike, since an older release may have allowed them
+// (older_data.stet).
 fn repeated_manhole(street: Plan, saved: [Text]) -> Int? {
   claim if result is none { has_distinct_manholes(street) }
 

@@ -5,12 +5,13 @@ import server/backend { Staff, Tx, User }
 import ../share/course { Span }
 import ../share/plan { Pipe, Plan, meters }
 import ../share/run { Reason, Report }
-import ../share/street { Ends, Station, Street, with_id, with_name }
+import ../share/street { Ends, Street, with_name }
 import ../share/typing { Typing, implied_distance }
 import ./access
 import ./account
 import ./corrections { pipe_has_changed }
 import ./naming
+import ./older_data
 import ./state { Run, State, Strike }
 
 pub data ListedStrike { supervisor: Text, struck_at: Moment, reason: Text }
@@ -34,11 +35,11 @@ export query list(user: User, db: State, street_id: Text) -> List<ListedRun> {
   }
 
   stations = access.street(db, street_id).stations()
-  times_added = corrections.times_added(db, street_id)
+  times_added = older_data.times_added(db, street_id)
   access.runs(db, street_id).map(((id, saved)) => ListedRun {
     id,
     report: saved.report,
-    span: span_of(saved, stations, times_added),
+    span: older_data.span_of(saved, stations, times_added),
     crew: account.name_of(db, saved.crew_id),
     logged_at: saved.logged_at,
     withdrawn_at: saved.withdrawn_at,
@@ -49,20 +50,6 @@ export query list(user: User, db: State, street_id: Text) -> List<ListedRun> {
     }),
     may_withdraw: saved.counts() and access.may_withdraw(user.id, saved),
   })
-}
-
-// Earlier releases saved some new manholes with the id of one that had been taken out. A run that
-// no longer counts may have that id, but it can't have meant a manhole that came after it.
-fn span_of(saved: Run, stations: [Station], times_added: Map<Text, Moment>) -> Span? {
-  ends = saved.ends()
-  if not saved.counts() {
-    for id in [copy ends.from, copy ends.toward] {
-      name = (try with_id(stations, id)).name
-      if times_added.get(name) is some(time) and time > saved.logged_at { return none }
-    }
-  }
-
-  ends.span(stations)
 }
 
 // `version` is the pipe's, from when the crew chose it. Every pipe's is 0 until a correction

@@ -45,7 +45,7 @@ pub data Run {
   logged_at: Moment,
   withdrawn_at: Moment? = none,
   strike: Strike? = none,
-  meant: Ends? = none,  // This is none for a run from before manholes could be renamed.
+  meant: Ends? = none,  // Only older data has none (older_data.stet).
 }
 
 pub fn Run.ends(self) -> Ends {
