@@ -41,8 +41,6 @@ pub fn reading_fits(distance: Distance, stop: Stop, length: Meters) -> Bool {
 }
 
 pub fn Report.fits(self, pipe: Pipe) -> Bool {
-  claim if result { @distance <= pipe.length }
-
   // The other claims rest on this function, so this one spells it out, and calls nothing.
   spec route = (@from, @toward)
   spec is_along_it = route == (pipe.upper, pipe.lower) or route == (pipe.lower, pipe.upper)

@@ -123,7 +123,7 @@ export mutation log_typed(
 export mutation withdraw(edit db: State, edit tx: Tx, street_id: Text, id: Text) -> Bool {
   spec key = (street_id, id)
   claim succeeds == (old db.runs.row(key)?.crew_id == tx.user_id)
-  claim if succeeds { result == is_standing(old db.runs.row(key)) }
+  claim if succeeds { result == still_counts(old db.runs.row(key)) }
   claim if succeeds and result {
     db.runs.row(key)?.withdrawn_at is not none
   } else {
@@ -149,7 +149,7 @@ export mutation strike_out(
 ) -> Bool {
   spec key = (street_id, id)
   claim succeeds == (old db.runs.row(key) is not none and has_words(reason))
-  claim if succeeds { result == is_standing(old db.runs.row(key)) }
+  claim if succeeds { result == still_counts(old db.runs.row(key)) }
   claim if succeeds and result {
     db.runs.row(key)?.strike is some(strike) and strike.reason == unicode.trim(reason)
   } else {
@@ -235,9 +235,10 @@ spec fn is_as_reported(saved: Run, crew_id: Str, report: Report) -> Bool {
       == (report.from, report.toward, report.distance, report.stop)
     and kept.note == unicode.trim(report.note)
     and saved.crew_id == crew_id
-    and is_standing(saved)
+    and still_counts(saved)
 }
 
-spec fn is_standing(row: Run?) -> Bool {
+// This doesn't call `Run.counts`, so that a slip there can't change the claims too.
+spec fn still_counts(row: Run?) -> Bool {
   row is some(saved) and saved.withdrawn_at is none and saved.strike is none
 }

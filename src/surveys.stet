@@ -51,7 +51,7 @@ fn survey_of(db: State, street_id: Str) -> Survey {
 // The oldest comes first.
 fn counted_courses(db: State, street_id: Str) -> List<Course> {
   claim succeeds == (db.streets.row(street_id) is not none)
-  claim if succeeds { are_the_standing_runs(result, db, street_id) }
+  claim if succeeds { are_the_runs_that_count(result, db, street_id) }
 
   stations = access.street(db, street_id).stations()
   access.runs(db, street_id).filter_map(((_, saved)) => {
@@ -65,22 +65,22 @@ fn counted_courses(db: State, street_id: Str) -> List<Course> {
 spec fn is_true_to_the_log(found: Survey, db: State, street_id: Str) -> Bool {
   street = db.streets.row(street_id) else return false
   any courses: List<Course> {
-    are_the_standing_runs(courses, db, street_id) and found == Survey.of(street, courses)
+    are_the_runs_that_count(courses, db, street_id) and found == Survey.of(street, courses)
   }
 }
 
 // Whether these are the courses of just the street's runs that are neither withdrawn nor struck
 // out.
-spec fn are_the_standing_runs(courses: [Course], db: State, street_id: Str) -> Bool {
+spec fn are_the_runs_that_count(courses: [Course], db: State, street_id: Str) -> Bool {
   every id: Text {
-    if standing_run(db, street_id, id) is some(course) { courses.has(course) }
+    if course_if_it_counts(db, street_id, id) is some(course) { courses.has(course) }
   }
     and every course in courses {
-      any id: Text { standing_run(db, street_id, id) == course }
+      any id: Text { course_if_it_counts(db, street_id, id) == course }
     }
 }
 
-spec fn standing_run(db: State, street_id: Str, id: Str) -> Course? {
+spec fn course_if_it_counts(db: State, street_id: Str, id: Str) -> Course? {
   (saved, street) = (try db.runs.row((street_id, id)), try db.streets.row(street_id))
   if saved.withdrawn_at is not none or saved.strike is not none { return none }
   Report { distance, stop, note, .. } = saved.report

@@ -67,7 +67,7 @@ fn Model.plan(self) -> Plan {
 
 fn in_meters(cells: Int) -> Meters { Meters.units(cells * 100) }
 
-fn Model.standing(self) -> List<ModelRun> { @runs.filter(it => it.status is :counts) }
+fn Model.counted_runs(self) -> List<ModelRun> { @runs.filter(it => it.status is :counts) }
 
 // How many cells down the street a manhole is, if it's still there.
 fn Model.cells_to(self, number: Int) -> Int? {
@@ -83,7 +83,7 @@ fn Model.has_room_for(self, run: ModelRun) -> Bool {
 // A pipe from left to right, with # for each cell that was seen, and . for each that wasn't.
 fn Model.picture(self, pipe: Int) -> Text {
   var cells = List.filled(@lengths.sum(), Text("."))
-  for run in @standing() {
+  for run in @counted_runs() {
     from = @cells_to(run.from) else panic("a run that counts keeps its manholes")
     toward = @cells_to(run.toward) else panic("a run that counts keeps its manholes")
     is_through = run.entered.stop is :far_manhole
@@ -122,7 +122,7 @@ fn Model.try_log(edit self, trip: Trip, shortfall: Shortfall?, street: Str, crew
 
 fn Model.try_edit(edit self, edited: Model, street: Str, admin: TestClient) {
   change = Edit.of(admin.send(Server.streets.plan_of(street)), edited.plan())
-  is_allowed = @standing().all(run => edited.has_room_for(run))
+  is_allowed = @counted_runs().all(run => edited.has_room_for(run))
   expect_allowed(admin.post_call(Server.streets.correct(street, change)).status(), is_allowed)
   if is_allowed { @become(edited) }
 }

@@ -42,7 +42,7 @@ def check_busy_street():
         struck = [run["id"] for run in call("runs/list", street_id=street) if round(run["report"]["distance"] * 10) % 2]
         list(pool.map(lambda id: call("runs/strike_out", street_id=street, id=id, reason="r" * 300), struck))
 
-    standing = [run for run in runs if run[2] % 2 == 0]
+    counted = [run for run in runs if run[2] % 2 == 0]
     began = time.monotonic()
     pipes = call("surveys/of_street", id=street)["pipes"]
     print(f"The summary of {RUNS} runs took {time.monotonic() - began:.3f} s.")
@@ -50,7 +50,7 @@ def check_busy_street():
     assert len(pipes) == PIPES and len(call("runs/list", street_id=street)) == RUNS
     for number, pipe in enumerate(pipes):
         reaches = pipe["coverage"]["upper_reach"] + pipe["coverage"]["lower_reach"]
-        assert min(TENTHS, round(reaches * 10)) == painted_tenths(standing, number), number
+        assert min(TENTHS, round(reaches * 10)) == painted_tenths(counted, number), number
 
 
 def check_much_corrected_street():
