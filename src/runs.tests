@@ -225,8 +225,8 @@ test "a crew is offered only its own runs to withdraw, and is asked first" with 
     tab.click("Withdraw run 1")
     tab.click("Withdraw it")
     expect column(tab, 8) == ["Counts", "Withdrawn Mar 1, 2027, 11:00 AM"]
-    expect tab.texts(css(".withdrawn")) == ["A to B", "12.5 m"]
-    expect tab.count(css("tbody tr:last-child .withdrawn")) == 2
+    expect tab.texts(css(".crossed-out")) == ["A to B", "12.5 m"]
+    expect tab.count(css("tbody tr:last-child .crossed-out")) == 2
     tab.click("Summary")
     expect tab.is_visible("30.0 m unseen. Not yet tried from B.")
     expect tab.texts(css(".annotation")) == ["Roots 10.0 m from A"]
@@ -298,7 +298,7 @@ test "a supervisor confirms a strike and gives a reason, which everyone can read
 
     struck = "Struck out by sue Mar 1, 2027, 11:00 AM =Wrong street"
     expect scenarios.becomes_true(2s, () => column(van, 8)[1] == struck)
-    expect van.texts(css("tbody tr:nth-child(2) .withdrawn")) == ["A to B", "12.5 m"]
+    expect van.texts(css("tbody tr:nth-child(2) .crossed-out")) == ["A to B", "12.5 m"]
 
     van.visit("/streets/{street}/runs?search=wrong")
     van.click("Download")

@@ -2,15 +2,13 @@
 // strikes out anyone's.
 import browser
 import csv
-import fields
 import icons { Icon }
 import locale
 import extra/data_table { Query }
 import widgets/dialog
 import widgets/toasts
-import ../../share/course { Course }
 import ../../share/coverage { Coverage }
-import ../../share/plan { Meters, Pipe, Section, meters }
+import ../../share/plan { Pipe, meters }
 import ../../share/run { Reason }
 import ../../src/account
 import ../../src/corrections
@@ -18,68 +16,10 @@ import ../../src/runs { ListedRun }
 import ../../src/streets
 import ./correction_list { CorrectionList }
 import ./layout { Field, Paper }
+import ./log_entry { Entry, Row }
 import ./pipe_bar { PipeBar }
 import ./street_bar { StreetBar }
 import ./wording
-
-// A run as the table sorts, searches and filters it.
-data Row {
-  id: Text,
-  number: Int,
-  pipe: List<Text>,  // The names of the pipes that it lies in today.
-  from: Text,
-  toward: Text,
-  distance: Meters,
-  stop: Text,
-  note: Text,
-  crew: Text,
-  logged_at: Moment,
-  status: Text,
-  struck_by: Text,
-  struck_at: Moment?,
-  reason: Text,
-}
-
-Row is fields.Fields
-
-fn Row.new(listed: ListedRun, number: Int, sections: [Section]) -> Row {
-  report = listed.report
-  var pipes = lain_in(listed, sections).map(it => it.pipe.name())
-
-  // If a run no longer counts, its pipe may have been taken out, and another may have its names.
-  if pipes.is_empty() { pipes.push("{report.from} to {report.toward} (taken out)") }
-  Row {
-    id: listed.id,
-    number,
-    pipe: pipes,
-    from: report.from,
-    toward: report.toward,
-    distance: report.distance,
-    stop: report.stop.label,
-    note: report.note,
-    crew: listed.crew,
-    logged_at: listed.logged_at,
-    status: if counts(listed) {
-      "Counts"
-    } else if listed.strike is none {
-      "Withdrawn"
-    } else {
-      "Struck out"
-    },
-    struck_by: listed.strike?.supervisor else "",
-    struck_at: listed.strike?.struck_at,
-    reason: listed.strike?.reason else "",
-  }
-}
-
-fn course_of(run: ListedRun) -> Course? { Course(try run.span, run.report) }
-
-fn lain_in(run: ListedRun, sections: [Section]) -> List<Section> {
-  course = course_of(run) else return []
-  sections.filter(it => course.lies_in(it))
-}
-
-fn counts(run: ListedRun) -> Bool { run.withdrawn_at is none and run.strike is none }
 
 // The `filter` for a link to one pipe's runs.
 pub fn pipe_filter(pipe: Pipe) -> Text { Query {}.with_filter("pipe", pipe.name(), true).filter }
@@ -129,7 +69,8 @@ view LogScreen(
   live is_supervisor = await Server.account.is_supervisor()
   var striking: Row? = none
   live sections = @street.sections()
-  live rows = List.filled_by(@listed.size, i => Row(@listed[i], i + 1, @sections))
+  live entries = List.filled_by(@listed.size, i => Entry(@listed[i], i + 1, @sections))
+  live rows = @entries.map(entry => Row(entry))
   live columns = [
     data_table.column("number", "Run", cell_class: "card-top"),
     data_table.column("pipe", "Pipe", filter: true),
@@ -172,20 +113,21 @@ view LogScreen(
       </button>
     }
     view cell(row, field) {
-      run = @listed.get(row.number - 1) else return
+      entry = @entries.get(row.number - 1) else return
       match field {
         "number" => "No. {row.number}"
-        "pipe" => <PipeCell names={row.pipe} run={run} sections={@sections}/>
+        "pipe" => <PipeCell entry={entry}/>
         "from" => <span>{row.from} <small class="toward">" toward {row.toward}"</small></span>
-        "distance" => <span class.withdrawn={not counts(run)}>{meters(row.distance)}</span>
+        "distance" => <span class.crossed-out={entry.status is not :counts}>
+          {meters(row.distance)}
+        </span>
         "stop" => <span>
           {row.stop} if not row.note.is_empty() { " " <q>{row.note}</q> }
         </span>
         "logged_at" => <time>{locale.date_time(row.logged_at)}</time>
         "status" => <StatusCell
           street_id={id}
-          run={run}
-          number={row.number}
+          entry={entry}
           may_strike={@is_supervisor}
           on.strike={@striking = row}
         />
@@ -202,16 +144,13 @@ view LogScreen(
 }
 
 // Each pipe's name, over a thumbnail of the stretch that this run saw.
-view PipeCell(names: [Text], run: ListedRun, sections: [Section]) {
-  live entered = lain_in(run, sections)
-
-  <div class.withdrawn={not counts(run)}>
-    for position, name in names key position {
+view PipeCell(entry: Entry) {
+  <div class.crossed-out={entry.status is not :counts}>
+    if entry.lost_pipe() is some(name) { <div>{name}</div> }
+    for position, section in entry.lies_in key position {
       <div>
-        {name}
-        if course_of(run) is some(course)
-            and course.fits()
-            and @entered.get(position) is some(section) {
+        {section.pipe.name()}
+        if entry.course is some(course) and course.fits() {
           <div class="drawing thumbnail" aria-hidden="true">
             <PipeBar covered={Coverage.of(section, [course])} has_figure={false}/>
           </div>
@@ -221,38 +160,38 @@ view PipeCell(names: [Text], run: ListedRun, sections: [Section]) {
   </div>
 }
 
-view StatusCell(street_id: Str, run: ListedRun, number: Int, may_strike: Bool, on.strike) {
-  if run.strike is some(strike) {
-    <span class="was-withdrawn">
-      "Struck out "
+view StatusCell(street_id: Str, entry: Entry, may_strike: Bool, on.strike) {
+  label = entry.status.label()
+
+  match entry.status {
+    :struck_out(strike) => <span class="no-longer-counts">
+      "{label} "
       <span class="by">"by {strike.supervisor} "</span>
       <time>{locale.date_time(strike.struck_at)}</time>
       " "
       <q>{strike.reason}</q>
     </span>
-    return
+    :withdrawn(moment) => <span class="no-longer-counts">
+      "{label} " <time>{locale.date_time(moment)}</time>
+    </span>
+    :counts => <span class="counts">
+      {label}
+      if entry.run.may_withdraw {
+        <button
+          class="small"
+          aria-label="Withdraw run {entry.number}"
+          on.click={await withdraw(street_id, entry.run)}
+        >
+          "Withdraw"
+        </button>
+      }
+      if may_strike {
+        <button class="small" aria-label="Strike out run {entry.number}" on.click={on.strike()}>
+          "Strike out"
+        </button>
+      }
+    </span>
   }
-  if run.withdrawn_at is some(moment) {
-    <span class="was-withdrawn">"Withdrawn " <time>{locale.date_time(moment)}</time></span>
-    return
-  }
-  <span class="counts">
-    "Counts"
-    if run.may_withdraw {
-      <button
-        class="small"
-        aria-label="Withdraw run {number}"
-        on.click={await withdraw(street_id, run)}
-      >
-        "Withdraw"
-      </button>
-    }
-    if may_strike {
-      <button class="small" aria-label="Strike out run {number}" on.click={on.strike()}>
-        "Strike out"
-      </button>
-    }
-  </span>
 }
 
 view StrikeDialog(street_id: Str, row: Row, on.close) {
