@@ -1,59 +1,25 @@
 // A street's log, where everyone reads every run, a crew withdraws its own, and a supervisor
 // strikes out anyone's.
 import browser
-import csv
 import icons { Icon }
 import locale
 import extra/data_table { Query }
-import widgets/dialog
-import widgets/toasts
 import ../../share/coverage { Coverage }
 import ../../share/plan { Pipe, meters }
-import ../../share/run { Reason }
 import ../../src/account
 import ../../src/corrections
-import ../../src/runs { ListedRun }
+import ../../src/runs
 import ../../src/streets
 import ./correction_list { CorrectionList }
-import ./layout { Field, Paper }
+import ./layout { Paper }
+import ./log_dialogs { StrikeDialog, withdraw }
+import ./log_download { as_csv }
 import ./log_entry { Entry, Row }
 import ./pipe_bar { PipeBar }
 import ./street_bar { StreetBar }
-import ./wording
 
 // The `filter` for a link to one pipe's runs.
 pub fn pipe_filter(pipe: Pipe) -> Text { Query {}.with_filter("pipe", pipe.name(), true).filter }
-
-// The mark at the start tells Excel that this is UTF-8.
-fn as_csv(rows: [Row]) -> Text {
-  var sheet = csv.Writer.for_people(',', [
-    :general, :words, :words, :general, :words, :words, :words, :general, :words, :words, :general,
-    :words, :words,
-  ])
-  sheet.write_row([
-    "Run", "Pipe", "From", "Meters", "Stopped by", "Note", "Crew", "Logged", "Status",
-    "Struck out by", "Struck out at", "Reason", "Toward",
-  ])
-  for row in rows {
-    sheet.write_row([
-      "{row.number}",
-      row.pipe.join("; "),
-      row.from,
-      "{row.distance}",
-      row.stop,
-      row.note,
-      row.crew,
-      "{row.logged_at}",
-      row.status,
-      row.struck_by,
-      row.struck_at.map(it => "{it}") else "",
-      row.reason,
-      row.toward,
-    ])
-  }
-
-  "\u{feff}{sheet.take_text()}"
-}
 
 view LogScreen(
   id: Text,
@@ -193,48 +159,3 @@ view StatusCell(street_id: Str, entry: Entry, may_strike: Bool, on.strike) {
     </span>
   }
 }
-
-view StrikeDialog(street_id: Str, row: Row, on.close) {
-  action strike_out(reason: Reason) {
-    skip if running
-
-    was_first = await Server.runs.strike_out(street_id, row.id, reason)
-    toasts.show(if was_first { "The run has been struck out." } else { too_late })
-    await on.close()
-  }
-
-  <dialog.AlertDialog aria-label="Strike out run {row.number}" on.close={on.close()}>
-    <form on.submit={strike_out(form)}>
-      <h2>"Strike out No. {row.number}?"</h2>
-      <p>
-        {wording.unbroken(
-          "{row.crew}'s run of {meters(row.distance)} from {row.from} stays in the log, but no longer counts as pipe seen."
-        )}
-        " Everyone can read your name and your reason. This can't be undone."
-      </p>
-      <Field label="Reason" name="reason" required autocomplete="off" autofocus/>
-      <footer>
-        <button type="button" on.click={on.close()}>"Cancel"</button>
-        <button class="danger">"Strike it out"</button>
-      </footer>
-    </form>
-  </dialog.AlertDialog>
-}
-
-fn withdraw(street_id: Str, run: ListedRun) {
-  report = run.report
-  is_sure = await dialog.confirm(
-    wording.unbroken(
-      "Withdraw your run of {meters(report.distance)} from {report.from} toward {report.toward}?"
-    ),
-    detail: "It stays in the log, but no longer counts as pipe seen. This can't be undone.",
-    accept: "Withdraw it",
-    is_destructive: true,
-  )
-
-  if not is_sure { return }
-  was_first = await Server.runs.withdraw(street_id, run.id)
-  toasts.show(if was_first { "Your run has been withdrawn." } else { too_late })
-}
-
-const too_late = "That run had already been withdrawn or struck out, so nothing has changed."
