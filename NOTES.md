@@ -45,8 +45,8 @@ Logging a run:
 - The run form's drawing, and the sentence under it, show what the run would add with the stop that's chosen now. Until one is chosen, they go by the distance alone. A distance that can't be read adds nothing, whatever the stop.
 - A run that's been typed stays on that device, for that account and street, even through a sign-out, until it's logged or discarded. While it's open in one tab, another offers to continue it. What the form keeps depends on what has happened:
   - After Log a run, Back, or a link that names no other pipe or starting manhole, it's as it was left.
-  - If its pipe changes while the form is open, the form keeps the distance, stop and note, even through a reload, and asks for the pipe again.
-  - If the crew comes back to a pipe that has changed, or by a link that names another pipe or starting manhole, the distance and note are quoted in a notice, and their fields are empty. Such a link clears the stop too. The notice stays until a run is logged from the form, it's discarded, or a later one replaces it.
+  - If its pipe changes while the form is open, the form keeps the distance, stop and note, even through a reload or Back, and asks for the pipe again.
+  - If the crew comes back in any other way to a pipe that has changed, or by a link that names another pipe or starting manhole, the distance and note are quoted in a notice, and their fields are empty. Such a link clears the stop too. The notice stays until a run is logged from the form, it's discarded, or a later one replaces it.
 
 The log:
 - A run that's withdrawn or struck out stays in the log, struck through, and keeps its number. The log says when. For a strike, it and its download say who, when and why.

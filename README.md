@@ -1,18 +1,24 @@
 # How Much Pipe We Saw
 
-A shared sewer camera log. Crews enter each run: the pipe, their starting manhole, the distance reached and what stopped them. The summary joins the runs from opposite manholes, draws each pipe in ink where it was seen, and writes a headline about what's left. A run that got right through inks its whole pipe, even if the counter reads up to 1.0 m less than the plan. The summary follows the crews live, and prints as a report. A supervisor can strike out a wrong run, correct a street, put in a manhole that the plan missed or rename one, and the log shows who did.
+This is a shared log for sewer camera surveys. When roots stop a camera, a crew tries again from the manhole at the other end, and a supervisor has to work out whether the two runs met. Here crews enter each run, and a live summary draws every pipe in ink where it was seen and pale where it wasn't. Its headline says how much of the street remains unseen, and where the longest gap is.
 
-## Starting it
-It's written in Stet, and needs Node 22.15 or later to run this way.
+## Try it
+It's written in Stet, and needs Node 22.15 or later to run this way. Start it from this folder with these two settings, without which nobody could sign in:
 
     ADMIN_EMAIL=you@example.com ADMIN_PASSWORD=a-long-password stet run --watch
 
-Open http://127.0.0.1:8081, sign in with those, and press **Load the sample street**, or add your own. A newcomer needs an invitation. Under **People** a supervisor invites a crew, who chooses a password by a mailed link, which `stet run` prints. There an admin also makes supervisors, and can demote or disable other admins. An invitation still works after its sender is disabled. So when you disable someone, check **People** for anyone marked "invited", and delete the invitations that shouldn't stand. A street's **Manholes** screen is where a supervisor puts one in or renames one. The server also starts with no settings, but then nobody can sign in.
+1. Open http://127.0.0.1:8081, and sign in with that email and password.
+2. Press **Load the sample street**. The headline reads "85.0 m of Tanners Row remains unseen, with the longest gap between MH3 and MH4".
+3. Scroll to the pipe MH5 to MH6, which says "21.2 m unseen. Not yet tried from MH5." Press **Log a run from MH5**.
+4. Type `21.2` as the distance, choose **Silt or debris**, and press **Add to the log**.
+5. The headline now reads "63.8 m of Tanners Row remains unseen, with the longest gap between MH3 and MH4". That pipe is all ink, and says "The runs met exactly, 21.2 m from MH5."
 
-    stet test --scripts   # the tests, and the built server in Chromium and under load (needs Python 3.10)
-    stet prove            # the proofs
+The summary prints as a report. Under **Run log**, everyone reads and downloads the runs, a crew withdraws its own, and a supervisor strikes out a wrong one. A run *counts* until one of those happens. A supervisor also adds and edits streets, and puts in or renames a manhole under **Manholes**.
 
-Some scenes of the summary run in Chromium too, since the strip's names depend on its width.
+## Inviting people
+A newcomer needs an invitation. Under **People** a supervisor invites a crew, who chooses a password by a mailed link, which `stet run` prints. There an admin also makes supervisors, and can demote or disable other admins.
+
+An invitation still works after its sender is disabled. So when you disable someone, check **People** for anyone marked "invited", and delete the invitations that shouldn't stand.
 
 ## Invisible characters
 A new name of a crew, a street or a manhole is refused if it has any of these. Names that are already saved stay as they are.
@@ -24,87 +30,33 @@ A new name of a crew, a street or a manhole is refused if it has any of these. N
 The joiners U+200C and U+200D are allowed straight after a character of a script that needs them, such as Arabic, Persian or an Indic one. They don't make a name alone, or tell two names apart.
 
 ## Limits
-- There's no cap on runs. With 5,000 different stops in one pipe, a browser takes about 9 s to draw that street's summary.
+- There's no cap on runs. With 5,000 different stops in one pipe, Chromium drew the summary in about 0.7 s, or about 4 s if each stop had a note of nearly 300 characters.
+- A Hebrew or Arabic manhole name can scramble the distances beside it.
+- Searching the log for "No. 3" finds nothing, though that's how the log names a run.
 - Look-alike letters from other alphabets make different names, so "ann" with a Cyrillic "а" isn't "ann".
 
-## What's proved
-The proofs end at what the server saves and at the figures and sentences that are worked out from it. What the page draws, lists and downloads is only tested. A run *counts* until it's withdrawn or struck out, and a *through run* is one that reached the far manhole.
+## What's proved, and what's only tested
+The proofs cover what the server saves, and the figures and sentences that are worked out from it. What the page draws, lists and downloads is only tested. The proofs take Stet's word for saving rows, for who is signed in, for sending replies and for running the page's handlers. They say nothing of a call that panics, or of rows that another release saved.
 
-For every change that the server saves, including any kind that's added later:
-- Nobody logs a run under another crew's account, withdraws or removes another crew's run, or alters what that crew entered.
-- Only a supervisor or an admin strikes out a run, and the strike has their own account and the time.
-- A run is never rewritten. It can be withdrawn or struck out, only one of those and only once, and is only removed with its street.
-- A street's plan never changes without a new entry that has who changed it, when, and the plan before and after. There's no entry without a change. An entry is never changed, and goes just when its street does.
-- A new run fits one pipe of its street, which means that it's no longer than the pipe. A through run also can't be more than 1.0 m shorter, or read 0 m.
-- A run is tied to the two manholes that its crew named. While it counts it fits between them, whatever is done to the street. For a new run, that's checked on every call.
-- Putting in or renaming a manhole moves none of the manholes that were there.
-- In an edit, each name that stays is the same manhole, and a new name is none of those that the street had just before.
-- A manhole that's been taken out never comes back, whatever is done to the street later.
-- An edit is refused if it's found to put another manhole between those of a run that counts. Finding that is only tested.
-- Only a supervisor or an admin changes a street, or sets someone else's name.
-- A street's manholes have different names, and no account is given the same name as another. Which names look alike enough to be the same is only tested.
-- No crew, street or manhole is given a new name in which an invisible character is found. Finding those is only tested.
+**Is the headline right?** It's proved that a summary comes from just the runs that count, and that its unseen length is the total that none of them saw, so overlaps count once. The headline gives that figure, names a pipe with the longest gap, and says that the street has all been seen just when it has. The order of the runs, their count and most of the other sentences are only tested.
 
-For logging, withdrawing and striking out:
-- A run is accepted just when it fits a pipe of the street, has a note if it needs one, and that pipe isn't marked as changed since the crew chose it. That splitting or renaming marks a pipe is only tested.
-- A run is saved as it was sent, with its note trimmed, and no other run changes. A refused run changes nothing.
-- A run from the form is saved with the pipe, manhole, stop and distance that the form sent. A blank distance is accepted only for a through run, and is saved as the length that the form sent for the pipe. That the server accepts a good run from the form is only tested.
-- Each run that the server lists has the distance that was saved. That the list leaves none out is only tested.
-- A crew can always withdraw its own run while it counts, and no other run changes.
-- A supervisor can strike out any run that counts, with a reason that isn't blank. The reason is saved trimmed, and no other run changes. Which reasons and notes count as blank is only tested.
-- Withdrawing or striking out a run that no longer counts changes nothing.
-- The page withdraws a run or deletes a street only after a yes in a dialog.
+**Is each run in the right place?** For the runs that count, it's proved that a spot is the same whichever end it was measured from. A run that reached the far manhole leaves no gap on its way, and any other inks nothing beyond its distance. Every blockage has an annotation at its spot, and is called passed only if a later run got past. The annotations' words, and that "later" follows the order of logging, are only tested.
 
-For putting in and renaming a manhole:
-- Neither changes a run, and one that's refused changes nothing. Nor does renaming a manhole to exactly its name.
-- A manhole goes strictly inside the pipe that was chosen, at the distance given from the end that was named. The two pipes add up to the old one. A renaming changes just the chosen manhole's name.
-- Neither changes what was seen. Along the street, each tenth of a meter is inked just if it was before, and there are the same pins, at the same spots and in the same colors.
+**Does the log keep what a crew entered?** It's proved that a run is accepted just when it fits a pipe that isn't marked as changed, and has any note that it needs. It's saved as it was sent, with its note trimmed, and a refused run changes nothing. A blank distance is accepted only for a run that reached the far manhole, and is saved as the length that the form had for the pipe. A run is never rewritten. It's withdrawn or struck out at most once, and is removed only with its street. It's only tested that the form sends what was typed, that a good run from it is accepted, that its preview is right, which notes count as blank, that half-typed runs are kept, and that a run is saved once through lost replies, crashes and races. The races are tried in about a dozen orders each.
 
-For every pipe, and the runs that count in it, including those that cover several pipes:
-- A through run leaves no gap in any pipe between its two manholes. A run that was stopped by anything else inks nothing beyond its distance.
-- Each tenth of a meter is inked if a run saw it, and in the gap if none did. It's in the overlap just when it was seen from both ends.
-- A pipe's unseen length is the total that no run saw, so overlaps count once.
-- A run's stop is placed where its ink ends. Runs from opposite manholes stop at the same spot just when their distances add up to the length between those manholes. A through run counts as that whole length.
-- Every blockage that a run met in the pipe has an annotation at its spot, and there's none where no camera was stopped. Every stop for "something else" has one with its own note.
-- A blockage is called passed just when a later run got past, after the last run that it stopped. If a manhole was put in at that very spot, the runs that it stopped from the other side count too. A stop for the cable has an annotation just until a later run gets past. That "later" follows the order in which the runs were logged is only tested.
+**Who can change what?** It's proved that nobody logs a run under another crew's account, or withdraws, alters or removes another crew's run. A crew can always withdraw its own while it counts. Only a supervisor or an admin changes a street or strikes out a run, and a strike has their own account and the time. The page withdraws a run or deletes a street only after a yes. It's only tested that visitors read nothing and can't join uninvited, that crews can't find out email addresses, and who may invite, promote or disable whom.
 
-For every street, from its saved rows to the words of its headline:
-- Its pipes are the ones in its plan, in order. Its summary comes from all of its runs that count, and from no others.
-- Its unseen length is the total that none of those runs saw, and that's the figure in the headline.
-- The headline says that it has all been seen just when it has. So does the paragraph below it. Each pipe's verdict and description do the same for that pipe.
-- Otherwise the headline names a pipe with a gap, and no gap is longer. If others are just as long, it names the one furthest upstream, and the paragraph says how many.
-- The function for percentages gives the nearest whole one, except that it gives 0 or 100 only if that's exact.
+**Can a correction spoil the survey?** It's proved that a street's plan never changes without an entry that says who changed it, when and how. A run that counts always fits between the two manholes that its crew meant, though for a new run that's checked on every call. Putting in or renaming a manhole changes no run, no ink and no pin's spot or color, and a manhole that's been taken out never comes back. It's only tested that a good correction is accepted, that an edit which puts a manhole in a run's way is noticed, that a changed pipe is marked and a form then asks for it again, and what the list of corrections says.
 
-For an edit of a street:
-- Comparing the plans before and after finds just the street's new name, if it has one, and each pipe that was added, removed or changed in length, with its lengths.
+**Can two names be confused?** It's proved that a street's manholes have different names, that no account is given another's name, and that no new name is saved if an invisible character is found in it. Which names look alike, finding those characters, and that streets have different names are only tested.
 
-The proofs take Stet's word for saving rows, for who is signed in, for sending replies to the page, and for running the page's handlers. They say nothing of a call that panics.
+**Does it look right, and will old data open?** Both are only tested. Scripts read Chromium's pixels on a desktop and a phone, in dark mode, in high contrast and with the print styles, and check that each signed-in screen fits from 320 px up. They're skipped if there's no Chromium, and no other browser is tried. Another script starts the server on an earlier release's data.
 
-The rules in src/state.stet are also checked at every change. Rows that another release saved aren't covered by the proofs. They're checked at startup for runs that don't fit and for repeated manholes, and not for names that look alike or have invisible characters.
+## Working on it
+    stet test --scripts   # the tests, and the built server in Chromium and under load (needs Python 3.10)
+    stet prove            # the proofs
 
-## What's only tested
-- **What the page draws and shows.** Scenes compare it with answers worked out by hand. src/whole_app.tests also plays generated runs, withdrawals, strikes, edits, new manholes, renamings and crashes, and compares the open summary, and where the log has each run, with a plain model after each.
-- **What a browser paints.** test/painted_page.py reads Chromium's pixels for the ink, gaps, pins, leaders and ticks, on a desktop and a phone, in dark mode, in high contrast and with the print styles. test/strip_ink.py checks that the strip is pale just at its gaps, in streets with very short pipes and at many widths. They're skipped if there's no Chromium, and no other browser is tried.
-- **That it fits a phone.** test/narrow_page.py opens each signed-in screen in Chromium, at seven widths from 320 px up, with the widest names and notes. test/strip_names.py checks that the strip's names are whole and apart, that its pipes lead to their rows, and that from 390 px up a ring has a reference such as SJ84974101 on one line.
-- **The rest of an annotation:** its words, the note of any other kind of stop, that runs which share it get just one, and that a passed one is drawn in gray. share/marks.tests compares the marks with a plain model.
-- **The rest of the summary:** the count and order of the runs, the other sentences, and which street is on the front page.
-- **The rest of a strike:** that the page asks first, and what the log and its download show.
-- **The rest of a correction:** that the list has every entry in order, with the right names, totals and words, that the summary names the last, and that saving the same pipes again lists nothing.
-- **The rest of putting in and renaming:** that a good one is accepted, the words of its entry, which pipes the log and its download give for a run, and that a form asks again if what was chosen has changed.
-- That the form's drawing and sentence follow the chosen stop and promise just what sending the run does, and the words of a refusal.
-- **What the run form keeps.** src/run_form.tests plays generated choices, typing, reloads, changed pipes and ways back, and compares the fields and the notice with a plain model.
-- That the form sends what was last entered, that the forms for a run and a street survive a reload, and that a run is saved once, through lost replies, crashes and races. The races are tried in only about a dozen orders each, unless you add `--for`.
-- **Data from before.** test/upgrade.py starts on an earlier release's data, and corrects streets whose names have invisible characters. In such data a new manhole may have the id of one that was taken out, and the log tells them apart by when the run was logged and the manhole was added.
-- That a summary is still quick to work out with 70,000 runs.
-- That a good street can be added, corrected and deleted, that streets have different names, and that a space or an invisible character can't disguise a name.
-- That visitors read nothing and can't join uninvited, that crews can't find out email addresses, and who may invite, promote or disable whom.
-
-## Finding your way
-NOTES.md has the rules.
-- share/ has the arithmetic, which both sides use. Start with course.stet, which places a run along its street, and coverage.stet. street.stet says how a manhole outlasts its name.
-- src/ is the server. state.stet has the data and its rules, and access.stet says who may do what. No table is private, since everyone who is signed in may read them all.
-- site/ is the page. wording.stet writes the headlines, and pipe_figure.stet draws a pipe.
-- After changing a saved type, run `stet accept`.
+NOTES.md has the program's rules, and AGENTS.md says where things are in the code.
 
 The page uses Stet's look, data table, dialog, toasts, drafts and icons. It leaves out tabs, since a street's screens are links with addresses of their own; the combobox, since a phone's own select suits a short list of pipes or manholes; tooltips, since annotations have to show on a phone and on paper; and zoomable, since each pipe already fills the width and has its figures written beside it.
 

@@ -7,7 +7,7 @@ import ../share/course { Span }
 import ../share/plan { Leg, Meters, Plan }
 import ../share/run { Report, report }
 import ./corrections
-import ./helpers { account_id, invited, logged, signed_in, style_of }
+import ./helpers { account_id, distance_field, invited, logged, signed_in, style_of, texts_in_pipe }
 import ./main { play }
 import ./manholes
 import ./people
@@ -375,6 +375,26 @@ test "a run that has lost a manhole is given no other, whatever is done next" (s
   set_time_limit(2m)
   last = Trip { crew: :ann, pipe: 2, is_down: true, cells: 1 }
   play_steps([Step.log(last), :strike_out(0), :shorten(false)] + steps)
+}
+
+// ## README.md's example
+
+test "the README's example gives the headlines that it quotes" {
+  play(() => {
+    tab = signed_in("admin").open_tab("/")
+    tab.click("Load the sample street")
+    expect tab.texts(css("h1"))
+      == ["85.0 m of Tanners Row remains unseen, with the longest gap between MH3 and MH4"]
+    expect texts_in_pipe(tab, 5, ".verdict") == ["21.2 m unseen. Not yet tried from MH5."]
+
+    tab.click("Log a run from MH5")
+    tab.type(distance_field, "21.2")
+    tab.click("Silt or debris")
+    tab.click("Add to the log")
+    expect tab.texts(css("h1"))
+      == ["63.8 m of Tanners Row remains unseen, with the longest gap between MH3 and MH4"]
+    expect texts_in_pipe(tab, 5, ".verdict") == ["The runs met exactly, 21.2 m from MH5."]
+  })
 }
 
 // ## A wrong run in the sample street, from start to finish
